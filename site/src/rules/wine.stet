@@ -1,0 +1,105 @@
+// A wine, its vintages, and the order in which they are served.
+import json { Json }
+import time { Date }
+import ./bottle { BottleSize }
+import ./ids { VintageId, WineId }
+import ./stock { Stock }
+
+pub type Euros = Decimal(2)
+pub type Price = Euros where 0 < it <= 100_000, "A price is above €0, and at most €100,000."
+pub type Year = Int where 1800 <= it <= 2200, "Write the year in full, as in 2021."
+pub type GlassSize = Int where 10 <= it <= 1000, "A glass holds from 10 to 1,000 ml."
+pub type KeepDays = Int where 1 <= it <= 365, "Give from 1 to 365 days."
+pub type BottlesAMonth = Int where 1 <= it <= 9999, "Give from 1 to 9,999 bottles."
+
+// The rows are in the order of the wine list's sections.
+pub table Style | label: Str  | heading: Str {
+  sparkling     | "Sparkling" | "Bulles"
+  white         | "White"     | "Blancs"
+  rose          | "Rosé"      | "Rosés"
+  red           | "Red"       | "Rouges"
+  sweet         | "Sweet"     | "Vins doux"
+}
+
+pub Style is Json
+
+// A drinking window runs from the first day of `from` to the last day of `through`.
+pub data DrinkingWindow { from: Year, through: Year } where from <= through
+pub DrinkingWindow is Json
+
+pub type Maturity = too_young | ready | past_its_best
+
+pub fn DrinkingWindow.maturity(self, day: Date) -> Maturity {
+  if day.year < @from { return :too_young }
+  if day.year > @through { :past_its_best } else { :ready }
+}
+
+// A wine without a year, such as most Champagne, has a vintage whose `year` is none.
+pub data Vintage {
+  key id: VintageId,
+  year: Year?,
+  window: DrinkingWindow,
+  price: Price,
+  stock: Stock,
+}
+
+pub Vintage is Json
+
+pub fn Vintage.name(self) -> Text {
+  if @year is some(year) { "{year}" } else { "NV" }
+}
+
+// This is what she writes down about a wine. It is listed by the glass if it has a `glass_price`.
+pub data Details {
+  name: Text,
+  producer: Text = "",
+  region: Text = "",
+  style: Style = :red,
+  bottle_size: BottleSize = 750,
+  glass_size: GlassSize = 120,
+  glass_price: Price? = none,
+  keeps_days: KeepDays = 3,
+  estimate: BottlesAMonth = 6,
+}
+
+pub Details is Json
+
+// `in_service` is the vintage that the dining room has started on. With `prefers_estimate`, the
+// forecast goes by her estimate, and not by what the book has recorded.
+pub data Wine {
+  key id: WineId,
+  details: Details,
+  vintages: List<Vintage> = [],
+  in_service: VintageId? = none,
+  prefers_estimate: Bool = false,
+}
+
+pub Wine is Json
+
+pub fn Wine.vintage(self, id: VintageId) -> edit Vintage? {
+  @vintages.first_where(vintage => vintage.id == id)
+}
+
+pub fn Wine.title_of(self, vintage: Vintage) -> Text { "{@details.name} {vintage.name()}" }
+
+// Of the vintages that are ready, the one with the lowest turn is served. That is one whose last
+// bottle is open, then the one in service, and then whichever fades first.
+pub fn Wine.turn_of(self, vintage: Vintage) -> (Bool, Bool, Int, Int) {
+  (vintage.stock.free() > 0, @in_service != vintage.id, vintage.window.through, vintage.year else 0)
+}
+
+// Returns the vintage that a guest who orders a bottle gets.
+pub fn Wine.bottle_vintage(self, today: Date) -> Vintage? {
+  @vintages
+    .filter(it => it.window.maturity(today) != :too_young and it.stock.free() > 0)
+    .min_by(it => @turn_of(it))
+}
+
+// Returns the vintage that a guest who orders a glass gets.
+pub fn Wine.glass_vintage(self, today: Date) -> Vintage? {
+  @vintages
+    .filter(
+      it => it.window.maturity(today) != :too_young and it.stock.free_ml() >= @details.glass_size
+    )
+    .min_by(it => @turn_of(it))
+}

@@ -1,0 +1,80 @@
+// Writes the wine list from what is ready, and says why each other vintage is left off it.
+import time { Date }
+import ./wine { Details, Price, Vintage, Wine }
+
+pub data Line { wine: Details, vintage: Vintage, price: Price }
+
+// The claims read the stock's own fields, so that they share no helper with the code.
+spec fn has_unreserved_bottle(vintage: Vintage) -> Bool {
+  vintage.stock.racks.values().sum() > vintage.stock.holds.values().sum()
+}
+
+spec fn has_open_wine(vintage: Vintage) -> Bool {
+  vintage.stock.opened.sum(bottle => bottle.left) > 0
+}
+
+spec fn can_sell(vintage: Vintage, today: Date) -> Bool {
+  vintage.window.from <= today.year and has_unreserved_bottle(vintage)
+}
+
+spec fn can_pour(vintage: Vintage, today: Date) -> Bool {
+  vintage.window.from <= today.year and (has_unreserved_bottle(vintage) or has_open_wine(vintage))
+}
+
+pub fn bottle_line(wine: Wine, today: Date) -> Line? {
+  claim if result is some(line) {
+    can_sell(line.vintage, today) and wine.vintages.has(line.vintage)
+  }
+
+  // A wine is never left off while it has a bottle to sell.
+  claim if result is none {
+    every vintage in wine.vintages { not can_sell(vintage, today) }
+  }
+
+  vintage = try wine.bottle_vintage(today)
+  Line { wine: wine.details, price: vintage.price, vintage }
+}
+
+pub fn glass_line(wine: Wine, today: Date) -> Line? {
+  claim if result is some(line) {
+    can_pour(line.vintage, today) and wine.vintages.has(line.vintage)
+  }
+
+  price = try wine.details.glass_price
+  Line { wine: wine.details, vintage: try wine.glass_vintage(today), price }
+}
+
+pub fn by_the_bottle(wines: [Wine], today: Date) -> List<Line> {
+  claim every line in result { can_sell(line.vintage, today) }
+
+  in_list_order(wines.filter_map(wine => bottle_line(wine, today)))
+}
+
+pub fn by_the_glass(wines: [Wine], today: Date) -> List<Line> {
+  claim every line in result { can_pour(line.vintage, today) }
+
+  in_list_order(wines.filter_map(wine => glass_line(wine, today)))
+}
+
+fn in_list_order(lines: [Line]) -> List<Line> {
+  lines.sorted_by(line => (Int(line.wine.style), line.price))
+}
+
+pub table Standing | label: Str {
+  listed           | "On the list"
+  waiting          | "Waiting its turn"
+  too_young        | "Too young"
+  reserved         | "All reserved"
+  last_drops       | "Last bottle open"
+  gone             | "Gone"
+}
+
+pub fn standing(wine: Wine, vintage: Vintage, today: Date) -> Standing {
+  stock = vintage.stock
+  if stock.sealed() == 0 and stock.open_ml() == 0 { return :gone }
+  if vintage.window.maturity(today) == :too_young { return :too_young }
+  if bottle_line(wine, today)?.vintage.id == vintage.id { return :listed }
+  if glass_line(wine, today)?.vintage.id == vintage.id { return :listed }
+  if stock.free() > 0 { return :waiting }
+  if stock.reserved() > 0 { :reserved } else { :last_drops }
+}
