@@ -4,6 +4,11 @@ pub type Refusal =
   | too_few_free(free: Int, reserved: Int)
   | too_little_wine(free_ml: Int)
   | too_little_in_bottle(left: Int)
+  | no_name
+  | wine_exists
+  | vintage_exists
+  | ready_before_harvest
+  | bottle_size_is_fixed
   | missing
 
 pub fn Refusal.message(self) -> Text {
@@ -13,6 +18,11 @@ pub fn Refusal.message(self) -> Text {
     :too_few_free(free, reserved) => "Parties have reserved {reserved}, which leaves {free} free."
     :too_little_wine(free_ml) => "Only {free_ml.with_commas()} ml of it can be served."
     :too_little_in_bottle(left) => "That bottle has only {left} ml left."
+    :no_name => "Give it a name."
+    :wine_exists => "That wine is in the book already. Add a vintage to it instead."
+    :vintage_exists => "This wine has that vintage already."
+    :ready_before_harvest => "A vintage can't be ready before its harvest."
+    :bottle_size_is_fixed => "The bottle size can't change once a wine has vintages."
     :missing => "That is no longer in the book."
   }
 }

@@ -1,0 +1,132 @@
+// The whole book, and the register of its wines and vintages.
+import json { Json }
+import time { Date }
+import unicode
+import ./ids { BinId, PartyId, VintageId, WineId }
+import ./journal { Journal }
+import ./refusal { Refusal }
+import ./stock { Stock }
+import ./wine { Details, DrinkingWindow, Price, Vintage, Wine, Year }
+
+pub type Capacity = Int where 1 <= it <= 1000, "A bin holds from 1 to 1,000 bottles."
+
+pub data Bin { key id: BinId, name: Text, capacity: Capacity }
+pub Bin is Json
+
+pub data Party { key id: PartyId, name: Text, day: Date }
+pub Party is Json
+
+pub data Cellar {
+  bistro: Text,
+  wines: List<Wine>,
+  bins: List<Bin> = [],
+  parties: List<Party> = [],
+  journal: Journal,
+  last_id: Int = 0,
+  is_sample: Bool = false,
+}
+
+pub Cellar is Json
+
+pub fn Cellar.new(bistro: Str) -> Cellar { Cellar { bistro, wines: [], journal: Journal() } }
+
+pub fn Cellar.new_id(edit self) -> Int {
+  @last_id += 1
+  @last_id
+}
+
+pub fn Cellar.wine(self, id: WineId) -> edit Wine? { @wines.first_where(wine => wine.id == id) }
+pub fn Cellar.bin(self, id: BinId) -> edit Bin? { @bins.first_where(bin => bin.id == id) }
+pub fn Cellar.party(self, id: PartyId) -> edit Party? { @parties.first_where(it => it.id == id) }
+
+pub fn Cellar.wine_of(self, vintage: VintageId) -> edit Wine? {
+  @wines.first_where(wine => wine.vintage(vintage) is not none)
+}
+
+pub fn Cellar.vintage(self, id: VintageId) -> edit Vintage? { (try @wine_of(id)).vintage(id) }
+
+pub fn Cellar.total(self, amount: fn(Stock) -> Int) -> Int {
+  @wines.sum(wine => wine.vintages.sum(vintage => amount(vintage.stock)))
+}
+
+// Returns a name as it is kept, and refuses a blank one.
+pub fn tidy_name(typed: Str) -> Text {
+  name = unicode.trim(typed)
+  if name.is_empty() { fail Refusal.no_name }
+  name
+}
+
+// A magnum is sold apart from a bottle of the same wine, so it may have an entry of its own.
+fn is_same_wine(a: Details, b: Details) -> Bool {
+  unicode.name_key(a.name) == unicode.name_key(b.name)
+    and unicode.name_key(a.producer) == unicode.name_key(b.producer)
+    and (a.style, a.bottle_size) == (b.style, b.bottle_size)
+}
+
+fn Cellar.checked(self, typed: Details, replaces: WineId?) -> Details {
+  if @wines.any(wine => replaces != wine.id and is_same_wine(wine.details, typed)) {
+    fail Refusal.wine_exists
+  }
+
+  Details {
+    ..typed,
+    name: tidy_name(typed.name),
+    producer: unicode.trim(typed.producer),
+    region: unicode.trim(typed.region),
+  }
+}
+
+pub fn Cellar.add_wine(edit self, typed: Details) -> WineId {
+  details = @checked(typed, none)
+  id = WineId(@new_id())
+  @wines.push(Wine { id, details })
+  id
+}
+
+pub fn Cellar.change_wine(edit self, id: WineId, typed: Details) {
+  details = @checked(typed, id)
+  edit wine = @wine(id) else fail Refusal.missing
+  if details.bottle_size != wine.details.bottle_size and not wine.vintages.is_empty() {
+    fail Refusal.bottle_size_is_fixed
+  }
+
+  wine.details = details
+}
+
+pub fn Cellar.remove_wine(edit self, id: WineId) {
+  position = @wines.find_where(wine => wine.id == id) else fail Refusal.missing
+  removed = @wines.remove(position)
+  for vintage in removed.vintages { @journal.forget(vintage.id) }
+}
+
+pub data VintageDetails { year: Year?, window: DrinkingWindow, price: Price }
+
+fn check_vintage(wine: Wine, details: VintageDetails, replaces: VintageId?) {
+  year = details.year else return
+  if details.window.from < year { fail Refusal.ready_before_harvest }
+  if wine.vintages.any(it => replaces != it.id and it.year == year) { fail Refusal.vintage_exists }
+}
+
+pub fn Cellar.add_vintage(edit self, wine_id: WineId, details: VintageDetails) -> VintageId {
+  id = VintageId(@new_id())
+  edit wine = @wine(wine_id) else fail Refusal.missing
+  check_vintage(wine, details, none)
+  VintageDetails { year, window, price } = details
+  wine.vintages.push(Vintage { id, year, window, price, stock: Stock(wine.details.bottle_size) })
+  wine.vintages.sort_by(vintage => vintage.year else 0)
+  id
+}
+
+pub fn Cellar.change_vintage(edit self, id: VintageId, details: VintageDetails) {
+  edit wine = @wine_of(id) else fail Refusal.missing
+  check_vintage(wine, details, id)
+  edit vintage = wine.vintage(id) else fail Refusal.missing
+  (vintage.year, vintage.window, vintage.price) = (details.year, details.window, details.price)
+  wine.vintages.sort_by(it => it.year else 0)
+}
+
+pub fn Cellar.remove_vintage(edit self, id: VintageId) {
+  edit wine = @wine_of(id) else fail Refusal.missing
+  wine.vintages.retain(vintage => vintage.id != id)
+  @journal.forget(id)
+}
