@@ -45,6 +45,10 @@ pub fn Cellar.wine_of(self, vintage: VintageId) -> edit Wine? {
 
 pub fn Cellar.vintage(self, id: VintageId) -> edit Vintage? { (try @wine_of(id)).vintage(id) }
 
+pub fn Cellar.stock(self, id: VintageId) -> edit Stock fails Refusal {
+  (@vintage(id) else fail Refusal.missing).stock
+}
+
 pub fn Cellar.total(self, amount: fn(Stock) -> Int) -> Int {
   @wines.sum(wine => wine.vintages.sum(vintage => amount(vintage.stock)))
 }

@@ -4,6 +4,11 @@ pub type Refusal =
   | too_few_free(free: Int, reserved: Int)
   | too_little_wine(free_ml: Int)
   | too_little_in_bottle(left: Int)
+  | more_than_reserved(reserved: Int)
+  | no_room(room: Int)
+  | bin_has_bottles(bottles: Int)
+  | same_bin
+  | bin_exists
   | no_name
   | wine_exists
   | vintage_exists
@@ -18,6 +23,14 @@ pub fn Refusal.message(self) -> Text {
     :too_few_free(free, reserved) => "Parties have reserved {reserved}, which leaves {free} free."
     :too_little_wine(free_ml) => "Only {free_ml.with_commas()} ml of it can be served."
     :too_little_in_bottle(left) => "That bottle has only {left} ml left."
+    :more_than_reserved(reserved) =>
+      "The party reserved only {reserved}. Record any more as a sale."
+    :no_room(0) => "That bin is full."
+    :no_room(room) => "That bin has room for only {room} more."
+    :bin_has_bottles(bottles) =>
+      "That bin still has {bottles.with_noun("bottle", "bottles")} in it."
+    :same_bin => "Choose another bin to move them to."
+    :bin_exists => "Another bin has that name."
     :no_name => "Give it a name."
     :wine_exists => "That wine is in the book already. Add a vintage to it instead."
     :vintage_exists => "This wine has that vintage already."

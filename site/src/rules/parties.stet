@@ -1,0 +1,50 @@
+// Parties, whose bottles stay reserved until the party is settled or canceled.
+import time { Date }
+import ./cellar { Cellar, Party, tidy_name }
+import ./ids { PartyId, VintageId }
+import ./refusal { Refusal }
+import ./stock { Count }
+
+pub fn add(edit cellar: Cellar, typed_name: Str, day: Date) -> PartyId {
+  name = tidy_name(typed_name)
+  id = PartyId(cellar.new_id())
+  cellar.parties.push(Party { id, name, day })
+  id
+}
+
+pub fn change(edit cellar: Cellar, id: PartyId, typed_name: Str, day: Date) {
+  edit party = cellar.party(id) else fail Refusal.missing
+  party = Party { id, name: tidy_name(typed_name), day }
+}
+
+pub fn reserve(edit cellar: Cellar, id: PartyId, vintage: VintageId, bottles: Count) {
+  if cellar.party(id) is none { fail Refusal.missing }
+  cellar.stock(vintage).reserve(id, bottles)
+}
+
+pub fn cancel(edit cellar: Cellar, id: PartyId) {
+  cellar.parties.retain(party => party.id != id)
+  for edit wine in cellar.wines {
+    for edit vintage in wine.vintages { vintage.stock.release(id) }
+  }
+}
+
+// Sells the bottles that the party drank, and frees the rest.
+pub fn settle(edit cellar: Cellar, today: Date, id: PartyId, drunk: Map<VintageId, Count>) {
+  if cellar.party(id) is none { fail Refusal.missing }
+  for vintage, bottles in drunk {
+    held = cellar.stock(vintage).held_for(id)
+    if bottles > held { fail Refusal.more_than_reserved(held) }
+  }
+
+  cancel(edit cellar, id)
+  for vintage, bottles in drunk {
+    edit stock = cellar.stock(vintage)
+    for _ in 0..bottles {
+      stock.sell(stock.usual_bin() else panic("a reserved bottle is in some bin"), 1)
+    }
+
+    ml = bottles * stock.size
+    cellar.journal.note(today, vintage, :party, ml)
+  }
+}

@@ -1,0 +1,82 @@
+// What happens to bottles from day to day. Each change goes in both the stock and the daybook.
+import time { Date }
+import ./bins
+import ./bottle { Fate, Ml }
+import ./cellar { Cellar }
+import ./ids { BinId, VintageId }
+import ./journal { Movement, movement_of }
+import ./refusal { Refusal }
+import ./stock { Count }
+
+fn note_bottles(
+  edit cellar: Cellar,
+  today: Date,
+  id: VintageId,
+  movement: Movement,
+  bottles: Count,
+) {
+  ml = bottles * cellar.stock(id).size
+  cellar.journal.note(today, id, movement, ml)
+}
+
+// Once the listed vintage has been served, it stays on the list until it is used up. Serving
+// another one, as when a guest asks for it, doesn't change the list.
+fn keep_in_service(edit cellar: Cellar, today: Date, id: VintageId) {
+  edit wine = cellar.wine_of(id) else fail Refusal.missing
+  if wine.bottle_vintage(today)?.id == id { wine.in_service = id }
+}
+
+pub fn serve_first(edit cellar: Cellar, id: VintageId) {
+  edit wine = cellar.wine_of(id) else fail Refusal.missing
+  wine.in_service = id
+}
+
+pub fn deliver(edit cellar: Cellar, today: Date, id: VintageId, bin: BinId, bottles: Count) {
+  bins.check_room(cellar, bin, bottles)
+  cellar.stock(id).receive(bin, bottles)
+  note_bottles(edit cellar, today, id, :delivered, bottles)
+}
+
+pub fn sell(edit cellar: Cellar, today: Date, id: VintageId, bin: BinId, bottles: Count) {
+  cellar.stock(id).sell(bin, bottles)
+  note_bottles(edit cellar, today, id, :sold, bottles)
+  keep_in_service(edit cellar, today, id)
+}
+
+pub fn draw(edit cellar: Cellar, today: Date, id: VintageId, fate: Fate, ml: Ml) {
+  cellar.stock(id).draw(fate, ml, today)
+  cellar.journal.note(today, id, movement_of(fate), ml)
+  keep_in_service(edit cellar, today, id)
+}
+
+// Draws from one bottle, which is known by its place among the vintage's opened ones.
+pub fn draw_from(
+  edit cellar: Cellar,
+  today: Date,
+  id: VintageId,
+  position: Int,
+  fate: Fate,
+  ml: Ml,
+) {
+  cellar.stock(id).draw_from(position, fate, ml)
+  cellar.journal.note(today, id, movement_of(fate), ml)
+}
+
+pub fn move(edit cellar: Cellar, id: VintageId, from: BinId, to: BinId, bottles: Count) {
+  if from == to { fail Refusal.same_bin }
+  bins.check_room(cellar, to, bottles)
+  cellar.stock(id).move(from, to, bottles)
+}
+
+// Brings the book into line with what she has counted in a bin.
+pub fn recount(edit cellar: Cellar, today: Date, id: VintageId, bin: BinId, counted: Count) {
+  expected = cellar.stock(id).in_bin(bin)
+  if counted > expected {
+    bins.check_room(cellar, bin, counted - expected)
+    cellar.stock(id).receive(bin, counted - expected)
+    note_bottles(edit cellar, today, id, :found, counted - expected)
+  } else if counted < expected {
+    cellar.stock(id).write_off(bin, expected - counted)
+    note_bottles(edit cellar, today, id, :lost, expected - counted)
+  }
+}

@@ -1,0 +1,106 @@
+import ./cellar { VintageDetails }
+import ./fixtures { today }
+import ./parties
+import ./wine { Details, DrinkingWindow, Year }
+
+fn add_vintage(edit cellar: Cellar, year: Year, through: Year) -> VintageId {
+  window = DrinkingWindow { from: year, through }
+  cellar.add_vintage(cellar.wines[0].id, VintageDetails { year, window, price: 40 })
+}
+
+fn small_cellar() -> Cellar {
+  var cellar = Cellar("Chez Nous")
+  _ = cellar.add_wine(Details { name: "Morgon" })
+  for name in ["A", "B"] { _ = bins.add(edit cellar, name, 12) }
+  cellar
+}
+
+test "a vintage that has been started stays listed when one that fades sooner arrives" {
+  var cellar = small_cellar()
+  bin = cellar.bins[0].id
+  keeper = add_vintage(edit cellar, 2018, 2035)
+  deliver(edit cellar, today, keeper, bin, 6)
+  sell(edit cellar, today, keeper, bin, 1)
+  fragile = add_vintage(edit cellar, 2024, 2027)
+  deliver(edit cellar, today, fragile, bin, 6)
+  sell(edit cellar, today, fragile, bin, 1)
+  expect cellar.wines[0].bottle_vintage(today)?.id == keeper
+  serve_first(edit cellar, fragile)
+  expect cellar.wines[0].bottle_vintage(today)?.id == fragile
+}
+
+test "a bin with bottles in it can't be removed or made too small" {
+  var cellar = small_cellar()
+  bin = cellar.bins[0].id
+  vintage = add_vintage(edit cellar, 2020, 2030)
+  deliver(edit cellar, today, vintage, bin, 12)
+  expect deliver(edit cellar, today, vintage, bin, 1) fails Refusal.no_room(0)
+  expect bins.remove(edit cellar, bin) fails Refusal.bin_has_bottles(12)
+  expect bins.change(edit cellar, bin, "A", 11) fails Refusal.bin_has_bottles(12)
+  expect bins.change(edit cellar, bin, " b", 12) fails Refusal.bin_exists
+}
+
+type Which = Int where 0 <= it <= 1
+type Few = Int where 0 <= it <= 7
+
+type Deed =
+  | deliver
+  | sell
+  | draw(Fate)
+  | draw_from(Fate)
+  | move
+  | recount
+  | reserve
+  | settle
+  | cancel
+
+data Step { deed: Deed, vintage: Which, place: Which, amount: Few }
+
+fn take_step(edit cellar: Cellar, step: Step) {
+  id = cellar.wines[0].vintages[step.vintage].id
+  (bin, other_bin) = (cellar.bins[step.place].id, cellar.bins[1 - step.place].id)
+  party = cellar.parties[step.place].id
+  match step.deed {
+    :deliver => deliver(edit cellar, today, id, bin, step.amount)
+    :sell => sell(edit cellar, today, id, bin, step.amount)
+    :draw(fate) => draw(edit cellar, today, id, fate, step.amount * 130)
+    :draw_from(fate) => draw_from(edit cellar, today, id, step.place, fate, step.amount * 50)
+    :move => move(edit cellar, id, bin, other_bin, step.amount)
+    :recount => recount(edit cellar, today, id, bin, step.amount)
+    :reserve => parties.reserve(edit cellar, party, id, step.amount)
+    :settle =>
+      parties.settle(edit cellar, today, party, Map.of([id], it => (it, Count(step.amount))))
+    :cancel => parties.cancel(edit cellar, party)
+  }
+}
+
+fn noted(cellar: Cellar, id: VintageId, movements: [Movement]) -> Int {
+  cellar.journal.entries
+    .filter(it => it.vintage == id and movements.has(it.movement))
+    .sum(it => it.ml)
+}
+
+test "the daybook always agrees with the stock, and no bin overflows" (steps: List<Step>) {
+  var cellar = small_cellar()
+  for year in [2020, 2021] {
+    id = add_vintage(edit cellar, year, 2030)
+    deliver(edit cellar, today, id, cellar.bins[0].id, 4)
+  }
+
+  for step in steps {
+    while cellar.parties.size < 2 { _ = parties.add(edit cellar, "A party", today) }
+    before = copy cellar
+    take_step(edit cellar, step) catch _ { expect cellar == before }
+    expect cellar.bins.all(bin => bins.room_in(cellar, bin) >= 0)
+    for vintage in cellar.wines[0].vintages {
+      (id, stock) = (vintage.id, vintage.stock)
+      expect noted(cellar, id, [:delivered, :found]) == stock.received * 750
+      expect noted(cellar, id, [:sold, :party]) == stock.sold * 750
+      expect noted(cellar, id, [:lost]) == stock.lost * 750
+      expect noted(cellar, id, [:poured]) == stock.total(:poured)
+      expect noted(cellar, id, [:cooked]) == stock.total(:cooked)
+      expect noted(cellar, id, [:discarded]) == stock.total(:discarded)
+      expect stock.reserved() == cellar.parties.sum(party => stock.held_for(party.id))
+    }
+  }
+}
