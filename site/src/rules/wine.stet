@@ -27,6 +27,12 @@ pub Style is Json
 pub data DrinkingWindow { from: Year, through: Year } where from <= through
 pub DrinkingWindow is Json
 
+// These two give day numbers, as a projection counts them.
+pub fn DrinkingWindow.first_day(self) -> Int { new_years_day(@from) }
+pub fn DrinkingWindow.first_day_past(self) -> Int { new_years_day(@through + 1) }
+
+pub fn new_years_day(year: Int) -> Int { Date { year, month: 1, day: 1 }.day_number() }
+
 pub type Maturity = too_young | ready | past_its_best
 
 pub fn DrinkingWindow.maturity(self, day: Date) -> Maturity {

@@ -1,0 +1,70 @@
+// How fast a wine goes.
+import time { Date }
+import ./journal { Entry, Journal }
+import ./projection { days_in_month }
+import ./wine { Vintage, Wine }
+
+pub const days_looked_back = 90
+pub const days_needed = 28
+
+// `days` is how many days the wine was there to be served on, and `ml` is how much of it went.
+pub data Usage { ml: Int, days: Int }
+
+pub data Pace { ml_a_month: Int, is_estimate: Bool }
+
+pub fn recent_entries(journal: Journal, today: Date) -> List<Entry> {
+  first_day = today.plus_days(-days_looked_back) else today
+  journal.entries.filter(entry => entry.day >= first_day)
+}
+
+// Days on which the wine was out of stock or too young don't count, or a wine that sold out would
+// seem slow. Nor does today, which isn't over.
+pub fn usage(wine: Wine, recent: [Entry], today: Date) -> Usage {
+  var ml = 0, days = Set<Int>()
+  for vintage in wine.vintages {
+    entries = recent.filter(entry => entry.vintage == vintage.id)
+    for days_ago in days_in_stock(vintage, entries, today) { days.add(days_ago) }
+    for entry in entries {
+      days_ago = time.days_between(entry.day, today)
+      if entry.movement.sets_pace and 1 <= days_ago <= days_looked_back {
+        ml += entry.ml
+        days.add(days_ago)
+      }
+    }
+  }
+
+  Usage { ml, days: days.size }
+}
+
+// Winds the stock back a day at a time, to find the evenings on which there was a bottle to sell.
+fn days_in_stock(vintage: Vintage, entries: [Entry], today: Date) -> List<Int> {
+  var changes = Map<Int, Int>()
+  for entry in entries {
+    days_ago = max(0, time.days_between(entry.day, today))
+    changes.get_or_insert(days_ago, 0) += entry.movement.sign * entry.ml
+  }
+
+  days_ready = today.day_number() - vintage.window.first_day()
+  var held = vintage.stock.sealed() * vintage.stock.size + vintage.stock.open_ml()
+  var found = List<Int>()
+  for days_ago in 1..=min(days_looked_back, days_ready) {
+    held -= changes.get(days_ago - 1) else 0
+    if held >= vintage.stock.size { found.push(days_ago) }
+  }
+
+  found
+}
+
+// Returns none until there are enough days to go by.
+pub fn Usage.ml_a_month(self) -> Int? {
+  if @days < days_needed { return none }
+  (@ml * days_in_month).ceil_div(@days)
+}
+
+pub fn pace_of(wine: Wine, used: Usage) -> Pace {
+  if not wine.prefers_estimate and used.ml_a_month() is some(ml_a_month) {
+    return Pace { ml_a_month, is_estimate: false }
+  }
+
+  Pace { ml_a_month: wine.details.estimate * wine.details.bottle_size, is_estimate: true }
+}

@@ -1,0 +1,43 @@
+import ./fixtures { day, morgon, today, vintage_of }
+import ./ids { VintageId }
+import ./journal { Movement }
+
+fn entry(on_day: Str, movement: Movement, bottles: Int) -> Entry {
+  Entry { day: day(on_day), vintage: VintageId(2020), movement, ml: bottles * 750 }
+}
+
+test "the pace counts what is served, and not parties, breakages, today or long ago" {
+  wine = morgon([vintage_of(2020, 2022, 2030, 10)])
+  entries = [
+    entry("2026-11-30", :sold, 50),
+    entry("2026-12-01", :sold, 5),
+    entry("2027-01-05", :poured, 2),
+    entry("2027-01-06", :party, 12),
+    entry("2027-01-07", :lost, 3),
+    entry("2027-02-27", :discarded, 1),
+    entry("2027-02-28", :cooked, 1),
+    entry("2027-03-01", :sold, 20),
+  ]
+  used = usage(wine, entries, today)
+  expect used == Usage { ml: 9 * 750, days: 90 }
+  expect pace_of(wine, used) == Pace { ml_a_month: 3 * 750, is_estimate: false }
+  expect pace_of(Wine { ..wine, prefers_estimate: true }, used).ml_a_month == 6 * 750
+}
+
+test "days before the delivery and after the last bottle don't slow the pace" {
+  wine = morgon([vintage_of(2020, 2022, 2030, 0)])
+  entries = [entry("2027-01-01", :delivered, 12), entry("2027-01-30", :sold, 12)]
+  expect usage(wine, entries, today) == Usage { ml: 12 * 750, days: 30 }
+}
+
+test "nor do days on which it was too young" {
+  expect usage(morgon([vintage_of(2020, 2027, 2030, 6)]), [], today).days == 31 + 28
+  expect usage(morgon([vintage_of(2020, 2028, 2030, 6)]), [], today).days == 0
+}
+
+test "her estimate stands in for the first four weeks" {
+  expect pace_of(morgon([]), Usage { ml: 0, days: 27 })
+    == Pace { ml_a_month: 4500, is_estimate: true }
+  expect pace_of(morgon([]), Usage { ml: 0, days: 28 })
+    == Pace { ml_a_month: 0, is_estimate: false }
+}
