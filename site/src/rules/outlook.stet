@@ -1,0 +1,103 @@
+// What lies ahead for a wine: its runs, its gaps, the bottles that will fade, and how to save them.
+import time { Date }
+import ./cellar { Cellar }
+import ./ids { VintageId }
+import ./pace { Pace, Usage, pace_of, recent_entries, usage }
+import ./projection { Gap, Lot, Run, days_in_month, project }
+import ./wine { Vintage, Wine }
+
+// A wine is suggested by the glass once its best years have two years or less to go.
+const days_of_notice = 730
+
+// A small bistro can't be expected to pour more than five extra glasses of one wine a day.
+pub const most_glasses_a_week = 35
+
+pub data Outlook {
+  wine: Wine,
+  used: Usage,
+  pace: Pace,
+  lots: List<Lot>,
+  runs: List<Run>,
+  today: Date,
+}
+
+pub fn outlooks(cellar: Cellar, today: Date) -> List<Outlook> {
+  recent = recent_entries(cellar.journal, today)
+  cellar.wines.map(wine => {
+    used = usage(wine, recent, today)
+    Outlook(wine, used, pace_of(wine, used), today)
+  })
+}
+
+// A wine that isn't selling at all has no runs.
+pub fn Outlook.new(wine: Wine, used: Usage, pace: Pace, today: Date) -> Outlook {
+  lots = lots_of(wine)
+  runs = if pace.ml_a_month > 0 { project(lots, today.day_number(), pace.ml_a_month) } else { [] }
+  Outlook { wine, used, pace, lots, runs, today }
+}
+
+// The lots are in the order that the wine list goes by. Less than a glass isn't worth a lot.
+fn lots_of(wine: Wine) -> List<Lot> {
+  wine.vintages
+    .filter(it => it.stock.free() > 0 or it.stock.free_ml() >= wine.details.glass_size)
+    .sorted_by(it => wine.turn_of(it))
+    .map(it => Lot {
+      vintage: it.id,
+      ml: it.stock.free_ml(),
+      ready: it.window.first_day(),
+      fades: it.window.first_day_past(),
+    })
+}
+
+pub fn Outlook.vintage(self, id: VintageId) -> read Vintage {
+  @wine.vintage(id) else panic("an outlook's lots are of its own wine")
+}
+
+pub fn Outlook.run_of(self, id: VintageId) -> Run? {
+  @runs.first_where(run => run.lot.vintage == id)
+}
+
+pub fn Outlook.gaps(self) -> List<Gap> { projection.gaps(@runs, @today.day_number()) }
+
+pub fn Outlook.bottles_to_bridge(self, gap: Gap) -> Int {
+  ((gap.until - gap.from) * @pace.ml_a_month).ceil_div(days_in_month * @wine.details.bottle_size)
+}
+
+// Counts the unreserved bottles that will be left when a vintage's best years end. Part of a bottle
+// counts as one.
+pub fn Outlook.outlasting(self, id: VintageId) -> Int {
+  lot = @lots.first_where(it => it.vintage == id) else return 0
+  ml = if @run_of(id) is some(run) { run.outlasting_ml(@pace.ml_a_month) } else { lot.ml }
+  ml.ceil_div(@wine.details.bottle_size)
+}
+
+pub fn Outlook.total_outlasting(self) -> Int { @lots.sum(lot => @outlasting(lot.vintage)) }
+
+// Pouring `vintage` now, and its successors in turn, would save `bottles` from fading, the first
+// of them on the day `fades`. `glasses_a_week` is none if no likely number would save them all.
+pub data Suggestion { vintage: VintageId, glasses_a_week: Int?, bottles: Int, fades: Int }
+
+pub fn Outlook.suggestion(self) -> Suggestion? {
+  today = @today.day_number()
+  pressing = @lots.filter(lot => lot.ready <= today < lot.fades <= today + days_of_notice)
+  fading = pressing.filter(lot => @outlasting(lot.vintage) > 0)
+  Suggestion {
+    fades: try fading.map(lot => lot.fades).min(),
+    vintage: (try @wine.glass_vintage(@today)).id,
+    glasses_a_week: @glasses_to_save(pressing),
+    bottles: fading.sum(lot => @outlasting(lot.vintage)),
+  }
+}
+
+// Finds the fewest extra glasses a week that use up each of `pressing` within its best years.
+fn Outlook.glasses_to_save(self, pressing: [Lot]) -> Int? {
+  for glasses in 1..=most_glasses_a_week {
+    faster = @pace.ml_a_month + glasses * @wine.details.glass_size * days_in_month / 7
+    runs = project(@lots, @today.day_number(), faster)
+    if not runs.any(run => pressing.has(run.lot) and run.outlasting_ml(faster) > 0) {
+      return glasses
+    }
+  }
+
+  none
+}

@@ -1,0 +1,64 @@
+import ./fixtures { day, morgon, today, vintage_of }
+import ./ids { PartyId }
+
+fn at_pace(wine: Wine, bottles_a_month: Int) -> Outlook {
+  pace = Pace { ml_a_month: bottles_a_month * 750, is_estimate: true }
+  Outlook(wine, Usage { ml: 0, days: 0 }, pace, today)
+}
+
+test "a party's bottles are left out, which widens the gap" {
+  var wine = morgon([vintage_of(2020, 2022, 2030, 18), vintage_of(2025, 2028, 2035, 6)])
+  wine.vintages[0].stock.reserve(PartyId(1), 6)
+  outlook = at_pace(wine, 6)
+  [gap] = outlook.gaps() else panic("there should be one gap")
+  expect (gap.from, gap.until) == (day("2027-04-30").day_number(), day("2028-01-01").day_number())
+
+  // The gap is 246 days long, and a bottle lasts five.
+  expect outlook.bottles_to_bridge(gap) == 50
+}
+
+test "it suggests the fewest glasses that finish a vintage in time" {
+  // In the 306 days that are left of 2027, 10.2 bottles go. The other 13.8 are 86.25 glasses, or
+  // 1.97 a week.
+  outlook = at_pace(morgon([vintage_of(2020, 2022, 2027, 24)]), 1)
+  expect outlook.total_outlasting() == 14
+  expect outlook.suggestion()?.glasses_a_week == 2
+  expect at_pace(morgon([vintage_of(2020, 2022, 2027, 25)]), 1).suggestion()?.glasses_a_week == 3
+}
+
+test "to save a successor, it suggests pouring the vintage that stands in its way" {
+  var wine = morgon([vintage_of(2018, 2020, 2035, 12), vintage_of(2024, 2025, 2027, 3)])
+  wine.in_service = VintageId(2018)
+  suggestion = at_pace(wine, 1).suggestion() else panic("there should be a suggestion")
+  expect (suggestion.vintage, suggestion.bottles) == (VintageId(2018), 3)
+}
+
+test "nothing is suggested that is safe, far off, too young or already past its best" {
+  for (from, through, bottles) in [
+    (2022, 2027, 10), (2022, 2029, 99), (2028, 2028, 99), (2022, 2026, 9),
+  ] {
+    expect at_pace(morgon([vintage_of(2020, from, through, bottles)]), 1).suggestion() is none
+  }
+}
+
+test "every bottle of a wine that doesn't sell outlasts its best years" {
+  outlook = at_pace(morgon([vintage_of(2020, 2022, 2027, 500), vintage_of(2021, 2030, 2050, 4)]), 0)
+  expect outlook.runs == [] and outlook.total_outlasting() == 504
+  expect outlook.suggestion() is some(Suggestion { glasses_a_week: none, bottles: 500, .. })
+}
+
+type Few = Int where 0 <= it <= 3
+
+test "the projection starts with the vintage on the list" (
+  drawn: List<(Few, Few, Few)>,
+  first: Few,
+) {
+  var wine = morgon([])
+  for i, (wait, span, bottles) in drawn[..min(drawn.size, 20)] {
+    wine.vintages.push(vintage_of(2000 + i, 2025 + wait, 2025 + wait + span, bottles))
+  }
+
+  wine.in_service = VintageId(2000 + first)
+  current = at_pace(wine, 2).runs.first_where(run => run.from == today.day_number())
+  expect current?.lot.vintage == wine.bottle_vintage(today)?.id
+}
