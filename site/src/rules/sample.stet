@@ -1,0 +1,95 @@
+// A cellar to look around in on a first visit, made by playing out three months of service.
+import time { Date }
+import ./bins
+import ./cellar { Cellar, VintageDetails }
+import ./ids { VintageId, WineId }
+import ./parties
+import ./sample_wines { SampleWine, sample_wines }
+import ./service
+import ./stock { Count }
+import ./wine { DrinkingWindow, Year }
+
+const days_played = 90
+
+pub fn sample_cellar(today: Date) -> Cellar {
+  play_out(today) catch refusal { panic("the sample was refused: {refusal.message()}") }
+}
+
+fn play_out(today: Date) -> Cellar {
+  var cellar = Cellar { ..Cellar("Le Petit Zinc"), is_sample: true }
+  for rack in ["A", "B", "C", "D"] {
+    for shelf in 1..=3 { _ = bins.add(edit cellar, "{rack}{shelf}", 60) }
+  }
+
+  samples = sample_wines()
+  ids = samples.map(sample => lay_down(edit cellar, sample, today))
+  for turn in 0..days_played {
+    day = days_after(today, turn - days_played)
+    for i, sample in samples { serve(edit cellar, ids[i], sample, day, turn + 7 * i) }
+  }
+
+  for edit bin in cellar.bins { bin.capacity = 48 }
+  plan_party(edit cellar, "Mme Lenoir's 70th birthday", days_after(today, 12), [(0, 8), (9, 6)])
+  plan_party(edit cellar, "The bookbinders' dinner", days_after(today, 33), [(3, 4), (5, 6)])
+  cellar
+}
+
+fn days_after(day: Date, days: Int) -> Date {
+  day.plus_days(days) else panic("the clock is at the end of the calendar")
+}
+
+fn lay_down(edit cellar: Cellar, sample: SampleWine, today: Date) -> WineId {
+  wine = cellar.add_wine(sample.details)
+  for vintage in sample.vintages {
+    id = cellar.add_vintage(wine, VintageDetails {
+      year: vintage.year.map(years => Year(today.year + years)),
+      window: DrinkingWindow {
+        from: today.year + vintage.from,
+        through: today.year + vintage.through,
+      },
+      price: vintage.price,
+    })
+
+    bin = cellar.bins.first_where(it => it.name == vintage.bin)?.id
+      else panic("there's no such bin")
+    service.deliver(edit cellar, days_after(today, -days_played), id, bin, vintage.bottles)
+  }
+
+  wine
+}
+
+// Spreads `times` evenly over the days that are played.
+fn is_due(times: Int, turn: Int) -> Bool {
+  (turn + 1) * times / days_played > turn * times / days_played
+}
+
+fn serve(edit cellar: Cellar, id: WineId, sample: SampleWine, day: Date, turn: Int) {
+  if is_due(sample.sales, turn) and cellar.wine(id)?.bottle_vintage(day) is some(vintage) {
+    bin = vintage.stock.usual_bin() else panic("a listed vintage is in some bin")
+    service.sell(edit cellar, day, vintage.id, bin, 1)
+  }
+
+  if is_due(sample.glasses, turn) and cellar.wine(id)?.glass_vintage(day) is some(vintage) {
+    service.draw(edit cellar, day, vintage.id, :poured, sample.details.glass_size)
+    discard_dregs(edit cellar, vintage.id, day)
+  }
+
+  if is_due(sample.ladles, turn) and cellar.wine(id)?.glass_vintage(day) is some(vintage) {
+    service.draw(edit cellar, day, vintage.id, :cooked, min(200, vintage.stock.free_ml()))
+    discard_dregs(edit cellar, vintage.id, day)
+  }
+}
+
+fn discard_dregs(edit cellar: Cellar, id: VintageId, day: Date) {
+  left = cellar.stock(id).open_ml()
+  if left < 120 { service.draw(edit cellar, day, id, :discarded, left) }
+}
+
+// Each wish is a wine's place in the sample, and a number of bottles of its oldest vintage.
+fn plan_party(edit cellar: Cellar, name: Str, day: Date, wishes: [(Int, Count)]) {
+  party = parties.add(edit cellar, name, day)
+  for (wine, bottles) in wishes {
+    id = cellar.wines[wine].vintages[0].id
+    parties.reserve(edit cellar, party, id, min(bottles, cellar.stock(id).free()))
+  }
+}

@@ -1,0 +1,16 @@
+import ./fixtures { day }
+import ./outlook { outlooks }
+import ./wine_list { Standing, standing }
+
+test "the sample has something of everything, whenever it is opened" {
+  today = day(each("2027-01-01", "2027-07-14", "2028-02-29", "2031-12-31"))
+  cellar = sample_cellar(today)
+  standings = cellar.wines.flat_map(wine => wine.vintages.map(it => standing(wine, it, today)))
+  for wanted in [Standing.listed, :waiting, :too_young, :reserved, :gone] {
+    expect standings.has(wanted)
+  }
+
+  ahead = outlooks(cellar, today)
+  expect ahead.any(it => not it.gaps().is_empty()) and ahead.any(it => it.suggestion() is not none)
+  expect cellar.bins.all(bin => bins.room_in(cellar, bin) >= 0)
+}
