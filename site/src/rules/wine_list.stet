@@ -78,3 +78,9 @@ pub fn standing(wine: Wine, vintage: Vintage, today: Date) -> Standing {
   if stock.free() > 0 { return :waiting }
   if stock.reserved() > 0 { :reserved } else { :last_drops }
 }
+
+pub fn titles_with(wanted: Standing, wines: [Wine], today: Date) -> List<Text> {
+  wines.flat_map(wine => {
+    wine.vintages.filter(it => standing(wine, it, today) == wanted).map(it => wine.title_of(it))
+  })
+}

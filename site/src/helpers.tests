@@ -1,0 +1,46 @@
+// A small cellar for the page tests, whose figures can be worked out by hand. Those tests start on
+// March 1, 2027.
+import json
+import test_tabs { BrowserTab, open_tab }
+import ./rules/bins
+import ./rules/cellar { Cellar, VintageDetails }
+import ./rules/fixtures { day, today }
+import ./rules/parties
+import ./rules/service
+import ./rules/stock { Count }
+import ./rules/wine { Details, DrinkingWindow, Price, Year }
+
+// Adds a vintage to the newest wine, and puts its bottles in the first bin.
+fn lay_down(edit cellar: Cellar, year: Year, years: (Year, Year), price: Price, bottles: Count) {
+  window = DrinkingWindow { from: years.0, through: years.1 }
+  wine = cellar.wines[cellar.wines.size - 1].id
+  id = cellar.add_vintage(wine, VintageDetails { year, window, price })
+  service.deliver(edit cellar, today, id, cellar.bins[0].id, bottles)
+}
+
+pub fn small_cellar() -> Cellar {
+  var cellar = Cellar("Chez Nous")
+  _ = bins.add(edit cellar, "Rack", 100)
+  _ = bins.add(edit cellar, "Fridge", 6)
+  _ = cellar.add_wine(Details { name: "Morgon", producer: "Duval", glass_price: 8.50, estimate: 6 })
+  lay_down(edit cellar, 2020, (2022, 2029), 44, 2)
+  lay_down(edit cellar, 2022, (2024, 2031), 42, 12)
+  lay_down(edit cellar, 2025, (2028, 2034), 40, 24)
+  _ = cellar.add_wine(Details { name: "Tavel", style: :rose, glass_size: 150, estimate: 1 })
+  lay_down(edit cellar, 2023, (2024, 2026), 28, 0)
+  lay_down(edit cellar, 2024, (2025, 2027), 30, 24)
+  _ = cellar.add_wine(Details { name: "Pauillac", region: "Bordeaux", estimate: 1 })
+  lay_down(edit cellar, 2010, (2020, 2040), 120, 6)
+  party = parties.add(edit cellar, "Wedding", day("2027-03-20"))
+  parties.reserve(edit cellar, party, cellar.wines[2].vintages[0].id, 6)
+  cellar
+}
+
+pub fn open_with(cellar: Cellar, address: Str) -> BrowserTab {
+  tab = open_tab(address)
+  tab.store(:unsent, "cellar", json.encode(cellar))
+  tab.reload()
+  tab
+}
+
+pub fn open_cellar(address: Str) -> BrowserTab { open_with(small_cellar(), address) }

@@ -1,0 +1,29 @@
+import test_tabs { css }
+import ../helpers { open_cellar, open_with }
+import ../rules/cellar { Cellar }
+
+with test_tabs
+
+test "the list has the vintage in service of each wine, and says why the rest are left off" {
+  tab = open_cellar("/list")
+  expect tab.texts(css(".carte h3")) == ["Au verre", "Rosés", "Rouges"]
+  expect tab.texts(css(".carte .name")) == ["Morgon 2020", "Tavel 2024", "Morgon 2020"]
+  expect tab.texts(css(".carte .measure")) == ["12 cl", "75 cl", "75 cl"]
+  expect tab.texts(css(".carte .price")) == ["€8.50", "€30", "€44"]
+  expect tab.texts(css(`[aria-label="Waiting its turn"] li`)) == ["Morgon 2022"]
+  expect tab.texts(css(`[aria-label="Too young"] li`)) == ["Morgon 2025"]
+  expect tab.texts(css(`[aria-label="All reserved"] li`)) == ["Pauillac 2010"]
+  expect tab.texts(css(`[aria-label="Gone"] li`)) == ["Tavel 2023"]
+}
+
+test "only the guests' part is printed" {
+  tab = open_cellar("/list")
+  expect tab.is_visible("Left off, and why") and tab.is_visible("Print")
+  tab.set_printing(true)
+  expect tab.is_visible("Chez Nous")
+  expect not tab.is_visible("Left off, and why") and not tab.is_visible("Print")
+}
+
+test "an empty cellar has an empty list" {
+  expect open_with(Cellar("Chez Nous"), "/list").is_visible("No wine is ready to serve yet.")
+}
