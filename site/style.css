@@ -19,6 +19,9 @@
 .wine-red { --wine: light-dark(#822239, #ad3a55); --on-wine: #fff }
 .wine-sweet { --wine: #e0a63c; --on-wine: #352203 }
 
+.dot { display: inline-block; flex: none; width: 0.75rem; height: 0.75rem; border-radius: 50%; background: var(--wine); box-shadow: inset 0 0 0 1px #0003 }
+.stats dd:first-of-type { font-family: var(--font-heading) }
+
 h1, h2, h3 { font-family: var(--font-heading) }
 h1 { font-size: 2.1rem; font-weight: 600; letter-spacing: -0.01em }
 h2 { font-size: 1.35rem; font-weight: 600 }

@@ -2,9 +2,10 @@
 import calls { CallError }
 import ./frame { Frame }
 import ./screens/carte
+import ./screens/tonight
 
 view NotFound(error: CallError) at else in Frame {
   <title>"Not found · Cellar Book"</title>
   <h1>{error.message}</h1>
-  <p><a href="/list">"Back to the cellar"</a></p>
+  <p><a href="/">"Back to the cellar"</a></p>
 }

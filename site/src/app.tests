@@ -5,5 +5,5 @@ with test_tabs
 test "a wrong address leads back to the cellar" {
   tab = open_tab("/attic")
   tab.click("Back to the cellar")
-  expect tab.address() == "/list"
+  expect tab.address() == "/"
 }

@@ -2,12 +2,18 @@
 import locale
 import storage
 import time { Date }
+import extra/undo
+import widgets/toasts
+import ./rules/cellar { Cellar }
+import ./rules/refusal { Refusal }
 import ./rules/sample { sample_cellar }
 
 pub var today = local_today()
+pub var history = undo.History<Cellar>.new(max_steps: 30)
 
 // The area :unsent survives a browser that is killed, which the default one may not.
-live store = storage.slot("cellar", sample_cellar(@today), area: :unsent)
+live store =
+  storage.slot("cellar", sample_cellar(@today), area: :unsent, on.outside_change: forget_history())
 
 pub live cellar = @store.value
 
@@ -22,4 +28,51 @@ task follow_the_calendar {
     await sleep(20s)
     if local_today() != @today { @today = local_today() }
   }
+}
+
+// Makes a change as one step that can be undone. If it is refused, nothing is saved.
+pub fn change(summary: Str, make_change: pure fn(edit Cellar, Date) fails Refusal) {
+  day = local_today()
+  @today = day
+  before = @store.change(saved => {
+    unchanged = copy saved
+    make_change(edit saved, day)
+    unchanged
+  })
+
+  @history.record(before)
+  announce(summary)
+}
+
+// This is `change` for a button, which has no form to show a refusal in.
+pub fn record(summary: Str, make_change: pure fn(edit Cellar, Date) fails Refusal) {
+  change(summary, make_change) catch refusal { toasts.show(refusal.message(), kind: :error) }
+}
+
+// Only the latest change has a toast, so its Undo can't take back some other change.
+action announce(summary: Text) {
+  restart if running
+
+  if await toasts.show_with_button(summary, "Undo", duration: 6s) { step_back() }
+}
+
+fn step_back() {
+  var restored = copy @cellar
+  if @history.undo(edit restored) { @store.set(restored) }
+}
+
+pub fn undo_change() {
+  announce.stop()
+  step_back()
+}
+
+pub fn redo_change() {
+  var restored = copy @cellar
+  if @history.redo(edit restored) { @store.set(restored) }
+}
+
+// Undoing past another tab's change would erase it.
+fn forget_history() {
+  announce.stop()
+  @history.clear()
 }

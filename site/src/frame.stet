@@ -1,19 +1,51 @@
 // What surrounds every screen.
 import icons { Icon }
 import router
+import widgets/toasts
+import widgets/tooltips
+import ./book
 
 pub view Frame(children: view()) {
-  live section = router.segments().first() else ""
-
   <div class="shell side">
     <header class="screen-only dark">
-      <a class="brand" href="/list"><Icon name={icons.wine}/>"Cellar Book"</a>
+      <a class="brand" href="/"><Icon name={icons.wine}/>"Cellar Book"</a>
       <nav aria-label="Sections">
-        <a href="/list" aria-current={if @section == "list" { "page" }}>
-          <Icon name={icons.scroll_text}/>"List"
-        </a>
+        <NavLink section=""><Icon name={icons.utensils}/>"Tonight"</NavLink>
+        <NavLink section="list"><Icon name={icons.scroll_text}/>"List"</NavLink>
       </nav>
+      <div class="row"><UndoButtons/></div>
     </header>
     <main class="flow">children()</main>
+    <toasts.ToastList class="screen-only"/>
+    <tooltips.Tooltips/>
   </div>
+}
+
+view NavLink(section: Str, children: view()) {
+  live is_current = (router.segments().first() else "") == section
+
+  <a href="/{section}" aria-current={if @is_current { "page" }}>
+    children()
+  </a>
+}
+
+view UndoButtons() {
+  <button
+    class="ghost icon"
+    aria-label="Undo the last change"
+    data-tip="Undo"
+    disabled={not book.history.can_undo()}
+    on.click={book.undo_change()}
+  >
+    <Icon name={icons.undo_2}/>
+  </button>
+  <button
+    class="ghost icon"
+    aria-label="Redo"
+    data-tip="Redo"
+    disabled={not book.history.can_redo()}
+    on.click={book.redo_change()}
+  >
+    <Icon name={icons.redo_2}/>
+  </button>
 }

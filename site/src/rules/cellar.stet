@@ -3,7 +3,7 @@ import json { Json }
 import time { Date }
 import unicode
 import ./ids { BinId, PartyId, VintageId, WineId }
-import ./journal { Journal }
+import ./journal { Entry, Journal }
 import ./refusal { Refusal }
 import ./stock { Stock }
 import ./wine { Details, DrinkingWindow, Price, Vintage, Wine, Year }
@@ -51,6 +51,11 @@ pub fn Cellar.stock(self, id: VintageId) -> edit Stock fails Refusal {
 
 pub fn Cellar.total(self, amount: fn(Stock) -> Int) -> Int {
   @wines.sum(wine => wine.vintages.sum(vintage => amount(vintage.stock)))
+}
+
+pub fn Cellar.bottles_of(self, entry: Entry) -> Int {
+  vintage = @vintage(entry.vintage) else panic("a vintage's entries are removed with it")
+  entry.ml / vintage.stock.size
 }
 
 // Returns a name as it is kept, and refuses a blank one.

@@ -1,0 +1,116 @@
+// The screen that stays open during service.
+import icons { Icon }
+import locale
+import text_search
+import ../book
+import ../frame { Frame }
+import ../rules/offers { Offer, offers }
+import ../rules/service
+import ../wording { bin_name, bottles, milliliters }
+
+view Tonight() at "/" in Frame {
+  <title>"Tonight · Cellar Book"</title>
+  <header>
+    <hgroup>
+      <h1>"Tonight at {book.cellar.bistro}"</h1>
+      <p>{locale.date(book.today, :full)}</p>
+    </hgroup>
+  </header>
+  <Figures/>
+  <div class="columns"><OnTheList/></div>
+}
+
+view Figures() {
+  live entries = book.cellar.journal.entries.filter(entry => entry.day == book.today)
+  live sold =
+    @entries.filter(it => it.movement is :sold | :party).sum(it => book.cellar.bottles_of(it))
+  live poured = @entries.filter(it => it.movement == :poured).sum(it => it.ml)
+  live cooked = @entries.filter(it => it.movement == :cooked).sum(it => it.ml)
+
+  <dl class="stats">
+    <div>
+      <dt>"In the cellar"</dt><dd>{bottles(book.cellar.total(stock => stock.sealed()))}</dd>
+    </div>
+    <div><dt>"Sold today"</dt><dd>{bottles(@sold)}</dd></div>
+    <div><dt>"Poured today"</dt><dd>{milliliters(@poured)}</dd></div>
+    <div><dt>"Cooked today"</dt><dd>{milliliters(@cooked)}</dd></div>
+  </dl>
+}
+
+view OnTheList() {
+  var search = ""
+  live found = offers(book.cellar.wines, book.today)
+    .filter(offer => text_search.contains("{offer.title} {offer.wine.producer}", @search.trim()))
+
+  <section class="wide">
+    <header>
+      <h2>"On the list"</h2>
+      <input type="search" aria-label="Find a wine" placeholder="Find a wine" value={edit @search}/>
+    </header>
+    <ul class="offers" tabindex="-1">
+      for offer in @found key offer.vintage.id { <OfferRow offer={offer}/> }
+    </ul>
+    if @found.is_empty() {
+      <p class="empty">
+        if @search.is_blank() {
+          "No wine is ready to serve yet."
+        } else {
+          "Nothing on the list has that name."
+        }
+      </p>
+    }
+  </section>
+}
+
+view OfferRow(offer: Offer) {
+  live stock = offer.vintage.stock
+
+  fn sell_bottle() {
+    (id, bin) = (offer.vintage.id, @stock.usual_bin() else return)
+    book.record(
+      "Sold a bottle of {offer.title}, from {bin_name(book.cellar, bin)}.",
+      (cellar, today) => { service.sell(edit cellar, today, id, bin, 1) },
+    )
+  }
+
+  fn pour_glass() {
+    (id, ml) = (offer.vintage.id, offer.wine.glass_size)
+    book.record("Poured a glass of {offer.title}.", (cellar, today) => {
+      service.draw(edit cellar, today, id, :poured, ml)
+    })
+  }
+
+  <li>
+    <span class="dot wine-{offer.wine.style.name}"></span>
+    <div class="what">
+      <strong>{offer.title}</strong>
+      <small>{whereabouts(offer)}</small>
+    </div>
+    <div class="buttons">
+      if offer.has_glass {
+        <button aria-label="Pour a glass of {offer.title}" on.click={pour_glass()}>
+          <Icon name={icons.wine}/>"Glass"
+        </button>
+      }
+      <button
+        aria-label="Sell a bottle of {offer.title}"
+        disabled={not offer.has_bottle}
+        on.click={sell_bottle()}
+      >
+        <Icon name={icons.bottle_wine}/>"Bottle"
+      </button>
+    </div>
+  </li>
+}
+
+fn whereabouts(offer: Offer) -> Text {
+  stock = offer.vintage.stock
+  var parts = List<Text>()
+  if not offer.wine.producer.is_empty() { parts.push(offer.wine.producer) }
+  if stock.free() > 0 and stock.usual_bin() is some(bin) {
+    parts.push("{stock.free()} free, next from {bin_name(book.cellar, bin)}")
+  }
+
+  if stock.open_ml() > 0 { parts.push("{milliliters(stock.open_ml())} open") }
+  parts.join(" · ")
+}

@@ -1,0 +1,58 @@
+import test_tabs { css, open_tab }
+import ../helpers { open_cellar }
+
+with test_tabs
+
+test "a sale and a glass show in the day's figures, and survive a reload" {
+  tab = open_cellar("/")
+  expect tab.texts(css(".stats dd")) == ["68 bottles", "0 bottles", "0 ml", "0 ml"]
+  tab.click("Sell a bottle of Tavel 2024")
+  tab.click("Pour a glass of Morgon 2020")
+  tab.click("Pour a glass of Morgon 2020")
+  tab.reload()
+  expect tab.texts(css(".stats dd")) == ["66 bottles", "1 bottle", "240 ml", "0 ml"]
+  expect tab.texts(css(".offers small"))
+    == ["23 free, next from Rack", "Duval · 1 free, next from Rack · 510 ml open"]
+}
+
+test "the successor takes over the bottle first, and the glass once the last bottle is poured" {
+  tab = open_cellar("/")
+  tab.click("Sell a bottle of Morgon 2020")
+  tab.click("Pour a glass of Morgon 2020")
+  expect tab.is_disabled("Sell a bottle of Morgon 2020")
+  tab.click("List")
+  expect tab.texts(css(".carte .name")) == ["Morgon 2020", "Tavel 2024", "Morgon 2022"]
+  tab.back()
+  for _ in 0..5 { tab.click("Pour a glass of Morgon 2020") }
+  expect tab.texts(css(".offers strong")) == ["Tavel 2024", "Morgon 2022"]
+}
+
+test "a slip of the finger can be undone and redone" {
+  tab = open_cellar("/")
+  expect tab.is_disabled("Undo the last change")
+  for _ in 0..3 { tab.click("Sell a bottle of Tavel 2024") }
+  tab.click(css(".toast button", text: "Undo"))
+  tab.click("Undo the last change")
+  expect tab.texts(css(".stats dd"))[1] == "1 bottle"
+  tab.click("Redo")
+  tab.reload()
+  expect tab.texts(css(".stats dd"))[1] == "2 bottles"
+}
+
+test "two tabs add to the same book, and neither undoes the other's work" {
+  bar = open_cellar("/")
+  kitchen = open_tab("/")
+  bar.click("Sell a bottle of Morgon 2020")
+  kitchen.click("Sell a bottle of Morgon 2020")
+  expect bar.texts(css(".offers strong")) == ["Tavel 2024", "Morgon 2022"]
+  expect bar.is_disabled("Undo the last change")
+  expect bar.count(css(".toast")) == 0 and kitchen.count(css(".toast")) == 1
+}
+
+test "the search finds a wine by its grower" {
+  tab = open_cellar("/")
+  tab.type("Find a wine", "duval ")
+  expect tab.texts(css(".offers strong")) == ["Morgon 2020"]
+  tab.type("Find a wine", "Pauillac")
+  expect tab.is_visible("Nothing on the list has that name.")
+}
