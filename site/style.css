@@ -26,8 +26,14 @@ h1, h2, h3 { font-family: var(--font-heading) }
 h1 { font-size: 2.1rem; font-weight: 600; letter-spacing: -0.01em }
 h2 { font-size: 1.35rem; font-weight: 600 }
 h3 { font-size: 1.15rem; font-weight: 600 }
-main section { border: 0; padding-block-start: 0 }
+main section { display: block; border: 0; padding-block-start: 0 }
+main section h2 { margin-bottom: 0.6rem }
 :root:has(:modal) { overflow: hidden }
+
+/* In the right-hand corner, a toast's Undo would land on the buttons that are pressed all evening. */
+@media (min-width: 60rem) {
+  .toasts { --toasts-inset: auto auto 1rem 15.5rem }
+}
 
 @media print {
   .screen-only { display: none !important }

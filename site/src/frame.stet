@@ -4,6 +4,7 @@ import router
 import widgets/toasts
 import widgets/tooltips
 import ./book
+import ./forms/open_form { OpenForm }
 
 pub view Frame(children: view()) {
   <div class="shell side">
@@ -16,6 +17,7 @@ pub view Frame(children: view()) {
       <div class="row"><UndoButtons/></div>
     </header>
     <main class="flow">children()</main>
+    <OpenForm/>
     <toasts.ToastList class="screen-only"/>
     <tooltips.Tooltips/>
   </div>

@@ -79,7 +79,7 @@ pub fn sample_wines() -> List<SampleWine> {
       .has(-4, (-3, 0), 26, "D1", 12)
       .has(-2, (-1, 2), 27, "D1", 22),
     wine("Saint-Pourçain", "Cave du Vieux Pressoir", "Auvergne", :red)
-      .goes(3, ladles: 3)
+      .goes(3)
       .has(-6, (-5, -1), 28, "B3", 9),
     wine("Saint-Julien", "Château Haut-Lestac", "Bordeaux", :red)
       .goes(2)

@@ -1,6 +1,12 @@
-input[type="search"] { width: 11rem }
+.service { display: grid; gap: 2.5rem; grid-template-columns: minmax(0, 1fr) 22rem; align-items: start }
+section > header { display: flex; gap: 1rem; justify-content: space-between; align-items: start }
+input[type="search"] { width: 11rem; margin-top: -0.25rem }
 .offers { list-style: none; margin: 0; padding: 0; outline: none }
 .offers li { display: flex; flex-wrap: wrap; gap: 0.4rem 0.75rem; align-items: center; padding-block: 0.6rem; border-top: 1px solid var(--border) }
 .what { flex: 1 1 14rem; min-width: 0; overflow-wrap: anywhere }
 .what small { display: block; color: var(--muted-foreground) }
 .buttons { display: flex; gap: 0.4rem; margin-inline-start: auto }
+
+@media (max-width: 70rem) {
+  .service { grid-template-columns: minmax(0, 1fr) }
+}

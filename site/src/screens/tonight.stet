@@ -3,7 +3,9 @@ import icons { Icon }
 import locale
 import text_search
 import ../book
+import ../forms/dialogs
 import ../frame { Frame }
+import ../parts/open_bottles { OpenBottles }
 import ../rules/offers { Offer, offers }
 import ../rules/service
 import ../wording { bin_name, bottles, milliliters }
@@ -17,7 +19,7 @@ view Tonight() at "/" in Frame {
     </hgroup>
   </header>
   <Figures/>
-  <div class="columns"><OnTheList/></div>
+  <div class="service"><OnTheList/><OpenBottles/></div>
 }
 
 view Figures() {
@@ -42,7 +44,7 @@ view OnTheList() {
   live found = offers(book.cellar.wines, book.today)
     .filter(offer => text_search.contains("{offer.title} {offer.wine.producer}", @search.trim()))
 
-  <section class="wide">
+  <section>
     <header>
       <h2>"On the list"</h2>
       <input type="search" aria-label="Find a wine" placeholder="Find a wine" value={edit @search}/>
@@ -98,6 +100,14 @@ view OfferRow(offer: Offer) {
         on.click={sell_bottle()}
       >
         <Icon name={icons.bottle_wine}/>"Bottle"
+      </button>
+      <button
+        class="ghost icon"
+        aria-label="Send {offer.title} to the kitchen"
+        data-tip="Send to the kitchen"
+        on.click={dialogs.show(:draw(offer.vintage.id, :cooked))}
+      >
+        <Icon name={icons.cooking_pot}/>
       </button>
     </div>
   </li>

@@ -1,0 +1,43 @@
+// Which form is open, and the frame that every form has.
+import time { Date }
+import widgets/dialog
+import ../book
+import ../rules/bottle { Fate }
+import ../rules/cellar { Cellar }
+import ../rules/ids { VintageId }
+import ../rules/refusal { Refusal }
+
+pub type Form = draw(VintageId, Fate) | draw_from(VintageId, Int)
+
+pub var open: Form? = none
+var problem: Text? = none
+
+pub fn show(wanted: Form) {
+  @open = wanted
+  @problem = none
+}
+
+pub fn close() { @open = none }
+
+pub fn complain(message: Str) { @problem = message }
+
+// Makes the change and closes the form. If it is refused, the form stays, and says why.
+pub fn submit(summary: Str, make_change: pure fn(edit Cellar, Date) fails Refusal) {
+  book.change(summary, make_change) catch refusal { return complain(refusal.message()) }
+  close()
+}
+
+// A stray click outside an AlertDialog doesn't close it, so a half-filled form isn't lost.
+pub view FormDialog(heading: Str, verb: Str, on.submit, children: view()) {
+  <dialog.AlertDialog aria-label={heading} on.close={close()}>
+    <form on.submit={on.submit()} on.input={@problem = none}>
+      <h2>{heading}</h2>
+      children()
+      if @problem is some(message) { <p class="alert danger" role="alert">{message}</p> }
+      <footer>
+        <button type="button" on.click={close()}>"Cancel"</button>
+        <button class="primary">{verb}</button>
+      </footer>
+    </form>
+  </dialog.AlertDialog>
+}

@@ -1,0 +1,37 @@
+// Draws whichever form is open.
+import router
+import ../book
+import ../rules/holdings { Holding, find_holding }
+import ../rules/ids { VintageId }
+import ./dialogs { Form, FormDialog }
+import ./drawing { DrawForm, DrawFromForm }
+
+pub view OpenForm() {
+  task close_on_leaving {
+    restart on router.url
+
+    dialogs.close()
+  }
+
+  wanted = dialogs.open else return
+
+  match wanted {
+    :draw(id, fate) => <About id={id}>
+      view content(it) { <DrawForm holding={it} fate={fate}/> }
+    </About>
+    :draw_from(id, position) => <About id={id}>
+      view content(it) { <DrawFromForm holding={it} position={position}/> }
+    </About>
+  }
+}
+
+// Another tab may remove a vintage while a form about it is open here.
+view About(id: VintageId, content: view(Holding)) {
+  if find_holding(book.cellar, id) is some(holding) { content(holding) } else { <Gone/> }
+}
+
+view Gone() {
+  <FormDialog heading="That is no longer in the book" verb="Close" on.submit={dialogs.close()}>
+    <p>"It was removed in another tab."</p>
+  </FormDialog>
+}

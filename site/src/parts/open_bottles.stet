@@ -1,0 +1,68 @@
+// The bottles that are open now, each drawn with what is left in it.
+import locale
+import ../book
+import ../forms/dialogs
+import ../forms/drawing { summary_of }
+import ../rules/holdings { Opened, opened_bottles }
+import ../rules/service
+import ../wording { milliliters }
+
+pub view OpenBottles() {
+  live open = opened_bottles(book.cellar, bottle => bottle.left > 0)
+
+  <section>
+    <h2>"Open bottles"</h2>
+    <ul class="open-bottles" tabindex="-1">
+      for opened in @open key "{Int(opened.vintage)}/{opened.position}" {
+        <OpenBottle opened={opened}/>
+      }
+    </ul>
+    if @open.is_empty() {
+      <p class="muted">"Nothing is open. Pouring a glass opens a bottle."</p>
+    }
+  </section>
+}
+
+view OpenBottle(opened: Opened) {
+  live bottle = opened.bottle
+
+  fn discard_the_rest() {
+    (id, position, left) = (opened.vintage, opened.position, @bottle.left)
+    book.record(summary_of(:discarded, left, opened.title), (cellar, today) => {
+      service.draw_from(edit cellar, today, id, position, :discarded, left)
+    })
+  }
+
+  <li class="wine-{opened.wine.style.name}">
+    <div class="flask" aria-hidden="true">
+      <div class="level" style.height="{@bottle.left * 100 / @bottle.size}%"></div>
+    </div>
+    <div class="account">
+      <strong>{opened.title}</strong>
+      <p>
+        <b class="left">"{milliliters(@bottle.left)} left"</b>
+        " · opened {locale.relative_date(@bottle.opened_on, book.today)}"
+      </p>
+      <small>
+        "{@bottle.poured} poured · {@bottle.cooked} cooked · {@bottle.discarded} discarded"
+      </small>
+      if opened.is_tired(book.today) { <p class="badge warning">"Taste it before pouring"</p> }
+      <div class="row">
+        <button
+          class="small"
+          aria-label="Use the open {opened.title}"
+          on.click={dialogs.show(:draw_from(opened.vintage, opened.position))}
+        >
+          "Use…"
+        </button>
+        <button
+          class="small ghost"
+          aria-label="Discard the rest of {opened.title}"
+          on.click={discard_the_rest()}
+        >
+          "Discard the rest"
+        </button>
+      </div>
+    </div>
+  </li>
+}

@@ -1,0 +1,54 @@
+// The cellar seen a vintage at a time, or an opened bottle at a time.
+import time { Date }
+import ./bottle { Bottle }
+import ./cellar { Cellar }
+import ./ids { VintageId, WineId }
+import ./wine { Details, Vintage, Wine }
+
+// A holding is a vintage, along with what a screen needs to know of its wine.
+pub data Holding {
+  key id: VintageId,
+  title: Text,
+  wine_id: WineId,
+  wine: Details,
+  vintage: Vintage,
+}
+
+pub fn Holding.new(wine: Wine, vintage: Vintage) -> Holding {
+  Holding {
+    id: vintage.id,
+    title: wine.title_of(vintage),
+    wine_id: wine.id,
+    wine: wine.details,
+    vintage,
+  }
+}
+
+pub fn find_holding(cellar: Cellar, id: VintageId) -> Holding? {
+  wine = try cellar.wine_of(id)
+  Holding(wine, try wine.vintage(id))
+}
+
+// `position` is the bottle's place among those of its vintage that have been opened.
+pub data Opened { vintage: VintageId, position: Int, title: Text, wine: Details, bottle: Bottle }
+
+// Returns the oldest first.
+pub fn opened_bottles(cellar: Cellar, is_wanted: fn(Bottle) -> Bool) -> List<Opened> {
+  var found = List<Opened>()
+  for wine in cellar.wines {
+    for vintage in wine.vintages {
+      title = wine.title_of(vintage)
+      for position, bottle in vintage.stock.opened {
+        if not is_wanted(bottle) { continue }
+        found.push(Opened { vintage: vintage.id, position, title, wine: wine.details, bottle })
+      }
+    }
+  }
+
+  found.sort_by(opened => opened.bottle.opened_on)
+  found
+}
+
+pub fn Opened.is_tired(self, today: Date) -> Bool {
+  time.days_between(@bottle.opened_on, today) > @wine.keeps_days
+}
