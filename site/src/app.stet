@@ -2,6 +2,7 @@
 import calls { CallError }
 import ./frame { Frame }
 import ./screens/carte
+import ./screens/forecast
 import ./screens/tonight
 
 view NotFound(error: CallError) at else in Frame {

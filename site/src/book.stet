@@ -5,6 +5,7 @@ import time { Date }
 import extra/undo
 import widgets/toasts
 import ./rules/cellar { Cellar }
+import ./rules/outlook
 import ./rules/refusal { Refusal }
 import ./rules/sample { sample_cellar }
 
@@ -16,6 +17,7 @@ live store =
   storage.slot("cellar", sample_cellar(@today), area: :unsent, on.outside_change: forget_history())
 
 pub live cellar = @store.value
+pub live outlooks = outlook.outlooks(@cellar, @today).sorted_by(it => Int(it.wine.details.style))
 
 fn local_today() -> Date {
   now = Clock.now()

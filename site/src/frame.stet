@@ -13,6 +13,7 @@ pub view Frame(children: view()) {
       <nav aria-label="Sections">
         <NavLink section=""><Icon name={icons.utensils}/>"Tonight"</NavLink>
         <NavLink section="list"><Icon name={icons.scroll_text}/>"List"</NavLink>
+        <NavLink section="forecast"><Icon name={icons.chart_gantt}/>"Forecast"</NavLink>
       </nav>
       <div class="row"><UndoButtons/></div>
     </header>
