@@ -109,3 +109,10 @@ pub fn Wine.glass_vintage(self, today: Date) -> Vintage? {
     )
     .min_by(it => @turn_of(it))
 }
+
+// A glass costs a fifth more than its share of the bottle, rounded up to the next 50 cents.
+pub fn Wine.fair_glass_price(self, today: Date) -> Price? {
+  bottle_price = (try @glass_vintage(today)).price
+  halves = (bottle_price.units * @details.glass_size * 6).ceil_div(@details.bottle_size * 5 * 50)
+  Price.of(Euros.units(halves * 50))
+}

@@ -1,6 +1,7 @@
 // The whole cellar's future.
 import ../book
 import ../frame { Frame }
+import ../parts/advice { Advice }
 import ../parts/timeline { Timeline }
 
 view Forecast() at "/forecast" in Frame {
@@ -17,5 +18,6 @@ view Forecast() at "/forecast" in Frame {
     <p class="empty">"There is nothing to forecast until the cellar has bottles to serve."</p>
   } else {
     <Timeline outlooks={@stocked}/>
+    <Advice outlooks={@stocked}/>
   }
 }

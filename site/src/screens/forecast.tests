@@ -1,5 +1,6 @@
 import test_tabs { BrowserTab, css }
-import ../helpers { open_cellar }
+import ../helpers { open_cellar, open_with, small_cellar }
+import ../rules/parties
 
 with test_tabs
 
@@ -30,4 +31,41 @@ test "the bars are drawn on the days that they stand for" {
   expect days_drawn(tab, "Morgon", "window") == [(0.0, 365.0), (0.0, 365.0), (306.0, 365.0)]
   expect days_drawn(tab, "Tavel", "window") == [(0.0, 306.0)]
   expect days_drawn(tab, "Tavel", "too-late") == [(306.0, 365.0)]
+}
+
+test "it warns of fading bottles and gaps" {
+  tab = open_cellar("/")
+  expect tab.texts(css("aside p"))
+    == ["14 bottles will outlast their best years. Push Tavel 2024 by the glass tonight."]
+  tab.click("See the forecast")
+  expect tab.texts(css(".advice strong")) == ["Tavel 2024", "Tavel 2024", "Morgon"]
+  expect tab.texts(css(".advice p")) == [
+    "14 bottles will be left at the end of 2027.",
+    "2 more glasses a week would save 14 bottles from fading.",
+    "It runs out around May 10, 8 months before the 2025 is ready. 48 bottles would bridge the gap.",
+  ]
+}
+
+test "a suggested wine goes on the list by the glass with one press" {
+  tab = open_cellar("/forecast")
+
+  // A fifth of a €30 bottle, and a fifth more, is €7.20.
+  tab.click("List it at €7.50 a glass")
+  expect tab.is_visible("Listed at €7.50 a glass")
+  tab.click("List")
+  expect tab.texts(css(`[aria-label="Au verre"] .name`)) == ["Tavel 2024", "Morgon 2020"]
+}
+
+test "it tells of a wine that has faded, one that isn't ready, and one with no successor" {
+  var cellar = small_cellar()
+  cellar.remove_vintage(cellar.wines[0].vintages[2].id)
+  cellar.wines[1].vintages[1].window.through = 2026
+  cellar.wines[2].vintages[0].window.from = 2030
+  parties.cancel(edit cellar, cellar.parties[0].id)
+  expect open_with(cellar, "/forecast").texts(css(".advice p")) == [
+    "Its best years ended with 2026. Taste it, and think of cooking with the last 24 bottles.",
+    "Nothing needs pushing for now.",
+    "There is nothing to serve until the 2010 is ready in 2030.",
+    "It runs out around May 10, with no vintage to follow.",
+  ]
 }

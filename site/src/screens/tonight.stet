@@ -5,6 +5,7 @@ import text_search
 import ../book
 import ../forms/dialogs
 import ../frame { Frame }
+import ../notes { glass_note }
 import ../parts/open_bottles { OpenBottles }
 import ../rules/offers { Offer, offers }
 import ../rules/service
@@ -19,6 +20,7 @@ view Tonight() at "/" in Frame {
     </hgroup>
   </header>
   <Figures/>
+  <Warning/>
   <div class="service"><OnTheList/><OpenBottles/></div>
 }
 
@@ -37,6 +39,25 @@ view Figures() {
     <div><dt>"Poured today"</dt><dd>{milliliters(@poured)}</dd></div>
     <div><dt>"Cooked today"</dt><dd>{milliliters(@cooked)}</dd></div>
   </dl>
+}
+
+view Warning() {
+  live outlasting = book.outlooks.sum(outlook => outlook.total_outlasting())
+  live to_push = book.outlooks.filter_map(glass_note).sorted_by(it => it.due).map(it => it.title)
+
+  if @outlasting == 0 { return }
+  <aside>
+    <Icon name={icons.hourglass}/>
+    <p>
+      <strong>
+        "{bottles(@outlasting)} will outlast {if @outlasting == 1 { "its" } else { "their" }} best years."
+      </strong>
+      if not @to_push.is_empty() {
+        " Push {locale.list(@to_push[..min(3, @to_push.size)])} by the glass tonight."
+      }
+    </p>
+    <a href="/forecast">"See the forecast"</a>
+  </aside>
 }
 
 view OnTheList() {

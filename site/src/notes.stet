@@ -1,0 +1,79 @@
+// Puts an outlook's warnings and suggestions into words.
+import ./rules/ids { WineId }
+import ./rules/outlook { Outlook, most_glasses_a_week }
+import ./rules/projection { Gap, Lot, days_in_month }
+import ./wording { bottles, roughly }
+
+// A wine with no successor is flagged this many days before it runs out, in time to order more.
+const days_to_reorder = 90
+
+// `due` is the day number by which she has to act, which puts the notes in order.
+pub data Note { wine: WineId, title: Text, text: Text, due: Int }
+
+pub fn fading_notes(outlook: Outlook) -> List<Note> {
+  outlook.lots.filter_map(lot => fading_note(outlook, lot))
+}
+
+fn fading_note(outlook: Outlook, lot: Lot) -> Note? {
+  count = outlook.outlasting(lot.vintage)
+  if count == 0 { return none }
+  vintage = outlook.vintage(lot.vintage)
+  last_year = vintage.window.through
+  text = if vintage.window.maturity(outlook.today) == :past_its_best {
+    "Its best years ended with {last_year}. Taste it, and think of cooking with the last {bottles(count)}."
+  } else if outlook.runs.is_empty() {
+    "It isn't selling, so {bottles(count)} will be left at the end of {last_year}."
+  } else {
+    "{bottles(count)} will be left at the end of {last_year}."
+  }
+
+  Note { wine: outlook.wine.id, title: outlook.wine.title_of(vintage), text, due: lot.fades }
+}
+
+pub fn glass_note(outlook: Outlook) -> Note? {
+  suggestion = try outlook.suggestion()
+  text = match suggestion.glasses_a_week {
+    some(glasses) => "{glasses.with_noun("more glass", "more glasses")} a week would save {bottles(suggestion.bottles)} from fading."
+    none =>
+      "Even {most_glasses_a_week} more glasses a week won't finish it in time. Cook with it too."
+  }
+
+  title = outlook.wine.title_of(outlook.vintage(suggestion.vintage))
+  is_in_the_way = outlook.outlasting(suggestion.vintage) == 0
+  reason = if is_in_the_way { "It is holding up its successor. " } else { "" }
+  Note { wine: outlook.wine.id, title, text: reason + text, due: suggestion.fades }
+}
+
+pub fn gap_notes(outlook: Outlook) -> List<Note> {
+  var notes = outlook.gaps().map(gap => gap_note(outlook, gap))
+  if outlook.runs.last() is some(run)
+      and run.until <= outlook.today.day_number() + days_to_reorder {
+    text = "It runs out around {roughly(run.until, outlook.today)}, with no vintage to follow."
+    notes.push(Note {
+      wine: outlook.wine.id,
+      title: outlook.wine.details.name,
+      text,
+      due: run.until,
+    })
+  }
+
+  notes
+}
+
+fn gap_note(outlook: Outlook, gap: Gap) -> Note {
+  next = outlook.vintage(gap.next)
+  text = if gap.from == outlook.today.day_number() {
+    "There is nothing to serve until the {next.name()} is ready in {next.window.from}."
+  } else {
+    "It runs out around {roughly(gap.from, outlook.today)}, {length_of(gap)} before the "
+      + "{next.name()} is ready. {bottles(outlook.bottles_to_bridge(gap))} would bridge the gap."
+  }
+
+  Note { wine: outlook.wine.id, title: outlook.wine.details.name, text, due: gap.from }
+}
+
+fn length_of(gap: Gap) -> Text {
+  days = gap.until - gap.from
+  if days < 2 * days_in_month { return days.with_noun("day", "days") }
+  "{(days * 12 + 182) / 365} months"
+}

@@ -1,0 +1,63 @@
+// The forecast's warnings, and what to do about them.
+import icons { Icon }
+import ../book
+import ../notes { Note, fading_notes, gap_notes, glass_note }
+import ../rules/outlook { Outlook }
+import ../rules/refusal { Refusal }
+import ../rules/wine { Wine }
+import ../wording { euros }
+
+pub view Advice(outlooks: [Outlook]) {
+  <div class="advice">
+    <section class="fading">
+      <h2><Icon name={icons.hourglass}/>"Outlasting their best"</h2>
+      <Notes
+        notes={outlooks.flat_map(fading_notes)}
+        if_none="No bottle is set to outlast its best years."
+      />
+    </section>
+    <section class="glasses">
+      <h2><Icon name={icons.wine}/>"Pour by the glass"</h2>
+      <Notes notes={outlooks.filter_map(glass_note)} if_none="Nothing needs pushing for now.">
+        view remedy(note) {
+          if book.cellar.wine(note.wine) is some(wine) { <ListByTheGlass wine={wine}/> }
+        }
+      </Notes>
+    </section>
+    <section class="gaps">
+      <h2><Icon name={icons.unlink}/>"Gaps"</h2>
+      <Notes notes={outlooks.flat_map(gap_notes)} if_none="There is no gap in sight."/>
+    </section>
+  </div>
+}
+
+view Notes(notes: [Note], if_none: Str, remedy: view(Note)) {
+  if notes.is_empty() { <p class="muted">{if_none}</p> }
+  <ul>
+    for i, note in notes.sorted_by(it => it.due) key i {
+      <li>
+        <strong>{note.title}</strong>
+        <p>{note.text}</p>
+        remedy(note)
+      </li>
+    }
+  </ul>
+}
+
+view ListByTheGlass(wine: Wine) {
+  live price = wine.fair_glass_price(book.today)
+
+  fn list_it() {
+    (id, chosen) = (wine.id, @price)
+    book.record("{wine.details.name} is now listed by the glass.", (cellar, _) => {
+      edit saved = cellar.wine(id) else fail Refusal.missing
+      saved.details.glass_price = chosen
+    })
+  }
+
+  if wine.details.glass_price is some(listed) {
+    <span class="badge success">"Listed at {euros(listed)} a glass"</span>
+  } else if @price is some(fair) {
+    <button class="small" on.click={list_it()}>"List it at {euros(fair)} a glass"</button>
+  }
+}
