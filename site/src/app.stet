@@ -3,6 +3,7 @@ import calls { CallError }
 import ./frame { Frame }
 import ./screens/carte
 import ./screens/forecast
+import ./screens/racks
 import ./screens/tonight
 
 view NotFound(error: CallError) at else in Frame {

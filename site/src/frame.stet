@@ -14,6 +14,7 @@ pub view Frame(children: view()) {
         <NavLink section=""><Icon name={icons.utensils}/>"Tonight"</NavLink>
         <NavLink section="list"><Icon name={icons.scroll_text}/>"List"</NavLink>
         <NavLink section="forecast"><Icon name={icons.chart_gantt}/>"Forecast"</NavLink>
+        <NavLink section="bins"><Icon name={icons.grip}/>"Bins"</NavLink>
       </nav>
       <div class="row"><UndoButtons/></div>
     </header>

@@ -3,11 +3,11 @@ import time { Date }
 import widgets/dialog
 import ../book
 import ../rules/bottle { Fate }
-import ../rules/cellar { Cellar }
+import ../rules/cellar { Bin, Cellar }
 import ../rules/ids { VintageId }
 import ../rules/refusal { Refusal }
 
-pub type Form = draw(VintageId, Fate) | draw_from(VintageId, Int)
+pub type Form = draw(VintageId, Fate) | draw_from(VintageId, Int) | new_bin | edit_bin(Bin)
 
 pub var open: Form? = none
 var problem: Text? = none

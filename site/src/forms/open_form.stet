@@ -3,6 +3,7 @@ import router
 import ../book
 import ../rules/holdings { Holding, find_holding }
 import ../rules/ids { VintageId }
+import ./bin_form { BinForm }
 import ./dialogs { Form, FormDialog }
 import ./drawing { DrawForm, DrawFromForm }
 
@@ -16,6 +17,8 @@ pub view OpenForm() {
   wanted = dialogs.open else return
 
   match wanted {
+    :new_bin => <BinForm/>
+    :edit_bin(bin) => <BinForm key={bin.id} saved={bin}/>
     :draw(id, fate) => <About id={id}>
       view content(it) { <DrawForm holding={it} fate={fate}/> }
     </About>

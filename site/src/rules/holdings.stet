@@ -3,6 +3,7 @@ import time { Date }
 import ./bottle { Bottle }
 import ./cellar { Cellar }
 import ./ids { VintageId, WineId }
+import ./stock { Stock }
 import ./wine { Details, Vintage, Wine }
 
 // A holding is a vintage, along with what a screen needs to know of its wine.
@@ -22,6 +23,12 @@ pub fn Holding.new(wine: Wine, vintage: Vintage) -> Holding {
     wine: wine.details,
     vintage,
   }
+}
+
+pub fn holdings(cellar: Cellar, is_wanted: fn(Stock) -> Bool) -> List<Holding> {
+  cellar.wines.flat_map(wine => {
+    wine.vintages.filter(it => is_wanted(it.stock)).map(it => Holding(wine, it))
+  })
 }
 
 pub fn find_holding(cellar: Cellar, id: VintageId) -> Holding? {
