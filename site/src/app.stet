@@ -4,6 +4,7 @@ import ./frame { Frame }
 import ./screens/carte
 import ./screens/forecast
 import ./screens/racks
+import ./screens/register
 import ./screens/tonight
 
 view NotFound(error: CallError) at else in Frame {

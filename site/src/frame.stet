@@ -15,6 +15,7 @@ pub view Frame(children: view()) {
         <NavLink section="list"><Icon name={icons.scroll_text}/>"List"</NavLink>
         <NavLink section="forecast"><Icon name={icons.chart_gantt}/>"Forecast"</NavLink>
         <NavLink section="bins"><Icon name={icons.grip}/>"Bins"</NavLink>
+        <NavLink section="wines"><Icon name={icons.bottle_wine}/>"Wines"</NavLink>
       </nav>
       <div class="row"><UndoButtons/></div>
     </header>

@@ -7,7 +7,12 @@ import ../rules/cellar { Bin, Cellar }
 import ../rules/ids { VintageId }
 import ../rules/refusal { Refusal }
 
-pub type Form = draw(VintageId, Fate) | draw_from(VintageId, Int) | new_bin | edit_bin(Bin)
+pub type Form =
+  | draw(VintageId, Fate)
+  | draw_from(VintageId, Int)
+  | new_bin
+  | edit_bin(Bin)
+  | new_wine
 
 pub var open: Form? = none
 var problem: Text? = none

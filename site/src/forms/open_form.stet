@@ -6,6 +6,7 @@ import ../rules/ids { VintageId }
 import ./bin_form { BinForm }
 import ./dialogs { Form, FormDialog }
 import ./drawing { DrawForm, DrawFromForm }
+import ./wine_form { WineForm }
 
 pub view OpenForm() {
   task close_on_leaving {
@@ -17,6 +18,7 @@ pub view OpenForm() {
   wanted = dialogs.open else return
 
   match wanted {
+    :new_wine => <WineForm/>
     :new_bin => <BinForm/>
     :edit_bin(bin) => <BinForm key={bin.id} saved={bin}/>
     :draw(id, fate) => <About id={id}>

@@ -58,6 +58,16 @@ pub fn Cellar.bottles_of(self, entry: Entry) -> Int {
   entry.ml / vintage.stock.size
 }
 
+pub fn Cellar.regions(self) -> List<Text> {
+  var found = List<Text>()
+  for wine in @wines {
+    region = wine.details.region
+    if not region.is_empty() and not found.has(region) { found.push(region) }
+  }
+
+  found.sorted()
+}
+
 // Returns a name as it is kept, and refuses a blank one.
 pub fn tidy_name(typed: Str) -> Text {
   name = unicode.trim(typed)

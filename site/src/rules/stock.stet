@@ -37,6 +37,8 @@ pub fn Stock.held_for(self, party: PartyId) -> Count { @holds.get(party) else 0 
 pub fn Stock.total(self, fate: Fate) -> Int { @opened.sum(bottle => bottle.amount(fate)) }
 pub fn Stock.open_ml(self) -> Int { @opened.sum(bottle => bottle.left) }
 
+pub fn Stock.is_gone(self) -> Bool { @sealed() == 0 and @open_ml() == 0 }
+
 // This is all the wine that can be served without touching a party's bottles.
 pub fn Stock.free_ml(self) -> Int { @free() * @size + @open_ml() }
 

@@ -71,7 +71,7 @@ pub table Standing | label: Str {
 
 pub fn standing(wine: Wine, vintage: Vintage, today: Date) -> Standing {
   stock = vintage.stock
-  if stock.sealed() == 0 and stock.open_ml() == 0 { return :gone }
+  if stock.is_gone() { return :gone }
   if vintage.window.maturity(today) == :too_young { return :too_young }
   if bottle_line(wine, today)?.vintage.id == vintage.id { return :listed }
   if glass_line(wine, today)?.vintage.id == vintage.id { return :listed }
