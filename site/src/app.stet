@@ -5,6 +5,7 @@ import ./screens/carte
 import ./screens/forecast
 import ./screens/racks
 import ./screens/register
+import ./screens/wine_page
 import ./screens/tonight
 
 view NotFound(error: CallError) at else in Frame {

@@ -1,6 +1,7 @@
 // What surrounds every screen.
 import icons { Icon }
 import router
+import widgets/dialog
 import widgets/toasts
 import widgets/tooltips
 import ./book
@@ -21,6 +22,7 @@ pub view Frame(children: view()) {
     </header>
     <main class="flow">children()</main>
     <OpenForm/>
+    <dialog.ConfirmDialog/>
     <toasts.ToastList class="screen-only"/>
     <tooltips.Tooltips/>
   </div>

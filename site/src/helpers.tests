@@ -44,3 +44,9 @@ pub fn open_with(cellar: Cellar, address: Str) -> BrowserTab {
 }
 
 pub fn open_cellar(address: Str) -> BrowserTab { open_with(small_cellar(), address) }
+
+pub fn open_wine(name: Str) -> BrowserTab {
+  tab = open_cellar("/wines")
+  tab.click(name)
+  tab
+}

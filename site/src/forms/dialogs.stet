@@ -4,8 +4,9 @@ import widgets/dialog
 import ../book
 import ../rules/bottle { Fate }
 import ../rules/cellar { Bin, Cellar }
-import ../rules/ids { VintageId }
+import ../rules/ids { VintageId, WineId }
 import ../rules/refusal { Refusal }
+import ../rules/wine { Details }
 
 pub type Form =
   | draw(VintageId, Fate)
@@ -13,6 +14,9 @@ pub type Form =
   | new_bin
   | edit_bin(Bin)
   | new_wine
+  | edit_wine(WineId, Details)
+  | new_vintage(WineId)
+  | edit_vintage(VintageId)
 
 pub var open: Form? = none
 var problem: Text? = none

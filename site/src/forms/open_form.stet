@@ -6,6 +6,7 @@ import ../rules/ids { VintageId }
 import ./bin_form { BinForm }
 import ./dialogs { Form, FormDialog }
 import ./drawing { DrawForm, DrawFromForm }
+import ./vintage_form { VintageForm }
 import ./wine_form { WineForm }
 
 pub view OpenForm() {
@@ -19,6 +20,13 @@ pub view OpenForm() {
 
   match wanted {
     :new_wine => <WineForm/>
+    :edit_wine(id, details) => <WineForm key={id} id={id} saved={details}/>
+    :new_vintage(wine) => <VintageForm wine={wine}/>
+    :edit_vintage(id) => <About id={id}>
+      view content(it) {
+        <VintageForm key={id} wine={it.wine_id} saved={it.vintage}/>
+      }
+    </About>
     :new_bin => <BinForm/>
     :edit_bin(bin) => <BinForm key={bin.id} saved={bin}/>
     :draw(id, fate) => <About id={id}>

@@ -1,4 +1,5 @@
 // Adds a wine, or changes its details.
+import router
 import text_search
 import widgets/combobox
 import ../book
@@ -34,6 +35,11 @@ pub view WineForm(id: WineId? = none, saved: Details = Details { name: "" }) {
       dialogs.submit("Changed {name}.", (cellar, _) => cellar.change_wine(wine, details))
     } else {
       dialogs.submit("Added {name}.", (cellar, _) => { _ = cellar.add_wine(details) })
+
+      // The form has closed if the wine was added, and its vintages are what she'll enter next.
+      if dialogs.open is none and book.cellar.wines.last() is some(added) {
+        router.push("/wines/{Int(added.id)}")
+      }
     }
   }
 

@@ -6,6 +6,7 @@ import ../rules/outlook { Outlook }
 import ../rules/refusal { Refusal }
 import ../rules/wine { Wine }
 import ../wording { euros }
+import ./wine_link { WineLink }
 
 pub view Advice(outlooks: [Outlook]) {
   <div class="advice">
@@ -36,7 +37,7 @@ view Notes(notes: [Note], if_none: Str, remedy: view(Note)) {
   <ul>
     for i, note in notes.sorted_by(it => it.due) key i {
       <li>
-        <strong>{note.title}</strong>
+        <strong><WineLink wine={note.wine}>{note.title}</WineLink></strong>
         <p>{note.text}</p>
         remedy(note)
       </li>

@@ -4,6 +4,7 @@ import ../book
 import ../rules/chart { Lane, Scale, Span, lanes, marks }
 import ../rules/outlook { Outlook }
 import ../wording { roughly }
+import ./wine_link { WineLink }
 
 // Every timeline looks as far ahead as she last chose.
 var years = 3
@@ -33,7 +34,9 @@ pub view Timeline(outlooks: [Outlook], shows_names: Bool = true) {
       for outlook in outlooks key outlook.wine.id {
         details = outlook.wine.details
         <div class="wine wine-{details.style.name}" role="group" aria-label={details.name}>
-          if shows_names { <strong class="name">{details.name}</strong> }
+          if shows_names {
+            <strong class="name"><WineLink wine={outlook.wine.id}>{details.name}</WineLink></strong>
+          }
           <div>
             for lane in lanes(outlook, @scale) { <VintageLane outlook={outlook} lane={lane}/> }
           </div>

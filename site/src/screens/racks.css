@@ -1,6 +1,6 @@
 .racks { display: grid; gap: 1rem; grid-template-columns: repeat(auto-fill, minmax(17rem, 1fr)); outline: none }
 article { display: block; padding: 0.8rem 1rem 1rem }
-header { display: flex; gap: 0.5rem; align-items: center }
+header { display: flex; gap: 0.5rem; align-items: center; margin: 0 }
 h2, .title { overflow-wrap: anywhere }
 .fill { margin-inline-end: auto; white-space: nowrap }
 

@@ -3,6 +3,7 @@ import icons { Icon }
 import ../book
 import ../forms/dialogs
 import ../frame { Frame }
+import ../parts/wine_link { WineLink }
 import ../rules/bins
 import ../rules/cellar { Bin }
 import ../rules/holdings { holdings }
@@ -63,7 +64,7 @@ view Rack(bin: Bin) {
       for holding in @inside {
         <li>
           <span class="dot wine-{holding.wine.style.name}"></span>
-          <span class="title">{holding.title}</span>
+          <span class="title"><WineLink wine={holding.wine_id}>{holding.title}</WineLink></span>
           <b>"{holding.vintage.stock.in_bin(bin.id)}"</b>
         </li>
       }

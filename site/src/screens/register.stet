@@ -69,7 +69,7 @@ view Register() at "/wines" in Frame {
     view cell(row, field) {
       match field {
         "name" => <div>
-          <strong>{row.name}</strong>
+          <a class="row-link" href="/wines/{row.id}"><strong>{row.name}</strong></a>
           <div class="muted">{row.producer}</div>
         </div>
         "style" => <span><span class="dot wine-{row.style.name}"></span>" {row.style.label}"</span>

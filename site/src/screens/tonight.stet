@@ -7,6 +7,7 @@ import ../forms/dialogs
 import ../frame { Frame }
 import ../notes { glass_note }
 import ../parts/open_bottles { OpenBottles }
+import ../parts/wine_link { WineLink }
 import ../rules/offers { Offer, offers }
 import ../rules/service
 import ../wording { bin_name, bottles, milliliters }
@@ -106,7 +107,7 @@ view OfferRow(offer: Offer) {
   <li>
     <span class="dot wine-{offer.wine.style.name}"></span>
     <div class="what">
-      <strong>{offer.title}</strong>
+      <strong><WineLink wine={offer.wine_id}>{offer.title}</WineLink></strong>
       <small>{whereabouts(offer)}</small>
     </div>
     <div class="buttons">

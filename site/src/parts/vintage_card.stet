@@ -1,0 +1,75 @@
+// One vintage, with where each of its bottles is or went.
+import icons { Icon }
+import widgets/dialog
+import widgets/menus { Menu, MenuItem }
+import ../book
+import ../forms/dialogs
+import ../rules/bottle { Fate }
+import ../rules/stock { Stock }
+import ../rules/wine { Vintage, Wine }
+import ../rules/wine_list
+import ../wording { euros, milliliters }
+
+pub view VintageCard(wine: Wine, vintage: Vintage) {
+  live standing = wine_list.standing(wine, vintage, book.today)
+  live has_faded = @standing != :gone and vintage.window.maturity(book.today) == :past_its_best
+
+  <article class="card vintage wine-{wine.details.style.name}" aria-label={vintage.name()}>
+    <header>
+      <h2>{vintage.name()}</h2>
+      <span class="badge" class.success={@standing == :listed}>{@standing.label}</span>
+      if @has_faded { <span class="badge warning">"Past its best"</span> }
+    </header>
+    <p class="muted">
+      "Best from {vintage.window.from} through {vintage.window.through} · {euros(vintage.price)}"
+    </p>
+    <Account stock={vintage.stock}/>
+    <footer>
+      <MoreMenu wine={wine} vintage={vintage}/>
+    </footer>
+  </article>
+}
+
+view Account(stock: Stock) {
+  live places = book.cellar.bins
+    .filter(bin => stock.in_bin(bin.id) > 0)
+    .map(bin => "{stock.in_bin(bin.id)} in {bin.name}")
+
+  <dl>
+    <dt>"Sealed"</dt>
+    <dd>
+      if @places.is_empty() { "0" } else { {@places.join(", ")} }
+    </dd>
+    if stock.reserved() > 0 {
+      <dt class="part">"reserved"</dt><dd>"{stock.reserved()}"</dd>
+    }
+    <dt>"Sold"</dt><dd>"{stock.sold}"</dd>
+    if stock.lost > 0 { <dt>"Broken or missing"</dt><dd>"{stock.lost}"</dd> }
+    <dt>"Opened"</dt><dd>"{stock.opened.size}"</dd>
+    if not stock.opened.is_empty() {
+      for fate in Fate.all {
+        <dt class="part">{fate.name}</dt><dd>{milliliters(stock.total(fate))}</dd>
+      }
+      <dt class="part">"left"</dt><dd>{milliliters(stock.open_ml())}</dd>
+    }
+    <dt class="total">"Received"</dt><dd class="total">"{stock.received}"</dd>
+  </dl>
+}
+
+view MoreMenu(wine: Wine, vintage: Vintage) {
+  action remove() {
+    skip if running
+
+    (id, title) = (vintage.id, wine.title_of(vintage))
+    detail = "Its bottles, its reservations and its lines in the daybook go with it."
+    if await dialog.confirm("Remove {title}?", detail, accept: "Remove", is_destructive: true) {
+      book.record("Removed {title}.", (cellar, _) => cellar.remove_vintage(id))
+    }
+  }
+
+  <Menu class="ghost icon small end" aria-label="More for {vintage.name()}">
+    view label() { <Icon name={icons.ellipsis}/> }
+    <MenuItem on.click={dialogs.show(:edit_vintage(vintage.id))}>"Edit the vintage…"</MenuItem>
+    <MenuItem on.click={remove()}>"Remove the vintage…"</MenuItem>
+  </Menu>
+}

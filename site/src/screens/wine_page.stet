@@ -1,0 +1,68 @@
+// One wine, with its vintages.
+import icons { Icon }
+import router
+import widgets/dialog
+import ../book
+import ../forms/dialogs
+import ../frame { Frame }
+import ../parts/vintage_card { VintageCard }
+import ../rules/ids { WineId }
+import ../rules/wine { Wine }
+import ../wording { centiliters, origin }
+
+view WinePage(id: Int) at "/wines/{id}" in Frame {
+  if book.outlooks.first_where(it => it.wine.id == WineId(id)) is some(outlook) {
+    wine = outlook.wine
+    <title>"{wine.details.name} · Cellar Book"</title>
+    <Heading wine={wine}/>
+    if wine.vintages.is_empty() {
+      <p class="empty">"Add a vintage, with its drinking window and its bottles."</p>
+    }
+    <div class="cards">
+      for vintage in wine.vintages { <VintageCard wine={wine} vintage={vintage}/> }
+    </div>
+  } else {
+    <title>"Not found · Cellar Book"</title>
+    <h1>"That wine isn't in the book"</h1>
+    <p><a href="/wines">"See all the wines"</a></p>
+  }
+}
+
+view Heading(wine: Wine) {
+  live facts = [
+    origin(wine.details),
+    "{wine.details.style.label}, {centiliters(wine.details.bottle_size)}",
+  ]
+
+  action remove() {
+    skip if running
+
+    (id, name) = (wine.id, wine.details.name)
+    detail = "All its vintages, reservations and lines in the daybook go with it."
+    if await dialog.confirm("Remove {name}?", detail, accept: "Remove", is_destructive: true) {
+      book.record("Removed {name}.", (cellar, _) => cellar.remove_wine(id))
+      router.replace("/wines")
+    }
+  }
+
+  <header>
+    <hgroup>
+      <h1>{wine.details.name}</h1>
+      <p>{@facts.filter(fact => not fact.is_empty()).join(" · ")}</p>
+    </hgroup>
+    <div class="row">
+      <button
+        class="ghost icon"
+        aria-label="Remove the wine"
+        data-tip="Remove the wine"
+        on.click={remove()}
+      >
+        <Icon name={icons.trash_2}/>
+      </button>
+      <button on.click={dialogs.show(:edit_wine(wine.id, wine.details))}>"Edit"</button>
+      <button class="primary" on.click={dialogs.show(:new_vintage(wine.id))}>
+        <Icon name={icons.plus}/>"Add a vintage"
+      </button>
+    </div>
+  </header>
+}

@@ -1,0 +1,73 @@
+import test_tabs { BrowserTab, css, open_tab }
+import ../helpers { open_cellar, open_wine }
+
+with test_tabs
+
+fn fill_in_vintage(tab: BrowserTab, year: Str, from: Str, through: Str, bottles: Str) {
+  tab.type("Year", year)
+  tab.type("Price of a bottle, in €", "36.50")
+  tab.type("Ready from", from)
+  tab.type("At its best through", through)
+  tab.type("Bottles", bottles)
+  tab.click("Save")
+}
+
+test "a new wine reaches the list once it has a vintage that's ready" {
+  tab = open_cellar("/wines")
+  tab.click("Add a wine")
+  tab.type("Name", "Chablis")
+  tab.type("Style", "White")
+  tab.click("Save")
+  expect tab.texts(css("h1")) == ["Chablis"]
+  tab.click("Add a vintage")
+  fill_in_vintage(tab, "2023", "2027", "2030", "12")
+  expect tab.texts(css(".vintage p")) == ["Best from 2027 through 2030 · €36.50"]
+  tab.click("List")
+  expect tab.texts(css("[aria-label=Blancs] .name")) == ["Chablis 2023"]
+}
+
+test "a vintage that is refused leaves nothing behind" {
+  tab = open_wine("Morgon")
+  tab.click("Add a vintage")
+  fill_in_vintage(tab, "2023", "2030", "2027", "12")
+  expect tab.is_visible("Its best years can't end before they begin.")
+  fill_in_vintage(tab, "2022", "2027", "2030", "12")
+  expect tab.is_visible("This wine has that vintage already.")
+  fill_in_vintage(tab, "2023", "2027", "2030", "33")
+  expect tab.is_visible("That bin has room for only 32 more.")
+  fill_in_vintage(tab, "2023", "2027", "2030", "32")
+  expect tab.texts(css(".vintage h2")) == ["2020", "2022", "2023", "2025"]
+}
+
+test "a vintage that turns out to be too young comes off the list" {
+  tab = open_wine("Morgon")
+  expect tab.texts(css(".vintage .badge")) == ["On the list", "Waiting its turn", "Too young"]
+  tab.click("More for 2020")
+  tab.click("Edit the vintage…")
+  tab.type("Ready from", "2028")
+  tab.click("Save")
+  expect tab.texts(css(".vintage .badge")) == ["Too young", "On the list", "Too young"]
+}
+
+test "clearing the price of a glass takes the wine out of Au verre" {
+  tab = open_wine("Morgon")
+  tab.click("Edit")
+  tab.type("Price of a glass, in €", "")
+  tab.click("Save")
+  tab.click("List")
+  expect tab.texts(css(".carte h3")) == ["Rosés", "Rouges"]
+}
+
+test "removing a wine asks first, and a form about it in another tab gives up" {
+  tab = open_wine("Morgon")
+  other = open_tab(tab.address())
+  other.click("More for 2020")
+  other.click("Edit the vintage…")
+  tab.click("Remove the wine")
+  tab.click("Cancel")
+  expect tab.count(css(".vintage")) == 3
+  tab.click("Remove the wine")
+  tab.click("Remove")
+  expect tab.texts(css("tbody strong")) == ["Pauillac", "Tavel"]
+  expect other.is_visible("It was removed in another tab.")
+}
