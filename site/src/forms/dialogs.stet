@@ -9,14 +9,15 @@ import ../rules/refusal { Refusal }
 import ../rules/wine { Details }
 
 pub type Form =
-  | draw(VintageId, Fate)
-  | draw_from(VintageId, Int)
   | new_bin
   | edit_bin(Bin)
   | new_wine
   | edit_wine(WineId, Details)
   | new_vintage(WineId)
-  | edit_vintage(VintageId)
+  | vintage(VintageId, Job)
+
+// This is what a form does with a vintage that is already in the book.
+pub type Job = change | deliver | sell | move | recount | draw(Fate) | draw_from(position: Int)
 
 pub var open: Form? = none
 var problem: Text? = none

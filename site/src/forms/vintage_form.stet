@@ -2,9 +2,9 @@
 import ../rules/cellar { VintageDetails }
 import ../rules/ids { WineId }
 import ../rules/service
-import ../rules/stock { Count }
 import ../rules/wine { DrinkingWindow, Price, Vintage, Year }
 import ./bin_select { IntoBin, no_bin, roomiest_bin }
+import ./bottle_forms { AnyBottles }
 import ./dialogs { FormDialog }
 
 pub view VintageForm(wine: WineId, saved: Vintage? = none) {
@@ -12,7 +12,7 @@ pub view VintageForm(wine: WineId, saved: Vintage? = none) {
   var first_year: Year? = saved?.window.from
   var last_year: Year? = saved?.window.through
   var bottle_price: Price? = saved?.price
-  var bottles: Count? = 12
+  var bottles: AnyBottles? = 12
   var bin = roomiest_bin()
 
   fn save() {

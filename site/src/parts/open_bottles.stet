@@ -51,7 +51,7 @@ view OpenBottle(opened: Opened) {
         <button
           class="small"
           aria-label="Use the open {opened.title}"
-          on.click={dialogs.show(:draw_from(opened.vintage, opened.position))}
+          on.click={dialogs.show(:vintage(opened.vintage, :draw_from(opened.position)))}
         >
           "Use…"
         </button>

@@ -3,8 +3,9 @@ import icons { Icon }
 import widgets/dialog
 import widgets/menus { Menu, MenuItem }
 import ../book
-import ../forms/dialogs
+import ../forms/dialogs { Job }
 import ../rules/bottle { Fate }
+import ../rules/service
 import ../rules/stock { Stock }
 import ../rules/wine { Vintage, Wine }
 import ../rules/wine_list
@@ -13,6 +14,11 @@ import ../wording { euros, milliliters }
 pub view VintageCard(wine: Wine, vintage: Vintage) {
   live standing = wine_list.standing(wine, vintage, book.today)
   live has_faded = @standing != :gone and vintage.window.maturity(book.today) == :past_its_best
+
+  live can_sell = vintage.stock.free() > 0
+  live can_draw = vintage.stock.free_ml() > 0
+
+  fn begin(job: Job) { dialogs.show(:vintage(vintage.id, job)) }
 
   <article class="card vintage wine-{wine.details.style.name}" aria-label={vintage.name()}>
     <header>
@@ -25,7 +31,19 @@ pub view VintageCard(wine: Wine, vintage: Vintage) {
     </p>
     <Account stock={vintage.stock}/>
     <footer>
-      <MoreMenu wine={wine} vintage={vintage}/>
+      <button class="small" disabled={not @can_sell} on.click={begin(:sell)}>"Sell"</button>
+      <button class="small" disabled={not @can_draw} on.click={begin(:draw(:poured))}>
+        "Pour"
+      </button>
+      <button class="small" disabled={not @can_draw} on.click={begin(:draw(:cooked))}>
+        "Cook"
+      </button>
+      <MoreMenu
+        title={wine.title_of(vintage)}
+        vintage={vintage}
+        is_waiting={@standing == :waiting}
+        on.begin={begin(value)}
+      />
     </footer>
   </article>
 }
@@ -56,20 +74,43 @@ view Account(stock: Stock) {
   </dl>
 }
 
-view MoreMenu(wine: Wine, vintage: Vintage) {
+view MoreMenu(title: Str, vintage: Vintage, is_waiting: Bool, on.begin: Job) {
+  fn open_bottle() {
+    id = vintage.id
+    book.record("Opened a bottle of {title}.", (cellar, today) => {
+      service.open_bottle(edit cellar, today, id)
+    })
+  }
+
+  fn serve_first() {
+    id = vintage.id
+    book.record("{title} is now on the list.", (cellar, _) => service.serve_first(edit cellar, id))
+  }
+
   action remove() {
     skip if running
 
-    (id, title) = (vintage.id, wine.title_of(vintage))
+    (id, summary) = (vintage.id, "Removed {title}.")
     detail = "Its bottles, its reservations and its lines in the daybook go with it."
     if await dialog.confirm("Remove {title}?", detail, accept: "Remove", is_destructive: true) {
-      book.record("Removed {title}.", (cellar, _) => cellar.remove_vintage(id))
+      book.record(summary, (cellar, _) => cellar.remove_vintage(id))
     }
   }
 
   <Menu class="ghost icon small end" aria-label="More for {vintage.name()}">
     view label() { <Icon name={icons.ellipsis}/> }
-    <MenuItem on.click={dialogs.show(:edit_vintage(vintage.id))}>"Edit the vintage…"</MenuItem>
+    <MenuItem on.click={on.begin(:deliver)}>"Take a delivery…"</MenuItem>
+    if vintage.stock.free() > 0 {
+      <MenuItem on.click={open_bottle()}>"Open a bottle"</MenuItem>
+    }
+    if vintage.stock.sealed() > 0 {
+      <MenuItem on.click={on.begin(:move)}>"Move to another bin…"</MenuItem>
+    }
+    <MenuItem on.click={on.begin(:recount)}>"Correct the count…"</MenuItem>
+    if is_waiting {
+      <MenuItem on.click={serve_first()}>"Serve this vintage first"</MenuItem>
+    }
+    <MenuItem on.click={on.begin(:change)}>"Edit the vintage…"</MenuItem>
     <MenuItem on.click={remove()}>"Remove the vintage…"</MenuItem>
   </Menu>
 }

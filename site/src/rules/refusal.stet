@@ -19,6 +19,7 @@ pub type Refusal =
 pub fn Refusal.message(self) -> Text {
   match self {
     :too_few_in_bin(there) => "That bin has only {there.with_noun("bottle", "bottles")} of it."
+    :too_few_free(0, 0) => "There are no sealed bottles of it."
     :too_few_free(free, 0) => "The cellar has only {free.with_noun("bottle", "bottles")} of it."
     :too_few_free(free, reserved) => "Parties have reserved {reserved}, which leaves {free} free."
     :too_little_wine(free_ml) => "Only {free_ml.with_commas()} ml of it can be served."

@@ -49,6 +49,11 @@ pub fn draw(edit cellar: Cellar, today: Date, id: VintageId, fate: Fate, ml: Ml)
   keep_in_service(edit cellar, today, id)
 }
 
+pub fn open_bottle(edit cellar: Cellar, today: Date, id: VintageId) {
+  edit stock = cellar.stock(id)
+  stock.open(stock.usual_bin() else fail Refusal.too_few_free(0, 0), today)
+}
+
 // Draws from one bottle, which is known by its place among the vintage's opened ones.
 pub fn draw_from(
   edit cellar: Cellar,

@@ -127,7 +127,7 @@ view OfferRow(offer: Offer) {
         class="ghost icon"
         aria-label="Send {offer.title} to the kitchen"
         data-tip="Send to the kitchen"
-        on.click={dialogs.show(:draw(offer.vintage.id, :cooked))}
+        on.click={dialogs.show(:vintage(offer.vintage.id, :draw(:cooked)))}
       >
         <Icon name={icons.cooking_pot}/>
       </button>

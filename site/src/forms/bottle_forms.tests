@@ -1,0 +1,74 @@
+import test_tabs { BrowserTab, css, in_row, open_tab }
+import ../helpers { open_wine }
+
+with test_tabs
+
+fn account(tab: BrowserTab, year: Str) -> Text {
+  terms = tab.texts(css("[aria-label='{year}'] dt"))
+  amounts = tab.texts(css("[aria-label='{year}'] dd"))
+  List.filled_by(terms.size, i => "{terms[i]} {amounts[i]}").join("; ")
+}
+
+fn record(tab: BrowserTab, field: Str, amount: Str) {
+  tab.type(field, amount)
+  tab.click("Record")
+}
+
+fn choose(tab: BrowserTab, year: Str, item: Str) {
+  tab.click("More for {year}")
+  tab.click(item)
+}
+
+test "a vintage's card accounts for every bottle that was received" {
+  tab = open_wine("Morgon")
+  choose(tab, "2022", "Take a delivery…")
+  record(tab, "Bottles", "6")
+  choose(tab, "2022", "Move to another bin…")
+  record(tab, "Bottles", "5")
+  tab.click(in_row("2022", "Sell"))
+  tab.type("From bin", "Rack (13 there)")
+  record(tab, "Bottles", "3")
+  tab.click(in_row("2022", "Pour"))
+  record(tab, "Milliliters", "500")
+  tab.click(in_row("2022", "Cook"))
+  record(tab, "Milliliters", "300")
+  choose(tab, "2022", "Open a bottle")
+  choose(tab, "2022", "Correct the count…")
+  tab.type("In bin", "Rack (10 there)")
+  record(tab, "Bottles really there", "9")
+  expect account(tab, "2022")
+    == "Sealed 9 in Rack, 2 in Fridge; Sold 3; Broken or missing 1; Opened 3; "
+      + "poured 500 ml; cooked 300 ml; discarded 0 ml; left 1,450 ml; Received 18"
+}
+
+test "a party's bottles can't be served, or counted away" {
+  tab = open_wine("Pauillac")
+  expect ["Sell", "Pour", "Cook"].all(button => tab.is_disabled(button))
+  choose(tab, "2010", "Correct the count…")
+  record(tab, "Bottles really there", "5")
+  expect tab.is_visible("Parties have reserved 6, which leaves 0 free.")
+  tab.click("Cancel")
+  expect account(tab, "2010") == "Sealed 6 in Rack; reserved 6; Sold 0; Opened 0; Received 6"
+}
+
+test "two tabs can't both sell the last bottles" {
+  bar = open_wine("Morgon")
+  terrace = open_tab(bar.address())
+  for tab in [bar, terrace] { tab.click(in_row("2020", "Sell")) }
+  for tab in [bar, terrace] { record(tab, "Bottles", "2") }
+  expect terrace.is_visible("There are no sealed bottles of it.")
+  expect account(bar, "2020") == "Sealed 0; Sold 2; Opened 0; Received 2"
+}
+
+test "a double click records a sale once" {
+  tab = open_wine("Morgon")
+  tab.click(in_row("2022", "Sell"))
+  tab.double_click("Record")
+  expect account(tab, "2022") == "Sealed 11 in Rack; Sold 1; Opened 0; Received 12"
+}
+
+test "she can put a waiting vintage on the list first" {
+  tab = open_wine("Morgon")
+  choose(tab, "2022", "Serve this vintage first")
+  expect tab.texts(css(".vintage .badge")) == ["Waiting its turn", "On the list", "Too young"]
+}
