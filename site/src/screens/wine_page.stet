@@ -6,6 +6,7 @@ import ../book
 import ../forms/dialogs
 import ../frame { Frame }
 import ../parts/vintage_card { VintageCard }
+import ../parts/wine_forecast { WineForecast }
 import ../rules/ids { WineId }
 import ../rules/wine { Wine }
 import ../wording { centiliters, origin }
@@ -21,6 +22,7 @@ view WinePage(id: Int) at "/wines/{id}" in Frame {
     <div class="cards">
       for vintage in wine.vintages { <VintageCard wine={wine} vintage={vintage}/> }
     </div>
+    if not outlook.lots.is_empty() { <WineForecast outlook={outlook}/> }
   } else {
     <title>"Not found · Cellar Book"</title>
     <h1>"That wine isn't in the book"</h1>

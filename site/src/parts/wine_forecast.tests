@@ -1,0 +1,37 @@
+import test_tabs { css }
+import ../helpers { open_wine, open_with, small_cellar }
+import ../rules/fixtures { day }
+import ../rules/service
+
+with test_tabs
+
+test "a trial pace moves the forecast, and is forgotten unless it's kept" {
+  tab = open_wine("Tavel")
+  expect tab.is_visible("That is your guess, until the daybook has 28 days to go by.")
+  tab.type("Try another pace", "2")
+  expect tab.texts(css(".dates")) == ["now – Feb 2028"]
+  expect tab.texts(css(".fading p")) == ["4 bottles will be left at the end of 2027."]
+  tab.reload()
+  expect tab.texts(css(".pace h2")) == ["At 1 bottle a month"]
+  tab.type("Try another pace", "3")
+  tab.click("Keep this pace")
+  tab.click("Forecast")
+  expect tab.texts(css(".fading p")) == ["No bottle is set to outlast its best years."]
+}
+
+test "the pace comes from the daybook, unless she overrules it" {
+  var cellar = small_cellar()
+  (tavel, rack) = (cellar.wines[1].vintages[1].id, cellar.bins[0].id)
+  service.deliver(edit cellar, day("2026-12-31"), tavel, rack, 6)
+  service.sell(edit cellar, day("2027-02-01"), tavel, rack, 5)
+  tab = open_with(cellar, "/wines")
+  tab.click("Tavel")
+  expect tab.texts(css(".pace h2")) == ["At 2.5 bottles a month"]
+  expect tab.is_visible("That is what went in the last 60 days that it was there to serve.")
+  tab.type("Try another pace", "10")
+  tab.click("Keep this pace")
+  expect tab.texts(css(".pace h2")) == ["At 10 bottles a month"]
+  expect tab.is_visible("That is your own figure. The daybook says 2.5 bottles a month.")
+  tab.click("Go by the daybook")
+  expect tab.texts(css(".pace h2")) == ["At 2.5 bottles a month"]
+}
