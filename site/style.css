@@ -30,6 +30,7 @@ h2 { font-size: 1.35rem; font-weight: 600 }
 h3 { font-size: 1.15rem; font-weight: 600 }
 main section { display: block; border: 0; padding-block-start: 0 }
 main section h2 { margin-bottom: 0.6rem }
+td:has(.row-link) { padding-block: 0.45rem }
 :root:has(:modal) { overflow: hidden }
 
 /* In the right-hand corner, a toast's Undo would land on the buttons that are pressed all evening. */

@@ -1,4 +1,4 @@
-.advice { display: grid; gap: 2rem; grid-template-columns: repeat(auto-fit, minmax(16rem, 1fr)) }
+.advice { padding-top: 1rem; display: grid; gap: 2rem; grid-template-columns: repeat(auto-fit, minmax(16rem, 1fr)) }
 h2 { display: flex; gap: 0.5rem; align-items: center }
 .fading h2 :global(svg) { color: var(--fading) }
 .glasses h2 :global(svg) { color: var(--primary-text) }

@@ -3,7 +3,7 @@ header { display: flex; flex-wrap: wrap; gap: 0.4rem; align-items: center; margi
 h2 { margin: 0 auto 0 0; font-size: 2rem }
 p { margin: 0 }
 dl { display: grid; grid-template-columns: auto 1fr; gap: 0.15rem 0; margin-block: 0.8rem 1rem }
-dt { padding-inline-end: 1rem; font-weight: 400; color: var(--foreground) }
+dt { padding-inline-end: 1rem; font-size: inherit; font-weight: 400; color: var(--foreground) }
 dd { margin: 0; text-align: end; font-variant-numeric: tabular-nums; overflow-wrap: anywhere }
 .part { padding-inline-start: 1rem }
 .part, .part + dd { font-size: 0.8rem; color: var(--muted-foreground) }

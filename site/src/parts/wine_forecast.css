@@ -1,4 +1,4 @@
-main .pace { display: flex; flex-wrap: wrap; gap: 0.5rem 0.75rem; align-items: center }
+.pace { display: flex; flex-wrap: wrap; gap: 0.5rem 0.75rem; align-items: center }
 .pace > div { flex: 1 1 18rem }
 .pace h2, .pace p { margin: 0 }
 label { flex: 0 1 16rem }
