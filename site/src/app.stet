@@ -6,6 +6,7 @@ import ./screens/forecast
 import ./screens/racks
 import ./screens/register
 import ./screens/wine_page
+import ./screens/party_plans
 import ./screens/tonight
 
 view NotFound(error: CallError) at else in Frame {

@@ -12,11 +12,16 @@ pub view Frame(children: view()) {
     <header class="screen-only dark">
       <a class="brand" href="/"><Icon name={icons.wine}/>"Cellar Book"</a>
       <nav aria-label="Sections">
-        <NavLink section=""><Icon name={icons.utensils}/>"Tonight"</NavLink>
-        <NavLink section="list"><Icon name={icons.scroll_text}/>"List"</NavLink>
-        <NavLink section="forecast"><Icon name={icons.chart_gantt}/>"Forecast"</NavLink>
-        <NavLink section="bins"><Icon name={icons.grip}/>"Bins"</NavLink>
-        <NavLink section="wines"><Icon name={icons.bottle_wine}/>"Wines"</NavLink>
+        <NavLink href="/" section=""><Icon name={icons.utensils}/>"Tonight"</NavLink>
+        <NavLink href="/list" section="list"><Icon name={icons.scroll_text}/>"List"</NavLink>
+        <NavLink href="/forecast" section="forecast">
+          <Icon name={icons.chart_gantt}/>"Forecast"
+        </NavLink>
+        <NavLink href="/wines" section="wines"><Icon name={icons.bottle_wine}/>"Wines"</NavLink>
+        <NavLink href="/bins" section="bins"><Icon name={icons.grip}/>"Bins"</NavLink>
+        <NavLink href="/parties" section="parties">
+          <Icon name={icons.party_popper}/>"Parties"
+        </NavLink>
       </nav>
       <div class="row"><UndoButtons/></div>
     </header>
@@ -28,10 +33,10 @@ pub view Frame(children: view()) {
   </div>
 }
 
-view NavLink(section: Str, children: view()) {
+view NavLink(section: Str, children: view(), ...a) {
   live is_current = (router.segments().first() else "") == section
 
-  <a href="/{section}" aria-current={if @is_current { "page" }}>
+  <a aria-current={if @is_current { "page" }} ...>
     children()
   </a>
 }

@@ -3,7 +3,7 @@ import time { Date }
 import widgets/dialog
 import ../book
 import ../rules/bottle { Fate }
-import ../rules/cellar { Bin, Cellar }
+import ../rules/cellar { Bin, Cellar, Party }
 import ../rules/ids { VintageId, WineId }
 import ../rules/refusal { Refusal }
 import ../rules/wine { Details }
@@ -15,6 +15,10 @@ pub type Form =
   | edit_wine(WineId, Details)
   | new_vintage(WineId)
   | vintage(VintageId, Job)
+  | new_party
+  | edit_party(Party)
+  | reserve(Party)
+  | settle(Party)
 
 // This is what a form does with a vintage that is already in the book.
 pub type Job = change | deliver | sell | move | recount | draw(Fate) | draw_from(position: Int)

@@ -7,6 +7,7 @@ import ./bin_form { BinForm }
 import ./bottle_forms { DeliveryForm, MoveForm, RecountForm, SaleForm }
 import ./dialogs { FormDialog, Job }
 import ./drawing { DrawForm, DrawFromForm }
+import ./party_forms { PartyForm, ReserveForm, SettleForm }
 import ./vintage_form { VintageForm }
 import ./wine_form { WineForm }
 
@@ -26,6 +27,10 @@ pub view OpenForm() {
     :edit_wine(id, details) => <WineForm key={id} id={id} saved={details}/>
     :new_vintage(wine) => <VintageForm wine={wine}/>
     :vintage(id, job) => <JobForm id={id} job={job}/>
+    :new_party => <PartyForm/>
+    :edit_party(party) => <PartyForm key={party.id} saved={party}/>
+    :reserve(party) => <ReserveForm key={party.id} party={party}/>
+    :settle(party) => <SettleForm key={party.id} party={party}/>
   }
 }
 
