@@ -7,6 +7,7 @@ import ./screens/racks
 import ./screens/register
 import ./screens/wine_page
 import ./screens/party_plans
+import ./screens/daybook
 import ./screens/tonight
 
 view NotFound(error: CallError) at else in Frame {

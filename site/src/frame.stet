@@ -22,6 +22,7 @@ pub view Frame(children: view()) {
         <NavLink href="/parties" section="parties">
           <Icon name={icons.party_popper}/>"Parties"
         </NavLink>
+        <NavLink href="/daybook" section="daybook"><Icon name={icons.book_open}/>"Daybook"</NavLink>
       </nav>
       <div class="row"><UndoButtons/></div>
     </header>

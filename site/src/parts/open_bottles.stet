@@ -13,7 +13,7 @@ pub view OpenBottles() {
   <section>
     <h2>"Open bottles"</h2>
     <ul class="open-bottles" tabindex="-1">
-      for opened in @open key "{Int(opened.vintage)}/{opened.position}" {
+      for opened in @open key opened.id() {
         <OpenBottle opened={opened}/>
       }
     </ul>

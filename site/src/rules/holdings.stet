@@ -56,6 +56,8 @@ pub fn opened_bottles(cellar: Cellar, is_wanted: fn(Bottle) -> Bool) -> List<Ope
   found
 }
 
+pub fn Opened.id(self) -> Text { "{Int(@vintage)}/{@position}" }
+
 pub fn Opened.is_tired(self, today: Date) -> Bool {
   time.days_between(@bottle.opened_on, today) > @wine.keeps_days
 }
