@@ -8,6 +8,7 @@ import ./screens/register
 import ./screens/wine_page
 import ./screens/party_plans
 import ./screens/daybook
+import ./screens/keeping
 import ./screens/tonight
 
 view NotFound(error: CallError) at else in Frame {

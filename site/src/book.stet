@@ -13,9 +13,16 @@ pub var today = local_today()
 pub var history = undo.History<Cellar>.new(max_steps: 30)
 
 // The area :unsent survives a browser that is killed, which the default one may not.
-live store =
-  storage.slot("cellar", sample_cellar(@today), area: :unsent, on.outside_change: forget_history())
+live store = storage.slot(
+  "cellar",
+  sample_cellar(@today),
+  area: :unsent,
+  shows_notice: false,
+  on.outside_change: forget_history(),
+)
 
+pub live is_unreadable = @store.is_unreadable
+pub live has_save_failed = @store.has_failed
 pub live cellar = @store.value
 pub live outlooks = outlook.outlooks(@cellar, @today).sorted_by(it => Int(it.wine.details.style))
 

@@ -5,6 +5,7 @@ import widgets/dialog
 import widgets/toasts
 import widgets/tooltips
 import ./book
+import ./forms/dialogs
 import ./forms/open_form { OpenForm }
 
 pub view Frame(children: view()) {
@@ -24,9 +25,22 @@ pub view Frame(children: view()) {
         </NavLink>
         <NavLink href="/daybook" section="daybook"><Icon name={icons.book_open}/>"Daybook"</NavLink>
       </nav>
-      <div class="row"><UndoButtons/></div>
+      <div class="row">
+        <UndoButtons/>
+        <a
+          class="button ghost icon end"
+          href="/settings"
+          aria-label="Settings and backups"
+          data-tip="Settings and backups"
+        >
+          <Icon name={icons.settings}/>
+        </a>
+      </div>
     </header>
-    <main class="flow">children()</main>
+    <main class="flow">
+      <Banners/>
+      children()
+    </main>
     <OpenForm/>
     <dialog.ConfirmDialog/>
     <toasts.ToastList class="screen-only"/>
@@ -40,6 +54,24 @@ view NavLink(section: Str, children: view(), ...a) {
   <a aria-current={if @is_current { "page" }} ...>
     children()
   </a>
+}
+
+view Banners() {
+  if book.has_save_failed {
+    <p class="alert danger screen-only" role="alert">
+      "This browser couldn't save the book. Download a backup before you close it."
+    </p>
+  }
+  if book.is_unreadable {
+    <p class="alert danger screen-only" role="alert">
+      "The saved book couldn't be read, so this is the sample. Restore a backup from the settings."
+    </p>
+  } else if book.cellar.is_sample {
+    <p class="sample screen-only">
+      "This is a sample cellar, so try anything. "
+      <button class="link" on.click={dialogs.show(:new_book)}>"Start my own book"</button>
+    </p>
+  }
 }
 
 view UndoButtons() {

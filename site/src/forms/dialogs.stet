@@ -19,6 +19,8 @@ pub type Form =
   | edit_party(Party)
   | reserve(Party)
   | settle(Party)
+  | rename
+  | new_book
 
 // This is what a form does with a vintage that is already in the book.
 pub type Job = change | deliver | sell | move | recount | draw(Fate) | draw_from(position: Int)

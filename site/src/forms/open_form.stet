@@ -4,6 +4,7 @@ import ../book
 import ../rules/holdings { find_holding }
 import ../rules/ids { VintageId }
 import ./bin_form { BinForm }
+import ./book_form { NewBookForm, RenameForm }
 import ./bottle_forms { DeliveryForm, MoveForm, RecountForm, SaleForm }
 import ./dialogs { FormDialog, Job }
 import ./drawing { DrawForm, DrawFromForm }
@@ -31,6 +32,8 @@ pub view OpenForm() {
     :edit_party(party) => <PartyForm key={party.id} saved={party}/>
     :reserve(party) => <ReserveForm key={party.id} party={party}/>
     :settle(party) => <SettleForm key={party.id} party={party}/>
+    :rename => <RenameForm/>
+    :new_book => <NewBookForm/>
   }
 }
 

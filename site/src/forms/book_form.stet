@@ -1,0 +1,38 @@
+// The forms that name the bistro.
+import router
+import ../book
+import ../rules/bins
+import ../rules/cellar { Cellar, tidy_name }
+import ./dialogs { FormDialog }
+
+pub view RenameForm() {
+  var name = book.cellar.bistro
+
+  fn save() {
+    typed = @name
+    dialogs.submit("Renamed the bistro.", (cellar, _) => cellar.bistro = tidy_name(typed))
+  }
+
+  <FormDialog heading="Rename the bistro" verb="Save" on.submit={save()}>
+    <label>"Name of the bistro" <input autofocus value={edit @name}/></label>
+  </FormDialog>
+}
+
+pub view NewBookForm() {
+  var name = ""
+
+  fn save() {
+    typed = @name
+    dialogs.submit("Started an empty book.", (cellar, _) => {
+      cellar = Cellar(tidy_name(typed))
+      _ = bins.add(edit cellar, "Main rack", 240)
+    })
+
+    if dialogs.open is none { router.push("/wines") }
+  }
+
+  <FormDialog heading="Start an empty book" verb="Erase and start" on.submit={save()}>
+    <p>"This replaces every wine, bin, party and record of {book.cellar.bistro}."</p>
+    <label>"Name of the bistro" <input autofocus value={edit @name}/></label>
+  </FormDialog>
+}

@@ -1,0 +1,19 @@
+import ./fixtures { today }
+import ./sample { sample_cellar }
+
+expect read_backup(json.encode(sample_cellar(today))) == sample_cellar(today)
+
+test "a backup that doesn't hang together is refused" {
+  var cellar = sample_cellar(today)
+  match each(0..7) {
+    0 => cellar.bins.clear()
+    1 => cellar.parties.clear()
+    2 => cellar.wines.truncate(1)
+    3 => cellar.last_id = 1
+    4 => cellar.wines[0].id = cellar.wines[1].id
+    5 => cellar.wines[0].details.bottle_size = 1500
+    else => cellar.bins[0].capacity = 1
+  }
+
+  expect read_backup(json.encode(cellar)) is none
+}

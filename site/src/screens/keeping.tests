@@ -1,0 +1,55 @@
+import test_tabs { BrowserTab, css, open_tab }
+import ../helpers { open_cellar }
+
+with test_tabs
+
+fn choose_file(tab: BrowserTab, contents: [u8]) {
+  tab.add_file("backup.json", "application/json", contents)
+  tab.click("Restore…")
+  tab.type(css("input[type=file]"), "backup.json")
+}
+
+test "the sample gives way to an empty book, in which every screen says what it lacks" {
+  tab = open_tab("/")
+  tab.click("Start my own book")
+  tab.type("Name of the bistro", "Chez Odile")
+  tab.click("Erase and start")
+  expect tab.is_visible("There are no wines yet. Add the first.")
+  expect not tab.is_visible("Start my own book")
+  for (link, sentence) in [
+    ("Tonight", "No wine is ready to serve yet."),
+    ("Forecast", "There is nothing to forecast until the cellar has bottles to serve."),
+    ("Bins", "0 of 240"),
+    ("Parties", "No party is booked."),
+    ("Daybook", "Nothing has been recorded yet."),
+  ] {
+    tab.click(link)
+    expect tab.is_visible(sentence)
+  }
+}
+
+test "a backup carries the book to another device" {
+  tab = open_cellar("/settings")
+  tab.click("Rename…")
+  tab.type("Name of the bistro", "Chez Vous")
+  tab.click("Save")
+  tab.click("Download")
+  phone = open_tab("/settings", browser: "phone")
+  choose_file(phone, "[1, 2]")
+  expect phone.is_visible("That file isn't a sound backup, so nothing was changed.")
+  choose_file(phone, tab.downloads()[0].body)
+  phone.click("Restore")
+  phone.click("Tonight")
+  expect phone.is_visible("Tonight at Chez Vous") and phone.is_visible("68 bottles")
+}
+
+test "she is told if the book can't be read, or can't be saved" {
+  tab = open_cellar("/")
+  tab.store(:unsent, "cellar", "torn page")
+  tab.reload()
+  expect tab.has_text(css("main > .alert.danger"), "couldn't be read")
+  full = open_tab("/", browser: "full")
+  full.set_storage_full(true)
+  full.click("Sell a bottle of Meursault 2019")
+  expect full.has_text(css("main > .alert.danger"), "couldn't save")
+}
