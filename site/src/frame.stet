@@ -5,11 +5,12 @@ import widgets/dialog
 import widgets/toasts
 import widgets/tooltips
 import ./book
+import ./commands
 import ./forms/dialogs
 import ./forms/open_form { OpenForm }
 
 pub view Frame(children: view()) {
-  <div class="shell side">
+  <div class="shell side" on.keydown={commands.press(event)}>
     <header class="screen-only dark">
       <a class="brand" href="/"><Icon name={icons.wine}/>"Cellar Book"</a>
       <nav aria-label="Sections">
@@ -25,23 +26,14 @@ pub view Frame(children: view()) {
         </NavLink>
         <NavLink href="/daybook" section="daybook"><Icon name={icons.book_open}/>"Daybook"</NavLink>
       </nav>
-      <div class="row">
-        <UndoButtons/>
-        <a
-          class="button ghost icon end"
-          href="/settings"
-          aria-label="Settings and backups"
-          data-tip="Settings and backups"
-        >
-          <Icon name={icons.settings}/>
-        </a>
-      </div>
+      <Tools/>
     </header>
     <main class="flow">
       <Banners/>
       children()
     </main>
     <OpenForm/>
+    <commands.WineFinder/>
     <dialog.ConfirmDialog/>
     <toasts.ToastList class="screen-only"/>
     <tooltips.Tooltips/>
@@ -72,6 +64,28 @@ view Banners() {
       <button class="link" on.click={dialogs.show(:new_book)}>"Start my own book"</button>
     </p>
   }
+}
+
+view Tools() {
+  <div class="row">
+    <UndoButtons/>
+    <button
+      class="ghost icon end"
+      aria-label="Go to a wine"
+      data-tip="Go to a wine"
+      on.click={commands.find_wine()}
+    >
+      <Icon name={icons.search}/>
+    </button>
+    <a
+      class="button ghost icon"
+      href="/settings"
+      aria-label="Settings and backups"
+      data-tip="Settings and backups"
+    >
+      <Icon name={icons.settings}/>
+    </a>
+  </div>
 }
 
 view UndoButtons() {

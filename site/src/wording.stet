@@ -13,9 +13,9 @@ pub fn bottles(count: Int) -> Text { count.with_noun("bottle", "bottles") }
 pub fn milliliters(amount: Int) -> Text { "{locale.number(amount)} ml" }
 pub fn centiliters(amount: Int) -> Text { "{locale.number(F64(amount) / 10.0)} cl" }
 
-pub fn origin(wine: Details) -> Text {
-  [wine.producer, wine.region].filter(part => not part.is_empty()).join(" · ")
-}
+pub fn origin(wine: Details) -> Text { joined([wine.producer, wine.region]) }
+
+pub fn joined(parts: [Text]) -> Text { parts.filter(part => not part.is_empty()).join(" · ") }
 
 pub fn bin_name(cellar: Cellar, id: BinId) -> Text { cellar.bin(id)?.name else "an unknown bin" }
 

@@ -9,7 +9,7 @@ import ../parts/vintage_card { VintageCard }
 import ../parts/wine_forecast { WineForecast }
 import ../rules/ids { WineId }
 import ../rules/wine { Wine }
-import ../wording { centiliters, origin }
+import ../wording { centiliters, joined, origin }
 
 view WinePage(id: Int) at "/wines/{id}" in Frame {
   if book.outlooks.first_where(it => it.wine.id == WineId(id)) is some(outlook) {
@@ -50,7 +50,7 @@ view Heading(wine: Wine) {
   <header>
     <hgroup>
       <h1>{wine.details.name}</h1>
-      <p>{@facts.filter(fact => not fact.is_empty()).join(" · ")}</p>
+      <p>{joined(@facts)}</p>
     </hgroup>
     <div class="row">
       <button
