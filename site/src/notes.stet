@@ -39,25 +39,27 @@ pub fn glass_note(outlook: Outlook) -> Note? {
   }
 
   title = outlook.wine.title_of(outlook.vintage(suggestion.vintage))
-  is_in_the_way = outlook.outlasting(suggestion.vintage) == 0
-  reason = if is_in_the_way { "It is holding up its successor. " } else { "" }
+  reason = if suggestion.is_in_the_way { "It is holding up its successor. " } else { "" }
   Note { wine: outlook.wine.id, title, text: reason + text, due: suggestion.fades }
 }
 
 pub fn gap_notes(outlook: Outlook) -> List<Note> {
   var notes = outlook.gaps().map(gap => gap_note(outlook, gap))
-  if outlook.runs.last() is some(run)
-      and run.until <= outlook.today.day_number() + days_to_reorder {
-    text = "It runs out around {roughly(run.until, outlook.today)}, with no vintage to follow."
-    notes.push(Note {
-      wine: outlook.wine.id,
-      title: outlook.wine.details.name,
-      text,
-      due: run.until,
-    })
+  if reorder_note(outlook) is some(note) { notes.push(note) }
+  notes
+}
+
+// A wine that has run out stays flagged for as long as its last sales are recent.
+fn reorder_note(outlook: Outlook) -> Note? {
+  (wine, title, today) = (outlook.wine.id, outlook.wine.details.name, outlook.today.day_number())
+  if outlook.lots.is_empty() and outlook.used.ml > 0 {
+    return Note { wine, title, text: "There is none left to serve.", due: today }
   }
 
-  notes
+  due = (try outlook.runs.last()).until
+  if due > today + days_to_reorder { return none }
+  text = "It runs out around {roughly(due, outlook.today)}, with no vintage to follow."
+  Note { wine, title, text, due }
 }
 
 fn gap_note(outlook: Outlook, gap: Gap) -> Note {

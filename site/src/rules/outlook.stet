@@ -75,15 +75,24 @@ pub fn Outlook.total_outlasting(self) -> Int { @lots.sum(lot => @outlasting(lot.
 
 // Pouring `vintage` now, and its successors in turn, would save `bottles` from fading, the first
 // of them on the day `fades`. `glasses_a_week` is none if no likely number would save them all.
-pub data Suggestion { vintage: VintageId, glasses_a_week: Int?, bottles: Int, fades: Int }
+// With `is_in_the_way`, those bottles are all its successors'.
+pub data Suggestion {
+  vintage: VintageId,
+  is_in_the_way: Bool,
+  glasses_a_week: Int?,
+  bottles: Int,
+  fades: Int,
+}
 
 pub fn Outlook.suggestion(self) -> Suggestion? {
   today = @today.day_number()
   pressing = @lots.filter(lot => lot.ready <= today < lot.fades <= today + days_of_notice)
   fading = pressing.filter(lot => @outlasting(lot.vintage) > 0)
+  vintage = (try @wine.glass_vintage(@today)).id
   Suggestion {
     fades: try fading.map(lot => lot.fades).min(),
-    vintage: (try @wine.glass_vintage(@today)).id,
+    vintage,
+    is_in_the_way: fading.all(lot => lot.vintage != vintage),
     glasses_a_week: @glasses_to_save(pressing),
     bottles: fading.sum(lot => @outlasting(lot.vintage)),
   }

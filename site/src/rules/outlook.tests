@@ -31,6 +31,9 @@ test "to save a successor, it suggests pouring the vintage that stands in its wa
   wine.in_service = VintageId(2018)
   suggestion = at_pace(wine, 1).suggestion() else panic("there should be a suggestion")
   expect (suggestion.vintage, suggestion.bottles) == (VintageId(2018), 3)
+  expect suggestion.is_in_the_way
+  wine.vintages[0].window.through = 2025
+  expect at_pace(wine, 1).suggestion()?.is_in_the_way == true
 }
 
 test "nothing is suggested that is safe, far off, too young or already past its best" {

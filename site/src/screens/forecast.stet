@@ -18,6 +18,6 @@ view Forecast() at "/forecast" in Frame {
     <p class="empty">"There is nothing to forecast until the cellar has bottles to serve."</p>
   } else {
     <Timeline outlooks={@stocked}/>
-    <Advice outlooks={@stocked}/>
+    <Advice outlooks={book.outlooks}/>
   }
 }

@@ -1,6 +1,8 @@
 import test_tabs { BrowserTab, css }
 import ../helpers { open_cellar, open_with, small_cellar }
+import ../rules/fixtures { day }
 import ../rules/parties
+import ../rules/service
 
 with test_tabs
 
@@ -68,4 +70,18 @@ test "it tells of a wine that has faded, one that isn't ready, and one with no s
     "There is nothing to serve until the 2010 is ready in 2030.",
     "It runs out around May 10, with no vintage to follow.",
   ]
+}
+
+test "it tells of a wine that has sold out, and one that doesn't sell" {
+  var cellar = small_cellar()
+  rack = cellar.bins[0].id
+  (tavel, pauillac) = (cellar.wines[1].vintages[1].id, cellar.wines[2].vintages[0].id)
+  service.sell(edit cellar, day("2027-02-20"), tavel, rack, 24)
+  service.deliver(edit cellar, day("2027-01-01"), pauillac, rack, 3)
+  tab = open_with(cellar, "/forecast")
+  expect tab.texts(css(".gaps strong")) == ["Tavel", "Morgon"]
+  expect tab.texts(css(".gaps p"))[0] == "There is none left to serve."
+  expect tab.texts(css(".fading p"))
+    == ["It isn't selling, so 3 bottles will be left at the end of 2040."]
+  expect tab.texts(css("[aria-label=Pauillac] .dates")) == ["not selling"]
 }

@@ -66,13 +66,17 @@ view OnTheList() {
   live found = offers(book.cellar.wines, book.today)
     .filter(offer => text_search.contains("{offer.title} {offer.wine.producer}", @search.trim()))
 
+  live pushed = book.outlooks.filter_map(outlook => outlook.suggestion()?.vintage)
+
   <section>
     <header>
       <h2>"On the list"</h2>
       <input type="search" aria-label="Find a wine" placeholder="Find a wine" value={edit @search}/>
     </header>
     <ul class="offers" tabindex="-1">
-      for offer in @found key offer.vintage.id { <OfferRow offer={offer}/> }
+      for offer in @found key offer.vintage.id {
+        <OfferRow offer={offer} is_pushed={@pushed.has(offer.vintage.id)}/>
+      }
     </ul>
     if @found.is_empty() {
       <p class="empty">
@@ -86,7 +90,8 @@ view OnTheList() {
   </section>
 }
 
-view OfferRow(offer: Offer) {
+// A wine that is pushed can be poured by the glass even if the printed list doesn't offer that.
+view OfferRow(offer: Offer, is_pushed: Bool) {
   live stock = offer.vintage.stock
 
   fn sell_bottle() {
@@ -108,10 +113,11 @@ view OfferRow(offer: Offer) {
     <span class="dot wine-{offer.wine.style.name}"></span>
     <div class="what">
       <strong><WineLink wine={offer.wine_id}>{offer.title}</WineLink></strong>
+      if is_pushed { " " <span class="badge warning">"Push"</span> }
       <small>{whereabouts(offer)}</small>
     </div>
     <div class="buttons">
-      if offer.has_glass {
+      if offer.has_glass or is_pushed {
         <button aria-label="Pour a glass of {offer.title}" on.click={pour_glass()}>
           <Icon name={icons.wine}/>"Glass"
         </button>

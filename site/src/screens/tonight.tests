@@ -56,3 +56,10 @@ test "the search finds a wine by its grower" {
   tab.type("Find a wine", "Pauillac")
   expect tab.is_visible("Nothing on the list has that name.")
 }
+
+test "a wine that she is told to push can be poured at once" {
+  tab = open_cellar("/")
+  expect tab.texts(css(".what:has(.badge) strong")) == ["Tavel 2024"]
+  tab.click("Pour a glass of Tavel 2024")
+  expect tab.texts(css(".open-bottles .left")) == ["600 ml left"]
+}
