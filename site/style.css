@@ -12,16 +12,17 @@
   --missing: light-dark(#b3261e, #ff8f86);
 }
 
-/* Whatever draws a wine takes its color, and that of text on it, from one of these. */
-.wine-sparkling { --wine: #e9dca8; --on-wine: #33290a }
-.wine-white { --wine: #d3cf74; --on-wine: #2c2b08 }
-.wine-rose { --wine: #efa9a0; --on-wine: #431712 }
-.wine-red { --wine: light-dark(#822239, #ad3a55); --on-wine: #fff }
-.wine-sweet { --wine: #e0a63c; --on-wine: #352203 }
+/* Whatever draws a wine takes its color from one of these. */
+.wine-sparkling { --wine: #e9dca8 }
+.wine-white { --wine: #d3cf74 }
+.wine-rose { --wine: #efa9a0 }
+.wine-red { --wine: light-dark(#822239, #ad3a55) }
+.wine-sweet { --wine: #e0a63c }
 
 .dot { display: inline-block; flex: none; width: 0.75rem; height: 0.75rem; border-radius: 50%; background: var(--wine); box-shadow: inset 0 0 0 1px #0003 }
 .cards { display: grid; gap: 1rem; grid-template-columns: repeat(auto-fill, minmax(min(19rem, 100%), 1fr)); outline: none }
 .field-pairs { display: grid; gap: 1rem; grid-template-columns: repeat(2, minmax(0, 1fr)); align-items: end }
+.field-pairs label:has([role="combobox"]) { margin-bottom: -0.375rem }
 .stats dd:first-of-type { font-family: var(--font-heading) }
 
 h1, h2, h3 { font-family: var(--font-heading) }

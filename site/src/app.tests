@@ -1,4 +1,4 @@
-import test_tabs { open_tab }
+import test_tabs { css, open_blank_tab, open_tab, wait }
 
 with test_tabs
 
@@ -6,4 +6,36 @@ test "a wrong address leads back to the cellar" {
   tab = open_tab("/attic")
   tab.click("Back to the cellar")
   expect tab.address() == "/"
+}
+
+const addresses = [
+  "/", "/list", "/forecast", "/wines", "/wines/15", "/bins", "/parties", "/daybook", "/settings",
+]
+
+test "every screen fits a small phone" {
+  set_time_limit(2m)
+  tab = open_tab("/")
+  tab.resize(360, 740)
+  for address in addresses {
+    tab.visit(address)
+    expect not tab.title().starts_with("Not found") and not tab.overflows_horizontally(css("html"))
+  }
+}
+
+test "the day's figures start again at midnight in Paris" {
+  set_time_limit(2m)
+  tab = open_blank_tab()
+  tab.set_time_zone("Europe/Paris")
+  tab.visit("/")
+  tab.click("Sell a bottle of Meursault 2019")
+  wait(13h + 50m)
+  expect tab.texts(css(".stats dd"))[..2] == ["441 bottles", "1 bottle"]
+  wait(20m)
+  expect tab.is_visible("Tuesday, March 2, 2027")
+  expect tab.texts(css(".stats dd"))[..2] == ["441 bottles", "0 bottles"]
+}
+
+test "random use breaks nothing" {
+  set_time_limit(5m)
+  open_tab(addresses[each(0..addresses.size)]).run_random_steps(40)
 }

@@ -20,7 +20,9 @@ view WinePage(id: Int) at "/wines/{id}" in Frame {
       <p class="empty">"Add a vintage, with its drinking window and its bottles."</p>
     }
     <div class="cards">
-      for vintage in wine.vintages { <VintageCard wine={wine} vintage={vintage}/> }
+      for vintage in wine.vintages.sorted_by(it => it.stock.is_gone()) {
+        <VintageCard wine={wine} vintage={vintage}/>
+      }
     </div>
     if not outlook.lots.is_empty() { <WineForecast outlook={outlook}/> }
   } else {
