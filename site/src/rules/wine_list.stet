@@ -17,6 +17,10 @@ spec fn can_sell(vintage: Vintage, today: Date) -> Bool {
   vintage.window.from <= today.year and has_unreserved_bottle(vintage)
 }
 
+spec fn has_bottle_to_sell(wine: Wine, today: Date) -> Bool {
+  any vintage in wine.vintages { can_sell(vintage, today) }
+}
+
 spec fn can_pour(vintage: Vintage, today: Date) -> Bool {
   vintage.window.from <= today.year and (has_unreserved_bottle(vintage) or has_open_wine(vintage))
 }
@@ -46,6 +50,7 @@ pub fn glass_line(wine: Wine, today: Date) -> Line? {
 
 pub fn by_the_bottle(wines: [Wine], today: Date) -> List<Line> {
   claim every line in result { can_sell(line.vintage, today) }
+  claim result.size == wines.count(wine => has_bottle_to_sell(wine, today))
 
   in_list_order(wines.filter_map(wine => bottle_line(wine, today)))
 }
