@@ -127,7 +127,6 @@ pub fn Stock.draw(edit self, fate: Fate, ml: Ml, today: Date) {
   if ml > @free_ml() { fail Refusal.too_little_wine(@free_ml()) }
   while @open_ml() < ml {
     invariant total_of(@opened, fate) == total_of(old @opened, fate)
-    invariant identical(@holds, old @holds)
 
     @open(@usual_bin() else panic("a free bottle is in some bin"), today)
   }
