@@ -32,6 +32,7 @@ test "the bars are drawn on the days that they stand for" {
   expect days_drawn(tab, "Morgon", "gap") == [(70.0, 306.0)]
   expect days_drawn(tab, "Morgon", "window") == [(0.0, 365.0), (0.0, 365.0), (306.0, 365.0)]
   expect days_drawn(tab, "Tavel", "window") == [(0.0, 306.0)]
+  expect days_drawn(tab, "Tavel", "in-time") == [(0.0, 306.0)]
   expect days_drawn(tab, "Tavel", "too-late") == [(306.0, 365.0)]
 }
 

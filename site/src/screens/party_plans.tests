@@ -60,3 +60,20 @@ test "settling a party sells what was drunk, and frees the rest" {
   expect tab.texts(css(".stats dd")) == ["64 bottles", "4 bottles", "0 ml", "0 ml"]
   expect tab.texts(css(".offers small")).last() == "2 free, next from Rack"
 }
+
+test "each party has its own bottles, which are judged by its own day" {
+  tab = open_cellar("/parties")
+  tab.click("Add a party")
+  tab.type("Name", "Jubilee")
+  tab.type("Day", "2027-12-31")
+  tab.click("Save")
+  reserve(tab, "Wedding", "Tavel 2024 (24 free)", "3")
+  reserve(tab, "Jubilee", "Tavel 2024 (21 free)", "5")
+  expect tab.texts(css(".parties li div"))
+    == ["3 × Tavel 2024", "6 × Pauillac 2010", "5 × Tavel 2024"]
+  tab.click("More for Jubilee")
+  tab.click("Edit the party…")
+  tab.type("Day", "2028-01-01")
+  tab.click("Save")
+  expect tab.texts(css(".parties .warning")) == ["It will be past its best."]
+}

@@ -1,5 +1,6 @@
 import test_tabs { css }
-import ../helpers { open_cellar }
+import ../helpers { open_cellar, open_with, small_cellar }
+import ../rules/service
 
 with test_tabs
 
@@ -27,4 +28,13 @@ test "a bin is added, renamed and removed" {
   tab.click("Save")
   tab.click("Remove Fridge")
   expect tab.texts(css(".racks h2")) == ["Rack", "Landing"]
+}
+
+test "a vintage that lies in two bins is counted in each" {
+  var cellar = small_cellar()
+  service.move(edit cellar, cellar.wines[0].vintages[1].id, cellar.bins[0].id, cellar.bins[1].id, 5)
+  tab = open_with(cellar, "/bins")
+  expect tab.texts(css(".fill")) == ["63 of 100", "5 of 6"]
+  expect tab.texts(css(".racks li b")) == ["2", "7", "24", "24", "6", "5"]
+  expect tab.count(css("[aria-label=Fridge] .full")) == 5
 }

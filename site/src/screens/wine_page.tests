@@ -1,5 +1,5 @@
 import test_tabs { BrowserTab, css, open_tab }
-import ../helpers { open_cellar, open_wine }
+import ../helpers { open_cellar, open_wine, open_with, small_cellar }
 
 with test_tabs
 
@@ -70,4 +70,21 @@ test "removing a wine asks first, and a form about it in another tab gives up" {
   tab.click("Remove")
   expect tab.texts(css("tbody strong")) == ["Pauillac", "Tavel"]
   expect other.is_visible("It was removed in another tab.")
+}
+
+test "a vintage past its best is marked, unless it is gone" {
+  var cellar = small_cellar()
+  cellar.wines[1].vintages[1].window.through = 2026
+  tab = open_with(cellar, "/wines/{Int(cellar.wines[1].id)}")
+  expect tab.texts(css(".vintage .badge")) == ["On the list", "Past its best", "Gone"]
+}
+
+test "a removed vintage takes its lines in the daybook with it" {
+  tab = open_wine("Morgon")
+  tab.click("More for 2022")
+  tab.click("Remove the vintage…")
+  tab.click("Remove")
+  tab.click("Daybook")
+  expect tab.texts(css("tbody td:nth-child(2)"))
+    == ["Pauillac 2010", "Tavel 2024", "Morgon 2025", "Morgon 2020"]
 }
