@@ -36,9 +36,10 @@ td:has(.row-link) { padding-block: 0.45rem }
 
 /* In the right-hand corner, a toast's Undo would land on the buttons that are pressed all evening. */
 @media (min-width: 60rem) {
-  .toasts { --toasts-inset: auto auto 1rem 15.5rem }
+  .toasts { --toasts-inset: auto auto 4rem 1rem }
 }
 
 @media print {
+  :root { --background: #fff }
   .screen-only { display: none !important }
 }

@@ -31,6 +31,7 @@ aside h3 { margin: 1.25rem 0 0.25rem; font: 600 0.75rem var(--font-sans); letter
 @media print {
   .desk { display: block }
   .carte { padding: 0 2.5rem; background: none; outline: none; box-shadow: none }
-  .carte h3 { margin: 0.8rem 0 0.2rem }
+  .carte h3 { margin: 0.5rem 0 0 }
+  .carte footer { margin-top: 0.75rem }
   .carte li { margin-block: 0.3rem; line-height: 1.15 }
 }
