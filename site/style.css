@@ -19,9 +19,27 @@
 .wine-red { --wine: light-dark(#822239, #ad3a55) }
 .wine-sweet { --wine: #e0a63c }
 
-.dot { display: inline-block; flex: none; width: 0.75rem; height: 0.75rem; border-radius: 50%; background: var(--wine); box-shadow: inset 0 0 0 1px #0003 }
-.cards { display: grid; gap: 1rem; grid-template-columns: repeat(auto-fill, minmax(min(19rem, 100%), 1fr)); outline: none }
-.field-pairs { display: grid; gap: 1rem; grid-template-columns: repeat(2, minmax(0, 1fr)); align-items: end }
+.dot {
+  display: inline-block;
+  flex: none;
+  width: 0.75rem;
+  height: 0.75rem;
+  border-radius: 50%;
+  background: var(--wine);
+  box-shadow: inset 0 0 0 1px #0003;
+}
+.cards {
+  display: grid;
+  gap: 1rem;
+  grid-template-columns: repeat(auto-fill, minmax(min(19rem, 100%), 1fr));
+  outline: none;
+}
+.field-pairs {
+  display: grid;
+  gap: 1rem;
+  grid-template-columns: repeat(2, minmax(0, 1fr));
+  align-items: end;
+}
 .field-pairs label:has([role="combobox"]) { margin-bottom: -0.375rem }
 .stats dd:first-of-type { font-family: var(--font-heading) }
 

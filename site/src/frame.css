@@ -3,4 +3,10 @@
 nav { margin-block-start: 0; background: #35101a }
 nav a { color: #dcc5c3 }
 nav a[aria-current] { background: #ffffff1c; color: #fff }
-.sample { max-width: none; padding: 0.45rem 0.9rem; border: 1px dashed var(--input); border-radius: var(--radius); color: var(--muted-foreground) }
+.sample {
+  max-width: none;
+  padding: 0.45rem 0.9rem;
+  border: 1px dashed var(--input);
+  border-radius: var(--radius);
+  color: var(--muted-foreground);
+}

@@ -1,5 +1,13 @@
 ul { display: grid; gap: 0.6rem; list-style: none; margin: 0; padding: 0; outline: none }
-li { display: flex; gap: 1.1rem; align-items: center; padding: 0.7rem 1.1rem; background: var(--card); border: 1px solid var(--border); border-radius: var(--radius) }
+li {
+  display: flex;
+  gap: 1.1rem;
+  align-items: center;
+  padding: 0.7rem 1.1rem;
+  background: var(--card);
+  border: 1px solid var(--border);
+  border-radius: var(--radius);
+}
 .account { display: grid; gap: 0.1rem; justify-items: start; overflow-wrap: anywhere }
 .account p { margin: 0 }
 .account small { color: var(--muted-foreground) }
@@ -17,7 +25,10 @@ li { display: flex; gap: 1.1rem; align-items: center; padding: 0.7rem 1.1rem; ba
   background: linear-gradient(#6d5a45 9px, light-dark(#dde3d8, #454c44) 0);
   clip-path: path("M10 0h10v23c0 9 10 9 10 22v56q0 3-3 3h-24q-3 0-3-3v-56c0-13 10-13 10-22z");
 }
-.level { flex: 1; background: linear-gradient(90deg, #0000 4px, #fff4 6px, #0000 11px, #0002), var(--wine) }
+.level {
+  flex: 1;
+  background: linear-gradient(90deg, #0000 4px, #fff4 6px, #0000 11px, #0002), var(--wine);
+}
 
 @media (prefers-reduced-motion: no-preference) {
   .level { transition: height 0.5s ease-out }

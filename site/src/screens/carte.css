@@ -15,18 +15,50 @@ ul { list-style: none; margin: 0; padding: 0 }
 .carte header, .carte footer { display: block; text-align: center }
 .carte h2 { font-size: 2.4rem; font-weight: 400; color: #7b1e34; overflow-wrap: anywhere }
 .carte section { display: block; margin: 0 }
-.carte header p { margin: 0.25rem auto 0; letter-spacing: 0.3em; text-transform: uppercase; font-size: 0.8rem }
-.carte h3 { margin: 1.6rem 0 0.6rem; text-align: center; font: italic 1.4rem var(--font-heading); color: #7b1e34; break-after: avoid }
+.carte header p {
+  margin: 0.25rem auto 0;
+  letter-spacing: 0.3em;
+  text-transform: uppercase;
+  font-size: 0.8rem;
+}
+.carte h3 {
+  margin: 1.6rem 0 0.6rem;
+  text-align: center;
+  font: italic 1.4rem var(--font-heading);
+  color: #7b1e34;
+  break-after: avoid;
+}
 .carte footer { margin-top: 2rem; font-size: 0.85rem; font-style: italic; color: #6b5a5c }
-.carte li { display: grid; grid-template-columns: auto 1fr minmax(2.8rem, auto); column-gap: 0.5rem; align-items: baseline; margin-block: 0.55rem; line-height: 1.3; break-inside: avoid }
+.carte li {
+  display: grid;
+  grid-template-columns: auto 1fr minmax(2.8rem, auto);
+  column-gap: 0.5rem;
+  align-items: baseline;
+  margin-block: 0.55rem;
+  line-height: 1.3;
+  break-inside: avoid;
+}
 .name, .price { font-size: 1.1rem; overflow-wrap: anywhere }
 .price { text-align: end; white-space: nowrap }
-.measure { display: flex; gap: 0.5rem; align-items: baseline; white-space: nowrap; font-size: 0.85rem; color: #6b5a5c }
+.measure {
+  display: flex;
+  gap: 0.5rem;
+  align-items: baseline;
+  white-space: nowrap;
+  font-size: 0.85rem;
+  color: #6b5a5c;
+}
 .measure::before { content: ""; flex: 1; border-bottom: 1px dotted #a39092 }
 .origin { grid-column: 1 / -1; font-style: italic; font-size: 0.92rem; color: #6b5a5c }
 
 aside { flex: 1 1 14rem }
-aside h3 { margin: 1.25rem 0 0.25rem; font: 600 0.75rem var(--font-sans); letter-spacing: 0.06em; text-transform: uppercase; color: var(--primary-text) }
+aside h3 {
+  margin: 1.25rem 0 0.25rem;
+  font: 600 0.75rem var(--font-sans);
+  letter-spacing: 0.06em;
+  text-transform: uppercase;
+  color: var(--primary-text);
+}
 
 @media print {
   .desk { display: block }
