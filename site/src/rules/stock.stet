@@ -23,6 +23,10 @@ pub type Stock {
   // No party is promised a bottle that isn't there.
   claim @holds.values().sum() <= @racks.values().sum()
   claim every bottle in @opened { bottle.size == @size }
+  // No opened bottle is forgotten, and what was recorded of one is never taken back.
+  claim every method { carries_on(old @opened, @opened) and @size == old @size }
+  // Only opening a bottle and drawing wine write in that record.
+  claim every method except [open, draw, draw_from] { @opened == old @opened }
 
 pub Stock is Json
 
@@ -34,7 +38,12 @@ pub fn Stock.free(self) -> Int { @sealed() - @reserved() }
 pub fn Stock.in_bin(self, bin: BinId) -> Count { @racks.get(bin) else 0 }
 pub fn Stock.held_for(self, party: PartyId) -> Count { @holds.get(party) else 0 }
 
-pub fn Stock.total(self, fate: Fate) -> Int { @opened.sum(bottle => bottle.amount(fate)) }
+pub fn Stock.total(self, fate: Fate) -> Int {
+  claim result == total_of(@opened, fate)
+
+  @opened.sum(bottle => bottle.amount(fate))
+}
+
 pub fn Stock.open_ml(self) -> Int { @opened.sum(bottle => bottle.left) }
 
 pub fn Stock.is_gone(self) -> Bool { @sealed() == 0 and @open_ml() == 0 }
@@ -65,6 +74,8 @@ pub fn Stock.sell(edit self, bin: BinId, bottles: Count) {
 }
 
 pub fn Stock.write_off(edit self, bin: BinId, bottles: Count) {
+  claim succeeds == (bottles <= old @free() and bottles <= old @in_bin(bin))
+  claim if fails { identical(self, old self) } else { @lost == old @lost + bottles }
   claim identical(@holds, old @holds)
 
   @check_can_take(bin, bottles)
@@ -100,7 +111,10 @@ pub fn Stock.usual_bin(self) -> BinId? {
 }
 
 pub fn Stock.open(edit self, bin: BinId, today: Date) {
-  claim identical(@holds, old @holds)
+  claim succeeds == (old @free() > 0 and old @in_bin(bin) > 0)
+  claim if fails { identical(self, old self) } else { @opened.size == old @opened.size + 1 }
+  claim only_unseals(old self, self)
+  claim every fate: Fate { total_of(@opened, fate) == total_of(old @opened, fate) }
 
   @check_can_take(bin, 1)
   @racks[bin] = @in_bin(bin) - 1
@@ -109,10 +123,11 @@ pub fn Stock.open(edit self, bin: BinId, today: Date) {
 
 // `position` is the bottle's place in `opened`.
 pub fn Stock.draw_from(edit self, position: Int, fate: Fate, ml: Ml) {
-  claim if fails { identical(self, old self) }
-  claim if succeeds {
-    @total(fate) == old @total(fate) + ml and @open_ml() == old @open_ml() - ml
-  }
+  claim succeeds == (0 <= position < old @opened.size and ml <= (old @opened)[position].left)
+  claim if fails { identical(self, old self) } else { is_drawn(old @opened, @opened, fate, ml) }
+  claim if succeeds { @open_ml() == old @open_ml() - ml }
+  claim identical(self, Stock { ..old self, opened: @opened })
+  claim every at, bottle in old @opened { at == position or @opened[at] == bottle }
 
   left = @opened.get(position)?.left else fail Refusal.missing
   if ml > left { fail Refusal.too_little_in_bottle(left) }
@@ -121,12 +136,19 @@ pub fn Stock.draw_from(edit self, position: Int, fate: Fate, ml: Ml) {
 
 // Empties the open bottles first, from the oldest, and opens others only as they are needed.
 pub fn Stock.draw(edit self, fate: Fate, ml: Ml, today: Date) {
-  claim if succeeds { total_of(@opened, fate) == total_of(old @opened, fate) + ml }
-  claim identical(@holds, old @holds)
+  claim succeeds == (ml <= unreserved_ml(old self))
+  claim if fails { identical(self, old self) } else { is_drawn(old @opened, @opened, fate, ml) }
+  claim if succeeds { unreserved_ml(self) == unreserved_ml(old self) - ml }
+  claim only_unseals(old self, self)
+
+  // No bottle is opened that wasn't needed.
+  claim @opened.size == old @opened.size or left_in(@opened) < @size
 
   if ml > @free_ml() { fail Refusal.too_little_wine(@free_ml()) }
   while @open_ml() < ml {
-    invariant total_of(@opened, fate) == total_of(old @opened, fate)
+    invariant is_drawn(old @opened, @opened, fate, 0) and carries_on(old @opened, @opened)
+    invariant unreserved_ml(self) == unreserved_ml(old self) and only_unseals(old self, self)
+    invariant @opened.size == old @opened.size or left_in(@opened) < ml + @size
 
     @open(@usual_bin() else panic("a free bottle is in some bin"), today)
   }
@@ -136,17 +158,43 @@ pub fn Stock.draw(edit self, fate: Fate, ml: Ml, today: Date) {
 
 fn drain(edit bottles: List<Bottle>, fate: Fate, ml: Ml) {
   proved require ml <= left_in(bottles)
-  claim total_of(bottles, fate) == total_of(old bottles, fate) + ml
-  claim bottles.size == old bottles.size
-  claim every i in 0..bottles.size { bottles[i].size == (old bottles)[i].size }
+  claim is_drawn(old bottles, bottles, fate, ml) and left_in(bottles) == left_in(old bottles) - ml
+  claim bottles.size == old bottles.size and carries_on(old bottles, bottles)
 
   var wanted = ml
   for at in 0..bottles.size {
-    invariant total_of(bottles, fate) + wanted == total_of(old bottles, fate) + ml
+    invariant is_drawn(old bottles, bottles, fate, ml - wanted)
+    invariant left_in(bottles) == left_in(old bottles) - (ml - wanted)
     invariant wanted <= left_in(bottles[at..])
 
     wanted -= bottles[at].draw(fate, wanted)
   }
+}
+
+// Each bottle is still in its place, and none of its three totals has gone down.
+pub spec fn carries_on(before: [Bottle], after: [Bottle]) -> Bool {
+  before.size <= after.size and every at, was in before {
+    now = after[at]
+    now.size == was.size
+      and now.opened_on == was.opened_on
+      and now.poured >= was.poured
+      and now.cooked >= was.cooked
+      and now.discarded >= was.discarded
+  }
+}
+
+// The total for `fate` has grown by `ml`, and the other two are as they were.
+pub spec fn is_drawn(before: [Bottle], after: [Bottle], fate: Fate, ml: Int) -> Bool {
+  every counted: Fate {
+    total_of(after, counted) == total_of(before, counted) + (if counted == fate { ml } else { 0 })
+  }
+}
+
+// Any bottle that has left the racks was opened, and wasn't a party's.
+spec fn only_unseals(before: Stock, after: Stock) -> Bool {
+  identical(after.holds, before.holds)
+    and (after.size, after.received, after.sold, after.lost)
+      == (before.size, before.received, before.sold, before.lost)
 }
 
 spec fn total_of(bottles: [Bottle], fate: Fate) -> Int {
@@ -154,3 +202,12 @@ spec fn total_of(bottles: [Bottle], fate: Fate) -> Int {
 }
 
 spec fn left_in(bottles: [Bottle]) -> Int { bottles.sum(bottle => bottle.left) }
+
+// These two read the stock's own fields, so that they share no helper with the code.
+pub spec fn unreserved_bottles(stock: Stock) -> Int {
+  stock.racks.values().sum() - stock.holds.values().sum()
+}
+
+pub spec fn unreserved_ml(stock: Stock) -> Int {
+  unreserved_bottles(stock) * stock.size + left_in(stock.opened)
+}

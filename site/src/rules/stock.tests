@@ -44,3 +44,19 @@ test "bottles move only from a bin that has them" {
   stock.move(rack, rack, 1)
   expect (stock.in_bin(rack), stock.in_bin(fridge)) == (1, 3)
 }
+
+test "a saved stock that doesn't add up can't be read" {
+  var stock = stock_of(3, 0)
+  stock.reserve(wedding, 2)
+  stock.draw(:poured, 120, monday)
+  saved = json.encode(stock)
+  expect json.try_decode<Stock>(saved) == stock
+  for (sound, unsound) in [
+    (`"received":3`, `"received":4`),
+    (`"holds":[[3,2]]`, `"holds":[[3,3]]`),
+    (`{"size":750`, `{"size":700`),
+  ] {
+    expect saved.contains(sound)
+    expect json.try_decode<Stock>(saved.replace(sound, unsound)) is none
+  }
+}
