@@ -4,7 +4,9 @@ import storage
 import time { Date }
 import extra/undo
 import widgets/toasts
+import ./rules/accounts
 import ./rules/cellar { Cellar }
+import ./rules/ids { VintageId, WineId }
 import ./rules/outlook
 import ./rules/refusal { Refusal }
 import ./rules/sample { sample_cellar }
@@ -40,7 +42,7 @@ task follow_the_calendar {
 }
 
 // Makes a change as one step that can be undone. If it is refused, nothing is saved.
-pub fn change(summary: Str, make_change: pure fn(edit Cellar, Date) fails Refusal) {
+fn take_step(summary: Str, make_change: pure fn(edit Cellar, Date) fails Refusal) {
   day = local_today()
   @today = day
   before = @store.change(saved => {
@@ -53,10 +55,32 @@ pub fn change(summary: Str, make_change: pure fn(edit Cellar, Date) fails Refusa
   announce(summary)
 }
 
+// A change that could lose an opened bottle won't pass `stet prove`.
+pub fn change(summary: Str, make_change: pure fn(edit Cellar, Date) fails Refusal) {
+  take_step(summary, (cellar, today) => accounts.apply(edit cellar, today, make_change))
+}
+
 // This is `change` for a button, which has no form to show a refusal in.
 pub fn record(summary: Str, make_change: pure fn(edit Cellar, Date) fails Refusal) {
-  change(summary, make_change) catch refusal { toasts.show(refusal.message(), kind: :error) }
+  change(summary, make_change) catch refusal { show_refusal(refusal) }
 }
+
+// These three are the only changes that erase history, so the screens ask her first.
+pub fn remove_vintage(summary: Str, id: VintageId) {
+  take_step(summary, (cellar, _) => cellar.remove_vintage(id)) catch refusal {
+    show_refusal(refusal)
+  }
+}
+
+pub fn remove_wine(summary: Str, id: WineId) {
+  take_step(summary, (cellar, _) => cellar.remove_wine(id)) catch refusal { show_refusal(refusal) }
+}
+
+pub fn replace_with(summary: Str, other: Cellar) {
+  take_step(summary, (cellar, _) => cellar = other) catch refusal { show_refusal(refusal) }
+}
+
+fn show_refusal(refusal: Refusal) { toasts.show(refusal.message(), kind: :error) }
 
 // Only the latest change has a toast, so its Undo can't take back some other change.
 action announce(summary: Text) {

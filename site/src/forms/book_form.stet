@@ -18,17 +18,20 @@ pub view RenameForm() {
   </FormDialog>
 }
 
+fn empty_book(typed_name: Str) -> Cellar {
+  var cellar = Cellar(tidy_name(typed_name))
+  _ = bins.add(edit cellar, "Main rack", 240)
+  cellar
+}
+
 pub view NewBookForm() {
   var name = ""
 
   fn save() {
-    typed = @name
-    dialogs.submit("Started an empty book.", (cellar, _) => {
-      cellar = Cellar(tidy_name(typed))
-      _ = bins.add(edit cellar, "Main rack", 240)
-    })
-
-    if dialogs.open is none { router.push("/wines") }
+    fresh = empty_book(@name) catch refusal { return dialogs.complain(refusal.message()) }
+    book.replace_with("Started an empty book.", fresh)
+    dialogs.close()
+    router.push("/wines")
   }
 
   <FormDialog heading="Start an empty book" verb="Erase and start" on.submit={save()}>

@@ -93,7 +93,7 @@ view MoreMenu(title: Str, vintage: Vintage, is_waiting: Bool, on.begin: Job) {
     (id, summary) = (vintage.id, "Removed {title}.")
     detail = "Its bottles, its reservations and its lines in the daybook go with it."
     if await dialog.confirm("Remove {title}?", detail, accept: "Remove", is_destructive: true) {
-      book.record(summary, (cellar, _) => cellar.remove_vintage(id))
+      book.remove_vintage(summary, id)
     }
   }
 

@@ -45,7 +45,7 @@ view Backups() {
     detail =
       "It has {restored.wines.size.with_noun("wine", "wines")}, and replaces all that is here."
     if await dialog.confirm("Restore the book of {restored.bistro}?", detail, accept: "Restore") {
-      book.record("Restored the backup.", (cellar, _) => cellar = restored)
+      book.replace_with("Restored the backup.", restored)
     }
   }
 

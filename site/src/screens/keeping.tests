@@ -1,5 +1,6 @@
 import test_tabs { BrowserTab, css, open_tab }
 import ../helpers { open_cellar }
+import ../rules/cellar { Cellar }
 
 with test_tabs
 
@@ -12,6 +13,8 @@ fn choose_file(tab: BrowserTab, contents: [u8]) {
 test "the sample gives way to an empty book, in which every screen says what it lacks" {
   tab = open_tab("/")
   tab.click("Start my own book")
+  tab.click("Erase and start")
+  expect tab.is_visible("Give it a name.") and tab.is_visible("Tonight at Le Petit Zinc")
   tab.type("Name of the bistro", "Chez Odile")
   tab.click("Erase and start")
   expect tab.is_visible("There are no wines yet. Add the first.")
@@ -41,6 +44,20 @@ test "a backup carries the book to another device" {
   phone.click("Restore")
   phone.click("Tonight")
   expect phone.is_visible("Tonight at Chez Vous") and phone.is_visible("68 bottles")
+}
+
+test "a backup that she declines changes nothing, and one that she restores can be undone" {
+  tab = open_cellar("/settings")
+  backup = json.encode(Cellar("Chez Vous"))
+  choose_file(tab, backup)
+  tab.click("Cancel")
+  expect tab.texts(css(".card h2"))[0] == "Chez Nous"
+  choose_file(tab, backup)
+  tab.click("Restore")
+  expect tab.texts(css(".card h2"))[0] == "Chez Vous"
+  tab.click("Undo the last change")
+  tab.click("Tonight")
+  expect tab.is_visible("Tonight at Chez Nous") and tab.is_visible("68 bottles")
 }
 
 test "she is told if the book can't be read, or can't be saved" {

@@ -44,7 +44,7 @@ view Heading(wine: Wine) {
     (id, name) = (wine.id, wine.details.name)
     detail = "All its vintages, reservations and lines in the daybook go with it."
     if await dialog.confirm("Remove {name}?", detail, accept: "Remove", is_destructive: true) {
-      book.record("Removed {name}.", (cellar, _) => cellar.remove_wine(id))
+      book.remove_wine("Removed {name}.", id)
       router.replace("/wines")
     }
   }
