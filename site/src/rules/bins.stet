@@ -1,5 +1,6 @@
 // The bins, and what lies in them.
 import unicode
+import ./accounts { keeps_opened }
 import ./cellar { Bin, Capacity, Cellar, tidy_name }
 import ./ids { BinId }
 import ./refusal { Refusal }
@@ -23,6 +24,8 @@ fn checked_name(cellar: Cellar, typed: Str, replaces: BinId?) -> Text {
 }
 
 pub fn add(edit cellar: Cellar, typed_name: Str, capacity: Capacity) -> BinId {
+  claim keeps_opened(old cellar, cellar)
+
   name = checked_name(cellar, typed_name, none)
   id = BinId(cellar.new_id())
   cellar.bins.push(Bin { id, name, capacity })
@@ -30,6 +33,8 @@ pub fn add(edit cellar: Cellar, typed_name: Str, capacity: Capacity) -> BinId {
 }
 
 pub fn change(edit cellar: Cellar, id: BinId, typed_name: Str, capacity: Capacity) {
+  claim keeps_opened(old cellar, cellar)
+
   name = checked_name(cellar, typed_name, id)
   bottles = bottles_in(cellar, id)
   if capacity < bottles { fail Refusal.bin_has_bottles(bottles) }
@@ -38,6 +43,8 @@ pub fn change(edit cellar: Cellar, id: BinId, typed_name: Str, capacity: Capacit
 }
 
 pub fn remove(edit cellar: Cellar, id: BinId) {
+  claim keeps_opened(old cellar, cellar)
+
   bottles = bottles_in(cellar, id)
   if bottles > 0 { fail Refusal.bin_has_bottles(bottles) }
   cellar.bins.retain(bin => bin.id != id)

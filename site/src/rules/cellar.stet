@@ -2,6 +2,7 @@
 import json { Json }
 import time { Date }
 import unicode
+import ./accounts { keeps_opened, keeps_others_opened }
 import ./ids { BinId, PartyId, VintageId, WineId }
 import ./journal { Entry, Journal }
 import ./refusal { Refusal }
@@ -96,6 +97,8 @@ fn Cellar.checked(self, typed: Details, replaces: WineId?) -> Details {
 }
 
 pub fn Cellar.add_wine(edit self, typed: Details) -> WineId {
+  claim keeps_opened(old self, self)
+
   details = @checked(typed, none)
   id = WineId(@new_id())
   @wines.push(Wine { id, details })
@@ -103,6 +106,8 @@ pub fn Cellar.add_wine(edit self, typed: Details) -> WineId {
 }
 
 pub fn Cellar.change_wine(edit self, id: WineId, typed: Details) {
+  claim keeps_opened(old self, self)
+
   details = @checked(typed, id)
   edit wine = @wine(id) else fail Refusal.missing
   if details.bottle_size != wine.details.bottle_size and not wine.vintages.is_empty() {
@@ -113,6 +118,8 @@ pub fn Cellar.change_wine(edit self, id: WineId, typed: Details) {
 }
 
 pub fn Cellar.remove_wine(edit self, id: WineId) {
+  claim every wine in old @wines { wine.id == id or @wines.has(wine) }
+
   position = @wines.find_where(wine => wine.id == id) else fail Refusal.missing
   removed = @wines.remove(position)
   for vintage in removed.vintages { @journal.forget(vintage.id) }
@@ -127,6 +134,8 @@ fn check_vintage(wine: Wine, details: VintageDetails, replaces: VintageId?) {
 }
 
 pub fn Cellar.add_vintage(edit self, wine_id: WineId, details: VintageDetails) -> VintageId {
+  claim keeps_opened(old self, self)
+
   id = VintageId(@new_id())
   edit wine = @wine(wine_id) else fail Refusal.missing
   check_vintage(wine, details, none)
@@ -137,6 +146,8 @@ pub fn Cellar.add_vintage(edit self, wine_id: WineId, details: VintageDetails) -
 }
 
 pub fn Cellar.change_vintage(edit self, id: VintageId, details: VintageDetails) {
+  claim keeps_opened(old self, self)
+
   edit wine = @wine_of(id) else fail Refusal.missing
   check_vintage(wine, details, id)
   edit vintage = wine.vintage(id) else fail Refusal.missing
@@ -145,6 +156,8 @@ pub fn Cellar.change_vintage(edit self, id: VintageId, details: VintageDetails) 
 }
 
 pub fn Cellar.remove_vintage(edit self, id: VintageId) {
+  claim keeps_others_opened(old self, self, id)
+
   edit wine = @wine_of(id) else fail Refusal.missing
   wine.vintages.retain(vintage => vintage.id != id)
   @journal.forget(id)

@@ -1,11 +1,14 @@
 // Parties, whose bottles stay reserved until the party is settled or canceled.
 import time { Date }
+import ./accounts { keeps_opened }
 import ./cellar { Cellar, Party, tidy_name }
 import ./ids { PartyId, VintageId }
 import ./refusal { Refusal }
 import ./stock { Count }
 
 pub fn add(edit cellar: Cellar, typed_name: Str, day: Date) -> PartyId {
+  claim keeps_opened(old cellar, cellar)
+
   name = tidy_name(typed_name)
   id = PartyId(cellar.new_id())
   cellar.parties.push(Party { id, name, day })
@@ -13,16 +16,22 @@ pub fn add(edit cellar: Cellar, typed_name: Str, day: Date) -> PartyId {
 }
 
 pub fn change(edit cellar: Cellar, id: PartyId, typed_name: Str, day: Date) {
+  claim keeps_opened(old cellar, cellar)
+
   edit party = cellar.party(id) else fail Refusal.missing
   party = Party { id, name: tidy_name(typed_name), day }
 }
 
 pub fn reserve(edit cellar: Cellar, id: PartyId, vintage: VintageId, bottles: Count) {
+  claim keeps_opened(old cellar, cellar)
+
   if cellar.party(id) is none { fail Refusal.missing }
   cellar.stock(vintage).reserve(id, bottles)
 }
 
 pub fn cancel(edit cellar: Cellar, id: PartyId) {
+  claim keeps_opened(old cellar, cellar)
+
   cellar.parties.retain(party => party.id != id)
   for edit wine in cellar.wines {
     for edit vintage in wine.vintages { vintage.stock.release(id) }
@@ -31,6 +40,8 @@ pub fn cancel(edit cellar: Cellar, id: PartyId) {
 
 // Sells the bottles that the party drank, and frees the rest.
 pub fn settle(edit cellar: Cellar, today: Date, id: PartyId, drunk: Map<VintageId, Count>) {
+  claim keeps_opened(old cellar, cellar)
+
   if cellar.party(id) is none { fail Refusal.missing }
   for vintage, bottles in drunk {
     held = cellar.stock(vintage).held_for(id)

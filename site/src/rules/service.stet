@@ -1,5 +1,6 @@
 // What happens to bottles from day to day. Each change goes in both the stock and the daybook.
 import time { Date }
+import ./accounts { has_drawn, keeps_opened, keeps_others_opened }
 import ./bins
 import ./bottle { Fate, Ml }
 import ./cellar { Cellar }
@@ -27,29 +28,41 @@ fn keep_in_service(edit cellar: Cellar, today: Date, id: VintageId) {
 }
 
 pub fn serve_first(edit cellar: Cellar, id: VintageId) {
+  claim keeps_opened(old cellar, cellar)
+
   edit wine = cellar.wine_of(id) else fail Refusal.missing
   wine.in_service = id
 }
 
 pub fn deliver(edit cellar: Cellar, today: Date, id: VintageId, bin: BinId, bottles: Count) {
+  claim keeps_opened(old cellar, cellar)
+
   bins.check_room(cellar, bin, bottles)
   cellar.stock(id).receive(bin, bottles)
   note_bottles(edit cellar, today, id, :delivered, bottles)
 }
 
 pub fn sell(edit cellar: Cellar, today: Date, id: VintageId, bin: BinId, bottles: Count) {
+  claim keeps_opened(old cellar, cellar)
+
   cellar.stock(id).sell(bin, bottles)
   note_bottles(edit cellar, today, id, :sold, bottles)
   keep_in_service(edit cellar, today, id)
 }
 
 pub fn draw(edit cellar: Cellar, today: Date, id: VintageId, fate: Fate, ml: Ml) {
+  claim keeps_others_opened(old cellar, cellar, id)
+  claim if succeeds { has_drawn(old cellar, cellar, id, fate, ml) }
+
   cellar.stock(id).draw(fate, ml, today)
   cellar.journal.note(today, id, movement_of(fate), ml)
   keep_in_service(edit cellar, today, id)
 }
 
 pub fn open_bottle(edit cellar: Cellar, today: Date, id: VintageId) {
+  claim keeps_others_opened(old cellar, cellar, id)
+  claim if succeeds { has_drawn(old cellar, cellar, id, :poured, 0) }
+
   edit stock = cellar.stock(id)
   stock.open(stock.usual_bin() else fail Refusal.too_few_free(0, 0), today)
 }
@@ -63,11 +76,16 @@ pub fn draw_from(
   fate: Fate,
   ml: Ml,
 ) {
+  claim keeps_others_opened(old cellar, cellar, id)
+  claim if succeeds { has_drawn(old cellar, cellar, id, fate, ml) }
+
   cellar.stock(id).draw_from(position, fate, ml)
   cellar.journal.note(today, id, movement_of(fate), ml)
 }
 
 pub fn move(edit cellar: Cellar, id: VintageId, from: BinId, to: BinId, bottles: Count) {
+  claim keeps_opened(old cellar, cellar)
+
   if from == to { fail Refusal.same_bin }
   bins.check_room(cellar, to, bottles)
   cellar.stock(id).move(from, to, bottles)
@@ -75,6 +93,8 @@ pub fn move(edit cellar: Cellar, id: VintageId, from: BinId, to: BinId, bottles:
 
 // Brings the book into line with what she has counted in a bin.
 pub fn recount(edit cellar: Cellar, today: Date, id: VintageId, bin: BinId, counted: Count) {
+  claim keeps_opened(old cellar, cellar)
+
   expected = cellar.stock(id).in_bin(bin)
   if counted > expected {
     bins.check_room(cellar, bin, counted - expected)
