@@ -3,7 +3,8 @@ import time { Date }
 import ./cellar { Cellar }
 import ./ids { VintageId }
 import ./pace { Pace, Usage, pace_of, recent_entries, usage }
-import ./projection { Gap, Lot, Run, days_in_month, project }
+import ./projection { Gap, Lot, Run, are_end_to_end, days_in_month, project }
+import ./stock { unreserved_bottles, unreserved_ml }
 import ./wine { Vintage, Wine }
 
 // A wine is suggested by the glass once its best years have two years or less to go.
@@ -12,16 +13,48 @@ const days_of_notice = 730
 // A small bistro can't be expected to pour more than five extra glasses of one wine a day.
 pub const most_glasses_a_week = 35
 
-pub data Outlook {
-  wine: Wine,
-  used: Usage,
-  pace: Pace,
-  lots: List<Lot>,
-  runs: List<Run>,
-  today: Date,
+pub type Outlook {
+  pub readonly wine: Wine,
+  pub readonly used: Usage,
+  pub readonly pace: Pace,
+  pub readonly lots: List<Lot>,
+  pub readonly runs: List<Run>,
+  pub readonly today: Date,
+}
+  claim are_lots_of(@lots, @wine)
+  claim if @pace.ml_a_month > 0 {
+    are_end_to_end(@runs, @lots, @today.day_number(), @pace.ml_a_month)
+  } else {
+    @runs.is_empty()
+  }
+
+// Each vintage with a free bottle or a glass to pour has one lot, which has all of its unreserved
+// wine, open or sealed, and its drinking window. There are no others.
+spec fn are_lots_of(lots: [Lot], wine: Wine) -> Bool {
+  is_permutation(
+    lots.map(lot => facts_of_lot(lot)),
+    wine.vintages.filter(it => has_a_serving(wine, it)).map(it => facts_of(it)),
+  )
+}
+
+spec fn facts_of_lot(lot: Lot) -> (VintageId, Int, Int, Int) {
+  (lot.vintage, lot.ml, lot.ready, lot.fades)
+}
+
+spec fn facts_of(vintage: Vintage) -> (VintageId, Int, Int, Int) {
+  ready = Date { year: vintage.window.from, month: 1, day: 1 }
+  fades = Date { year: vintage.window.through + 1, month: 1, day: 1 }
+  (vintage.id, unreserved_ml(vintage.stock), ready.day_number(), fades.day_number())
+}
+
+spec fn has_a_serving(wine: Wine, vintage: Vintage) -> Bool {
+  unreserved_bottles(vintage.stock) > 0 or unreserved_ml(vintage.stock) >= wine.details.glass_size
 }
 
 pub fn outlooks(cellar: Cellar, today: Date) -> List<Outlook> {
+  claim result.map(outlook => outlook.wine) == cellar.wines
+  claim every outlook in result { outlook.today == today }
+
   recent = recent_entries(cellar.journal, today)
   cellar.wines.map(wine => {
     used = usage(wine, recent, today)
@@ -31,22 +64,40 @@ pub fn outlooks(cellar: Cellar, today: Date) -> List<Outlook> {
 
 // A wine that isn't selling at all has no runs.
 pub fn Outlook.new(wine: Wine, used: Usage, pace: Pace, today: Date) -> Outlook {
+  claim result.wine == wine and result.pace == pace and result.today == today
+
   lots = lots_of(wine)
   runs = if pace.ml_a_month > 0 { project(lots, today.day_number(), pace.ml_a_month) } else { [] }
   Outlook { wine, used, pace, lots, runs, today }
 }
 
-// The lots are in the order that the wine list goes by. Less than a glass isn't worth a lot.
 fn lots_of(wine: Wine) -> List<Lot> {
+  claim are_lots_of(result, wine)
+
+  in_turn = vintages_in_turn(wine)
+  lots = in_turn.map(it => Lot {
+    vintage: it.id,
+    ml: it.stock.free_ml(),
+    ready: it.window.first_day(),
+    fades: it.window.first_day_past(),
+  })
+
+  prove lots.map(lot => facts_of_lot(lot)) == in_turn.map(it => facts_of(it))
+  proof permutation_map(
+    in_turn,
+    wine.vintages.filter(it => has_a_serving(wine, it)),
+    it => facts_of(it),
+  )
+  lots
+}
+
+// These are in the order that the wine list goes by. Less than a glass isn't worth a lot.
+fn vintages_in_turn(wine: Wine) -> List<Vintage> {
+  claim is_permutation(result, wine.vintages.filter(it => has_a_serving(wine, it)))
+
   wine.vintages
     .filter(it => it.stock.free() > 0 or it.stock.free_ml() >= wine.details.glass_size)
     .sorted_by(it => wine.turn_of(it))
-    .map(it => Lot {
-      vintage: it.id,
-      ml: it.stock.free_ml(),
-      ready: it.window.first_day(),
-      fades: it.window.first_day_past(),
-    })
 }
 
 pub fn Outlook.vintage(self, id: VintageId) -> read Vintage {

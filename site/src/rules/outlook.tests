@@ -17,6 +17,27 @@ test "a party's bottles are left out, which widens the gap" {
   expect outlook.bottles_to_bridge(gap) == 50
 }
 
+// Each is a vintage's year, and the days from today on which it begins and has run out.
+fn spans(outlook: Outlook) -> List<(Int, Int, Int)> {
+  now = outlook.today.day_number()
+  outlook.runs.map(run => (Int(run.lot.vintage), run.from - now, run.until - now))
+}
+
+test "open wine is used up before the successor starts, with or without sealed bottles" {
+  // At a bottle a month, 25 ml go each day.
+  for (bottles, cooked_ml, days) in [(2, 250, 50), (1, 250, 20), (1, 630, 5)] {
+    var wine = morgon([vintage_of(2019, 2021, 2028, bottles), vintage_of(2022, 2024, 2031, 6)])
+    wine.vintages[0].stock.draw(:cooked, cooked_ml, today)
+    expect spans(at_pace(wine, 1)) == [(2019, 0, days), (2022, days, days + 180)]
+  }
+}
+
+test "less than a glass at the bottom of the last bottle is left out" {
+  var wine = morgon([vintage_of(2019, 2021, 2028, 1), vintage_of(2022, 2024, 2031, 6)])
+  wine.vintages[0].stock.draw(:cooked, 631, today)
+  expect spans(at_pace(wine, 1)) == [(2022, 0, 180)]
+}
+
 test "it suggests the fewest glasses that finish a vintage in time" {
   // In the 306 days that are left of 2027, 10.2 bottles go. The other 13.8 are 86.25 glasses, or
   // 1.97 a week.

@@ -16,6 +16,22 @@ pub data Run { lot: Lot, from: Int, until: Int }
 // There is nothing to serve from the day `from` until the vintage `next` is ready.
 pub data Gap { from: Int, until: Int, next: VintageId }
 
+// Each lot is served once, and is used up before the next is started.
+pub spec fn are_end_to_end(runs: [Run], lots: [Lot], today: Int, pace: Int) -> Bool {
+  is_permutation(runs.map(run => run.lot), lots)
+    and (every run in runs {
+      run.from >= today and run.from >= run.lot.ready and is_used_up(run, pace)
+    })
+    and every later in 0..runs.size {
+      every earlier in 0..later { runs[earlier].until <= runs[later].from }
+    }
+}
+
+// This is the day on which the runs before position `at` have ended.
+spec fn earliest_start(runs: [Run], at: Int, today: Int) -> Int {
+  if 0 < at <= runs.size { runs[at - 1].until } else { today }
+}
+
 // A run is just long enough to use up its lot.
 spec fn is_used_up(run: Run, pace: Int) -> Bool {
   days = run.until - run.from
@@ -33,13 +49,20 @@ fn run_of(lot: Lot, earliest: Int, pace: MlAMonth) -> Run {
 // Each time that a lot runs out, the first of `lots` that is ready takes over. If none is, the wine
 // waits for whichever is ready soonest.
 pub fn project(lots: [Lot], today: Int, pace: MlAMonth) -> List<Run> {
-  claim is_permutation(result.map(run => run.lot), lots)
-  claim every run in result { run.from >= today and run.from >= run.lot.ready }
+  claim are_end_to_end(result, lots, today, pace)
 
-  // One vintage is used up before the next is started.
-  claim every run in result { is_used_up(run, pace) }
-  claim every later in 0..result.size {
-    every earlier in 0..later { result[earlier].until <= result[later].from }
+  // There is never a day with nothing to serve while a lot is ready and waiting.
+  claim every at, run in result {
+    every later in result[at..] {
+      run.from <= max(earliest_start(result, at, today), later.lot.ready)
+    }
+  }
+
+  // The lots that are ready today are served in the order given, and the first begins today.
+  claim result.map(run => run.lot).filter(lot => lot.ready <= today)
+    == lots.filter(lot => lot.ready <= today)
+  claim if lots.first_where(lot => lot.ready <= today) is some(first) {
+    result[0].lot == first and result[0].from == today
   }
 
   var waiting: List<Lot> = copy lots
@@ -47,6 +70,25 @@ pub fn project(lots: [Lot], today: Int, pace: MlAMonth) -> List<Run> {
   while not waiting.is_empty() {
     invariant is_permutation(runs.map(run => run.lot) + waiting, lots)
     invariant every run in runs { run.until <= day }
+    invariant day == earliest_start(runs, runs.size, today) and day >= today
+    invariant every at, run in runs {
+      every later in runs[at..] {
+        run.from <= max(earliest_start(runs, at, today), later.lot.ready)
+      }
+    }
+
+    invariant every at, run in runs {
+      every lot in waiting { run.from <= max(earliest_start(runs, at, today), lot.ready) }
+    }
+
+    invariant runs.map(run => run.lot).filter(lot => lot.ready <= today)
+        + waiting.filter(lot => lot.ready <= today)
+      == lots.filter(lot => lot.ready <= today)
+    invariant if runs.is_empty() {
+      waiting == lots
+    } else if lots.first_where(lot => lot.ready <= today) is some(first) {
+      runs[0].lot == first and runs[0].from == today
+    }
 
     run = run_of(waiting.remove(next_up(waiting, day)), day, pace)
     day = run.until
@@ -62,6 +104,7 @@ fn next_up(waiting: [Lot], day: Int) -> Size {
 
   // The wine never waits while another of its lots is ready.
   claim every lot in waiting { max(day, waiting[result].ready) <= max(day, lot.ready) }
+  claim every lot in waiting[..result] { max(day, waiting[result].ready) < max(day, lot.ready) }
 
   var best: Size = 0
   for position, lot in waiting {

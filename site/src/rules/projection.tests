@@ -42,7 +42,7 @@ test "it agrees with serving the wine a day at a time" (drawn: List<(Few, Few, F
   }
 
   var left = lots.map(it => it.ml), served_late = lots.map(_ => 0)
-  var expected = List<(Int, Int, Int)>(), dry_days = 0, day = 0
+  var expected = List<(Int, Int, Int)>(), expected_gaps = List<Gap>(), dry_days = 0, day = 0
   while left.any(ml => ml > 0) {
     id = lots.find_where(it => it.ready <= day and left[Int(it.vintage)] > 0) else {
       dry_days += 1
@@ -51,6 +51,11 @@ test "it agrees with serving the wine a day at a time" (drawn: List<(Few, Few, F
     }
 
     from = day
+    dry_from = expected.last()?.2 else 0
+    if dry_from < from {
+      expected_gaps.push(Gap { from: dry_from, until: from, next: VintageId(id) })
+    }
+
     while left[id] > 0 {
       served = min(daily, left[id])
       left[id] -= served
@@ -63,6 +68,7 @@ test "it agrees with serving the wine a day at a time" (drawn: List<(Few, Few, F
 
   runs = project(lots, 0, daily * 30)
   expect spans(runs) == expected
+  expect gaps(runs, 0) == expected_gaps
   expect gaps(runs, 0).sum(gap => gap.until - gap.from) == dry_days
   for run in runs {
     expect run.outlasting_ml(daily * 30) == served_late[Int(run.lot.vintage)]
