@@ -9,6 +9,10 @@ A cellar register for a small bistro. It writes the wine list from what is ready
 
 Serve the site from the top of its host, with index.html as the answer for any other path.
 
+## An open question
+
+Should a last open bottle count in the forecast when the wine has no price by the glass? Say that 500 ml of the 2019 is open for the kitchen, and there are six bottles of the 2022. The list then has only the 2022. The forecast still serves the 2019 first, since the brief says to use up one vintage before starting the next. So it shows the 2022 starting a little later than guests can order it.
+
 ## Using it
 
 The first visit opens a sample cellar. When you have looked around, press **Start my own book**, add a wine, and give it a vintage.
@@ -39,7 +43,8 @@ These are claims about the functions in site/src/rules, for calls that return. N
 ### What's only tested
 
 - Gaps and outlasting wine, against a model that serves the wine a day at a time.
-- The pace, the order of vintages, the suggestions, and that the projection starts with the vintage on the list.
+- The pace, the order of vintages and the suggestions.
+- That of the vintages that are ready, the projection takes first any that is down to its open wine, and then the one that is listed by the bottle.
 - That a wine with a price by the glass does get its line.
 - That the daybook agrees with the stock and no bin overflows, over random runs of service.
 - The screens' figures, lists and timeline, against answers worked out by hand. So are the forms, undo, backups and two tabs at once.

@@ -1,5 +1,6 @@
 import ./fixtures { day, morgon, today, vintage_of }
 import ./ids { PartyId }
+import ./wine_list { bottle_line, glass_line }
 
 fn at_pace(wine: Wine, bottles_a_month: Int) -> Outlook {
   pace = Pace { ml_a_month: bottles_a_month * 750, is_estimate: true }
@@ -73,7 +74,7 @@ test "every bottle of a wine that doesn't sell outlasts its best years" {
 
 type Few = Int where 0 <= it <= 3
 
-test "the projection starts with the vintage on the list" (
+test "with nothing open, the projection starts with the vintage on the list" (
   drawn: List<(Few, Few, Few)>,
   first: Few,
 ) {
@@ -85,4 +86,54 @@ test "the projection starts with the vintage on the list" (
   wine.in_service = VintageId(2000 + first)
   current = at_pace(wine, 2).runs.first_where(run => run.from == today.day_number())
   expect current?.lot.vintage == wine.bottle_vintage(today)?.id
+}
+
+// The list can't show the 2019, but to start the 2022 first would leave the 2019 unfinished.
+test "a last open bottle goes first, even if the wine isn't listed by the glass" {
+  var wine = morgon([vintage_of(2019, 2021, 2028, 1), vintage_of(2022, 2024, 2031, 6)])
+  wine.details.glass_price = none
+  wine.vintages[0].stock.draw(:cooked, 250, today)
+  expect bottle_line(wine, today)?.vintage.id == VintageId(2022)
+  expect glass_line(wine, today) is none
+  expect spans(at_pace(wine, 1)) == [(2019, 0, 20), (2022, 20, 200)]
+}
+
+data Drawn { wait: Few, span: Few, bottles: Few, reserved: Few, cooked: Few, has_year: Bool }
+type SomeDrawn = List<Drawn> where it.size <= 6
+
+// Cooking leaves a whole bottle, 500 ml, exactly a glass, or just under one.
+fn wine_from(drawn: SomeDrawn, in_service: Few) -> Wine {
+  var wine = Wine { ..morgon([]), in_service: VintageId(2000 + in_service) }
+  for i, it in drawn {
+    var vintage = vintage_of(2000 + i, 2025 + it.wait, 2025 + it.wait + it.span, it.bottles)
+    if not it.has_year { vintage.year = none }
+    if it.bottles > 0 {
+      vintage.stock.draw(:cooked, [0, 250, 630, 631][it.cooked], today)
+    }
+
+    vintage.stock.reserve(PartyId(1), min(it.reserved, vintage.stock.free()))
+    wine.vintages.push(vintage)
+  }
+
+  wine
+}
+
+test "of the ready vintages, only those down to their open wine go before the listed bottle" (
+  drawn: SomeDrawn,
+  in_service: Few,
+  has_glass_price: Bool,
+) {
+  var wine = wine_from(drawn, in_service)
+  if not has_glass_price { wine.details.glass_price = none }
+  ready = wine.vintages.filter(it => it.window.from <= today.year)
+  last_open =
+    ready.filter(it => it.stock.free() == 0 and it.stock.open_ml() >= 120).map(it => it.id)
+  runs = at_pace(wine, 2).runs
+  served = runs.map(run => run.lot.vintage).filter(id => ready.any(it => it.id == id))
+  expect Set.of(served[..last_open.size]) == Set.of(last_open)
+  expect served.get(last_open.size) == bottle_line(wine, today)?.vintage.id
+
+  current = runs.first_where(run => run.from == today.day_number())?.lot.vintage
+  expect current == served.first()
+  if has_glass_price { expect current == glass_line(wine, today)?.vintage.id }
 }

@@ -23,6 +23,19 @@ test "each vintage follows the last" {
     == ["now – Feb 2029", "now – Mar 11", "Mar 11 – May 10", "Jan 2028 – Apr 2028"]
 }
 
+test "wine that is open stays in the forecast, down to the last bottle" {
+  tab = open_cellar("/")
+  tab.click("Pour a glass of Morgon 2020")
+  tab.click("Forecast")
+
+  // At 150 ml a day, 1,380 ml last into a tenth day, and 630 ml into a fifth.
+  expect tab.texts(css("[aria-label=Morgon] .dates"))[..2] == ["now – Mar 11", "Mar 11 – May 10"]
+  tab.click("Tonight")
+  tab.click("Sell a bottle of Morgon 2020")
+  tab.click("Forecast")
+  expect tab.texts(css("[aria-label=Morgon] .dates"))[..2] == ["now – Mar 6", "Mar 6 – May 5"]
+}
+
 test "the bars are drawn on the days that they stand for" {
   tab = open_cellar("/forecast")
   expect tab.texts(css(".marks span")) == ["2028", "2029", "2030"]
