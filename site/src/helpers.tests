@@ -1,7 +1,7 @@
 // A small cellar for the page tests, whose figures can be worked out by hand. Those tests start on
 // March 1, 2027.
 import json
-import test_tabs { BrowserTab, open_tab }
+import test_tabs { BrowserTab, open_blank_tab, open_tab, wait }
 import ./rules/bins
 import ./rules/cellar { Cellar, VintageDetails }
 import ./rules/fixtures { day, today }
@@ -36,8 +36,23 @@ pub fn small_cellar() -> Cellar {
   cellar
 }
 
-pub fn open_with(cellar: Cellar, address: Str) -> BrowserTab {
-  tab = open_tab(address)
+pub fn open_with(cellar: Cellar, address: Str) -> BrowserTab { load(open_tab(address), cellar) }
+
+// Opens the small cellar at ten to midnight on December 31, 2027, in Paris or in New York, where
+// UTC is already in 2028. Its Morgon has only the 2025, which is ready at midnight, and its Tavel
+// 2024 is then past its best.
+pub fn open_on_new_years_eve(address: Str) -> BrowserTab {
+  var cellar = small_cellar()
+  for _ in 0..2 { cellar.remove_vintage(cellar.wines[0].vintages[0].id) }
+  (zone, hours_from_utc) = each(("Europe/Paris", 1), ("America/New_York", -5))
+  tab = open_blank_tab()
+  tab.set_time_zone(zone)
+  wait(24h * 305 + 14h + 50m - 1h * hours_from_utc)
+  tab.visit(address)
+  load(tab, cellar)
+}
+
+fn load(tab: BrowserTab, cellar: Cellar) -> BrowserTab {
   tab.store(:unsent, "cellar", json.encode(cellar))
   tab.reload()
   tab

@@ -1,5 +1,5 @@
-import test_tabs { css }
-import ../helpers { open_cellar, open_with }
+import test_tabs { css, open_tab, wait }
+import ../helpers { open_cellar, open_on_new_years_eve, open_with }
 import ../rules/cellar { Cellar }
 
 with test_tabs
@@ -14,6 +14,29 @@ test "the list has the vintage in service of each wine, and says why the rest ar
   expect tab.texts(css(`[aria-label="Too young"] li`)) == ["Morgon 2025"]
   expect tab.texts(css(`[aria-label="All reserved"] li`)) == ["Pauillac 2010"]
   expect tab.texts(css(`[aria-label="Gone"] li`)) == ["Tavel 2023"]
+}
+
+test "a young vintage is printed from midnight on New Year's Eve, and no sooner" {
+  tab = open_on_new_years_eve("/list")
+  expect tab.texts(css(".carte footer")) == ["Prix nets, service compris · December 31, 2027"]
+  expect tab.texts(css(".carte .name")) == ["Tavel 2024"]
+  expect tab.texts(css(`[aria-label="Too young"] li`)) == ["Morgon 2025"]
+  wait(11m)
+  expect tab.texts(css(".carte footer")) == ["Prix nets, service compris · January 1, 2028"]
+  expect tab.texts(css(`[aria-label="Au verre"] .name`)) == ["Morgon 2025"]
+  expect tab.texts(css(".carte .name")) == ["Morgon 2025", "Tavel 2024", "Morgon 2025"]
+  expect tab.count(css(`[aria-label="Too young"] li`)) == 0
+}
+
+test "a vintage leaves both parts of the list when another tab reserves the last of it" {
+  tab = open_cellar("/list")
+  office = open_tab("/parties")
+  office.click("Reserve wine…")
+  office.type("Wine", "Morgon 2020, Duval (2 free)")
+  office.type("Bottles", "2")
+  office.click("Reserve")
+  expect tab.texts(css(".carte .name")) == ["Morgon 2022", "Tavel 2024", "Morgon 2022"]
+  expect tab.texts(css(`[aria-label="All reserved"] li`)) == ["Morgon 2020", "Pauillac 2010"]
 }
 
 test "only the guests' part is printed" {

@@ -1,5 +1,5 @@
-import test_tabs { BrowserTab, css }
-import ../helpers { open_cellar, open_with, small_cellar }
+import test_tabs { BrowserTab, css, wait }
+import ../helpers { open_cellar, open_on_new_years_eve, open_with, small_cellar }
 import ../rules/fixtures { day }
 import ../rules/parties
 import ../rules/service
@@ -34,6 +34,15 @@ test "wine that is open stays in the forecast, down to the last bottle" {
   tab.click("Sell a bottle of Morgon 2020")
   tab.click("Forecast")
   expect tab.texts(css("[aria-label=Morgon] .dates"))[..2] == ["now – Mar 6", "Mar 6 – May 5"]
+}
+
+test "the forecast waits for a young vintage until midnight on New Year's Eve" {
+  tab = open_on_new_years_eve("/forecast")
+  expect tab.texts(css("[aria-label=Morgon] .dates")) == ["Jan 1 – Apr 2028"]
+  expect tab.texts(css(".gaps p")) == ["There is nothing to serve until the 2025 is ready in 2028."]
+  wait(11m)
+  expect tab.texts(css("[aria-label=Morgon] .dates")) == ["now – Apr 2028"]
+  expect tab.texts(css(".gaps p")) == ["There is no gap in sight."]
 }
 
 test "the bars are drawn on the days that they stand for" {

@@ -1,5 +1,5 @@
-import test_tabs { css, open_tab }
-import ../helpers { open_cellar }
+import test_tabs { css, open_tab, wait }
+import ../helpers { open_cellar, open_on_new_years_eve }
 
 with test_tabs
 
@@ -25,6 +25,13 @@ test "the successor takes over the bottle first, and the glass once the last bot
   tab.back()
   for _ in 0..5 { tab.click("Pour a glass of Morgon 2020") }
   expect tab.texts(css(".offers strong")) == ["Tavel 2024", "Morgon 2022"]
+}
+
+test "a young vintage is offered from midnight on New Year's Eve, and no sooner" {
+  tab = open_on_new_years_eve("/")
+  expect tab.texts(css(".offers strong")) == ["Tavel 2024"]
+  wait(11m)
+  expect tab.texts(css(".offers strong")) == ["Tavel 2024", "Morgon 2025"]
 }
 
 test "a slip of the finger can be undone and redone" {

@@ -1,5 +1,5 @@
-import test_tabs { BrowserTab, css, open_tab }
-import ../helpers { open_cellar, open_wine, open_with, small_cellar }
+import test_tabs { BrowserTab, css, open_tab, wait }
+import ../helpers { open_cellar, open_on_new_years_eve, open_wine, open_with, small_cellar }
 
 with test_tabs
 
@@ -77,6 +77,21 @@ test "a vintage past its best is marked, unless it is gone" {
   cellar.wines[1].vintages[1].window.through = 2026
   tab = open_with(cellar, "/wines/{Int(cellar.wines[1].id)}")
   expect tab.texts(css(".vintage .badge")) == ["On the list", "Past its best", "Gone"]
+}
+
+fn badges_of(tab: BrowserTab, wine: Str) -> List<Text> {
+  tab.click("Wines")
+  tab.click(wine)
+  tab.texts(css(".vintage .badge"))
+}
+
+test "a vintage is marked as ready, or as past its best, from midnight on New Year's Eve" {
+  tab = open_on_new_years_eve("/wines")
+  expect badges_of(tab, "Morgon") == ["Too young"]
+  expect badges_of(tab, "Tavel") == ["On the list", "Gone"]
+  wait(11m)
+  expect badges_of(tab, "Morgon") == ["On the list"]
+  expect badges_of(tab, "Tavel") == ["On the list", "Past its best", "Gone"]
 }
 
 test "a removed vintage takes its lines in the daybook with it" {
