@@ -1,5 +1,6 @@
 // Writes the wine list from what is ready, and says why each other vintage is left off it.
 import time { Date }
+import ./stock { unreserved_ml }
 import ./wine { Details, Price, Vintage, Wine }
 
 pub data Line { wine: Details, vintage: Vintage, price: Price }
@@ -13,7 +14,7 @@ spec fn has_open_wine(vintage: Vintage) -> Bool {
   vintage.stock.opened.sum(bottle => bottle.left) > 0
 }
 
-spec fn can_sell(vintage: Vintage, today: Date) -> Bool {
+pub spec fn can_sell(vintage: Vintage, today: Date) -> Bool {
   vintage.window.from <= today.year and has_unreserved_bottle(vintage)
 }
 
@@ -21,14 +22,37 @@ spec fn has_bottle_to_sell(wine: Wine, today: Date) -> Bool {
   any vintage in wine.vintages { can_sell(vintage, today) }
 }
 
-spec fn can_pour(vintage: Vintage, today: Date) -> Bool {
+pub spec fn can_pour(vintage: Vintage, today: Date) -> Bool {
   vintage.window.from <= today.year and (has_unreserved_bottle(vintage) or has_open_wine(vintage))
 }
 
+spec fn has_glass_to_pour(wine: Wine, vintage: Vintage, today: Date) -> Bool {
+  vintage.window.from <= today.year and unreserved_ml(vintage.stock) >= wine.details.glass_size
+}
+
+spec fn is_sold_by_the_glass(wine: Wine, today: Date) -> Bool {
+  wine.details.glass_price is not none
+    and any vintage in wine.vintages { has_glass_to_pour(wine, vintage, today) }
+}
+
+spec fn has_vintage(wine: Wine, vintage: Vintage) -> Bool {
+  any held in wine.vintages { identical(held, vintage) }
+}
+
+// The line has this wine's name, one of its vintages, and that vintage's price.
+spec fn is_bottle_of(line: Line, wine: Wine) -> Bool {
+  line.wine == wine.details and has_vintage(wine, line.vintage) and line.price == line.vintage.price
+}
+
+spec fn is_glass_of(line: Line, wine: Wine, today: Date) -> Bool {
+  line.wine == wine.details
+    and has_vintage(wine, line.vintage)
+    and wine.details.glass_price == line.price
+    and has_glass_to_pour(wine, line.vintage, today)
+}
+
 pub fn bottle_line(wine: Wine, today: Date) -> Line? {
-  claim if result is some(line) {
-    can_sell(line.vintage, today) and wine.vintages.has(line.vintage)
-  }
+  claim if result is some(line) { can_sell(line.vintage, today) and is_bottle_of(line, wine) }
 
   // A wine is never left off while it has a bottle to sell.
   claim if result is none {
@@ -41,8 +65,10 @@ pub fn bottle_line(wine: Wine, today: Date) -> Line? {
 
 pub fn glass_line(wine: Wine, today: Date) -> Line? {
   claim if result is some(line) {
-    can_pour(line.vintage, today) and wine.vintages.has(line.vintage)
+    can_pour(line.vintage, today) and is_glass_of(line, wine, today)
   }
+
+  claim (result is not none) == is_sold_by_the_glass(wine, today)
 
   price = try wine.details.glass_price
   Line { wine: wine.details, vintage: try wine.glass_vintage(today), price }
@@ -51,12 +77,31 @@ pub fn glass_line(wine: Wine, today: Date) -> Line? {
 pub fn by_the_bottle(wines: [Wine], today: Date) -> List<Line> {
   claim every line in result { can_sell(line.vintage, today) }
   claim result.size == wines.count(wine => has_bottle_to_sell(wine, today))
+  claim every line in result {
+    any wine in wines { is_bottle_of(line, wine) }
+  }
+
+  claim every wine in wines {
+    if has_bottle_to_sell(wine, today) {
+      any line in result { is_bottle_of(line, wine) }
+    }
+  }
 
   in_list_order(wines.filter_map(wine => bottle_line(wine, today)))
 }
 
 pub fn by_the_glass(wines: [Wine], today: Date) -> List<Line> {
   claim every line in result { can_pour(line.vintage, today) }
+  claim result.size == wines.count(wine => is_sold_by_the_glass(wine, today))
+  claim every line in result {
+    any wine in wines { is_glass_of(line, wine, today) }
+  }
+
+  claim every wine in wines {
+    if is_sold_by_the_glass(wine, today) {
+      any line in result { is_glass_of(line, wine, today) }
+    }
+  }
 
   in_list_order(wines.filter_map(wine => glass_line(wine, today)))
 }
