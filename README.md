@@ -52,7 +52,7 @@ These are claims about the functions in site/src/rules, for calls that return. N
 ### Where the brief is silent
 
 - A drinking window is in whole years, and includes both. A vintage past its best stays on the list, and is flagged to her.
-- The list has one vintage of a wine at a time. That is the one already being served, or else the ready one that fades first. She can put another first.
+- The list has one vintage of a wine at a time. That is the one that she has already opened or served, or else the ready one that fades first. She can put another first.
 - A vintage with no free bottle is still listed by the glass while a glass of it is open, since open wine belongs to no party.
 - A pour finishes the oldest open bottle before it opens another. She can record serving a vintage that isn't listed, but never a reserved bottle. If one of those breaks, she frees it from its party and then corrects the count.
 - A reservation lasts until its party is settled or canceled, even past its day. Reserved bottles are left out of the forecast.

@@ -20,8 +20,8 @@ fn note_bottles(
   cellar.journal.note(today, id, movement, ml)
 }
 
-// Once the listed vintage has been served, it stays on the list until it is used up. Serving
-// another one, as when a guest asks for it, doesn't change the list.
+// Once the listed vintage has been opened or served, it stays on the list until it is used up.
+// Serving another one, as when a guest asks for it, doesn't change the list.
 fn keep_in_service(edit cellar: Cellar, today: Date, id: VintageId) {
   edit wine = cellar.wine_of(id) else fail Refusal.missing
   if wine.bottle_vintage(today)?.id == id { wine.in_service = id }
@@ -65,6 +65,7 @@ pub fn open_bottle(edit cellar: Cellar, today: Date, id: VintageId) {
 
   edit stock = cellar.stock(id)
   stock.open(stock.usual_bin() else fail Refusal.too_few_free(0, 0), today)
+  keep_in_service(edit cellar, today, id)
 }
 
 // Draws from one bottle, which is known by its place among the vintage's opened ones.
@@ -81,6 +82,7 @@ pub fn draw_from(
 
   cellar.stock(id).draw_from(position, fate, ml)
   cellar.journal.note(today, id, movement_of(fate), ml)
+  keep_in_service(edit cellar, today, id)
 }
 
 pub fn move(edit cellar: Cellar, id: VintageId, from: BinId, to: BinId, bottles: Count) {

@@ -1,5 +1,6 @@
 import ./cellar { VintageDetails }
 import ./fixtures { today }
+import ./outlook { outlooks }
 import ./parties
 import ./wine { Details, DrinkingWindow, Year }
 
@@ -27,6 +28,27 @@ test "a vintage that has been started stays listed when one that fades sooner ar
   expect cellar.wines[0].bottle_vintage(today)?.id == keeper
   serve_first(edit cellar, fragile)
   expect cellar.wines[0].bottle_vintage(today)?.id == fragile
+}
+
+test "however a vintage was started, one that fades sooner waits for it" {
+  var cellar = small_cellar()
+  bin = cellar.bins[0].id
+  keeper = add_vintage(edit cellar, 2018, 2035)
+  deliver(edit cellar, today, keeper, bin, 6)
+  match each("poured", "opened", "poured from an open bottle") {
+    "poured" => draw(edit cellar, today, keeper, :poured, 120)
+    "opened" => open_bottle(edit cellar, today, keeper)
+    else => {
+      // The bottle was opened before this vintage was on the list.
+      cellar.stock(keeper).open(bin, today)
+      draw_from(edit cellar, today, keeper, 0, :poured, 120)
+    }
+  }
+
+  fragile = add_vintage(edit cellar, 2024, 2027)
+  deliver(edit cellar, today, fragile, bin, 6)
+  expect cellar.wines[0].bottle_vintage(today)?.id == keeper
+  expect outlooks(cellar, today)[0].runs.map(run => run.lot.vintage) == [keeper, fragile]
 }
 
 test "a bin with bottles in it can't be removed or made too small" {
