@@ -1,4 +1,5 @@
 import test_tabs { css, open_blank_tab, open_tab, wait }
+import ./helpers { open_on_new_years_eve }
 
 with test_tabs
 
@@ -33,6 +34,19 @@ test "the day's figures start again at midnight in Paris" {
   wait(20m)
   expect tab.is_visible("Tuesday, March 2, 2027")
   expect tab.texts(css(".stats dd"))[..2] == ["441 bottles", "0 bottles"]
+}
+
+test "a sale just after midnight goes on the new day, though the page still shows the old one" {
+  tab = open_on_new_years_eve("/")
+
+  // The page looks at the calendar every 20 seconds from when it's loaded.
+  wait(9m + 55s)
+  tab.reload()
+  wait(10s)
+  expect tab.is_visible("Friday, December 31, 2027")
+  tab.click("Sell a bottle of Tavel 2024")
+  tab.click("Daybook")
+  expect tab.texts(css("tbody td"))[..4] == ["Jan 1, 2028", "Tavel 2024", "", "Sold"]
 }
 
 test "random use breaks nothing" {

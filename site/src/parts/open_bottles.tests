@@ -46,3 +46,27 @@ test "a bottle is flagged once it has been open for longer than it keeps" {
   tab = open_with(cellar, "/")
   expect tab.texts(css(".account:has(.warning) strong")) == ["Morgon 2020"]
 }
+
+test "each button draws from its own bottle, and the rest goes down as discarded" {
+  var cellar = small_cellar()
+  morgon = cellar.wines[0].vintages[1].id
+  service.draw(edit cellar, day("2027-02-27"), morgon, :cooked, 750)
+  for opened_on in ["2027-02-28", "2027-03-01"] {
+    service.open_bottle(edit cellar, day(opened_on), morgon)
+  }
+
+  tab = open_with(cellar, "/")
+  tab.click(css(".open-bottles li:nth-child(2) button", text: "Use…"))
+  tab.type("Milliliters", "200")
+  tab.click("Record")
+  expect tab.texts(css(".open-bottles .left")) == ["750 ml left", "550 ml left"]
+  tab.click(css(".open-bottles li:nth-child(2) button", text: "Discard the rest"))
+  expect tab.texts(css(".open-bottles .left")) == ["750 ml left"]
+  tab.click("Daybook")
+  tab.click("Opened bottles")
+  expect tab.texts(css("tbody td")).chunks(7).map(cells => cells.join("|")) == [
+    "Mar 1, 2027|Morgon 2022|200|0|550|0|750",
+    "Feb 28, 2027|Morgon 2022|0|0|0|750|750",
+    "Feb 27, 2027|Morgon 2022|0|750|0|0|750",
+  ]
+}

@@ -5,13 +5,14 @@ expect read_backup(json.encode(sample_cellar(today))) == sample_cellar(today)
 
 test "a backup that doesn't hang together is refused" {
   var cellar = sample_cellar(today)
-  match each(0..7) {
+  match each(0..8) {
     0 => cellar.bins.clear()
     1 => cellar.parties.clear()
     2 => cellar.wines.truncate(1)
     3 => cellar.last_id = 1
     4 => cellar.wines[0].id = cellar.wines[1].id
     5 => cellar.wines[0].details.bottle_size = 1500
+    6 => cellar.last_id -= 1
     else => cellar.bins[0].capacity = 1
   }
 

@@ -51,6 +51,20 @@ test "however a vintage was started, one that fades sooner waits for it" {
   expect outlooks(cellar, today)[0].runs.map(run => run.lot.vintage) == [keeper, fragile]
 }
 
+test "a successor is in service once it sells, while its elder is still poured" {
+  var cellar = small_cellar()
+  bin = cellar.bins[0].id
+  (elder, successor) = (add_vintage(edit cellar, 2018, 2028), add_vintage(edit cellar, 2020, 2035))
+  deliver(edit cellar, today, elder, bin, 1)
+  deliver(edit cellar, today, successor, bin, 4)
+  draw(edit cellar, today, elder, :poured, 120)
+  sell(edit cellar, today, successor, bin, 1)
+  draw(edit cellar, today, elder, :poured, 120)
+  fragile = add_vintage(edit cellar, 2024, 2027)
+  deliver(edit cellar, today, fragile, bin, 4)
+  expect outlooks(cellar, today)[0].runs.map(run => run.lot.vintage) == [elder, successor, fragile]
+}
+
 test "a bin with bottles in it can't be removed or made too small" {
   var cellar = small_cellar()
   bin = cellar.bins[0].id

@@ -46,3 +46,18 @@ test "a last open bottle is listed by the glass until it has less than a glass" 
   expect listed(wine, today) == (["2020"], ["2020"])
   expect standings(wine) == [:last_drops, :listed]
 }
+
+test "of two vintages that fade together, the older is served" {
+  wine = morgon([vintage_of(2021, 2023, 2030, 6), vintage_of(2019, 2023, 2030, 6)])
+  expect listed(wine, today) == (["2019"], ["2019"])
+}
+
+test "a vintage whose sealed bottles are all reserved is listed only while a glass is open" {
+  var wine = morgon([vintage_of(2019, 2021, 2028, 7)])
+  wine.vintages[0].stock.reserve(PartyId(1), 6)
+  wine.vintages[0].stock.draw(:poured, 630, today)
+  expect listed(wine, today) == ([], ["2019"])
+  wine.vintages[0].stock.draw(:cooked, 1, today)
+  expect listed(wine, today) == ([], [])
+  expect standings(wine) == [:reserved]
+}
