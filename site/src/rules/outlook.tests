@@ -66,6 +66,28 @@ test "nothing is suggested that is safe, far off, too young or already past its 
   }
 }
 
+test "a vintage is suggested while it is ready, in the last 730 days of its best years" {
+  pace = Pace { ml_a_month: 750, is_estimate: true }
+  for (from, on_day, is_suggested) in [
+    (2022, "2027-01-01", false),
+    (2022, "2027-01-02", true),
+    (2028, "2027-12-31", false),
+    (2028, "2028-01-01", true),
+    (2022, "2028-12-31", true),
+    (2022, "2029-01-01", false),
+  ] {
+    wine = morgon([vintage_of(2020, from, 2028, 99)])
+    outlook = Outlook(wine, Usage { ml: 0, days: 0 }, pace, day(on_day))
+    expect (outlook.suggestion() is not none) == is_suggested
+  }
+}
+
+test "a last open bottle is suggested before its successor" {
+  var wine = morgon([vintage_of(2019, 2021, 2027, 1), vintage_of(2020, 2022, 2027, 24)])
+  wine.vintages[0].stock.draw(:poured, 120, today)
+  expect at_pace(wine, 1).suggestion()?.vintage == VintageId(2019)
+}
+
 test "every bottle of a wine that doesn't sell outlasts its best years" {
   outlook = at_pace(morgon([vintage_of(2020, 2022, 2027, 500), vintage_of(2021, 2030, 2050, 4)]), 0)
   expect outlook.runs == [] and outlook.total_outlasting() == 504

@@ -41,3 +41,12 @@ test "her estimate stands in for the first four weeks" {
   expect pace_of(morgon([]), Usage { ml: 0, days: 28 })
     == Pace { ml_a_month: 0, is_estimate: false }
 }
+
+test "the recent entries go back 90 days" {
+  var journal = Journal()
+  for on_day in ["2026-11-30", "2026-12-01", "2027-03-01"] {
+    journal.note(day(on_day), VintageId(2020), :sold, 750)
+  }
+
+  expect recent_entries(journal, today).map(it => "{it.day}") == ["2026-12-01", "2027-03-01"]
+}

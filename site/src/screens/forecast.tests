@@ -23,6 +23,13 @@ test "each vintage follows the last" {
     == ["now – Feb 2029", "now – Mar 11", "Mar 11 – May 10", "Jan 2028 – Apr 2028"]
 }
 
+test "a young vintage's lane comes after a ready one's, though it fades first" {
+  var cellar = small_cellar()
+  cellar.wines[0].vintages[2].window.through = 2028
+  tab = open_with(cellar, "/forecast")
+  expect tab.texts(css("[aria-label=Morgon] .year")) == ["2020", "2022", "2025"]
+}
+
 test "wine that is open stays in the forecast, down to the last bottle" {
   tab = open_cellar("/")
   tab.click("Pour a glass of Morgon 2020")

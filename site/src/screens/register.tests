@@ -1,5 +1,5 @@
-import test_tabs { css }
-import ../helpers { open_cellar }
+import test_tabs { css, wait }
+import ../helpers { open_cellar, open_on_new_years_eve }
 
 with test_tabs
 
@@ -10,6 +10,13 @@ test "each wine has its vintages and its totals" {
   expect tab.texts(css("tbody td:nth-child(5)")) == ["2020", "", "2024"]
   expect tab.texts(css("tbody td:nth-child(6)")) == ["38", "6", "24"]
   expect tab.texts(css("tbody td:nth-child(7)")) == ["0", "0", "14"]
+}
+
+test "a young vintage counts as listed from midnight on New Year's Eve" {
+  tab = open_on_new_years_eve("/wines")
+  expect tab.texts(css("tbody td:nth-child(5)")) == ["", "", "2024"]
+  wait(11m)
+  expect tab.texts(css("tbody td:nth-child(5)")) == ["2025", "", "2024"]
 }
 
 test "a new wine needs a name of its own, and its numbers" {
