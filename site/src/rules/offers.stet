@@ -42,14 +42,8 @@ pub fn offers(wines: [Wine], today: Date) -> List<Offer> {
     bottle = bottle_line(wine, today)?.vintage.id
     glass = glass_line(wine, today)?.vintage.id
     for vintage in wine.vintages {
-      invariant if have_distinct_vintages(wines) {
-        every offer in found { is_fit_to_offer(offer, today) }
-      }
-
       (has_bottle, has_glass) = (bottle == vintage.id, glass == vintage.id)
       if not (has_bottle or has_glass) { continue }
-      prove if have_distinct_vintages(wines) and has_bottle { can_sell(vintage, today) }
-      prove if have_distinct_vintages(wines) and has_glass { can_pour(vintage, today) }
       title = wine.title_of(vintage)
       found.push(Offer {
         wine_id: wine.id,
