@@ -3,7 +3,7 @@ import time { Date }
 import ./cellar { Cellar }
 import ./ids { VintageId }
 import ./pace { Pace, Usage, pace_of, recent_entries, usage }
-import ./projection { Gap, Lot, Run, are_end_to_end, days_in_month, project }
+import ./projection { Gap, Lot, Run, are_end_to_end, days_in_month, never_idles, project }
 import ./stock { unreserved_bottles, unreserved_ml }
 import ./wine { Vintage, Wine }
 
@@ -27,6 +27,7 @@ pub type Outlook {
   } else {
     @runs.is_empty()
   }
+  claim never_idles(@runs, @today.day_number())
 
 // Each vintage with a free bottle or a glass to pour has one lot, which has all of its unreserved
 // wine, open or sealed, and its drinking window. There are no others.

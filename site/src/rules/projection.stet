@@ -27,6 +27,15 @@ pub spec fn are_end_to_end(runs: [Run], lots: [Lot], today: Int, pace: Int) -> B
     }
 }
 
+// There is never a day with nothing to serve while a lot is ready and waiting.
+pub spec fn never_idles(runs: [Run], today: Int) -> Bool {
+  every at, run in runs {
+    every later in runs[at..] {
+      run.from <= max(earliest_start(runs, at, today), later.lot.ready)
+    }
+  }
+}
+
 // This is the day on which the runs before position `at` have ended.
 spec fn earliest_start(runs: [Run], at: Int, today: Int) -> Int {
   if 0 < at <= runs.size { runs[at - 1].until } else { today }
@@ -50,13 +59,7 @@ fn run_of(lot: Lot, earliest: Int, pace: MlAMonth) -> Run {
 // waits for whichever is ready soonest.
 pub fn project(lots: [Lot], today: Int, pace: MlAMonth) -> List<Run> {
   claim are_end_to_end(result, lots, today, pace)
-
-  // There is never a day with nothing to serve while a lot is ready and waiting.
-  claim every at, run in result {
-    every later in result[at..] {
-      run.from <= max(earliest_start(result, at, today), later.lot.ready)
-    }
-  }
+  claim never_idles(result, today)
 
   // The lots that are ready today are served in the order given, and the first begins today.
   claim result.map(run => run.lot).filter(lot => lot.ready <= today)
@@ -71,12 +74,7 @@ pub fn project(lots: [Lot], today: Int, pace: MlAMonth) -> List<Run> {
     invariant is_permutation(runs.map(run => run.lot) + waiting, lots)
     invariant every run in runs { run.until <= day }
     invariant day == earliest_start(runs, runs.size, today) and day >= today
-    invariant every at, run in runs {
-      every later in runs[at..] {
-        run.from <= max(earliest_start(runs, at, today), later.lot.ready)
-      }
-    }
-
+    invariant never_idles(runs, today)
     invariant every at, run in runs {
       every lot in waiting { run.from <= max(earliest_start(runs, at, today), lot.ready) }
     }
