@@ -33,20 +33,44 @@ Ctrl+Z undoes up to 30 changes, until the page is reloaded or another tab change
 
 ### What's proved
 
-- **The list never has a vintage that is too young, gone or wholly reserved.** A line by the bottle has a sealed bottle that no party holds, and a line by the glass has that or wine that is already open. A wine that has such a bottle in a ready vintage is never left off.
-- **Every opened bottle is accounted for.** Its milliliters poured, cooked, discarded and left always add up to its size, and none is negative. Drawing wine adds exactly that much to the total that was asked for. Every bottle received is sealed, sold, lost or opened.
-- **A projection uses up one vintage before it starts the next.** Each vintage that it's given is served once, for just as long as it lasts at the pace given, and not before today or before it is ready. Working out those amounts, dates and paces from the book is only tested.
-- Parties never hold more bottles of a vintage than are sealed. Selling, opening, drawing or writing off wine leaves their reservations as they were.
+**The list never has a vintage that is too young, gone or wholly reserved.**
 
-These are claims about the functions in site/src/rules, for calls that return. No claim covers what a screen draws.
+- A line by the bottle has a sealed bottle that no party holds, and a line by the glass has a whole glass of open or unreserved wine. Each has the name, a vintage and the price of a wine in the book.
+- A wine that has such a bottle in a ready vintage gets one line. So does one that has such a glass, if it has a price by the glass.
+- Tonight's offers have no vintage that is too young, gone or wholly reserved either, given that no two vintages share an id.
+- The proof is for whatever day the rules are given. That a screen gives them today's is only tested.
+
+**Every opened bottle is accounted for.**
+
+- Its milliliters poured, cooked, discarded and left always add up to its size, and none is negative. Every bottle received is sealed, sold, lost or opened.
+- Drawing wine adds exactly that much to one total of one vintage. Its other two totals, and every other vintage's opened bottles, stay as they were. A draw is refused only if the wine isn't there, and opens no more bottles than it needs.
+- Deliveries, sales, moves, counts, parties, and adding or editing wines, vintages and bins leave every opened bottle exactly as it was. Removing a wine or a vintage leaves the others' as they were.
+- No change that a screen makes by `book.change` drops a vintage or an opened bottle, or lowers one of a bottle's three totals. That is proved for each button and form, and will be for any that's added.
+- The changes that go around it are undo and redo, restoring a backup, starting an empty book, and removing a wine or a vintage. A removal comes only after she has said yes.
+
+**A projection uses up one vintage before it starts the next.**
+
+- Each wine's forecast has every vintage with a free bottle or a glass of open wine, and no other. It has all of that vintage's unreserved wine, open or sealed, and its drinking window.
+- If the wine is selling, each of those is served once, for just as long as it lasts at the pace, and not before today or before it is ready. No day is left empty while one is ready and waiting.
+- The pace, and which of several ready vintages goes first, are only tested.
+
+**Parties never hold more bottles of a vintage than are sealed.** Selling, opening, drawing or writing off wine leaves their reservations as they were.
+
+These claims are in site/src/rules, apart from those about saying yes, which are in app.stet and rest on Stet's experimental model of a page. They are for calls that return. No claim covers what a screen draws, or which bottle and amount a button passes on.
+
+### What's checked as it runs
+
+- A saved book or a backup is refused if a bottle's milliliters or a vintage's bottles don't add up, or if parties hold more than is sealed.
+- A backup is also refused if two things share an id, a bin overflows, or it names a bin, party or vintage that isn't there.
 
 ### What's only tested
 
 - Gaps and outlasting wine, against a model that serves the wine a day at a time.
 - The pace, the order of vintages and the suggestions.
 - That of the vintages that are ready, the projection takes first any that is down to its open wine, and then the one that is listed by the bottle.
-- That a wine with a price by the glass does get its line.
+- That the list, Tonight, the forecast and the wines' pages go by the device's day, before and after midnight on New Year's Eve, in Paris and in New York.
 - That the daybook agrees with the stock and no bin overflows, over random runs of service.
+- That the stock agrees with a plain tally, ids stay distinct, whatever Tonight offers can be served and the backup can be restored, over random runs that also change the register.
 - The screens' figures, lists and timeline, against answers worked out by hand. So are the forms, undo, backups and two tabs at once.
 
 ### Where the brief is silent
@@ -55,9 +79,9 @@ These are claims about the functions in site/src/rules, for calls that return. N
 - The list has one vintage of a wine at a time. That is the one that she has already opened or served, or else the ready one that fades first. She can put another first.
 - A vintage with no free bottle is still listed by the glass while a glass of it is open, since open wine belongs to no party.
 - A pour finishes the oldest open bottle before it opens another. She can record serving a vintage that isn't listed, but never a reserved bottle. If one of those breaks, she frees it from its party and then corrects the count.
-- A reservation lasts until its party is settled or canceled, even past its day. Reserved bottles are left out of the forecast.
+- A reservation lasts until its party is settled or canceled, even past its day. Reserved bottles are left out of the forecast, and so is a vintage with no free bottle and less than a glass open.
 - A wine's pace is what was sold, poured, cooked and discarded in the 90 days before today, over the days that it was ready and in stock. Parties and breakages don't count. Until there are 28 such days, her guess stands in. A month is 30 days.
-- A wine is suggested by the glass when a ready vintage has at most two good years left and won't be finished in them. A wine with no successor is flagged 90 days before it runs out.
+- A wine is suggested by the glass when a ready vintage has at most 730 days of its best years left and won't be finished in them. A wine with no successor is flagged 90 days before it runs out.
 - Everything is recorded on the device's calendar day, and can't be backdated. A mistake that's too old to undo is put right by correcting the count.
 - Removing a wine or a vintage removes its history too. It's meant for one that was entered by mistake.
 
