@@ -1,5 +1,6 @@
 import test_tabs { css, open_tab, wait }
-import ../helpers { open_cellar, open_on_new_years_eve }
+import ../helpers { open_cellar, open_on_new_years_eve, open_with, small_cellar }
+import ../rules/fixtures { today }
 
 with test_tabs
 
@@ -69,4 +70,18 @@ test "a wine that she is told to push can be poured at once" {
   expect tab.texts(css(".what:has(.badge) strong")) == ["Tavel 2024"]
   tab.click("Pour a glass of Tavel 2024")
   expect tab.texts(css(".open-bottles .left")) == ["600 ml left"]
+}
+
+test "so can a last open bottle that she is told to push, though it isn't on the list" {
+  var cellar = small_cellar()
+  (elder, rack) = (cellar.wines[1].vintages[0].id, cellar.bins[0].id)
+  service.deliver(edit cellar, today, elder, rack, 1)
+  service.draw(edit cellar, today, elder, :cooked, 250)
+  tab = open_with(cellar, "/")
+  expect tab.has_text(css("aside p"), "Push Tavel 2023 by the glass tonight.")
+  expect tab.texts(css(".what:has(.badge) strong")) == ["Tavel 2023"]
+  expect tab.is_disabled("Sell a bottle of Tavel 2023")
+  for _ in 0..3 { tab.click("Pour a glass of Tavel 2023") }
+  expect tab.texts(css(".offers strong")) == ["Tavel 2024", "Morgon 2020"]
+  expect tab.texts(css(".what:has(.badge) strong")) == ["Tavel 2024"]
 }
