@@ -5,6 +5,7 @@ import ./bins
 import ./cellar { VintageDetails }
 import ./fixtures
 import ./offers { Offer, offers }
+import ./outlook { outlooks }
 import ./parties
 import ./service
 import ./stock { Count }
@@ -129,7 +130,7 @@ test "whatever she does, the book keeps the tally and its backup can be restored
     before = copy cellar
     take_step(edit cellar, edit tallies, today, step) catch _ { cellar = before }
     expect tally_of(cellar) == tallies
-    for offer in offers(cellar.wines, today) { expect_served(cellar, today, offer) }
+    for offer in outlooks(cellar, today).flat_map(offers) { expect_served(cellar, today, offer) }
   }
 
   expect read_backup(json.encode(cellar)) == cellar

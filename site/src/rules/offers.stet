@@ -1,9 +1,11 @@
 // What the dining room can order tonight, with the bottle and the glass of a vintage side by side.
 import time { Date }
 import ./ids { WineId }
+import ./outlook { Outlook }
 import ./wine { Details, Vintage, Wine }
 import ./wine_list { bottle_line, can_pour, can_sell, glass_line }
 
+// A vintage that `is_pushed` has a glass even if the printed list doesn't offer one.
 pub data Offer {
   wine_id: WineId,
   wine: Details,
@@ -11,6 +13,7 @@ pub data Offer {
   title: Text,
   has_bottle: Bool,
   has_glass: Bool,
+  is_pushed: Bool,
 }
 
 // Tonight offers a bottle, a glass or both, and on the same terms as the printed list.
@@ -20,41 +23,41 @@ spec fn is_fit_to_offer(offer: Offer, today: Date) -> Bool {
     and (not offer.has_glass or can_pour(offer.vintage, today))
 }
 
-spec fn have_distinct_vintages(wines: [Wine]) -> Bool {
-  every wine in wines {
-    every a in wine.vintages {
-      every b in wine.vintages { a.id != b.id or identical(a, b) }
-    }
+spec fn has_distinct_vintages(wine: Wine) -> Bool {
+  every a in wine.vintages {
+    every b in wine.vintages { a.id != b.id or identical(a, b) }
   }
 }
 
-pub fn offers(wines: [Wine], today: Date) -> List<Offer> {
-  claim if have_distinct_vintages(wines) {
-    every offer in result { is_fit_to_offer(offer, today) }
+pub fn offers(outlook: Outlook) -> List<Offer> {
+  claim if has_distinct_vintages(outlook.wine) {
+    every offer in result { is_fit_to_offer(offer, outlook.today) }
   }
 
-  var found = List<Offer>()
-  for wine in wines {
-    invariant if have_distinct_vintages(wines) {
-      every offer in found { is_fit_to_offer(offer, today) }
-    }
-
-    bottle = bottle_line(wine, today)?.vintage.id
-    glass = glass_line(wine, today)?.vintage.id
-    for vintage in wine.vintages {
-      (has_bottle, has_glass) = (bottle == vintage.id, glass == vintage.id)
-      if not (has_bottle or has_glass) { continue }
-      title = wine.title_of(vintage)
-      found.push(Offer {
-        wine_id: wine.id,
-        wine: wine.details,
-        vintage,
-        title,
-        has_bottle,
-        has_glass,
-      })
-    }
+  // Whatever guests can order from the list, or she is told to push, has its button.
+  claim if bottle_line(outlook.wine, outlook.today) is some(line) {
+    any offer in result { offer.vintage.id == line.vintage.id and offer.has_bottle }
   }
 
-  found.sorted_by(offer => Int(offer.wine.style))
+  claim if glass_line(outlook.wine, outlook.today) is some(line) {
+    any offer in result { offer.vintage.id == line.vintage.id and offer.has_glass }
+  }
+
+  claim if outlook.suggestion() is some(suggested) {
+    any offer in result { offer.vintage.id == suggested.vintage and offer.has_glass }
+  }
+
+  wine = outlook.wine
+  bottle = bottle_line(wine, outlook.today)?.vintage.id
+  glass = glass_line(wine, outlook.today)?.vintage.id
+  pushed = outlook.suggestion()?.vintage
+  wine.vintages.filter(it => bottle == it.id or glass == it.id).map(it => Offer {
+    wine_id: wine.id,
+    wine: wine.details,
+    vintage: it,
+    title: wine.title_of(it),
+    has_bottle: bottle == it.id,
+    has_glass: glass == it.id or pushed == it.id,
+    is_pushed: pushed == it.id,
+  })
 }

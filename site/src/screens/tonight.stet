@@ -63,10 +63,8 @@ view Warning() {
 
 view OnTheList() {
   var search = ""
-  live found = offers(book.cellar.wines, book.today)
+  live found = book.outlooks.flat_map(offers)
     .filter(offer => text_search.contains("{offer.title} {offer.wine.producer}", @search.trim()))
-
-  live pushed = book.outlooks.filter_map(outlook => outlook.suggestion()?.vintage)
 
   <section>
     <header>
@@ -75,7 +73,7 @@ view OnTheList() {
     </header>
     <ul class="offers" tabindex="-1">
       for offer in @found key offer.vintage.id {
-        <OfferRow offer={offer} is_pushed={@pushed.has(offer.vintage.id)}/>
+        <OfferRow offer={offer}/>
       }
     </ul>
     if @found.is_empty() {
@@ -90,8 +88,7 @@ view OnTheList() {
   </section>
 }
 
-// A wine that is pushed can be poured by the glass even if the printed list doesn't offer that.
-view OfferRow(offer: Offer, is_pushed: Bool) {
+view OfferRow(offer: Offer) {
   live stock = offer.vintage.stock
 
   fn sell_bottle() {
@@ -113,11 +110,11 @@ view OfferRow(offer: Offer, is_pushed: Bool) {
     <span class="dot wine-{offer.wine.style.name}"></span>
     <div class="what">
       <strong><WineLink wine={offer.wine_id}>{offer.title}</WineLink></strong>
-      if is_pushed { " " <span class="badge warning">"Push"</span> }
+      if offer.is_pushed { " " <span class="badge warning">"Push"</span> }
       <small>{whereabouts(offer)}</small>
     </div>
     <div class="buttons">
-      if offer.has_glass or is_pushed {
+      if offer.has_glass {
         <button aria-label="Pour a glass of {offer.title}" on.click={pour_glass()}>
           <Icon name={icons.wine}/>"Glass"
         </button>
