@@ -51,7 +51,7 @@ pub fn offers(outlook: Outlook) -> List<Offer> {
   bottle = bottle_line(wine, outlook.today)?.vintage.id
   glass = glass_line(wine, outlook.today)?.vintage.id
   pushed = outlook.suggestion()?.vintage
-  wine.vintages.filter(it => bottle == it.id or glass == it.id).map(it => Offer {
+  wine.vintages.filter(it => bottle == it.id or glass == it.id or pushed == it.id).map(it => Offer {
     wine_id: wine.id,
     wine: wine.details,
     vintage: it,
