@@ -3,6 +3,7 @@ import ../helpers { open_cellar, open_on_new_years_eve, open_with, small_cellar 
 import ../rules/fixtures { day }
 import ../rules/parties
 import ../rules/service
+import ../rules/wine { DrinkingWindow }
 
 with test_tabs
 
@@ -114,4 +115,19 @@ test "it tells of a wine that has sold out, and one that doesn't sell" {
   expect tab.texts(css(".fading p"))
     == ["It isn't selling, so 3 bottles will be left at the end of 2040."]
   expect tab.texts(css("[aria-label=Pauillac] .dates")) == ["not selling"]
+}
+
+test "the wait for a young vintage is a gap, even if the wine wasn't selling" {
+  var cellar = small_cellar()
+  (rack, tavel) = (cellar.bins[0].id, cellar.wines[1].vintages[0].id)
+  cellar.wines[1].vintages[1].window = DrinkingWindow { from: 2028, through: 2030 }
+  service.deliver(edit cellar, day("2027-01-01"), tavel, rack, 2)
+  service.recount(edit cellar, day("2027-02-20"), tavel, rack, 0)
+  tab = open_with(cellar, "/forecast")
+  expect tab.texts(css("[aria-label=Tavel] .dates")) == ["not selling"]
+  expect tab.texts(css(".gaps strong")) == ["Tavel", "Morgon"]
+  expect tab.texts(css(".gaps p"))[0]
+    == "There is nothing to serve until the 2024 is ready in 2028."
+  tab.click("1 yr")
+  expect days_drawn(tab, "Tavel", "gap") == [(0.0, 306.0)]
 }
