@@ -1,3 +1,4 @@
+import ./chart { Scale, lanes }
 import ./fixtures { day, morgon, today, vintage_of }
 import ./ids { PartyId }
 import ./wine_list { bottle_line, glass_line }
@@ -158,4 +159,21 @@ test "of the ready vintages, only those down to their open wine go before the li
   current = runs.first_where(run => run.from == today.day_number())?.lot.vintage
   expect current == served.first()
   if has_glass_price { expect current == glass_line(wine, today)?.vintage.id }
+}
+
+test "at any pace, the gaps are the days with nothing ready to serve and a vintage to come" (
+  drawn: SomeDrawn,
+  in_service: Few,
+  bottles_a_month: Few,
+) {
+  outlook = at_pace(wine_from(drawn, in_service), bottles_a_month)
+  (gaps, now) = (outlook.gaps(), today.day_number())
+  for on_day in now..now + 800 {
+    left = outlook.lots.filter(lot => on_day < (outlook.run_of(lot.vintage)?.until else on_day + 1))
+    is_dry = not left.is_empty() and left.all(lot => on_day < lot.ready)
+    expect gaps.any(gap => gap.from <= on_day < gap.until) == is_dry
+  }
+
+  drawn_gaps = lanes(outlook, Scale(today, 20)).filter(lane => lane.gap is not none)
+  expect drawn_gaps.map(lane => lane.vintage) == gaps.map(gap => gap.next)
 }
