@@ -42,7 +42,7 @@ pub data Lane {
   key vintage: VintageId,
   run: Run?,
   window: Span?,
-  gap: Span? = none,
+  gap: Span?,
   in_time: Span? = none,
   too_late: Span? = none,
 }
@@ -53,13 +53,14 @@ pub fn lanes(outlook: Outlook, scale: Scale) -> List<Lane> {
 
 fn lane_of(outlook: Outlook, lot: Lot, scale: Scale) -> Lane {
   window = scale.span(lot.ready, lot.fades)
-  run = outlook.run_of(lot.vintage) else return Lane { vintage: lot.vintage, run: none, window }
-  dry_from = outlook.gaps().first_where(gap => gap.next == lot.vintage)?.from else run.from
+  dry = outlook.gaps().first_where(it => it.next == lot.vintage)
+  gap = if dry is some(days) { scale.span(days.from, days.until) } else { none }
+  run = outlook.run_of(lot.vintage) else return Lane { vintage: lot.vintage, run: none, window, gap }
   Lane {
     vintage: lot.vintage,
     run,
     window,
-    gap: scale.span(dry_from, run.from),
+    gap,
     in_time: scale.span(run.from, min(run.until, lot.fades)),
     too_late: scale.span(max(run.from, lot.fades), run.until),
   }

@@ -109,7 +109,14 @@ pub fn Outlook.run_of(self, id: VintageId) -> Run? {
   @runs.first_where(run => run.lot.vintage == id)
 }
 
-pub fn Outlook.gaps(self) -> List<Gap> { projection.gaps(@runs, @today.day_number()) }
+// A wine that isn't selling never runs out, but it may still be waiting for a vintage to be ready.
+pub fn Outlook.gaps(self) -> List<Gap> {
+  today = @today.day_number()
+  if not @runs.is_empty() { return projection.gaps(@runs, today) }
+  first = @lots.min_by(lot => lot.ready) else return []
+  if first.ready <= today { return [] }
+  [Gap { from: today, until: first.ready, next: first.vintage }]
+}
 
 pub fn Outlook.bottles_to_bridge(self, gap: Gap) -> Int {
   ((gap.until - gap.from) * @pace.ml_a_month).ceil_div(days_in_month * @wine.details.bottle_size)
