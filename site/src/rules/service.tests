@@ -51,6 +51,21 @@ test "however a vintage was started, one that fades sooner waits for it" {
   expect outlooks(cellar, today)[0].runs.map(run => run.lot.vintage) == [keeper, fragile]
 }
 
+test "a vintage is started by opening its only free bottle too" {
+  var cellar = small_cellar()
+  bin = cellar.bins[0].id
+  keeper = add_vintage(edit cellar, 2018, 2035)
+  deliver(edit cellar, today, keeper, bin, 6)
+  party = parties.add(edit cellar, "Wedding", today)
+  parties.reserve(edit cellar, party, keeper, 5)
+  draw(edit cellar, today, keeper, :poured, 120)
+  fragile = add_vintage(edit cellar, 2024, 2027)
+  deliver(edit cellar, today, fragile, bin, 6)
+  parties.cancel(edit cellar, party)
+  expect cellar.wines[0].glass_vintage(today)?.id == keeper
+  expect outlooks(cellar, today)[0].runs.map(run => run.lot.vintage) == [keeper, fragile]
+}
+
 test "a successor is in service once it sells, while its elder is still poured" {
   var cellar = small_cellar()
   bin = cellar.bins[0].id
