@@ -97,6 +97,7 @@ type Few = Int where 0 <= it <= 7
 type Deed =
   | deliver
   | sell
+  | open
   | draw(Fate)
   | draw_from(Fate)
   | move
@@ -114,6 +115,7 @@ fn take_step(edit cellar: Cellar, step: Step) {
   match step.deed {
     :deliver => deliver(edit cellar, today, id, bin, step.amount)
     :sell => sell(edit cellar, today, id, bin, step.amount)
+    :open => open_bottle(edit cellar, today, id)
     :draw(fate) => draw(edit cellar, today, id, fate, step.amount * 130)
     :draw_from(fate) => draw_from(edit cellar, today, id, step.place, fate, step.amount * 50)
     :move => move(edit cellar, id, bin, other_bin, step.amount)
@@ -152,6 +154,24 @@ test "the daybook always agrees with the stock, and no bin overflows" (steps: Li
       expect noted(cellar, id, [:cooked]) == stock.total(:cooked)
       expect noted(cellar, id, [:discarded]) == stock.total(:discarded)
       expect stock.reserved() == cellar.parties.sum(party => stock.held_for(party.id))
+    }
+  }
+}
+
+test "the vintage last served from the list is listed whenever it has a free bottle" (
+  steps: List<Step>,
+) {
+  var cellar = small_cellar(), started: VintageId? = none
+  deliver(edit cellar, today, add_vintage(edit cellar, 2018, 2035), cellar.bins[0].id, 1)
+  _ = add_vintage(edit cellar, 2024, 2027)
+  for step in steps {
+    while cellar.parties.size < 2 { _ = parties.add(edit cellar, "A party", today) }
+    id = cellar.wines[0].vintages[step.vintage].id
+    was_listed = cellar.wines[0].bottle_vintage(today)?.id == id
+    take_step(edit cellar, step) catch _ { continue }
+    if was_listed and step.deed is :sell | :open | :draw(_) | :draw_from(_) { started = id }
+    if started is some(first) and cellar.stock(first).free() > 0 {
+      expect cellar.wines[0].bottle_vintage(today)?.id == first
     }
   }
 }
