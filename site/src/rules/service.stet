@@ -7,7 +7,7 @@ import ./cellar { Cellar }
 import ./ids { BinId, VintageId }
 import ./journal { Movement, movement_of }
 import ./refusal { Refusal }
-import ./stock { Count }
+import ./stock { Count, Stock }
 
 fn note_bottles(
   edit cellar: Cellar,
@@ -22,9 +22,11 @@ fn note_bottles(
 
 // Once the listed vintage has been opened or served, it stays on the list until it is used up.
 // Serving another one, as when a guest asks for it, doesn't change the list.
-fn keep_in_service(edit cellar: Cellar, today: Date, id: VintageId) {
-  edit wine = cellar.wine_of(id) else fail Refusal.missing
-  if wine.bottle_vintage(today)?.id == id { wine.in_service = id }
+fn serve(edit cellar: Cellar, today: Date, id: VintageId, take_out: fn(edit Stock) fails Refusal) {
+  // This is asked first, since its last free bottle takes a vintage off the list.
+  was_listed = cellar.wine_of(id)?.bottle_vintage(today)?.id == id
+  take_out(edit cellar.stock(id))
+  if was_listed { serve_first(edit cellar, id) }
 }
 
 pub fn serve_first(edit cellar: Cellar, id: VintageId) {
@@ -45,27 +47,24 @@ pub fn deliver(edit cellar: Cellar, today: Date, id: VintageId, bin: BinId, bott
 pub fn sell(edit cellar: Cellar, today: Date, id: VintageId, bin: BinId, bottles: Count) {
   claim keeps_opened(old cellar, cellar)
 
-  cellar.stock(id).sell(bin, bottles)
+  serve(edit cellar, today, id, stock => stock.sell(bin, bottles))
   note_bottles(edit cellar, today, id, :sold, bottles)
-  keep_in_service(edit cellar, today, id)
 }
 
 pub fn draw(edit cellar: Cellar, today: Date, id: VintageId, fate: Fate, ml: Ml) {
   claim keeps_others_opened(old cellar, cellar, id)
   claim if succeeds { has_drawn(old cellar, cellar, id, fate, ml) }
 
-  cellar.stock(id).draw(fate, ml, today)
+  serve(edit cellar, today, id, stock => stock.draw(fate, ml, today))
   cellar.journal.note(today, id, movement_of(fate), ml)
-  keep_in_service(edit cellar, today, id)
 }
 
 pub fn open_bottle(edit cellar: Cellar, today: Date, id: VintageId) {
   claim keeps_others_opened(old cellar, cellar, id)
   claim if succeeds { has_drawn(old cellar, cellar, id, :poured, 0) }
 
-  edit stock = cellar.stock(id)
-  stock.open(stock.usual_bin() else fail Refusal.too_few_free(0, 0), today)
-  keep_in_service(edit cellar, today, id)
+  bin = cellar.stock(id).usual_bin() else fail Refusal.too_few_free(0, 0)
+  serve(edit cellar, today, id, stock => stock.open(bin, today))
 }
 
 // Draws from one bottle, which is known by its place among the vintage's opened ones.
@@ -80,9 +79,8 @@ pub fn draw_from(
   claim keeps_others_opened(old cellar, cellar, id)
   claim if succeeds { has_drawn(old cellar, cellar, id, fate, ml) }
 
-  cellar.stock(id).draw_from(position, fate, ml)
+  serve(edit cellar, today, id, stock => stock.draw_from(position, fate, ml))
   cellar.journal.note(today, id, movement_of(fate), ml)
-  keep_in_service(edit cellar, today, id)
 }
 
 pub fn move(edit cellar: Cellar, id: VintageId, from: BinId, to: BinId, bottles: Count) {
