@@ -1,5 +1,5 @@
-import test_tabs { css }
-import ../helpers { open_wine, open_with, small_cellar }
+import test_tabs { css, open_tab, wait }
+import ../helpers { open_cellar, open_wine, open_with, small_cellar }
 import ../rules/fixtures { day }
 import ../rules/service
 
@@ -34,4 +34,17 @@ test "the pace comes from the daybook, unless she overrules it" {
   expect tab.is_visible("That is your own figure. The daybook says 2.5 bottles a month.")
   tab.click("Go by the daybook")
   expect tab.texts(css(".pace h2")) == ["At 2.5 bottles a month"]
+}
+
+test "a wine doesn't seem slow for having been wholly reserved" {
+  open_cellar("/").close()
+  wait(24h * 60)
+  tab = open_tab("/parties")
+  tab.click("Settle…")
+  tab.type("Pauillac 2010, of 6", "4")
+  tab.click("Settle")
+  tab.click("Wines")
+  tab.click("Pauillac")
+  expect tab.texts(css(".fading p")) == ["No bottle is set to outlast its best years."]
+  expect tab.is_visible("That is your guess, until the daybook has 28 days to go by.")
 }
