@@ -1,6 +1,7 @@
 import ./cellar { VintageDetails }
 import ./fixtures { today }
 import ./outlook { outlooks }
+import ./pace { Usage }
 import ./parties
 import ./wine { Details, DrinkingWindow, Year }
 
@@ -108,21 +109,21 @@ type Deed =
 
 data Step { deed: Deed, vintage: Which, place: Which, amount: Few }
 
-fn take_step(edit cellar: Cellar, step: Step) {
+fn take_step(edit cellar: Cellar, step: Step, on_day: Date = today) {
   id = cellar.wines[0].vintages[step.vintage].id
   (bin, other_bin) = (cellar.bins[step.place].id, cellar.bins[1 - step.place].id)
   party = cellar.parties[step.place].id
   match step.deed {
-    :deliver => deliver(edit cellar, today, id, bin, step.amount)
-    :sell => sell(edit cellar, today, id, bin, step.amount)
-    :open => open_bottle(edit cellar, today, id)
-    :draw(fate) => draw(edit cellar, today, id, fate, step.amount * 130)
-    :draw_from(fate) => draw_from(edit cellar, today, id, step.place, fate, step.amount * 50)
+    :deliver => deliver(edit cellar, on_day, id, bin, step.amount)
+    :sell => sell(edit cellar, on_day, id, bin, step.amount)
+    :open => open_bottle(edit cellar, on_day, id)
+    :draw(fate) => draw(edit cellar, on_day, id, fate, step.amount * 130)
+    :draw_from(fate) => draw_from(edit cellar, on_day, id, step.place, fate, step.amount * 50)
     :move => move(edit cellar, id, bin, other_bin, step.amount)
-    :recount => recount(edit cellar, today, id, bin, step.amount)
+    :recount => recount(edit cellar, on_day, id, bin, step.amount)
     :reserve => parties.reserve(edit cellar, party, id, step.amount)
     :settle =>
-      parties.settle(edit cellar, today, party, Map.of([id], it => (it, Count(step.amount))))
+      parties.settle(edit cellar, on_day, party, Map.of([id], it => (it, Count(step.amount))))
     :cancel => parties.cancel(edit cellar, party)
   }
 }
@@ -173,5 +174,41 @@ test "the vintage last served from the list is listed whenever it has a free bot
     if started is some(first) and cellar.stock(first).free() > 0 {
       expect cellar.wines[0].bottle_vintage(today)?.id == first
     }
+  }
+}
+
+type Evening = List<Step> where it.size <= 4
+
+// Each is the steps of one day, and how many quiet weeks come after it.
+type Days = List<(Evening, Few)> where it.size <= 8
+
+test "the pace goes by the days on which the wine was served, or had a bottle's worth to serve" (
+  days: Days,
+) {
+  held = each(0, 2, 3)
+  var cellar = small_cellar(), on_day = today, used = List<Usage>()
+  (elder, _) = (add_vintage(edit cellar, 2020, 2030), add_vintage(edit cellar, 2021, 2030))
+  deliver(edit cellar, today, elder, cellar.bins[0].id, 3)
+  parties.reserve(edit cellar, parties.add(edit cellar, "Wedding", today), elder, held)
+  for (steps, weeks) in days {
+    var served = 0
+    for step in steps {
+      while cellar.parties.size < 2 { _ = parties.add(edit cellar, "A party", today) }
+      take_step(edit cellar, step, on_day: on_day) catch _ { continue }
+      served += step.amount * match step.deed {
+        :sell => 750
+        :draw(_) => 130
+        :draw_from(_) => 50
+        else => 0
+      }
+    }
+
+    is_there = cellar.wines[0].vintages.any(it => it.stock.free_ml() >= 750)
+    used.push(Usage { ml: served, days: Int(is_there or served > 0) })
+    for _ in 0..7 * weeks { used.push(Usage { ml: 0, days: Int(is_there) }) }
+    on_day = on_day.plus_days(7 * weeks + 1) else panic("the calendar has room")
+    recent = used[max(0, used.size - 90)..]
+    expect outlooks(cellar, on_day)[0].used
+      == Usage { ml: recent.sum(it => it.ml), days: recent.sum(it => it.days) }
   }
 }
