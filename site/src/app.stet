@@ -3,6 +3,8 @@ import calls { CallError }
 import widgets/dialog
 import ./book
 import ./frame { Frame }
+import ./rules/parties
+import ./rules/stock
 import ./screens/carte
 import ./screens/forecast
 import ./screens/racks
@@ -16,6 +18,10 @@ import ./screens/tonight
 // A wine or a vintage is removed, along with its history, only once she has said yes.
 claim before book.remove_vintage(_, _) { dialog.confirm returned true }
 claim before book.remove_wine(_, _) { dialog.confirm returned true }
+
+// Only these change what a party holds. They note what it held before, which the pace goes by.
+claim never uses stock.Stock.reserve except [parties.reserve]
+claim never uses stock.Stock.release except [parties.release, parties.cancel]
 
 view NotFound(error: CallError) at else in Frame {
   <title>"Not found · Cellar Book"</title>

@@ -32,7 +32,7 @@ pub fn small_cellar() -> Cellar {
   _ = cellar.add_wine(Details { name: "Pauillac", region: "Bordeaux", estimate: 1 })
   lay_down(edit cellar, 2010, (2020, 2040), 120, 6)
   party = parties.add(edit cellar, "Wedding", day("2027-03-20"))
-  parties.reserve(edit cellar, party, cellar.wines[2].vintages[0].id, 6)
+  parties.reserve(edit cellar, today, party, cellar.wines[2].vintages[0].id, 6)
   cellar
 }
 

@@ -48,8 +48,8 @@ pub view ReserveForm(party: Party) {
     vintage = @chosen else return dialogs.complain("Choose a wine.")
     count = @typed else return dialogs.complain(no_count)
     id = party.id
-    dialogs.submit("Reserved {bottles(count)} for {party.name}.", (cellar, _) => {
-      parties.reserve(edit cellar, id, vintage, count)
+    dialogs.submit("Reserved {bottles(count)} for {party.name}.", (cellar, today) => {
+      parties.reserve(edit cellar, today, id, vintage, count)
     })
   }
 

@@ -94,12 +94,12 @@ fn take_step(edit cellar: Cellar, edit tallies: Map<VintageId, Tally>, today: Da
       tally.ml += (amount - cellar.stock(id).in_bin(bin)) * 750
       service.recount(edit cellar, today, id, bin, amount)
     }
-    :reserve => parties.reserve(edit cellar, party, id, amount)
+    :reserve => parties.reserve(edit cellar, today, party, id, amount)
     :settle => {
       parties.settle(edit cellar, today, party, Map.of([id], it => (it, Count(amount))))
       tally.ml -= amount * 750
     }
-    :cancel => parties.cancel(edit cellar, party)
+    :cancel => parties.cancel(edit cellar, today, party)
     :wait => {}
   }
 

@@ -55,7 +55,8 @@ fn lane_of(outlook: Outlook, lot: Lot, scale: Scale) -> Lane {
   window = scale.span(lot.ready, lot.fades)
   dry = outlook.gaps().first_where(it => it.next == lot.vintage)
   gap = if dry is some(days) { scale.span(days.from, days.until) } else { none }
-  run = outlook.run_of(lot.vintage) else return Lane { vintage: lot.vintage, run: none, window, gap }
+  run = outlook.run_of(lot.vintage)
+    else return Lane { vintage: lot.vintage, run: none, window, gap }
   Lane {
     vintage: lot.vintage,
     run,

@@ -28,7 +28,16 @@ pub table movement_of(fate: Fate) -> Movement {
 pub data Entry { day: Date, vintage: VintageId, movement: Movement, ml: Ml }
 pub Entry is Json
 
-pub type Journal { pub readonly entries: List<Entry> = [] }
+// Parties held `bottles` of the vintage until its reservations changed on `day`. The pace needs
+// this, and the daybook doesn't show it.
+pub data FormerHold { day: Date, vintage: VintageId, bottles: Int } where bottles >= 0
+pub FormerHold is Json
+
+pub type Journal {
+  pub readonly entries: List<Entry> = [],
+  pub readonly former_holds: List<FormerHold> = [],
+}
+
 pub Journal is Json
 
 pub fn Journal.new() -> Journal { Journal {} }
@@ -49,6 +58,9 @@ pub fn Journal.note(edit self, day: Date, vintage: VintageId, movement: Movement
   @entries.push(Entry { day, vintage, movement, ml })
 }
 
+pub fn Journal.note_hold(edit self, former: FormerHold) { @former_holds.push(former) }
+
 pub fn Journal.forget(edit self, vintage: VintageId) {
   @entries.retain(entry => entry.vintage != vintage)
+  @former_holds.retain(hold => hold.vintage != vintage)
 }

@@ -58,7 +58,7 @@ pub fn outlooks(cellar: Cellar, today: Date) -> List<Outlook> {
 
   recent = recent_entries(cellar.journal, today)
   cellar.wines.map(wine => {
-    used = usage(wine, recent, today)
+    used = usage(wine, recent, cellar.journal.former_holds, today)
     Outlook(wine, used, pace_of(wine, used), today)
   })
 }

@@ -1,6 +1,6 @@
 // How fast a wine goes.
 import time { Date }
-import ./journal { Entry, Journal }
+import ./journal { Entry, FormerHold, Journal }
 import ./projection { days_in_month }
 import ./wine { Vintage, Wine }
 
@@ -17,13 +17,14 @@ pub fn recent_entries(journal: Journal, today: Date) -> List<Entry> {
   journal.entries.filter(entry => entry.day >= first_day)
 }
 
-// Days on which the wine was out of stock or too young don't count, or a wine that sold out would
-// seem slow. Nor does today, which isn't over.
-pub fn usage(wine: Wine, recent: [Entry], today: Date) -> Usage {
+// Days on which the wine was out of stock, wholly reserved or too young don't count, or a wine that
+// nobody could order would seem slow. Nor does today, which isn't over.
+pub fn usage(wine: Wine, recent: [Entry], former_holds: [FormerHold], today: Date) -> Usage {
   var ml = 0, days = Set<Int>()
   for vintage in wine.vintages {
     entries = recent.filter(entry => entry.vintage == vintage.id)
-    for days_ago in days_in_stock(vintage, entries, today) { days.add(days_ago) }
+    holds = former_holds.filter(hold => hold.vintage == vintage.id)
+    for days_ago in days_in_stock(vintage, entries, holds, today) { days.add(days_ago) }
     for entry in entries {
       days_ago = time.days_between(entry.day, today)
       if entry.movement.sets_pace and 1 <= days_ago <= days_looked_back {
@@ -37,7 +38,12 @@ pub fn usage(wine: Wine, recent: [Entry], today: Date) -> Usage {
 }
 
 // Winds the stock back a day at a time, to find the evenings on which there was a bottle to sell.
-fn days_in_stock(vintage: Vintage, entries: [Entry], today: Date) -> List<Int> {
+fn days_in_stock(
+  vintage: Vintage,
+  entries: [Entry],
+  holds: [FormerHold],
+  today: Date,
+) -> List<Int> {
   var changes = Map<Int, Int>()
   for entry in entries {
     days_ago = max(0, time.days_between(entry.day, today))
@@ -49,7 +55,9 @@ fn days_in_stock(vintage: Vintage, entries: [Entry], today: Date) -> List<Int> {
   var found = List<Int>()
   for days_ago in 1..=min(days_looked_back, days_ready) {
     held -= changes.get(days_ago - 1) else 0
-    if held >= vintage.stock.size { found.push(days_ago) }
+    next_change = holds.first_where(hold => time.days_between(hold.day, today) < days_ago)
+    reserved = next_change?.bottles else vintage.stock.reserved()
+    if held / vintage.stock.size > reserved { found.push(days_ago) }
   }
 
   found

@@ -3,6 +3,7 @@ import time { Date }
 import ./accounts { keeps_opened }
 import ./cellar { Cellar, Party, tidy_name }
 import ./ids { PartyId, VintageId }
+import ./journal { FormerHold }
 import ./refusal { Refusal }
 import ./stock { Count }
 
@@ -22,19 +23,36 @@ pub fn change(edit cellar: Cellar, id: PartyId, typed_name: Str, day: Date) {
   party = Party { id, name: tidy_name(typed_name), day }
 }
 
-pub fn reserve(edit cellar: Cellar, id: PartyId, vintage: VintageId, bottles: Count) {
+pub fn reserve(edit cellar: Cellar, today: Date, id: PartyId, vintage: VintageId, bottles: Count) {
   claim keeps_opened(old cellar, cellar)
 
   if cellar.party(id) is none { fail Refusal.missing }
+  former = FormerHold { day: today, vintage, bottles: cellar.stock(vintage).reserved() }
   cellar.stock(vintage).reserve(id, bottles)
+  cellar.journal.note_hold(former)
 }
 
-pub fn cancel(edit cellar: Cellar, id: PartyId) {
+pub fn release(edit cellar: Cellar, today: Date, id: PartyId, vintage: VintageId) {
+  claim keeps_opened(old cellar, cellar)
+
+  former = FormerHold { day: today, vintage, bottles: cellar.stock(vintage).reserved() }
+  cellar.stock(vintage).release(id)
+  cellar.journal.note_hold(former)
+}
+
+pub fn cancel(edit cellar: Cellar, today: Date, id: PartyId) {
   claim keeps_opened(old cellar, cellar)
 
   cellar.parties.retain(party => party.id != id)
   for edit wine in cellar.wines {
-    for edit vintage in wine.vintages { vintage.stock.release(id) }
+    for edit vintage in wine.vintages {
+      if vintage.stock.held_for(id) > 0 {
+        bottles = vintage.stock.reserved()
+        cellar.journal.note_hold(FormerHold { day: today, vintage: vintage.id, bottles })
+      }
+
+      vintage.stock.release(id)
+    }
   }
 }
 
@@ -48,7 +66,7 @@ pub fn settle(edit cellar: Cellar, today: Date, id: PartyId, drunk: Map<VintageI
     if bottles > held { fail Refusal.more_than_reserved(held) }
   }
 
-  cancel(edit cellar, id)
+  cancel(edit cellar, today, id)
   for vintage, bottles in drunk {
     edit stock = cellar.stock(vintage)
     for _ in 0..bottles {

@@ -29,8 +29,8 @@ fn play_out(today: Date) -> Cellar {
   }
 
   for edit bin in cellar.bins { bin.capacity = 48 }
-  plan_party(edit cellar, "Mme Lenoir's 70th birthday", days_after(today, 12), [(0, 8), (9, 6)])
-  plan_party(edit cellar, "The bookbinders' dinner", days_after(today, 33), [(3, 4), (5, 6)])
+  plan_party(edit cellar, "Mme Lenoir's 70th birthday", today, 12, [(0, 8), (9, 6)])
+  plan_party(edit cellar, "The bookbinders' dinner", today, 33, [(3, 4), (5, 6)])
   cellar
 }
 
@@ -86,10 +86,16 @@ fn discard_dregs(edit cellar: Cellar, id: VintageId, day: Date) {
 }
 
 // Each wish is a wine's place in the sample, and a number of bottles of its oldest vintage.
-fn plan_party(edit cellar: Cellar, name: Str, day: Date, wishes: [(Int, Count)]) {
-  party = parties.add(edit cellar, name, day)
+fn plan_party(
+  edit cellar: Cellar,
+  name: Str,
+  today: Date,
+  days_ahead: Int,
+  wishes: [(Int, Count)],
+) {
+  party = parties.add(edit cellar, name, days_after(today, days_ahead))
   for (wine, bottles) in wishes {
     id = cellar.wines[wine].vintages[0].id
-    parties.reserve(edit cellar, party, id, min(bottles, cellar.stock(id).free()))
+    parties.reserve(edit cellar, today, party, id, min(bottles, cellar.stock(id).free()))
   }
 }

@@ -58,11 +58,11 @@ test "a vintage is started by opening its only free bottle too" {
   keeper = add_vintage(edit cellar, 2018, 2035)
   deliver(edit cellar, today, keeper, bin, 6)
   party = parties.add(edit cellar, "Wedding", today)
-  parties.reserve(edit cellar, party, keeper, 5)
+  parties.reserve(edit cellar, today, party, keeper, 5)
   draw(edit cellar, today, keeper, :poured, 120)
   fragile = add_vintage(edit cellar, 2024, 2027)
   deliver(edit cellar, today, fragile, bin, 6)
-  parties.cancel(edit cellar, party)
+  parties.cancel(edit cellar, today, party)
   expect cellar.wines[0].glass_vintage(today)?.id == keeper
   expect outlooks(cellar, today)[0].runs.map(run => run.lot.vintage) == [keeper, fragile]
 }
@@ -104,6 +104,7 @@ type Deed =
   | move
   | recount
   | reserve
+  | release
   | settle
   | cancel
 
@@ -121,10 +122,11 @@ fn take_step(edit cellar: Cellar, step: Step, on_day: Date = today) {
     :draw_from(fate) => draw_from(edit cellar, on_day, id, step.place, fate, step.amount * 50)
     :move => move(edit cellar, id, bin, other_bin, step.amount)
     :recount => recount(edit cellar, on_day, id, bin, step.amount)
-    :reserve => parties.reserve(edit cellar, party, id, step.amount)
+    :reserve => parties.reserve(edit cellar, on_day, party, id, step.amount)
     :settle =>
       parties.settle(edit cellar, on_day, party, Map.of([id], it => (it, Count(step.amount))))
-    :cancel => parties.cancel(edit cellar, party)
+    :cancel => parties.cancel(edit cellar, on_day, party)
+    :release => parties.release(edit cellar, on_day, party, id)
   }
 }
 
@@ -189,7 +191,7 @@ test "the pace goes by the days on which the wine was served, or had a bottle's 
   var cellar = small_cellar(), on_day = today, used = List<Usage>()
   (elder, _) = (add_vintage(edit cellar, 2020, 2030), add_vintage(edit cellar, 2021, 2030))
   deliver(edit cellar, today, elder, cellar.bins[0].id, 3)
-  parties.reserve(edit cellar, parties.add(edit cellar, "Wedding", today), elder, held)
+  parties.reserve(edit cellar, today, parties.add(edit cellar, "Wedding", today), elder, held)
   for (steps, weeks) in days {
     var served = 0
     for step in steps {

@@ -1,6 +1,6 @@
 import test_tabs { BrowserTab, css, wait }
 import ../helpers { open_cellar, open_on_new_years_eve, open_with, small_cellar }
-import ../rules/fixtures { day }
+import ../rules/fixtures { day, today }
 import ../rules/parties
 import ../rules/service
 import ../rules/wine { DrinkingWindow }
@@ -94,7 +94,7 @@ test "it tells of a wine that has faded, one that isn't ready, and one with no s
   cellar.remove_vintage(cellar.wines[0].vintages[2].id)
   cellar.wines[1].vintages[1].window.through = 2026
   cellar.wines[2].vintages[0].window.from = 2030
-  parties.cancel(edit cellar, cellar.parties[0].id)
+  parties.cancel(edit cellar, today, cellar.parties[0].id)
   expect open_with(cellar, "/forecast").texts(css(".advice p")) == [
     "Its best years ended with 2026. Taste it, and think of cooking with the last 24 bottles.",
     "Nothing needs pushing for now.",

@@ -31,8 +31,8 @@ view PartyCard(party: Party) {
 
   fn cancel() {
     id = party.id
-    book.record("Canceled {party.name}, and freed its bottles.", (cellar, _) => {
-      parties.cancel(edit cellar, id)
+    book.record("Canceled {party.name}, and freed its bottles.", (cellar, today) => {
+      parties.cancel(edit cellar, today, id)
     })
   }
 
@@ -63,7 +63,9 @@ view PartyCard(party: Party) {
 view Reservation(party: Party, holding: Holding) {
   fn release() {
     (id, vintage) = (party.id, holding.id)
-    book.record("Freed the {holding.title}.", (cellar, _) => cellar.stock(vintage).release(id))
+    book.record("Freed the {holding.title}.", (cellar, today) => {
+      parties.release(edit cellar, today, id, vintage)
+    })
   }
 
   <li>
