@@ -1,5 +1,7 @@
+import json
 import test_tabs { css, open_tab, wait }
 import ../helpers { open_cellar, open_on_new_years_eve, open_with, small_cellar }
+import ../rules/cellar { Cellar }
 import ../rules/fixtures { today }
 
 with test_tabs
@@ -55,6 +57,19 @@ test "two tabs add to the same book, and neither undoes the other's work" {
   expect bar.texts(css(".offers strong")) == ["Tavel 2024", "Morgon 2022"]
   expect bar.is_disabled("Undo the last change")
   expect bar.count(css(".toast")) == 0 and kitchen.count(css(".toast")) == 1
+}
+
+test "undo and redo don't erase a change that this tab hasn't heard of yet" {
+  tab = open_cellar("/")
+  for _ in 0..2 { tab.click("Sell a bottle of Tavel 2024") }
+  button = each("Undo the last change", css(".toast button", text: "Undo"), "Redo")
+  if button == "Redo" { tab.click("Undo the last change") }
+  theirs = json.encode(Cellar { ..small_cellar(), bistro: "Chez Vous" })
+  tab.store(:unsent, "cellar", theirs, is_heard: false)
+  tab.click(button)
+  expect tab.stored(:unsent, "cellar") == theirs
+  expect tab.is_visible("Tonight at Chez Vous")
+  expect tab.is_disabled("Undo the last change") and tab.is_disabled("Redo")
 }
 
 test "the search finds a wine by its grower" {
