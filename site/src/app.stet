@@ -23,6 +23,9 @@ claim before book.remove_wine(_, _) { dialog.confirm returned true }
 claim never uses stock.Stock.reserve except [parties.reserve]
 claim never uses stock.Stock.release except [parties.release, parties.cancel]
 
+// Every save starts from the newest book, so that it can't erase another tab's work unseen.
+claim never uses Storage.set except [book.save]
+
 view NotFound(error: CallError) at else in Frame {
   <title>"Not found · Cellar Book"</title>
   <h1>{error.message}</h1>

@@ -41,16 +41,20 @@ task follow_the_calendar {
   }
 }
 
-// Makes a change as one step that can be undone. If it is refused, nothing is saved.
+// Changes the newest saved book, and returns it as it was. If that is refused, nothing is saved.
+fn save(make_change: pure fn(edit Cellar) fails Refusal) -> Cellar {
+  @store.change(saved => {
+    unchanged = copy saved
+    make_change(edit saved)
+    unchanged
+  })
+}
+
+// Makes a change as one step that can be undone.
 fn take_step(summary: Str, make_change: pure fn(edit Cellar, Date) fails Refusal) {
   day = local_today()
   @today = day
-  before = @store.change(saved => {
-    unchanged = copy saved
-    make_change(edit saved, day)
-    unchanged
-  })
-
+  before = save(saved => make_change(edit saved, day))
   @history.record(before)
   announce(summary)
 }
