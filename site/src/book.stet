@@ -93,9 +93,18 @@ action announce(summary: Text) {
   if await toasts.show_with_button(summary, "Undo", duration: 6s) { step_back() }
 }
 
+// The history is of the book that this tab shows, and another tab may have saved since.
+fn put_back(restored: Cellar) {
+  shown = copy @cellar
+  _ = save(saved => {
+    if saved != shown { fail Refusal.changed_elsewhere }
+    saved = copy restored
+  }) catch refusal { show_refusal(refusal) }
+}
+
 fn step_back() {
   var restored = copy @cellar
-  if @history.undo(edit restored) { @store.set(restored) }
+  if @history.undo(edit restored) { put_back(restored) }
 }
 
 pub fn undo_change() {
@@ -105,7 +114,7 @@ pub fn undo_change() {
 
 pub fn redo_change() {
   var restored = copy @cellar
-  if @history.redo(edit restored) { @store.set(restored) }
+  if @history.redo(edit restored) { put_back(restored) }
 }
 
 // Undoing past another tab's change would erase it.

@@ -15,6 +15,7 @@ pub type Refusal =
   | ready_before_harvest
   | bottle_size_is_fixed
   | missing
+  | changed_elsewhere
 
 pub fn Refusal.message(self) -> Text {
   match self {
@@ -38,5 +39,6 @@ pub fn Refusal.message(self) -> Text {
     :ready_before_harvest => "A vintage can't be ready before its harvest."
     :bottle_size_is_fixed => "The bottle size can't change once a wine has vintages."
     :missing => "That is no longer in the book."
+    :changed_elsewhere => "Another tab has just changed the book, so this wasn't saved."
   }
 }

@@ -71,4 +71,6 @@ test "she is told if the book can't be read, or can't be saved" {
   expect full.has_text(css("main > .alert.danger"), "couldn't save")
   full.click("Sell a bottle of Meursault 2019")
   expect full.texts(css(".stats dd"))[1] == "2 bottles"
+  full.click("Undo the last change")
+  expect full.texts(css(".stats dd"))[1] == "1 bottle"
 }
