@@ -32,3 +32,28 @@ test "editing a wine doesn't take back the price that another tab has just given
   tab.click("Save")
   expect office.is_visible("Listed at €7.50 a glass")
 }
+
+// Each is the presses that open a form which is filled in from the book, and an edit to make in it.
+const edits: List<(List<Text>, Text, Text)> = [
+  (["Wines", "Morgon", "Edit"], "Producer", "Roux"),
+  (["Wines", "Morgon", "More for 2020", "Edit the vintage…"], "Ready from", "2023"),
+  (["Bins", "Edit Fridge"], "Bottles it can hold", "9"),
+  (["Parties", "More for Wedding", "Edit the party…"], "Day", "2027-04-01"),
+  (["Settings and backups", "Rename…"], "Name of the bistro", "Chez Vous"),
+]
+
+test "a form is refused if what it was filled in from has changed, and only then" {
+  (presses, field, typed) = edits[each(0..edits.size)]
+  tabs = [open_cellar("/"), open_tab("/")]
+  for tab in tabs {
+    for press in presses { tab.click(press) }
+  }
+
+  open_tab("/").click("Sell a bottle of Morgon 2020")
+  tabs[0].type(field, typed)
+  tabs[0].click("Save")
+  expect tabs[0].count(css("form")) == 0
+  saved = tabs[0].stored(:unsent, "cellar")
+  tabs[1].click("Save")
+  expect tabs[1].stored(:unsent, "cellar") == saved and tabs[1].is_visible(stale)
+}
