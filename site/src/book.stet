@@ -59,14 +59,22 @@ fn take_step(summary: Str, make_change: pure fn(edit Cellar, Date) fails Refusal
   announce(summary)
 }
 
-// A change that could lose an opened bottle won't pass `stet prove`.
-pub fn change(summary: Str, make_change: pure fn(edit Cellar, Date) fails Refusal) {
-  take_step(summary, (cellar, today) => accounts.apply(edit cellar, today, make_change))
+// A change that could lose an opened bottle won't pass `stet prove`. `is_stale` is asked of the
+// newest book, and says whether the change was filled in from something that is no longer so.
+pub fn change(
+  summary: Str,
+  is_stale: pure fn(Cellar) -> Bool,
+  make_change: pure fn(edit Cellar, Date) fails Refusal,
+) {
+  take_step(summary, (cellar, today) => {
+    if is_stale(cellar) { fail Refusal.stale_form }
+    accounts.apply(edit cellar, today, make_change)
+  })
 }
 
 // This is `change` for a button, which has no form to show a refusal in.
 pub fn record(summary: Str, make_change: pure fn(edit Cellar, Date) fails Refusal) {
-  change(summary, make_change) catch refusal { show_refusal(refusal) }
+  change(summary, _ => false, make_change) catch refusal { show_refusal(refusal) }
 }
 
 // These three are the only changes that erase history, so the screens ask her first.
@@ -99,7 +107,9 @@ fn put_back(restored: Cellar) {
   _ = save(saved => {
     if saved != shown { fail Refusal.changed_elsewhere }
     saved = copy restored
-  }) catch refusal { show_refusal(refusal) }
+  }) catch refusal {
+    show_refusal(refusal)
+  }
 }
 
 fn step_back() {

@@ -16,6 +16,7 @@ pub type Refusal =
   | bottle_size_is_fixed
   | missing
   | changed_elsewhere
+  | stale_form
 
 pub fn Refusal.message(self) -> Text {
   match self {
@@ -40,5 +41,6 @@ pub fn Refusal.message(self) -> Text {
     :bottle_size_is_fixed => "The bottle size can't change once a wine has vintages."
     :missing => "That is no longer in the book."
     :changed_elsewhere => "Another tab has just changed the book, so this wasn't saved."
+    :stale_form => "This has changed since the form was opened. Cancel, and open it again."
   }
 }
