@@ -74,3 +74,13 @@ test "she is told if the book can't be read, or can't be saved" {
   full.click("Undo the last change")
   expect full.texts(css(".stats dd"))[1] == "1 bottle"
 }
+
+test "a book that can't be read can still be downloaded after the sample has taken its place" {
+  tab = open_cellar("/")
+  tab.store(:unsent, "cellar", "torn page")
+  tab.reload()
+  tab.click("Sell a bottle of Meursault 2019")
+  tab.visit("/settings")
+  tab.click("Download the unreadable book")
+  expect tab.downloads().map(file => file.text()) == ["torn page"]
+}
