@@ -75,11 +75,28 @@ test "she is told if the book can't be read, or can't be saved" {
   expect full.texts(css(".stats dd"))[1] == "1 bottle"
 }
 
-test "a book that can't be read can still be downloaded after the sample has taken its place" {
-  tab = open_cellar("/")
+test "a book that can't be read can still be downloaded, whatever has taken its place" {
+  tab = open_cellar("/settings")
+  expect not tab.is_visible("Download the unreadable book")
   tab.store(:unsent, "cellar", "torn page")
   tab.reload()
-  tab.click("Sell a bottle of Meursault 2019")
+  match each("nothing", "the sample", "an empty book", "a backup") {
+    "nothing" => {}
+    "the sample" => {
+      tab.click("Tonight")
+      for _ in 0..2 { tab.click("Sell a bottle of Meursault 2019") }
+    }
+    "an empty book" => {
+      tab.click("Start an empty book…")
+      tab.type("Name of the bistro", "Chez Odile")
+      tab.click("Erase and start")
+    }
+    else => {
+      choose_file(tab, json.encode(Cellar("Chez Vous")))
+      tab.click("Restore")
+    }
+  }
+
   tab.visit("/settings")
   tab.click("Download the unreadable book")
   expect tab.downloads().map(file => file.text()) == ["torn page"]
