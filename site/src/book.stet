@@ -28,6 +28,11 @@ pub live has_save_failed = @store.has_failed
 pub live cellar = @store.value
 pub live outlooks = outlook.outlooks(@cellar, @today).sorted_by(it => Int(it.wine.details.style))
 
+// Returns the last saved text that couldn't be read. The slot moves it aside at the next save.
+pub fn unreadable_text() -> Text? {
+  Storage.get(:unsent, if @is_unreadable { "cellar" } else { "cellar.unread" })
+}
+
 fn local_today() -> Date {
   now = Clock.now()
   locale.local_date(now) else time.date(now)

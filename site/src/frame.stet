@@ -56,7 +56,8 @@ view Banners() {
   }
   if book.is_unreadable {
     <p class="alert danger screen-only" role="alert">
-      "The saved book couldn't be read, so this is the sample. Restore a backup from the settings."
+      "The saved book couldn't be read, so this is the sample. "
+      "In the settings, you can download what was saved, and restore a backup."
     </p>
   } else if book.cellar.is_sample {
     <p class="sample screen-only">

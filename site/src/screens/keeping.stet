@@ -19,6 +19,7 @@ view Settings() at "/settings" in Frame {
       <div class="row"><button on.click={dialogs.show(:rename)}>"Rename…"</button></div>
     </article>
     <Backups/>
+    <Salvage key={book.is_unreadable}/>
     <article class="card stack">
       <h2>"A fresh start"</h2>
       <p class="muted">"Download a backup first if you may want this book again."</p>
@@ -67,5 +68,23 @@ view Backups() {
         "That file isn't a sound backup, so nothing was changed."
       </p>
     }
+  </article>
+}
+
+view Salvage() {
+  var found = book.unreadable_text()
+
+  text = @found else return
+
+  <article class="card stack">
+    <h2>"A book that couldn't be read"</h2>
+    <p class="muted">
+      "Keep a copy of it, since someone may be able to mend it for you to restore."
+    </p>
+    <div class="row">
+      <button on.click={Files.download(File([text], "cellar-book-unreadable.json"))}>
+        "Download the unreadable book"
+      </button>
+    </div>
   </article>
 }
