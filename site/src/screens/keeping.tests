@@ -75,6 +75,21 @@ test "she is told if the book can't be read, or can't be saved" {
   expect full.texts(css(".stats dd"))[1] == "1 bottle"
 }
 
+test "the browser asks before unsaved sales are lost, and not on the way to a backup" {
+  tab = open_cellar("/")
+  tab.click("Sell a bottle of Tavel 2024")
+  tab.reload()
+  tab.set_storage_full(true)
+  tab.click("Sell a bottle of Tavel 2024")
+  tab.click("Settings and backups")
+  tab.click("Download")
+  expect read_backup(tab.downloads()[0].text())?.wines[1].vintages[1].stock.sold == 2
+  tab.back()
+  expect tab.address() == "/" and tab.browser_messages() == []
+  tab.reload()
+  expect tab.browser_messages() == ["Leave site?"]
+}
+
 test "a book that can't be read can still be downloaded, whatever has taken its place" {
   tab = open_cellar("/settings")
   expect not tab.is_visible("Download the unreadable book")
