@@ -49,6 +49,15 @@ view NavLink(section: Str, children: view(), ...a) {
 }
 
 view Banners() {
+  live leaving = router.hold_before_leaving(book.has_save_failed, "Leave without saving?")
+
+  // Only a reload or a close loses what isn't saved, so she may go to any other screen.
+  task let_her_through {
+    run while @leaving.is_held
+
+    @leaving.go_on()
+  }
+
   if book.has_save_failed {
     <p class="alert danger screen-only" role="alert">
       "This browser couldn't save the book. Download a backup before you close it."
