@@ -36,6 +36,14 @@ pub fn small_cellar() -> Cellar {
   cellar
 }
 
+// This has the Morgon 2020 in magnums too.
+pub fn cellar_with_magnums() -> Cellar {
+  var cellar = small_cellar()
+  _ = cellar.add_wine(Details { ..cellar.wines[0].details, bottle_size: 1500 })
+  lay_down(edit cellar, 2020, (2022, 2029), 95, 2)
+  cellar
+}
+
 pub fn open_with(cellar: Cellar, address: Str) -> BrowserTab { load(open_tab(address), cellar) }
 
 // Opens the small cellar at ten to midnight on December 31, 2027, in Paris or in New York, where

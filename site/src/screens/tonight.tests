@@ -1,6 +1,8 @@
 import json
 import test_tabs { css, open_tab, wait }
-import ../helpers { open_cellar, open_on_new_years_eve, open_with, small_cellar }
+import ../helpers {
+  cellar_with_magnums, open_cellar, open_on_new_years_eve, open_with, small_cellar,
+}
 import ../rules/cellar { Cellar }
 import ../rules/fixtures { today }
 
@@ -99,4 +101,9 @@ test "so can a last open bottle that she is told to push, though it isn't on the
   for _ in 0..3 { tab.click("Pour a glass of Tavel 2023") }
   expect tab.texts(css(".offers strong")) == ["Tavel 2024", "Morgon 2020"]
   expect tab.texts(css(".what:has(.badge) strong")) == ["Tavel 2024"]
+}
+
+test "a magnum is told apart from the bottle of the same wine" {
+  tab = open_with(cellar_with_magnums(), "/")
+  expect tab.texts(css(".offers strong")) == ["Tavel 2024", "Morgon 2020", "Morgon 2020 (1500 ml)"]
 }
