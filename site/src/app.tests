@@ -1,5 +1,8 @@
 import test_tabs { css, open_blank_tab, open_tab, wait }
-import ./helpers { open_on_new_years_eve }
+import ./helpers { cellar_with_magnums, open_on_new_years_eve, open_with }
+import ./rules/fixtures { today }
+import ./rules/parties
+import ./rules/service
 
 with test_tabs
 
@@ -47,6 +50,36 @@ test "a sale just after midnight goes on the new day, though the page still show
   tab.click("Sell a bottle of Tavel 2024")
   tab.click("Daybook")
   expect tab.texts(css("tbody td"))[..4] == ["Jan 1, 2028", "Tavel 2024", "", "Sold"]
+}
+
+// Each is an address, and where it names a wine or a vintage.
+const names: List<(Text, Text)> = [
+  ("/", ".offers strong"),
+  ("/", ".open-bottles strong"),
+  ("/forecast", ".timeline .name"),
+  ("/forecast", ".gaps strong"),
+  ("/wines", "tbody strong"),
+  ("/bins", ".racks .title"),
+  ("/parties", ".parties a"),
+  ("/daybook", "tbody td:nth-child(2)"),
+  ("/daybook?show=bottles", "tbody td:nth-child(2)"),
+]
+
+test "wherever a wine is named, its magnum has another name" {
+  var cellar = cellar_with_magnums()
+  for id in [cellar.wines[0].vintages[0].id, cellar.wines[3].vintages[0].id] {
+    service.draw(edit cellar, today, id, :poured, 120)
+    parties.reserve(edit cellar, today, cellar.parties[0].id, id, 1)
+  }
+
+  tab = open_with(cellar, "/")
+  tab.press("ctrl+k")
+  expect tab.texts(css("dialog [role=option]")).count(name => name.contains("1500 ml")) == 1
+  for (address, selector) in names {
+    tab.visit(address)
+    morgons = tab.texts(css(selector)).filter(name => name.starts_with("Morgon"))
+    expect 0 < morgons.count(name => name.contains("1500 ml")) < morgons.size
+  }
 }
 
 test "random use breaks nothing" {
