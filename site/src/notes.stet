@@ -51,7 +51,7 @@ pub fn gap_notes(outlook: Outlook) -> List<Note> {
 
 // A wine that has run out stays flagged for as long as its last sales are recent.
 fn reorder_note(outlook: Outlook) -> Note? {
-  (wine, title, today) = (outlook.wine.id, outlook.wine.details.name, outlook.today.day_number())
+  (wine, title, today) = (outlook.wine.id, outlook.wine.title(), outlook.today.day_number())
   if outlook.lots.is_empty() and outlook.used.ml > 0 {
     return Note { wine, title, text: "There is none left to serve.", due: today }
   }
@@ -71,7 +71,7 @@ fn gap_note(outlook: Outlook, gap: Gap) -> Note {
       + "{next.name()} is ready. {bottles(outlook.bottles_to_bridge(gap))} would bridge the gap."
   }
 
-  Note { wine: outlook.wine.id, title: outlook.wine.details.name, text, due: gap.from }
+  Note { wine: outlook.wine.id, title: outlook.wine.title(), text, due: gap.from }
 }
 
 fn length_of(gap: Gap) -> Text {

@@ -50,7 +50,7 @@ view ListByTheGlass(wine: Wine) {
 
   fn list_it() {
     (id, chosen) = (wine.id, @price)
-    book.record("{wine.details.name} is now listed by the glass.", (cellar, _) => {
+    book.record("{wine.title()} is now listed by the glass.", (cellar, _) => {
       edit saved = cellar.wine(id) else fail Refusal.missing
       saved.details.glass_price = chosen
     })

@@ -32,10 +32,10 @@ pub view Timeline(outlooks: [Outlook], shows_names: Bool = true) {
         }
       </div>
       for outlook in outlooks key outlook.wine.id {
-        details = outlook.wine.details
-        <div class="wine wine-{details.style.name}" role="group" aria-label={details.name}>
+        (title, style) = (outlook.wine.title(), outlook.wine.details.style)
+        <div class="wine wine-{style.name}" role="group" aria-label={title}>
           if shows_names {
-            <strong class="name"><WineLink wine={outlook.wine.id}>{details.name}</WineLink></strong>
+            <strong class="name"><WineLink wine={outlook.wine.id}>{title}</WineLink></strong>
           }
           <div>
             for lane in lanes(outlook, @scale) { <VintageLane outlook={outlook} lane={lane}/> }

@@ -55,13 +55,15 @@ pub fn Vintage.name(self) -> Text {
   if @year is some(year) { "{year}" } else { "NV" }
 }
 
+const usual_size = 750
+
 // This is what she writes down about a wine. It is listed by the glass if it has a `glass_price`.
 pub data Details {
   name: Text,
   producer: Text = "",
   region: Text = "",
   style: Style = :red,
-  bottle_size: BottleSize = 750,
+  bottle_size: BottleSize = usual_size,
   glass_size: GlassSize = 120,
   glass_price: Price? = none,
   keeps_days: KeepDays = 3,
@@ -86,7 +88,16 @@ pub fn Wine.vintage(self, id: VintageId) -> edit Vintage? {
   @vintages.first_where(vintage => vintage.id == id)
 }
 
-pub fn Wine.title_of(self, vintage: Vintage) -> Text { "{@details.name} {vintage.name()}" }
+pub fn Wine.title(self) -> Text { @details.name + @size_note() }
+
+pub fn Wine.title_of(self, vintage: Vintage) -> Text {
+  "{@details.name} {vintage.name()}{@size_note()}"
+}
+
+// A magnum may have the same name as the bottle, so a title gives any size but the usual one.
+fn Wine.size_note(self) -> Text {
+  if @details.bottle_size == usual_size { "" } else { " ({@details.bottle_size} ml)" }
+}
 
 // Of the vintages that are ready, the one with the lowest turn is served. That is one whose last
 // bottle is open, then the one in service, and then whichever fades first.

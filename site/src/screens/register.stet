@@ -28,7 +28,7 @@ fn row_of(outlook: Outlook) -> Row {
   held = wine.vintages.filter(vintage => not vintage.stock.is_gone())
   Row {
     id: Int(wine.id),
-    name: wine.details.name,
+    name: wine.title(),
     producer: wine.details.producer,
     region: wine.details.region,
     style: wine.details.style,

@@ -14,7 +14,7 @@ import ../wording { centiliters, joined, origin }
 view WinePage(id: Int) at "/wines/{id}" in Frame {
   if book.outlooks.first_where(it => it.wine.id == WineId(id)) is some(outlook) {
     wine = outlook.wine
-    <title>"{wine.details.name} · Cellar Book"</title>
+    <title>"{wine.title()} · Cellar Book"</title>
     <Heading wine={wine}/>
     if wine.vintages.is_empty() {
       <p class="empty">"Add a vintage, with its drinking window and its bottles."</p>
@@ -41,7 +41,7 @@ view Heading(wine: Wine) {
   action remove() {
     skip if running
 
-    (id, name) = (wine.id, wine.details.name)
+    (id, name) = (wine.id, wine.title())
     detail = "All its vintages, reservations and lines in the daybook go with it."
     if await dialog.confirm("Remove {name}?", detail, accept: "Remove", is_destructive: true) {
       book.remove_wine("Removed {name}.", id)
