@@ -1,4 +1,4 @@
-import ./fixtures { today }
+import ./fixtures { day, today }
 import ./sample { sample_cellar }
 
 expect read_backup(json.encode(sample_cellar(today))) == sample_cellar(today)
@@ -16,5 +16,11 @@ test "a backup that doesn't hang together is refused" {
     else => cellar.bins[0].capacity = 1
   }
 
+  expect read_backup(json.encode(cellar)) is none
+}
+
+test "so is one whose daybook has a line of more wine than ever came in" {
+  var cellar = sample_cellar(today)
+  cellar.journal.note(day("2027-02-01"), cellar.wines[0].vintages[0].id, :sold, Int.max_value())
   expect read_backup(json.encode(cellar)) is none
 }
