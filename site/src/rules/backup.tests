@@ -1,5 +1,9 @@
+import ../helpers { small_cellar }
 import ./fixtures { day, today }
+import ./outlook { outlooks }
 import ./sample { sample_cellar }
+import ./service
+import ./wine { Details }
 
 expect read_backup(json.encode(sample_cellar(today))) == sample_cellar(today)
 
@@ -23,4 +27,23 @@ test "so is one whose daybook has a line of more wine than ever came in" {
   var cellar = sample_cellar(today)
   cellar.journal.note(day("2027-02-01"), cellar.wines[0].vintages[0].id, :sold, Int.max_value())
   expect read_backup(json.encode(cellar)) is none
+}
+
+test "with any one number made huge, a backup is refused or the book still works" {
+  var sound = small_cellar()
+  service.draw(edit sound, today, sound.wines[0].vintages[0].id, :poured, 120)
+  parts = json.encode(sound).split(':').list()
+  for at, part in parts {
+    digits = part.bytes.skip(0, ascii_set("0123456789"))
+    if digits == 0 { continue }
+    var damaged = parts.map(it => "{it}")
+    damaged[at] = "{Int.max_value()}{part[digits..]}"
+    var cellar = read_backup(damaged.join(":")) else continue
+    for outlook in outlooks(cellar, day("2027-04-01")) { _ = outlook.suggestion() }
+    expect cellar.add_wine(Details { name: "Chablis" }) succeeds
+    for wine in copy cellar.wines {
+      vintage = wine.glass_vintage(today) else continue
+      expect service.draw(edit cellar, today, vintage.id, :poured, 120) succeeds
+    }
+  }
 }
