@@ -3,7 +3,11 @@
 import json
 import ./bins { room_in }
 import ./cellar { Cellar }
+import ./journal { Entry }
 import ./wine { Vintage, Wine }
+
+// Ids are given out one at a time by hand, so only damage could bring a book near this.
+const most_ids = 1_000_000_000
 
 pub fn read_backup(text: Str) -> Cellar? {
   cellar = try json.try_decode<Cellar>(text)
@@ -14,7 +18,13 @@ fn is_sound(cellar: Cellar) -> Bool {
   has_distinct_ids(cellar)
     and cellar.wines.all(wine => wine.vintages.all(vintage => fits_in(cellar, wine, vintage)))
     and cellar.bins.all(bin => room_in(cellar, bin) >= 0)
-    and cellar.journal.entries.all(entry => cellar.vintage(entry.vintage) is not none)
+    and cellar.journal.entries.all(entry => could_have_happened(cellar, entry))
+    and cellar.last_id <= most_ids
+}
+
+fn could_have_happened(cellar: Cellar, entry: Entry) -> Bool {
+  vintage = cellar.vintage(entry.vintage) else return false
+  entry.ml / vintage.stock.size <= vintage.stock.received
 }
 
 fn has_distinct_ids(cellar: Cellar) -> Bool {
