@@ -2,6 +2,7 @@
 import calls { CallError }
 import widgets/dialog
 import ./book
+import ./forms/book_form
 import ./frame { Frame }
 import ./rules/parties
 import ./rules/stock
@@ -25,6 +26,17 @@ claim never uses stock.Stock.release except [parties.release, parties.cancel]
 
 // Every save starts from the newest book, so that it can't erase another tab's work unseen.
 claim never uses Storage.set except [book.save]
+
+// Only these go around `book.change`, which is proved not to lose an opened bottle.
+claim never uses book.save except [
+  book.change,
+  book.put_back,
+  book.remove_vintage,
+  book.remove_wine,
+  book.replace_with,
+]
+
+claim never uses book.replace_with except [book_form.NewBookForm, keeping.Backups]
 
 view NotFound(error: CallError) at else in Frame {
   <title>"Not found · Cellar Book"</title>

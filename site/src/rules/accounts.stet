@@ -46,3 +46,11 @@ pub spec fn has_drawn(before: Cellar, after: Cellar, id: VintageId, fate: Fate, 
     and after.vintage(id) is some(now)
     and is_drawn(was.stock.opened, now.stock.opened, fate, ml)
 }
+
+// If a bottle of the vintage has been opened, less than a bottle of it is left open.
+pub spec fn opens_only_what_is_needed(before: Cellar, after: Cellar, id: VintageId) -> Bool {
+  if before.vintage(id) is some(was) and after.vintage(id) is some(now) {
+    now.stock.opened.size == was.stock.opened.size
+      or now.stock.opened.sum(bottle => bottle.left) < now.stock.size
+  }
+}

@@ -1,13 +1,13 @@
 // What happens to bottles from day to day. Each change goes in both the stock and the daybook.
 import time { Date }
-import ./accounts { has_drawn, keeps_opened, keeps_others_opened }
+import ./accounts { has_drawn, keeps_opened, keeps_others_opened, opens_only_what_is_needed }
 import ./bins
 import ./bottle { Fate, Ml }
 import ./cellar { Cellar }
 import ./ids { BinId, VintageId }
 import ./journal { Movement, movement_of }
 import ./refusal { Refusal }
-import ./stock { Count, Stock }
+import ./stock { Count, Stock, unreserved_ml }
 
 fn note_bottles(
   edit cellar: Cellar,
@@ -54,6 +54,8 @@ pub fn sell(edit cellar: Cellar, today: Date, id: VintageId, bin: BinId, bottles
 pub fn draw(edit cellar: Cellar, today: Date, id: VintageId, fate: Fate, ml: Ml) {
   claim keeps_others_opened(old cellar, cellar, id)
   claim if succeeds { has_drawn(old cellar, cellar, id, fate, ml) }
+  claim succeeds == ((old cellar).vintage(id) is some(was) and ml <= unreserved_ml(was.stock))
+  claim opens_only_what_is_needed(old cellar, cellar, id)
 
   serve(edit cellar, today, id, stock => stock.draw(fate, ml, today))
   cellar.journal.note(today, id, movement_of(fate), ml)

@@ -27,6 +27,8 @@ pub type Stock {
   claim every method { carries_on(old @opened, @opened) and @size == old @size }
   // Only opening a bottle and drawing wine write in that record.
   claim every method except [open, draw, draw_from] { @opened == old @opened }
+  // A party's bottles stay its own until they are freed.
+  claim every method except [reserve, release] { identical(@holds, old @holds) }
 
 pub Stock is Json
 
@@ -66,7 +68,6 @@ fn Stock.check_can_take(self, bin: BinId, bottles: Count) {
 pub fn Stock.sell(edit self, bin: BinId, bottles: Count) {
   claim succeeds == (bottles <= old @free() and bottles <= old @in_bin(bin))
   claim if fails { identical(self, old self) } else { @sold == old @sold + bottles }
-  claim identical(@holds, old @holds)
 
   @check_can_take(bin, bottles)
   @racks[bin] = @in_bin(bin) - bottles
@@ -76,7 +77,6 @@ pub fn Stock.sell(edit self, bin: BinId, bottles: Count) {
 pub fn Stock.write_off(edit self, bin: BinId, bottles: Count) {
   claim succeeds == (bottles <= old @free() and bottles <= old @in_bin(bin))
   claim if fails { identical(self, old self) } else { @lost == old @lost + bottles }
-  claim identical(@holds, old @holds)
 
   @check_can_take(bin, bottles)
   @racks[bin] = @in_bin(bin) - bottles
@@ -94,13 +94,15 @@ pub fn Stock.move(edit self, from: BinId, to: BinId, bottles: Count) {
 pub fn Stock.reserve(edit self, party: PartyId, bottles: Count) {
   claim succeeds == (bottles <= old @free())
   claim if succeeds { @held_for(party) == old @held_for(party) + bottles }
+  claim keeps_other_holds(old self, self, party)
 
   if bottles > @free() { fail Refusal.too_few_free(@free(), @reserved()) }
   @holds[party] = @held_for(party) + bottles
 }
 
 pub fn Stock.release(edit self, party: PartyId) {
-  claim @free() == old @free() + old @held_for(party)
+  claim @free() == old @free() + old @held_for(party) and not @holds.has(party)
+  claim keeps_other_holds(old self, self, party)
 
   _ = @holds.swap_remove(party)
 }
@@ -195,6 +197,12 @@ spec fn only_unseals(before: Stock, after: Stock) -> Bool {
   identical(after.holds, before.holds)
     and (after.size, after.received, after.sold, after.lost)
       == (before.size, before.received, before.sold, before.lost)
+}
+
+spec fn keeps_other_holds(before: Stock, after: Stock, party: PartyId) -> Bool {
+  every other: PartyId {
+    other == party or after.holds.get(other) == before.holds.get(other)
+  }
 }
 
 spec fn total_of(bottles: [Bottle], fate: Fate) -> Int {
