@@ -9,9 +9,14 @@ A cellar register for a small bistro. It writes the wine list from what is ready
 
 Serve the site from the top of its host, with index.html as the answer for any other path.
 
-## An open question
+## Open questions
 
-Should a last open bottle count in the forecast when the wine has no price by the glass? Say that 500 ml of the 2019 is open for the kitchen, and there are six bottles of the 2022. The list then has only the 2022. The forecast still serves the 2019 first, since the brief says to use up one vintage before starting the next. So it shows the 2022 starting a little later than guests can order it.
+1. **Should a vintage be removable once a bottle of it has been opened?** Today it is, after she says yes. Its opened bottles then leave the accounts, and its sales leave the pace, so tidying away a finished vintage can make the wine look as if it isn't selling. The alternative is to refuse, and to hide finished vintages instead.
+2. **Is a vintage past its best "gone"?** Today only an empty one is. A faded one stays on the list, goes ahead of a sound one since it fades first, and is flagged to her. The alternative is to leave it off until she has tasted it.
+3. **When a party gives back an elder vintage, should it return to the list?** Today it waits if the successor has been served meanwhile, and she can put it first. The book remembers only one started vintage of a wine. The alternative is to finish the elder first, and interrupt the successor.
+4. **Should a last open bottle count in the forecast when the wine has no price by the glass?** Say that 500 ml of the 2019 is open for the kitchen, and there are six bottles of the 2022. The list then has only the 2022. The forecast still serves the 2019 first, since the brief says to use up one vintage before starting the next. So it shows the 2022 starting a little later than guests can order it.
+5. **Should less than a glass count in the forecast?** Today a vintage with only that much left to serve is left out, so its successor starts at once. It stays among the open bottles.
+6. **Should the color be written beside a wine's name?** A grower's red and white of the same name and year read the same under "Au verre", in the daybook and in the form for reserving. Today she has to put the color in the name.
 
 ## Using it
 
@@ -27,7 +32,7 @@ The first visit opens a sample cellar. When you have looked around, press **Star
 | Parties | Reserve bottles, and afterward settle how many were drunk. |
 | Daybook | Each day's movements, and each opened bottle to the milliliter. |
 
-Ctrl+Z undoes up to 30 changes, until the page is reloaded or another tab changes the book. Ctrl+K goes to a wine. The book is kept only in this browser, so download a backup from the settings now and then. A browser gives it about 5 MB. Three made-up years of 60 wines took 1.4 MB, and a sale then took about 60 ms.
+Ctrl+Z undoes up to 30 changes, until the page is reloaded or another tab changes the book. Ctrl+K goes to a wine. The book is kept only in this browser, so download a backup from the settings now and then. If it can't be saved, the browser asks before the page is closed. If it can't be read, the settings offer what was saved as a download. A browser gives it about 5 MB. Three made-up years of 60 wines took 1.4 MB, and a sale then took about 60 ms.
 
 ## The rules
 
@@ -37,7 +42,7 @@ Ctrl+Z undoes up to 30 changes, until the page is reloaded or another tab change
 
 - A line by the bottle has a sealed bottle that no party holds, and a line by the glass has a whole glass of open or unreserved wine. Each has the name, a vintage and the price of a wine in the book.
 - A wine that has such a bottle in a ready vintage gets one line. So does one that has such a glass, if it has a price by the glass.
-- Tonight's offers have no vintage that is too young, gone or wholly reserved either, given that no two vintages share an id.
+- Tonight's offers have no vintage that is too young, gone or wholly reserved either, given that no two vintages of a wine share an id. They include each wine's lines of the list, and a glass of whatever she is told to push.
 - The proof is for whatever day the rules are given. That a screen gives them today's is only tested.
 
 **Every opened bottle is accounted for.**
@@ -46,7 +51,7 @@ Ctrl+Z undoes up to 30 changes, until the page is reloaded or another tab change
 - Drawing wine adds exactly that much to one total of one vintage. Its other two totals, and every other vintage's opened bottles, stay as they were. A draw is refused only if the wine isn't there, and opens no more bottles than it needs.
 - Deliveries, sales, moves, counts, parties, and adding or editing wines, vintages and bins leave every opened bottle exactly as it was. Removing a wine or a vintage leaves the others' as they were.
 - No change that a screen makes by `book.change` drops a vintage or an opened bottle, or lowers one of a bottle's three totals. That is proved for each button and form, and will be for any that's added.
-- The changes that go around it are undo and redo, restoring a backup, starting an empty book, and removing a wine or a vintage. A removal comes only after she has said yes.
+- The changes that go around it are undo and redo, restoring a backup, starting an empty book, and removing a wine or a vintage. The compiler refuses a new way to save the book. A removal comes only after she has said yes.
 
 **A projection uses up one vintage before it starts the next.**
 
@@ -54,19 +59,21 @@ Ctrl+Z undoes up to 30 changes, until the page is reloaded or another tab change
 - If the wine is selling, each of those is served once, for just as long as it lasts at the pace, and not before today or before it is ready. No day is left empty while one is ready and waiting.
 - The pace, and which of several ready vintages goes first, are only tested.
 
-**Parties never hold more bottles of a vintage than are sealed.** Selling, opening, drawing or writing off wine leaves their reservations as they were.
+**Parties never hold more bottles of a vintage than are sealed.** In a vintage's stock, only reserving and freeing change what a party holds, and they leave the other parties' bottles alone.
 
-These claims are in site/src/rules, apart from those about saying yes, which are in app.stet and rest on Stet's experimental model of a page. They are for calls that return. No claim covers what a screen draws, or which bottle and amount a button passes on.
+These claims are in site/src/rules, apart from those about saying yes and about who may save, which are in app.stet and rest on Stet's experimental model of a page. They are for calls that return. No claim covers what a screen draws, or which bottle and amount a button passes on.
 
 ### What's checked as it runs
 
 - A saved book or a backup is refused if a bottle's milliliters or a vintage's bottles don't add up, or if parties hold more than is sealed.
-- A backup is also refused if two things share an id, a bin overflows, or it names a bin, party or vintage that isn't there.
+- A backup is also refused if two things share an id, a bin overflows, it names a bin, party or vintage that isn't there, or a line of its daybook has more bottles than ever came in. The daybook isn't otherwise compared with the stock.
+- Undo and redo are refused if another tab has saved since. So is a form that edits or settles something, if that has changed since it was opened.
 
 ### What's only tested
 
 - Gaps and outlasting wine, against a model that serves the wine a day at a time.
-- The pace, the order of vintages and the suggestions.
+- The pace, against a diary kept each evening, and the suggestions.
+- The order of vintages, and that the one last served from the list keeps its place, over random runs of service.
 - That of the vintages that are ready, the projection takes first any that is down to its open wine, and then the one that is listed by the bottle.
 - That the list, Tonight, the forecast and the wines' pages go by the device's day, before and after midnight on New Year's Eve, in Paris and in New York.
 - That the daybook agrees with the stock and no bin overflows, over random runs of service.
@@ -76,12 +83,13 @@ These claims are in site/src/rules, apart from those about saying yes, which are
 ### Where the brief is silent
 
 - A drinking window is in whole years, and includes both. A vintage past its best stays on the list, and is flagged to her.
-- The list has one vintage of a wine at a time. That is the one that she has already opened or served, or else the ready one that fades first. She can put another first.
+- The list has one vintage of a wine at a time. That is the one that she last opened or served from the list, or else the ready one that fades first. She can put another first.
 - A vintage with no free bottle is still listed by the glass while a glass of it is open, since open wine belongs to no party.
 - A pour finishes the oldest open bottle before it opens another. She can record serving a vintage that isn't listed, but never a reserved bottle. If one of those breaks, she frees it from its party and then corrects the count.
 - A reservation lasts until its party is settled or canceled, even past its day. Reserved bottles are left out of the forecast, and so is a vintage with no free bottle and less than a glass open.
-- A wine's pace is what was sold, poured, cooked and discarded in the 90 days before today, over the days that it was ready and in stock. Parties and breakages don't count. Until there are 28 such days, her guess stands in. A month is 30 days.
-- A wine is suggested by the glass when a ready vintage has at most 730 days of its best years left and won't be finished in them. A wine with no successor is flagged 90 days before it runs out.
+- A wine's pace is what was sold, poured, cooked and discarded in the 90 days before today, over the days that it was ready, in stock and not wholly reserved. Parties and breakages don't count. Until there are 28 such days, her guess stands in. A month is 30 days.
+- A wine is suggested by the glass when a ready vintage has at most 730 days of its best years left and won't be finished in them. It can then be poured from Tonight even if it has no price by the glass. A wine with no successor is flagged 90 days before it runs out.
+- A magnum or a half bottle is entered as a wine of its own, and her screens give any size but 750 ml beside the name.
 - Everything is recorded on the device's calendar day, and can't be backdated. A mistake that's too old to undo is put right by correcting the count.
 - Removing a wine or a vintage removes its history too. It's meant for one that was entered by mistake.
 

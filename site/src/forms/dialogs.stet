@@ -50,8 +50,8 @@ fn basis_of(form: Form, cellar: Cellar) -> Basis {
       held = holdings(cellar, stock => stock.held_for(party.id) > 0)
       :holds(held.map(it => (it.id, Int(it.vintage.stock.held_for(party.id)))))
     }
-    :new_bin | :new_wine | :new_vintage(_) | :new_party | :new_book => :nothing
-    :vintage(_, _) | :reserve(_) => :nothing
+    :new_bin | :new_wine | :new_vintage(_) | :new_party | :reserve(_) | :new_book => :nothing
+    :vintage(_, :deliver | :sell | :move | :recount | :draw(_) | :draw_from(_)) => :nothing
   }
 }
 
