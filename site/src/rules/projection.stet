@@ -72,6 +72,8 @@ pub fn project(lots: [Lot], today: Int, pace: MlAMonth) -> List<Run> {
   var runs = List<Run>(), day = today
   while not waiting.is_empty() {
     invariant is_permutation(runs.map(run => run.lot) + waiting, lots)
+
+    // The runs so far have ended by `day`, and left no day empty that a ready lot could have had.
     invariant every run in runs { run.until <= day }
     invariant day == earliest_start(runs, runs.size, today) and day >= today
     invariant never_idles(runs, today)
