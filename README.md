@@ -9,15 +9,6 @@ A cellar register for a small bistro. It writes the wine list from what is ready
 
 Serve the site from the top of its host, with index.html as the answer for any other path.
 
-## Open questions
-
-1. **Should a vintage be removable once a bottle of it has been opened?** Today it is, after she says yes. Its opened bottles then leave the accounts, and its sales leave the pace, so tidying away a finished vintage can make the wine look as if it isn't selling. The alternative is to refuse, and to hide finished vintages instead.
-2. **Is a vintage past its best "gone"?** Today only an empty one is. A faded one stays on the list, goes ahead of a sound one since it fades first, and is flagged to her. The alternative is to leave it off until she has tasted it.
-3. **When a party gives back an elder vintage, should it return to the list?** Today it waits if the successor has been served meanwhile, and she can put it first. The book remembers only one started vintage of a wine. The alternative is to finish the elder first, and interrupt the successor.
-4. **Should a last open bottle count in the forecast when the wine has no price by the glass?** Say that 500 ml of the 2019 is open for the kitchen, and there are six bottles of the 2022. The list then has only the 2022. The forecast still serves the 2019 first, since the brief says to use up one vintage before starting the next. So it shows the 2022 starting a little later than guests can order it.
-5. **Should less than a glass count in the forecast?** Today a vintage with only that much left to serve is left out, so its successor starts at once. It stays among the open bottles.
-6. **Should the color be written beside a wine's name?** A grower's red and white of the same name and year read the same under "Au verre", in the daybook and in the form for reserving. Today she has to put the color in the name.
-
 ## Using it
 
 The first visit opens a sample cellar. When you have looked around, press **Start my own book**, add a wine, and give it a vintage.
@@ -82,11 +73,13 @@ These claims are in site/src/rules, apart from those about saying yes and about 
 
 ### Where the brief is silent
 
-- A drinking window is in whole years, and includes both. A vintage past its best stays on the list, and is flagged to her.
+- A drinking window is in whole years, and includes both. A vintage past its best isn't "gone". It stays on the list, and is flagged to her.
 - The list has one vintage of a wine at a time. That is the one that she last opened or served from the list, or else the ready one that fades first. She can put another first.
-- A vintage with no free bottle is still listed by the glass while a glass of it is open, since open wine belongs to no party.
+- An elder vintage that a party gives back waits if its successor has been served, unless she puts it first.
+- A vintage with no free bottle is still listed by the glass while a glass of it is open, even if all its sealed bottles are reserved, since open wine belongs to no party.
 - A pour finishes the oldest open bottle before it opens another. She can record serving a vintage that isn't listed, but never a reserved bottle. If one of those breaks, she frees it from its party and then corrects the count.
-- A reservation lasts until its party is settled or canceled, even past its day. Reserved bottles are left out of the forecast, and so is a vintage with no free bottle and less than a glass open.
+- A reservation lasts until its party is settled or canceled, even past its day. Reserved bottles are left out of the forecast.
+- A last open bottle goes first in the forecast, even if the wine has no price by the glass. Less than a glass is left out of it, when that is all that a vintage has to serve.
 - A wine's pace is what was sold, poured, cooked and discarded in the 90 days before today, over the days that it was ready, in stock and not wholly reserved. Parties and breakages don't count. Until there are 28 such days, her guess stands in. A month is 30 days.
 - A wine is suggested by the glass when a ready vintage has at most 730 days of its best years left and won't be finished in them. It can then be poured from Tonight even if it has no price by the glass. A wine with no successor is flagged 90 days before it runs out.
 - A magnum or a half bottle is entered as a wine of its own, and her screens give any size but 750 ml beside the name.
