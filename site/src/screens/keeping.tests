@@ -46,6 +46,28 @@ test "a backup carries the book to another device" {
   expect phone.is_visible("Tonight at Chez Vous") and phone.is_visible("68 bottles")
 }
 
+// This is as the page saved it in January 2027, so don't write it afresh.
+const earlier_book: [u8] = embed "earlier_book.json"
+
+test "a book or a backup that an earlier page saved has the same figures" {
+  tab = open_tab("/settings")
+  if each("book", "backup") == "book" {
+    tab.store(:unsent, "cellar", earlier_book.utf8_lossy())
+  } else {
+    choose_file(tab, earlier_book)
+    tab.click("Restore")
+  }
+
+  tab.visit("/wines")
+  expect tab.texts(css("tbody td:nth-child(6)")).sorted() == ["24", "3", "6"]
+  tab.click("Morgon")
+  expect tab.texts(css(".pace h2")) == ["At 12 bottles a month"]
+  tab.click("Parties")
+  expect tab.texts(css(".parties li b")) == ["2 ×"]
+  tab.visit("/daybook?show=bottles")
+  expect tab.texts(css(".stats dd")) == ["1,200 ml", "300 ml", "0 ml", "0 ml", "1,500 ml"]
+}
+
 test "a backup that she declines changes nothing, and one that she restores can be undone" {
   tab = open_cellar("/settings")
   backup = json.encode(Cellar("Chez Vous"))
