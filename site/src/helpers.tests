@@ -2,6 +2,7 @@
 // March 1, 2027.
 import json
 import test_tabs { BrowserTab, open_blank_tab, open_tab, wait }
+import time { Date }
 import ./rules/bins
 import ./rules/cellar { Cellar, VintageDetails }
 import ./rules/fixtures { day, today }
@@ -11,11 +12,11 @@ import ./rules/stock { Count }
 import ./rules/wine { Details, DrinkingWindow, Price, Year }
 
 // Adds a vintage to the newest wine, and puts its bottles in the first bin.
-fn lay_down(edit cellar: Cellar, year: Year, years: (Year, Year), price: Price, bottles: Count) {
+pub fn lay_down(edit cellar: Cellar, year: Year, years: (Year, Year), price: Price, bottles: Count, on_day: Date = today) {
   window = DrinkingWindow { from: years.0, through: years.1 }
   wine = cellar.wines[cellar.wines.size - 1].id
   id = cellar.add_vintage(wine, VintageDetails { year, window, price })
-  service.deliver(edit cellar, today, id, cellar.bins[0].id, bottles)
+  service.deliver(edit cellar, on_day, id, cellar.bins[0].id, bottles)
 }
 
 pub fn small_cellar() -> Cellar {
@@ -41,6 +42,20 @@ pub fn cellar_with_magnums() -> Cellar {
   var cellar = small_cellar()
   _ = cellar.add_wine(Details { ..cellar.wines[0].details, bottle_size: 1500 })
   lay_down(edit cellar, 2020, (2022, 2029), 95, 2)
+  cellar
+}
+
+// Thirty days ago, 12 bottles of Morgon 2021 and 24 of the 2023 came in. The 2021 is finished.
+pub fn cellar_with_a_finished_vintage() -> Cellar {
+  var cellar = Cellar("Chez Nous")
+  rack = bins.add(edit cellar, "Rack", 100)
+  _ = cellar.add_wine(Details { name: "Morgon", producer: "Duval", glass_price: 8.50 })
+  lay_down(edit cellar, 2021, (2022, 2028), 44, 12, on_day: day("2027-01-30"))
+  lay_down(edit cellar, 2023, (2024, 2029), 42, 24, on_day: day("2027-01-30"))
+  elder = cellar.wines[0].vintages[0].id
+  service.sell(edit cellar, day("2027-02-10"), elder, rack, 10)
+  service.draw(edit cellar, day("2027-02-20"), elder, :poured, 1200)
+  service.draw(edit cellar, day("2027-02-25"), elder, :cooked, 300)
   cellar
 }
 
