@@ -4,6 +4,8 @@ import widgets/dialog
 import ./book
 import ./forms/book_form
 import ./frame { Frame }
+import ./rules/cellar
+import ./rules/journal
 import ./rules/parties
 import ./rules/stock
 import ./screens/carte
@@ -19,6 +21,12 @@ import ./screens/tonight
 // A wine or a vintage is removed, along with its history, only once she has said yes.
 claim before book.remove_vintage(_, _) { dialog.confirm returned true }
 claim before book.remove_wine(_, _) { dialog.confirm returned true }
+
+// Only these take lines out of the daybook, and they are proved to keep what was served.
+claim never uses journal.Journal.forget except [
+  cellar.Cellar.remove_vintage,
+  cellar.Cellar.remove_wine,
+]
 
 // Only these change what a party holds. They note what it held before, which the pace goes by.
 claim never uses stock.Stock.reserve except [parties.reserve]

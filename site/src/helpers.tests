@@ -12,7 +12,14 @@ import ./rules/stock { Count }
 import ./rules/wine { Details, DrinkingWindow, Price, Year }
 
 // Adds a vintage to the newest wine, and puts its bottles in the first bin.
-pub fn lay_down(edit cellar: Cellar, year: Year, years: (Year, Year), price: Price, bottles: Count, on_day: Date = today) {
+pub fn lay_down(
+  edit cellar: Cellar,
+  year: Year,
+  years: (Year, Year),
+  price: Price,
+  bottles: Count,
+  on_day: Date = today,
+) {
   window = DrinkingWindow { from: years.0, through: years.1 }
   wine = cellar.wines[cellar.wines.size - 1].id
   id = cellar.add_vintage(wine, VintageDetails { year, window, price })

@@ -5,6 +5,7 @@ import ./cellar { Cellar }
 import ./ids { VintageId }
 import ./refusal { Refusal }
 import ./stock { carries_on, is_drawn }
+import ./wine { Vintage }
 
 // The claim is proved afresh for each change that is passed in, so it covers one that's added
 // later.
@@ -14,18 +15,43 @@ pub fn apply(edit cellar: Cellar, today: Date, change: pure fn(edit Cellar, Date
   change(edit cellar, today)
 }
 
-// Each vintage is still in the book, with each bottle that was opened and all that it recorded.
+// Each vintage is still in the book, with its sales, each bottle that was opened and all that it
+// recorded.
 pub spec fn carries_on_accounts(before: Cellar, after: Cellar) -> Bool {
   before.wines.size <= after.wines.size and every at, wine in before.wines {
     every was in wine.vintages {
       any now in after.wines[at].vintages {
-        now.id == was.id and carries_on(was.stock.opened, now.stock.opened)
+        now.id == was.id
+          and now.stock.sold >= was.stock.sold
+          and carries_on(was.stock.opened, now.stock.opened)
       }
     }
   }
 }
 
-// Each vintage has just the opened bottles that it had, to the milliliter.
+// A bottle that a party drank counts as sold.
+pub spec fn has_accounts(vintage: Vintage) -> Bool {
+  vintage.stock.sold > 0 or vintage.stock.opened.size > 0
+}
+
+// Each vintage with a sale or an opened bottle is in the book just as it was, and a line has left
+// the daybook only if it was about a vintage that had neither.
+pub spec fn keeps_what_was_served(before: Cellar, after: Cellar) -> Bool {
+  vintages_stay = every wine in before.wines {
+    every was in wine.vintages {
+      not has_accounts(was)
+        or any now in after.wines { now.id == wine.id and now.vintages.has(was) }
+    }
+  }
+
+  vintages_stay and every entry in before.journal.entries {
+    after.journal.entries.has(entry) or any wine in before.wines {
+      any was in wine.vintages { was.id == entry.vintage and not has_accounts(was) }
+    }
+  }
+}
+
+// Each vintage has just the opened bottles that it had, to the milliliter, and has lost no sale.
 pub spec fn keeps_opened(before: Cellar, after: Cellar) -> Bool {
   keeps_others_opened(before, after, none)
 }
@@ -34,7 +60,9 @@ pub spec fn keeps_others_opened(before: Cellar, after: Cellar, apart_from: Vinta
   before.wines.size <= after.wines.size and every at, wine in before.wines {
     every was in wine.vintages {
       apart_from == was.id or any now in after.wines[at].vintages {
-        now.id == was.id and now.stock.opened == was.stock.opened
+        now.id == was.id
+          and now.stock.opened == was.stock.opened
+          and now.stock.sold >= was.stock.sold
       }
     }
   }

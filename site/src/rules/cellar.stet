@@ -2,7 +2,7 @@
 import json { Json }
 import time { Date }
 import unicode
-import ./accounts { keeps_opened, keeps_others_opened }
+import ./accounts { keeps_opened, keeps_others_opened, keeps_what_was_served }
 import ./ids { BinId, PartyId, VintageId, WineId }
 import ./journal { Entry, Journal }
 import ./refusal { Refusal }
@@ -118,6 +118,7 @@ pub fn Cellar.change_wine(edit self, id: WineId, typed: Details) {
 }
 
 pub fn Cellar.remove_wine(edit self, id: WineId) {
+  claim keeps_what_was_served(old self, self)
   claim every wine in old @wines { wine.id == id or @wines.has(wine) }
 
   position = @wines.find_where(wine => wine.id == id) else fail Refusal.missing
@@ -156,6 +157,7 @@ pub fn Cellar.change_vintage(edit self, id: VintageId, details: VintageDetails) 
 }
 
 pub fn Cellar.remove_vintage(edit self, id: VintageId) {
+  claim keeps_what_was_served(old self, self)
   claim keeps_others_opened(old self, self, id)
 
   edit wine = @wine_of(id) else fail Refusal.missing

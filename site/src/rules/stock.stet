@@ -25,6 +25,8 @@ pub type Stock {
   claim every bottle in @opened { bottle.size == @size }
   // No opened bottle is forgotten, and what was recorded of one is never taken back.
   claim every method { carries_on(old @opened, @opened) and @size == old @size }
+  // Nor is a sale.
+  claim every method { @sold >= old @sold }
   // Only opening a bottle and drawing wine write in that record.
   claim every method except [open, draw, draw_from] { @opened == old @opened }
   // A party's bottles stay its own until they are freed.
