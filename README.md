@@ -16,9 +16,9 @@ The first visit opens a sample cellar. When you have looked around, press **Star
 | Screen | What it's for |
 |-|-|
 | Tonight | Sell a bottle or pour a glass with one press, send wine to the kitchen, and see what is open. |
-| List | Print the carte des vins. Beside it is each vintage that was left off, and why. |
+| List | Print the carte des vins. Beside it is each vintage that was left off, and why, with those that are gone folded away. |
 | Forecast | A timeline of every wine, with fading bottles, gaps, and what to pour by the glass. |
-| Wines | The register. A wine's page has its vintages, deliveries and counts, and a slider for trying another pace. |
+| Wines | The register. A wine's page has its vintages, deliveries and counts, and a slider for trying another pace. Vintages that are gone are folded under "Finished". |
 | Bins | What lies where, and where there is room. |
 | Parties | Reserve bottles, and afterward settle how many were drunk. |
 | Daybook | Each day's movements, and each opened bottle to the milliliter. |
@@ -41,8 +41,14 @@ Ctrl+Z undoes up to 30 changes, until the page is reloaded or another tab change
 - Its milliliters poured, cooked, discarded and left always add up to its size, and none is negative. Every bottle received is sealed, sold, lost or opened.
 - Drawing wine adds exactly that much to one total of one vintage. Its other two totals, and every other vintage's opened bottles, stay as they were. A draw is refused only if the wine isn't there, and opens no more bottles than it needs.
 - Deliveries, sales, moves, counts, parties, and adding or editing wines, vintages and bins leave every opened bottle exactly as it was. Removing a wine or a vintage leaves the others' as they were.
-- No change that a screen makes by `book.change` drops a vintage or an opened bottle, or lowers one of a bottle's three totals. That is proved for each button and form, and will be for any that's added.
-- The changes that go around it are undo and redo, restoring a backup, starting an empty book, and removing a wine or a vintage. The compiler refuses a new way to save the book. A removal comes only after she has said yes.
+- No change that a screen makes by `book.change` drops a vintage or an opened bottle, or lowers a vintage's sales or one of a bottle's three totals. That is proved for each button and form, and will be for any that's added.
+- The changes that go around it are undo and redo, restoring a backup, starting an empty book, and removing a wine or a vintage. The compiler refuses a new way to save the book.
+
+**No removal loses an opened bottle or a sale.**
+
+- A vintage with either is left just as it was, and a line leaves the daybook only if it's about a vintage with neither. The compiler refuses any other caller of the function that takes lines out.
+- A wine or a vintage that is in the book is refused for no other reason.
+- A removal comes only after she has said yes. That a refusal comes without asking is only tested.
 
 **A projection uses up one vintage before it starts the next.**
 
@@ -84,7 +90,7 @@ These claims are in site/src/rules, apart from those about saying yes and about 
 - A wine is suggested by the glass when a ready vintage has at most 730 days of its best years left and won't be finished in them. It can then be poured from Tonight even if it has no price by the glass. A wine with no successor is flagged 90 days before it runs out.
 - A magnum or a half bottle is entered as a wine of its own, and her screens give any size but 750 ml beside the name.
 - Everything is recorded on the device's calendar day, and can't be backdated. A mistake that's too old to undo is put right by correcting the count.
-- Removing a wine or a vintage removes its history too. It's meant for one that was entered by mistake.
+- Once a bottle of a vintage has been sold, drunk at a party or opened, neither it nor its wine can be removed. She is told why, without being asked to confirm, or after her yes if another tab served it meanwhile. One that has only had deliveries, moves, counts and reservations can be removed, and those go with it.
 
 ## The code
 

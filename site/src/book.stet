@@ -84,20 +84,18 @@ pub fn record(summary: Str, make_change: pure fn(edit Cellar, Date) fails Refusa
 
 // These three are the only changes that erase history, so the screens ask her first.
 pub fn remove_vintage(summary: Str, id: VintageId) {
-  take_step(summary, (cellar, _) => cellar.remove_vintage(id)) catch refusal {
-    show_refusal(refusal)
-  }
+  take_step(summary, (cellar, _) => cellar.remove_vintage(id))
 }
 
 pub fn remove_wine(summary: Str, id: WineId) {
-  take_step(summary, (cellar, _) => cellar.remove_wine(id)) catch refusal { show_refusal(refusal) }
+  take_step(summary, (cellar, _) => cellar.remove_wine(id))
 }
 
 pub fn replace_with(summary: Str, other: Cellar) {
   take_step(summary, (cellar, _) => cellar = other) catch refusal { show_refusal(refusal) }
 }
 
-fn show_refusal(refusal: Refusal) { toasts.show(refusal.message(), kind: :error) }
+pub fn show_refusal(refusal: Refusal) { toasts.show(refusal.message(), kind: :error) }
 
 // Only the latest change has a toast, so its Undo can't take back some other change.
 action announce(summary: Text) {

@@ -57,6 +57,7 @@ test "two tabs can't both sell the last bottles" {
   for tab in [bar, terrace] { tab.click(in_row("2020", "Sell")) }
   for tab in [bar, terrace] { record(tab, "Bottles", "2") }
   expect terrace.is_visible("There are no sealed bottles of it.")
+  bar.click("Finished (1)")
   expect account(bar, "2020") == "Sealed 0; Sold 2; Opened 0; Received 2"
 }
 

@@ -5,6 +5,7 @@ import widgets/menus { Menu, MenuItem }
 import ../book
 import ../forms/dialogs { Job }
 import ../rules/bottle { Fate }
+import ../rules/cellar { check_can_remove_vintage }
 import ../rules/service
 import ../rules/stock { Stock }
 import ../rules/wine { Vintage, Wine }
@@ -90,10 +91,11 @@ view MoreMenu(title: Str, vintage: Vintage, is_waiting: Bool, on.begin: Job) {
   action remove() {
     skip if running
 
+    check_can_remove_vintage(vintage) catch refusal { return book.show_refusal(refusal) }
     (id, summary) = (vintage.id, "Removed {title}.")
     detail = "Its bottles, its reservations and its lines in the daybook go with it."
     if await dialog.confirm("Remove {title}?", detail, accept: "Remove", is_destructive: true) {
-      book.remove_vintage(summary, id)
+      book.remove_vintage(summary, id) catch refusal { book.show_refusal(refusal) }
     }
   }
 

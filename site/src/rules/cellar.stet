@@ -2,7 +2,7 @@
 import json { Json }
 import time { Date }
 import unicode
-import ./accounts { keeps_opened, keeps_others_opened, keeps_what_was_served }
+import ./accounts { has_accounts, keeps_opened, keeps_others_opened, keeps_what_was_served }
 import ./ids { BinId, PartyId, VintageId, WineId }
 import ./journal { Entry, Journal }
 import ./refusal { Refusal }
@@ -117,11 +117,17 @@ pub fn Cellar.change_wine(edit self, id: WineId, typed: Details) {
   wine.details = details
 }
 
+pub fn check_can_remove_wine(wine: Wine) {
+  if wine.vintages.any(it => it.stock.was_served()) { fail Refusal.wine_was_served }
+}
+
 pub fn Cellar.remove_wine(edit self, id: WineId) {
+  claim succeeds == ((old self).wine(id) is some(wine) and every it in wine.vintages { not has_accounts(it) })
   claim keeps_what_was_served(old self, self)
   claim every wine in old @wines { wine.id == id or @wines.has(wine) }
 
   position = @wines.find_where(wine => wine.id == id) else fail Refusal.missing
+  check_can_remove_wine(@wines[position])
   removed = @wines.remove(position)
   for vintage in removed.vintages { @journal.forget(vintage.id) }
 }
@@ -156,11 +162,18 @@ pub fn Cellar.change_vintage(edit self, id: VintageId, details: VintageDetails) 
   wine.vintages.sort_by(it => it.year else 0)
 }
 
+pub fn check_can_remove_vintage(vintage: Vintage) {
+  if vintage.stock.was_served() { fail Refusal.vintage_was_served }
+}
+
 pub fn Cellar.remove_vintage(edit self, id: VintageId) {
+  claim succeeds == ((old self).vintage(id) is some(was) and not has_accounts(was))
   claim keeps_what_was_served(old self, self)
   claim keeps_others_opened(old self, self, id)
 
   edit wine = @wine_of(id) else fail Refusal.missing
-  wine.vintages.retain(vintage => vintage.id != id)
+  position = wine.vintages.find_where(vintage => vintage.id == id) else fail Refusal.missing
+  check_can_remove_vintage(wine.vintages[position])
+  _ = wine.vintages.remove(position)
   @journal.forget(id)
 }

@@ -52,6 +52,9 @@ pub fn Stock.open_ml(self) -> Int { @opened.sum(bottle => bottle.left) }
 
 pub fn Stock.is_gone(self) -> Bool { @sealed() == 0 and @open_ml() == 0 }
 
+// Whether any bottle has been sold, drunk at a party or opened.
+pub fn Stock.was_served(self) -> Bool { @sold > 0 or not @opened.is_empty() }
+
 // This is all the wine that can be served without touching a party's bottles.
 pub fn Stock.free_ml(self) -> Int { @free() * @size + @open_ml() }
 

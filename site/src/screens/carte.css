@@ -52,7 +52,7 @@ ul { list-style: none; margin: 0; padding: 0 }
 .origin { grid-column: 1 / -1; font-style: italic; font-size: 0.92rem; color: #6b5a5c }
 
 aside { flex: 1 1 14rem }
-aside h3 {
+aside h3, aside summary {
   margin: 1.25rem 0 0.25rem;
   font: 600 0.75rem var(--font-sans);
   letter-spacing: 0.06em;

@@ -64,10 +64,21 @@ view LeftOff() {
     for standing in Standing.all if standing != :listed {
       titles = titles_with(standing, book.cellar.wines, book.today)
       if titles.is_empty() { continue }
-      <h3>{standing.label}</h3>
-      <ul aria-label={standing.label}>
-        for i, title in titles key i { <li>{title}</li> }
-      </ul>
+      if standing == :gone {
+        <details>
+          <summary>"{standing.label} ({titles.size})"</summary>
+          <LeftOffList standing={standing} titles={titles}/>
+        </details>
+      } else {
+        <h3>{standing.label}</h3>
+        <LeftOffList standing={standing} titles={titles}/>
+      }
     }
   </aside>
+}
+
+view LeftOffList(standing: Standing, titles: [Text]) {
+  <ul aria-label={standing.label}>
+    for i, title in titles key i { <li>{title}</li> }
+  </ul>
 }

@@ -13,6 +13,8 @@ test "the list has the vintage in service of each wine, and says why the rest ar
   expect tab.texts(css(`[aria-label="Waiting its turn"] li`)) == ["Morgon 2022"]
   expect tab.texts(css(`[aria-label="Too young"] li`)) == ["Morgon 2025"]
   expect tab.texts(css(`[aria-label="All reserved"] li`)) == ["Pauillac 2010"]
+  expect tab.texts(css(`[aria-label="Gone"] li`)) == []
+  tab.click("Gone (1)")
   expect tab.texts(css(`[aria-label="Gone"] li`)) == ["Tavel 2023"]
 }
 

@@ -46,7 +46,7 @@ fn is_asking(tab: BrowserTab) -> Bool { tab.is_visible(css("dialog.confirm")) }
 fn expect_refused(tab: BrowserTab, removed: Removed) {
   expect not is_asking(tab)
   expect tab.texts(css(".toast[data-kind=error]")) == [
-    "This {removed.name} can't be removed, since a bottle of it has been sold, drunk at a party or opened.",
+    "This {removed.name} can't be removed, since a bottle of it has been sold, drunk at a party or opened. ×",
   ]
   expect tab.texts(css("h1")) == ["Morgon"]
 
@@ -56,13 +56,14 @@ fn expect_refused(tab: BrowserTab, removed: Removed) {
 
 test "a finished vintage keeps its opened bottles, and its wine keeps its pace" {
   tab = open_morgon(cellar_with_a_finished_vintage())
+  tab.click("Finished (1)")
   for removed in Removed.all {
     ask_to_remove(tab, removed, year: "2021")
     expect_refused(tab, removed)
   }
 
   expect tab.texts(css(".pace h2")) == ["At 12 bottles a month"]
-  expect tab.texts(css(".gaps p")) == ["It runs out around April 30, with no vintage to follow."]
+  expect tab.texts(css(".gaps p")) == ["It runs out around Apr 30, with no vintage to follow."]
   ask_to_remove(tab, :vintage, year: "2023")
   tab.click("Remove")
   expect tab.texts(css(".vintage h2")) == ["2021"]

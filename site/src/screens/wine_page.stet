@@ -7,6 +7,7 @@ import ../forms/dialogs
 import ../frame { Frame }
 import ../parts/vintage_card { VintageCard }
 import ../parts/wine_forecast { WineForecast }
+import ../rules/cellar { check_can_remove_wine }
 import ../rules/ids { WineId }
 import ../rules/wine { Wine }
 import ../wording { centiliters, joined, origin }
@@ -19,17 +20,34 @@ view WinePage(id: Int) at "/wines/{id}" in Frame {
     if wine.vintages.is_empty() {
       <p class="empty">"Add a vintage, with its drinking window and its bottles."</p>
     }
-    <div class="cards">
-      for vintage in wine.vintages.sorted_by(it => it.stock.is_gone()) {
-        <VintageCard wine={wine} vintage={vintage}/>
-      }
-    </div>
+    <Vintages key={wine.id} wine={wine}/>
     if not outlook.lots.is_empty() { <WineForecast outlook={outlook}/> }
   } else {
     <title>"Not found · Cellar Book"</title>
     <h1>"That wine isn't in the book"</h1>
     <p><a href="/wines">"See all the wines"</a></p>
   }
+}
+
+view Vintages(wine: Wine) {
+  live held = wine.vintages.filter(it => not it.stock.is_gone())
+  live finished = wine.vintages.filter(it => it.stock.is_gone())
+
+  <div class="stack" tabindex="-1">
+    if not @held.is_empty() {
+      <div class="cards">
+        for vintage in @held { <VintageCard wine={wine} vintage={vintage}/> }
+      </div>
+    }
+    if not @finished.is_empty() {
+      <details>
+        <summary>"Finished ({@finished.size})"</summary>
+        <div class="cards">
+          for vintage in @finished { <VintageCard wine={wine} vintage={vintage}/> }
+        </div>
+      </details>
+    }
+  </div>
 }
 
 view Heading(wine: Wine) {
@@ -41,10 +59,11 @@ view Heading(wine: Wine) {
   action remove() {
     skip if running
 
+    check_can_remove_wine(wine) catch refusal { return book.show_refusal(refusal) }
     (id, name) = (wine.id, wine.title())
     detail = "All its vintages, reservations and lines in the daybook go with it."
     if await dialog.confirm("Remove {name}?", detail, accept: "Remove", is_destructive: true) {
-      book.remove_wine("Removed {name}.", id)
+      book.remove_wine("Removed {name}.", id) catch refusal { return book.show_refusal(refusal) }
       router.replace("/wines")
     }
   }

@@ -1,5 +1,8 @@
 import test_tabs { BrowserTab, css, open_tab, wait }
-import ../helpers { open_cellar, open_on_new_years_eve, open_wine, open_with, small_cellar }
+import ../helpers {
+  cellar_with_a_finished_vintage, lay_down, open_cellar, open_on_new_years_eve, open_wine,
+  open_with, small_cellar,
+}
 
 with test_tabs
 
@@ -76,12 +79,48 @@ test "a vintage past its best is marked, unless it is gone" {
   var cellar = small_cellar()
   cellar.wines[1].vintages[1].window.through = 2026
   tab = open_with(cellar, "/wines/{Int(cellar.wines[1].id)}")
+  tab.click("Finished (1)")
   expect tab.texts(css(".vintage .badge")) == ["On the list", "Past its best", "Gone"]
+}
+
+test "a finished vintage is folded away until more of it is delivered" {
+  tab = open_with(cellar_with_a_finished_vintage(), "/list")
+  expect tab.texts(css("summary")) == ["Gone (1)"] and not tab.is_visible("Morgon 2021")
+  tab.click("Wines")
+  tab.click("Morgon")
+  expect tab.texts(css(".vintage h2")) == ["2023"]
+  tab.click("Finished (1)")
+  expect tab.texts(css(".vintage h2")) == ["2023", "2021"]
+  expect tab.texts(css("details dd"))
+    == ["0", "10", "2", "1,200 ml", "300 ml", "0 ml", "0 ml", "12"]
+  tab.click("More for 2021")
+  tab.click("Take a delivery…")
+  tab.type("Bottles", "6")
+  tab.click("Record")
+  expect tab.texts(css(".vintage h2")) == ["2021", "2023"] and tab.count(css("summary")) == 0
+  tab.click("List")
+  expect tab.count(css("summary")) == 0
+}
+
+test "each wine's fold starts closed, and counts its own finished vintages" {
+  var cellar = small_cellar()
+  for year in [2008, 2009] { lay_down(edit cellar, year, (2015, 2030), 90, 0) }
+  tab = open_with(cellar, "/wines/{Int(cellar.wines[1].id)}")
+  tab.click("Finished (1)")
+  tab.press("ctrl+k")
+  tab.type(css("dialog input"), "pauillac")
+  tab.press("enter")
+  expect tab.texts(css(".vintage h2")) == ["2010"]
+  tab.click("Finished (2)")
+  expect tab.texts(css(".vintage h2")) == ["2010", "2008", "2009"]
+  tab.click("List")
+  expect tab.texts(css("summary")) == ["Gone (3)"]
 }
 
 fn badges_of(tab: BrowserTab, wine: Str) -> List<Text> {
   tab.click("Wines")
   tab.click(wine)
+  if tab.is_visible(css("summary")) { tab.click(css("summary")) }
   tab.texts(css(".vintage .badge"))
 }
 
