@@ -1,5 +1,5 @@
 // Wines that have one name and different styles, on every screen.
-import test_tabs { css }
+import test_tabs { BrowserTab, css }
 import ./helpers { lay_down, open_with }
 import ./rules/bins
 import ./rules/cellar { Cellar }
@@ -53,4 +53,111 @@ test "a white and a red of one name have their styles, until one is renamed" {
   expect tab.texts(css(".offers strong")) == ["Sancerre 2024", "Belle Dame 2024", "Morgon 2023"]
   tab.click("List")
   expect tab.texts(css(`[aria-label="Au verre"] .name`))[0] == "Sancerre 2024"
+}
+
+data Words { style: Style, english: Text, french: Text }
+
+const words: List<Words> = [
+  Words { style: :sparkling, english: "sparkling", french: "effervescent" },
+  Words { style: :white, english: "white", french: "blanc" },
+  Words { style: :rose, english: "rosé", french: "rosé" },
+  Words { style: :red, english: "red", french: "rouge" },
+  Words { style: :sweet, english: "sweet", french: "doux" },
+]
+
+// The two names differ only in case, which shows which wine a text is about. Each wine has a
+// vintage that is gone, one that is fading, one that waits, and a gap before one that is too young.
+fn cellar_with_namesakes(bottle: Style, magnum: Style) -> Cellar {
+  var cellar = Cellar("Chez Nous")
+  _ = bins.add(edit cellar, "Rack", 100)
+  _ = parties.add(edit cellar, "Wedding", today)
+  for details in [
+    Details { name: "CÔTEAU", producer: "Duval", style: magnum, bottle_size: 1500, glass_price: 9 },
+    Details { name: "Côteau", producer: "Roux", style: bottle },
+  ] {
+    _ = cellar.add_wine(Details { ..details, estimate: 1 })
+    lay_down(edit cellar, 2022, (2023, 2026), 40, 0)
+    lay_down(edit cellar, 2023, (2024, 2027), 40, 20)
+    lay_down(edit cellar, 2024, (2025, 2030), 40, 2)
+    lay_down(edit cellar, 2025, (2035, 2040), 40, 2)
+  }
+
+  cellar.wines[1].prefers_estimate = true
+  parties.reserve(edit cellar, today, cellar.parties[0].id, cellar.wines[0].vintages[3].id, 1)
+  cellar
+}
+
+// Each title is a name, and what has to follow it or its year. A name may go without that only in
+// its own field, on the carte, and in the heading that has the style beneath it.
+fn expect_titles(tab: BrowserTab, titles: [(Str, Text)]) {
+  options = tab.texts(css("option")).join("\n")
+  downloads = tab.downloads().map(file => file.text()).join("\n")
+  var rest = [tab.title(), tab.screen(), options, downloads].join("\n")
+  for (name, note) in titles {
+    rest = rest.replace("{name} {note}", "").replace("<Name: \"{name}\">", "")
+    for year in 2022..=2025 { rest = rest.replace("{name} {year} {note}", "") }
+    bare = rest.lines().filter(line => line.contains(name))
+    expect bare.sum(line => line.split_text(name).list().size - 1)
+      == tab.count(css("h1, .carte .name"), showing: name)
+  }
+}
+
+// These go through every screen, form and message that names a wine, from the last wine's page.
+const errands: List<List<Text>> = [
+  ["Finished (1)", "More for 2022", "Remove the vintage…", "Remove"],
+  ["Remove the wine", "Cancel"],
+  [css("[aria-label='2023'] button", text: "Sell"), "Record"],
+  [css("[aria-label='2023'] button", text: "Pour"), "Record"],
+  ["More for 2023", "Open a bottle"],
+  ["More for 2023", "Take a delivery…", "Record"],
+  ["More for 2023", "Move to another bin…", "Cancel"],
+  ["More for 2023", "Correct the count…", "Cancel"],
+  ["Edit", "Save"],
+  [css(".glasses button"), "Go by the daybook"],
+  ["More for 2024", "Serve this vintage first"],
+  ["Tonight", css(".offers li:first-child [aria-label^=Pour]")],
+  [css(".offers li:last-child [aria-label^=Sell]")],
+  [css(".open-bottles li:first-child button", text: "Use…"), "Record"],
+  [css(".open-bottles li:first-child button", text: "Discard the rest")],
+  ["Forecast", "Wines", "Bins"],
+  ["Parties", "Reserve wine…", "Cancel", "Settle…", "Cancel", css("[aria-label^=Free]")],
+  ["Daybook", "Download CSV", "Opened bottles"],
+  ["List", "Gone (1)", "Go to a wine"],
+]
+
+test "wherever a wine is named, it has its style if one of that name has another" {
+  set_time_limit(2m)
+  at = each(0, 2, 4)
+  (bottle, magnum) = (words[at], words[(at + 1) % words.size])
+  cellar = cellar_with_namesakes(bottle.style, magnum.style)
+  tab = open_with(cellar, "/wines/{Int(cellar.wines[1].id)}")
+  for press in errands.flat_map(errand => errand) {
+    tab.click(press)
+    expect_titles(tab, [
+      ("Côteau", "({bottle.english})"),
+      ("CÔTEAU", "({magnum.english}, 1500 ml)"),
+    ])
+  }
+
+  expect tab.texts(css(`[aria-label="Au verre"] .name`)).sorted()
+    == ["CÔTEAU {magnum.french} 2023", "Côteau {bottle.french} 2024"]
+}
+
+test "a message about adding or editing a wine names it as the book then does" {
+  tab = open_with(cellar_with_sancerres(), "/wines")
+  tab.click("Add a wine")
+  tab.type("Name", " morgon ")
+  tab.type("Style", "Rosé")
+  tab.click("Save")
+  expect tab.is_visible("Added morgon (rosé).")
+  for (field, typed, message) in [
+    ("Bottle, in ml", "1500", "Changed morgon (rosé, 1500 ml)."),
+    ("Style", "Red", "Changed morgon (1500 ml)."),
+    ("Name", "Sancerre", "Changed Sancerre (red, 1500 ml)."),
+  ] {
+    tab.click("Edit")
+    tab.type(field, typed)
+    tab.click("Save")
+    expect tab.is_visible(message)
+  }
 }
