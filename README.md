@@ -58,6 +58,8 @@ Ctrl+Z undoes up to 30 changes, until the page is reloaded or another tab change
 
 **Parties never hold more bottles of a vintage than are sealed.** In a vintage's stock, only reserving and freeing change what a party holds, and they leave the other parties' bottles alone.
 
+**Wines of one name and different styles get different titles.** A title has the style just when the book has that name in another style. If the two names are typed alike, their titles are proved to differ, both for her and under "Au verre". That every screen uses those titles is only tested.
+
 These claims are in site/src/rules, apart from those about saying yes and about who may save, which are in app.stet and rest on Stet's experimental model of a page. They are for calls that return. No claim covers what a screen draws, or which bottle and amount a button passes on.
 
 ### What's checked as it runs
@@ -89,6 +91,7 @@ These claims are in site/src/rules, apart from those about saying yes and about 
 - A wine's pace is what was sold, poured, cooked and discarded in the 90 days before today, over the days that it was ready, in stock and not wholly reserved. Parties and breakages don't count. Until there are 28 such days, her guess stands in. A month is 30 days.
 - A wine is suggested by the glass when a ready vintage has at most 730 days of its best years left and won't be finished in them. It can then be poured from Tonight even if it has no price by the glass. A wine with no successor is flagged 90 days before it runs out.
 - A magnum or a half bottle is entered as a wine of its own, and her screens give any size but 750 ml beside the name.
+- When wines of one name have different styles, whoever makes them, each is named with its style. Names are compared as they are for duplicates, so case doesn't count and accents do. Her screens, messages and the daybook's download have "Sancerre 2024 (red, 1500 ml)", and "Au verre" has "Sancerre rouge 2024". The bottles' sections of the carte and the heading of a wine's page have the style already.
 - Everything is recorded on the device's calendar day, and can't be backdated. A mistake that's too old to undo is put right by correcting the count.
 - Once a bottle of a vintage has been sold, drunk at a party or opened, neither it nor its wine can be removed. She is told why, without being asked to confirm, or after her yes if another tab served it meanwhile. One that has only had deliveries, moves, counts and reservations can be removed, and those go with it.
 

@@ -26,6 +26,7 @@ live store = storage.slot(
 pub live is_unreadable = @store.is_unreadable
 pub live has_save_failed = @store.has_failed
 pub live cellar = @store.value
+pub live titles = @cellar.titles()
 pub live outlooks = outlook.outlooks(@cellar, @today).sorted_by(it => Int(it.wine.details.style))
 
 // Returns the last saved text that couldn't be read. The slot moves it aside at the next save.

@@ -34,7 +34,7 @@ fn run(chosen: Action) {
 pub view WineFinder() {
   live wines = book.cellar.wines.map(wine => Command {
     id: Action.open(wine.id),
-    label: joined([wine.title(), wine.details.producer]),
+    label: joined([book.titles.of_wine(wine.details), wine.details.producer]),
   })
 
   if @is_finding {

@@ -2,6 +2,7 @@
 import ./rules/ids { WineId }
 import ./rules/outlook { Outlook, most_glasses_a_week }
 import ./rules/projection { Gap, Lot, days_in_month }
+import ./rules/titles { Titles }
 import ./wording { bottles, roughly }
 
 // A wine with no successor is flagged this many days before it runs out, in time to order more.
@@ -10,11 +11,11 @@ const days_to_reorder = 90
 // `due` is the day number by which she has to act, which puts the notes in order.
 pub data Note { wine: WineId, title: Text, text: Text, due: Int }
 
-pub fn fading_notes(outlook: Outlook) -> List<Note> {
-  outlook.lots.filter_map(lot => fading_note(outlook, lot))
+pub fn fading_notes(outlook: Outlook, titles: Titles) -> List<Note> {
+  outlook.lots.filter_map(lot => fading_note(outlook, titles, lot))
 }
 
-fn fading_note(outlook: Outlook, lot: Lot) -> Note? {
+fn fading_note(outlook: Outlook, titles: Titles, lot: Lot) -> Note? {
   count = outlook.outlasting(lot.vintage)
   if count == 0 { return none }
   vintage = outlook.vintage(lot.vintage)
@@ -27,10 +28,11 @@ fn fading_note(outlook: Outlook, lot: Lot) -> Note? {
     "{bottles(count)} will be left at the end of {last_year}."
   }
 
-  Note { wine: outlook.wine.id, title: outlook.wine.title_of(vintage), text, due: lot.fades }
+  title = titles.of_vintage(outlook.wine.details, vintage)
+  Note { wine: outlook.wine.id, title, text, due: lot.fades }
 }
 
-pub fn glass_note(outlook: Outlook) -> Note? {
+pub fn glass_note(outlook: Outlook, titles: Titles) -> Note? {
   suggestion = try outlook.suggestion()
   text = match suggestion.glasses_a_week {
     some(glasses) => "{glasses.with_noun("more glass", "more glasses")} a week would save {bottles(suggestion.bottles)} from fading."
@@ -38,20 +40,21 @@ pub fn glass_note(outlook: Outlook) -> Note? {
       "Even {most_glasses_a_week} more glasses a week won't finish it in time. Cook with it too."
   }
 
-  title = outlook.wine.title_of(outlook.vintage(suggestion.vintage))
+  title = titles.of_vintage(outlook.wine.details, outlook.vintage(suggestion.vintage))
   reason = if suggestion.is_in_the_way { "It is holding up its successor. " } else { "" }
   Note { wine: outlook.wine.id, title, text: reason + text, due: suggestion.fades }
 }
 
-pub fn gap_notes(outlook: Outlook) -> List<Note> {
-  var notes = outlook.gaps().map(gap => gap_note(outlook, gap))
-  if reorder_note(outlook) is some(note) { notes.push(note) }
+pub fn gap_notes(outlook: Outlook, titles: Titles) -> List<Note> {
+  title = titles.of_wine(outlook.wine.details)
+  var notes = outlook.gaps().map(gap => gap_note(outlook, title, gap))
+  if reorder_note(outlook, title) is some(note) { notes.push(note) }
   notes
 }
 
 // A wine that has run out stays flagged for as long as its last sales are recent.
-fn reorder_note(outlook: Outlook) -> Note? {
-  (wine, title, today) = (outlook.wine.id, outlook.wine.title(), outlook.today.day_number())
+fn reorder_note(outlook: Outlook, title: Str) -> Note? {
+  (wine, today) = (outlook.wine.id, outlook.today.day_number())
   if outlook.lots.is_empty() and outlook.used.ml > 0 {
     return Note { wine, title, text: "There is none left to serve.", due: today }
   }
@@ -62,7 +65,7 @@ fn reorder_note(outlook: Outlook) -> Note? {
   Note { wine, title, text, due }
 }
 
-fn gap_note(outlook: Outlook, gap: Gap) -> Note {
+fn gap_note(outlook: Outlook, title: Str, gap: Gap) -> Note {
   next = outlook.vintage(gap.next)
   text = if gap.from == outlook.today.day_number() {
     "There is nothing to serve until the {next.name()} is ready in {next.window.from}."
@@ -71,7 +74,7 @@ fn gap_note(outlook: Outlook, gap: Gap) -> Note {
       + "{next.name()} is ready. {bottles(outlook.bottles_to_bridge(gap))} would bridge the gap."
   }
 
-  Note { wine: outlook.wine.id, title: outlook.wine.title(), text, due: gap.from }
+  Note { wine: outlook.wine.id, title, text, due: gap.from }
 }
 
 fn length_of(gap: Gap) -> Text {

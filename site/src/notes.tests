@@ -8,8 +8,10 @@ test "a wine with no successor is flagged from 90 days before it runs out"
   pace = Pace { ml_a_month: 4500, is_estimate: true }
   var wine = morgon([vintage_of(2020, 2022, 2030, 19)])
   wine.vintages[0].stock.draw(:cooked, 749, today)
-  expect gap_notes(Outlook(wine, Usage { ml: 0, days: 0 }, pace, today)) == []
+  titles = Titles([wine.details])
+  expect gap_notes(Outlook(wine, Usage { ml: 0, days: 0 }, pace, today), titles) == []
   wine.vintages[0].stock.draw(:cooked, 1, today)
-  expect gap_notes(Outlook(wine, Usage { ml: 0, days: 0 }, pace, today)).map(note => note.text)
+  expect gap_notes(Outlook(wine, Usage { ml: 0, days: 0 }, pace, today), titles)
+      .map(note => note.text)
     == ["It runs out around May 30, with no vintage to follow."]
 }

@@ -5,6 +5,7 @@ import widgets/combobox
 import ../book
 import ../rules/bottle { BottleSize }
 import ../rules/ids { WineId }
+import ../rules/titles { Titles }
 import ../rules/wine { BottlesAMonth, Details, GlassSize, KeepDays, Style }
 import ./dialogs { FormDialog }
 
@@ -30,7 +31,7 @@ pub view WineForm(id: WineId? = none, saved: Details = Details { name: "" }) {
   fn save() {
     details = filled_in()
       else return dialogs.complain("Fill in each number, apart from the price of a glass.")
-    name = details.name.trim()
+    name = title_once_saved(details, id)
     if id is some(wine) {
       dialogs.submit("Changed {name}.", (cellar, _) => cellar.change_wine(wine, details))
     } else {
@@ -76,6 +77,13 @@ pub view WineForm(id: WineId? = none, saved: Details = Details { name: "" }) {
       />
     </label>
   </FormDialog>
+}
+
+// The new name or style may be what gives the wine a namesake, or takes one away.
+fn title_once_saved(typed: Details, replaces: WineId?) -> Text {
+  details = Details { ..typed, name: typed.name.trim() }
+  others = book.cellar.wines.filter(wine => replaces != wine.id).map(wine => wine.details)
+  Titles(others + [details]).of_wine(details)
 }
 
 view RegionField(edit region: Text) {

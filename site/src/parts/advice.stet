@@ -13,13 +13,16 @@ pub view Advice(outlooks: [Outlook]) {
     <section class="fading">
       <h2><Icon name={icons.hourglass}/>"Outlasting their best"</h2>
       <Notes
-        notes={outlooks.flat_map(fading_notes)}
+        notes={outlooks.flat_map(it => fading_notes(it, book.titles))}
         if_none="No bottle is set to outlast its best years."
       />
     </section>
     <section class="glasses">
       <h2><Icon name={icons.wine}/>"Pour by the glass"</h2>
-      <Notes notes={outlooks.filter_map(glass_note)} if_none="Nothing needs pushing for now.">
+      <Notes
+        notes={outlooks.filter_map(it => glass_note(it, book.titles))}
+        if_none="Nothing needs pushing for now."
+      >
         view remedy(note) {
           if book.cellar.wine(note.wine) is some(wine) { <ListByTheGlass wine={wine}/> }
         }
@@ -27,7 +30,10 @@ pub view Advice(outlooks: [Outlook]) {
     </section>
     <section class="gaps">
       <h2><Icon name={icons.unlink}/>"Gaps"</h2>
-      <Notes notes={outlooks.flat_map(gap_notes)} if_none="There is no gap in sight."/>
+      <Notes
+        notes={outlooks.flat_map(it => gap_notes(it, book.titles))}
+        if_none="There is no gap in sight."
+      />
     </section>
   </div>
 }
@@ -49,8 +55,8 @@ view ListByTheGlass(wine: Wine) {
   live price = wine.fair_glass_price(book.today)
 
   fn list_it() {
-    (id, chosen) = (wine.id, @price)
-    book.record("{wine.title()} is now listed by the glass.", (cellar, _) => {
+    (id, title, chosen) = (wine.id, book.titles.of_wine(wine.details), @price)
+    book.record("{title} is now listed by the glass.", (cellar, _) => {
       edit saved = cellar.wine(id) else fail Refusal.missing
       saved.details.glass_price = chosen
     })

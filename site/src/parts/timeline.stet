@@ -32,7 +32,7 @@ pub view Timeline(outlooks: [Outlook], shows_names: Bool = true) {
         }
       </div>
       for outlook in outlooks key outlook.wine.id {
-        (title, style) = (outlook.wine.title(), outlook.wine.details.style)
+        (title, style) = (book.titles.of_wine(outlook.wine.details), outlook.wine.details.style)
         <div class="wine wine-{style.name}" role="group" aria-label={title}>
           if shows_names {
             <strong class="name"><WineLink wine={outlook.wine.id}>{title}</WineLink></strong>

@@ -40,7 +40,7 @@ pub view VintageCard(wine: Wine, vintage: Vintage) {
         "Cook"
       </button>
       <MoreMenu
-        title={wine.title_of(vintage)}
+        title={book.titles.of_vintage(wine.details, vintage)}
         vintage={vintage}
         is_waiting={@standing == :waiting}
         on.begin={begin(value)}

@@ -22,8 +22,8 @@ pub view WineForecast(outlook: Outlook) {
 
   // With none, the forecast goes back to what the daybook says.
   fn set_pace(estimate: BottlesAMonth?) {
-    id = outlook.wine.id
-    book.record("Changed the pace of {outlook.wine.title()}.", (cellar, _) => {
+    (id, title) = (outlook.wine.id, book.titles.of_wine(outlook.wine.details))
+    book.record("Changed the pace of {title}.", (cellar, _) => {
       edit wine = cellar.wine(id) else fail Refusal.missing
       wine.prefers_estimate = estimate is not none
       wine.details.estimate = estimate else wine.details.estimate

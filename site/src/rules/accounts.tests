@@ -130,7 +130,9 @@ test "whatever she does, the book keeps the tally and its backup can be restored
     before = copy cellar
     take_step(edit cellar, edit tallies, today, step) catch _ { cellar = before }
     expect tally_of(cellar) == tallies
-    for offer in outlooks(cellar, today).flat_map(offers) { expect_served(cellar, today, offer) }
+    for offer in outlooks(cellar, today).flat_map(it => offers(it, cellar.titles())) {
+      expect_served(cellar, today, offer)
+    }
   }
 
   expect read_backup(json.encode(cellar)) == cellar

@@ -7,6 +7,7 @@ import ./ids { BinId, PartyId, VintageId, WineId }
 import ./journal { Entry, Journal }
 import ./refusal { Refusal }
 import ./stock { Stock }
+import ./titles { Titles }
 import ./wine { Details, DrinkingWindow, Price, Vintage, Wine, Year }
 
 pub type Capacity = Int where 1 <= it <= 1000, "A bin holds from 1 to 1,000 bottles."
@@ -58,6 +59,8 @@ pub fn Cellar.bottles_of(self, entry: Entry) -> Int {
   vintage = @vintage(entry.vintage) else panic("a vintage's entries are removed with it")
   entry.ml / vintage.stock.size
 }
+
+pub fn Cellar.titles(self) -> Titles { Titles(@wines.map(wine => wine.details)) }
 
 pub fn Cellar.regions(self) -> List<Text> {
   var found = List<Text>()
@@ -122,7 +125,8 @@ pub fn check_can_remove_wine(wine: Wine) {
 }
 
 pub fn Cellar.remove_wine(edit self, id: WineId) {
-  claim succeeds == ((old self).wine(id) is some(wine) and every it in wine.vintages { not has_accounts(it) })
+  claim succeeds
+    == ((old self).wine(id) is some(wine) and every it in wine.vintages { not has_accounts(it) })
   claim keeps_what_was_served(old self, self)
   claim every wine in old @wines { wine.id == id or @wines.has(wine) }
 

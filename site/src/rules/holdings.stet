@@ -4,6 +4,7 @@ import ./bottle { Bottle }
 import ./cellar { Cellar }
 import ./ids { VintageId, WineId }
 import ./stock { Stock }
+import ./titles { Titles }
 import ./wine { Details, Vintage, Wine }
 
 // A holding is a vintage, along with what a screen needs to know of its wine.
@@ -15,10 +16,10 @@ pub data Holding {
   vintage: Vintage,
 }
 
-pub fn Holding.new(wine: Wine, vintage: Vintage) -> Holding {
+pub fn Holding.new(wine: Wine, vintage: Vintage, titles: Titles) -> Holding {
   Holding {
     id: vintage.id,
-    title: wine.title_of(vintage),
+    title: titles.of_vintage(wine.details, vintage),
     wine_id: wine.id,
     wine: wine.details,
     vintage,
@@ -26,14 +27,15 @@ pub fn Holding.new(wine: Wine, vintage: Vintage) -> Holding {
 }
 
 pub fn holdings(cellar: Cellar, is_wanted: fn(Stock) -> Bool) -> List<Holding> {
+  titles = cellar.titles()
   cellar.wines.flat_map(wine => {
-    wine.vintages.filter(it => is_wanted(it.stock)).map(it => Holding(wine, it))
+    wine.vintages.filter(it => is_wanted(it.stock)).map(it => Holding(wine, it, titles))
   })
 }
 
 pub fn find_holding(cellar: Cellar, id: VintageId) -> Holding? {
   wine = try cellar.wine_of(id)
-  Holding(wine, try wine.vintage(id))
+  Holding(wine, try wine.vintage(id), cellar.titles())
 }
 
 // `position` is the bottle's place among those of its vintage that have been opened.
@@ -41,10 +43,11 @@ pub data Opened { vintage: VintageId, position: Int, title: Text, wine: Details,
 
 // Returns the oldest first.
 pub fn opened_bottles(cellar: Cellar, is_wanted: fn(Bottle) -> Bool) -> List<Opened> {
+  titles = cellar.titles()
   var found = List<Opened>()
   for wine in cellar.wines {
     for vintage in wine.vintages {
-      title = wine.title_of(vintage)
+      title = titles.of_vintage(wine.details, vintage)
       for position, bottle in vintage.stock.opened {
         if not is_wanted(bottle) { continue }
         found.push(Opened { vintage: vintage.id, position, title, wine: wine.details, bottle })

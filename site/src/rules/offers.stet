@@ -2,6 +2,7 @@
 import time { Date }
 import ./ids { WineId }
 import ./outlook { Outlook }
+import ./titles { Titles }
 import ./wine { Details, Vintage, Wine }
 import ./wine_list { bottle_line, can_pour, can_sell, glass_line }
 
@@ -29,7 +30,7 @@ spec fn has_distinct_vintages(wine: Wine) -> Bool {
   }
 }
 
-pub fn offers(outlook: Outlook) -> List<Offer> {
+pub fn offers(outlook: Outlook, titles: Titles) -> List<Offer> {
   claim if has_distinct_vintages(outlook.wine) {
     every offer in result { is_fit_to_offer(offer, outlook.today) }
   }
@@ -55,7 +56,7 @@ pub fn offers(outlook: Outlook) -> List<Offer> {
     wine_id: wine.id,
     wine: wine.details,
     vintage: it,
-    title: wine.title_of(it),
+    title: titles.of_vintage(wine.details, it),
     has_bottle: bottle == it.id,
     has_glass: glass == it.id or pushed == it.id,
     is_pushed: pushed == it.id,

@@ -42,7 +42,8 @@ pub fn Refusal.message(self) -> Text {
     :ready_before_harvest => "A vintage can't be ready before its harvest."
     :bottle_size_is_fixed => "The bottle size can't change once a wine has vintages."
     :vintage_was_served => "This vintage can't be removed, since a bottle of it has been sold, drunk at a party or opened."
-    :wine_was_served => "This wine can't be removed, since a bottle of it has been sold, drunk at a party or opened."
+    :wine_was_served =>
+      "This wine can't be removed, since a bottle of it has been sold, drunk at a party or opened."
     :missing => "That is no longer in the book."
     :changed_elsewhere => "Another tab has just changed the book, so this wasn't saved."
     :stale_form => "This has changed since the form was opened. Cancel, and open it again."

@@ -13,12 +13,12 @@ pub type KeepDays = Int where 1 <= it <= 365, "Give from 1 to 365 days."
 pub type BottlesAMonth = Int where 1 <= it <= 9999, "Give from 1 to 9,999 bottles."
 
 // The rows are in the order of the wine list's sections.
-pub table Style | label: Str  | heading: Str {
-  sparkling     | "Sparkling" | "Bulles"
-  white         | "White"     | "Blancs"
-  rose          | "Rosé"      | "Rosés"
-  red           | "Red"       | "Rouges"
-  sweet         | "Sweet"     | "Vins doux"
+pub table Style | label: Str  | word: Str   | french: Str    | heading: Str {
+  sparkling     | "Sparkling" | "sparkling" | "effervescent" | "Bulles"
+  white         | "White"     | "white"     | "blanc"        | "Blancs"
+  rose          | "Rosé"      | "rosé"      | "rosé"         | "Rosés"
+  red           | "Red"       | "red"       | "rouge"        | "Rouges"
+  sweet         | "Sweet"     | "sweet"     | "doux"         | "Vins doux"
 }
 
 pub Style is Json
@@ -55,7 +55,7 @@ pub fn Vintage.name(self) -> Text {
   if @year is some(year) { "{year}" } else { "NV" }
 }
 
-const usual_size = 750
+pub const usual_size = 750
 
 // This is what she writes down about a wine. It is listed by the glass if it has a `glass_price`.
 pub data Details {
@@ -86,17 +86,6 @@ pub Wine is Json
 
 pub fn Wine.vintage(self, id: VintageId) -> edit Vintage? {
   @vintages.first_where(vintage => vintage.id == id)
-}
-
-pub fn Wine.title(self) -> Text { @details.name + @size_note() }
-
-pub fn Wine.title_of(self, vintage: Vintage) -> Text {
-  "{@details.name} {vintage.name()}{@size_note()}"
-}
-
-// A magnum may have the same name as the bottle, so a title gives any size but the usual one.
-fn Wine.size_note(self) -> Text {
-  if @details.bottle_size == usual_size { "" } else { " ({@details.bottle_size} ml)" }
 }
 
 // Of the vintages that are ready, the one with the lowest turn is served. That is one whose last

@@ -1,6 +1,7 @@
 // Writes the wine list from what is ready, and says why each other vintage is left off it.
 import time { Date }
 import ./stock { unreserved_ml }
+import ./titles { Titles }
 import ./wine { Details, Price, Vintage, Wine }
 
 pub data Line { wine: Details, vintage: Vintage, price: Price }
@@ -129,8 +130,10 @@ pub fn standing(wine: Wine, vintage: Vintage, today: Date) -> Standing {
   if stock.reserved() > 0 { :reserved } else { :last_drops }
 }
 
-pub fn titles_with(wanted: Standing, wines: [Wine], today: Date) -> List<Text> {
+pub fn titles_with(wanted: Standing, wines: [Wine], titles: Titles, today: Date) -> List<Text> {
   wines.flat_map(wine => {
-    wine.vintages.filter(it => standing(wine, it, today) == wanted).map(it => wine.title_of(it))
+    wine.vintages
+      .filter(it => standing(wine, it, today) == wanted)
+      .map(it => titles.of_vintage(wine.details, it))
   })
 }

@@ -46,8 +46,14 @@ view Section(heading: Str, lines: [Line], is_by_the_glass: Bool = false) {
     <ul>
       for line in lines key line.vintage.id {
         measure = if is_by_the_glass { line.wine.glass_size } else { line.wine.bottle_size }
+        name = if is_by_the_glass {
+          book.titles.of_glass(line.wine, line.vintage)
+        } else {
+          "{line.wine.name} {line.vintage.name()}"
+        }
+
         <li>
-          <span class="name">"{line.wine.name} {line.vintage.name()}"</span>
+          <span class="name">{name}</span>
           <span class="measure">{centiliters(measure)}</span>
           <span class="price">{euros(line.price)}</span>
           <span class="origin">{origin(line.wine)}</span>
@@ -62,7 +68,7 @@ view LeftOff() {
     <h2>"Left off, and why"</h2>
     <p class="muted">"This part is for you, and isn't printed."</p>
     for standing in Standing.all if standing != :listed {
-      titles = titles_with(standing, book.cellar.wines, book.today)
+      titles = titles_with(standing, book.cellar.wines, book.titles, book.today)
       if titles.is_empty() { continue }
       if standing == :gone {
         <details>

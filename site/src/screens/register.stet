@@ -6,6 +6,7 @@ import ../book
 import ../forms/dialogs
 import ../frame { Frame }
 import ../rules/outlook { Outlook }
+import ../rules/titles { Titles }
 import ../rules/wine { Style }
 import ../rules/wine_list { standing }
 
@@ -23,12 +24,12 @@ data Row {
 
 Row is fields.Fields
 
-fn row_of(outlook: Outlook) -> Row {
+fn row_of(outlook: Outlook, titles: Titles) -> Row {
   wine = outlook.wine
   held = wine.vintages.filter(vintage => not vintage.stock.is_gone())
   Row {
     id: Int(wine.id),
-    name: wine.title(),
+    name: titles.of_wine(wine.details),
     producer: wine.details.producer,
     region: wine.details.region,
     style: wine.details.style,
@@ -55,8 +56,8 @@ view Register() at "/wines" in Frame {
     column("bottles", "Bottles", searchable: false),
     column("outlasting", "Outlasting", searchable: false),
   ]
-  live table =
-    data_table.table(book.outlooks.map(row_of), row => "{row.id}", @columns, default_sort: "name")
+  live rows = book.outlooks.map(outlook => row_of(outlook, book.titles))
+  live table = data_table.table(@rows, row => "{row.id}", @columns, default_sort: "name")
 
   <title>"Wines · Cellar Book"</title>
   <header>

@@ -44,7 +44,10 @@ view Figures() {
 
 view Warning() {
   live outlasting = book.outlooks.sum(outlook => outlook.total_outlasting())
-  live to_push = book.outlooks.filter_map(glass_note).sorted_by(it => it.due).map(it => it.title)
+  live to_push = book.outlooks
+    .filter_map(it => glass_note(it, book.titles))
+    .sorted_by(it => it.due)
+    .map(it => it.title)
 
   if @outlasting == 0 { return }
   <aside>
@@ -63,7 +66,8 @@ view Warning() {
 
 view OnTheList() {
   var search = ""
-  live found = book.outlooks.flat_map(offers)
+  live found = book.outlooks
+    .flat_map(it => offers(it, book.titles))
     .filter(offer => text_search.contains("{offer.title} {offer.wine.producer}", @search.trim()))
 
   <section>

@@ -15,7 +15,7 @@ import ../wording { centiliters, joined, origin }
 view WinePage(id: Int) at "/wines/{id}" in Frame {
   if book.outlooks.first_where(it => it.wine.id == WineId(id)) is some(outlook) {
     wine = outlook.wine
-    <title>"{wine.title()} · Cellar Book"</title>
+    <title>"{book.titles.of_wine(wine.details)} · Cellar Book"</title>
     <Heading wine={wine}/>
     if wine.vintages.is_empty() {
       <p class="empty">"Add a vintage, with its drinking window and its bottles."</p>
@@ -60,7 +60,7 @@ view Heading(wine: Wine) {
     skip if running
 
     check_can_remove_wine(wine) catch refusal { return book.show_refusal(refusal) }
-    (id, name) = (wine.id, wine.title())
+    (id, name) = (wine.id, book.titles.of_wine(wine.details))
     detail = "All its vintages, reservations and lines in the daybook go with it."
     if await dialog.confirm("Remove {name}?", detail, accept: "Remove", is_destructive: true) {
       book.remove_wine("Removed {name}.", id) catch refusal { return book.show_refusal(refusal) }
