@@ -44,10 +44,10 @@ pub fn small_cellar() -> Cellar {
   cellar
 }
 
-// This has the Morgon 2020 in magnums too.
+// This has the Morgon 2020 in magnums too, with a larger glass.
 pub fn cellar_with_magnums() -> Cellar {
   var cellar = small_cellar()
-  _ = cellar.add_wine(Details { ..cellar.wines[0].details, bottle_size: 1500 })
+  _ = cellar.add_wine(Details { ..cellar.wines[0].details, bottle_size: 1500, glass_size: 150 })
   lay_down(edit cellar, 2020, (2022, 2029), 95, 2)
   cellar
 }

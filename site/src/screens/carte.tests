@@ -1,5 +1,5 @@
 import test_tabs { css, open_tab, wait }
-import ../helpers { open_cellar, open_on_new_years_eve, open_with }
+import ../helpers { cellar_with_magnums, open_cellar, open_on_new_years_eve, open_with }
 import ../rules/cellar { Cellar }
 
 with test_tabs
@@ -16,6 +16,12 @@ test "the list has the vintage in service of each wine, and says why the rest ar
   expect tab.texts(css(`[aria-label="Gone"] li`)) == []
   tab.click("Gone (1)")
   expect tab.texts(css(`[aria-label="Gone"] li`)) == ["Tavel 2023"]
+}
+
+test "each line has its own wine's measure" {
+  tab = open_with(cellar_with_magnums(), "/list")
+  expect tab.texts(css(`[aria-label="Au verre"] .measure`)) == ["12 cl", "15 cl"]
+  expect tab.texts(css("[aria-label=Rouges] .measure")) == ["75 cl", "150 cl"]
 }
 
 test "a young vintage is printed from midnight on New Year's Eve, and no sooner" {
