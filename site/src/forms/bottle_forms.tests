@@ -1,5 +1,8 @@
 import test_tabs { BrowserTab, css, in_row, open_tab }
-import ../helpers { open_wine }
+import ../helpers { lay_down, open_wine, open_with }
+import ../rules/bins
+import ../rules/cellar { Cellar }
+import ../rules/wine { Details }
 
 with test_tabs
 
@@ -39,6 +42,22 @@ test "a vintage's card accounts for every bottle that was received" {
   expect account(tab, "2022")
     == "Sealed 9 in Rack, 2 in Fridge; Sold 3; Broken or missing 1; Opened 3; "
       + "poured 500 ml; cooked 300 ml; discarded 0 ml; left 1,450 ml; Received 18"
+}
+
+test "bottles move from the bin that she chose" {
+  var cellar = Cellar("Chez Nous")
+  for name in ["A", "B", "C"] { _ = bins.add(edit cellar, name, 12) }
+  wine = cellar.add_wine(Details { name: "Morgon" })
+  lay_down(edit cellar, 2022, (2024, 2031), 42, 8)
+  service.move(edit cellar, cellar.wines[0].vintages[0].id, cellar.bins[0].id, cellar.bins[1].id, 5)
+  (from, places) =
+    each(("B (5 there)", "3 in A, 3 in B, 2 in C"), ("A (3 there)", "1 in A, 5 in B, 2 in C"))
+  tab = open_with(cellar, "/wines/{Int(wine)}")
+  choose(tab, "2022", "Move to another bin…")
+  tab.type("From bin", from)
+  tab.type("Into bin", "C (room for 12)")
+  record(tab, "Bottles", "2")
+  expect account(tab, "2022") == "Sealed {places}; Sold 0; Opened 0; Received 8"
 }
 
 test "a party's bottles can't be served, or counted away" {
