@@ -47,7 +47,7 @@ fn basis_of(form: Form, cellar: Cellar) -> Basis {
     }
     :edit_party(party) => :party(cellar.party(party.id))
     :settle(party) => {
-      held = holdings(cellar, stock => stock.held_for(party.id) > 0)
+      held = holdings(cellar, cellar.titles(), stock => stock.held_for(party.id) > 0)
       :holds(held.map(it => (it.id, Int(it.vintage.stock.held_for(party.id)))))
     }
     :new_bin | :new_wine | :new_vintage(_) | :new_party | :reserve(_) | :new_book => :nothing

@@ -38,7 +38,7 @@ pub view OpenForm() {
 }
 
 view JobForm(id: VintageId, job: Job) {
-  if find_holding(book.cellar, id) is some(holding) {
+  if find_holding(book.cellar, book.titles, id) is some(holding) {
     match job {
       :change => <VintageForm key={id} wine={holding.wine_id} saved={holding.vintage}/>
       :deliver => <DeliveryForm key={id} holding={holding}/>

@@ -42,7 +42,8 @@ pub view PartyForm(saved: Party? = none) {
 pub view ReserveForm(party: Party) {
   var chosen: VintageId? = none
   var typed: SomeBottles? = 6
-  live choices = holdings(book.cellar, stock => stock.free() > 0).sorted_by(it => it.title[..])
+  live choices =
+    holdings(book.cellar, book.titles, stock => stock.free() > 0).sorted_by(it => it.title[..])
 
   fn save() {
     vintage = @chosen else return dialogs.complain("Choose a wine.")
@@ -71,10 +72,11 @@ pub view ReserveForm(party: Party) {
 data Tally { vintage: VintageId, label: Text, drunk: AnyBottles? }
 
 pub view SettleForm(party: Party) {
-  var tallies = holdings(book.cellar, stock => stock.held_for(party.id) > 0).map(holding => {
-    held = holding.vintage.stock.held_for(party.id)
-    Tally { vintage: holding.id, label: "{holding.title}, of {held}", drunk: AnyBottles.of(held) }
-  })
+  var tallies = holdings(book.cellar, book.titles, stock => stock.held_for(party.id) > 0)
+    .map(holding => {
+      held = holding.vintage.stock.held_for(party.id)
+      Tally { vintage: holding.id, label: "{holding.title}, of {held}", drunk: AnyBottles.of(held) }
+    })
 
   fn save() {
     var drunk = Map<VintageId, Count>()

@@ -44,7 +44,7 @@ pub view BottleLedger() {
     column("left", "Left", searchable: false),
     column("size", "Bottle, ml", searchable: false),
   ]
-  live rows = opened_bottles(book.cellar, _ => true).map(row_of).reversed()
+  live rows = opened_bottles(book.cellar, book.titles, _ => true).map(row_of).reversed()
   live table = data_table.table(@rows, row => row.id, @columns, default_sort: "-opened")
   live matching = @table.matching_rows()
 

@@ -9,12 +9,13 @@ import extra/data_table { DataTable, column }
 import ../book
 import ../rules/cellar { Cellar }
 import ../rules/holdings { holdings }
+import ../rules/titles { Titles }
 
 data Row { id: Int, day: Date, wine: Text, producer: Text, movement: Text, bottles: Int?, ml: Int }
 Row is fields.Fields
 
-fn rows_of(cellar: Cellar) -> List<Row> {
-  by_id = Map.of(holdings(cellar, _ => true), it => (it.id, (it.title, it.wine)))
+fn rows_of(cellar: Cellar, titles: Titles) -> List<Row> {
+  by_id = Map.of(holdings(cellar, titles, _ => true), it => (it.id, (it.title, it.wine)))
   var rows = List<Row>()
   for id, entry in reverse cellar.journal.entries {
     (title, wine) = by_id.get(entry.vintage) else panic("a vintage's entries are removed with it")
@@ -52,8 +53,8 @@ pub view Movements() {
     column("bottles", "Bottles", searchable: false),
     column("ml", "ml", searchable: false),
   ]
-  live table =
-    data_table.table(rows_of(book.cellar), row => "{row.id}", @columns, default_sort: "-day")
+  live rows = rows_of(book.cellar, book.titles)
+  live table = data_table.table(@rows, row => "{row.id}", @columns, default_sort: "-day")
 
   fn download() {
     Files.download(File([spreadsheet(@table.matching_rows())], "daybook-{book.today}.csv"))

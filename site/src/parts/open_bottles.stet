@@ -8,7 +8,7 @@ import ../rules/service
 import ../wording { milliliters }
 
 pub view OpenBottles() {
-  live open = opened_bottles(book.cellar, bottle => bottle.left > 0)
+  live open = opened_bottles(book.cellar, book.titles, bottle => bottle.left > 0)
 
   <section>
     <h2>"Open bottles"</h2>

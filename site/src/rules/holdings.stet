@@ -26,24 +26,26 @@ pub fn Holding.new(wine: Wine, vintage: Vintage, titles: Titles) -> Holding {
   }
 }
 
-pub fn holdings(cellar: Cellar, is_wanted: fn(Stock) -> Bool) -> List<Holding> {
-  titles = cellar.titles()
+pub fn holdings(cellar: Cellar, titles: Titles, is_wanted: fn(Stock) -> Bool) -> List<Holding> {
   cellar.wines.flat_map(wine => {
     wine.vintages.filter(it => is_wanted(it.stock)).map(it => Holding(wine, it, titles))
   })
 }
 
-pub fn find_holding(cellar: Cellar, id: VintageId) -> Holding? {
+pub fn find_holding(cellar: Cellar, titles: Titles, id: VintageId) -> Holding? {
   wine = try cellar.wine_of(id)
-  Holding(wine, try wine.vintage(id), cellar.titles())
+  Holding(wine, try wine.vintage(id), titles)
 }
 
 // `position` is the bottle's place among those of its vintage that have been opened.
 pub data Opened { vintage: VintageId, position: Int, title: Text, wine: Details, bottle: Bottle }
 
 // Returns the oldest first.
-pub fn opened_bottles(cellar: Cellar, is_wanted: fn(Bottle) -> Bool) -> List<Opened> {
-  titles = cellar.titles()
+pub fn opened_bottles(
+  cellar: Cellar,
+  titles: Titles,
+  is_wanted: fn(Bottle) -> Bool,
+) -> List<Opened> {
   var found = List<Opened>()
   for wine in cellar.wines {
     for vintage in wine.vintages {

@@ -27,7 +27,7 @@ view Parties() at "/parties" in Frame {
 }
 
 view PartyCard(party: Party) {
-  live reserved = holdings(book.cellar, stock => stock.held_for(party.id) > 0)
+  live reserved = holdings(book.cellar, book.titles, stock => stock.held_for(party.id) > 0)
 
   fn cancel() {
     id = party.id

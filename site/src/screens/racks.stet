@@ -27,7 +27,7 @@ view Bins() at "/bins" in Frame {
 }
 
 view Rack(bin: Bin) {
-  live inside = holdings(book.cellar, stock => stock.in_bin(bin.id) > 0)
+  live inside = holdings(book.cellar, book.titles, stock => stock.in_bin(bin.id) > 0)
   live count = bins.bottles_in(book.cellar, bin.id)
 
   fn remove() {
