@@ -58,7 +58,7 @@ Ctrl+Z undoes up to 30 changes, until the page is reloaded or another tab change
 
 **Parties never hold more bottles of a vintage than are sealed.** In a vintage's stock, only reserving and freeing change what a party holds, and they leave the other parties' bottles alone.
 
-**Wines of one name and different styles get different titles.** A title has the style just when the book has that name in another style. If the two names are typed alike, their titles are proved to differ, both for her and under "Au verre". That every screen uses those titles is only tested.
+**Wines of one name and different styles get different titles.** The wines that are picked out to have their style are just those whose name is there in another style too. Two whose names are typed alike never get the same title for a year, either for her or under "Au verre". The titles' wording, that other wines go without a style, and that the screens use this book's titles are only tested.
 
 These claims are in site/src/rules, apart from those about saying yes and about who may save, which are in app.stet and rest on Stet's experimental model of a page. They are for calls that return. No claim covers what a screen draws, or which bottle and amount a button passes on.
 
@@ -77,7 +77,9 @@ These claims are in site/src/rules, apart from those about saying yes and about 
 - That the list, Tonight, the forecast and the wines' pages go by the device's day, before and after midnight on New Year's Eve, in Paris and in New York.
 - That the daybook agrees with the stock and no bin overflows, over random runs of service.
 - That the stock agrees with a plain tally, ids stay distinct, whatever Tonight offers can be served and the backup can be restored, over random runs that also change the register.
-- The screens' figures, lists and timeline, against answers worked out by hand. So are the forms, undo, backups and two tabs at once.
+- That a wine with a namesake is named with its style, by reading the whole page after each press on a tour of the screens and their forms.
+- The screens' figures, lists, folds and timeline, against answers worked out by hand. So are the forms and the amounts that they offer, undo, backups and two tabs at once.
+- That a book or a backup that an earlier version saved opens with the same figures.
 
 ### Where the brief is silent
 

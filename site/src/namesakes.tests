@@ -102,7 +102,7 @@ fn expect_titles(tab: BrowserTab, titles: [(Str, Text)]) {
   }
 }
 
-// These go through every screen, form and message that names a wine, from the last wine's page.
+// These go through every screen and form that names a wine, starting from the last wine's page.
 const errands: List<List<Text>> = [
   ["Finished (1)", "More for 2022", "Remove the vintage…", "Remove"],
   ["Remove the wine", "Cancel"],
