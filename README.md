@@ -81,20 +81,33 @@ These claims are in site/src/rules, apart from those about saying yes and about 
 - The screens' figures, lists, folds and timeline, against answers worked out by hand. So are the forms and the amounts that they offer, undo, backups and two tabs at once.
 - That a book or a backup that an earlier version saved opens with the same figures.
 
+### The kitchen's wine
+
+- **A kept vintage** is the kitchen's, with all its unreserved wine, sealed or open, and whatever is delivered later. She keeps it from its menu, from the forecast's warning that it's past its best, or as she adds it. Its reserved bottles stay their party's, and any that are freed go to the kitchen. Once she gives it back, it takes its turn like one that a party gives back.
+- **A tired bottle** has been open for more days than its wine keeps, and is the kitchen's too. "Still good" makes it the dining room's for the rest of that day, unless its vintage is kept.
+- The list, Tonight's offers and the forecast leave that wine out. Selling, pouring or reserving it is refused, with the reason. It can still be cooked, opened, discarded, moved and counted.
+- A kept vintage that isn't gone is "For the kitchen", even if it's too young or wholly reserved. So is one with nothing left but tired wine.
+- A pour takes the oldest open bottle that isn't tired, and opens another if it must. Cooking takes the tired ones first, then the other open ones, each from the oldest, and then opens another.
+- Tonight has a row for each vintage of which the kitchen has wine. Those where it has open wine come first, by their oldest such bottle, and the others follow, soonest to fade first. Ties go by title, whatever its case and accents.
+- Wherever it's opened from, the form for cooking starts at the kitchen's open wine of that vintage, or else at one bottle.
+- Each style's total lasts for a whole number of days, rounded down, at the rate of all the wine of that style that was cooked in the 28 days before today. If none was, there is only the total.
+
 ### Where the brief is silent
 
 - A drinking window is in whole years, and includes both. A vintage past its best isn't "gone". It stays on the list, and is flagged to her.
+- A vintage that has never had a bottle is "Awaiting delivery", kept or not, and isn't folded away.
 - The list has one vintage of a wine at a time. That is the one that she last opened or served from the list, or else the ready one that fades first. She can put another first.
 - An elder vintage that a party gives back waits if its successor has been served, unless she puts it first.
-- A vintage with no free bottle is still listed by the glass while a glass of it is open, even if all its sealed bottles are reserved, since open wine belongs to no party.
-- A pour finishes the oldest open bottle before it opens another. She can record serving a vintage that isn't listed, but never a reserved bottle. If one of those breaks, she frees it from its party and then corrects the count.
+- A vintage with no free bottle is still listed by the glass while a glass of it is open and isn't the kitchen's, even if all its sealed bottles are reserved, since open wine belongs to no party.
+- She can record serving a vintage that isn't listed, but never the kitchen's wine or a reserved bottle. If a reserved one breaks, she frees it from its party and then corrects the count.
 - A reservation lasts until its party is settled or canceled, even past its day. Reserved bottles are left out of the forecast.
-- A last open bottle goes first in the forecast, even if the wine has no price by the glass. Less than a glass is left out of it, when that is all that a vintage has to serve.
-- A wine's pace is what was sold, poured, cooked and discarded in the 90 days before today, over the days that it was ready, in stock and not wholly reserved. Parties and breakages don't count. Until there are 28 such days, her guess stands in. A month is 30 days.
+- A last open bottle goes first in the forecast, even if the wine has no price by the glass. Less than a glass is left out of it, when that is all that the dining room has of a vintage.
+- A wine's pace is what was sold, poured, cooked and discarded in the 90 days before today, over the days that it was ready, in stock and not wholly reserved. Parties and breakages don't count. A vintage adds neither wine nor a day for any day that it ended as kept, but tired wine counts like any other. Until there are 28 such days, her guess stands in. A month is 30 days.
 - A wine is suggested by the glass when a ready vintage has at most 730 days of its best years left and won't be finished in them. It can then be poured from Tonight even if it has no price by the glass. A wine with no successor is flagged 90 days before it runs out.
 - A magnum or a half bottle is entered as a wine of its own, and her screens give any size but 750 ml beside the name.
 - When wines of one name have different styles, whoever makes them, each is named with its style. Names are compared as they are for duplicates, so case doesn't count and accents do. Her screens, messages and the daybook's download have "Sancerre 2024 (red, 1500 ml)", and "Au verre" has "Sancerre rouge 2024". The bottles' sections of the carte and the heading of a wine's page have the style already.
-- Everything is recorded on the device's calendar day, and can't be backdated. A mistake that's too old to undo is put right by correcting the count.
+- Two growers' wines of one name and style may share a title, since she can name them apart.
+- Everything is recorded on the device's calendar day, and can't be backdated. A mistake that's too old to undo is put right by correcting the count. A mistaken sale still keeps its vintage in the book.
 - Once a bottle of a vintage has been sold, drunk at a party or opened, neither it nor its wine can be removed. She is told why, without being asked to confirm, or after her yes if another tab served it meanwhile. One that has only had deliveries, moves, counts and reservations can be removed, and those go with it.
 
 ## The code
