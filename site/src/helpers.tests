@@ -6,6 +6,7 @@ import time { Date }
 import ./rules/bins
 import ./rules/cellar { Cellar, VintageDetails }
 import ./rules/fixtures { day, today }
+import ./rules/ids { VintageId }
 import ./rules/parties
 import ./rules/service
 import ./rules/stock { Count }
@@ -26,6 +27,12 @@ pub fn lay_down(
   service.deliver(edit cellar, on_day, id, cellar.bins[0].id, bottles)
 }
 
+// Adds a vintage that is gone though it was never served, since its only bottle broke.
+pub fn lay_down_gone(edit cellar: Cellar, year: Year, years: (Year, Year), price: Price) {
+  lay_down(edit cellar, year, years, price, 1)
+  service.recount(edit cellar, today, VintageId(cellar.last_id), cellar.bins[0].id, 0)
+}
+
 pub fn small_cellar() -> Cellar {
   var cellar = Cellar("Chez Nous")
   _ = bins.add(edit cellar, "Rack", 100)
@@ -35,7 +42,7 @@ pub fn small_cellar() -> Cellar {
   lay_down(edit cellar, 2022, (2024, 2031), 42, 12)
   lay_down(edit cellar, 2025, (2028, 2034), 40, 24)
   _ = cellar.add_wine(Details { name: "Tavel", style: :rose, glass_size: 150, estimate: 1 })
-  lay_down(edit cellar, 2023, (2024, 2026), 28, 0)
+  lay_down_gone(edit cellar, 2023, (2024, 2026), 28)
   lay_down(edit cellar, 2024, (2025, 2027), 30, 24)
   _ = cellar.add_wine(Details { name: "Pauillac", region: "Bordeaux", estimate: 1 })
   lay_down(edit cellar, 2010, (2020, 2040), 120, 6)

@@ -1,6 +1,6 @@
 // Wines that have one name and different styles, on every screen.
 import test_tabs { BrowserTab, css }
-import ./helpers { lay_down, open_with }
+import ./helpers { lay_down, lay_down_gone, open_with }
 import ./rules/bins
 import ./rules/cellar { Cellar }
 import ./rules/fixtures { today }
@@ -76,7 +76,7 @@ fn cellar_with_namesakes(bottle: Style, magnum: Style) -> Cellar {
     Details { name: "Côteau", producer: "Roux", style: bottle },
   ] {
     _ = cellar.add_wine(Details { ..details, estimate: 1 })
-    lay_down(edit cellar, 2022, (2023, 2026), 40, 0)
+    lay_down_gone(edit cellar, 2022, (2023, 2026), 40)
     lay_down(edit cellar, 2023, (2024, 2027), 40, 20)
     lay_down(edit cellar, 2024, (2025, 2030), 40, 2)
     lay_down(edit cellar, 2025, (2035, 2040), 40, 2)

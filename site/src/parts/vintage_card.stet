@@ -14,7 +14,8 @@ import ../wording { euros, milliliters }
 
 pub view VintageCard(wine: Wine, vintage: Vintage) {
   live standing = wine_list.standing(wine, vintage, book.today)
-  live has_faded = @standing != :gone and vintage.window.maturity(book.today) == :past_its_best
+  live has_faded =
+    not vintage.stock.is_gone() and vintage.window.maturity(book.today) == :past_its_best
 
   live can_sell = vintage.stock.free() > 0
   live can_draw = vintage.stock.free_ml() > 0

@@ -52,6 +52,9 @@ pub fn Stock.open_ml(self) -> Int { @opened.sum(bottle => bottle.left) }
 
 pub fn Stock.is_gone(self) -> Bool { @sealed() == 0 and @open_ml() == 0 }
 
+// Whether it has never had a bottle.
+pub fn Stock.is_awaited(self) -> Bool { @received == 0 }
+
 // Whether any bottle has been sold, drunk at a party or opened.
 pub fn Stock.was_served(self) -> Bool { @sold > 0 or not @opened.is_empty() }
 

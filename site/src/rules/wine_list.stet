@@ -117,11 +117,13 @@ pub table Standing | label: Str {
   too_young        | "Too young"
   reserved         | "All reserved"
   last_drops       | "Last bottle open"
+  awaited          | "Awaiting delivery"
   gone             | "Gone"
 }
 
 pub fn standing(wine: Wine, vintage: Vintage, today: Date) -> Standing {
   stock = vintage.stock
+  if stock.is_awaited() { return :awaited }
   if stock.is_gone() { return :gone }
   if vintage.window.maturity(today) == :too_young { return :too_young }
   if bottle_line(wine, today)?.vintage.id == vintage.id { return :listed }

@@ -1,4 +1,4 @@
-import ./fixtures { day, morgon, today, vintage_of }
+import ./fixtures { day, morgon, rack, today, vintage_of }
 import ./ids { PartyId, VintageId }
 
 fn listed(wine: Wine, on_day: Date) -> (List<Text>, List<Text>) {
@@ -12,15 +12,17 @@ fn standings(wine: Wine) -> List<Standing> { wine.vintages.map(it => standing(wi
 
 test "the list skips what is gone, reserved or too young" {
   var wine = morgon([
-    vintage_of(2018, 2020, 2027, 0),
+    vintage_of(2018, 2020, 2027, 1),
     vintage_of(2019, 2021, 2028, 6),
     vintage_of(2020, 2022, 2030, 6),
     vintage_of(2021, 2023, 2031, 6),
     vintage_of(2025, 2028, 2029, 6),
+    vintage_of(2026, 2028, 2030, 0),
   ])
+  wine.vintages[0].stock.sell(rack, 1)
   wine.vintages[1].stock.reserve(PartyId(1), 6)
   expect listed(wine, today) == (["2020"], ["2020"])
-  expect standings(wine) == [:gone, :reserved, :listed, :waiting, :too_young]
+  expect standings(wine) == [:gone, :reserved, :listed, :waiting, :too_young, :awaited]
 }
 
 test "a vintage joins the list on the first day of its window, and stays after the last" {

@@ -10,6 +10,7 @@ import ../parts/wine_forecast { WineForecast }
 import ../rules/cellar { check_can_remove_wine }
 import ../rules/ids { WineId }
 import ../rules/wine { Wine }
+import ../rules/wine_list { standing }
 import ../wording { centiliters, joined, origin }
 
 view WinePage(id: Int) at "/wines/{id}" in Frame {
@@ -30,13 +31,13 @@ view WinePage(id: Int) at "/wines/{id}" in Frame {
 }
 
 view Vintages(wine: Wine) {
-  live held = wine.vintages.filter(it => not it.stock.is_gone())
-  live finished = wine.vintages.filter(it => it.stock.is_gone())
+  live current = wine.vintages.filter(it => standing(wine, it, book.today) != :gone)
+  live finished = wine.vintages.filter(it => standing(wine, it, book.today) == :gone)
 
   <div class="stack" tabindex="-1">
-    if not @held.is_empty() {
+    if not @current.is_empty() {
       <div class="cards">
-        for vintage in @held { <VintageCard wine={wine} vintage={vintage}/> }
+        for vintage in @current { <VintageCard wine={wine} vintage={vintage}/> }
       </div>
     }
     if not @finished.is_empty() {

@@ -1,6 +1,6 @@
 import test_tabs { BrowserTab, css, open_tab, wait }
 import ../helpers {
-  cellar_with_a_finished_vintage, lay_down, open_cellar, open_on_new_years_eve, open_wine,
+  cellar_with_a_finished_vintage, lay_down_gone, open_cellar, open_on_new_years_eve, open_wine,
   open_with, small_cellar,
 }
 
@@ -102,9 +102,21 @@ test "a finished vintage is folded away until more of it is delivered" {
   expect tab.count(css("summary")) == 0
 }
 
+test "a vintage that has never had a bottle is awaiting delivery, and isn't folded away" {
+  tab = open_wine("Morgon")
+  tab.click("Add a vintage")
+  fill_in_vintage(tab, "2019", "2020", "2026", "0")
+  expect tab.texts(css("[aria-label='2019'] .badge")) == ["Awaiting delivery"]
+  expect tab.count(css("summary")) == 0
+  tab.click("List")
+  expect tab.texts(css(`[aria-label="Awaiting delivery"] li`)) == ["Morgon 2019"]
+  tab.click("Gone (1)")
+  expect tab.texts(css(`[aria-label="Gone"] li`)) == ["Tavel 2023"]
+}
+
 test "each wine's fold starts closed, and counts its own finished vintages" {
   var cellar = small_cellar()
-  for year in [2008, 2009] { lay_down(edit cellar, year, (2015, 2030), 90, 0) }
+  for year in [2008, 2009] { lay_down_gone(edit cellar, year, (2015, 2030), 90) }
   tab = open_with(cellar, "/wines/{Int(cellar.wines[1].id)}")
   tab.click("Finished (1)")
   tab.press("ctrl+k")
@@ -140,5 +152,5 @@ test "a removed vintage takes its lines in the daybook with it" {
   tab.click("Remove")
   tab.click("Daybook")
   expect tab.texts(css("tbody td:nth-child(2)"))
-    == ["Pauillac 2010", "Tavel 2024", "Morgon 2025", "Morgon 2020"]
+    == ["Pauillac 2010", "Tavel 2024", "Tavel 2023", "Tavel 2023", "Morgon 2025", "Morgon 2020"]
 }
