@@ -3,10 +3,10 @@ import router
 import text_search
 import widgets/combobox
 import ../book
-import ../rules/bottle { BottleSize }
+import ../rules/bottle { BottleSize, KeepDays }
 import ../rules/ids { WineId }
 import ../rules/titles { Titles }
-import ../rules/wine { BottlesAMonth, Details, GlassSize, KeepDays, Style }
+import ../rules/wine { BottlesAMonth, Details, GlassSize, Style }
 import ./dialogs { FormDialog }
 
 pub view WineForm(id: WineId? = none, saved: Details = Details { name: "" }) {

@@ -25,6 +25,14 @@ pub view OpenBottles() {
 
 view OpenBottle(opened: Opened) {
   live bottle = opened.bottle
+  live is_tired = opened.is_tired(book.today)
+
+  fn taste() {
+    (id, position) = (opened.vintage, opened.position)
+    book.record("The open {opened.title} is still good today.", (cellar, today) => {
+      service.taste(edit cellar, today, id, position)
+    })
+  }
 
   fn discard_the_rest() {
     (id, position, left) = (opened.vintage, opened.position, @bottle.left)
@@ -46,8 +54,13 @@ view OpenBottle(opened: Opened) {
       <small>
         "{@bottle.poured} poured · {@bottle.cooked} cooked · {@bottle.discarded} discarded"
       </small>
-      if opened.is_tired(book.today) { <p class="badge warning">"Taste it before pouring"</p> }
+      if @is_tired { <p class="badge warning">"Taste it before pouring"</p> }
       <div class="row">
+        if @is_tired {
+          <button class="small" aria-label="Still good: {opened.title}" on.click={taste()}>
+            "Still good"
+          </button>
+        }
         <button
           class="small"
           aria-label="Use the open {opened.title}"

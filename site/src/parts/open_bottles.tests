@@ -1,4 +1,4 @@
-import test_tabs { css, role }
+import test_tabs { css, role, wait }
 import ../helpers { open_cellar, open_with, small_cellar }
 import ../rules/fixtures { day }
 
@@ -45,6 +45,25 @@ test "a bottle is flagged once it has been open for longer than it keeps" {
   service.draw(edit cellar, day("2027-02-26"), cellar.wines[1].vintages[1].id, :poured, 120)
   tab = open_with(cellar, "/")
   expect tab.texts(css(".account:has(.warning) strong")) == ["Morgon 2020"]
+}
+
+test "Still good is for one bottle and one day, and is saved and undone like any change" {
+  var cellar = small_cellar()
+  for opened_on in ["2027-02-10", "2027-02-20"] {
+    service.open_bottle(edit cellar, day(opened_on), cellar.wines[0].vintages[1].id)
+  }
+
+  tab = open_with(cellar, "/")
+  second = css(".open-bottles li:nth-child(2) button", text: "Still good")
+  tab.click(second)
+  tab.click("Undo the last change")
+  expect tab.count(css(".account .warning")) == 2
+  tab.click(second)
+  tab.reload()
+  expect tab.count(css(".account .warning")) == 1 and not tab.is_visible(second)
+  expect tab.texts(css(".open-bottles .left")) == ["750 ml left", "750 ml left"]
+  wait(24h)
+  expect tab.count(css(".account .warning")) == 2 and tab.is_visible(second)
 }
 
 test "each button draws from its own bottle, and the rest goes down as discarded" {

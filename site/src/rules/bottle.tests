@@ -13,3 +13,12 @@ test "a saved bottle that doesn't add up can't be read" {
   expect json.try_decode<Bottle>(saved) is not none
   expect json.try_decode<Bottle>(saved.replace("630", "600")) is none
 }
+
+test "a bottle is tired after the days that it keeps, except on a day when it was tasted" {
+  var bottle = Bottle(750, monday)
+  days = List.filled_by(7, i => Date { ..monday, day: 1 + i })
+  expect days.filter(it => bottle.is_tired(3, it)).map(it => it.day) == [5, 6, 7]
+  bottle.taste(days[5])
+  expect days.filter(it => bottle.is_tired(3, it)).map(it => it.day) == [5, 7]
+  expect days.filter(it => bottle.is_tired(1, it)).map(it => it.day) == [3, 4, 5, 7]
+}

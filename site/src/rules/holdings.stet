@@ -63,6 +63,4 @@ pub fn opened_bottles(
 
 pub fn Opened.id(self) -> Text { "{Int(@vintage)}/{@position}" }
 
-pub fn Opened.is_tired(self, today: Date) -> Bool {
-  time.days_between(@bottle.opened_on, today) > @wine.keeps_days
-}
+pub fn Opened.is_tired(self, today: Date) -> Bool { @bottle.is_tired(@wine.keeps_days, today) }

@@ -85,6 +85,13 @@ pub fn draw_from(
   cellar.journal.note(today, id, movement_of(fate), ml)
 }
 
+// She has found the bottle still good, so it isn't tired for the rest of the day.
+pub fn taste(edit cellar: Cellar, today: Date, id: VintageId, position: Int) {
+  claim keeps_others_opened(old cellar, cellar, id)
+
+  cellar.stock(id).taste(position, today)
+}
+
 pub fn move(edit cellar: Cellar, id: VintageId, from: BinId, to: BinId, bottles: Count) {
   claim keeps_opened(old cellar, cellar)
 

@@ -27,8 +27,8 @@ pub type Stock {
   claim every method { carries_on(old @opened, @opened) and @size == old @size }
   // Nor is a sale.
   claim every method { @sold >= old @sold }
-  // Only opening a bottle and drawing wine write in that record.
-  claim every method except [open, draw, draw_from] { @opened == old @opened }
+  // Only opening a bottle, drawing wine and tasting it write in that record.
+  claim every method except [open, draw, draw_from, taste] { @opened == old @opened }
   // A party's bottles stay its own until they are freed.
   claim every method except [reserve, release] { identical(@holds, old @holds) }
 
@@ -142,6 +142,11 @@ pub fn Stock.draw_from(edit self, position: Int, fate: Fate, ml: Ml) {
   left = @opened.get(position)?.left else fail Refusal.missing
   if ml > left { fail Refusal.too_little_in_bottle(left) }
   _ = @opened[position].draw(fate, ml)
+}
+
+pub fn Stock.taste(edit self, position: Int, today: Date) {
+  edit bottle = @opened.get(position) else fail Refusal.missing
+  bottle.taste(today)
 }
 
 // Empties the open bottles first, from the oldest, and opens others only as they are needed.

@@ -1,7 +1,7 @@
 // A wine, its vintages, and the order in which they are served.
 import json { Json }
 import time { Date }
-import ./bottle { BottleSize }
+import ./bottle { BottleSize, KeepDays }
 import ./ids { VintageId, WineId }
 import ./stock { Stock }
 
@@ -9,7 +9,6 @@ pub type Euros = Decimal(2)
 pub type Price = Euros where 0 < it <= 100_000, "A price is above €0, and at most €100,000."
 pub type Year = Int where 1800 <= it <= 2200, "Write the year in full, as in 2021."
 pub type GlassSize = Int where 10 <= it <= 1000, "A glass holds from 10 to 1,000 ml."
-pub type KeepDays = Int where 1 <= it <= 365, "Give from 1 to 365 days."
 pub type BottlesAMonth = Int where 1 <= it <= 9999, "Give from 1 to 9,999 bottles."
 
 // The rows are in the order of the wine list's sections.
