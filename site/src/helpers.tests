@@ -1,7 +1,7 @@
 // A small cellar for the page tests, whose figures can be worked out by hand. Those tests start on
 // March 1, 2027.
 import json
-import test_tabs { BrowserTab, open_blank_tab, open_tab, wait }
+import test_tabs { BrowserTab, css, open_blank_tab, open_tab, wait }
 import time { Date }
 import ./rules/bins
 import ./rules/cellar { Cellar, VintageDetails }
@@ -31,6 +31,13 @@ pub fn lay_down(
 pub fn lay_down_gone(edit cellar: Cellar, year: Year, years: (Year, Year), price: Price) {
   lay_down(edit cellar, year, years, price, 1)
   service.recount(edit cellar, today, VintageId(cellar.last_id), cellar.bins[0].id, 0)
+}
+
+pub fn cellar_of(wine: Details) -> Cellar {
+  var cellar = Cellar("Chez Nous")
+  _ = bins.add(edit cellar, "Rack", 100)
+  _ = cellar.add_wine(wine)
+  cellar
 }
 
 pub fn small_cellar() -> Cellar {
@@ -101,4 +108,9 @@ pub fn open_wine(name: Str) -> BrowserTab {
   tab = open_cellar("/wines")
   tab.click(name)
   tab
+}
+
+pub fn texts_at(tab: BrowserTab, address: Str, selector: Str) -> List<Text> {
+  tab.visit(address)
+  tab.texts(css(selector))
 }

@@ -1,9 +1,10 @@
 // The forms for wine that is measured in milliliters.
+import time { Date }
+import ../book
 import ../rules/bottle { Fate }
 import ../rules/holdings { Holding }
 import ../rules/journal { movement_of }
 import ../rules/service
-import ../rules/stock { Stock }
 import ../wording { bottles, milliliters }
 import ./dialogs { FormDialog }
 
@@ -47,15 +48,17 @@ pub view DrawForm(holding: Holding, fate: Fate) {
       </button>
     </div>
     <p class="muted preview">
-      if @amount is some(ml) { {preview(holding.vintage.stock, ml)} }
+      if @amount is some(ml) { {preview(holding, fate, ml, book.today)} }
     </p>
   </FormDialog>
 }
 
-fn preview(stock: Stock, ml: Int) -> Text {
-  if ml > stock.free_ml() { return "That is more than there is to serve." }
-  needed = max(0, ml - stock.open_ml()).ceil_div(stock.size)
-  left = milliliters(stock.open_ml() + needed * stock.size - ml)
+fn preview(holding: Holding, fate: Fate, ml: Int, today: Date) -> Text {
+  (stock, keeps) = (holding.vintage.stock, holding.wine.keeps_days)
+  if ml > stock.ml_for(fate, keeps, today) { return "That is more than there is to serve." }
+  open_ml = stock.open_for(fate, keeps, today)
+  needed = max(0, ml - open_ml).ceil_div(stock.size)
+  left = milliliters(open_ml + needed * stock.size - ml)
   if needed == 0 { return "This comes from what is open, and leaves {left}." }
   "This opens {bottles(needed)}, and leaves {left} open."
 }

@@ -54,7 +54,9 @@ view OpenBottle(opened: Opened) {
       <small>
         "{@bottle.poured} poured · {@bottle.cooked} cooked · {@bottle.discarded} discarded"
       </small>
-      if @is_tired { <p class="badge warning">"Taste it before pouring"</p> }
+      if @is_tired {
+        <p class="badge warning">"Tired, so it's for the kitchen"</p>
+      }
       <div class="row">
         if @is_tired {
           <button class="small" aria-label="Still good: {opened.title}" on.click={taste()}>

@@ -18,7 +18,9 @@ pub view VintageCard(wine: Wine, vintage: Vintage) {
     not vintage.stock.is_gone() and vintage.window.maturity(book.today) == :past_its_best
 
   live can_sell = vintage.stock.free() > 0
-  live can_draw = vintage.stock.free_ml() > 0
+  live can_pour = vintage.stock.dining_ml(wine.details.keeps_days, book.today) > 0
+  live can_cook = vintage.stock.free_ml() > 0
+  live tired_ml = vintage.stock.tired_ml(wine.details.keeps_days, book.today)
 
   fn begin(job: Job) { dialogs.show(:vintage(vintage.id, job)) }
 
@@ -31,13 +33,18 @@ pub view VintageCard(wine: Wine, vintage: Vintage) {
     <p class="muted">
       "Best from {vintage.window.from} through {vintage.window.through} · {euros(vintage.price)}"
     </p>
+    if @tired_ml > 0 {
+      <p class="warning">
+        "{milliliters(@tired_ml)} has been open too long to pour, and is the kitchen's."
+      </p>
+    }
     <Account stock={vintage.stock}/>
     <footer>
       <button class="small" disabled={not @can_sell} on.click={begin(:sell)}>"Sell"</button>
-      <button class="small" disabled={not @can_draw} on.click={begin(:draw(:poured))}>
+      <button class="small" disabled={not @can_pour} on.click={begin(:draw(:poured))}>
         "Pour"
       </button>
-      <button class="small" disabled={not @can_draw} on.click={begin(:draw(:cooked))}>
+      <button class="small" disabled={not @can_cook} on.click={begin(:draw(:cooked))}>
         "Cook"
       </button>
       <MoreMenu

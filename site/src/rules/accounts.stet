@@ -4,7 +4,7 @@ import ./bottle { Fate }
 import ./cellar { Cellar }
 import ./ids { VintageId }
 import ./refusal { Refusal }
-import ./stock { carries_on, is_drawn }
+import ./stock { carries_on, is_drawn, opens_no_more_than_needed }
 import ./wine { Vintage }
 
 // The claim is proved afresh for each change that is passed in, so it covers one that's added
@@ -75,10 +75,16 @@ pub spec fn has_drawn(before: Cellar, after: Cellar, id: VintageId, fate: Fate, 
     and is_drawn(was.stock.opened, now.stock.opened, fate, ml)
 }
 
-// If a bottle of the vintage has been opened, less than a bottle of it is left open.
-pub spec fn opens_only_what_is_needed(before: Cellar, after: Cellar, id: VintageId) -> Bool {
-  if before.vintage(id) is some(was) and after.vintage(id) is some(now) {
-    now.stock.opened.size == was.stock.opened.size
-      or now.stock.opened.sum(bottle => bottle.left) < now.stock.size
+pub spec fn opens_only_what_is_needed(
+  before: Cellar,
+  after: Cellar,
+  id: VintageId,
+  fate: Fate,
+  today: Date,
+) -> Bool {
+  if before.wine_of(id) is some(wine)
+      and wine.vintage(id) is some(was)
+      and after.vintage(id) is some(now) {
+    opens_no_more_than_needed(was.stock, now.stock, fate, wine.details.keeps_days, today)
   }
 }

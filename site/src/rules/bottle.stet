@@ -38,8 +38,8 @@ pub fn Bottle.amount(self, fate: Fate) -> Ml {
   }
 }
 
-pub fn Bottle.is_tired(self, keeps_days: KeepDays, today: Date) -> Bool {
-  time.days_between(@opened_on, today) > keeps_days and @tasted_on != today
+pub fn Bottle.is_tired(self, keeps: KeepDays, today: Date) -> Bool {
+  time.days_between(@opened_on, today) > keeps and @tasted_on != today
 }
 
 pub fn Bottle.taste(edit self, today: Date) { @tasted_on = today }

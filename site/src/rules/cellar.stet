@@ -3,6 +3,7 @@ import json { Json }
 import time { Date }
 import unicode
 import ./accounts { has_accounts, keeps_opened, keeps_others_opened, keeps_what_was_served }
+import ./bottle { KeepDays }
 import ./ids { BinId, PartyId, VintageId, WineId }
 import ./journal { Entry, Journal }
 import ./refusal { Refusal }
@@ -49,6 +50,10 @@ pub fn Cellar.vintage(self, id: VintageId) -> edit Vintage? { (try @wine_of(id))
 
 pub fn Cellar.stock(self, id: VintageId) -> edit Stock fails Refusal {
   (@vintage(id) else fail Refusal.missing).stock
+}
+
+pub fn Cellar.keeps_days(self, id: VintageId) -> KeepDays fails Refusal {
+  (@wine_of(id) else fail Refusal.missing).details.keeps_days
 }
 
 pub fn Cellar.total(self, amount: fn(Stock) -> Int) -> Int {

@@ -21,7 +21,7 @@ pub data Offer {
 spec fn is_fit_to_offer(offer: Offer, today: Date) -> Bool {
   (offer.has_bottle or offer.has_glass)
     and (not offer.has_bottle or can_sell(offer.vintage, today))
-    and (not offer.has_glass or can_pour(offer.vintage, today))
+    and (not offer.has_glass or can_pour(offer.wine, offer.vintage, today))
 }
 
 spec fn has_distinct_vintages(wine: Wine) -> Bool {

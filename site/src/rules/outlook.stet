@@ -4,7 +4,7 @@ import ./cellar { Cellar }
 import ./ids { VintageId }
 import ./pace { Pace, Usage, pace_of, recent_entries, usage }
 import ./projection { Gap, Lot, Run, are_end_to_end, days_in_month, never_idles, project }
-import ./stock { unreserved_bottles, unreserved_ml }
+import ./stock { ml_for_guests, unreserved_bottles }
 import ./wine { Vintage, Wine }
 
 // A wine is suggested by the glass once its best years have two years or less to go.
@@ -21,7 +21,7 @@ pub type Outlook {
   pub readonly runs: List<Run>,
   pub readonly today: Date,
 }
-  claim are_lots_of(@lots, @wine)
+  claim are_lots_of(@lots, @wine, @today)
   claim if @pace.ml_a_month > 0 {
     are_end_to_end(@runs, @lots, @today.day_number(), @pace.ml_a_month)
   } else {
@@ -29,12 +29,12 @@ pub type Outlook {
   }
   claim never_idles(@runs, @today.day_number())
 
-// Each vintage with a free bottle or a glass to pour has one lot, which has all of its unreserved
-// wine, open or sealed, and its drinking window. There are no others.
-spec fn are_lots_of(lots: [Lot], wine: Wine) -> Bool {
+// Each vintage with a free bottle or a glass to pour has one lot, which has all of the dining
+// room's wine of it, open or sealed, and its drinking window. There are no others.
+spec fn are_lots_of(lots: [Lot], wine: Wine, today: Date) -> Bool {
   is_permutation(
     lots.map(lot => facts_of_lot(lot)),
-    wine.vintages.filter(it => has_a_serving(wine, it)).map(it => facts_of(it)),
+    wine.vintages.filter(it => has_a_serving(wine, it, today)).map(it => facts_of(wine, it, today)),
   )
 }
 
@@ -42,14 +42,16 @@ spec fn facts_of_lot(lot: Lot) -> (VintageId, Int, Int, Int) {
   (lot.vintage, lot.ml, lot.ready, lot.fades)
 }
 
-spec fn facts_of(vintage: Vintage) -> (VintageId, Int, Int, Int) {
+spec fn facts_of(wine: Wine, vintage: Vintage, today: Date) -> (VintageId, Int, Int, Int) {
   ready = Date { year: vintage.window.from, month: 1, day: 1 }
   fades = Date { year: vintage.window.through + 1, month: 1, day: 1 }
-  (vintage.id, unreserved_ml(vintage.stock), ready.day_number(), fades.day_number())
+  ml = ml_for_guests(vintage.stock, wine.details.keeps_days, today)
+  (vintage.id, ml, ready.day_number(), fades.day_number())
 }
 
-spec fn has_a_serving(wine: Wine, vintage: Vintage) -> Bool {
-  unreserved_bottles(vintage.stock) > 0 or unreserved_ml(vintage.stock) >= wine.details.glass_size
+spec fn has_a_serving(wine: Wine, vintage: Vintage, today: Date) -> Bool {
+  unreserved_bottles(vintage.stock) > 0
+    or ml_for_guests(vintage.stock, wine.details.keeps_days, today) >= wine.details.glass_size
 }
 
 pub fn outlooks(cellar: Cellar, today: Date) -> List<Outlook> {
@@ -67,37 +69,37 @@ pub fn outlooks(cellar: Cellar, today: Date) -> List<Outlook> {
 pub fn Outlook.new(wine: Wine, used: Usage, pace: Pace, today: Date) -> Outlook {
   claim result.wine == wine and result.pace == pace and result.today == today
 
-  lots = lots_of(wine)
+  lots = lots_of(wine, today)
   runs = if pace.ml_a_month > 0 { project(lots, today.day_number(), pace.ml_a_month) } else { [] }
   Outlook { wine, used, pace, lots, runs, today }
 }
 
-fn lots_of(wine: Wine) -> List<Lot> {
-  claim are_lots_of(result, wine)
+fn lots_of(wine: Wine, today: Date) -> List<Lot> {
+  claim are_lots_of(result, wine, today)
 
-  in_turn = vintages_in_turn(wine)
+  in_turn = vintages_in_turn(wine, today)
   lots = in_turn.map(it => Lot {
     vintage: it.id,
-    ml: it.stock.free_ml(),
+    ml: it.stock.dining_ml(wine.details.keeps_days, today),
     ready: it.window.first_day(),
     fades: it.window.first_day_past(),
   })
 
-  prove lots.map(lot => facts_of_lot(lot)) == in_turn.map(it => facts_of(it))
+  prove lots.map(lot => facts_of_lot(lot)) == in_turn.map(it => facts_of(wine, it, today))
   proof permutation_map(
     in_turn,
-    wine.vintages.filter(it => has_a_serving(wine, it)),
-    it => facts_of(it),
+    wine.vintages.filter(it => has_a_serving(wine, it, today)),
+    it => facts_of(wine, it, today),
   )
   lots
 }
 
 // These are in the order that the wine list goes by. Less than a glass isn't worth a lot.
-fn vintages_in_turn(wine: Wine) -> List<Vintage> {
-  claim is_permutation(result, wine.vintages.filter(it => has_a_serving(wine, it)))
+fn vintages_in_turn(wine: Wine, today: Date) -> List<Vintage> {
+  claim is_permutation(result, wine.vintages.filter(it => has_a_serving(wine, it, today)))
 
   wine.vintages
-    .filter(it => it.stock.free() > 0 or it.stock.free_ml() >= wine.details.glass_size)
+    .filter(it => it.stock.free() > 0 or wine.has_glass_of(it, today))
     .sorted_by(it => wine.turn_of(it))
 }
 
@@ -122,8 +124,8 @@ pub fn Outlook.bottles_to_bridge(self, gap: Gap) -> Int {
   ((gap.until - gap.from) * @pace.ml_a_month).ceil_div(days_in_month * @wine.details.bottle_size)
 }
 
-// Counts the unreserved bottles that will be left when a vintage's best years end. Part of a bottle
-// counts as one.
+// Counts the dining room's bottles that will be left when a vintage's best years end. Part of a
+// bottle counts as one.
 pub fn Outlook.outlasting(self, id: VintageId) -> Int {
   lot = @lots.first_where(it => it.vintage == id) else return 0
   ml = if @run_of(id) is some(run) { run.outlasting_ml(@pace.ml_a_month) } else { lot.ml }

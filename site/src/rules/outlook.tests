@@ -29,14 +29,14 @@ test "open wine is used up before the successor starts, with or without sealed b
   // At a bottle a month, 25 ml go each day.
   for (bottles, cooked_ml, days) in [(2, 250, 50), (1, 250, 20), (1, 630, 5)] {
     var wine = morgon([vintage_of(2019, 2021, 2028, bottles), vintage_of(2022, 2024, 2031, 6)])
-    wine.vintages[0].stock.draw(:cooked, cooked_ml, today)
+    wine.vintages[0].stock.draw(:cooked, cooked_ml, 3, today)
     expect spans(at_pace(wine, 1)) == [(2019, 0, days), (2022, days, days + 180)]
   }
 }
 
 test "less than a glass at the bottom of the last bottle is left out" {
   var wine = morgon([vintage_of(2019, 2021, 2028, 1), vintage_of(2022, 2024, 2031, 6)])
-  wine.vintages[0].stock.draw(:cooked, 631, today)
+  wine.vintages[0].stock.draw(:cooked, 631, 3, today)
   expect spans(at_pace(wine, 1)) == [(2022, 0, 180)]
 }
 
@@ -85,7 +85,7 @@ test "a vintage is suggested while it is ready, in the last 730 days of its best
 
 test "a last open bottle is suggested before its successor" {
   var wine = morgon([vintage_of(2019, 2021, 2027, 1), vintage_of(2020, 2022, 2027, 24)])
-  wine.vintages[0].stock.draw(:poured, 120, today)
+  wine.vintages[0].stock.draw(:poured, 120, 3, today)
   expect at_pace(wine, 1).suggestion()?.vintage == VintageId(2019)
 }
 
@@ -115,7 +115,7 @@ test "with nothing open, the projection starts with the vintage on the list" (
 test "a last open bottle goes first, even if the wine isn't listed by the glass" {
   var wine = morgon([vintage_of(2019, 2021, 2028, 1), vintage_of(2022, 2024, 2031, 6)])
   wine.details.glass_price = none
-  wine.vintages[0].stock.draw(:cooked, 250, today)
+  wine.vintages[0].stock.draw(:cooked, 250, 3, today)
   expect bottle_line(wine, today)?.vintage.id == VintageId(2022)
   expect glass_line(wine, today) is none
   expect spans(at_pace(wine, 1)) == [(2019, 0, 20), (2022, 20, 200)]
@@ -131,7 +131,7 @@ fn wine_from(drawn: SomeDrawn, in_service: Few) -> Wine {
     var vintage = vintage_of(2000 + i, 2025 + it.wait, 2025 + it.wait + it.span, it.bottles)
     if not it.has_year { vintage.year = none }
     if it.bottles > 0 {
-      vintage.stock.draw(:cooked, [0, 250, 630, 631][it.cooked], today)
+      vintage.stock.draw(:cooked, [0, 250, 630, 631][it.cooked], 3, today)
     }
 
     vintage.stock.reserve(PartyId(1), min(it.reserved, vintage.stock.free()))

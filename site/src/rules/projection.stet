@@ -6,8 +6,8 @@ pub const days_in_month = 30
 
 pub type MlAMonth = Int where it > 0
 
-// A lot is the unreserved wine of one vintage. It can be served from the day `ready`, and is past
-// its best from the day `fades`.
+// A lot is the dining room's wine of one vintage. It can be served from the day `ready`, and is
+// past its best from the day `fades`.
 pub data Lot { vintage: VintageId, ml: Int, ready: Int, fades: Int } where ml > 0
 
 // The lot is served from the day `from`, and none of it is left on the morning of `until`.

@@ -64,6 +64,7 @@ fn is_due(times: Int, turn: Int) -> Bool {
 }
 
 fn serve(edit cellar: Cellar, id: WineId, sample: SampleWine, day: Date, turn: Int) {
+  taste_what_is_open(edit cellar, id, day)
   if is_due(sample.sales, turn) and cellar.wine(id)?.bottle_vintage(day) is some(vintage) {
     bin = vintage.stock.usual_bin() else panic("a listed vintage is in some bin")
     service.sell(edit cellar, day, vintage.id, bin, 1)
@@ -77,6 +78,18 @@ fn serve(edit cellar: Cellar, id: WineId, sample: SampleWine, day: Date, turn: I
   if is_due(sample.ladles, turn) and cellar.wine(id)?.glass_vintage(day) is some(vintage) {
     service.draw(edit cellar, day, vintage.id, :cooked, min(200, vintage.stock.free_ml()))
     discard_dregs(edit cellar, vintage.id, day)
+  }
+}
+
+// Each open bottle has been found good until now, so that only today's tasting is still to do.
+fn taste_what_is_open(edit cellar: Cellar, id: WineId, day: Date) {
+  wine = copy cellar.wine(id) else panic("the wine has been laid down")
+  for vintage in wine.vintages {
+    for position, bottle in vintage.stock.opened {
+      if bottle.left > 0 and bottle.is_tired(wine.details.keeps_days, day) {
+        service.taste(edit cellar, day, vintage.id, position)
+      }
+    }
   }
 }
 

@@ -7,7 +7,7 @@ import ./cellar { Cellar }
 import ./ids { BinId, VintageId }
 import ./journal { Movement, movement_of }
 import ./refusal { Refusal }
-import ./stock { Count, Stock, unreserved_ml }
+import ./stock { Count, Stock, drawable_ml }
 
 fn note_bottles(
   edit cellar: Cellar,
@@ -54,10 +54,14 @@ pub fn sell(edit cellar: Cellar, today: Date, id: VintageId, bin: BinId, bottles
 pub fn draw(edit cellar: Cellar, today: Date, id: VintageId, fate: Fate, ml: Ml) {
   claim keeps_others_opened(old cellar, cellar, id)
   claim if succeeds { has_drawn(old cellar, cellar, id, fate, ml) }
-  claim succeeds == ((old cellar).vintage(id) is some(was) and ml <= unreserved_ml(was.stock))
-  claim opens_only_what_is_needed(old cellar, cellar, id)
+  claim succeeds
+    == ((old cellar).wine_of(id) is some(wine)
+      and wine.vintage(id) is some(was)
+      and ml <= drawable_ml(was.stock, fate, wine.details.keeps_days, today))
+  claim opens_only_what_is_needed(old cellar, cellar, id, fate, today)
 
-  serve(edit cellar, today, id, stock => stock.draw(fate, ml, today))
+  keeps = cellar.keeps_days(id)
+  serve(edit cellar, today, id, stock => stock.draw(fate, ml, keeps, today))
   cellar.journal.note(today, id, movement_of(fate), ml)
 }
 
@@ -81,7 +85,8 @@ pub fn draw_from(
   claim keeps_others_opened(old cellar, cellar, id)
   claim if succeeds { has_drawn(old cellar, cellar, id, fate, ml) }
 
-  serve(edit cellar, today, id, stock => stock.draw_from(position, fate, ml))
+  keeps = cellar.keeps_days(id)
+  serve(edit cellar, today, id, stock => stock.draw_from(position, fate, ml, keeps, today))
   cellar.journal.note(today, id, movement_of(fate), ml)
 }
 

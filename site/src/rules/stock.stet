@@ -1,7 +1,7 @@
 // The bottles of one vintage, from their delivery until they are sold, lost or emptied.
 import json { Json }
 import time { Date }
-import ./bottle { Bottle, BottleSize, Fate, Ml }
+import ./bottle { Bottle, BottleSize, Fate, KeepDays, Ml }
 import ./ids { BinId, PartyId }
 import ./refusal { Refusal }
 
@@ -60,6 +60,24 @@ pub fn Stock.was_served(self) -> Bool { @sold > 0 or not @opened.is_empty() }
 
 // This is all the wine that can be served without touching a party's bottles.
 pub fn Stock.free_ml(self) -> Int { @free() * @size + @open_ml() }
+
+// Most bottles are long empty, and their days aren't worked out.
+pub fn Stock.tired_ml(self, keeps: KeepDays, today: Date) -> Int {
+  @opened.sum(bottle => if bottle.left > 0 and bottle.is_tired(keeps, today) {
+    bottle.left
+  } else {
+    0
+  })
+}
+
+// The dining room has the unreserved wine that isn't the kitchen's.
+pub fn Stock.dining_open_ml(self, keeps: KeepDays, today: Date) -> Int {
+  @open_ml() - @tired_ml(keeps, today)
+}
+
+pub fn Stock.dining_ml(self, keeps: KeepDays, today: Date) -> Int {
+  @free() * @size + @dining_open_ml(keeps, today)
+}
 
 pub fn Stock.receive(edit self, bin: BinId, bottles: Count) {
   claim @in_bin(bin) == old @in_bin(bin) + bottles and @sealed() == old @sealed() + bottles
@@ -132,15 +150,19 @@ pub fn Stock.open(edit self, bin: BinId, today: Date) {
 }
 
 // `position` is the bottle's place in `opened`.
-pub fn Stock.draw_from(edit self, position: Int, fate: Fate, ml: Ml) {
-  claim succeeds == (0 <= position < old @opened.size and ml <= (old @opened)[position].left)
+pub fn Stock.draw_from(edit self, position: Int, fate: Fate, ml: Ml, keeps: KeepDays, today: Date) {
+  claim succeeds
+    == ((old @opened).get(position) is some(was)
+      and ml <= was.left
+      and not (fate == :poured and has_tired(was, keeps, today)))
   claim if fails { identical(self, old self) } else { is_drawn(old @opened, @opened, fate, ml) }
   claim if succeeds { @open_ml() == old @open_ml() - ml }
   claim identical(self, Stock { ..old self, opened: @opened })
   claim every at, bottle in old @opened { at == position or @opened[at] == bottle }
 
-  left = @opened.get(position)?.left else fail Refusal.missing
-  if ml > left { fail Refusal.too_little_in_bottle(left) }
+  bottle = @opened.get(position) else fail Refusal.missing
+  if fate == :poured and bottle.is_tired(keeps, today) { fail Refusal.tired(0) }
+  if ml > bottle.left { fail Refusal.too_little_in_bottle(bottle.left) }
   _ = @opened[position].draw(fate, ml)
 }
 
@@ -149,40 +171,62 @@ pub fn Stock.taste(edit self, position: Int, today: Date) {
   bottle.taste(today)
 }
 
-// Empties the open bottles first, from the oldest, and opens others only as they are needed.
-pub fn Stock.draw(edit self, fate: Fate, ml: Ml, today: Date) {
-  claim succeeds == (ml <= unreserved_ml(old self))
+// These two say how much a draw may take, from the open bottles and in all.
+pub fn Stock.open_for(self, fate: Fate, keeps: KeepDays, today: Date) -> Int {
+  if fate == :poured { @dining_open_ml(keeps, today) } else { @open_ml() }
+}
+
+pub fn Stock.ml_for(self, fate: Fate, keeps: KeepDays, today: Date) -> Int {
+  if fate == :poured { @dining_ml(keeps, today) } else { @free_ml() }
+}
+
+// A pour passes over the tired bottles, and any other draw begins with them. Open bottles are
+// emptied from the oldest, and others are opened only as they are needed.
+pub fn Stock.draw(edit self, fate: Fate, ml: Ml, keeps: KeepDays, today: Date) {
+  claim succeeds == (ml <= drawable_ml(old self, fate, keeps, today))
   claim if fails { identical(self, old self) } else { is_drawn(old @opened, @opened, fate, ml) }
   claim if succeeds { unreserved_ml(self) == unreserved_ml(old self) - ml }
   claim only_unseals(old self, self)
+  claim opens_no_more_than_needed(old self, self, fate, keeps, today)
 
-  // No bottle is opened that wasn't needed.
-  claim @opened.size == old @opened.size or left_in(@opened) < @size
+  there = @ml_for(fate, keeps, today)
+  if ml > there {
+    fail if there < @free_ml() { Refusal.tired(there) } else { Refusal.too_little_wine(there) }
+  }
 
-  if ml > @free_ml() { fail Refusal.too_little_wine(@free_ml()) }
-  while @open_ml() < ml {
+  while @open_for(fate, keeps, today) < ml {
     invariant is_drawn(old @opened, @opened, fate, 0) and carries_on(old @opened, @opened)
     invariant unreserved_ml(self) == unreserved_ml(old self) and only_unseals(old self, self)
-    invariant @opened.size == old @opened.size or left_in(@opened) < ml + @size
+    invariant tired_in(@opened, keeps, today) == tired_in(old @opened, keeps, today)
+    invariant @opened.size == old @opened.size or @open_for(fate, keeps, today) < ml + @size
 
     @open(@usual_bin() else panic("a free bottle is in some bin"), today)
   }
 
-  drain(edit @opened, fate, ml)
+  from_tired = if fate == :poured { 0 } else { min(ml, @tired_ml(keeps, today)) }
+  drain(edit @opened, fate, from_tired, :tired, keeps, today)
+  drain(edit @opened, fate, ml - from_tired, :good, keeps, today)
 }
 
-fn drain(edit bottles: List<Bottle>, fate: Fate, ml: Ml) {
-  proved require ml <= left_in(bottles)
+type Condition = good | tired
+
+// Draws only from the bottles that are in that condition.
+fn drain(
+  edit bottles: List<Bottle>,
+  fate: Fate,
+  ml: Ml,
+  from: Condition,
+  keeps: KeepDays,
+  today: Date,
+) {
   claim is_drawn(old bottles, bottles, fate, ml) and left_in(bottles) == left_in(old bottles) - ml
   claim bottles.size == old bottles.size and carries_on(old bottles, bottles)
 
   var wanted = ml
   for at in 0..bottles.size {
-    invariant is_drawn(old bottles, bottles, fate, ml - wanted)
-    invariant left_in(bottles) == left_in(old bottles) - (ml - wanted)
-    invariant wanted <= left_in(bottles[at..])
-
-    wanted -= bottles[at].draw(fate, wanted)
+    if bottles[at].is_tired(keeps, today) == (from == :tired) {
+      wanted -= bottles[at].draw(fate, wanted)
+    }
   }
 }
 
@@ -224,11 +268,39 @@ spec fn total_of(bottles: [Bottle], fate: Fate) -> Int {
 
 spec fn left_in(bottles: [Bottle]) -> Int { bottles.sum(bottle => bottle.left) }
 
-// These two read the stock's own fields, so that they share no helper with the code.
+// If a bottle has been opened, less than a bottle is left open of the wine that could be drawn.
+pub spec fn opens_no_more_than_needed(
+  before: Stock,
+  after: Stock,
+  fate: Fate,
+  keeps: KeepDays,
+  today: Date,
+) -> Bool {
+  passed_over = if fate == :poured { tired_in(after.opened, keeps, today) } else { 0 }
+  after.opened.size == before.opened.size or left_in(after.opened) - passed_over < after.size
+}
+
+// These read the stock's own fields, so that they share no helper with the code.
 pub spec fn unreserved_bottles(stock: Stock) -> Int {
   stock.racks.values().sum() - stock.holds.values().sum()
 }
 
 pub spec fn unreserved_ml(stock: Stock) -> Int {
   unreserved_bottles(stock) * stock.size + left_in(stock.opened)
+}
+
+pub spec fn has_tired(bottle: Bottle, keeps: KeepDays, today: Date) -> Bool {
+  today.day_number() > bottle.opened_on.day_number() + keeps and bottle.tasted_on != today
+}
+
+pub spec fn tired_in(bottles: [Bottle], keeps: KeepDays, today: Date) -> Int {
+  bottles.sum(bottle => if has_tired(bottle, keeps, today) { bottle.left } else { 0 })
+}
+
+pub spec fn ml_for_guests(stock: Stock, keeps: KeepDays, today: Date) -> Int {
+  unreserved_ml(stock) - tired_in(stock.opened, keeps, today)
+}
+
+pub spec fn drawable_ml(stock: Stock, fate: Fate, keeps: KeepDays, today: Date) -> Int {
+  if fate == :poured { ml_for_guests(stock, keeps, today) } else { unreserved_ml(stock) }
 }

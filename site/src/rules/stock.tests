@@ -12,15 +12,15 @@ fn stock_of(in_rack: Count, in_fridge: Count) -> Stock {
 
 test "a glass finishes the open bottle before another is opened" {
   var stock = stock_of(6, 1)
-  stock.draw(:poured, 720, monday)
-  stock.draw(:cooked, 100, monday)
+  stock.draw(:poured, 720, 3, monday)
+  stock.draw(:cooked, 100, 3, monday)
   expect stock.opened.map(it => (it.poured, it.cooked, it.left)) == [(720, 30, 0), (0, 70, 680)]
   expect (stock.in_bin(rack), stock.in_bin(fridge)) == (5, 0)
 }
 
 test "drawing exactly a bottle doesn't open a second" {
   var stock = stock_of(2, 0)
-  stock.draw(:cooked, 750, monday)
+  stock.draw(:cooked, 750, 3, monday)
   expect stock.opened.size == 1 and stock.sealed() == 1
 }
 
@@ -31,7 +31,7 @@ test "a party's bottles can't be sold, opened, lost or reserved again" {
   expect stock.open(rack, monday) fails Refusal.too_few_free(0, 3)
   expect stock.write_off(rack, 1) fails Refusal.too_few_free(0, 3)
   expect stock.reserve(PartyId(4), 1) fails Refusal.too_few_free(0, 3)
-  expect stock.draw(:poured, 1, monday) fails Refusal.too_little_wine(0)
+  expect stock.draw(:poured, 1, 3, monday) fails Refusal.too_little_wine(0)
   stock.release(wedding)
   stock.sell(rack, 3)
   expect stock.sold == 3 and stock.sealed() == 0
@@ -48,7 +48,7 @@ test "bottles move only from a bin that has them" {
 test "a saved stock that doesn't add up can't be read" {
   var stock = stock_of(3, 0)
   stock.reserve(wedding, 2)
-  stock.draw(:poured, 120, monday)
+  stock.draw(:poured, 120, 3, monday)
   saved = json.encode(stock)
   expect json.try_decode<Stock>(saved) == stock
   for (sound, unsound) in [
@@ -59,4 +59,41 @@ test "a saved stock that doesn't add up can't be read" {
     expect saved.contains(sound)
     expect json.try_decode<Stock>(saved.replace(sound, unsound)) is none
   }
+}
+
+// The four bottles were opened on March 1, 2, 3 and 8. On the 9th, the first was tasted.
+fn with_four_open() -> (Stock, Date) {
+  var stock = stock_of(5, 0)
+  for day in [1, 2, 3, 8] { stock.open(rack, Date { ..monday, day }) }
+  today = Date { ..monday, day: 9 }
+  stock.taste(0, today)
+  (stock, today)
+}
+
+test "a pour takes the oldest good bottle, and cooking takes the tired ones first" {
+  for (fate, ml, left) in [
+    (Fate.poured, 800, [0, 750, 750, 700, 750]),
+    (Fate.poured, 1600, [0, 750, 750, 0, 650]),
+    (Fate.cooked, 800, [750, 0, 700, 750, 750]),
+    (Fate.cooked, 1600, [650, 0, 0, 750, 750]),
+    (Fate.cooked, 3100, [0, 0, 0, 0, 650]),
+  ] {
+    var (stock, today) = with_four_open()
+    stock.draw(fate, ml, 3, today)
+    expect stock.opened.map(it => Int(it.left)) + List.filled(stock.sealed(), 750) == left
+    expect stock.sealed() == Int(left[4] == 750)
+  }
+}
+
+test "tired wine can't be poured, though it can be cooked or discarded" {
+  var (stock, today) = with_four_open()
+  for ml in [2251, 9000] {
+    expect stock.draw(:poured, ml, 3, today) fails Refusal.tired(2250)
+  }
+
+  expect stock.draw_from(1, :poured, 1, 3, today) fails Refusal.tired(0)
+  stock.draw_from(0, :poured, 1, 3, today)
+  stock.draw_from(1, :cooked, 2, 3, today)
+  stock.draw_from(2, :discarded, 3, 3, today)
+  expect stock.opened.map(it => it.left) == [749, 748, 747, 750]
 }

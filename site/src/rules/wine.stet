@@ -93,6 +93,10 @@ pub fn Wine.turn_of(self, vintage: Vintage) -> (Bool, Bool, Int, Int) {
   (vintage.stock.free() > 0, @in_service != vintage.id, vintage.window.through, vintage.year else 0)
 }
 
+pub fn Wine.has_glass_of(self, vintage: Vintage, today: Date) -> Bool {
+  vintage.stock.dining_ml(@details.keeps_days, today) >= @details.glass_size
+}
+
 // Returns the vintage that a guest who orders a bottle gets.
 pub fn Wine.bottle_vintage(self, today: Date) -> Vintage? {
   @vintages
@@ -103,9 +107,7 @@ pub fn Wine.bottle_vintage(self, today: Date) -> Vintage? {
 // Returns the vintage that a guest who orders a glass gets.
 pub fn Wine.glass_vintage(self, today: Date) -> Vintage? {
   @vintages
-    .filter(
-      it => it.window.maturity(today) != :too_young and it.stock.free_ml() >= @details.glass_size
-    )
+    .filter(it => it.window.maturity(today) != :too_young and @has_glass_of(it, today))
     .min_by(it => @turn_of(it))
 }
 

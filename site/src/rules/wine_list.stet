@@ -1,6 +1,6 @@
 // Writes the wine list from what is ready, and says why each other vintage is left off it.
 import time { Date }
-import ./stock { unreserved_ml }
+import ./stock { ml_for_guests, tired_in }
 import ./titles { Titles }
 import ./wine { Details, Price, Vintage, Wine }
 
@@ -11,8 +11,9 @@ spec fn has_unreserved_bottle(vintage: Vintage) -> Bool {
   vintage.stock.racks.values().sum() > vintage.stock.holds.values().sum()
 }
 
-spec fn has_open_wine(vintage: Vintage) -> Bool {
-  vintage.stock.opened.sum(bottle => bottle.left) > 0
+spec fn has_good_open_wine(wine: Details, vintage: Vintage, today: Date) -> Bool {
+  vintage.stock.opened.sum(bottle => bottle.left)
+    > tired_in(vintage.stock.opened, wine.keeps_days, today)
 }
 
 pub spec fn can_sell(vintage: Vintage, today: Date) -> Bool {
@@ -23,12 +24,14 @@ spec fn has_bottle_to_sell(wine: Wine, today: Date) -> Bool {
   any vintage in wine.vintages { can_sell(vintage, today) }
 }
 
-pub spec fn can_pour(vintage: Vintage, today: Date) -> Bool {
-  vintage.window.from <= today.year and (has_unreserved_bottle(vintage) or has_open_wine(vintage))
+pub spec fn can_pour(wine: Details, vintage: Vintage, today: Date) -> Bool {
+  vintage.window.from <= today.year
+    and (has_unreserved_bottle(vintage) or has_good_open_wine(wine, vintage, today))
 }
 
 spec fn has_glass_to_pour(wine: Wine, vintage: Vintage, today: Date) -> Bool {
-  vintage.window.from <= today.year and unreserved_ml(vintage.stock) >= wine.details.glass_size
+  vintage.window.from <= today.year
+    and ml_for_guests(vintage.stock, wine.details.keeps_days, today) >= wine.details.glass_size
 }
 
 spec fn is_sold_by_the_glass(wine: Wine, today: Date) -> Bool {
@@ -66,7 +69,7 @@ pub fn bottle_line(wine: Wine, today: Date) -> Line? {
 
 pub fn glass_line(wine: Wine, today: Date) -> Line? {
   claim if result is some(line) {
-    can_pour(line.vintage, today) and is_glass_of(line, wine, today)
+    can_pour(line.wine, line.vintage, today) and is_glass_of(line, wine, today)
   }
 
   claim (result is not none) == is_sold_by_the_glass(wine, today)
@@ -92,7 +95,7 @@ pub fn by_the_bottle(wines: [Wine], today: Date) -> List<Line> {
 }
 
 pub fn by_the_glass(wines: [Wine], today: Date) -> List<Line> {
-  claim every line in result { can_pour(line.vintage, today) }
+  claim every line in result { can_pour(line.wine, line.vintage, today) }
   claim result.size == wines.count(wine => is_sold_by_the_glass(wine, today))
   claim every line in result {
     any wine in wines { is_glass_of(line, wine, today) }
@@ -117,6 +120,7 @@ pub table Standing | label: Str {
   too_young        | "Too young"
   reserved         | "All reserved"
   last_drops       | "Last bottle open"
+  kitchen          | "For the kitchen"
   awaited          | "Awaiting delivery"
   gone             | "Gone"
 }
@@ -125,6 +129,10 @@ pub fn standing(wine: Wine, vintage: Vintage, today: Date) -> Standing {
   stock = vintage.stock
   if stock.is_awaited() { return :awaited }
   if stock.is_gone() { return :gone }
+  if stock.sealed() == 0 and stock.dining_open_ml(wine.details.keeps_days, today) == 0 {
+    return :kitchen
+  }
+
   if vintage.window.maturity(today) == :too_young { return :too_young }
   if bottle_line(wine, today)?.vintage.id == vintage.id { return :listed }
   if glass_line(wine, today)?.vintage.id == vintage.id { return :listed }

@@ -42,9 +42,9 @@ test "the vintage that fades first is served, unless another is in service" {
 test "a last open bottle is listed by the glass until it has less than a glass" {
   var wine = morgon([vintage_of(2019, 2021, 2028, 1), vintage_of(2020, 2022, 2030, 6)])
   wine.in_service = VintageId(2020)
-  wine.vintages[0].stock.draw(:poured, 630, today)
+  wine.vintages[0].stock.draw(:poured, 630, 3, today)
   expect listed(wine, today) == (["2020"], ["2019"])
-  wine.vintages[0].stock.draw(:cooked, 1, today)
+  wine.vintages[0].stock.draw(:cooked, 1, 3, today)
   expect listed(wine, today) == (["2020"], ["2020"])
   expect standings(wine) == [:last_drops, :listed]
 }
@@ -57,9 +57,9 @@ test "of two vintages that fade together, the older is served" {
 test "a vintage whose sealed bottles are all reserved is listed only while a glass is open" {
   var wine = morgon([vintage_of(2019, 2021, 2028, 7)])
   wine.vintages[0].stock.reserve(PartyId(1), 6)
-  wine.vintages[0].stock.draw(:poured, 630, today)
+  wine.vintages[0].stock.draw(:poured, 630, 3, today)
   expect listed(wine, today) == ([], ["2019"])
-  wine.vintages[0].stock.draw(:cooked, 1, today)
+  wine.vintages[0].stock.draw(:cooked, 1, 3, today)
   expect listed(wine, today) == ([], [])
   expect standings(wine) == [:reserved]
 }

@@ -11,7 +11,9 @@ view Forecast() at "/forecast" in Frame {
   <header>
     <hgroup>
       <h1>"Forecast"</h1>
-      <p>"Each vintage is used up before the next begins. Reserved bottles are left out."</p>
+      <p>
+        "Each vintage is used up before the next begins. Reserved bottles and the kitchen's wine are left out."
+      </p>
     </hgroup>
   </header>
   if @stocked.is_empty() {

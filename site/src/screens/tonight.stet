@@ -2,6 +2,7 @@
 import icons { Icon }
 import locale
 import text_search
+import time { Date }
 import ../book
 import ../forms/dialogs
 import ../frame { Frame }
@@ -115,7 +116,7 @@ view OfferRow(offer: Offer) {
     <div class="what">
       <strong><WineLink wine={offer.wine_id}>{offer.title}</WineLink></strong>
       if offer.is_pushed { " " <span class="badge warning">"Push"</span> }
-      <small>{whereabouts(offer)}</small>
+      <small>{whereabouts(offer, book.today)}</small>
     </div>
     <div class="buttons">
       if offer.has_glass {
@@ -142,7 +143,7 @@ view OfferRow(offer: Offer) {
   </li>
 }
 
-fn whereabouts(offer: Offer) -> Text {
+fn whereabouts(offer: Offer, today: Date) -> Text {
   stock = offer.vintage.stock
   var parts = List<Text>()
   if not offer.wine.producer.is_empty() { parts.push(offer.wine.producer) }
@@ -150,6 +151,7 @@ fn whereabouts(offer: Offer) -> Text {
     parts.push("{stock.free()} free, next from {bin_name(book.cellar, bin)}")
   }
 
-  if stock.open_ml() > 0 { parts.push("{milliliters(stock.open_ml())} open") }
+  open_ml = stock.dining_open_ml(offer.wine.keeps_days, today)
+  if open_ml > 0 { parts.push("{milliliters(open_ml)} open") }
   parts.join(" · ")
 }
