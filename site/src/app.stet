@@ -30,7 +30,8 @@ claim never uses journal.Journal.forget except [
 
 // Only these change what a party holds. They note what it held before, which the pace goes by.
 claim never uses stock.Stock.reserve except [parties.reserve]
-claim never uses stock.Stock.release except [parties.release, parties.cancel]
+claim never uses stock.Stock.release except [parties.release, parties.cancel, stock.Stock.settle]
+claim never uses stock.Stock.settle except [parties.settle]
 
 // Every save starts from the newest book, so that it can't erase another tab's work unseen.
 claim never uses Storage.set except [book.save]

@@ -80,6 +80,14 @@ pub fn cellar_with_a_finished_vintage() -> Cellar {
   cellar
 }
 
+// The 2020 has faded, and at 2 bottles a month it would hold the 2025 up until that fades too.
+pub fn cellar_with_a_faded_tavel() -> Cellar {
+  var cellar = cellar_of(Details { name: "Tavel", style: :rose, glass_price: 7, estimate: 2 })
+  lay_down(edit cellar, 2020, (2021, 2023), 28, 18)
+  lay_down(edit cellar, 2025, (2026, 2027), 30, 18)
+  cellar
+}
+
 pub fn open_with(cellar: Cellar, address: Str) -> BrowserTab { load(open_tab(address), cellar) }
 
 // Opens the small cellar at ten to midnight on December 31, 2027, in Paris or in New York, where
@@ -113,4 +121,13 @@ pub fn open_wine(name: Str) -> BrowserTab {
 pub fn texts_at(tab: BrowserTab, address: Str, selector: Str) -> List<Text> {
   tab.visit(address)
   tab.texts(css(selector))
+}
+
+pub fn open_first_wine(cellar: Cellar) -> BrowserTab {
+  open_with(cellar, "/wines/{Int(cellar.wines[0].id)}")
+}
+
+pub fn choose(tab: BrowserTab, year: Str, item: Str) {
+  tab.click("More for {year}")
+  tab.click(item)
 }

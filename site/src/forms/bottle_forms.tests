@@ -1,5 +1,5 @@
 import test_tabs { BrowserTab, css, in_row, open_tab }
-import ../helpers { lay_down, open_wine, open_with }
+import ../helpers { choose, lay_down, open_wine, open_with }
 import ../rules/bins
 import ../rules/cellar { Cellar }
 import ../rules/wine { Details }
@@ -15,11 +15,6 @@ fn account(tab: BrowserTab, year: Str) -> Text {
 fn record(tab: BrowserTab, field: Str, amount: Str) {
   tab.type(field, amount)
   tab.click("Record")
-}
-
-fn choose(tab: BrowserTab, year: Str, item: Str) {
-  tab.click("More for {year}")
-  tab.click(item)
 }
 
 test "a vintage's card accounts for every bottle that was received" {

@@ -61,7 +61,9 @@ pub view ReserveForm(party: Party) {
         <option value="">"Choose…"</option>
         for choice in @choices {
           named = [choice.title, choice.wine.producer].filter(it => not it.is_empty()).join(", ")
-          <option value="{Int(choice.id)}">"{named} ({choice.vintage.stock.free()} free)"</option>
+          stock = choice.vintage.stock
+          note = if stock.is_kept { "kept for the kitchen" } else { "{stock.free()} free" }
+          <option value="{Int(choice.id)}" disabled={stock.is_kept}>"{named} ({note})"</option>
         }
       </select>
     </label>

@@ -25,7 +25,7 @@ pub view OpenBottles() {
 
 view OpenBottle(opened: Opened) {
   live bottle = opened.bottle
-  live is_tired = opened.is_tired(book.today)
+  live needs_tasting = not opened.is_kept and opened.is_tired(book.today)
 
   fn taste() {
     (id, position) = (opened.vintage, opened.position)
@@ -54,11 +54,12 @@ view OpenBottle(opened: Opened) {
       <small>
         "{@bottle.poured} poured · {@bottle.cooked} cooked · {@bottle.discarded} discarded"
       </small>
-      if @is_tired {
+      if opened.is_kept { <p class="badge">"For the kitchen"</p> }
+      if @needs_tasting {
         <p class="badge warning">"Tired, so it's for the kitchen"</p>
       }
       <div class="row">
-        if @is_tired {
+        if @needs_tasting {
           <button class="small" aria-label="Still good: {opened.title}" on.click={taste()}>
             "Still good"
           </button>

@@ -6,6 +6,7 @@ import ../book
 import ../forms/dialogs { Job }
 import ../rules/bottle { Fate }
 import ../rules/cellar { check_can_remove_vintage }
+import ../rules/refusal { Refusal }
 import ../rules/service
 import ../rules/stock { Stock }
 import ../rules/wine { Vintage, Wine }
@@ -17,7 +18,7 @@ pub view VintageCard(wine: Wine, vintage: Vintage) {
   live has_faded =
     not vintage.stock.is_gone() and vintage.window.maturity(book.today) == :past_its_best
 
-  live can_sell = vintage.stock.free() > 0
+  live can_sell = vintage.stock.dining_bottles() > 0
   live can_pour = vintage.stock.dining_ml(wine.details.keeps_days, book.today) > 0
   live can_cook = vintage.stock.free_ml() > 0
   live tired_ml = vintage.stock.tired_ml(wine.details.keeps_days, book.today)
@@ -33,7 +34,9 @@ pub view VintageCard(wine: Wine, vintage: Vintage) {
     <p class="muted">
       "Best from {vintage.window.from} through {vintage.window.through} · {euros(vintage.price)}"
     </p>
-    if @tired_ml > 0 {
+    if vintage.stock.is_kept {
+      <p class="warning">{Refusal.kept.message()}</p>
+    } else if @tired_ml > 0 {
       <p class="warning">
         "{milliliters(@tired_ml)} has been open too long to pour, and is the kitchen's."
       </p>
@@ -96,6 +99,17 @@ view MoreMenu(title: Str, vintage: Vintage, is_waiting: Bool, on.begin: Job) {
     book.record("{title} is now on the list.", (cellar, _) => service.serve_first(edit cellar, id))
   }
 
+  fn set_kept(is_kept: Bool) {
+    id = vintage.id
+    summary = if is_kept {
+      "Kept {title} for the kitchen."
+    } else {
+      "Gave {title} back to the dining room."
+    }
+
+    book.record(summary, (cellar, _) => service.set_kept(edit cellar, id, is_kept))
+  }
+
   action remove() {
     skip if running
 
@@ -119,6 +133,11 @@ view MoreMenu(title: Str, vintage: Vintage, is_waiting: Bool, on.begin: Job) {
     <MenuItem on.click={on.begin(:recount)}>"Correct the count…"</MenuItem>
     if is_waiting {
       <MenuItem on.click={serve_first()}>"Serve this vintage first"</MenuItem>
+    }
+    if vintage.stock.is_kept {
+      <MenuItem on.click={set_kept(false)}>"Give it back to the dining room"</MenuItem>
+    } else {
+      <MenuItem on.click={set_kept(true)}>"Keep it for the kitchen"</MenuItem>
     }
     <MenuItem on.click={on.begin(:change)}>"Edit the vintage…"</MenuItem>
     <MenuItem on.click={remove()}>"Remove the vintage…"</MenuItem>

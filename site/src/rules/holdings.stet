@@ -38,7 +38,14 @@ pub fn find_holding(cellar: Cellar, titles: Titles, id: VintageId) -> Holding? {
 }
 
 // `position` is the bottle's place among those of its vintage that have been opened.
-pub data Opened { vintage: VintageId, position: Int, title: Text, wine: Details, bottle: Bottle }
+pub data Opened {
+  vintage: VintageId,
+  position: Int,
+  title: Text,
+  wine: Details,
+  bottle: Bottle,
+  is_kept: Bool,
+}
 
 // Returns the oldest first.
 pub fn opened_bottles(
@@ -50,9 +57,17 @@ pub fn opened_bottles(
   for wine in cellar.wines {
     for vintage in wine.vintages {
       title = titles.of_vintage(wine.details, vintage)
+      is_kept = vintage.stock.is_kept
       for position, bottle in vintage.stock.opened {
         if not is_wanted(bottle) { continue }
-        found.push(Opened { vintage: vintage.id, position, title, wine: wine.details, bottle })
+        found.push(Opened {
+          vintage: vintage.id,
+          position,
+          title,
+          wine: wine.details,
+          bottle,
+          is_kept,
+        })
       }
     }
   }

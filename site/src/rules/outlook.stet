@@ -29,7 +29,7 @@ pub type Outlook {
   }
   claim never_idles(@runs, @today.day_number())
 
-// Each vintage with a free bottle or a glass to pour has one lot, which has all of the dining
+// Each vintage with a bottle to sell or a glass to pour has one lot, which has all of the dining
 // room's wine of it, open or sealed, and its drinking window. There are no others.
 spec fn are_lots_of(lots: [Lot], wine: Wine, today: Date) -> Bool {
   is_permutation(
@@ -50,7 +50,7 @@ spec fn facts_of(wine: Wine, vintage: Vintage, today: Date) -> (VintageId, Int, 
 }
 
 spec fn has_a_serving(wine: Wine, vintage: Vintage, today: Date) -> Bool {
-  unreserved_bottles(vintage.stock) > 0
+  (not vintage.stock.is_kept and unreserved_bottles(vintage.stock) > 0)
     or ml_for_guests(vintage.stock, wine.details.keeps_days, today) >= wine.details.glass_size
 }
 
@@ -99,7 +99,7 @@ fn vintages_in_turn(wine: Wine, today: Date) -> List<Vintage> {
   claim is_permutation(result, wine.vintages.filter(it => has_a_serving(wine, it, today)))
 
   wine.vintages
-    .filter(it => it.stock.free() > 0 or wine.has_glass_of(it, today))
+    .filter(it => it.stock.dining_bottles() > 0 or wine.has_glass_of(it, today))
     .sorted_by(it => wine.turn_of(it))
 }
 

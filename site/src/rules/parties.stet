@@ -66,14 +66,14 @@ pub fn settle(edit cellar: Cellar, today: Date, id: PartyId, drunk: Map<VintageI
     if bottles > held { fail Refusal.more_than_reserved(held) }
   }
 
-  cancel(edit cellar, today, id)
   for vintage, bottles in drunk {
     edit stock = cellar.stock(vintage)
-    for _ in 0..bottles {
-      stock.sell(stock.usual_bin() else panic("a reserved bottle is in some bin"), 1)
-    }
-
+    former = FormerHold { day: today, vintage, bottles: stock.reserved() }
+    stock.settle(id, bottles)
     ml = bottles * stock.size
+    cellar.journal.note_hold(former)
     cellar.journal.note(today, vintage, :party, ml)
   }
+
+  cancel(edit cellar, today, id)
 }

@@ -4,6 +4,7 @@ pub type Refusal =
   | too_few_free(free: Int, reserved: Int)
   | too_little_wine(free_ml: Int)
   | too_little_in_bottle(left: Int)
+  | kept
   | tired(good_ml: Int)
   | more_than_reserved(reserved: Int)
   | no_room(room: Int)
@@ -29,6 +30,7 @@ pub fn Refusal.message(self) -> Text {
     :too_few_free(free, reserved) => "Parties have reserved {reserved}, which leaves {free} free."
     :too_little_wine(free_ml) => "Only {free_ml.with_commas()} ml of it can be served."
     :too_little_in_bottle(left) => "That bottle has only {left} ml left."
+    :kept => "This vintage is kept for the kitchen, so it can't be sold, poured or reserved."
     :tired(0) => "That wine has been open too long to pour, and is the kitchen's."
     :tired(good_ml) => "Only {good_ml.with_commas()} ml of it can be poured. The rest has been open too long, and is the kitchen's."
     :more_than_reserved(reserved) =>

@@ -7,7 +7,7 @@ import ./cellar { Cellar }
 import ./ids { BinId, VintageId }
 import ./journal { Movement, movement_of }
 import ./refusal { Refusal }
-import ./stock { Count, Stock, drawable_ml }
+import ./stock { Count, Stock, can_draw }
 
 fn note_bottles(
   edit cellar: Cellar,
@@ -57,7 +57,7 @@ pub fn draw(edit cellar: Cellar, today: Date, id: VintageId, fate: Fate, ml: Ml)
   claim succeeds
     == ((old cellar).wine_of(id) is some(wine)
       and wine.vintage(id) is some(was)
-      and ml <= drawable_ml(was.stock, fate, wine.details.keeps_days, today))
+      and can_draw(was.stock, fate, ml, wine.details.keeps_days, today))
   claim opens_only_what_is_needed(old cellar, cellar, id, fate, today)
 
   keeps = cellar.keeps_days(id)
@@ -88,6 +88,13 @@ pub fn draw_from(
   keeps = cellar.keeps_days(id)
   serve(edit cellar, today, id, stock => stock.draw_from(position, fate, ml, keeps, today))
   cellar.journal.note(today, id, movement_of(fate), ml)
+}
+
+// Keeps a vintage for the kitchen, or gives it back. Which vintage is in service doesn't change.
+pub fn set_kept(edit cellar: Cellar, id: VintageId, is_kept: Bool) {
+  claim keeps_opened(old cellar, cellar)
+
+  cellar.stock(id).set_kept(is_kept)
 }
 
 // She has found the bottle still good, so it isn't tired for the rest of the day.

@@ -8,7 +8,8 @@ import ./refusal { Refusal }
 pub type Count = Int where it >= 0
 
 // `racks` has the sealed bottles in each bin, and `holds` says how many of them each party has
-// reserved. An opened bottle stays in `opened` for good, even once it is empty.
+// reserved. An opened bottle stays in `opened` for good, even once it is empty. While `is_kept`,
+// all the unreserved wine is the kitchen's.
 pub type Stock {
   pub readonly size: BottleSize,
   pub readonly racks: Map<BinId, Count> = Map(),
@@ -17,6 +18,7 @@ pub type Stock {
   pub readonly received: Count = 0,
   pub readonly sold: Count = 0,
   pub readonly lost: Count = 0,
+  pub readonly is_kept: Bool = false,
 }
   // Every bottle that came in is still sealed, or was sold, lost or opened.
   claim @received == @racks.values().sum() + @sold + @lost + @opened.size
@@ -30,7 +32,7 @@ pub type Stock {
   // Only opening a bottle, drawing wine and tasting it write in that record.
   claim every method except [open, draw, draw_from, taste] { @opened == old @opened }
   // A party's bottles stay its own until they are freed.
-  claim every method except [reserve, release] { identical(@holds, old @holds) }
+  claim every method except [reserve, release, settle] { identical(@holds, old @holds) }
 
 pub Stock is Json
 
@@ -71,12 +73,22 @@ pub fn Stock.tired_ml(self, keeps: KeepDays, today: Date) -> Int {
 }
 
 // The dining room has the unreserved wine that isn't the kitchen's.
+pub fn Stock.dining_bottles(self) -> Int {
+  if @is_kept { 0 } else { @free() }
+}
+
 pub fn Stock.dining_open_ml(self, keeps: KeepDays, today: Date) -> Int {
-  @open_ml() - @tired_ml(keeps, today)
+  if @is_kept { 0 } else { @open_ml() - @tired_ml(keeps, today) }
 }
 
 pub fn Stock.dining_ml(self, keeps: KeepDays, today: Date) -> Int {
-  @free() * @size + @dining_open_ml(keeps, today)
+  @dining_bottles() * @size + @dining_open_ml(keeps, today)
+}
+
+pub fn Stock.set_kept(edit self, is_kept: Bool) { @is_kept = is_kept }
+
+fn Stock.check_not_kept(self) {
+  if @is_kept { fail Refusal.kept }
 }
 
 pub fn Stock.receive(edit self, bin: BinId, bottles: Count) {
@@ -92,9 +104,10 @@ fn Stock.check_can_take(self, bin: BinId, bottles: Count) {
 }
 
 pub fn Stock.sell(edit self, bin: BinId, bottles: Count) {
-  claim succeeds == (bottles <= old @free() and bottles <= old @in_bin(bin))
+  claim succeeds == (not old @is_kept and bottles <= old @free() and bottles <= old @in_bin(bin))
   claim if fails { identical(self, old self) } else { @sold == old @sold + bottles }
 
+  @check_not_kept()
   @check_can_take(bin, bottles)
   @racks[bin] = @in_bin(bin) - bottles
   @sold += bottles
@@ -118,10 +131,11 @@ pub fn Stock.move(edit self, from: BinId, to: BinId, bottles: Count) {
 }
 
 pub fn Stock.reserve(edit self, party: PartyId, bottles: Count) {
-  claim succeeds == (bottles <= old @free())
+  claim succeeds == (not old @is_kept and bottles <= old @free())
   claim if succeeds { @held_for(party) == old @held_for(party) + bottles }
   claim keeps_other_holds(old self, self, party)
 
+  @check_not_kept()
   if bottles > @free() { fail Refusal.too_few_free(@free(), @reserved()) }
   @holds[party] = @held_for(party) + bottles
 }
@@ -131,6 +145,26 @@ pub fn Stock.release(edit self, party: PartyId) {
   claim keeps_other_holds(old self, self, party)
 
   _ = @holds.swap_remove(party)
+}
+
+// Sells the bottles that a party drank, even of a kept vintage, and frees the rest.
+pub fn Stock.settle(edit self, party: PartyId, drunk: Count) {
+  claim succeeds == (drunk <= old @held_for(party))
+  claim if fails {
+    identical(self, old self)
+  } else {
+    @sold == old @sold + drunk and @free() == old @free() + old @held_for(party) - drunk
+  }
+
+  claim keeps_other_holds(old self, self, party)
+
+  if drunk > @held_for(party) { fail Refusal.more_than_reserved(@held_for(party)) }
+  @release(party)
+  for _ in 0..drunk {
+    bin = @usual_bin() else panic("a reserved bottle is in some bin")
+    @racks[bin] = @in_bin(bin) - 1
+    @sold += 1
+  }
 }
 
 // Unless she says otherwise, a bottle comes from the bin that has the fewest, to clear it soonest.
@@ -154,19 +188,21 @@ pub fn Stock.draw_from(edit self, position: Int, fate: Fate, ml: Ml, keeps: Keep
   claim succeeds
     == ((old @opened).get(position) is some(was)
       and ml <= was.left
-      and not (fate == :poured and has_tired(was, keeps, today)))
+      and not (fate == :poured and (old @is_kept or has_tired(was, keeps, today))))
   claim if fails { identical(self, old self) } else { is_drawn(old @opened, @opened, fate, ml) }
   claim if succeeds { @open_ml() == old @open_ml() - ml }
   claim identical(self, Stock { ..old self, opened: @opened })
   claim every at, bottle in old @opened { at == position or @opened[at] == bottle }
 
   bottle = @opened.get(position) else fail Refusal.missing
+  if fate == :poured { @check_not_kept() }
   if fate == :poured and bottle.is_tired(keeps, today) { fail Refusal.tired(0) }
   if ml > bottle.left { fail Refusal.too_little_in_bottle(bottle.left) }
   _ = @opened[position].draw(fate, ml)
 }
 
 pub fn Stock.taste(edit self, position: Int, today: Date) {
+  @check_not_kept()
   edit bottle = @opened.get(position) else fail Refusal.missing
   bottle.taste(today)
 }
@@ -183,12 +219,13 @@ pub fn Stock.ml_for(self, fate: Fate, keeps: KeepDays, today: Date) -> Int {
 // A pour passes over the tired bottles, and any other draw begins with them. Open bottles are
 // emptied from the oldest, and others are opened only as they are needed.
 pub fn Stock.draw(edit self, fate: Fate, ml: Ml, keeps: KeepDays, today: Date) {
-  claim succeeds == (ml <= drawable_ml(old self, fate, keeps, today))
+  claim succeeds == can_draw(old self, fate, ml, keeps, today)
   claim if fails { identical(self, old self) } else { is_drawn(old @opened, @opened, fate, ml) }
   claim if succeeds { unreserved_ml(self) == unreserved_ml(old self) - ml }
   claim only_unseals(old self, self)
   claim opens_no_more_than_needed(old self, self, fate, keeps, today)
 
+  if fate == :poured { @check_not_kept() }
   there = @ml_for(fate, keeps, today)
   if ml > there {
     fail if there < @free_ml() { Refusal.tired(there) } else { Refusal.too_little_wine(there) }
@@ -252,8 +289,8 @@ pub spec fn is_drawn(before: [Bottle], after: [Bottle], fate: Fate, ml: Int) -> 
 // Any bottle that has left the racks was opened, and wasn't a party's.
 spec fn only_unseals(before: Stock, after: Stock) -> Bool {
   identical(after.holds, before.holds)
-    and (after.size, after.received, after.sold, after.lost)
-      == (before.size, before.received, before.sold, before.lost)
+    and (after.size, after.received, after.sold, after.lost, after.is_kept)
+      == (before.size, before.received, before.sold, before.lost, before.is_kept)
 }
 
 spec fn keeps_other_holds(before: Stock, after: Stock, party: PartyId) -> Bool {
@@ -298,9 +335,13 @@ pub spec fn tired_in(bottles: [Bottle], keeps: KeepDays, today: Date) -> Int {
 }
 
 pub spec fn ml_for_guests(stock: Stock, keeps: KeepDays, today: Date) -> Int {
-  unreserved_ml(stock) - tired_in(stock.opened, keeps, today)
+  if stock.is_kept { 0 } else { unreserved_ml(stock) - tired_in(stock.opened, keeps, today) }
 }
 
-pub spec fn drawable_ml(stock: Stock, fate: Fate, keeps: KeepDays, today: Date) -> Int {
-  if fate == :poured { ml_for_guests(stock, keeps, today) } else { unreserved_ml(stock) }
+pub spec fn can_draw(stock: Stock, fate: Fate, ml: Int, keeps: KeepDays, today: Date) -> Bool {
+  if fate == :poured {
+    not stock.is_kept and ml <= ml_for_guests(stock, keeps, today)
+  } else {
+    ml <= unreserved_ml(stock)
+  }
 }

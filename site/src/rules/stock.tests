@@ -97,3 +97,23 @@ test "tired wine can't be poured, though it can be cooked or discarded" {
   stock.draw_from(2, :discarded, 3, 3, today)
   expect stock.opened.map(it => it.left) == [749, 748, 747, 750]
 }
+
+test "a kept vintage's wine can be anything but sold, poured, reserved or tasted" {
+  var stock = stock_of(9, 0)
+  stock.reserve(wedding, 3)
+  stock.open(rack, monday)
+  stock.set_kept(true)
+  expect stock.sell(rack, 1) fails Refusal.kept
+  expect stock.reserve(wedding, 1) fails Refusal.kept
+  expect stock.draw(:poured, 1, 3, monday) fails Refusal.kept
+  expect stock.draw_from(0, :poured, 1, 3, monday) fails Refusal.kept
+  expect stock.taste(0, monday) fails Refusal.kept
+  expect stock.settle(wedding, 4) fails Refusal.more_than_reserved(3)
+  stock.open(rack, monday)
+  stock.draw(:cooked, 100, 3, monday)
+  stock.draw_from(1, :discarded, 50, 3, monday)
+  stock.move(rack, fridge, 2)
+  stock.write_off(rack, 1)
+  stock.settle(wedding, 3)
+  expect (stock.in_bin(rack), stock.in_bin(fridge), stock.sold, stock.open_ml()) == (3, 0, 3, 1350)
+}

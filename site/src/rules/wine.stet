@@ -100,7 +100,7 @@ pub fn Wine.has_glass_of(self, vintage: Vintage, today: Date) -> Bool {
 // Returns the vintage that a guest who orders a bottle gets.
 pub fn Wine.bottle_vintage(self, today: Date) -> Vintage? {
   @vintages
-    .filter(it => it.window.maturity(today) != :too_young and it.stock.free() > 0)
+    .filter(it => it.window.maturity(today) != :too_young and it.stock.dining_bottles() > 0)
     .min_by(it => @turn_of(it))
 }
 

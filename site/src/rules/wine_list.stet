@@ -17,7 +17,7 @@ spec fn has_good_open_wine(wine: Details, vintage: Vintage, today: Date) -> Bool
 }
 
 pub spec fn can_sell(vintage: Vintage, today: Date) -> Bool {
-  vintage.window.from <= today.year and has_unreserved_bottle(vintage)
+  vintage.window.from <= today.year and not vintage.stock.is_kept and has_unreserved_bottle(vintage)
 }
 
 spec fn has_bottle_to_sell(wine: Wine, today: Date) -> Bool {
@@ -26,6 +26,7 @@ spec fn has_bottle_to_sell(wine: Wine, today: Date) -> Bool {
 
 pub spec fn can_pour(wine: Details, vintage: Vintage, today: Date) -> Bool {
   vintage.window.from <= today.year
+    and not vintage.stock.is_kept
     and (has_unreserved_bottle(vintage) or has_good_open_wine(wine, vintage, today))
 }
 
@@ -129,6 +130,7 @@ pub fn standing(wine: Wine, vintage: Vintage, today: Date) -> Standing {
   stock = vintage.stock
   if stock.is_awaited() { return :awaited }
   if stock.is_gone() { return :gone }
+  if stock.is_kept { return :kitchen }
   if stock.sealed() == 0 and stock.dining_open_ml(wine.details.keeps_days, today) == 0 {
     return :kitchen
   }

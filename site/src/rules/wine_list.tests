@@ -25,6 +25,21 @@ test "the list skips what is gone, reserved or too young" {
   expect standings(wine) == [:gone, :reserved, :listed, :waiting, :too_young, :awaited]
 }
 
+test "a kept vintage is for the kitchen, unless it is gone or has never had a bottle" {
+  var wine = morgon([
+    vintage_of(2018, 2020, 2027, 1),
+    vintage_of(2019, 2021, 2028, 6),
+    vintage_of(2020, 2022, 2030, 6),
+    vintage_of(2025, 2028, 2029, 6),
+    vintage_of(2026, 2027, 2030, 0),
+  ])
+  wine.vintages[0].stock.sell(rack, 1)
+  wine.vintages[1].stock.reserve(PartyId(1), 6)
+  for edit vintage in wine.vintages { vintage.stock.set_kept(true) }
+  expect listed(wine, today) == ([], [])
+  expect standings(wine) == [:gone, :kitchen, :kitchen, :kitchen, :awaited]
+}
+
 test "a vintage joins the list on the first day of its window, and stays after the last" {
   wine = morgon([vintage_of(2025, 2028, 2029, 6)])
   expect listed(wine, day("2027-12-31")) == ([], [])

@@ -1,6 +1,7 @@
 import test_tabs { BrowserTab, css, open_tab }
-import ../helpers { open_cellar }
+import ../helpers { cellar_of, choose, lay_down, open_cellar, open_first_wine, texts_at }
 import ../rules/cellar { Cellar }
+import ../rules/wine { Details }
 
 with test_tabs
 
@@ -66,6 +67,28 @@ test "a book or a backup that an earlier page saved has the same figures" {
   expect tab.texts(css(".parties li b")) == ["2 ×"]
   tab.visit("/daybook?show=bottles")
   expect tab.texts(css(".stats dd")) == ["1,200 ml", "300 ml", "0 ml", "0 ml", "1,500 ml"]
+  expect texts_at(tab, "/list", "aside h3") == []
+}
+
+test "a kept vintage is undone, saved and backed up like any change" {
+  var cellar = cellar_of(Details { name: "Morgon" })
+  lay_down(edit cellar, 2024, (2025, 2030), 40, 0)
+  tab = open_first_wine(cellar)
+  choose(tab, "2024", "Take a delivery…")
+  tab.type("Bottles", "6")
+  tab.click("Record")
+  choose(tab, "2024", "Keep it for the kitchen")
+  tab.click("Undo the last change")
+  expect tab.texts(css(".vintage .badge")) == ["On the list"]
+  choose(tab, "2024", "Keep it for the kitchen")
+  tab.reload()
+  expect tab.texts(css(".vintage .badge")) == ["For the kitchen"]
+  tab.click("Settings and backups")
+  tab.click("Download")
+  phone = open_tab("/settings", browser: "phone")
+  choose_file(phone, tab.downloads()[0].body)
+  phone.click("Restore")
+  expect texts_at(phone, "/list", `[aria-label="For the kitchen"] li`) == ["Morgon 2024"]
 }
 
 test "a backup that she declines changes nothing, and one that she restores can be undone" {
