@@ -7,6 +7,7 @@ import ./frame { Frame }
 import ./rules/cellar
 import ./rules/journal
 import ./rules/parties
+import ./rules/service
 import ./rules/stock
 import ./screens/carte
 import ./screens/forecast
@@ -32,6 +33,9 @@ claim never uses journal.Journal.forget except [
 claim never uses stock.Stock.reserve except [parties.reserve]
 claim never uses stock.Stock.release except [parties.release, parties.cancel, stock.Stock.settle]
 claim never uses stock.Stock.settle except [parties.settle]
+
+// Likewise, only this keeps a vintage or gives it back.
+claim never uses stock.Stock.set_kept except [service.set_kept]
 
 // Every save starts from the newest book, so that it can't erase another tab's work unseen.
 claim never uses Storage.set except [book.save]

@@ -88,6 +88,26 @@ pub fn cellar_with_a_faded_tavel() -> Cellar {
   cellar
 }
 
+// By January 29, 12 of the 30 bottles of Chinon 2018 were sold, and it was kept the next day. In
+// February, 7,500 ml of it were cooked, and 8 bottles of its successor were sold.
+pub fn cellar_with_a_kept_chinon(has_successor: Bool) -> Cellar {
+  var cellar = cellar_of(Details { name: "Chinon", glass_price: 8 })
+  lay_down(edit cellar, 2018, (2020, 2030), 40, 30, on_day: day("2026-12-31"))
+  if has_successor {
+    lay_down(edit cellar, 2022, (2024, 2032), 40, 36, on_day: day("2026-12-31"))
+  }
+
+  (elder, rack) = (cellar.wines[0].vintages[0].id, cellar.bins[0].id)
+  service.sell(edit cellar, day("2027-01-29"), elder, rack, 12)
+  service.set_kept(edit cellar, day("2027-01-30"), elder, true)
+  service.draw(edit cellar, day("2027-02-01"), elder, :cooked, 7500)
+  if has_successor {
+    service.sell(edit cellar, day("2027-02-28"), cellar.wines[0].vintages[1].id, rack, 8)
+  }
+
+  cellar
+}
+
 pub fn open_with(cellar: Cellar, address: Str) -> BrowserTab { load(open_tab(address), cellar) }
 
 // Opens the small cellar at ten to midnight on December 31, 2027, in Paris or in New York, where

@@ -1,6 +1,8 @@
 // Vintages that she keeps for the kitchen, on every screen.
 import test_tabs { css, in_row, open_tab, wait }
-import ./helpers { cellar_with_a_faded_tavel, choose, open_first_wine, texts_at }
+import ./helpers {
+  cellar_with_a_faded_tavel, cellar_with_a_kept_chinon, choose, open_first_wine, texts_at,
+}
 import ./rules/fixtures { day, today }
 import ./rules/parties
 import ./rules/service
@@ -85,4 +87,18 @@ test "a vintage that is given back waits only if its successor has been served" 
   expect texts_at(tab, "/list", ".carte .name") == [listed, listed]
   expect tab.texts(css(`[aria-label="Waiting its turn"] li`))
     == [if has_sold { "Tavel 2020" } else { "Tavel 2025" }]
+}
+
+test "what she cooked of a kept vintage stays out of the pace, even once it is given back" {
+  tab = open_first_wine(cellar_with_a_kept_chinon(true))
+  expect tab.texts(css(".pace h2")) == ["At 10 bottles a month"]
+  expect tab.texts(css(".lane .dates")) == ["now – May 24"]
+  choose(tab, "2018", give_back)
+  expect tab.texts(css(".pace h2")) == ["At 10 bottles a month"]
+}
+
+test "so do the days on which it was kept" {
+  tab = open_first_wine(cellar_with_a_kept_chinon(false))
+  choose(tab, "2018", give_back)
+  expect tab.texts(css(".pace h2")) == ["At 12 bottles a month"]
 }

@@ -107,7 +107,7 @@ view MoreMenu(title: Str, vintage: Vintage, is_waiting: Bool, on.begin: Job) {
       "Gave {title} back to the dining room."
     }
 
-    book.record(summary, (cellar, _) => service.set_kept(edit cellar, id, is_kept))
+    book.record(summary, (cellar, today) => service.set_kept(edit cellar, today, id, is_kept))
   }
 
   action remove() {

@@ -28,6 +28,8 @@ type Deed =
   | reserve
   | settle
   | cancel
+  | keep(Bool)
+  | taste
   | wait
 
 data Step { deed: Deed, vintage: Few, is_second_place: Bool, amount: Few }
@@ -100,6 +102,8 @@ fn take_step(edit cellar: Cellar, edit tallies: Map<VintageId, Tally>, today: Da
       tally.ml -= amount * 750
     }
     :cancel => parties.cancel(edit cellar, today, party)
+    :keep(is_kept) => service.set_kept(edit cellar, today, id, is_kept)
+    :taste => service.taste(edit cellar, today, id, place)
     :wait => {}
   }
 

@@ -19,6 +19,7 @@ fn is_sound(cellar: Cellar) -> Bool {
     and cellar.wines.all(wine => wine.vintages.all(vintage => fits_in(cellar, wine, vintage)))
     and cellar.bins.all(bin => room_in(cellar, bin) >= 0)
     and cellar.journal.entries.all(entry => could_have_happened(cellar, entry))
+    and cellar.journal.former_keepings.all(keeping => cellar.vintage(keeping.vintage) is not none)
     and cellar.last_id <= most_ids
 }
 

@@ -1,5 +1,7 @@
 import ../helpers { small_cellar }
 import ./fixtures { day, today }
+import ./ids { VintageId }
+import ./journal { FormerKeeping }
 import ./outlook { outlooks }
 import ./sample { sample_cellar }
 import ./service
@@ -9,7 +11,7 @@ expect read_backup(json.encode(sample_cellar(today))) == sample_cellar(today)
 
 test "a backup that doesn't hang together is refused" {
   var cellar = sample_cellar(today)
-  match each(0..8) {
+  match each(0..9) {
     0 => cellar.bins.clear()
     1 => cellar.parties.clear()
     2 => cellar.wines.truncate(1)
@@ -17,6 +19,11 @@ test "a backup that doesn't hang together is refused" {
     4 => cellar.wines[0].id = cellar.wines[1].id
     5 => cellar.wines[0].details.bottle_size = 1500
     6 => cellar.last_id -= 1
+    7 => cellar.journal.note_keeping(FormerKeeping {
+      day: today,
+      vintage: VintageId(999),
+      was_kept: true,
+    })
     else => cellar.bins[0].capacity = 1
   }
 

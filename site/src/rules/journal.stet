@@ -33,9 +33,15 @@ pub Entry is Json
 pub data FormerHold { day: Date, vintage: VintageId, bottles: Int } where bottles >= 0
 pub FormerHold is Json
 
+// `was_kept` is how the vintage stood until she kept it or gave it back on `day`. This too is only
+// for the pace.
+pub data FormerKeeping { day: Date, vintage: VintageId, was_kept: Bool }
+pub FormerKeeping is Json
+
 pub type Journal {
   pub readonly entries: List<Entry> = [],
   pub readonly former_holds: List<FormerHold> = [],
+  pub readonly former_keepings: List<FormerKeeping> = [],
 }
 
 pub Journal is Json
@@ -60,7 +66,10 @@ pub fn Journal.note(edit self, day: Date, vintage: VintageId, movement: Movement
 
 pub fn Journal.note_hold(edit self, former: FormerHold) { @former_holds.push(former) }
 
+pub fn Journal.note_keeping(edit self, former: FormerKeeping) { @former_keepings.push(former) }
+
 pub fn Journal.forget(edit self, vintage: VintageId) {
   @entries.retain(entry => entry.vintage != vintage)
   @former_holds.retain(hold => hold.vintage != vintage)
+  @former_keepings.retain(keeping => keeping.vintage != vintage)
 }

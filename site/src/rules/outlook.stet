@@ -60,7 +60,7 @@ pub fn outlooks(cellar: Cellar, today: Date) -> List<Outlook> {
 
   recent = recent_entries(cellar.journal, today)
   cellar.wines.map(wine => {
-    used = usage(wine, recent, cellar.journal.former_holds, today)
+    used = usage(wine, recent, cellar.journal, today)
     Outlook(wine, used, pace_of(wine, used), today)
   })
 }

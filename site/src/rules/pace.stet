@@ -1,6 +1,6 @@
 // How fast a wine goes.
 import time { Date }
-import ./journal { Entry, FormerHold, Journal }
+import ./journal { Entry, FormerHold, FormerKeeping, Journal }
 import ./projection { days_in_month }
 import ./wine { Vintage, Wine }
 
@@ -18,15 +18,21 @@ pub fn recent_entries(journal: Journal, today: Date) -> List<Entry> {
 }
 
 // Days on which the wine was out of stock, wholly reserved or too young don't count, or a wine that
-// nobody could order would seem slow. Nor does today, which isn't over.
-pub fn usage(wine: Wine, recent: [Entry], former_holds: [FormerHold], today: Date) -> Usage {
+// nobody could order would seem slow. Nor does today, which isn't over. A vintage adds nothing for
+// a day that it ended as kept.
+pub fn usage(wine: Wine, recent: [Entry], journal: Journal, today: Date) -> Usage {
   var ml = 0, days = Set<Int>()
   for vintage in wine.vintages {
     entries = recent.filter(entry => entry.vintage == vintage.id)
-    holds = former_holds.filter(hold => hold.vintage == vintage.id)
-    for days_ago in days_in_stock(vintage, entries, holds, today) { days.add(days_ago) }
+    holds = journal.former_holds.filter(hold => hold.vintage == vintage.id)
+    keepings = journal.former_keepings.filter(keeping => keeping.vintage == vintage.id)
+    for days_ago in days_in_stock(vintage, entries, holds, today) {
+      if not ended_as_kept(vintage, keepings, days_ago, today) { days.add(days_ago) }
+    }
+
     for entry in entries {
       days_ago = time.days_between(entry.day, today)
+      if ended_as_kept(vintage, keepings, days_ago, today) { continue }
       if entry.movement.sets_pace and 1 <= days_ago <= days_looked_back {
         ml += entry.ml
         days.add(days_ago)
@@ -35,6 +41,11 @@ pub fn usage(wine: Wine, recent: [Entry], former_holds: [FormerHold], today: Dat
   }
 
   Usage { ml, days: days.size }
+}
+
+fn ended_as_kept(vintage: Vintage, keepings: [FormerKeeping], days_ago: Int, today: Date) -> Bool {
+  next_change = keepings.first_where(keeping => time.days_between(keeping.day, today) < days_ago)
+  next_change?.was_kept else vintage.stock.is_kept
 }
 
 // Winds the stock back a day at a time, to find the evenings on which there was a bottle to sell.

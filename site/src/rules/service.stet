@@ -5,7 +5,7 @@ import ./bins
 import ./bottle { Fate, Ml }
 import ./cellar { Cellar }
 import ./ids { BinId, VintageId }
-import ./journal { Movement, movement_of }
+import ./journal { FormerKeeping, Movement, movement_of }
 import ./refusal { Refusal }
 import ./stock { Count, Stock, can_draw }
 
@@ -91,10 +91,12 @@ pub fn draw_from(
 }
 
 // Keeps a vintage for the kitchen, or gives it back. Which vintage is in service doesn't change.
-pub fn set_kept(edit cellar: Cellar, id: VintageId, is_kept: Bool) {
+pub fn set_kept(edit cellar: Cellar, today: Date, id: VintageId, is_kept: Bool) {
   claim keeps_opened(old cellar, cellar)
 
+  former = FormerKeeping { day: today, vintage: id, was_kept: cellar.stock(id).is_kept }
   cellar.stock(id).set_kept(is_kept)
+  cellar.journal.note_keeping(former)
 }
 
 // She has found the bottle still good, so it isn't tired for the rest of the day.

@@ -1,5 +1,5 @@
 import ./cellar { VintageDetails }
-import ./fixtures { today }
+import ./fixtures { day, today }
 import ./outlook { outlooks }
 import ./pace { Usage }
 import ./parties
@@ -92,6 +92,22 @@ test "a bin with bottles in it can't be removed or made too small" {
   expect bins.change(edit cellar, bin, " b", 12) fails Refusal.bin_exists
 }
 
+test "a day counts toward the pace by how the vintage ended it, and so does tired wine" {
+  var cellar = small_cellar()
+  id = add_vintage(edit cellar, 2020, 2030)
+  deliver(edit cellar, day("2027-02-19"), id, cellar.bins[0].id, 6)
+  draw(edit cellar, day("2027-02-20"), id, :poured, 120)
+  set_kept(edit cellar, day("2027-02-20"), id, true)
+  draw(edit cellar, day("2027-02-25"), id, :cooked, 200)
+  set_kept(edit cellar, day("2027-02-25"), id, false)
+  for is_kept in [true, false] { set_kept(edit cellar, day("2027-02-26"), id, is_kept) }
+  draw_from(edit cellar, day("2027-02-27"), id, 0, :discarded, 30)
+  for _ in 0..2 { set_kept(edit cellar, today, id, true) }
+
+  // The days are February 19, and the 25th to the 28th.
+  expect outlooks(cellar, today)[0].used == Usage { ml: 230, days: 5 }
+}
+
 type Which = Int where 0 <= it <= 1
 type Few = Int where 0 <= it <= 7
 
@@ -107,6 +123,9 @@ type Deed =
   | release
   | settle
   | cancel
+  | keep
+  | give_back
+  | taste
 
 data Step { deed: Deed, vintage: Which, place: Which, amount: Few }
 
@@ -127,6 +146,9 @@ fn take_step(edit cellar: Cellar, step: Step, on_day: Date = today) {
       parties.settle(edit cellar, on_day, party, Map.of([id], it => (it, Count(step.amount))))
     :cancel => parties.cancel(edit cellar, on_day, party)
     :release => parties.release(edit cellar, on_day, party, id)
+    :keep => set_kept(edit cellar, on_day, id, true)
+    :give_back => set_kept(edit cellar, on_day, id, false)
+    :taste => taste(edit cellar, on_day, id, step.place)
   }
 }
 
@@ -161,7 +183,7 @@ test "the daybook always agrees with the stock, and no bin overflows" (steps: Li
   }
 }
 
-test "the vintage last served from the list is listed whenever it has a free bottle" (
+test "the vintage last served from the list is listed whenever it has a bottle to sell" (
   steps: List<Step>,
 ) {
   var cellar = small_cellar(), started: VintageId? = none
@@ -173,7 +195,9 @@ test "the vintage last served from the list is listed whenever it has a free bot
     was_listed = cellar.wines[0].bottle_vintage(today)?.id == id
     take_step(edit cellar, step) catch _ { continue }
     if was_listed and step.deed is :sell | :open | :draw(_) | :draw_from(_) { started = id }
-    if started is some(first) and cellar.stock(first).free() > 0 {
+    if started is some(first)
+        and cellar.stock(first).free() > 0
+        and not cellar.stock(first).is_kept {
       expect cellar.wines[0].bottle_vintage(today)?.id == first
     }
   }
@@ -193,11 +217,11 @@ test "the pace goes by the days on which the wine was served, or had a bottle's 
   deliver(edit cellar, today, elder, cellar.bins[0].id, 3)
   parties.reserve(edit cellar, today, parties.add(edit cellar, "Wedding", today), elder, held)
   for (steps, weeks) in days {
-    var served = 0
+    var served_of = [0, 0]
     for step in steps {
       while cellar.parties.size < 2 { _ = parties.add(edit cellar, "A party", today) }
       take_step(edit cellar, step, on_day: on_day) catch _ { continue }
-      served += step.amount * match step.deed {
+      served_of[step.vintage] += step.amount * match step.deed {
         :sell => 750
         :draw(_) => 130
         :draw_from(_) => 50
@@ -205,7 +229,14 @@ test "the pace goes by the days on which the wine was served, or had a bottle's 
       }
     }
 
-    is_there = cellar.wines[0].vintages.any(it => it.stock.free_ml() >= 750)
+    // Only a vintage that isn't kept when the evening ends goes in the diary.
+    var served = 0, is_there = false
+    for at, vintage in cellar.wines[0].vintages {
+      if vintage.stock.is_kept { continue }
+      served += served_of[at]
+      if vintage.stock.free_ml() >= 750 { is_there = true }
+    }
+
     used.push(Usage { ml: served, days: Int(is_there or served > 0) })
     for _ in 0..7 * weeks { used.push(Usage { ml: 0, days: Int(is_there) }) }
     on_day = on_day.plus_days(7 * weeks + 1) else panic("the calendar has room")
