@@ -1,11 +1,13 @@
 // Vintages that she keeps for the kitchen, on every screen.
 import test_tabs { css, in_row, open_tab, wait }
 import ./helpers {
-  cellar_with_a_faded_tavel, cellar_with_a_kept_chinon, choose, open_first_wine, texts_at,
+  cellar_with_a_faded_tavel, cellar_with_a_kept_chinon, cellar_of, choose, lay_down,
+  open_first_wine, open_with, texts_at,
 }
 import ./rules/fixtures { day, today }
 import ./rules/parties
 import ./rules/service
+import ./rules/wine { Details }
 
 with test_tabs
 
@@ -30,6 +32,55 @@ test "a kept vintage leaves the dining room to its successor" {
   tab.visit("/parties")
   tab.click("Reserve wine…")
   expect tab.texts(css("option:disabled")) == ["Tavel 2020 (kept for the kitchen)"]
+}
+
+test "keeping a faded vintage from its warning saves its successor" {
+  tab = open_with(cellar_with_a_faded_tavel(), "/list")
+  expect tab.texts(css(".carte .name")) == ["Tavel 2020", "Tavel 2020"]
+  expect texts_at(tab, "/", "aside strong") == ["34 bottles will outlast their best years."]
+  tab.click("See the forecast")
+  expect tab.texts(css(".fading strong")) == ["Tavel 2020", "Tavel 2025"]
+  expect tab.texts(css(".fading li:has(button) strong")) == ["Tavel 2020"]
+  tab.click("{keep}: Tavel 2020")
+  expect tab.texts(css(".lane span")) == ["2025", "now – Nov 2027"]
+  expect tab.texts(css(".advice p")) == [
+    "No bottle is set to outlast its best years.",
+    "Nothing needs pushing for now.",
+    "There is no gap in sight.",
+  ]
+  expect texts_at(tab, "/list", ".carte .name") == ["Tavel 2025", "Tavel 2025"]
+  expect texts_at(tab, "/", "aside, .offers .badge") == []
+}
+
+test "a double click on the warning keeps only its own vintage" {
+  var cellar = cellar_with_a_faded_tavel()
+  lay_down(edit cellar, 2021, (2022, 2023), 28, 18)
+  tab = open_with(cellar, "/forecast")
+  tab.double_click("{keep}: Tavel 2020")
+  expect texts_at(tab, "/list", `[aria-label="For the kitchen"] li`) == ["Tavel 2020"]
+}
+
+test "a vintage can be kept as it is added, even before its first delivery" {
+  tab = open_first_wine(cellar_of(Details { name: "Anjou" }))
+  tab.click("Add a vintage")
+  for (field, typed) in [
+    ("Year", "2024"),
+    ("Price of a bottle, in €", "20"),
+    ("Ready from", "2025"),
+    ("At its best through", "2029"),
+    ("Bottles", "0"),
+  ] {
+    tab.type(field, typed)
+  }
+
+  tab.click(keep)
+  tab.click("Save")
+  expect tab.texts(css(".vintage .badge")) == ["Awaiting delivery"]
+  choose(tab, "2024", "Take a delivery…")
+  tab.click("Record")
+  choose(tab, "2024", "Edit the vintage…")
+  tab.click("Save")
+  expect tab.texts(css(".vintage .badge")) == ["For the kitchen"]
 }
 
 test "a kept vintage's bottle can't be poured, and has no button for tasting" {

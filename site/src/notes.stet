@@ -1,5 +1,5 @@
 // Puts an outlook's warnings and suggestions into words.
-import ./rules/ids { WineId }
+import ./rules/ids { VintageId, WineId }
 import ./rules/outlook { Outlook, most_glasses_a_week }
 import ./rules/projection { Gap, Lot, days_in_month }
 import ./rules/titles { Titles }
@@ -8,8 +8,9 @@ import ./wording { bottles, roughly }
 // A wine with no successor is flagged this many days before it runs out, in time to order more.
 const days_to_reorder = 90
 
-// `due` is the day number by which she has to act, which puts the notes in order.
-pub data Note { wine: WineId, title: Text, text: Text, due: Int }
+// `due` is the day number by which she has to act, which puts the notes in order. `faded` is
+// the vintage, if the note warns that it's past its best.
+pub data Note { wine: WineId, title: Text, text: Text, due: Int, faded: VintageId? = none }
 
 pub fn fading_notes(outlook: Outlook, titles: Titles) -> List<Note> {
   outlook.lots.filter_map(lot => fading_note(outlook, titles, lot))
@@ -20,7 +21,8 @@ fn fading_note(outlook: Outlook, titles: Titles, lot: Lot) -> Note? {
   if count == 0 { return none }
   vintage = outlook.vintage(lot.vintage)
   last_year = vintage.window.through
-  text = if vintage.window.maturity(outlook.today) == :past_its_best {
+  has_faded = vintage.window.maturity(outlook.today) == :past_its_best
+  text = if has_faded {
     "Its best years ended with {last_year}. Taste it, and think of cooking with the last {bottles(count)}."
   } else if outlook.runs.is_empty() {
     "It isn't selling, so {bottles(count)} will be left at the end of {last_year}."
@@ -29,7 +31,13 @@ fn fading_note(outlook: Outlook, titles: Titles, lot: Lot) -> Note? {
   }
 
   title = titles.of_vintage(outlook.wine.details, vintage)
-  Note { wine: outlook.wine.id, title, text, due: lot.fades }
+  Note {
+    wine: outlook.wine.id,
+    title,
+    text,
+    due: lot.fades,
+    faded: if has_faded { vintage.id } else { none },
+  }
 }
 
 pub fn glass_note(outlook: Outlook, titles: Titles) -> Note? {

@@ -14,6 +14,7 @@ pub view VintageForm(wine: WineId, saved: Vintage? = none) {
   var bottle_price: Price? = saved?.price
   var bottles: AnyBottles? = 12
   var bin = roomiest_bin()
+  var is_for_the_kitchen = false
 
   fn save() {
     from = @first_year else return dialogs.complain("Give the year that it is ready from.")
@@ -31,9 +32,10 @@ pub view VintageForm(wine: WineId, saved: Vintage? = none) {
   fn add(details: VintageDetails) {
     into = @bin else return dialogs.complain(no_bin)
     count = @bottles else return dialogs.complain("Say how many bottles there are, even if it's 0.")
-    wine_id = wine
+    (wine_id, is_kept) = (wine, @is_for_the_kitchen)
     dialogs.submit("Added the vintage.", (cellar, today) => {
       id = cellar.add_vintage(wine_id, details)
+      if is_kept { service.set_kept(edit cellar, today, id, true) }
       service.deliver(edit cellar, today, id, into, count)
     })
   }
@@ -63,5 +65,10 @@ pub view VintageForm(wine: WineId, saved: Vintage? = none) {
         <IntoBin chosen={edit @bin}/>
       }
     </div>
+    if saved is none {
+      <label>
+        <input type="checkbox" checked={edit @is_for_the_kitchen}/>"Keep it for the kitchen"
+      </label>
+    }
   </FormDialog>
 }

@@ -6,6 +6,7 @@ import ../rules/outlook { Outlook }
 import ../rules/refusal { Refusal }
 import ../rules/wine { Wine }
 import ../wording { euros }
+import ./kitchen
 import ./wine_link { WineLink }
 
 pub view Advice(outlooks: [Outlook]) {
@@ -15,7 +16,20 @@ pub view Advice(outlooks: [Outlook]) {
       <Notes
         notes={outlooks.flat_map(it => fading_notes(it, book.titles))}
         if_none="No bottle is set to outlast its best years."
-      />
+      >
+        view remedy(note) {
+          if note.faded is some(id) {
+            <button
+              key={id}
+              class="small"
+              aria-label="Keep it for the kitchen: {note.title}"
+              on.click={kitchen.keep(id, note.title)}
+            >
+              "Keep it for the kitchen"
+            </button>
+          }
+        }
+      </Notes>
     </section>
     <section class="glasses">
       <h2><Icon name={icons.wine}/>"Pour by the glass"</h2>

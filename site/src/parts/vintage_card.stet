@@ -12,6 +12,7 @@ import ../rules/stock { Stock }
 import ../rules/wine { Vintage, Wine }
 import ../rules/wine_list
 import ../wording { euros, milliliters }
+import ./kitchen
 
 pub view VintageCard(wine: Wine, vintage: Vintage) {
   live standing = wine_list.standing(wine, vintage, book.today)
@@ -99,17 +100,6 @@ view MoreMenu(title: Str, vintage: Vintage, is_waiting: Bool, on.begin: Job) {
     book.record("{title} is now on the list.", (cellar, _) => service.serve_first(edit cellar, id))
   }
 
-  fn set_kept(is_kept: Bool) {
-    id = vintage.id
-    summary = if is_kept {
-      "Kept {title} for the kitchen."
-    } else {
-      "Gave {title} back to the dining room."
-    }
-
-    book.record(summary, (cellar, today) => service.set_kept(edit cellar, today, id, is_kept))
-  }
-
   action remove() {
     skip if running
 
@@ -135,9 +125,11 @@ view MoreMenu(title: Str, vintage: Vintage, is_waiting: Bool, on.begin: Job) {
       <MenuItem on.click={serve_first()}>"Serve this vintage first"</MenuItem>
     }
     if vintage.stock.is_kept {
-      <MenuItem on.click={set_kept(false)}>"Give it back to the dining room"</MenuItem>
+      <MenuItem on.click={kitchen.give_back(vintage.id, title)}>
+        "Give it back to the dining room"
+      </MenuItem>
     } else {
-      <MenuItem on.click={set_kept(true)}>"Keep it for the kitchen"</MenuItem>
+      <MenuItem on.click={kitchen.keep(vintage.id, title)}>"Keep it for the kitchen"</MenuItem>
     }
     <MenuItem on.click={on.begin(:change)}>"Edit the vintage…"</MenuItem>
     <MenuItem on.click={remove()}>"Remove the vintage…"</MenuItem>
