@@ -115,6 +115,8 @@ const errands: List<List<Text>> = [
   ["Edit", "Save"],
   [css(".glasses button"), "Go by the daybook"],
   ["More for 2024", "Serve this vintage first"],
+  ["More for 2025", "Keep it for the kitchen", "Tonight", css(".shares button"), "Record"],
+  [css(".shares a"), "More for 2025", "Give it back to the dining room"],
   ["Tonight", css(".offers li:first-child [aria-label^=Pour]")],
   [css(".offers li:last-child [aria-label^=Sell]")],
   [css(".open-bottles li:first-child button", text: "Use…"), "Record"],

@@ -1,6 +1,6 @@
 // Bottles that have been open for longer than their wine keeps, on every screen.
 import test_tabs { css, in_row, wait }
-import ./helpers { cellar_of, lay_down, open_with, texts_at }
+import ./helpers { cellar_of, lay_down, open_first_wine, open_with, texts_at }
 import ./rules/cellar { Cellar }
 import ./rules/fixtures { day, today }
 import ./rules/parties
@@ -38,8 +38,7 @@ test "a glass passes over a bottle once it is tired, and cooking finishes it" {
 }
 
 test "the form for pouring leaves tired wine out of its preview, and refuses it" {
-  tab = open_with(morgon_opened_on("2027-02-25", 1), "/")
-  tab.click("Morgon 2021")
+  tab = open_first_wine(morgon_opened_on("2027-02-25", 1))
   expect tab.is_visible("390 ml has been open too long to pour, and is the kitchen's.")
   tab.click("Pour")
   expect tab.is_visible("This opens 1 bottle, and leaves 630 ml open.")
@@ -98,11 +97,11 @@ test "a vintage with tired wine and reserved bottles is all reserved, and off th
   tab = open_with(cellar, "/list")
   expect tab.texts(css(".carte .name")) == ["Morgon 2023", "Morgon 2023"]
   expect tab.texts(css("aside h3")) == ["All reserved"]
+  expect texts_at(tab, "/", ".shares b") == ["390 ml"]
 }
 
 test "a form for pouring is refused if the bottle has tired since it was opened" {
-  tab = open_with(morgon_opened_on("2027-02-26", 0), "/")
-  tab.click("Morgon 2021")
+  tab = open_first_wine(morgon_opened_on("2027-02-26", 0))
   tab.click("Pour")
   wait(24h)
   tab.click("Record")

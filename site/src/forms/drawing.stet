@@ -21,11 +21,7 @@ pub fn summary_of(fate: Fate, ml: Int, title: Str) -> Text {
 }
 
 pub view DrawForm(holding: Holding, fate: Fate) {
-  var amount: Amount? = if fate == :poured {
-    holding.wine.glass_size
-  } else {
-    holding.wine.bottle_size
-  }
+  var amount = Amount.of(starting_ml(holding, fate, book.today))
 
   fn save() {
     ml = @amount else return dialogs.complain("Say how many milliliters.")
@@ -51,6 +47,12 @@ pub view DrawForm(holding: Holding, fate: Fate) {
       if @amount is some(ml) { {preview(holding, fate, ml, book.today)} }
     </p>
   </FormDialog>
+}
+
+fn starting_ml(holding: Holding, fate: Fate, today: Date) -> Int {
+  if fate == :poured { return holding.wine.glass_size }
+  open_ml = holding.vintage.stock.kitchen_open_ml(holding.wine.keeps_days, today)
+  if open_ml > 0 { open_ml } else { holding.wine.bottle_size }
 }
 
 fn preview(holding: Holding, fate: Fate, ml: Int, today: Date) -> Text {

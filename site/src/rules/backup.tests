@@ -2,6 +2,7 @@ import ../helpers { small_cellar }
 import ./fixtures { day, today }
 import ./ids { VintageId }
 import ./journal { FormerKeeping }
+import ./kitchen { shares, supplies }
 import ./outlook { outlooks }
 import ./sample { sample_cellar }
 import ./service
@@ -39,6 +40,7 @@ test "so is one whose daybook has a line of more wine than ever came in" {
 test "with any one number made huge, a backup is refused or the book still works" {
   var sound = small_cellar()
   service.draw(edit sound, today, sound.wines[0].vintages[0].id, :poured, 120)
+  service.draw(edit sound, today, sound.wines[0].vintages[0].id, :cooked, 100)
   parts = json.encode(sound).split(':').list()
   for at, part in parts {
     digits = part.bytes.skip(0, ascii_set("0123456789"))
@@ -47,6 +49,11 @@ test "with any one number made huge, a backup is refused or the book still works
     damaged[at] = "{Int.max_value()}{part[digits..]}"
     var cellar = read_backup(damaged.join(":")) else continue
     for outlook in outlooks(cellar, day("2027-04-01")) { _ = outlook.suggestion() }
+    _ = supplies(
+      cellar,
+      shares(cellar.wines, cellar.titles(), day("2027-03-09")),
+      day("2027-03-09"),
+    )
     expect cellar.add_wine(Details { name: "Chablis" }) succeeds
     for wine in copy cellar.wines {
       vintage = wine.glass_vintage(today) else continue

@@ -85,6 +85,15 @@ pub fn Stock.dining_ml(self, keeps: KeepDays, today: Date) -> Int {
   @dining_bottles() * @size + @dining_open_ml(keeps, today)
 }
 
+// The kitchen has a kept vintage's unreserved wine, and any other's tired bottles.
+pub fn Stock.kitchen_open_ml(self, keeps: KeepDays, today: Date) -> Int {
+  if @is_kept { @open_ml() } else { @tired_ml(keeps, today) }
+}
+
+pub fn Stock.kitchen_ml(self, keeps: KeepDays, today: Date) -> Int {
+  if @is_kept { @free_ml() } else { @tired_ml(keeps, today) }
+}
+
 pub fn Stock.set_kept(edit self, is_kept: Bool) { @is_kept = is_kept }
 
 fn Stock.check_not_kept(self) {

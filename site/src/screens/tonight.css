@@ -17,6 +17,7 @@ aside :global(svg) { color: var(--fading) }
   grid-template-columns: minmax(0, 1fr) 22rem;
   align-items: start;
 }
+.beside { display: grid; gap: 2.5rem; grid-template-columns: minmax(0, 1fr) }
 section > header {
   margin: 0;
   display: flex;

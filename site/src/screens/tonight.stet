@@ -7,6 +7,7 @@ import ../book
 import ../forms/dialogs
 import ../frame { Frame }
 import ../notes { glass_note }
+import ../parts/kitchen { ForTheKitchen }
 import ../parts/open_bottles { OpenBottles }
 import ../parts/wine_link { WineLink }
 import ../rules/offers { Offer, offers }
@@ -23,7 +24,7 @@ view Tonight() at "/" in Frame {
   </header>
   <Figures/>
   <Warning/>
-  <div class="service"><OnTheList/><OpenBottles/></div>
+  <div class="service"><OnTheList/><div class="beside"><ForTheKitchen/><OpenBottles/></div></div>
 }
 
 view Figures() {

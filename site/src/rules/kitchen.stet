@@ -1,0 +1,73 @@
+// The wine that the kitchen has, in the order to use it, and how long it will last.
+import text_search
+import time { Date }
+import ./cellar { Cellar }
+import ./ids { VintageId, WineId }
+import ./titles { Titles }
+import ./wine { Style, Vintage, Wine, Year }
+
+const days_looked_back = 28
+
+// A share is the kitchen's wine of one vintage. `open_since` is the day on which the oldest of its
+// open bottles was opened.
+pub data Share {
+  key id: VintageId,
+  title: Text,
+  wine_id: WineId,
+  style: Style,
+  ml: Int,
+  open_since: Date?,
+  best_through: Year,
+}
+
+pub fn shares(wines: [Wine], titles: Titles, today: Date) -> List<Share> {
+  wines
+    .flat_map(wine => wine.vintages.filter_map(it => share_of(wine, it, titles, today)))
+    .sorted_by(share => (urgency(share), text_search.fold(share.title)))
+}
+
+fn share_of(wine: Wine, vintage: Vintage, titles: Titles, today: Date) -> Share? {
+  (stock, keeps) = (vintage.stock, wine.details.keeps_days)
+  ml = stock.kitchen_ml(keeps, today)
+  if ml == 0 { return none }
+  open = stock.opened.filter(it => it.left > 0 and (stock.is_kept or it.is_tired(keeps, today)))
+  Share {
+    id: vintage.id,
+    title: titles.of_vintage(wine.details, vintage),
+    wine_id: wine.id,
+    style: wine.details.style,
+    ml,
+    open_since: open.map(bottle => bottle.opened_on).min(),
+    best_through: vintage.window.through,
+  }
+}
+
+// Open wine comes first, from the oldest, and then whatever fades soonest.
+fn urgency(share: Share) -> (Int, Int) {
+  if share.open_since is some(day) { (0, day.day_number()) } else { (1, share.best_through) }
+}
+
+// `days` is how long a style's wine will last, or none if none of that style was cooked lately.
+pub data Supply { key style: Style, ml: Int, days: Int? }
+
+pub fn supplies(cellar: Cellar, held: [Share], today: Date) -> List<Supply> {
+  Style.all.filter_map(style => {
+    ml = held.filter(share => share.style == style).sum(share => share.ml)
+    if ml == 0 { return none }
+    cooked = cooked_lately(cellar, style, today)
+    Supply { style, ml, days: if cooked > 0 { ml * days_looked_back / cooked } else { none } }
+  })
+}
+
+// This counts all the wine of a style, whether or not it was the kitchen's.
+fn cooked_lately(cellar: Cellar, style: Style, today: Date) -> Int {
+  wines = cellar.wines.filter(wine => wine.details.style == style)
+  ids = Set.of(wines.flat_map(wine => wine.vintages.map(vintage => vintage.id)))
+  cellar.journal.entries
+    .filter(
+      entry => entry.movement == :cooked
+        and ids.has(entry.vintage)
+        and 1 <= time.days_between(entry.day, today) <= days_looked_back
+    )
+    .sum(entry => entry.ml)
+}
