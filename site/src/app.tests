@@ -33,10 +33,10 @@ test "the day's figures start again at midnight in Paris" {
   tab.visit("/")
   tab.click("Sell a bottle of Meursault 2019")
   wait(13h + 50m)
-  expect tab.texts(css(".stats dd"))[..2] == ["441 bottles", "1 bottle"]
+  expect tab.texts(css(".stats dd"))[..2] == ["448 bottles", "1 bottle"]
   wait(20m)
   expect tab.is_visible("Tuesday, March 2, 2027")
-  expect tab.texts(css(".stats dd"))[..2] == ["441 bottles", "0 bottles"]
+  expect tab.texts(css(".stats dd"))[..2] == ["448 bottles", "0 bottles"]
 }
 
 test "a sale just after midnight goes on the new day, though the page still shows the old one" {

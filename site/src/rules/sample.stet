@@ -7,7 +7,7 @@ import ./parties
 import ./sample_wines { SampleWine, sample_wines }
 import ./service
 import ./stock { Count }
-import ./wine { DrinkingWindow, Year }
+import ./wine { DrinkingWindow, Vintage, Year }
 
 const days_played = 90
 
@@ -52,7 +52,9 @@ fn lay_down(edit cellar: Cellar, sample: SampleWine, today: Date) -> WineId {
 
     bin = cellar.bins.first_where(it => it.name == vintage.bin)?.id
       else panic("there's no such bin")
-    service.deliver(edit cellar, days_after(today, -days_played), id, bin, vintage.bottles)
+    first_day = days_after(today, -days_played)
+    service.deliver(edit cellar, first_day, id, bin, vintage.bottles)
+    if vintage.is_kept { service.set_kept(edit cellar, first_day, id, true) }
   }
 
   wine
@@ -75,16 +77,23 @@ fn serve(edit cellar: Cellar, id: WineId, sample: SampleWine, day: Date, turn: I
     discard_dregs(edit cellar, vintage.id, day)
   }
 
-  if is_due(sample.ladles, turn) and cellar.wine(id)?.glass_vintage(day) is some(vintage) {
+  if is_due(sample.ladles, turn) and cooking_vintage(cellar, id, day) is some(vintage) {
     service.draw(edit cellar, day, vintage.id, :cooked, min(200, vintage.stock.free_ml()))
     discard_dregs(edit cellar, vintage.id, day)
   }
+}
+
+fn cooking_vintage(cellar: Cellar, id: WineId, day: Date) -> Vintage? {
+  wine = try cellar.wine(id)
+  kept = wine.vintages.first_where(it => it.stock.is_kept) else return wine.glass_vintage(day)
+  kept
 }
 
 // Each open bottle has been found good until now, so that only today's tasting is still to do.
 fn taste_what_is_open(edit cellar: Cellar, id: WineId, day: Date) {
   wine = copy cellar.wine(id) else panic("the wine has been laid down")
   for vintage in wine.vintages {
+    if vintage.stock.is_kept { continue }
     for position, bottle in vintage.stock.opened {
       if bottle.left > 0 and bottle.is_tired(wine.details.keeps_days, day) {
         service.taste(edit cellar, day, vintage.id, position)

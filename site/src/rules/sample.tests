@@ -1,4 +1,5 @@
 import ./fixtures { day }
+import ./kitchen { shares, supplies }
 import ./outlook { outlooks }
 import ./wine_list { Standing, standing }
 
@@ -6,9 +7,13 @@ test "the sample has something of everything, whenever it is opened" {
   today = day(each("2027-01-01", "2027-07-14", "2028-02-29", "2031-12-31"))
   cellar = sample_cellar(today)
   standings = cellar.wines.flat_map(wine => wine.vintages.map(it => standing(wine, it, today)))
-  for wanted in [Standing.listed, :waiting, :too_young, :reserved, :gone] {
+  for wanted in [Standing.listed, :waiting, :too_young, :reserved, :kitchen, :gone] {
     expect standings.has(wanted)
   }
+
+  held = shares(cellar.wines, cellar.titles(), today)
+  expect held.any(share => cellar.vintage(share.id)?.stock.is_kept == false)
+  expect supplies(cellar, held, today).any(supply => supply.days is not none)
 
   ahead = outlooks(cellar, today)
   expect ahead.any(it => not it.gaps().is_empty()) and ahead.any(it => it.suggestion() is not none)

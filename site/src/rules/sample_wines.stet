@@ -11,6 +11,7 @@ pub data SampleVintage {
   price: Price,
   bin: Text,
   bottles: Count,
+  is_kept: Bool,
 }
 
 // The last three fields are how many bottles, glasses and kitchen ladles go in 90 days.
@@ -38,8 +39,18 @@ fn SampleWine.has(
   price: Price,
   bin: Str,
   bottles: Count,
+  is_kept: Bool = false,
 ) -> SampleWine {
-  @vintages.push(SampleVintage { year, from: window.0, through: window.1, price, bin, bottles })
+  @vintages.push(SampleVintage {
+    year,
+    from: window.0,
+    through: window.1,
+    price,
+    bin,
+    bottles,
+    is_kept,
+  })
+
   self
 }
 
@@ -61,7 +72,7 @@ pub fn sample_wines() -> List<SampleWine> {
       .has(-8, (-4, 3), 115, "B1", 10)
       .has(-5, (-1, 7), 108, "B1", 12),
     wine("Bandol Rosé", "Mas des Restanques", "Provence", :rose)
-      .goes(4)
+      .goes(4, 1)
       .has(-3, (-2, 0), 42, "B2", 28)
       .has(-2, (-1, 2), 44, "B2", 12),
     wine("Morgon Côte du Py", "Domaine des Trois Vents", "Beaujolais", :red, glass: 9)
@@ -90,5 +101,8 @@ pub fn sample_wines() -> List<SampleWine> {
     wine("Sauternes", "Château Belle-Brume", "Bordeaux", :sweet, glass: 14)
       .goes(0, 14)
       .has(-11, (-6, 15), 72, "B1", 15),
+    wine("Gros Plant", "Clos de la Haie Vive", "Loire", :white)
+      .goes(0, 0, 19)
+      .has(-5, (-4, -2), 22, "D3", 14, is_kept: true),
   ]
 }
