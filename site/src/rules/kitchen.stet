@@ -51,23 +51,19 @@ fn urgency(share: Share) -> (Int, Int) {
 pub data Supply { key style: Style, ml: Int, days: Int? }
 
 pub fn supplies(cellar: Cellar, held: [Share], today: Date) -> List<Supply> {
+  first_day = today.plus_days(-days_looked_back) else today
+  recent =
+    cellar.journal.entries.filter(it => it.movement == :cooked and first_day <= it.day < today)
+  styles = Map.of(
+    cellar.wines.flat_map(wine => wine.vintages.map(it => (it.id, wine.details.style))),
+    pair => pair,
+  )
   Style.all.filter_map(style => {
     ml = held.filter(share => share.style == style).sum(share => share.ml)
     if ml == 0 { return none }
-    cooked = cooked_lately(cellar, style, today)
+
+    // All the wine of the style counts, whether or not it was the kitchen's.
+    cooked = recent.filter(entry => styles.get(entry.vintage) == style).sum(entry => entry.ml)
     Supply { style, ml, days: if cooked > 0 { ml * days_looked_back / cooked } else { none } }
   })
-}
-
-// This counts all the wine of a style, whether or not it was the kitchen's.
-fn cooked_lately(cellar: Cellar, style: Style, today: Date) -> Int {
-  wines = cellar.wines.filter(wine => wine.details.style == style)
-  ids = Set.of(wines.flat_map(wine => wine.vintages.map(vintage => vintage.id)))
-  cellar.journal.entries
-    .filter(
-      entry => entry.movement == :cooked
-        and ids.has(entry.vintage)
-        and 1 <= time.days_between(entry.day, today) <= days_looked_back
-    )
-    .sum(entry => entry.ml)
 }
