@@ -37,6 +37,10 @@ claim never uses stock.Stock.settle except [parties.settle]
 // Likewise, only this keeps a vintage or gives it back.
 claim never uses stock.Stock.set_kept except [service.set_kept]
 
+// Only these draw wine, and they are proved to pour none that is tired.
+claim never uses stock.Stock.draw except [service.draw]
+claim never uses stock.Stock.draw_from except [service.draw_from]
+
 // Every save starts from the newest book, so that it can't erase another tab's work unseen.
 claim never uses Storage.set except [book.save]
 

@@ -4,7 +4,7 @@ import ./bottle { Fate }
 import ./cellar { Cellar }
 import ./ids { VintageId }
 import ./refusal { Refusal }
-import ./stock { carries_on, is_drawn, opens_no_more_than_needed }
+import ./stock { carries_on, has_same_counts, is_drawn, opens_no_more_than_needed, spares_tired }
 import ./wine { Vintage }
 
 // The claim is proved afresh for each change that is passed in, so it covers one that's added
@@ -87,4 +87,25 @@ pub spec fn opens_only_what_is_needed(
       and after.vintage(id) is some(now) {
     opens_no_more_than_needed(was.stock, now.stock, fate, wine.details.keeps_days, today)
   }
+}
+
+// No bottle of the vintage has been touched that was tired by its own wine's days.
+pub spec fn spares_its_tired(before: Cellar, after: Cellar, id: VintageId, today: Date) -> Bool {
+  if before.wine_of(id) is some(wine)
+      and wine.vintage(id) is some(was)
+      and after.vintage(id) is some(now) {
+    spares_tired(was.stock.opened, now.stock.opened, wine.details.keeps_days, today)
+  }
+}
+
+// No vintage's bottles, milliliters or reservations have changed, and nor has the daybook.
+pub spec fn changes_no_count(before: Cellar, after: Cellar) -> Bool {
+  after.journal.entries == before.journal.entries
+    and after.wines.size == before.wines.size
+    and every at, wine in before.wines {
+      vintages = after.wines[at].vintages
+      vintages.size == wine.vintages.size and every place, was in wine.vintages {
+        vintages[place].id == was.id and has_same_counts(was.stock, vintages[place].stock)
+      }
+    }
 }

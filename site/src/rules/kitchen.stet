@@ -3,6 +3,7 @@ import text_search
 import time { Date }
 import ./cellar { Cellar }
 import ./ids { VintageId, WineId }
+import ./stock { ml_for_guests, unreserved_ml }
 import ./titles { Titles }
 import ./wine { Style, Vintage, Wine, Year }
 
@@ -20,13 +21,38 @@ pub data Share {
   best_through: Year,
 }
 
+// The kitchen has whatever neither a party nor the dining room does.
+spec fn ml_for_kitchen(wine: Wine, vintage: Vintage, today: Date) -> Int {
+  unreserved_ml(vintage.stock) - ml_for_guests(vintage.stock, wine.details.keeps_days, today)
+}
+
+spec fn is_share_of(share: Share, wine: Wine, vintage: Vintage, today: Date) -> Bool {
+  share.id == vintage.id and share.ml == ml_for_kitchen(wine, vintage, today)
+}
+
 pub fn shares(wines: [Wine], titles: Titles, today: Date) -> List<Share> {
+  claim every share in result {
+    share.ml > 0 and any wine in wines {
+      any it in wine.vintages { is_share_of(share, wine, it, today) }
+    }
+  }
+
+  claim every wine in wines {
+    every it in wine.vintages {
+      ml_for_kitchen(wine, it, today) == 0
+        or any share in result { is_share_of(share, wine, it, today) }
+    }
+  }
+
   wines
     .flat_map(wine => wine.vintages.filter_map(it => share_of(wine, it, titles, today)))
     .sorted_by(share => (urgency(share), text_search.fold(share.title)))
 }
 
 fn share_of(wine: Wine, vintage: Vintage, titles: Titles, today: Date) -> Share? {
+  claim (result is none) == (ml_for_kitchen(wine, vintage, today) == 0)
+  claim if result is some(share) { share.ml > 0 and is_share_of(share, wine, vintage, today) }
+
   (stock, keeps) = (vintage.stock, wine.details.keeps_days)
   ml = stock.kitchen_ml(keeps, today)
   if ml == 0 { return none }

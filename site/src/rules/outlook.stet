@@ -6,6 +6,7 @@ import ./pace { Pace, Usage, pace_of, recent_entries, usage }
 import ./projection { Gap, Lot, Run, are_end_to_end, days_in_month, never_idles, project }
 import ./stock { ml_for_guests, unreserved_bottles }
 import ./wine { Vintage, Wine }
+import ./wine_list { can_pour }
 
 // A wine is suggested by the glass once its best years have two years or less to go.
 const days_of_notice = 730
@@ -146,10 +147,18 @@ pub data Suggestion {
 }
 
 pub fn Outlook.suggestion(self) -> Suggestion? {
+  claim if result is some(suggested) {
+    any it in @wine.vintages {
+      it.id == suggested.vintage and can_pour(@wine.details, it, @today)
+    }
+  }
+
   today = @today.day_number()
   pressing = @lots.filter(lot => lot.ready <= today < lot.fades <= today + days_of_notice)
   fading = pressing.filter(lot => @outlasting(lot.vintage) > 0)
-  vintage = (try @wine.glass_vintage(@today)).id
+  poured = try @wine.glass_vintage(@today)
+  prove can_pour(@wine.details, poured, @today)
+  vintage = poured.id
   Suggestion {
     fades: try fading.map(lot => lot.fades).min(),
     vintage,

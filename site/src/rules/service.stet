@@ -1,6 +1,9 @@
 // What happens to bottles from day to day. Each change goes in both the stock and the daybook.
 import time { Date }
-import ./accounts { has_drawn, keeps_opened, keeps_others_opened, opens_only_what_is_needed }
+import ./accounts {
+  changes_no_count, has_drawn, keeps_opened, keeps_others_opened, opens_only_what_is_needed,
+  spares_its_tired,
+}
 import ./bins
 import ./bottle { Fate, Ml }
 import ./cellar { Cellar }
@@ -59,6 +62,7 @@ pub fn draw(edit cellar: Cellar, today: Date, id: VintageId, fate: Fate, ml: Ml)
       and wine.vintage(id) is some(was)
       and can_draw(was.stock, fate, ml, wine.details.keeps_days, today))
   claim opens_only_what_is_needed(old cellar, cellar, id, fate, today)
+  claim if fate == :poured { spares_its_tired(old cellar, cellar, id, today) }
 
   keeps = cellar.keeps_days(id)
   serve(edit cellar, today, id, stock => stock.draw(fate, ml, keeps, today))
@@ -84,6 +88,7 @@ pub fn draw_from(
 ) {
   claim keeps_others_opened(old cellar, cellar, id)
   claim if succeeds { has_drawn(old cellar, cellar, id, fate, ml) }
+  claim if fate == :poured { spares_its_tired(old cellar, cellar, id, today) }
 
   keeps = cellar.keeps_days(id)
   serve(edit cellar, today, id, stock => stock.draw_from(position, fate, ml, keeps, today))
@@ -93,6 +98,7 @@ pub fn draw_from(
 // Keeps a vintage for the kitchen, or gives it back. Which vintage is in service doesn't change.
 pub fn set_kept(edit cellar: Cellar, today: Date, id: VintageId, is_kept: Bool) {
   claim keeps_opened(old cellar, cellar)
+  claim changes_no_count(old cellar, cellar)
 
   former = FormerKeeping { day: today, vintage: id, was_kept: cellar.stock(id).is_kept }
   cellar.stock(id).set_kept(is_kept)
@@ -102,6 +108,7 @@ pub fn set_kept(edit cellar: Cellar, today: Date, id: VintageId, is_kept: Bool) 
 // She has found the bottle still good, so it isn't tired for the rest of the day.
 pub fn taste(edit cellar: Cellar, today: Date, id: VintageId, position: Int) {
   claim keeps_others_opened(old cellar, cellar, id)
+  claim changes_no_count(old cellar, cellar)
 
   cellar.stock(id).taste(position, today)
 }

@@ -33,6 +33,15 @@ pub type Stock {
   claim every method except [open, draw, draw_from, taste] { @opened == old @opened }
   // A party's bottles stay its own until they are freed.
   claim every method except [reserve, release, settle] { identical(@holds, old @holds) }
+  // Only she keeps a vintage or gives it back.
+  claim every method except [set_kept] { @is_kept == old @is_kept }
+  // While it's kept, none of it is poured or reserved, and only a party's bottles are sold.
+  claim every method {
+    if old @is_kept {
+      total_of(@opened, :poured) == total_of(old @opened, :poured)
+        and @sold - old @sold <= old @holds.values().sum() - @holds.values().sum()
+    }
+  }
 
 pub Stock is Json
 
@@ -82,6 +91,8 @@ pub fn Stock.dining_open_ml(self, keeps: KeepDays, today: Date) -> Int {
 }
 
 pub fn Stock.dining_ml(self, keeps: KeepDays, today: Date) -> Int {
+  claim result == ml_for_guests(self, keeps, today)
+
   @dining_bottles() * @size + @dining_open_ml(keeps, today)
 }
 
@@ -94,7 +105,11 @@ pub fn Stock.kitchen_ml(self, keeps: KeepDays, today: Date) -> Int {
   if @is_kept { @free_ml() } else { @tired_ml(keeps, today) }
 }
 
-pub fn Stock.set_kept(edit self, is_kept: Bool) { @is_kept = is_kept }
+pub fn Stock.set_kept(edit self, is_kept: Bool) {
+  claim identical(self, Stock { ..old self, is_kept })
+
+  @is_kept = is_kept
+}
 
 fn Stock.check_not_kept(self) {
   if @is_kept { fail Refusal.kept }
@@ -211,6 +226,8 @@ pub fn Stock.draw_from(edit self, position: Int, fate: Fate, ml: Ml, keeps: Keep
 }
 
 pub fn Stock.taste(edit self, position: Int, today: Date) {
+  claim has_same_counts(old self, self)
+
   @check_not_kept()
   edit bottle = @opened.get(position) else fail Refusal.missing
   bottle.taste(today)
@@ -233,6 +250,10 @@ pub fn Stock.draw(edit self, fate: Fate, ml: Ml, keeps: KeepDays, today: Date) {
   claim if succeeds { unreserved_ml(self) == unreserved_ml(old self) - ml }
   claim only_unseals(old self, self)
   claim opens_no_more_than_needed(old self, self, fate, keeps, today)
+  claim if fate == :poured { spares_tired(old @opened, @opened, keeps, today) }
+  claim if succeeds and fate != :poured {
+    tired_in(@opened, keeps, today) == max(0, tired_in(old @opened, keeps, today) - ml)
+  }
 
   if fate == :poured { @check_not_kept() }
   there = @ml_for(fate, keeps, today)
@@ -265,15 +286,35 @@ fn drain(
   keeps: KeepDays,
   today: Date,
 ) {
+  proved require ml <= left_in_those(bottles, from, keeps, today)
   claim is_drawn(old bottles, bottles, fate, ml) and left_in(bottles) == left_in(old bottles) - ml
   claim bottles.size == old bottles.size and carries_on(old bottles, bottles)
+  claim tired_in(bottles, keeps, today)
+    == tired_in(old bottles, keeps, today) - (if from == :tired { ml } else { 0 })
+  claim if from == :good or ml == 0 { spares_tired(old bottles, bottles, keeps, today) }
 
   var wanted = ml
   for at in 0..bottles.size {
+    invariant is_drawn(old bottles, bottles, fate, ml - wanted)
+    invariant left_in(bottles) == left_in(old bottles) - (ml - wanted)
+    invariant tired_in(bottles, keeps, today)
+      == tired_in(old bottles, keeps, today) - (if from == :tired { ml - wanted } else { 0 })
+    invariant wanted <= left_in_those(bottles[at..], from, keeps, today)
+
     if bottles[at].is_tired(keeps, today) == (from == :tired) {
       wanted -= bottles[at].draw(fate, wanted)
     }
   }
+}
+
+spec fn left_in_those(
+  bottles: [Bottle],
+  condition: Condition,
+  keeps: KeepDays,
+  today: Date,
+) -> Int {
+  tired = tired_in(bottles, keeps, today)
+  if condition == :tired { tired } else { left_in(bottles) - tired }
 }
 
 // Each bottle is still in its place, and none of its three totals has gone down.
@@ -293,6 +334,22 @@ pub spec fn is_drawn(before: [Bottle], after: [Bottle], fate: Fate, ml: Int) -> 
   every counted: Fate {
     total_of(after, counted) == total_of(before, counted) + (if counted == fate { ml } else { 0 })
   }
+}
+
+// Each bottle that was tired is just as it was.
+pub spec fn spares_tired(before: [Bottle], after: [Bottle], keeps: KeepDays, today: Date) -> Bool {
+  every at, was in before { not has_tired(was, keeps, today) or after.get(at) == was }
+}
+
+// Every count of bottles or milliliters, and every reservation, is as it was.
+pub spec fn has_same_counts(before: Stock, after: Stock) -> Bool {
+  identical(after, Stock { ..before, opened: after.opened, is_kept: after.is_kept })
+    and after.opened.size == before.opened.size
+    and every at, was in before.opened {
+      now = after.opened[at]
+      (now.poured, now.cooked, now.discarded, now.left)
+        == (was.poured, was.cooked, was.discarded, was.left)
+    }
 }
 
 // Any bottle that has left the racks was opened, and wasn't a party's.

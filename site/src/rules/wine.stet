@@ -3,7 +3,7 @@ import json { Json }
 import time { Date }
 import ./bottle { BottleSize, KeepDays }
 import ./ids { VintageId, WineId }
-import ./stock { Stock }
+import ./stock { Stock, ml_for_guests }
 
 pub type Euros = Decimal(2)
 pub type Price = Euros where 0 < it <= 100_000, "A price is above €0, and at most €100,000."
@@ -94,6 +94,8 @@ pub fn Wine.turn_of(self, vintage: Vintage) -> (Bool, Bool, Int, Int) {
 }
 
 pub fn Wine.has_glass_of(self, vintage: Vintage, today: Date) -> Bool {
+  claim result == (ml_for_guests(vintage.stock, @details.keeps_days, today) >= @details.glass_size)
+
   vintage.stock.dining_ml(@details.keeps_days, today) >= @details.glass_size
 }
 
