@@ -66,6 +66,17 @@ test "Still good is for one bottle and one day, and is saved and undone like any
   expect tab.count(css(".account .warning")) == 2 and tab.is_visible(second)
 }
 
+test "a double click on Still good doesn't press the button that takes its place" {
+  var cellar = small_cellar()
+  for opened_on in ["2027-02-10", "2027-02-20"] {
+    service.open_bottle(edit cellar, day(opened_on), cellar.wines[0].vintages[1].id)
+  }
+
+  tab = open_with(cellar, "/")
+  tab.double_click(css(".open-bottles li:first-child button", text: "Still good"))
+  expect tab.count(css(".account .warning")) == 1 and tab.count(css("form")) == 0
+}
+
 test "each button draws from its own bottle, and the rest goes down as discarded" {
   var cellar = small_cellar()
   morgon = cellar.wines[0].vintages[1].id

@@ -117,3 +117,46 @@ test "a kept vintage's wine can be anything but sold, poured, reserved or tasted
   stock.settle(wedding, 3)
   expect (stock.in_bin(rack), stock.in_bin(fridge), stock.sold, stock.open_ml()) == (3, 0, 3, 1350)
 }
+
+type Few = Int where 0 <= it <= 6
+type Deed = open | taste | wait | keep(Bool) | draw(Fate)
+type Steps = List<(Deed, Few)> where it.size <= 30
+
+// In the plain model, days are counted from Monday.
+data Flask { left: Int = 750, opened: Int, tasted: Int? = none }
+
+// Takes 10 ml from the first bottle that the rules allow, and opens one if there is none.
+fn sip(edit flasks: List<Flask>, fate: Fate, now: Int) {
+  tired = flasks.find_where(it => it.left > 0 and now - it.opened > 3 and it.tasted != now)
+  good = flasks.find_where(it => it.left > 0 and (now - it.opened <= 3 or it.tasted == now))
+  chosen = if fate != :poured and tired is not none { tired } else { good }
+  if chosen is none { flasks.push(Flask { opened: now }) }
+  flasks[chosen else (flasks.size - 1)].left -= 10
+}
+
+test "each draw comes from the same bottles as when it is taken a sip at a time" (steps: Steps) {
+  var stock = stock_of(99, 0), flasks = List<Flask>(), now = 0
+  for (deed, amount) in steps {
+    today = monday.plus_days(now) else panic("the calendar has room")
+    match deed {
+      :open => {
+        stock.open(rack, today)
+        flasks.push(Flask { opened: now })
+      }
+      :taste => if amount < flasks.size and not stock.is_kept {
+        stock.taste(amount, today)
+        flasks[amount].tasted = now
+      }
+      :wait => now += amount
+      :keep(is_kept) => stock.set_kept(is_kept)
+      :draw(:poured) if stock.is_kept =>
+        expect stock.draw(:poured, 170, 3, today) fails Refusal.kept
+      :draw(fate) => {
+        stock.draw(fate, amount * 170, 3, today)
+        for _ in 0..amount * 17 { sip(edit flasks, fate, now) }
+      }
+    }
+
+    expect stock.opened.map(it => Int(it.left)) == flasks.map(it => it.left)
+  }
+}
