@@ -9,15 +9,19 @@ A cellar register for a small bistro. It writes the wine list from what is ready
 
 Serve the site from the top of its host, with index.html as the answer for any other path.
 
+## An open question
+
+The forecast is to have all of the dining room's wine. It still leaves out less than a glass of good open wine, when that is all that the dining room has of a vintage, since no guest could order it. Should such a remnant be in the forecast? It goes to the kitchen once it's tired.
+
 ## Using it
 
 The first visit opens a sample cellar. When you have looked around, press **Start my own book**, add a wine, and give it a vintage.
 
 | Screen | What it's for |
 |-|-|
-| Tonight | Sell a bottle or pour a glass with one press, send wine to the kitchen, and see what is open. |
+| Tonight | Sell a bottle or pour a glass with one press, cook with the kitchen's wine, and see what is open. A tired bottle has "Still good". |
 | List | Print the carte des vins. Beside it is each vintage that was left off, and why, with those that are gone folded away. |
-| Forecast | A timeline of every wine, with fading bottles, gaps, and what to pour by the glass. |
+| Forecast | A timeline of every wine, with fading bottles, gaps, and what to pour by the glass. A faded vintage can be kept for the kitchen from here. |
 | Wines | The register. A wine's page has its vintages, deliveries and counts, and a slider for trying another pace. Vintages that are gone are folded under "Finished". |
 | Bins | What lies where, and where there is room. |
 | Parties | Reserve bottles, and afterward settle how many were drunk. |
@@ -29,17 +33,25 @@ Ctrl+Z undoes up to 30 changes, until the page is reloaded or another tab change
 
 ### What's proved
 
-**The list never has a vintage that is too young, gone or wholly reserved.**
+**The list never has a vintage that is too young, gone, wholly reserved or kept for the kitchen.**
 
-- A line by the bottle has a sealed bottle that no party holds, and a line by the glass has a whole glass of open or unreserved wine. Each has the name, a vintage and the price of a wine in the book.
-- A wine that has such a bottle in a ready vintage gets one line. So does one that has such a glass, if it has a price by the glass.
-- Tonight's offers have no vintage that is too young, gone or wholly reserved either, given that no two vintages of a wine share an id. They include each wine's lines of the list, and a glass of whatever she is told to push.
+- A line by the bottle has a sealed bottle that no party holds, and a line by the glass has a whole glass of unreserved wine that isn't tired. Each has the name, a vintage and the price of a wine in the book.
+- A wine that has such a bottle in a ready vintage that isn't kept gets one line. So does one that has such a glass, if it has a price by the glass.
+- Tonight's offers have no vintage that is too young, gone, wholly reserved or kept either, and no glass of one that has only tired wine to pour, given that no two vintages of a wine share an id. They include each wine's lines of the list, and a glass of whatever she is told to push.
 - The proof is for whatever day the rules are given. That a screen gives them today's is only tested.
+
+**The kitchen's wine is never sold, poured or reserved.**
+
+- While a vintage is kept, nothing is poured from it, no more of it is reserved, and the only bottles that are sold come out of a party's. That is proved of every way to change its stock, and will be of any that's added.
+- A pour leaves each bottle as it was that is tired by its own wine's days. The compiler refuses any other way to draw wine.
+- Cooking takes no good wine of a vintage while there is tired wine of it. Which bottle of several goes first is only tested.
+- Keeping, giving back and tasting change no vintage's bottles, milliliters or reservations, and no line of the daybook.
+- The kitchen's rows are just the vintages with wine that is neither a party's nor the dining room's, and each has that many milliliters. Their order, and each style's total and days, are only tested.
 
 **Every opened bottle is accounted for.**
 
 - Its milliliters poured, cooked, discarded and left always add up to its size, and none is negative. Every bottle received is sealed, sold, lost or opened.
-- Drawing wine adds exactly that much to one total of one vintage. Its other two totals, and every other vintage's opened bottles, stay as they were. A draw is refused only if the wine isn't there, and opens no more bottles than it needs.
+- Drawing wine adds exactly that much to one total of one vintage. Its other two totals, and every other vintage's opened bottles, stay as they were. A draw is refused only if the wine isn't there, or if it would pour the kitchen's. It opens no more bottles than it needs, given that a pour passes over tired ones.
 - Deliveries, sales, moves, counts, parties, and adding or editing wines, vintages and bins leave every opened bottle exactly as it was. Removing a wine or a vintage leaves the others' as they were.
 - No change that a screen makes by `book.change` drops a vintage or an opened bottle, or lowers a vintage's sales or one of a bottle's three totals. That is proved for each button and form, and will be for any that's added.
 - The changes that go around it are undo and redo, restoring a backup, starting an empty book, and removing a wine or a vintage. The compiler refuses a new way to save the book.
@@ -52,11 +64,11 @@ Ctrl+Z undoes up to 30 changes, until the page is reloaded or another tab change
 
 **A projection uses up one vintage before it starts the next.**
 
-- Each wine's forecast has every vintage with a free bottle or a glass of open wine, and no other. It has all of that vintage's unreserved wine, open or sealed, and its drinking window.
+- Each wine's forecast has every vintage that isn't kept and has a free bottle or a glass of good open wine, and no other. It has all of that vintage's unreserved wine, open or sealed, apart from what is tired. It has its drinking window too.
 - If the wine is selling, each of those is served once, for just as long as it lasts at the pace, and not before today or before it is ready. No day is left empty while one is ready and waiting.
 - The pace, and which of several ready vintages goes first, are only tested.
 
-**Parties never hold more bottles of a vintage than are sealed.** In a vintage's stock, only reserving and freeing change what a party holds, and they leave the other parties' bottles alone.
+**Parties never hold more bottles of a vintage than are sealed.** In a vintage's stock, only reserving, freeing and settling change what a party holds, and they leave the other parties' bottles alone.
 
 **Wines of one name and different styles get different titles.** The wines that are picked out to have their style are just those whose name is there in another style too. Two whose names are typed alike never get the same title for a year, either for her or under "Au verre". The titles' wording, that other wines go without a style, and that the screens use this book's titles are only tested.
 
@@ -71,7 +83,9 @@ These claims are in site/src/rules, apart from those about saying yes and about 
 ### What's only tested
 
 - Gaps and outlasting wine, against a model that serves the wine a day at a time.
-- The pace, against a diary kept each evening, and the suggestions.
+- The pace, against a diary written each evening that leaves kept vintages out, and the suggestions.
+- Which open bottle a draw comes from, against a model that takes a sip at a time.
+- Why a vintage is left off the list, and the reasons that are given for a refusal.
 - The order of vintages, and that the one last served from the list keeps its place, over random runs of service.
 - That of the vintages that are ready, the projection takes first any that is down to its open wine, and then the one that is listed by the bottle.
 - That the list, Tonight, the forecast and the wines' pages go by the device's day, before and after midnight on New Year's Eve, in Paris and in New York.
@@ -85,7 +99,7 @@ These claims are in site/src/rules, apart from those about saying yes and about 
 
 - **A kept vintage** is the kitchen's, with all its unreserved wine, sealed or open, and whatever is delivered later. She keeps it from its menu, from the forecast's warning that it's past its best, or as she adds it. Its reserved bottles stay their party's, and any that are freed go to the kitchen. Once she gives it back, it takes its turn like one that a party gives back.
 - **A tired bottle** has been open for more days than its wine keeps, and is the kitchen's too. "Still good" makes it the dining room's for the rest of that day, unless its vintage is kept.
-- The list, Tonight's offers and the forecast leave that wine out. Selling, pouring or reserving it is refused, with the reason. It can still be cooked, opened, discarded, moved and counted.
+- The list, Tonight's offers and the forecast leave that wine out. Selling, pouring or reserving it is refused, with the reason. Where that leaves a card's button nothing to do, it's disabled, and the card gives the reason. The wine can still be cooked, opened, discarded, moved and counted.
 - A kept vintage that isn't gone is "For the kitchen", even if it's too young or wholly reserved. So is one with nothing left but tired wine.
 - A pour takes the oldest open bottle that isn't tired, and opens another if it must. Cooking takes the tired ones first, then the other open ones, each from the oldest, and then opens another.
 - Tonight has a row for each vintage of which the kitchen has wine. Those where it has open wine come first, by their oldest such bottle, and the others follow, soonest to fade first. Ties go by title, whatever its case and accents.
@@ -114,4 +128,4 @@ These claims are in site/src/rules, apart from those about saying yes and about 
 
 In site/src, rules/ has plain types and functions, and book.stet holds the saved cellar and its undo history. screens/, parts/ and forms/ have the views. Tests and styles lie beside the file that they're for.
 
-The page uses Stet's look, data tables, dialogs, toasts, tabs, menus, tooltips, shortcuts, combobox, uploads, icons and undo. Two parts that might have fitted were left. Vintages aren't dragged into order with extra/sortable, since their order follows from their windows. The timeline doesn't use extra/zoomable, which would enlarge its text along with its years.
+The page uses Stet's look, data tables, dialogs, toasts, tabs, menus, tooltips, shortcuts, combobox, uploads, icons and undo. Three parts that might have fitted were left. Vintages aren't dragged into order with extra/sortable, since their order follows from their windows. The timeline doesn't use extra/zoomable, which would enlarge its text along with its years. The kitchen's rows aren't an extra/data_table, since they are a short list in a fixed order, like the offers beside them.
