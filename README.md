@@ -44,7 +44,7 @@ Ctrl+Z undoes up to 30 changes, until the page is reloaded or another tab change
 
 - While a vintage is kept, nothing is poured from it, no more of it is reserved, and the only bottles that are sold come out of a party's. That is proved of every way to change its stock, and will be of any that's added.
 - A pour leaves each bottle as it was that is tired by its own wine's days. The compiler refuses any other way to draw wine.
-- Cooking takes no good wine of a vintage while there is tired wine of it. Which bottle of several goes first is only tested.
+- Unless she picks the bottle, cooking takes no good wine from a stock while it has tired wine. That it goes by the wine's own days, and which bottle of several goes first, are only tested.
 - Keeping, giving back and tasting change no vintage's bottles, milliliters or reservations, and no line of the daybook.
 - The kitchen's rows are just the vintages with wine that is neither a party's nor the dining room's, and each has that many milliliters. Their order, and each style's total and days, are only tested.
 
