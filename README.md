@@ -9,10 +9,6 @@ A cellar register for a small bistro. It writes the wine list from what is ready
 
 Serve the site from the top of its host, with index.html as the answer for any other path.
 
-## An open question
-
-The forecast is to have all of the dining room's wine. It still leaves out less than a glass of good open wine, when that is all that the dining room has of a vintage, since no guest could order it. Should such a remnant be in the forecast? It goes to the kitchen once it's tired.
-
 ## Using it
 
 The first visit opens a sample cellar. When you have looked around, press **Start my own book**, add a wine, and give it a vintage.
@@ -106,11 +102,20 @@ These claims are in site/src/rules, apart from those about saying yes and about 
 - Wherever it's opened from, the form for cooking starts at the kitchen's open wine of that vintage, or else at one bottle.
 - Each style's total lasts for a whole number of days, rounded down, at the rate of all the wine of that style that was cooked in the 28 days before today. If none was, there is only the total.
 
+### The coup de cœur
+
+- She picks one vintage from its menu, and any vintage will do. It stays her pick until she chooses another, clears it in that menu, or removes it or its wine from the book. Its card has a badge all that time.
+- The carte opens with it, in a frame, named as "Au verre" would name it and priced by the bottle. The other sections don't change, even if they repeat it.
+- On Tonight it has the first row, with a badge, and no other. It has "Glass" only if it would anyway, and the search treats it like any row.
+- **The list's own rule comes first.** While the pick is too young, kept for the kitchen or without a free bottle, the carte has no such section and Tonight doesn't offer its bottle. Its card says so, and it comes back by itself once it has a bottle to sell. If its last open wine is still offered by the glass, that row stays first, with the badge.
+- A pick that is waiting its turn reads "On the list", on its card and in the register, and isn't under "Left off". It still waits, in the other sections and in the forecast, however much of it is sold, unless she puts it first.
+- Picking or clearing it changes no count, no reservation and no vintage's turn. Clearing is refused if another tab has just changed the pick.
+
 ### Where the brief is silent
 
 - A drinking window is in whole years, and includes both. A vintage past its best isn't "gone". It stays on the list, and is flagged to her.
 - A vintage that has never had a bottle is "Awaiting delivery", kept or not, and isn't folded away.
-- The list has one vintage of a wine at a time. That is the one that she last opened or served from the list, or else the ready one that fades first. She can put another first.
+- Apart from the coup de cœur, the list has one vintage of a wine at a time. That is the one that she last opened or served from the list, or else the ready one that fades first. She can put another first.
 - An elder vintage that a party gives back waits if its successor has been served, unless she puts it first.
 - A vintage with no free bottle is still listed by the glass while a glass of it is open and isn't the kitchen's, even if all its sealed bottles are reserved, since open wine belongs to no party.
 - She can record serving a vintage that isn't listed, but never the kitchen's wine or a reserved bottle. If a reserved one breaks, she frees it from its party and then corrects the count.
