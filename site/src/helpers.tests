@@ -151,3 +151,9 @@ pub fn choose(tab: BrowserTab, year: Str, item: Str) {
   tab.click("More for {year}")
   tab.click(item)
 }
+
+pub fn choose_file(tab: BrowserTab, contents: [u8]) {
+  tab.add_file("backup.json", "application/json", contents)
+  tab.click("Restore…")
+  tab.type(css("input[type=file]"), "backup.json")
+}

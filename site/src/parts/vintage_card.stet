@@ -16,6 +16,7 @@ import ./kitchen
 
 pub view VintageCard(wine: Wine, vintage: Vintage) {
   live standing = wine_list.standing(wine, vintage, book.today)
+  live is_picked = book.cellar.coup_de_coeur == vintage.id
   live has_faded =
     not vintage.stock.is_gone() and vintage.window.maturity(book.today) == :past_its_best
 
@@ -31,6 +32,7 @@ pub view VintageCard(wine: Wine, vintage: Vintage) {
       <h2>{vintage.name()}</h2>
       <span class="badge" class.success={@standing == :listed}>{@standing.label}</span>
       if @has_faded { <span class="badge warning">"Past its best"</span> }
+      if @is_picked { <span class="badge primary">"Coup de cœur"</span> }
     </header>
     <p class="muted">
       "Best from {vintage.window.from} through {vintage.window.through} · {euros(vintage.price)}"
@@ -55,6 +57,7 @@ pub view VintageCard(wine: Wine, vintage: Vintage) {
         title={book.titles.of_vintage(wine.details, vintage)}
         vintage={vintage}
         is_waiting={@standing == :waiting}
+        is_picked={@is_picked}
         on.begin={begin(value)}
       />
     </footer>
@@ -87,7 +90,7 @@ view Account(stock: Stock) {
   </dl>
 }
 
-view MoreMenu(title: Str, vintage: Vintage, is_waiting: Bool, on.begin: Job) {
+view MoreMenu(title: Str, vintage: Vintage, is_waiting: Bool, is_picked: Bool, on.begin: Job) {
   fn open_bottle() {
     id = vintage.id
     book.record("Opened a bottle of {title}.", (cellar, today) => {
@@ -98,6 +101,20 @@ view MoreMenu(title: Str, vintage: Vintage, is_waiting: Bool, on.begin: Job) {
   fn serve_first() {
     id = vintage.id
     book.record("{title} is now on the list.", (cellar, _) => service.serve_first(edit cellar, id))
+  }
+
+  fn pick() {
+    id = vintage.id
+    book.record("{title} is now the coup de cœur.", (cellar, _) => {
+      service.pick_coup_de_coeur(edit cellar, id)
+    })
+  }
+
+  fn clear_pick() {
+    id = vintage.id
+    book.record("{title} is no longer the coup de cœur.", (cellar, _) => {
+      service.clear_coup_de_coeur(edit cellar, id)
+    })
   }
 
   action remove() {
@@ -123,6 +140,11 @@ view MoreMenu(title: Str, vintage: Vintage, is_waiting: Bool, on.begin: Job) {
     <MenuItem on.click={on.begin(:recount)}>"Correct the count…"</MenuItem>
     if is_waiting {
       <MenuItem on.click={serve_first()}>"Serve this vintage first"</MenuItem>
+    }
+    if is_picked {
+      <MenuItem on.click={clear_pick()}>"Clear the coup de cœur"</MenuItem>
+    } else {
+      <MenuItem on.click={pick()}>"Make it the coup de cœur"</MenuItem>
     }
     if vintage.stock.is_kept {
       <MenuItem on.click={kitchen.give_back(vintage.id, title)}>

@@ -20,6 +20,7 @@ fn is_sound(cellar: Cellar) -> Bool {
     and cellar.bins.all(bin => room_in(cellar, bin) >= 0)
     and cellar.journal.entries.all(entry => could_have_happened(cellar, entry))
     and cellar.journal.former_keepings.all(keeping => cellar.vintage(keeping.vintage) is not none)
+    and (cellar.coup_de_coeur.map(id => cellar.vintage(id) is not none) else true)
     and cellar.last_id <= most_ids
 }
 

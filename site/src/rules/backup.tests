@@ -12,7 +12,7 @@ expect read_backup(json.encode(sample_cellar(today))) == sample_cellar(today)
 
 test "a backup that doesn't hang together is refused" {
   var cellar = sample_cellar(today)
-  match each(0..9) {
+  match each(0..10) {
     0 => cellar.bins.clear()
     1 => cellar.parties.clear()
     2 => cellar.wines.truncate(1)
@@ -25,6 +25,7 @@ test "a backup that doesn't hang together is refused" {
       vintage: VintageId(999),
       was_kept: true,
     })
+    8 => cellar.coup_de_coeur = VintageId(999)
     else => cellar.bins[0].capacity = 1
   }
 

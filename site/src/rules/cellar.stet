@@ -19,6 +19,7 @@ pub Bin is Json
 pub data Party { key id: PartyId, name: Text, day: Date }
 pub Party is Json
 
+// `coup_de_coeur` is the one vintage that she has picked to head the list.
 pub data Cellar {
   bistro: Text,
   wines: List<Wine>,
@@ -27,6 +28,7 @@ pub data Cellar {
   journal: Journal,
   last_id: Int = 0,
   is_sample: Bool = false,
+  coup_de_coeur: VintageId? = none,
 }
 
 pub Cellar is Json
@@ -138,7 +140,10 @@ pub fn Cellar.remove_wine(edit self, id: WineId) {
   position = @wines.find_where(wine => wine.id == id) else fail Refusal.missing
   check_can_remove_wine(@wines[position])
   removed = @wines.remove(position)
-  for vintage in removed.vintages { @journal.forget(vintage.id) }
+  for vintage in removed.vintages {
+    @journal.forget(vintage.id)
+    if @coup_de_coeur == vintage.id { @coup_de_coeur = none }
+  }
 }
 
 pub data VintageDetails { year: Year?, window: DrinkingWindow, price: Price }
@@ -185,4 +190,5 @@ pub fn Cellar.remove_vintage(edit self, id: VintageId) {
   check_can_remove_vintage(wine.vintages[position])
   _ = wine.vintages.remove(position)
   @journal.forget(id)
+  if @coup_de_coeur == id { @coup_de_coeur = none }
 }

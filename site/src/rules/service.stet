@@ -39,6 +39,17 @@ pub fn serve_first(edit cellar: Cellar, id: VintageId) {
   wine.in_service = id
 }
 
+pub fn pick_coup_de_coeur(edit cellar: Cellar, id: VintageId) {
+  if cellar.vintage(id) is none { fail Refusal.missing }
+  cellar.coup_de_coeur = id
+}
+
+// She clears it from the vintage's own menu, so this leaves a newer pick of another tab's alone.
+pub fn clear_coup_de_coeur(edit cellar: Cellar, id: VintageId) {
+  if cellar.coup_de_coeur != id { fail Refusal.changed_elsewhere }
+  cellar.coup_de_coeur = none
+}
+
 pub fn deliver(edit cellar: Cellar, today: Date, id: VintageId, bin: BinId, bottles: Count) {
   claim keeps_opened(old cellar, cellar)
 

@@ -1,15 +1,11 @@
-import test_tabs { BrowserTab, css, open_tab }
-import ../helpers { cellar_of, choose, lay_down, open_cellar, open_first_wine, texts_at }
+import test_tabs { css, open_tab }
+import ../helpers {
+  cellar_of, choose, choose_file, lay_down, open_cellar, open_first_wine, texts_at,
+}
 import ../rules/cellar { Cellar }
 import ../rules/wine { Details }
 
 with test_tabs
-
-fn choose_file(tab: BrowserTab, contents: [u8]) {
-  tab.add_file("backup.json", "application/json", contents)
-  tab.click("Restore…")
-  tab.type(css("input[type=file]"), "backup.json")
-}
 
 test "the sample gives way to an empty book, in which every screen says what it lacks" {
   tab = open_tab("/")
@@ -68,6 +64,7 @@ test "a book or a backup that an earlier page saved has the same figures" {
   tab.visit("/daybook?show=bottles")
   expect tab.texts(css(".stats dd")) == ["1,200 ml", "300 ml", "0 ml", "0 ml", "1,500 ml"]
   expect texts_at(tab, "/list", "aside h3") == []
+  expect not tab.is_visible("Coup de cœur")
 }
 
 test "a kept vintage is undone, saved and backed up like any change" {
