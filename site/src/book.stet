@@ -26,6 +26,7 @@ live store = storage.slot(
 pub live is_unreadable = @store.is_unreadable
 pub live has_save_failed = @store.has_failed
 pub live cellar = @store.value
+pub live coup_de_coeur = @cellar.coup_de_coeur
 pub live titles = @cellar.titles()
 pub live outlooks = outlook.outlooks(@cellar, @today).sorted_by(it => Int(it.wine.details.style))
 

@@ -1,10 +1,13 @@
 // The vintage that she picks to head the list, on every screen.
 import json
-import test_tabs { BrowserTab, css }
-import ./helpers { cellar_of, choose, choose_file, lay_down, open_with }
+import test_tabs { BrowserTab, css, wait }
+import ./helpers { cellar_of, choose, choose_file, lay_down, open_on_new_years_eve, open_with }
 import ./rules/backup { read_backup }
 import ./rules/cellar { Cellar }
-import ./rules/wine { Details }
+import ./rules/fixtures { today }
+import ./rules/parties
+import ./rules/service
+import ./rules/wine { Details, DrinkingWindow, Style }
 
 with test_tabs
 
@@ -43,7 +46,126 @@ fn badges_of(tab: BrowserTab, name: Str, year: Str) -> List<Text> {
   tab.texts(css("[aria-label='{year}'] .badge"))
 }
 
+// Returns each section's heading, followed by the names of its wines.
+fn carte(tab: BrowserTab) -> List<Text> {
+  tab.click("List")
+  tab.texts(css(".carte h3, .carte .name"))
+}
+
+fn picked_line(tab: BrowserTab) -> List<Text> {
+  tab.click("List")
+  tab.texts(css(`[aria-label="Coup de cœur"] span`))
+}
+
+const usual_carte: List<Text> = ["Au verre", "Morgon 2021", "Rouges", "Chinon 2022", "Morgon 2021"]
+
+fn usual_carte_under(name: Str) -> List<Text> { ["Coup de cœur", "{name}"] + usual_carte }
+
 fn saved_book(tab: BrowserTab) -> Cellar? { read_backup(try tab.stored(:unsent, "cellar")) }
+
+test "the carte opens with her pick, and its other sections stay as they are" {
+  tab = open_with(chinon_and_morgon(), "/")
+  expect carte(tab) == usual_carte
+  pick(tab, "Morgon", "2021")
+  expect carte(tab) == usual_carte_under("Morgon 2021")
+  expect picked_line(tab) == ["Morgon 2021", "75 cl", "€40", "Roux · Beaujolais"]
+}
+
+test "the section is framed, and is printed" {
+  tab = open_with(chinon_and_morgon(), "/")
+  pick(tab, "Morgon", "2023")
+  tab.click("List")
+  tab.set_printing(true)
+  expect tab.texts(css(".framed h3, .framed .name")) == ["Coup de cœur", "Morgon 2023"]
+}
+
+test "a second pick takes the place of the first, and is on the list though it's waiting" {
+  tab = open_with(chinon_and_morgon(), "/")
+  pick(tab, "Chinon", "2022")
+  pick(tab, "Morgon", "2023")
+  expect carte(tab) == usual_carte_under("Morgon 2023")
+  expect picked_line(tab) == ["Morgon 2023", "75 cl", "€44", "Roux · Beaujolais"]
+  expect tab.texts(css("aside li")) == []
+  expect badges_of(tab, "Chinon", "2022") == ["On the list"]
+  expect badges_of(tab, "Morgon", "2023") == ["On the list", "Coup de cœur"]
+  tab.click("Wines")
+  expect tab.texts(css("tbody td:nth-child(5)")) == ["2022", "2021, 2023"]
+  tab.click("Undo the last change")
+  expect carte(tab) == usual_carte_under("Chinon 2022")
+  expect tab.texts(css(`[aria-label="Waiting its turn"] li`)) == ["Morgon 2023"]
+}
+
+test "the pick follows its price, and can still be served first" {
+  tab = open_with(chinon_and_morgon(), "/")
+  pick(tab, "Morgon", "2023")
+  choose(tab, "2023", "Edit the vintage…")
+  tab.type("Price of a bottle, in €", "46")
+  tab.click("Save")
+  expect picked_line(tab) == ["Morgon 2023", "75 cl", "€46", "Roux · Beaujolais"]
+  go_to_wine(tab, "Morgon")
+  choose(tab, "2023", "Serve this vintage first")
+  expect carte(tab) == [
+    "Coup de cœur", "Morgon 2023", "Au verre", "Morgon 2023", "Rouges", "Chinon 2022",
+    "Morgon 2023",
+  ]
+  expect badges_of(tab, "Morgon", "2021") == ["Waiting its turn"]
+}
+
+test "a pick with a namesake is named with its style" {
+  var cellar = chinon_and_morgon()
+  for style in [Style.white, :red] {
+    _ = cellar.add_wine(Details { name: "Sancerre", style })
+    lay_down(edit cellar, 2024, (2025, 2030), 40, 6)
+  }
+
+  tab = open_with(cellar, "/")
+  pick(tab, "Sancerre (red)", "2024")
+  expect picked_line(tab)[0] == "Sancerre rouge 2024"
+}
+
+const is_held_back = "It won't head the carte until it has a bottle that can be listed."
+
+test "a pick that can't be listed is left off, and stays her pick" {
+  var cellar = chinon_and_morgon()
+  id = cellar.wines[1].vintages[1].id
+  reason = each("Too young", "All reserved", "For the kitchen", "Gone")
+  match reason {
+    "Too young" => cellar.wines[1].vintages[1].window = DrinkingWindow { from: 2028, through: 2031 }
+    "All reserved" =>
+      parties.reserve(edit cellar, today, parties.add(edit cellar, "Wedding", today), id, 24)
+    "For the kitchen" => service.set_kept(edit cellar, today, id, true)
+    else => service.sell(edit cellar, today, id, cellar.bins[0].id, 24)
+  }
+
+  tab = open_with(cellar, "/")
+  go_to_wine(tab, "Morgon")
+  if reason == "Gone" { tab.click("Finished (1)") }
+  choose(tab, "2023", make_it)
+  expect tab.texts(css("[aria-label='2023'] .badge")) == [reason, "Coup de cœur"]
+  expect tab.is_visible(is_held_back)
+  expect carte(tab) == usual_carte
+  if reason == "Gone" { tab.click("Gone (1)") }
+  expect tab.texts(css("[aria-label='{reason}'] li")) == ["Morgon 2023"]
+}
+
+test "a pick comes back to the carte by itself" {
+  tab = open_with(chinon_and_morgon(), "/")
+  pick(tab, "Morgon", "2023")
+  choose(tab, "2023", "Keep it for the kitchen")
+  expect carte(tab) == usual_carte
+  go_to_wine(tab, "Morgon")
+  choose(tab, "2023", "Give it back to the dining room")
+  expect not tab.is_visible(is_held_back)
+  expect carte(tab) == usual_carte_under("Morgon 2023")
+}
+
+test "a young pick heads the carte from midnight on New Year's Eve, and no sooner" {
+  tab = open_on_new_years_eve("/")
+  pick(tab, "Morgon", "2025")
+  expect picked_line(tab) == []
+  wait(11m)
+  expect picked_line(tab) == ["Morgon 2025", "75 cl", "€40", "Duval"]
+}
 
 test "the pick is saved, backed up and undone like any change" {
   tab = open_with(chinon_and_morgon(), "/")

@@ -15,8 +15,8 @@ import ../wording { euros, milliliters }
 import ./kitchen
 
 pub view VintageCard(wine: Wine, vintage: Vintage) {
-  live standing = wine_list.standing(wine, vintage, book.today)
-  live is_picked = book.cellar.coup_de_coeur == vintage.id
+  live standing = wine_list.standing(wine, vintage, book.coup_de_coeur, book.today)
+  live is_picked = book.coup_de_coeur == vintage.id
   live has_faded =
     not vintage.stock.is_gone() and vintage.window.maturity(book.today) == :past_its_best
 
@@ -44,6 +44,9 @@ pub view VintageCard(wine: Wine, vintage: Vintage) {
         "{milliliters(@tired_ml)} has been open too long to pour, and is the kitchen's."
       </p>
     }
+    if @is_picked and not vintage.is_fit_to_list(book.today) {
+      <p class="warning">"It won't head the carte until it has a bottle that can be listed."</p>
+    }
     <Account stock={vintage.stock}/>
     <footer>
       <button class="small" disabled={not @can_sell} on.click={begin(:sell)}>"Sell"</button>
@@ -56,7 +59,7 @@ pub view VintageCard(wine: Wine, vintage: Vintage) {
       <MoreMenu
         title={book.titles.of_vintage(wine.details, vintage)}
         vintage={vintage}
-        is_waiting={@standing == :waiting}
+        is_waiting={wine_list.standing_by_turn(wine, vintage, book.today) == :waiting}
         is_picked={@is_picked}
         on.begin={begin(value)}
       />

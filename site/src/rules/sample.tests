@@ -6,7 +6,8 @@ import ./wine_list { Standing, standing }
 test "the sample has something of everything, whenever it is opened" {
   today = day(each("2027-01-01", "2027-07-14", "2028-02-29", "2031-12-31"))
   cellar = sample_cellar(today)
-  standings = cellar.wines.flat_map(wine => wine.vintages.map(it => standing(wine, it, today)))
+  standings =
+    cellar.wines.flat_map(wine => wine.vintages.map(it => standing(wine, it, none, today)))
   for wanted in [Standing.listed, :waiting, :too_young, :reserved, :kitchen, :gone] {
     expect standings.has(wanted)
   }

@@ -40,7 +40,7 @@ fn Titles.note(self, wine: Details) -> Text {
   if parts.is_empty() { "" } else { " ({parts.join(", ")})" }
 }
 
-// This is for the guests, under "Au verre", where no heading gives the style.
+// This is for the guests, under "Au verre" and "Coup de cœur", where no heading gives the style.
 pub fn Titles.of_glass(self, wine: Details, vintage: Vintage) -> Text {
   name = if @gives_style(wine) { "{wine.name} {wine.style.french}" } else { wine.name }
   "{name} {vintage.name()}"

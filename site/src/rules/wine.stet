@@ -54,6 +54,11 @@ pub fn Vintage.name(self) -> Text {
   if @year is some(year) { "{year}" } else { "NV" }
 }
 
+// Whether the list may have it by the bottle, leaving aside whose turn it is.
+pub fn Vintage.is_fit_to_list(self, today: Date) -> Bool {
+  @window.maturity(today) != :too_young and @stock.dining_bottles() > 0
+}
+
 pub const usual_size = 750
 
 // This is what she writes down about a wine. It is listed by the glass if it has a `glass_price`.
@@ -101,9 +106,7 @@ pub fn Wine.has_glass_of(self, vintage: Vintage, today: Date) -> Bool {
 
 // Returns the vintage that a guest who orders a bottle gets.
 pub fn Wine.bottle_vintage(self, today: Date) -> Vintage? {
-  @vintages
-    .filter(it => it.window.maturity(today) != :too_young and it.stock.dining_bottles() > 0)
-    .min_by(it => @turn_of(it))
+  @vintages.filter(it => it.is_fit_to_list(today)).min_by(it => @turn_of(it))
 }
 
 // Returns the vintage that a guest who orders a glass gets.

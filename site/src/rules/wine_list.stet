@@ -1,5 +1,7 @@
 // Writes the wine list from what is ready, and says why each other vintage is left off it.
 import time { Date }
+import ./cellar { Cellar }
+import ./ids { VintageId }
 import ./stock { ml_for_guests, tired_in }
 import ./titles { Titles }
 import ./wine { Details, Price, Vintage, Wine }
@@ -111,6 +113,15 @@ pub fn by_the_glass(wines: [Wine], today: Date) -> List<Line> {
   in_list_order(wines.filter_map(wine => glass_line(wine, today)))
 }
 
+// Her pick needn't wait its turn, but is otherwise listed on the same terms as any bottle.
+pub fn coup_de_coeur_line(cellar: Cellar, today: Date) -> Line? {
+  id = try cellar.coup_de_coeur
+  wine = try cellar.wine_of(id)
+  vintage = try wine.vintage(id)
+  if not vintage.is_fit_to_list(today) { return none }
+  Line { wine: wine.details, price: vintage.price, vintage }
+}
+
 fn in_list_order(lines: [Line]) -> List<Line> {
   lines.sorted_by(line => (Int(line.wine.style), line.price))
 }
@@ -126,7 +137,13 @@ pub table Standing | label: Str {
   gone             | "Gone"
 }
 
-pub fn standing(wine: Wine, vintage: Vintage, today: Date) -> Standing {
+// The coup de cœur is on the list even while it waits its turn.
+pub fn standing(wine: Wine, vintage: Vintage, pick: VintageId?, today: Date) -> Standing {
+  by_turn = standing_by_turn(wine, vintage, today)
+  if by_turn == :waiting and pick == vintage.id { :listed } else { by_turn }
+}
+
+pub fn standing_by_turn(wine: Wine, vintage: Vintage, today: Date) -> Standing {
   stock = vintage.stock
   if stock.is_awaited() { return :awaited }
   if stock.is_gone() { return :gone }
@@ -142,10 +159,10 @@ pub fn standing(wine: Wine, vintage: Vintage, today: Date) -> Standing {
   if stock.reserved() > 0 { :reserved } else { :last_drops }
 }
 
-pub fn titles_with(wanted: Standing, wines: [Wine], titles: Titles, today: Date) -> List<Text> {
-  wines.flat_map(wine => {
+pub fn titles_with(wanted: Standing, cellar: Cellar, titles: Titles, today: Date) -> List<Text> {
+  cellar.wines.flat_map(wine => {
     wine.vintages
-      .filter(it => standing(wine, it, today) == wanted)
+      .filter(it => standing(wine, it, cellar.coup_de_coeur, today) == wanted)
       .map(it => titles.of_vintage(wine.details, it))
   })
 }

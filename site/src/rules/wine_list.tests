@@ -8,7 +8,9 @@ fn listed(wine: Wine, on_day: Date) -> (List<Text>, List<Text>) {
   )
 }
 
-fn standings(wine: Wine) -> List<Standing> { wine.vintages.map(it => standing(wine, it, today)) }
+fn standings(wine: Wine) -> List<Standing> {
+  wine.vintages.map(it => standing(wine, it, none, today))
+}
 
 test "the list skips what is gone, reserved or too young" {
   var wine = morgon([

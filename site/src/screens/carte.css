@@ -28,6 +28,13 @@ ul { list-style: none; margin: 0; padding: 0 }
   color: #7b1e34;
   break-after: avoid;
 }
+.carte .framed {
+  margin-top: 1.6rem;
+  padding: 0.75rem 1.25rem 0.4rem;
+  border: 1px solid #7b1e34;
+  break-inside: avoid;
+}
+.carte .framed h3 { margin-top: 0 }
 .carte footer { margin-top: 2rem; font-size: 0.85rem; font-style: italic; color: #6b5a5c }
 .carte li {
   display: grid;
@@ -64,6 +71,7 @@ aside h3, aside summary {
   .desk { display: block }
   .carte { padding: 0 2.5rem; background: none; outline: none; box-shadow: none }
   .carte h3 { margin: 0.5rem 0 0 }
+  .carte .framed { margin-top: 0.75rem; padding-block: 0.4rem 0.2rem }
   .carte footer { margin-top: 0.75rem }
   .carte li { margin-block: 0.3rem; line-height: 1.15 }
 }

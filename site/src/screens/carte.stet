@@ -4,7 +4,9 @@ import locale
 import ../book
 import ../frame { Frame }
 import ../rules/wine { Style }
-import ../rules/wine_list { Line, Standing, by_the_bottle, by_the_glass, titles_with }
+import ../rules/wine_list {
+  Line, Standing, by_the_bottle, by_the_glass, coup_de_coeur_line, titles_with,
+}
 import ../wording { centiliters, euros, origin }
 
 view WineList() at "/list" in Frame {
@@ -28,9 +30,13 @@ view Carte() {
       <h2>{book.cellar.bistro}</h2>
       <p>"Carte des vins"</p>
     </header>
-    <Section heading="Au verre" lines={@glasses} is_by_the_glass={true}/>
+    if coup_de_coeur_line(book.cellar, book.today) is some(line) {
+      <Section heading="Coup de cœur" lines={[line]} kind={:pick}/>
+    }
+    <Section heading="Au verre" lines={@glasses} kind={:glasses}/>
     for style in Style.all {
-      <Section heading={style.heading} lines={@bottles.filter(line => line.wine.style == style)}/>
+      lines = @bottles.filter(line => line.wine.style == style)
+      <Section heading={style.heading} lines={lines} kind={:one_style}/>
     }
     if @glasses.is_empty() and @bottles.is_empty() {
       <p class="empty" lang="en">"No wine is ready to serve yet."</p>
@@ -39,17 +45,19 @@ view Carte() {
   </article>
 }
 
-view Section(heading: Str, lines: [Line], is_by_the_glass: Bool = false) {
+type SectionKind = pick | glasses | one_style
+
+view Section(heading: Str, lines: [Line], kind: SectionKind) {
   if lines.is_empty() { return }
-  <section aria-label={heading}>
+  <section aria-label={heading} class.framed={kind == :pick}>
     <h3>{heading}</h3>
     <ul>
       for line in lines key line.vintage.id {
-        measure = if is_by_the_glass { line.wine.glass_size } else { line.wine.bottle_size }
-        name = if is_by_the_glass {
-          book.titles.of_glass(line.wine, line.vintage)
-        } else {
+        measure = if kind == :glasses { line.wine.glass_size } else { line.wine.bottle_size }
+        name = if kind == :one_style {
           "{line.wine.name} {line.vintage.name()}"
+        } else {
+          book.titles.of_glass(line.wine, line.vintage)
         }
 
         <li>
@@ -68,7 +76,7 @@ view LeftOff() {
     <h2>"Left off, and why"</h2>
     <p class="muted">"This part is for you, and isn't printed."</p>
     for standing in Standing.all if standing != :listed {
-      titles = titles_with(standing, book.cellar.wines, book.titles, book.today)
+      titles = titles_with(standing, book.cellar, book.titles, book.today)
       if titles.is_empty() { continue }
       if standing == :gone {
         <details>

@@ -5,6 +5,7 @@ import extra/data_table { DataTable, FilterOption, column }
 import ../book
 import ../forms/dialogs
 import ../frame { Frame }
+import ../rules/ids { VintageId }
 import ../rules/outlook { Outlook }
 import ../rules/titles { Titles }
 import ../rules/wine { Style }
@@ -24,7 +25,7 @@ data Row {
 
 Row is fields.Fields
 
-fn row_of(outlook: Outlook, titles: Titles) -> Row {
+fn row_of(outlook: Outlook, titles: Titles, pick: VintageId?) -> Row {
   wine = outlook.wine
   held = wine.vintages.filter(vintage => not vintage.stock.is_gone())
   Row {
@@ -35,7 +36,7 @@ fn row_of(outlook: Outlook, titles: Titles) -> Row {
     style: wine.details.style,
     vintages: held.map(vintage => vintage.name()).join(", "),
     listed: held
-      .filter(it => standing(wine, it, outlook.today) == :listed)
+      .filter(it => standing(wine, it, pick, outlook.today) == :listed)
       .map(it => it.name())
       .join(", "),
     bottles: held.sum(vintage => vintage.stock.sealed()),
@@ -56,7 +57,7 @@ view Register() at "/wines" in Frame {
     column("bottles", "Bottles", searchable: false),
     column("outlasting", "Outlasting", searchable: false),
   ]
-  live rows = book.outlooks.map(outlook => row_of(outlook, book.titles))
+  live rows = book.outlooks.map(outlook => row_of(outlook, book.titles, book.coup_de_coeur))
   live table = data_table.table(@rows, row => "{row.id}", @columns, default_sort: "name")
 
   <title>"Wines · Cellar Book"</title>

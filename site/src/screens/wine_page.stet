@@ -31,8 +31,10 @@ view WinePage(id: Int) at "/wines/{id}" in Frame {
 }
 
 view Vintages(wine: Wine) {
-  live current = wine.vintages.filter(it => standing(wine, it, book.today) != :gone)
-  live finished = wine.vintages.filter(it => standing(wine, it, book.today) == :gone)
+  live current =
+    wine.vintages.filter(it => standing(wine, it, book.coup_de_coeur, book.today) != :gone)
+  live finished =
+    wine.vintages.filter(it => standing(wine, it, book.coup_de_coeur, book.today) == :gone)
 
   <div class="stack" tabindex="-1">
     if not @current.is_empty() {
