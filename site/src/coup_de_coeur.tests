@@ -1,7 +1,9 @@
 // The vintage that she picks to head the list, on every screen.
 import json
 import test_tabs { BrowserTab, css, wait }
-import ./helpers { cellar_of, choose, choose_file, lay_down, open_on_new_years_eve, open_with }
+import ./helpers {
+  cellar_of, choose, choose_file, lay_down, open_cellar, open_on_new_years_eve, open_with,
+}
 import ./rules/backup { read_backup }
 import ./rules/cellar { Cellar }
 import ./rules/fixtures { today }
@@ -57,6 +59,16 @@ fn picked_line(tab: BrowserTab) -> List<Text> {
   tab.texts(css(`[aria-label="Coup de cœur"] span`))
 }
 
+// Returns each row's title, its badges and the buttons that can serve it.
+fn rows(tab: BrowserTab) -> List<Text> {
+  tab.click("Tonight")
+  List.filled_by(tab.count(css(".offers li")), at => {
+    parts = ":is(strong, .badge, button:enabled:not(.icon))"
+    tab.texts(css(".offers li:nth-child({at + 1}) {parts}")).join(", ")
+  })
+}
+
+const usual_rows: List<Text> = ["Chinon 2022, Bottle", "Morgon 2021, Glass, Bottle"]
 const usual_carte: List<Text> = ["Au verre", "Morgon 2021", "Rouges", "Chinon 2022", "Morgon 2021"]
 
 fn usual_carte_under(name: Str) -> List<Text> { ["Coup de cœur", "{name}"] + usual_carte }
@@ -69,6 +81,15 @@ test "the carte opens with her pick, and its other sections stay as they are" {
   pick(tab, "Morgon", "2021")
   expect carte(tab) == usual_carte_under("Morgon 2021")
   expect picked_line(tab) == ["Morgon 2021", "75 cl", "€40", "Roux · Beaujolais"]
+}
+
+test "Tonight has the pick first and only once, unless she searches for another wine" {
+  tab = open_with(chinon_and_morgon(), "/")
+  expect rows(tab) == usual_rows
+  pick(tab, "Morgon", "2021")
+  expect rows(tab) == ["Morgon 2021, Coup de cœur, Glass, Bottle", "Chinon 2022, Bottle"]
+  tab.type("Find a wine", "Chinon")
+  expect tab.texts(css(".offers strong")) == ["Chinon 2022"]
 }
 
 test "the section is framed, and is printed" {
@@ -86,6 +107,7 @@ test "a second pick takes the place of the first, and is on the list though it's
   expect carte(tab) == usual_carte_under("Morgon 2023")
   expect picked_line(tab) == ["Morgon 2023", "75 cl", "€44", "Roux · Beaujolais"]
   expect tab.texts(css("aside li")) == []
+  expect rows(tab) == ["Morgon 2023, Coup de cœur, Bottle"] + usual_rows
   expect badges_of(tab, "Chinon", "2022") == ["On the list"]
   expect badges_of(tab, "Morgon", "2023") == ["On the list", "Coup de cœur"]
   tab.click("Wines")
@@ -93,6 +115,41 @@ test "a second pick takes the place of the first, and is on the list though it's
   tab.click("Undo the last change")
   expect carte(tab) == usual_carte_under("Chinon 2022")
   expect tab.texts(css(`[aria-label="Waiting its turn"] li`)) == ["Morgon 2023"]
+}
+
+test "selling a pick that is waiting doesn't move it ahead" {
+  tab = open_with(chinon_and_morgon(), "/")
+  pick(tab, "Morgon", "2023")
+  tab.click("Tonight")
+  tab.click("Sell a bottle of Morgon 2023")
+  expect tab.texts(css(".offers small"))[0] == "Roux · 23 free, next from Rack"
+  expect carte(tab) == usual_carte_under("Morgon 2023")
+  go_to_wine(tab, "Morgon")
+  expect tab.texts(css(".lane span")) == ["2021", "now – Apr 30", "2023", "Apr 30 – Aug 2027"]
+  choose(tab, "2023", clear_it)
+  expect carte(tab) == usual_carte and rows(tab) == usual_rows
+  expect badges_of(tab, "Morgon", "2023") == ["Waiting its turn"]
+}
+
+test "a pick that is down to its open wine leaves the frame, and keeps its row while it's poured" {
+  var cellar = chinon_and_morgon()
+  service.sell(edit cellar, today, cellar.wines[1].vintages[0].id, cellar.bins[0].id, 11)
+  tab = open_with(cellar, "/")
+  pick(tab, "Morgon", "2021")
+  tab.click("Tonight")
+  tab.click("Pour a glass of Morgon 2021")
+  expect carte(tab) == ["Au verre", "Morgon 2021", "Rouges", "Chinon 2022", "Morgon 2023"]
+  expect rows(tab)
+    == ["Morgon 2021, Coup de cœur, Glass", "Chinon 2022, Bottle", "Morgon 2023, Bottle"]
+  for _ in 0..5 { tab.click("Pour a glass of Morgon 2021") }
+  expect rows(tab) == ["Chinon 2022, Bottle", "Morgon 2023, Glass, Bottle"]
+}
+
+test "a pick that she is told to push has its glass, though the carte has none" {
+  tab = open_cellar("/")
+  pick(tab, "Tavel", "2024")
+  expect rows(tab)
+    == ["Tavel 2024, Coup de cœur, Push, Glass, Bottle", "Morgon 2020, Glass, Bottle"]
 }
 
 test "the pick follows its price, and can still be served first" {
@@ -121,6 +178,8 @@ test "a pick with a namesake is named with its style" {
   tab = open_with(cellar, "/")
   pick(tab, "Sancerre (red)", "2024")
   expect picked_line(tab)[0] == "Sancerre rouge 2024"
+  expect rows(tab)
+    == ["Sancerre 2024 (red), Coup de cœur, Bottle", "Sancerre 2024 (white), Bottle"] + usual_rows
 }
 
 const is_held_back = "It won't head the carte until it has a bottle that can be listed."
@@ -143,7 +202,7 @@ test "a pick that can't be listed is left off, and stays her pick" {
   choose(tab, "2023", make_it)
   expect tab.texts(css("[aria-label='2023'] .badge")) == [reason, "Coup de cœur"]
   expect tab.is_visible(is_held_back)
-  expect carte(tab) == usual_carte
+  expect rows(tab) == usual_rows and carte(tab) == usual_carte
   if reason == "Gone" { tab.click("Gone (1)") }
   expect tab.texts(css("[aria-label='{reason}'] li")) == ["Morgon 2023"]
 }

@@ -114,6 +114,8 @@ const errands: List<List<Text>> = [
   ["More for 2023", "Correct the count…", "Cancel"],
   ["Edit", "Save"],
   [css(".glasses button"), "Go by the daybook"],
+  ["More for 2024", "Make it the coup de cœur", "More for 2024", "Clear the coup de cœur"],
+  ["More for 2024", "Make it the coup de cœur"],
   ["More for 2024", "Serve this vintage first"],
   ["More for 2025", "Keep it for the kitchen", "Tonight", css(".shares button"), "Record"],
   [css(".shares a"), "More for 2025", "Give it back to the dining room"],

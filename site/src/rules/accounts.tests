@@ -30,6 +30,8 @@ type Deed =
   | cancel
   | keep(Bool)
   | taste
+  | pick
+  | clear_pick
   | wait
 
 data Step { deed: Deed, vintage: Few, is_second_place: Bool, amount: Few }
@@ -104,6 +106,8 @@ fn take_step(edit cellar: Cellar, edit tallies: Map<VintageId, Tally>, today: Da
     :cancel => parties.cancel(edit cellar, today, party)
     :keep(is_kept) => service.set_kept(edit cellar, today, id, is_kept)
     :taste => service.taste(edit cellar, today, id, place)
+    :pick => service.pick_coup_de_coeur(edit cellar, id)
+    :clear_pick => service.clear_coup_de_coeur(edit cellar, id)
     :wait => {}
   }
 
@@ -126,15 +130,22 @@ fn tally_of(cellar: Cellar) -> Map<VintageId, Tally> {
 test "whatever she does, the book keeps the tally and its backup can be restored" (steps: Steps) {
   set_time_limit(2m)
   var cellar = Cellar("Chez Nous"), tallies = Map<VintageId, Tally>(), today = fixtures.today
+  var last_picked: VintageId? = none
   for step in steps {
     restock(edit cellar, edit tallies, today)
+    chosen = tallies.keys()[step.vintage % tallies.size]
+    if step.deed == :pick { last_picked = chosen }
+    if step.deed == :clear_pick and last_picked == chosen { last_picked = none }
     if step.deed == :wait { today = today.plus_days(step.amount * 61) else today }
 
     // The page drops a change that is refused.
     before = copy cellar
     take_step(edit cellar, edit tallies, today, step) catch _ { cellar = before }
     expect tally_of(cellar) == tallies
-    for offer in outlooks(cellar, today).flat_map(it => offers(it, cellar.titles())) {
+
+    // Her pick stays for as long as it's in the book.
+    expect cellar.coup_de_coeur == tallies.keys().first_where(id => last_picked == id)
+    for offer in offers(outlooks(cellar, today), cellar.titles(), cellar.coup_de_coeur) {
       expect_served(cellar, today, offer)
     }
   }

@@ -1,6 +1,6 @@
 // What the dining room can order tonight, with the bottle and the glass of a vintage side by side.
 import time { Date }
-import ./ids { WineId }
+import ./ids { VintageId, WineId }
 import ./outlook { Outlook }
 import ./titles { Titles }
 import ./wine { Details, Vintage, Wine }
@@ -15,6 +15,7 @@ pub data Offer {
   has_bottle: Bool,
   has_glass: Bool,
   is_pushed: Bool,
+  is_picked: Bool,
 }
 
 // Tonight offers a bottle, a glass or both, and on the same terms as the printed list.
@@ -30,7 +31,14 @@ spec fn has_distinct_vintages(wine: Wine) -> Bool {
   }
 }
 
-pub fn offers(outlook: Outlook, titles: Titles) -> List<Offer> {
+// The coup de cœur comes first, and the others keep the order of their wines.
+pub fn offers(outlooks: [Outlook], titles: Titles, pick: VintageId?) -> List<Offer> {
+  var rows = outlooks.flat_map(outlook => offers_of(outlook, titles, pick))
+  rows.sort_by(offer => not offer.is_picked)
+  rows
+}
+
+fn offers_of(outlook: Outlook, titles: Titles, pick: VintageId?) -> List<Offer> {
   claim if has_distinct_vintages(outlook.wine) {
     every offer in result { is_fit_to_offer(offer, outlook.today) }
   }
@@ -52,13 +60,17 @@ pub fn offers(outlook: Outlook, titles: Titles) -> List<Offer> {
   bottle = bottle_line(wine, outlook.today)?.vintage.id
   glass = glass_line(wine, outlook.today)?.vintage.id
   pushed = outlook.suggestion()?.vintage
-  wine.vintages.filter(it => bottle == it.id or glass == it.id or pushed == it.id).map(it => Offer {
-    wine_id: wine.id,
-    wine: wine.details,
-    vintage: it,
-    title: titles.of_vintage(wine.details, it),
-    has_bottle: bottle == it.id,
-    has_glass: glass == it.id or pushed == it.id,
-    is_pushed: pushed == it.id,
-  })
+  featured = wine.vintages.first_where(it => pick == it.id and it.is_fit_to_list(outlook.today))?.id
+  wine.vintages
+    .filter(it => bottle == it.id or featured == it.id or glass == it.id or pushed == it.id)
+    .map(it => Offer {
+      wine_id: wine.id,
+      wine: wine.details,
+      vintage: it,
+      title: titles.of_vintage(wine.details, it),
+      has_bottle: bottle == it.id or featured == it.id,
+      has_glass: glass == it.id or pushed == it.id,
+      is_pushed: pushed == it.id,
+      is_picked: pick == it.id,
+    })
 }

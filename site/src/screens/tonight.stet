@@ -68,8 +68,7 @@ view Warning() {
 
 view OnTheList() {
   var search = ""
-  live found = book.outlooks
-    .flat_map(it => offers(it, book.titles))
+  live found = offers(book.outlooks, book.titles, book.coup_de_coeur)
     .filter(offer => text_search.contains("{offer.title} {offer.wine.producer}", @search.trim()))
 
   <section>
@@ -116,6 +115,7 @@ view OfferRow(offer: Offer) {
     <span class="dot wine-{offer.wine.style.name}"></span>
     <div class="what">
       <strong><WineLink wine={offer.wine_id}>{offer.title}</WineLink></strong>
+      if offer.is_picked { " " <span class="badge primary">"Coup de cœur"</span> }
       if offer.is_pushed { " " <span class="badge warning">"Push"</span> }
       <small>{whereabouts(offer, book.today)}</small>
     </div>
