@@ -109,3 +109,8 @@ pub spec fn changes_no_count(before: Cellar, after: Cellar) -> Bool {
       }
     }
 }
+
+// All else is as it was, including each count, reservation and turn.
+pub spec fn changes_only_the_pick(before: Cellar, after: Cellar) -> Bool {
+  identical(after, Cellar { ..before, coup_de_coeur: after.coup_de_coeur })
+}

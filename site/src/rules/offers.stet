@@ -33,6 +33,11 @@ spec fn has_distinct_vintages(wine: Wine) -> Bool {
 
 // The coup de cœur comes first, and the others keep the order of their wines.
 pub fn offers(outlooks: [Outlook], titles: Titles, pick: VintageId?) -> List<Offer> {
+  claim is_permutation(result, outlooks.flat_map(outlook => offers_of(outlook, titles, pick)))
+  claim every offer in result { not offer.is_picked or result[0].is_picked }
+  claim result.count(offer => offer.is_picked)
+    <= outlooks.sum(outlook => outlook.wine.vintages.count(it => pick == it.id))
+
   var rows = outlooks.flat_map(outlook => offers_of(outlook, titles, pick))
   rows.sort_by(offer => not offer.is_picked)
   rows
@@ -55,6 +60,22 @@ fn offers_of(outlook: Outlook, titles: Titles, pick: VintageId?) -> List<Offer> 
   claim if outlook.suggestion() is some(suggested) {
     any offer in result { offer.vintage.id == suggested.vintage and offer.has_glass }
   }
+
+  // So has her pick, though being picked gives it no glass.
+  claim every vintage in outlook.wine.vintages {
+    if pick == vintage.id and can_sell(vintage, outlook.today) {
+      any offer in result { offer.is_picked and offer.has_bottle }
+    }
+  }
+
+  claim every offer in result {
+    offer.is_picked == (pick == offer.vintage.id)
+      and (not offer.has_glass
+        or glass_line(outlook.wine, outlook.today)?.vintage.id == offer.vintage.id
+        or outlook.suggestion()?.vintage == offer.vintage.id)
+  }
+
+  claim result.count(offer => offer.is_picked) <= outlook.wine.vintages.count(it => pick == it.id)
 
   wine = outlook.wine
   bottle = bottle_line(wine, outlook.today)?.vintage.id

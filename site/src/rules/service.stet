@@ -1,8 +1,8 @@
 // What happens to bottles from day to day. Each change goes in both the stock and the daybook.
 import time { Date }
 import ./accounts {
-  changes_no_count, has_drawn, keeps_opened, keeps_others_opened, opens_only_what_is_needed,
-  spares_its_tired,
+  changes_no_count, changes_only_the_pick, has_drawn, keeps_opened, keeps_others_opened,
+  opens_only_what_is_needed, spares_its_tired,
 }
 import ./bins
 import ./bottle { Fate, Ml }
@@ -40,12 +40,20 @@ pub fn serve_first(edit cellar: Cellar, id: VintageId) {
 }
 
 pub fn pick_coup_de_coeur(edit cellar: Cellar, id: VintageId) {
+  claim succeeds == ((old cellar).vintage(id) is not none)
+  claim cellar.coup_de_coeur == (if succeeds { some(id) } else { old cellar.coup_de_coeur })
+  claim changes_only_the_pick(old cellar, cellar)
+
   if cellar.vintage(id) is none { fail Refusal.missing }
   cellar.coup_de_coeur = id
 }
 
 // She clears it from the vintage's own menu, so this leaves a newer pick of another tab's alone.
 pub fn clear_coup_de_coeur(edit cellar: Cellar, id: VintageId) {
+  claim succeeds == (old cellar.coup_de_coeur == id)
+  claim cellar.coup_de_coeur == (if succeeds { none } else { old cellar.coup_de_coeur })
+  claim changes_only_the_pick(old cellar, cellar)
+
   if cellar.coup_de_coeur != id { fail Refusal.changed_elsewhere }
   cellar.coup_de_coeur = none
 }
@@ -60,6 +68,11 @@ pub fn deliver(edit cellar: Cellar, today: Date, id: VintageId, bin: BinId, bott
 
 pub fn sell(edit cellar: Cellar, today: Date, id: VintageId, bin: BinId, bottles: Count) {
   claim keeps_opened(old cellar, cellar)
+
+  // Selling a vintage out of turn, as the coup de cœur may be, doesn't put it in service.
+  claim if (old cellar).wine_of(id)?.bottle_vintage(today)?.id != id {
+    every at, wine in old cellar.wines { cellar.wines[at].in_service == wine.in_service }
+  }
 
   serve(edit cellar, today, id, stock => stock.sell(bin, bottles))
   note_bottles(edit cellar, today, id, :sold, bottles)

@@ -115,6 +115,17 @@ pub fn by_the_glass(wines: [Wine], today: Date) -> List<Line> {
 
 // Her pick needn't wait its turn, but is otherwise listed on the same terms as any bottle.
 pub fn coup_de_coeur_line(cellar: Cellar, today: Date) -> Line? {
+  claim if result is some(line) {
+    cellar.coup_de_coeur == line.vintage.id
+      and can_sell(line.vintage, today)
+      and any wine in cellar.wines { is_bottle_of(line, wine) }
+  }
+
+  claim (result is not none)
+    == (cellar.coup_de_coeur is some(pick)
+      and cellar.vintage(pick) is some(picked)
+      and can_sell(picked, today))
+
   id = try cellar.coup_de_coeur
   wine = try cellar.wine_of(id)
   vintage = try wine.vintage(id)
@@ -139,6 +150,8 @@ pub table Standing | label: Str {
 
 // The coup de cœur is on the list even while it waits its turn.
 pub fn standing(wine: Wine, vintage: Vintage, pick: VintageId?, today: Date) -> Standing {
+  claim if pick == vintage.id and can_sell(vintage, today) { result == :listed }
+
   by_turn = standing_by_turn(wine, vintage, today)
   if by_turn == :waiting and pick == vintage.id { :listed } else { by_turn }
 }
