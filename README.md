@@ -16,9 +16,9 @@ The first visit opens a sample cellar. When you have looked around, press **Star
 | Screen | What it's for |
 |-|-|
 | Tonight | Sell a bottle or pour a glass with one press, cook with the kitchen's wine, and see what is open. A tired bottle has "Still good". |
-| List | Print the carte des vins. Beside it is each vintage that was left off, and why, with those that are gone folded away. |
+| List | Print the carte des vins, headed by the coup de cœur. Beside it is each vintage that was left off, and why, with those that are gone folded away. |
 | Forecast | A timeline of every wine, with fading bottles, gaps, and what to pour by the glass. A faded vintage can be kept for the kitchen from here. |
-| Wines | The register. A wine's page has its vintages, deliveries and counts, and a slider for trying another pace. Vintages that are gone are folded under "Finished". |
+| Wines | The register. A wine's page has its vintages, deliveries and counts, and a slider for trying another pace. A vintage's menu makes it the coup de cœur. Vintages that are gone are folded under "Finished". |
 | Bins | What lies where, and where there is room. |
 | Parties | Reserve bottles, and afterward settle how many were drunk. |
 | Daybook | Each day's movements, and each opened bottle to the milliliter. |
@@ -32,9 +32,16 @@ Ctrl+Z undoes up to 30 changes, until the page is reloaded or another tab change
 **The list never has a vintage that is too young, gone, wholly reserved or kept for the kitchen.**
 
 - A line by the bottle has a sealed bottle that no party holds, and a line by the glass has a whole glass of unreserved wine that isn't tired. Each has the name, a vintage and the price of a wine in the book.
-- A wine that has such a bottle in a ready vintage that isn't kept gets one line. So does one that has such a glass, if it has a price by the glass.
+- Apart from the coup de cœur, a wine that has such a bottle in a ready vintage that isn't kept gets one line. So does one that has such a glass, if it has a price by the glass.
 - Tonight's offers have no vintage that is too young, gone, wholly reserved or kept either, and no glass of one that has only tired wine to pour, given that no two vintages of a wine share an id. They include each wine's lines of the list, and a glass of whatever she is told to push.
 - The proof is for whatever day the rules are given. That a screen gives them today's is only tested.
+
+**There is never more than one coup de cœur, and picking or clearing it changes nothing else.**
+
+- The book has room for only one. Picking or clearing leaves all the rest of the book as it was, including each count, reservation and turn.
+- It has a line on the carte just when it's ready, isn't kept and has a sealed bottle that no party holds. That line has its wine and its bottle's price. It then reads "On the list", and Tonight offers its bottle.
+- Its row on Tonight is the first, and is its only one, given that no two vintages share an id. It has a glass only if the list has one, or she is told to push it.
+- Selling a vintage out of turn, as the pick may be, doesn't change which is in service.
 
 **The kitchen's wine is never sold, poured or reserved.**
 
@@ -73,7 +80,7 @@ These claims are in site/src/rules, apart from those about saying yes and about 
 ### What's checked as it runs
 
 - A saved book or a backup is refused if a bottle's milliliters or a vintage's bottles don't add up, or if parties hold more than is sealed.
-- A backup is also refused if two things share an id, a bin overflows, it names a bin, party or vintage that isn't there, or a line of its daybook has more bottles than ever came in. The daybook isn't otherwise compared with the stock.
+- A backup is also refused if two things share an id, a bin overflows, it names a bin, party, vintage or coup de cœur that isn't there, or a line of its daybook has more bottles than ever came in. The daybook isn't otherwise compared with the stock.
 - Undo and redo are refused if another tab has saved since. So is a form that edits or settles something, if that has changed since it was opened.
 
 ### What's only tested
@@ -86,7 +93,7 @@ These claims are in site/src/rules, apart from those about saying yes and about 
 - That of the vintages that are ready, the projection takes first any that is down to its open wine, and then the one that is listed by the bottle.
 - That the list, Tonight, the forecast and the wines' pages go by the device's day, before and after midnight on New Year's Eve, in Paris and in New York.
 - That the daybook agrees with the stock and no bin overflows, over random runs of service.
-- That the stock agrees with a plain tally, ids stay distinct, whatever Tonight offers can be served and the backup can be restored, over random runs that also change the register.
+- That the stock agrees with a plain tally, ids stay distinct, the coup de cœur stays until it's replaced, cleared or removed, whatever Tonight offers can be served and the backup can be restored, over random runs that also change the register.
 - That a wine with a namesake is named with its style, by reading the whole page after each press on a tour of the screens and their forms.
 - The screens' figures, lists, folds and timeline, against answers worked out by hand. So are the forms and the amounts that they offer, undo, backups and two tabs at once.
 - That a book or a backup that an earlier version saved opens with the same figures.
@@ -108,7 +115,7 @@ These claims are in site/src/rules, apart from those about saying yes and about 
 - The carte opens with it, in a frame, named as "Au verre" would name it and priced by the bottle. The other sections don't change, even if they repeat it.
 - On Tonight it has the first row, with a badge, and no other. It has "Glass" only if it would anyway, and the search treats it like any row.
 - **The list's own rule comes first.** While the pick is too young, kept for the kitchen or without a free bottle, the carte has no such section and Tonight doesn't offer its bottle. Its card says so, and it comes back by itself once it has a bottle to sell. If its last open wine is still offered by the glass, that row stays first, with the badge.
-- A pick that is waiting its turn reads "On the list", on its card and in the register, and isn't under "Left off". It still waits, in the other sections and in the forecast, however much of it is sold, unless she puts it first.
+- A pick that is waiting its turn reads "On the list", on its card and in the register, and isn't under "Left off". Selling it doesn't move it ahead in the other sections or in the forecast. As with any vintage, it does go first by the glass and in the forecast once it's down to its open wine.
 - Picking or clearing it changes no count, no reservation and no vintage's turn. Clearing is refused if another tab has just changed the pick.
 
 ### Where the brief is silent
