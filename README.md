@@ -29,53 +29,55 @@ Ctrl+Z undoes up to 30 changes, until the page is reloaded or another tab change
 
 ### What's proved
 
-**The list never has a vintage that is too young, gone, wholly reserved or kept for the kitchen.**
+These proofs are about the rules, and not the screens. What a screen draws is only tested, and so are the day, the bottle and the amount that it gives the rules. The proofs assume that no two vintages share an id, which is tested too.
 
-- A line by the bottle has a sealed bottle that no party holds, and a line by the glass has a whole glass of unreserved wine that isn't tired. Each has the name, a vintage and the price of a wine in the book.
-- Apart from the coup de cœur, a wine that has such a bottle in a ready vintage that isn't kept gets one line. So does one that has such a glass, if it has a price by the glass.
-- Tonight's offers have no vintage that is too young, gone, wholly reserved or kept either, and no glass of one that has only tired wine to pour, given that no two vintages of a wine share an id. They include each wine's lines of the list, and a glass of whatever she is told to push.
-- The proof is for whatever day the rules are given. That a screen gives them today's is only tested.
+A *kept* vintage is one that she has set aside for the kitchen. A *tired* bottle has been open for longer than its wine keeps. A *free* bottle is sealed, and no party holds it.
+
+**The list never has a vintage that is too young, gone, wholly reserved or kept.**
+
+- A line by the bottle has a free bottle, and a line by the glass has a whole glass of unreserved wine that isn't tired. Each has the name, a vintage and the price of a wine in the book.
+- A wine with a free bottle of a ready vintage that isn't kept gets one line by the bottle, not counting the coup de cœur. If it has a price by the glass and such a glass to pour, it gets one line by the glass. Which of its vintages is chosen is only tested.
+- Tonight offers no vintage that is too young, gone, wholly reserved or kept, and no glass of one that has only tired wine to pour. It offers each wine's lines of the list, and a glass of whatever she is told to push.
 
 **There is never more than one coup de cœur, and picking or clearing it changes nothing else.**
 
-- The book has room for only one. Picking or clearing leaves all the rest of the book as it was, including each count, reservation and turn.
-- It has a line on the carte just when it's ready, isn't kept and has a sealed bottle that no party holds. That line has its wine and its bottle's price. It then reads "On the list", and Tonight offers its bottle.
-- Its row on Tonight is the first, and is its only one, given that no two vintages share an id. It has a glass only if the list has one, or she is told to push it.
-- Selling a vintage out of turn, as the pick may be, doesn't change which is in service.
+- Picking or clearing leaves every count, reservation and turn as it was.
+- The pick heads the carte exactly when it's ready, isn't kept and has a free bottle. Its line has its own wine and its bottle's price. It then reads "On the list", and Tonight offers its bottle.
+- It has at most one row on Tonight, and that row is first. It has a glass only if the list has one, or she is told to push it.
+- Selling it out of turn doesn't mark it as the vintage to serve first. That the list and the forecast then keep their order is only tested. They don't if the sale leaves it with only open wine, which goes first by the glass and in the forecast.
 
 **The kitchen's wine is never sold, poured or reserved.**
 
-- While a vintage is kept, nothing is poured from it, no more of it is reserved, and the only bottles that are sold come out of a party's. That is proved of every way to change its stock, and will be of any that's added.
-- A pour leaves each bottle as it was that is tired by its own wine's days. The compiler refuses any other way to draw wine.
-- Unless she picks the bottle, cooking takes no good wine from a stock while it has tired wine. That it goes by the wine's own days, and which bottle of several goes first, are only tested.
+- While a vintage is kept, none of it is poured, no more of it is reserved, and only a party's bottles of it are sold.
+- A pour never takes from a tired bottle.
+- Unless she picks the bottle, cooking uses up a vintage's tired wine before its good wine. That it goes by the right number of days for that wine, and which bottle of several goes first, are only tested.
 - Keeping, giving back and tasting change no vintage's bottles, milliliters or reservations, and no line of the daybook.
-- The kitchen's rows are just the vintages with wine that is neither a party's nor the dining room's, and each has that many milliliters. Their order, and each style's total and days, are only tested.
+- The kitchen's rows list the wine that is neither a party's nor the dining room's, all of it and to the milliliter. Their order, and each style's total and days, are only tested.
 
 **Every opened bottle is accounted for.**
 
-- Its milliliters poured, cooked, discarded and left always add up to its size, and none is negative. Every bottle received is sealed, sold, lost or opened.
-- Drawing wine adds exactly that much to one total of one vintage. Its other two totals, and every other vintage's opened bottles, stay as they were. A draw is refused only if the wine isn't there, or if it would pour the kitchen's. It opens no more bottles than it needs, given that a pour passes over tired ones.
+- Its milliliters poured, cooked, discarded and left always add up to its size, and none is negative. Every bottle received is sealed, sold, lost or opened. That the daybook has the same figures is only tested.
+- Pouring, cooking or discarding adds exactly that amount to the right total of that vintage. Its other two totals, and every other vintage's opened bottles, stay as they were.
+- None of the three opens more bottles than it needs, given that a pour passes over tired ones. Each is refused only if the wine isn't there or is a party's, or if it would pour the kitchen's.
 - Deliveries, sales, moves, counts, parties, and adding or editing wines, vintages and bins leave every opened bottle exactly as it was. Removing a wine or a vintage leaves the others' as they were.
-- No change that a screen makes by `book.change` drops a vintage or an opened bottle, or lowers a vintage's sales or one of a bottle's three totals. That is proved for each button and form, and will be for any that's added.
-- The changes that go around it are undo and redo, restoring a backup, starting an empty book, and removing a wine or a vintage. The compiler refuses a new way to save the book.
+- No button or form drops a vintage or an opened bottle, or lowers what was sold, poured, cooked or discarded. The only exceptions are undo and redo, restoring a backup, starting an empty book, and removing a wine or a vintage. A button that's added later has to pass the same proof.
 
-**No removal loses an opened bottle or a sale.**
+**Removing a wine or a vintage never loses an opened bottle or a sale.**
 
-- A vintage with either is left just as it was, and a line leaves the daybook only if it's about a vintage with neither. The compiler refuses any other caller of the function that takes lines out.
-- A wine or a vintage that is in the book is refused for no other reason.
-- A removal comes only after she has said yes. That a refusal comes without asking is only tested.
+- A vintage with either is left just as it was, and so are its lines in the daybook. A removal is refused for no other reason.
+- A removal comes only after she has said yes. That she is also asked before a backup or an empty book replaces everything is only tested.
 
 **A projection uses up one vintage before it starts the next.**
 
-- Each wine's forecast has every vintage that isn't kept and has a free bottle or a glass of good open wine, and no other. It has all of that vintage's unreserved wine, open or sealed, apart from what is tired. It has its drinking window too.
+- A wine's forecast has exactly the vintages that aren't kept and have a free bottle or a glass of good open wine. It has each one's drinking window, and all of its unreserved wine that isn't tired.
 - If the wine is selling, each of those is served once, for just as long as it lasts at the pace, and not before today or before it is ready. No day is left empty while one is ready and waiting.
-- The pace, and which of several ready vintages goes first, are only tested.
+- The pace, and which of several ready vintages goes first, are only tested. So are the warnings of gaps and fading bottles, and the advice on what to push.
 
-**Parties never hold more bottles of a vintage than are sealed.** In a vintage's stock, only reserving, freeing and settling change what a party holds, and they leave the other parties' bottles alone.
+**Parties never hold more bottles of a vintage than are sealed.** Only reserving, freeing and settling change what a party holds of a vintage, and they leave the other parties' bottles alone.
 
-**Wines of one name and different styles get different titles.** The wines that are picked out to have their style are just those whose name is there in another style too. Two whose names are typed alike never get the same title for a year, either for her or under "Au verre". The titles' wording, that other wines go without a style, and that the screens use this book's titles are only tested.
+**Wines of one name and different styles get different titles.** If their names are typed alike, their vintages of one year never read the same, either for her or under "Au verre". Two growers' wines of one name and style still can. The titles' wording, and that other wines go without a style, are only tested.
 
-These claims are in site/src/rules, apart from those about saying yes and about who may save, which are in app.stet and rest on Stet's experimental model of a page. They are for calls that return. No claim covers what a screen draws, or which bottle and amount a button passes on.
+The claims are in site/src/rules. Those about saying yes, and about which code may change or save the book, are in site/src/app.stet and rest on Stet's experimental model of a page. No claim covers a call that panics or never ends.
 
 ### What's checked as it runs
 
