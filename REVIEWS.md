@@ -32,3 +32,35 @@ README.md allows each of these, and I saw each one.
 - **Two growers' wines of one name can't be told apart when a party is settled.** With Jamet's and Rostaing's Côte-Rôtie 2019, the form has two fields that both read "Côte-Rôtie 2019, of 3". A swap sells the wrong grower's bottles. The form for reserving does name the grower.
 - **Two NV vintages of a wine have the same name.** If the waiting one is the pick, the carte prints that name twice, at €130 in the frame and €120 below, and Tonight has two rows with it.
 - **Correcting the count mends only sealed bottles.** After a reload, nothing takes back a mistaken "Discard the rest", which is one press and doesn't ask. The wine that is still in that bottle can't be recorded as poured.
+
+## January 9, 2027, a second look, at f49d6c9
+
+The code is as it was for the review above, so its findings are still open. I drove the built site in Chromium, where that review hadn't: repeated taps on a phone and a tablet, the searches, the daybook's tables and CSV, the pace's slider with Ctrl+K and Back, the region field, odd years and milliliters, a clock that goes back, and a saved book cut short. With 100 wines and five years of service, every screen opened in under 0.2 s, and the CSV had all 22,200 lines. I also made about 1,100 random steps in three runs, each over four months or more, and checked the carte, the bins and the daybook against the stock after every step, with a model of my own.
+
+I found no panic and no proved rule broken. There are three more bugs.
+
+### 1. On a phone or an upright tablet, a second tap on "Bottle" can undo the first sale
+
+- **Input.** Open the sample on March 1, 2027, on a touch screen of 768 × 1024, and don't scroll. A table orders two bottles of Côtes du Rhône 2025, so tap its "Bottle", and tap the same spot a second later.
+- **Right answer.** "Sold today" is 2 bottles, with 447 in the cellar, as it is with a mouse at 1280 × 900. README.md has a bottle sold "with one press".
+- **What it did.** "Sold today" is 0 bottles, with 449 in the cellar, and no message is left. The first sale's toast puts its "Undo" just where "Bottle" was. A wait of four seconds ends the same way. After only 0.4 s the second tap does nothing, and one bottle is recorded. At 390 × 844, it happens to a row that is scrolled to just above the bottom bar.
+
+### 2. Tonight's rows jump when the warning goes, so the next glass is recorded against another wine
+
+- **Input.** On December 2, 2027, start an empty book on the same tablet. Add Chinon at €8 a glass, with 7 bottles of the 2020 (2021 through 2027). Then add Morgon and Fleurie at €9 a glass, each with 24 of the 2023 (2024 through 2033). Tonight says to push the Chinon. Tap its "Glass" eight times, a second apart, in the same spot.
+- **Right answer.** The daybook has 960 ml of Chinon poured.
+- **What it did.** It has 840 ml of Chinon and 120 ml of Morgon, and a bottle of Morgon is down as opened. The seventh glass ends the warning, and the rows move up by 83 px. The toast does name the Morgon. At 1024 × 768 and at 1280 × 900, the eighth press missed the button, and nothing was recorded.
+
+### 3. Cooking with a vintage that is too young inflates the pace, and hides the warning that it will fade
+
+- **Input.** On September 1, 2027, add Mâcon with a guess of 6 bottles a month. Give it 180 bottles of the 2026, best in 2028 alone, and don't keep it for the kitchen. Cook a bottle that day and every third day after it, through November 21. Look on November 22.
+- **Right answer.** README.md takes the pace over the days that a wine was "ready, in stock and not wholly reserved". There were none, so her guess stands, and "79 bottles will be left at the end of 2028", as the page said on November 21. Even at the 10 bottles a month that she really used, 30 will be left.
+- **What it did.** "At 30 bottles a month. That is what went in the last 28 days that it was there to serve", while the card reads "Too young". Then "No bottle is set to outlast its best years", and Tonight's warning is gone.
+
+### For the owner to decide
+
+README.md allows each of these, and I saw each one.
+
+- **Correcting the count doesn't take a mistaken sale out of the pace.** On September 1, 2027, enter 36 bottles of a Bandol that is best through 2027, and record a sale of 22 in place of 2. Correct the count to 34 the next day. On October 1 the pace is 22 a month, and the wine "runs out around Nov 17", so she would order more. Without the slip, she is warned that 28 bottles will fade.
+- **Wine that tires isn't in the pace until she cooks or discards it.** Pour one glass a week from 12 bottles, from March 1, 2027, and leave each tired bottle for the kitchen. Every glass opens a bottle, so the last goes on May 17. But on April 26, with 4 bottles left, the forecast has "now – Oct 2027" and "There is no gap in sight."
+- **Tonight's search wants the words just as they stand.** In the sample, "Morgon 2021", "Chinon 2018" and "Saint Julien" each get "Nothing on the list has that name", though all three are on it. The search under Wines finds both "Morgon 2021" and "Saint Julien".
