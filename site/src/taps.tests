@@ -7,11 +7,17 @@ data Screen { width: Int, height: Int, is_touch: Bool = true }
 
 const tablet = Screen { width: 768, height: 1024 }
 const phone = Screen { width: 390, height: 844 }
+const small_phone = Screen { width: 360, height: 640 }
+const phone_on_its_side = Screen { width: 844, height: 390 }
+const desk = Screen { width: 1280, height: 900, is_touch: false }
+
+fn each_screen() -> Screen { each(tablet, phone, small_phone, phone_on_its_side, desk) }
 
 fn open_sample(screen: Screen) -> BrowserTab {
   tab = open_blank_tab()
   if screen.is_touch { tab.add_touch_screen() }
   tab.resize(screen.width, screen.height)
+  tab.set_frame_rate(5)
   tab.visit("/")
   tab
 }
@@ -54,4 +60,59 @@ test "two taps on one spot sell two bottles, and the message's Undo takes back o
   wait(1s)
   tap_at(tab, tab.bounding_box(css(undo)))
   expect figures(tab) == ["448 bottles", "1 bottle", "0 ml"]
+}
+
+fn is_clear_of_messages(tab: BrowserTab, spot: BoundingBox) -> Bool {
+  tab.bounding_boxes(css(".toast")).all(message => not message.overlaps(spot))
+}
+
+// These are near the top, in the middle and near the bottom of what lies between the bars.
+fn heights_on(screen: Screen) -> List<F64> {
+  height = F64(screen.height)
+  [120.0, height / 2.0, height - 130.0, height - 80.0]
+}
+
+test "a message never covers the button that she pressed, wherever that is on the screen" {
+  set_time_limit(3m)
+  screen = each_screen()
+  tab = open_sample(screen)
+  for (address, button) in [
+    ("/", "Pour a glass of Côtes du Rhône 2025"),
+    ("/", "Still good: Bandol Rosé 2024"),
+    ("/", "Discard the rest of Sauternes 2016"),
+    ("/forecast", css(".glasses li:first-child button")),
+  ] {
+    tab.visit(address)
+    for at, bottom in heights_on(screen) {
+      spot = scroll_to(tab, button, bottom)
+      if at == 2 { tab.press_in(button, "enter") } else { tap_at(tab, spot) }
+      wait(500ms)
+      expect is_clear_of_messages(tab, spot)
+      tab.click(css(undo))
+      wait(4s)
+    }
+  }
+}
+
+const serving_buttons = ".offers button:not(.icon)"
+
+test "after taps on several rows, no message covers any of them, and no Undo covers any row's" {
+  set_time_limit(3m)
+  (screen, is_upward) = (each_screen(), each(false, true))
+  tab = open_sample(screen)
+  _ = scroll_to(tab, "Sell a bottle of Côtes du Rhône 2025", F64(screen.height) - 80.0)
+  buttons = tab.bounding_boxes(css(".offers [aria-label^=Sell]"))
+  var in_view = buttons.filter(it => 70.0 < it.y < F64(screen.height) - 110.0)
+  if is_upward { in_view.reverse() }
+  var tapped = List<BoundingBox>()
+  for spot in in_view + in_view {
+    // She can only aim at a button that she sees.
+    if not tapped.is_empty() and not is_clear_of_messages(tab, spot) { continue }
+    tap_at(tab, spot)
+    tapped.push(spot)
+    wait(400ms)
+    expect tapped[max(0, tapped.size - 6)..].all(it => is_clear_of_messages(tab, it))
+    undo_box = tab.bounding_box(css(undo))
+    expect tab.bounding_boxes(css(serving_buttons)).all(it => not it.overlaps(undo_box))
+  }
 }
