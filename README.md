@@ -98,7 +98,13 @@ The claims are in site/src/rules. Those about saying yes, and about which code m
 - That the stock agrees with a plain tally, ids stay distinct, the coup de cœur stays until it's replaced, cleared or removed, whatever Tonight offers can be served and the backup can be restored, over random runs that also change the register.
 - That a wine with a namesake is named with its style, by reading the whole page after each press on a tour of the screens and their forms.
 - The screens' figures, lists, folds and timeline, against answers worked out by hand. So are the forms and the amounts that they offer, undo, backups and two tabs at once.
+- That a message keeps clear of the buttons that she pressed, in Chromium, on five sizes of screen. Its touch screens are emulated.
 - That a book or a backup that an earlier version saved opens with the same figures.
+
+### Tapping during service
+
+- **A message never appears over the button that she just pressed,** or over any that she pressed in the 3 seconds before. It's at the bottom left, and goes higher up if that is in the way. If the room that is left is too small for it, it scrolls.
+- On a phone it's as wide as the rows, so it may hide one that she hasn't just tapped. Its "Undo" is then on the left, clear of every "Glass" and "Bottle" on a screen at least 360 pixels wide.
 
 ### The kitchen's wine
 

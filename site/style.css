@@ -52,9 +52,14 @@ main section h2 { margin-bottom: 0.6rem }
 td:has(.row-link) { padding-block: 0.45rem }
 :root:has(:modal) { overflow: hidden }
 
-/* In the right-hand corner, a toast's Undo would land on the buttons that are pressed all evening. */
-@media (min-width: 60rem) {
-  .toasts { --toasts-inset: auto auto 4rem 1rem }
+/* messages.stet gives the messages their place, and they shrink to stay in it. */
+.toasts { --toasts-inset: auto auto var(--offset) var(--left); display: flex; flex-direction: column }
+.toasts.high { --toasts-inset: var(--offset) auto auto var(--left) }
+.toast { min-height: 0; overflow: auto }
+
+/* On a phone, a message is as wide as the rows, and Undo keeps out of their buttons' columns. */
+@media (max-width: 45rem) {
+  .toast button:not([aria-label]) { order: -1 }
 }
 
 @media print {

@@ -3,7 +3,7 @@ import locale
 import storage
 import time { Date }
 import extra/undo
-import widgets/toasts
+import ./messages
 import ./rules/accounts
 import ./rules/cellar { Cellar }
 import ./rules/ids { VintageId, WineId }
@@ -97,13 +97,13 @@ pub fn replace_with(summary: Str, other: Cellar) {
   take_step(summary, (cellar, _) => cellar = other) catch refusal { show_refusal(refusal) }
 }
 
-pub fn show_refusal(refusal: Refusal) { toasts.show(refusal.message(), kind: :error) }
+pub fn show_refusal(refusal: Refusal) { messages.show_error(refusal.message()) }
 
 // Only the latest change has a toast, so its Undo can't take back some other change.
 action announce(summary: Text) {
   restart if running
 
-  if await toasts.show_with_button(summary, "Undo", duration: 6s) { step_back() }
+  if await messages.show_with_undo(summary) { step_back() }
 }
 
 // The history is of the book that this tab shows, and another tab may have saved since.

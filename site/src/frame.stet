@@ -2,15 +2,15 @@
 import icons { Icon }
 import router
 import widgets/dialog
-import widgets/toasts
 import widgets/tooltips
 import ./book
 import ./commands
 import ./forms/dialogs
 import ./forms/open_form { OpenForm }
+import ./messages { Messages }
 
 pub view Frame(children: view()) {
-  <div class="shell side" on.keydown={commands.press(event)}>
+  <div class="shell side" on.keydown={commands.press(event)} on.mousedown={messages.note_pointer()}>
     <header class="screen-only dark">
       <a class="brand" href="/"><Icon name={icons.wine}/>"Cellar Book"</a>
       <nav aria-label="Sections">
@@ -35,7 +35,7 @@ pub view Frame(children: view()) {
     <OpenForm/>
     <commands.WineFinder/>
     <dialog.ConfirmDialog/>
-    <toasts.ToastList class="screen-only"/>
+    <Messages/>
     <tooltips.Tooltips/>
   </div>
 }
