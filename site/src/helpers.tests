@@ -108,6 +108,9 @@ pub fn cellar_with_a_kept_chinon(has_successor: Bool) -> Cellar {
   cellar
 }
 
+// Lets whole days pass, which is quick while the tab is blank.
+pub fn wait_until(later: Str) { wait(24h * time.days_between(today, day(later))) }
+
 pub fn open_with(cellar: Cellar, address: Str) -> BrowserTab { load(open_tab(address), cellar) }
 
 // Opens the small cellar at ten to midnight on December 31, 2027, in Paris or in New York, where
@@ -124,7 +127,7 @@ pub fn open_on_new_years_eve(address: Str) -> BrowserTab {
   load(tab, cellar)
 }
 
-fn load(tab: BrowserTab, cellar: Cellar) -> BrowserTab {
+pub fn load(tab: BrowserTab, cellar: Cellar) -> BrowserTab {
   tab.store(:unsent, "cellar", json.encode(cellar))
   tab.reload()
   tab

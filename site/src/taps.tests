@@ -1,5 +1,9 @@
 // Taps in quick succession, in a real browser, where what is under her finger decides what happens.
 import test_tabs { BoundingBox, BrowserTab, css, open_blank_tab, wait }
+import ./helpers { cellar_of, lay_down, load, wait_until }
+import ./rules/cellar { Cellar }
+import ./rules/fixtures { day }
+import ./rules/wine { Details }
 
 with test_tabs
 
@@ -13,10 +17,11 @@ const desk = Screen { width: 1280, height: 900, is_touch: false }
 
 fn each_screen() -> Screen { each(tablet, phone, small_phone, phone_on_its_side, desk) }
 
-fn open_sample(screen: Screen) -> BrowserTab {
+fn open_sample(screen: Screen, on_day: Str = "2027-03-01") -> BrowserTab {
   tab = open_blank_tab()
   if screen.is_touch { tab.add_touch_screen() }
   tab.resize(screen.width, screen.height)
+  wait_until(on_day)
   tab.set_frame_rate(5)
   tab.visit("/")
   tab
@@ -115,4 +120,54 @@ test "after taps on several rows, no message covers any of them, and no Undo cov
     undo_box = tab.bounding_box(css(undo))
     expect tab.bounding_boxes(css(serving_buttons)).all(it => not it.overlaps(undo_box))
   }
+}
+
+test "eight taps on one Glass pour eight glasses of it, though the seventh ends the warning" {
+  set_time_limit(2m)
+  var cellar = cellar_of(Details { name: "Chinon", glass_price: 8 })
+  lay_down(edit cellar, 2020, (2021, 2027), 40, 7, on_day: day("2027-12-02"))
+  for name in ["Morgon", "Fleurie"] {
+    _ = cellar.add_wine(Details { name, glass_price: 9 })
+    lay_down(edit cellar, 2023, (2024, 2033), 40, 24, on_day: day("2027-12-02"))
+  }
+
+  tab = load(open_sample(each(tablet, desk), on_day: "2027-12-02"), cellar)
+  expect tab.has_text(css("aside"), "Push Chinon 2020 by the glass tonight.")
+  spot = tab.bounding_box("Pour a glass of Chinon 2020")
+  for _ in 0..8 {
+    tap_at(tab, spot)
+    wait(1s)
+  }
+
+  expect tab.count(css("aside")) == 0
+  expect figures(tab) == ["53 bottles", "0 bottles", "960 ml"]
+  expect tab.texts(css(".open-bottles strong")) == ["Chinon 2020"]
+}
+
+fn cellar_with_a_last_chinon(has_successor: Bool) -> Cellar {
+  var cellar = cellar_of(Details { name: "Chinon" })
+  lay_down(edit cellar, 2023, (2024, 2033), 40, 1)
+  if has_successor { lay_down(edit cellar, 2024, (2025, 2034), 40, 12) }
+  for name in ["Fleurie", "Morgon"] {
+    _ = cellar.add_wine(Details { name })
+    lay_down(edit cellar, 2023, (2024, 2033), 40, 24)
+  }
+
+  cellar
+}
+
+test "a second tap after the last bottle sells nothing, and a successor is there 4 seconds later" {
+  set_time_limit(2m)
+  has_successor = each(false, true)
+  tab = load(open_sample(tablet), cellar_with_a_last_chinon(has_successor))
+  spot = tab.bounding_box("Sell a bottle of Chinon 2023")
+  tap_at(tab, spot)
+  wait(1s)
+  tap_at(tab, spot)
+  expect figures(tab)
+    == [if has_successor { "60 bottles" } else { "48 bottles" }, "1 bottle", "0 ml"]
+  wait(4s)
+  tap_at(tab, spot)
+  next = if has_successor { "Chinon 2024" } else { "Fleurie 2023" }
+  expect tab.texts(css(".toast"))[0].contains("Sold a bottle of {next}, from Rack.")
 }
