@@ -1,8 +1,12 @@
 // Taps in quick succession, in a real browser, where what is under her finger decides what happens.
+import json
 import test_tabs { BoundingBox, BrowserTab, css, open_blank_tab, wait }
 import ./helpers { cellar_of, lay_down, load, wait_until }
+import ./rules/backup { read_backup }
 import ./rules/cellar { Cellar }
-import ./rules/fixtures { day }
+import ./rules/journal { Entry }
+import ./rules/service
+import ./rules/fixtures { day, today }
 import ./rules/wine { Details }
 
 with test_tabs
@@ -170,4 +174,113 @@ test "a second tap after the last bottle sells nothing, and a successor is there
   tap_at(tab, spot)
   next = if has_successor { "Chinon 2024" } else { "Fleurie 2023" }
   expect tab.texts(css(".toast"))[0].contains("Sold a bottle of {next}, from Rack.")
+}
+
+// Within a few taps, each of these rows goes, changes its buttons, or rewrites the warning. Pouring
+// also lengthens a row's words, and lengthens or shortens the list of open bottles.
+fn cellar_on_the_brink() -> Cellar {
+  var cellar = cellar_of(Details { name: "Tavel", glass_size: 375, estimate: 1 })
+  lay_down(edit cellar, 2024, (2025, 2027), 30, 11)
+  producer = "Domaine des Trois Vents"
+  _ = cellar.add_wine(Details { name: "Morgon", producer, glass_size: 375, glass_price: 8 })
+  lay_down(edit cellar, 2020, (2022, 2029), 44, 1)
+  lay_down(edit cellar, 2022, (2024, 2031), 42, 12)
+  _ = cellar.add_wine(Details { name: "Fleurie", producer, glass_price: 9 })
+  lay_down(edit cellar, 2023, (2024, 2033), 40, 24)
+  _ = cellar.add_wine(Details { name: "Chinon", glass_size: 250, glass_price: 8 })
+  lay_down(edit cellar, 2023, (2024, 2033), 40, 2)
+  service.open_bottle(edit cellar, today, cellar.wines[3].vintages[0].id)
+  cellar
+}
+
+// Returns what the daybook has as served, as "Sell a bottle of Morgon 2020" and the like.
+fn served(tab: BrowserTab) -> List<Text> {
+  saved = read_backup(tab.stored(:unsent, "cellar") else "") else panic("the book is saved")
+  saved.journal.entries.filter(it => it.movement != :delivered).map(it => button_for(saved, it))
+}
+
+fn button_for(cellar: Cellar, entry: Entry) -> Text {
+  wine = cellar.wine_of(entry.vintage) else panic("an entry's vintage is in the book")
+  year = wine.vintage(entry.vintage)?.name() else ""
+  "{if entry.movement == :sold { "Sell a bottle" } else { "Pour a glass" }} of {wine.details.name} {year}"
+}
+
+// A pressed button shrinks a little, about its middle.
+fn middle_of(box: BoundingBox) -> (F64, F64) {
+  ((box.x + box.width / 2.0).round(), (box.y + box.height / 2.0).round())
+}
+
+// Each is a button, and how many of four taps on it find something to serve.
+const brink_buttons: List<(Text, Int)> = [
+  ("Pour a glass of Tavel 2024", 2),
+  ("Sell a bottle of Tavel 2024", 4),
+  ("Pour a glass of Morgon 2020", 2),
+  ("Sell a bottle of Morgon 2020", 1),
+  ("Pour a glass of Fleurie 2023", 4),
+  ("Pour a glass of Chinon 2023", 4),
+  ("Sell a bottle of Chinon 2023", 1),
+]
+
+test "as long as she taps on, a spot serves what it first did or nothing, and no button moves" {
+  set_time_limit(3m)
+  tab = open_sample(each_screen())
+  for (button, servings) in brink_buttons {
+    _ = load(tab, cellar_on_the_brink())
+
+    // The page is scrolled to its end if the button can still be seen there.
+    spot = scroll_to(tab, button, 120.0)
+    bottle_buttons = tab.bounding_boxes(css(".offers [aria-label^=Sell]"))
+    var last_seen = figures(tab), changes = 0
+    for _ in 0..4 {
+      tap_at(tab, spot)
+      wait(2900ms)
+      expect served(tab) == [button]
+      expect tab.bounding_boxes(css(".offers [aria-label^=Sell]"))[..4].map(middle_of)
+        == bottle_buttons.map(middle_of)
+      changes += Int(figures(tab) != last_seen)
+      last_seen = figures(tab)
+    }
+
+    expect changes == servings
+  }
+}
+
+test "a spot holds through an alert that the book wasn't saved, or a change in another tab" {
+  set_time_limit(2m)
+  tab = load(open_sample(each(tablet, phone)), cellar_on_the_brink())
+  is_full = each(false, true)
+  tab.set_storage_full(is_full)
+  spot = scroll_to(tab, "Sell a bottle of Fleurie 2023", 700.0)
+  tap_at(tab, spot)
+  if is_full {
+    expect tab.count(css(".alert.danger")) == 1
+  } else {
+    var theirs = cellar_on_the_brink()
+    theirs.remove_wine(theirs.wines[0].id)
+    tab.store(:unsent, "cellar", json.encode(theirs))
+  }
+
+  wait(1s)
+  tap_at(tab, spot)
+  expect figures(tab)[1] == if is_full { "2 bottles" } else { "1 bottle" }
+  expect tab.has_text(css(".toast"), "Sold a bottle of Fleurie 2023")
+}
+
+test "the other rows answer at once, and each spot that she has tapped holds" {
+  set_time_limit(2m)
+  tab = load(open_sample(tablet), cellar_on_the_brink())
+  buttons: List<Text> = [
+    "Sell a bottle of Morgon 2020",
+    "Sell a bottle of Tavel 2024",
+    "Pour a glass of Fleurie 2023",
+  ]
+  spots = buttons.map(button => tab.bounding_box(button))
+  for spot in spots + spots {
+    tap_at(tab, spot)
+    wait(100ms)
+  }
+
+  expect served(tab) == buttons and figures(tab)[1..] == ["3 bottles", "240 ml"]
+  tab.tap("Sell a bottle of Morgon 2022")
+  expect served(tab) == buttons + ["Sell a bottle of Morgon 2022"]
 }
