@@ -38,6 +38,7 @@ A *kept* vintage is one that she has set aside for the kitchen. A *tired* bottle
 - A line by the bottle has a free bottle, and a line by the glass has a whole glass of unreserved wine that isn't tired. Each has the name, a vintage and the price of a wine in the book.
 - A wine with a free bottle of a ready vintage that isn't kept gets one line by the bottle, not counting the coup de cœur. If it has a price by the glass and such a glass to pour, it gets one line by the glass. Which of its vintages is chosen is only tested.
 - Tonight offers no vintage that is too young, gone, wholly reserved or kept, and no glass of one that has only tired wine to pour. It offers each wine's lines of the list, and a glass of whatever she is told to push.
+- While Tonight's rows are held for her next tap, each keeps its place in the order, its vintage and its buttons, and serves only what is still offered. Every vintage on offer has a row.
 
 **There is never more than one coup de cœur, and picking or clearing it changes nothing else.**
 
@@ -98,11 +99,14 @@ The claims are in site/src/rules. Those about saying yes, and about which code m
 - That the stock agrees with a plain tally, ids stay distinct, the coup de cœur stays until it's replaced, cleared or removed, whatever Tonight offers can be served and the backup can be restored, over random runs that also change the register.
 - That a wine with a namesake is named with its style, by reading the whole page after each press on a tour of the screens and their forms.
 - The screens' figures, lists, folds and timeline, against answers worked out by hand. So are the forms and the amounts that they offer, undo, backups and two tabs at once.
-- That a message keeps clear of the buttons that she pressed, in Chromium, on five sizes of screen. Its touch screens are emulated.
+- That a message keeps clear of the buttons that she pressed, and that no button moves for 3 seconds after a tap, in Chromium, on five sizes of screen. Its touch screens are emulated.
 - That a book or a backup that an earlier version saved opens with the same figures.
 
 ### Tapping during service
 
+- **For 3 seconds after each tap on "Glass" or "Bottle", that spot serves the same vintage in the same way,** or does nothing if that is no longer offered. A tap that does nothing starts the 3 seconds again too.
+- Meanwhile every row stays where it is, and answers at once. A finished row is dimmed, a new one such as a successor's comes last, and words that have grown may be cut short.
+- **That is the limit.** After 3 seconds without a tap the rows close up, and the same spot may be another wine's. They do so at once if she types in the search or leaves the screen. Scrolling or turning the screen moves them as usual.
 - **A message never appears over the button that she just pressed,** or over any that she pressed in the 3 seconds before. It's at the bottom left, and goes higher up if that is in the way. If the room that is left is too small for it, it scrolls.
 - On a phone it's as wide as the rows, so it may hide one that she hasn't just tapped. Its "Undo" is then on the left, clear of every "Glass" and "Bottle" on a screen at least 360 pixels wide.
 

@@ -142,6 +142,7 @@ test "a pick that is down to its open wine leaves the frame, and keeps its row w
   expect rows(tab)
     == ["Morgon 2021, Coup de cœur, Glass", "Chinon 2022, Bottle", "Morgon 2023, Bottle"]
   for _ in 0..5 { tab.click("Pour a glass of Morgon 2021") }
+  wait(3s)
   expect rows(tab) == ["Chinon 2022, Bottle", "Morgon 2023, Glass, Bottle"]
 }
 

@@ -8,8 +8,15 @@ import ./commands
 import ./forms/dialogs
 import ./forms/open_form { OpenForm }
 import ./messages { Messages }
+import ./stillness
 
 pub view Frame(children: view()) {
+  task release_on_leaving {
+    restart on router.url
+
+    stillness.release()
+  }
+
   <div class="shell side" on.keydown={commands.press(event)} on.mousedown={messages.note_pointer()}>
     <header class="screen-only dark">
       <a class="brand" href="/"><Icon name={icons.wine}/>"Cellar Book"</a>
@@ -28,7 +35,11 @@ pub view Frame(children: view()) {
       </nav>
       <Tools/>
     </header>
-    <main class="flow">
+    <main
+      class="flow"
+      class.held={stillness.layout is not none}
+      style.--height="{stillness.layout?.main_height else 0.0}px"
+    >
       <Banners/>
       children()
     </main>

@@ -10,8 +10,9 @@ import ../notes { glass_note }
 import ../parts/kitchen { ForTheKitchen }
 import ../parts/open_bottles { OpenBottles }
 import ../parts/wine_link { WineLink }
-import ../rules/offers { Offer, offers }
+import ../rules/offers { Offer, Row, offers, rows_around }
 import ../rules/service
+import ../stillness
 import ../wording { bin_name, bottles, milliliters }
 
 view Tonight() at "/" in Frame {
@@ -24,7 +25,22 @@ view Tonight() at "/" in Frame {
   </header>
   <Figures/>
   <Warning/>
-  <div class="service"><OnTheList/><div class="beside"><ForTheKitchen/><OpenBottles/></div></div>
+  <Service/>
+}
+
+view Service() {
+  live held = stillness.layout?.section
+
+  <div
+    class="service"
+    class.held={@held is not none}
+    style.--left="{@held?.x else 0.0}px"
+    style.--top="{@held?.y else 0.0}px"
+    style.--width="{@held?.width else 0.0}px"
+  >
+    <OnTheList/>
+    <div class="beside"><ForTheKitchen/><OpenBottles/></div>
+  </div>
 }
 
 view Figures() {
@@ -70,18 +86,25 @@ view OnTheList() {
   var search = ""
   live found = offers(book.outlooks, book.titles, book.coup_de_coeur)
     .filter(offer => text_search.contains("{offer.title} {offer.wine.producer}", @search.trim()))
+  live rows = rows_around(stillness.rows, @found)
 
   <section>
     <header>
       <h2>"On the list"</h2>
-      <input type="search" aria-label="Find a wine" placeholder="Find a wine" value={edit @search}/>
+      <input
+        type="search"
+        aria-label="Find a wine"
+        placeholder="Find a wine"
+        value={edit @search}
+        on.input={stillness.release()}
+      />
     </header>
     <ul class="offers" tabindex="-1">
-      for offer in @found key offer.vintage.id {
-        <OfferRow offer={offer}/>
+      for row in @rows key row.offer.vintage.id {
+        <OfferRow row={row} on.tap={stillness.hold(@rows)}/>
       }
     </ul>
-    if @found.is_empty() {
+    if @rows.is_empty() {
       <p class="empty">
         if @search.is_blank() {
           "No wine is ready to serve yet."
@@ -93,55 +116,88 @@ view OnTheList() {
   </section>
 }
 
-view OfferRow(offer: Offer) {
-  live stock = offer.vintage.stock
+view OfferRow(row: Row, on.tap) {
+  live offer = row.offer
+  live is_offered = @offer.has_bottle or @offer.has_glass
+  live size = stillness.layout?.sizes.get(@offer.vintage.id)
 
   fn sell_bottle() {
-    (id, bin) = (offer.vintage.id, @stock.usual_bin() else return)
+    (id, bin) = (@offer.vintage.id, @offer.vintage.stock.usual_bin() else return)
     book.record(
-      "Sold a bottle of {offer.title}, from {bin_name(book.cellar, bin)}.",
+      "Sold a bottle of {@offer.title}, from {bin_name(book.cellar, bin)}.",
       (cellar, today) => { service.sell(edit cellar, today, id, bin, 1) },
     )
   }
 
   fn pour_glass() {
-    (id, ml) = (offer.vintage.id, offer.wine.glass_size)
-    book.record("Poured a glass of {offer.title}.", (cellar, today) => {
+    (id, ml) = (@offer.vintage.id, @offer.wine.glass_size)
+    book.record("Poured a glass of {@offer.title}.", (cellar, today) => {
       service.draw(edit cellar, today, id, :poured, ml)
     })
   }
 
-  <li>
-    <span class="dot wine-{offer.wine.style.name}"></span>
+  <li
+    id={stillness.row_id(row)}
+    class.held={@size is not none}
+    style.--words-height="{@size?.words_height else 0.0}px"
+    style.--buttons-width="{@size?.buttons_width else 0.0}px"
+  >
+    <span class="dot wine-{@offer.wine.style.name}"></span>
     <div class="what">
-      <strong><WineLink wine={offer.wine_id}>{offer.title}</WineLink></strong>
-      if offer.is_picked { " " <span class="badge primary">"Coup de cœur"</span> }
-      if offer.is_pushed { " " <span class="badge warning">"Push"</span> }
-      <small>{whereabouts(offer, book.today)}</small>
+      <strong><WineLink wine={@offer.wine_id}>{@offer.title}</WineLink></strong>
+      if @offer.is_picked { " " <span class="badge primary">"Coup de cœur"</span> }
+      if @offer.is_pushed { " " <span class="badge warning">"Push"</span> }
+      <small>
+        if @is_offered { {whereabouts(@offer, book.today)} } else { "No longer offered" }
+      </small>
     </div>
     <div class="buttons">
-      if offer.has_glass {
-        <button aria-label="Pour a glass of {offer.title}" on.click={pour_glass()}>
+      if row.shows_glass {
+        <ServeButton
+          aria-label="Pour a glass of {@offer.title}"
+          can_serve={@offer.has_glass}
+          on.tap={on.tap()}
+          on.serve={pour_glass()}
+        >
           <Icon name={icons.wine}/>"Glass"
-        </button>
+        </ServeButton>
       }
-      <button
-        aria-label="Sell a bottle of {offer.title}"
-        disabled={not offer.has_bottle}
-        on.click={sell_bottle()}
+      <ServeButton
+        aria-label="Sell a bottle of {@offer.title}"
+        can_serve={@offer.has_bottle}
+        on.tap={on.tap()}
+        on.serve={sell_bottle()}
       >
         <Icon name={icons.bottle_wine}/>"Bottle"
-      </button>
+      </ServeButton>
       <button
         class="ghost icon"
-        aria-label="Send {offer.title} to the kitchen"
+        aria-label="Send {@offer.title} to the kitchen"
         data-tip="Send to the kitchen"
-        on.click={dialogs.show(:vintage(offer.vintage.id, :draw(:cooked)))}
+        disabled={not @is_offered}
+        on.click={dialogs.show(:vintage(@offer.vintage.id, :draw(:cooked)))}
       >
         <Icon name={icons.cooking_pot}/>
       </button>
     </div>
   </li>
+}
+
+// While the rows are held, a button with nothing to serve still hears a tap, and holds them longer.
+// So does a finger that has come down and not yet lifted.
+view ServeButton(can_serve: Bool, on.tap, on.serve, children: view(), ...button) {
+  <button
+    disabled={not can_serve and stillness.layout is none}
+    aria-disabled={not can_serve}
+    on.pointerdown={on.tap()}
+    on.click={
+      on.tap()
+      if can_serve { on.serve() }
+    }
+    ...
+  >
+    children()
+  </button>
 }
 
 fn whereabouts(offer: Offer, today: Date) -> Text {

@@ -29,6 +29,26 @@ test "the successor takes over the bottle first, and the glass once the last bot
   expect tab.texts(css(".carte .name")) == ["Morgon 2020", "Tavel 2024", "Morgon 2022"]
   tab.back()
   for _ in 0..5 { tab.click("Pour a glass of Morgon 2020") }
+  wait(3s)
+  expect tab.texts(css(".offers strong")) == ["Tavel 2024", "Morgon 2022"]
+}
+
+test "a finished row stays for 3 seconds, or until she searches or leaves the screen" {
+  tab = open_cellar("/")
+  for _ in 0..2 { tab.click("Sell a bottle of Morgon 2020") }
+  wait(2900ms)
+  expect tab.texts(css(".offers .what"))[1..]
+    == ["Morgon 2020 No longer offered", "Morgon 2022 Duval · 12 free, next from Rack"]
+  expect ["Pour a glass", "Sell a bottle"].all(it => tab.is_disabled("{it} of Morgon 2020"))
+  match each("waits", "searches", "leaves") {
+    "waits" => wait(100ms)
+    "searches" => tab.type("Find a wine", "2")
+    else => {
+      tab.click("List")
+      tab.back()
+    }
+  }
+
   expect tab.texts(css(".offers strong")) == ["Tavel 2024", "Morgon 2022"]
 }
 
@@ -56,6 +76,7 @@ test "two tabs add to the same book, and neither undoes the other's work" {
   kitchen = open_tab("/")
   bar.click("Sell a bottle of Morgon 2020")
   kitchen.click("Sell a bottle of Morgon 2020")
+  wait(3s)
   expect bar.texts(css(".offers strong")) == ["Tavel 2024", "Morgon 2022"]
   expect bar.is_disabled("Undo the last change")
   expect bar.count(css(".toast")) == 0 and kitchen.count(css(".toast")) == 1
@@ -99,6 +120,7 @@ test "so can a last open bottle that she is told to push, though it isn't on the
   expect tab.texts(css(".what:has(.badge) strong")) == ["Tavel 2023"]
   expect tab.is_disabled("Sell a bottle of Tavel 2023")
   for _ in 0..3 { tab.click("Pour a glass of Tavel 2023") }
+  wait(3s)
   expect tab.texts(css(".offers strong")) == ["Tavel 2024", "Morgon 2020"]
   expect tab.texts(css(".what:has(.badge) strong")) == ["Tavel 2024"]
 }
