@@ -1,6 +1,7 @@
 import messages
 import ./rules/fixtures { morgon, today, vintage_of }
 import ./rules/pace { Pace, Usage }
+import ./rules/wine { Vintage, Wine }
 
 test "a wine with no successor is flagged from 90 days before it runs out"
     with Intl = messages.English {} {
@@ -14,4 +15,42 @@ test "a wine with no successor is flagged from 90 days before it runs out"
   expect gap_notes(Outlook(wine, Usage { ml: 0, days: 0 }, pace, today), titles)
       .map(note => note.text)
     == ["It runs out around May 30, with no vintage to follow."]
+}
+
+type Few = Int where 0 <= it <= 3
+
+// A vintage with no `dozens` is down to the open wine of its last bottle.
+data Drawn { wait: Few, span: Few, dozens: Few }
+type SomeDrawn = List<Drawn> where it.size <= 4
+
+fn outlook_from(drawn: SomeDrawn, in_service: Few, bottles_a_month: Few) -> Outlook {
+  var wine = Wine { ..morgon([]), in_service: VintageId(2000 + in_service) }
+  for i, it in drawn {
+    from = [2026, 2027, 2027, 2028][it.wait]
+    var vintage = vintage_of(2000 + i, from, from + it.span, max(1, 12 * it.dozens))
+    if it.dozens == 0 { vintage.stock.draw(:poured, 120, 3, today) }
+    wine.vintages.push(vintage)
+  }
+
+  pace = Pace { ml_a_month: bottles_a_month * 750, is_estimate: true }
+  Outlook(wine, Usage { ml: 0, days: 0 }, pace, today)
+}
+
+// These are ready, fade by the end of 2028, and won't be finished by then.
+fn at_risk(outlook: Outlook) -> List<Vintage> {
+  outlook.wine.vintages.filter(it => {
+    it.window.from <= 2027 <= it.window.through <= 2028 and outlook.outlasting(it.id) > 0
+  })
+}
+
+test "an elder is never called a successor" (
+  drawn: SomeDrawn,
+  in_service: Few,
+  bottles_a_month: Few,
+) with Intl = messages.English {} {
+  outlook = outlook_from(drawn, in_service, bottles_a_month)
+  note = glass_note(outlook, Titles([outlook.wine.details])) else return
+  if note.text.contains("successor") {
+    expect at_risk(outlook).all(it => "Morgon {it.name()}" > note.title)
+  }
 }

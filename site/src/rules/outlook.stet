@@ -146,10 +146,35 @@ pub data Suggestion {
   fades: Int,
 }
 
+// The advice is there to save such a vintage, which is ready and won't be finished in time.
+spec fn is_at_risk(outlook: Outlook, vintage: Vintage) -> Bool {
+  today = outlook.today
+  vintage.window.from <= today.year <= vintage.window.through
+    and vintage.window.first_day_past() <= today.day_number() + days_of_notice
+    and outlook.outlasting(vintage.id) > 0
+}
+
+// Open wine always goes first, so only a vintage with free bottles can be made to wait.
+spec fn could_wait_for_one_at_risk(outlook: Outlook, pushed: Vintage) -> Bool {
+  unreserved_bottles(pushed.stock) > 0 and any other in outlook.wine.vintages {
+    is_at_risk(outlook, other)
+      and other.window.through < pushed.window.through
+      and ml_for_guests(other.stock, outlook.wine.details.keeps_days, outlook.today)
+        >= outlook.wine.details.glass_size
+  }
+}
+
 pub fn Outlook.suggestion(self) -> Suggestion? {
   claim if result is some(suggested) {
     any it in @wine.vintages {
       it.id == suggested.vintage and can_pour(@wine.details, it, @today)
+    }
+  }
+
+  // She is never told to push a vintage to save one that fades sooner and could go ahead of it.
+  claim if result is some(suggested) {
+    any it in @wine.vintages {
+      it.id == suggested.vintage and not could_wait_for_one_at_risk(self, it)
     }
   }
 
