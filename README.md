@@ -17,7 +17,7 @@ The first visit opens a sample cellar. When you have looked around, press **Star
 |-|-|
 | Tonight | Sell a bottle or pour a glass with one press, cook with the kitchen's wine, and see what is open. A tired bottle has "Still good". |
 | List | Print the carte des vins, headed by the coup de cœur. Beside it is each vintage that was left off, and why, with those that are gone folded away. |
-| Forecast | A timeline of every wine, with fading bottles, gaps, and what to pour by the glass. A faded vintage can be kept for the kitchen from here. |
+| Forecast | A timeline of every wine, with fading bottles, gaps, and what to pour by the glass. A faded vintage can be kept for the kitchen from here, and a waiting one served first. |
 | Wines | The register. A wine's page has its vintages, deliveries and counts, and a slider for trying another pace. A vintage's menu makes it the coup de cœur. Vintages that are gone are folded under "Finished". |
 | Bins | What lies where, and where there is room. |
 | Parties | Reserve bottles, and afterward settle how many were drunk. |
@@ -72,7 +72,12 @@ A *kept* vintage is one that she has set aside for the kitchen. A *tired* bottle
 
 - A wine's forecast has exactly the vintages that aren't kept and have a free bottle or a glass of good open wine. It has each one's drinking window, and all of its unreserved wine that isn't tired.
 - If the wine is selling, each of those is served once, for just as long as it lasts at the pace, and not before today or before it is ready. No day is left empty while one is ready and waiting.
-- The pace, and which of several ready vintages goes first, are only tested. So are the warnings of gaps and fading bottles, and the advice on what to push.
+- The pace, and which of several ready vintages goes first, are only tested. So are the warnings of gaps and fading bottles, and how many glasses would save them.
+
+**She is never told to push a vintage to save one that fades sooner and could be served ahead of it.**
+
+- A vintage with a free bottle isn't pushed while another of that wine is at risk, fades sooner and has a glass to pour. A vintage is *at risk* if it's ready, has at most 730 days of its best years left and won't be finished in them. Whether it will be finished is only tested.
+- One that she is told to serve first is at risk, and the one that it's said to wait behind has a free bottle and will keep longer. That it does wait, that she is told whenever one does, and which of several is chosen, are only tested.
 
 **Parties never hold more bottles of a vintage than are sealed.** Only reserving, freeing and settling change what a party holds of a vintage, and they leave the other parties' bottles alone.
 
@@ -141,7 +146,10 @@ The claims are in site/src/rules. Those about saying yes, and about which code m
 - A reservation lasts until its party is settled or canceled, even past its day. Reserved bottles are left out of the forecast.
 - A last open bottle goes first in the forecast, even if the wine has no price by the glass. Less than a glass is left out of it, when that is all that the dining room has of a vintage.
 - A wine's pace is what was sold, poured, cooked and discarded in the 90 days before today, over the days that it was ready, in stock and not wholly reserved. Parties and breakages don't count. A vintage adds neither wine nor a day for any day that it ended as kept, but tired wine counts like any other. Until there are 28 such days, her guess stands in. A month is 30 days.
-- A wine is suggested by the glass when a ready vintage has at most 730 days of its best years left and won't be finished in them. It can then be poured from Tonight even if it has no price by the glass. A wine with no successor is flagged 90 days before it runs out.
+- A wine is suggested by the glass when a ready vintage has at most 730 days of its best years left and won't be finished in them. It can then be poured from Tonight even if it has no price by the glass.
+- If such a vintage waits behind free bottles of one whose best years end later, she is told to serve it first instead, and none of that wine is pushed. Of several, it's the one that fades first, and then the oldest. No turn changes until she presses "Serve this vintage first". Tonight's warning has a sentence for each such wine.
+- A vintage that is down to its open wine can't be made to wait, so it's still the one to push. Only a younger vintage is called its successor, and an elder is named, as in "It is holding up the 2019." NV counts as older than any year.
+- A wine with no successor is flagged 90 days before it runs out.
 - A magnum or a half bottle is entered as a wine of its own, and her screens give any size but 750 ml beside the name.
 - When wines of one name have different styles, whoever makes them, each is named with its style. Names are compared as they are for duplicates, so case doesn't count and accents do. Her screens, messages and the daybook's download have "Sancerre 2024 (red, 1500 ml)", and "Au verre" has "Sancerre rouge 2024". The bottles' sections of the carte and the heading of a wine's page have the style already.
 - Two growers' wines of one name and style may share a title, since she can name them apart.

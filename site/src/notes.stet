@@ -1,6 +1,7 @@
 // Puts an outlook's warnings and suggestions into words.
+import locale
 import ./rules/ids { VintageId, WineId }
-import ./rules/outlook { Outlook, most_glasses_a_week }
+import ./rules/outlook { Outlook, Suggestion, Wait, most_glasses_a_week }
 import ./rules/projection { Gap, Lot, days_in_month }
 import ./rules/titles { Titles }
 import ./wording { bottles, roughly }
@@ -9,8 +10,15 @@ import ./wording { bottles, roughly }
 const days_to_reorder = 90
 
 // `due` is the day number by which she has to act, which puts the notes in order. `faded` is
-// the vintage, if the note warns that it's past its best.
-pub data Note { wine: WineId, title: Text, text: Text, due: Int, faded: VintageId? = none }
+// the vintage, if the note warns that it's past its best, and `waiting` if it should go first.
+pub data Note {
+  wine: WineId,
+  title: Text,
+  text: Text,
+  due: Int,
+  faded: VintageId? = none,
+  waiting: VintageId? = none,
+}
 
 pub fn fading_notes(outlook: Outlook, titles: Titles) -> List<Note> {
   outlook.lots.filter_map(lot => fading_note(outlook, titles, lot))
@@ -41,6 +49,7 @@ fn fading_note(outlook: Outlook, titles: Titles, lot: Lot) -> Note? {
 }
 
 pub fn glass_note(outlook: Outlook, titles: Titles) -> Note? {
+  if outlook.wait() is some(wait) { return waiting_note(outlook, titles, wait) }
   suggestion = try outlook.suggestion()
   text = match suggestion.glasses_a_week {
     some(glasses) => "{glasses.with_noun("more glass", "more glasses")} a week would save {bottles(suggestion.bottles)} from fading."
@@ -49,8 +58,34 @@ pub fn glass_note(outlook: Outlook, titles: Titles) -> Note? {
   }
 
   title = titles.of_vintage(outlook.wine.details, outlook.vintage(suggestion.vintage))
-  reason = if suggestion.is_in_the_way { "It is holding up its successor. " } else { "" }
-  Note { wine: outlook.wine.id, title, text: reason + text, due: suggestion.fades }
+  Note {
+    wine: outlook.wine.id,
+    title,
+    text: reason_to_push(outlook, suggestion) + text,
+    due: suggestion.fades,
+  }
+}
+
+fn waiting_note(outlook: Outlook, titles: Titles, wait: Wait) -> Note {
+  Note {
+    wine: outlook.wine.id,
+    title: titles.of_vintage(outlook.wine.details, outlook.vintage(wait.vintage)),
+    text: "It is waiting behind the {outlook.vintage(wait.behind).name()}, which will keep longer.",
+    due: wait.fades,
+    waiting: wait.vintage,
+  }
+}
+
+// No reason is needed if some of the fading bottles are its own.
+fn reason_to_push(outlook: Outlook, suggestion: Suggestion) -> Text {
+  if suggestion.saved.has(suggestion.vintage) { return "" }
+  pushed = outlook.vintage(suggestion.vintage)
+  if suggestion.saved.all(id => outlook.vintage(id).seniority() > pushed.seniority()) {
+    return "It is holding up its successor. "
+  }
+
+  names = suggestion.saved.map(id => "the {outlook.vintage(id).name()}")
+  "It is holding up {locale.list(names)}. "
 }
 
 pub fn gap_notes(outlook: Outlook, titles: Titles) -> List<Note> {

@@ -54,3 +54,34 @@ test "an elder is never called a successor" (
     expect at_risk(outlook).all(it => "Morgon {it.name()}" > note.title)
   }
 }
+
+test "she is told to serve a vintage first just when it's at risk behind bottles that keep longer" (
+  drawn: SomeDrawn,
+  in_service: Few,
+  bottles_a_month: Few,
+) with Intl = messages.English {} {
+  outlook = outlook_from(drawn, in_service, bottles_a_month)
+  order = if outlook.runs.is_empty() {
+    outlook.lots.filter(lot => lot.ready <= today.day_number()).map(lot => lot.vintage)
+  } else {
+    outlook.runs.map(run => run.lot.vintage)
+  }
+
+  waiting = at_risk(outlook).filter(it => {
+    ahead = order[..order.find(it.id) else panic("a ready vintage has a turn")]
+    ahead.any(
+      id => outlook.vintage(id).stock.free() > 0
+        and outlook.vintage(id).window.through > it.window.through
+    )
+  })
+
+  note = glass_note(outlook, Titles([outlook.wine.details]))
+  expect note?.waiting == waiting.min_by(it => (it.window.through, it.name()))?.id
+  expect (note is none) == at_risk(outlook).is_empty()
+
+  // The button does put it on the list.
+  if note?.waiting is some(id) {
+    expect outlook.suggestion() is none
+    expect Wine { ..outlook.wine, in_service: id }.bottle_vintage(today)?.id == id
+  }
+}

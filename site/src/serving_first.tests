@@ -73,3 +73,26 @@ test "an elder that waits only for a last open bottle isn't called its successor
     "It is holding up the 2019. 3 more glasses a week would save 15 bottles from fading.",
   ]
 }
+
+test "the usual advice follows the press, and another wine is pushed all along" {
+  var cellar = cellar_of(Details { name: "Chinon", estimate: 1 })
+  lay_down(edit cellar, 2019, (2021, 2035), 40, 24)
+  service.serve_first(edit cellar, cellar.wines[0].vintages[0].id)
+  lay_down(edit cellar, 2025, (2026, 2027), 40, 24)
+  _ = cellar.add_wine(Details { name: "Tavel", estimate: 1 })
+  lay_down(edit cellar, 2024, (2025, 2027), 30, 24)
+  tab = open_with(cellar, "/")
+  expect tab.texts(css("aside p")) == [
+    "38 bottles will outlast their best years. Serve Chinon 2025 first. Push Tavel 2024 by the glass tonight.",
+  ]
+  expect tab.texts(css(".what:has(.badge) strong")) == ["Tavel 2024"]
+  tab.click("Forecast")
+
+  // The second click doesn't list it by the glass, though that button takes the first's place.
+  tab.double_click("{serve_first}: Chinon 2025")
+  expect tab.texts(css(".glasses li:first-child > *")) == [
+    "Chinon 2025",
+    "2 more glasses a week would save 14 bottles from fading.",
+    "List it at €8 a glass",
+  ]
+}

@@ -7,6 +7,7 @@ import ../rules/refusal { Refusal }
 import ../rules/wine { Wine }
 import ../wording { euros }
 import ./kitchen
+import ./vintage_card { serve_first }
 import ./wine_link { WineLink }
 
 pub view Advice(outlooks: [Outlook]) {
@@ -38,7 +39,18 @@ pub view Advice(outlooks: [Outlook]) {
         if_none="Nothing needs pushing for now."
       >
         view remedy(note) {
-          if book.cellar.wine(note.wine) is some(wine) { <ListByTheGlass wine={wine}/> }
+          if note.waiting is some(id) {
+            <button
+              key={id}
+              class="small"
+              aria-label="Serve this vintage first: {note.title}"
+              on.click={serve_first(id, note.title)}
+            >
+              "Serve this vintage first"
+            </button>
+          } else if book.cellar.wine(note.wine) is some(wine) {
+            <ListByTheGlass wine={wine}/>
+          }
         }
       </Notes>
     </section>

@@ -6,6 +6,7 @@ import ../book
 import ../forms/dialogs { Job }
 import ../rules/bottle { Fate }
 import ../rules/cellar { check_can_remove_vintage }
+import ../rules/ids { VintageId }
 import ../rules/refusal { Refusal }
 import ../rules/service
 import ../rules/stock { Stock }
@@ -13,6 +14,10 @@ import ../rules/wine { Vintage, Wine }
 import ../rules/wine_list
 import ../wording { euros, milliliters }
 import ./kitchen
+
+pub fn serve_first(id: VintageId, title: Str) {
+  book.record("{title} is now on the list.", (cellar, _) => service.serve_first(edit cellar, id))
+}
 
 pub view VintageCard(wine: Wine, vintage: Vintage) {
   live standing = wine_list.standing(wine, vintage, book.coup_de_coeur, book.today)
@@ -101,11 +106,6 @@ view MoreMenu(title: Str, vintage: Vintage, is_waiting: Bool, is_picked: Bool, o
     })
   }
 
-  fn serve_first() {
-    id = vintage.id
-    book.record("{title} is now on the list.", (cellar, _) => service.serve_first(edit cellar, id))
-  }
-
   fn pick() {
     id = vintage.id
     book.record("{title} is now the coup de cœur.", (cellar, _) => {
@@ -142,7 +142,7 @@ view MoreMenu(title: Str, vintage: Vintage, is_waiting: Bool, is_picked: Bool, o
     }
     <MenuItem on.click={on.begin(:recount)}>"Correct the count…"</MenuItem>
     if is_waiting {
-      <MenuItem on.click={serve_first()}>"Serve this vintage first"</MenuItem>
+      <MenuItem on.click={serve_first(vintage.id, title)}>"Serve this vintage first"</MenuItem>
     }
     if is_picked {
       <MenuItem on.click={clear_pick()}>"Clear the coup de cœur"</MenuItem>

@@ -49,14 +49,59 @@ test "it suggests the fewest glasses that finish a vintage in time" {
   expect at_pace(morgon([vintage_of(2020, 2022, 2027, 25)]), 1).suggestion()?.glasses_a_week == 3
 }
 
-test "to save a successor, it suggests pouring the vintage that stands in its way" {
-  var wine = morgon([vintage_of(2018, 2020, 2035, 12), vintage_of(2024, 2025, 2027, 3)])
+test "to save a successor, it suggests pouring the vintage in its way, unless that keeps longer" {
+  var wine = morgon([vintage_of(2018, 2020, 2025, 12), vintage_of(2024, 2025, 2027, 3)])
   wine.in_service = VintageId(2018)
   suggestion = at_pace(wine, 1).suggestion() else panic("there should be a suggestion")
   expect (suggestion.vintage, suggestion.bottles) == (VintageId(2018), 3)
-  expect suggestion.is_in_the_way
-  wine.vintages[0].window.through = 2025
-  expect at_pace(wine, 1).suggestion()?.is_in_the_way == true
+  expect suggestion.saved == [VintageId(2024)] and at_pace(wine, 1).wait() is none
+  wine.vintages[0].window.through = 2027
+  expect at_pace(wine, 1).suggestion()?.vintage == VintageId(2018)
+  wine.vintages[0].window.through = 2028
+  expect at_pace(wine, 1).suggestion() is none and waits(at_pace(wine, 1)) == (2024, 2018)
+}
+
+// Returns the year of the vintage to serve first, and that of the one that it waits behind.
+fn waits(outlook: Outlook) -> (Int, Int)? {
+  outlook.wait().map(it => (Int(it.vintage), Int(it.behind)))
+}
+
+test "of several that wait, the one to serve first is the first to fade, and then the oldest" {
+  var wine = morgon([
+    vintage_of(2018, 2020, 2028, 6),
+    vintage_of(2019, 2024, 2027, 6),
+    vintage_of(2020, 2021, 2027, 6),
+    vintage_of(2023, 2024, 2035, 60),
+  ])
+  wine.in_service = VintageId(2023)
+  expect waits(at_pace(wine, each(0, 1))) == (2019, 2023)
+}
+
+test "a vintage that waits is left alone if it's safe, far off, too young or past its best" {
+  (from, through, bottles) =
+    each((2020, 2027, 1), (2020, 2029, 99), (2028, 2028, 99), (2020, 2026, 9))
+  var wine = morgon([vintage_of(2019, from, through, bottles), vintage_of(2023, 2024, 2035, 6)])
+  wine.in_service = VintageId(2023)
+  expect at_pace(wine, 1).wait() is none
+}
+
+test "a started vintage that is now too young is waited for only if it will be ready in time" {
+  for (bottles, expected) in [(6, none), (12, some((2020, 2023)))] {
+    var wine = morgon([
+      vintage_of(2019, 2021, 2026, bottles),
+      vintage_of(2020, 2021, 2028, 24),
+      vintage_of(2023, 2028, 2035, 24),
+    ])
+    wine.in_service = VintageId(2023)
+    expect waits(at_pace(wine, 1)) == expected
+  }
+}
+
+test "nothing is pushed to save a vintage that is ahead of it, with less than a glass in all" {
+  var wine = morgon([vintage_of(2019, 2021, 2027, 1), vintage_of(2023, 2024, 2035, 6)])
+  wine.details.glass_size = 1000
+  expect at_pace(wine, 0).outlasting(VintageId(2019)) == 1
+  expect at_pace(wine, 0).suggestion() is none
 }
 
 test "nothing is suggested that is safe, far off, too young or already past its best" {

@@ -54,6 +54,9 @@ pub fn Vintage.name(self) -> Text {
   if @year is some(year) { "{year}" } else { "NV" }
 }
 
+// The oldest has the lowest. One without a year comes first, as it does in the register.
+pub fn Vintage.seniority(self) -> (Int, Int, Int) { (@year else 0, @window.from, Int(@id)) }
+
 // Whether the list may have it by the bottle, leaving aside whose turn it is.
 pub fn Vintage.is_fit_to_list(self, today: Date) -> Bool {
   @window.maturity(today) != :too_young and @stock.dining_bottles() > 0

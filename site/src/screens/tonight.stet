@@ -62,10 +62,9 @@ view Figures() {
 
 view Warning() {
   live outlasting = book.outlooks.sum(outlook => outlook.total_outlasting())
-  live to_push = book.outlooks
-    .filter_map(it => glass_note(it, book.titles))
-    .sorted_by(it => it.due)
-    .map(it => it.title)
+  live advice = book.outlooks.filter_map(it => glass_note(it, book.titles)).sorted_by(it => it.due)
+  live to_serve = @advice.filter(it => it.waiting is not none).map(it => "Serve {it.title} first.")
+  live to_push = @advice.filter(it => it.waiting is none).map(it => it.title)
 
   if @outlasting == 0 { return }
   <aside>
@@ -74,6 +73,7 @@ view Warning() {
       <strong>
         "{bottles(@outlasting)} will outlast {if @outlasting == 1 { "its" } else { "their" }} best years."
       </strong>
+      if not @to_serve.is_empty() { " {@to_serve.join(" ")}" }
       if not @to_push.is_empty() {
         " Push {locale.list(@to_push[..min(3, @to_push.size)])} by the glass tonight."
       }
