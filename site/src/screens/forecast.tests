@@ -1,9 +1,12 @@
-import test_tabs { BrowserTab, css, wait }
-import ../helpers { open_cellar, open_on_new_years_eve, open_with, small_cellar }
+import test_tabs { BrowserTab, css, open_tab, wait }
+import ../helpers {
+  cellar_of, lay_down, open_cellar, open_on_new_years_eve, open_with, small_cellar, texts_at,
+}
 import ../rules/fixtures { day, today }
 import ../rules/parties
 import ../rules/service
-import ../rules/wine { DrinkingWindow }
+import ../rules/stock { Count }
+import ../rules/wine { Details, DrinkingWindow }
 
 with test_tabs
 
@@ -130,4 +133,39 @@ test "the wait for a young vintage is a gap, even if the wine wasn't selling" {
     == "There is nothing to serve until the 2024 is ready in 2028."
   tab.click("1 yr")
   expect days_drawn(tab, "Tavel", "gap") == [(0.0, 306.0)]
+}
+
+test "a wine is flagged from the moment that it runs out, and for 90 days, even if it's her only one" {
+  var cellar = cellar_of(Details { name: "Chinon" })
+  lay_down(edit cellar, 2022, (2023, 2030), 36, 6)
+  (wine, id) = (cellar.wines[0].id, cellar.wines[0].vintages[0].id)
+  if each(false, true) {
+    _ = cellar.add_wine(Details { name: "Morgon", estimate: 1 })
+    lay_down(edit cellar, 2023, (2024, 2035), 40, 24)
+  }
+
+  before = open_with(cellar, "/forecast")
+  expect before.texts(css(".gaps p")) == ["It runs out around Mar 31, with no vintage to follow."]
+  before.close()
+  if each("sold", "drunk at a party") == "sold" {
+    service.sell(edit cellar, today, id, cellar.bins[0].id, 6)
+  } else {
+    party = parties.add(edit cellar, "Wedding", today)
+    parties.reserve(edit cellar, today, party, id, 6)
+    parties.settle(edit cellar, today, party, Map.of([id], it => (it, Count(6))))
+  }
+
+  open_with(cellar, "/").close()
+
+  // These are March 1, May 30 and May 31.
+  for (days_later, is_flagged) in [(0, true), (90, true), (1, false)] {
+    wait(24h * days_later)
+    tab = open_tab("/")
+    for address in ["/forecast", "/wines/{Int(wine)}"] {
+      expect texts_at(tab, address, ".gaps li")
+        == if is_flagged { ["Chinon There is none left to serve."] } else { [] }
+    }
+
+    tab.close()
+  }
 }
