@@ -1,3 +1,6 @@
+import messages
+import random
+import ../notes { gap_notes }
 import ./cellar { VintageDetails }
 import ./fixtures { day, today }
 import ./outlook { outlooks }
@@ -245,3 +248,70 @@ test "the pace goes by the days on which the wine was served, or had a bottle's 
       == Usage { ml: recent.sum(it => it.ml), days: recent.sum(it => it.days) }
   }
 }
+
+const deeds: List<Deed> = [
+  :deliver, :sell, :open, :draw(:poured), :draw(:cooked), :draw(:discarded), :draw_from(:poured),
+  :draw_from(:discarded), :move, :recount, :reserve, :release, :settle, :cancel, :keep, :give_back,
+  :taste,
+]
+
+// Generated lists of evenings are mostly too short to use up a bottle.
+fn busy_days(seed: u32) -> List<(List<Step>, Few)> {
+  var rng = random.new(seed)
+  List.filled_by(8, _ => {
+    steps = List.filled_by(1 + rng.below(4), _ => Step {
+      deed: deeds[rng.below(deeds.size)],
+      vintage: rng.below(2),
+      place: rng.below(2),
+      amount: rng.below(8),
+    })
+
+    (steps, Few(rng.below(8)))
+  })
+}
+
+test "a wine with nothing left is flagged just when some of it went today or in the last 90 days" (
+  seed: u32,
+) with Intl = messages.English {} {
+  var cellar = small_cellar(), on_day = today, last_went: Date? = none
+  (elder, _) = (add_vintage(edit cellar, 2020, 2030), add_vintage(edit cellar, 2021, 2030))
+  for bin in copy cellar.bins { deliver(edit cellar, today, elder, bin.id, 7) }
+  for name in ["Wedding", "Wake"] {
+    parties.reserve(edit cellar, today, parties.add(edit cellar, name, today), elder, 4)
+  }
+
+  for (steps, weeks) in busy_days(seed) {
+    before = copy cellar.wines[0]
+    for step in steps {
+      while cellar.parties.size < 2 { _ = parties.add(edit cellar, "A party", today) }
+      take_step(edit cellar, step, on_day: on_day) catch _ { continue }
+    }
+
+    for at, vintage in cellar.wines[0].vintages {
+      if not vintage.stock.is_kept and went(vintage.stock) > went(before.vintages[at].stock) {
+        last_went = on_day
+      }
+    }
+
+    // Few runs use up the wine by themselves, so each is also seen with all its bottles reserved.
+    var bare = copy cellar
+    feast = parties.add(edit bare, "Feast", on_day)
+    for vintage in cellar.wines[0].vintages.filter(it => not it.stock.is_kept) {
+      parties.reserve(edit bare, on_day, feast, vintage.id, vintage.stock.free())
+    }
+
+    for days_later in [0, 1, 90, 91] {
+      looked_on = on_day.plus_days(days_later) else panic("the calendar has room")
+      is_recent = last_went is some(last) and time.days_between(last, looked_on) <= 90
+      for outlook in outlooks(cellar, looked_on) + outlooks(bare, looked_on) {
+        notes = gap_notes(outlook, cellar.titles()).map(it => it.text)
+        expect notes.has("There is none left to serve.") == (outlook.lots.is_empty() and is_recent)
+      }
+    }
+
+    on_day = on_day.plus_days(7 * weeks + 1) else panic("the calendar has room")
+  }
+}
+
+// A party's bottles are among the sold ones.
+fn went(stock: Stock) -> Int { stock.sold * 750 + stock.opened.sum(it => it.size - it.left) }
