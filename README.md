@@ -95,6 +95,7 @@ The claims are in site/src/rules. Those about saying yes, and about which code m
 
 - Gaps and outlasting wine, against a model that serves the wine a day at a time.
 - The pace, against a diary written each evening that leaves kept vintages out, and the suggestions.
+- The warning that none is left, against such a diary too.
 - Which open bottle a draw comes from, against a model that takes a sip at a time.
 - Why a vintage is left off the list, and the reasons that are given for a refusal.
 - The order of vintages, and that the one last served from the list keeps its place, over random runs of service.
@@ -150,6 +151,7 @@ The claims are in site/src/rules. Those about saying yes, and about which code m
 - If such a vintage waits behind free bottles of one whose best years end later, she is told to serve it first instead, and none of that wine is pushed. Of several, it's the one that fades first, and then the oldest. No turn changes until she presses "Serve this vintage first". Tonight's warning has a sentence for each such wine.
 - A vintage that is down to its open wine can't be made to wait, so it's still the one to push. Only a younger vintage is called its successor, and an elder is named, as in "It is holding up the 2019." NV counts as older than any year.
 - A wine with no successor is flagged 90 days before it runs out.
+- A wine with nothing for the dining room, now or to follow, reads "There is none left to serve." under "Gaps", in the forecast and on its own page. That lasts while any of it was sold, poured, cooked, discarded or drunk at a party, today or in the 90 days before. A day that a vintage ended as kept doesn't count, and nor does today if it's kept now.
 - A magnum or a half bottle is entered as a wine of its own, and her screens give any size but 750 ml beside the name.
 - When wines of one name have different styles, whoever makes them, each is named with its style. Names are compared as they are for duplicates, so case doesn't count and accents do. Her screens, messages and the daybook's download have "Sancerre 2024 (red, 1500 ml)", and "Au verre" has "Sancerre rouge 2024". The bottles' sections of the carte and the heading of a wine's page have the style already.
 - Two growers' wines of one name and style may share a title, since she can name them apart.

@@ -95,10 +95,9 @@ pub fn gap_notes(outlook: Outlook, titles: Titles) -> List<Note> {
   notes
 }
 
-// A wine that has run out stays flagged for as long as its last sales are recent.
 fn reorder_note(outlook: Outlook, title: Str) -> Note? {
   (wine, today) = (outlook.wine.id, outlook.today.day_number())
-  if outlook.lots.is_empty() and outlook.used.ml > 0 {
+  if outlook.has_run_out() {
     return Note { wine, title, text: "There is none left to serve.", due: today }
   }
 

@@ -121,6 +121,9 @@ pub fn Outlook.gaps(self) -> List<Gap> {
   [Gap { from: today, until: first.ready, next: first.vintage }]
 }
 
+// A wine that has run out stays flagged for as long as the last of it went lately.
+pub fn Outlook.has_run_out(self) -> Bool { @lots.is_empty() and @used.was_drawn_on }
+
 pub fn Outlook.bottles_to_bridge(self, gap: Gap) -> Int {
   ((gap.until - gap.from) * @pace.ml_a_month).ceil_div(days_in_month * @wine.details.bottle_size)
 }

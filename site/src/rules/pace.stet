@@ -8,7 +8,8 @@ pub const days_looked_back = 90
 pub const days_needed = 28
 
 // `days` is how many days the wine was there to be served on, and `ml` is how much of it went.
-pub data Usage { ml: Int, days: Int }
+// `was_drawn_on` says whether any went at all, counting today and parties, which the pace doesn't.
+pub data Usage { ml: Int, days: Int, was_drawn_on: Bool = false }
 
 pub data Pace { ml_a_month: Int, is_estimate: Bool }
 
@@ -21,7 +22,7 @@ pub fn recent_entries(journal: Journal, today: Date) -> List<Entry> {
 // nobody could order would seem slow. Nor does today, which isn't over. A vintage adds nothing for
 // a day that it ended as kept.
 pub fn usage(wine: Wine, recent: [Entry], journal: Journal, today: Date) -> Usage {
-  var ml = 0, days = Set<Int>()
+  var ml = 0, days = Set<Int>(), was_drawn_on = false
   for vintage in wine.vintages {
     entries = recent.filter(entry => entry.vintage == vintage.id)
     holds = journal.former_holds.filter(hold => hold.vintage == vintage.id)
@@ -37,10 +38,15 @@ pub fn usage(wine: Wine, recent: [Entry], journal: Journal, today: Date) -> Usag
         ml += entry.ml
         days.add(days_ago)
       }
+
+      if (entry.movement.sets_pace or entry.movement == :party)
+          and 0 <= days_ago <= days_looked_back {
+        was_drawn_on = true
+      }
     }
   }
 
-  Usage { ml, days: days.size }
+  Usage { ml, days: days.size, was_drawn_on }
 }
 
 fn ended_as_kept(vintage: Vintage, keepings: [FormerKeeping], days_ago: Int, today: Date) -> Bool {

@@ -19,7 +19,7 @@ test "the pace counts what is served, and not parties, breakages, today or long 
     entry("2027-03-01", :sold, 20),
   ]
   used = usage(wine, entries, Journal(), today)
-  expect used == Usage { ml: 9 * 750, days: 90 }
+  expect used == Usage { ml: 9 * 750, days: 90, was_drawn_on: true }
   expect pace_of(wine, used) == Pace { ml_a_month: 3 * 750, is_estimate: false }
   expect pace_of(Wine { ..wine, prefers_estimate: true }, used).ml_a_month == 6 * 750
 }
@@ -27,7 +27,8 @@ test "the pace counts what is served, and not parties, breakages, today or long 
 test "days before the delivery and after the last bottle don't slow the pace" {
   wine = morgon([vintage_of(2020, 2022, 2030, 0)])
   entries = [entry("2027-01-01", :delivered, 12), entry("2027-01-30", :sold, 12)]
-  expect usage(wine, entries, Journal(), today) == Usage { ml: 12 * 750, days: 30 }
+  expect usage(wine, entries, Journal(), today)
+    == Usage { ml: 12 * 750, days: 30, was_drawn_on: true }
 }
 
 test "nor do days on which it was too young" {

@@ -108,7 +108,7 @@ test "a day counts toward the pace by how the vintage ended it, and so does tire
   for _ in 0..2 { set_kept(edit cellar, today, id, true) }
 
   // The days are February 19, and the 25th to the 28th.
-  expect outlooks(cellar, today)[0].used == Usage { ml: 230, days: 5 }
+  expect outlooks(cellar, today)[0].used == Usage { ml: 230, days: 5, was_drawn_on: true }
 }
 
 type Which = Int where 0 <= it <= 1
@@ -244,8 +244,8 @@ test "the pace goes by the days on which the wine was served, or had a bottle's 
     for _ in 0..7 * weeks { used.push(Usage { ml: 0, days: Int(is_there) }) }
     on_day = on_day.plus_days(7 * weeks + 1) else panic("the calendar has room")
     recent = used[max(0, used.size - 90)..]
-    expect outlooks(cellar, on_day)[0].used
-      == Usage { ml: recent.sum(it => it.ml), days: recent.sum(it => it.days) }
+    found = outlooks(cellar, on_day)[0].used
+    expect (found.ml, found.days) == (recent.sum(it => it.ml), recent.sum(it => it.days))
   }
 }
 

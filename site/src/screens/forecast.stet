@@ -20,6 +20,8 @@ view Forecast() at "/forecast" in Frame {
     <p class="empty">"There is nothing to forecast until the cellar has bottles to serve."</p>
   } else {
     <Timeline outlooks={@stocked}/>
+  }
+  if not @stocked.is_empty() or book.outlooks.any(outlook => outlook.has_run_out()) {
     <Advice outlooks={book.outlooks}/>
   }
 }

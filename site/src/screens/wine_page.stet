@@ -5,6 +5,7 @@ import widgets/dialog
 import ../book
 import ../forms/dialogs
 import ../frame { Frame }
+import ../parts/advice { Advice }
 import ../parts/vintage_card { VintageCard }
 import ../parts/wine_forecast { WineForecast }
 import ../rules/cellar { check_can_remove_wine }
@@ -23,6 +24,7 @@ view WinePage(id: Int) at "/wines/{id}" in Frame {
     }
     <Vintages key={wine.id} wine={wine}/>
     if not outlook.lots.is_empty() { <WineForecast outlook={outlook}/> }
+    if outlook.has_run_out() { <Advice outlooks={[outlook]}/> }
   } else {
     <title>"Not found · Cellar Book"</title>
     <h1>"That wine isn't in the book"</h1>
