@@ -1,7 +1,10 @@
 import test_tabs { css, open_tab, wait }
-import ../helpers { open_cellar, open_wine, open_with, small_cellar }
-import ../rules/fixtures { day }
+import ../helpers {
+  cellar_of, lay_down, open_cellar, open_first_wine, open_wine, open_with, small_cellar, texts_at,
+}
+import ../rules/fixtures { day, today }
 import ../rules/service
+import ../rules/wine { Details }
 
 with test_tabs
 
@@ -47,4 +50,23 @@ test "a wine doesn't seem slow for having been wholly reserved" {
   tab.click("Pauillac")
   expect tab.texts(css(".fading p")) == ["No bottle is set to outlast its best years."]
   expect tab.is_visible("That is your guess, until the daybook has 28 days to go by.")
+}
+
+test "days on which she was pouring from her last bottle count, for as long as it keeps" {
+  (keeps_days, glasses, days, left) = each((120, 5, 90, 4), (30, 2, 31, 3))
+  var cellar = cellar_of(Details { name: "Banyuls", glass_price: 9, keeps_days, estimate: 1 })
+  lay_down(edit cellar, 2015, (2018, 2027), 50, 1, on_day: day("2026-12-01"))
+  id = cellar.wines[0].vintages[0].id
+  for on_day in ["2026-12-01", "2026-12-20", "2027-01-10", "2027-01-30", "2027-02-20"][..glasses] {
+    service.draw(edit cellar, day(on_day), id, :poured, 120)
+  }
+
+  service.deliver(edit cellar, today, id, cellar.bins[0].id, 6)
+  tab = open_first_wine(cellar)
+  expect tab.texts(css(".pace :is(h2, p)")) == [
+    "At 0.3 bottles a month",
+    "That is what went in the last {days} days that it was there to serve.",
+  ]
+  expect tab.texts(css(".fading p")) == ["{left} bottles will be left at the end of 2027."]
+  expect texts_at(tab, "/", "aside strong") == ["{left} bottles will outlast their best years."]
 }
