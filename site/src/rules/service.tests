@@ -6,7 +6,7 @@ import ./fixtures { day, today }
 import ./outlook { outlooks }
 import ./pace { Usage }
 import ./parties
-import ./wine { Details, DrinkingWindow, Year }
+import ./wine { Details, DrinkingWindow, Wine, Year }
 
 fn add_vintage(edit cellar: Cellar, year: Year, through: Year) -> VintageId {
   window = DrinkingWindow { from: year, through }
@@ -211,15 +211,47 @@ type Evening = List<Step> where it.size <= 4
 // Each is the steps of one day, and how many quiet weeks come after it.
 type Days = List<(Evening, Few)> where it.size <= 8
 
-test "the pace goes by the days on which the wine was served, or had a bottle's worth to serve" (
+const deeds: List<Deed> = [
+  :deliver, :sell, :open, :draw(:poured), :draw(:cooked), :draw(:discarded), :draw_from(:poured),
+  :draw_from(:discarded), :move, :recount, :reserve, :release, :settle, :cancel, :keep, :give_back,
+  :taste,
+]
+
+// Generated lists of evenings are mostly too short to use up a bottle.
+fn busy_days(seed: u32) -> List<(Evening, Few)> {
+  var rng = random.new(seed)
+  List.filled_by(8, _ => {
+    steps: Evening = List.filled_by(1 + rng.below(4), _ => Step {
+      deed: deeds[rng.below(deeds.size)],
+      vintage: rng.below(2),
+      place: rng.below(2),
+      amount: rng.below(8),
+    })
+
+    (steps, Few(rng.below(8)))
+  })
+}
+
+// Whether the wine, as it stands that evening, has a bottle's worth or a good glass open.
+fn is_there_on(wine: Wine, evening: Int) -> Bool {
+  wine.vintages.filter(it => not it.stock.is_kept).any(it => {
+    is_fresh = it.stock.opened.last() is some(newest)
+      and evening - newest.opened_on.day_number() <= wine.details.keeps_days
+    it.stock.free_ml() >= 750 or (it.stock.open_ml() >= 120 and is_fresh)
+  })
+}
+
+test "the pace goes by the days on which the wine was served, or was there to serve" (
   days: Days,
+  seed: u32,
 ) {
   held = each(0, 2, 3)
   var cellar = small_cellar(), on_day = today, used = List<Usage>()
+  cellar.wines[0].details.keeps_days = each(3, 30)
   (elder, _) = (add_vintage(edit cellar, 2020, 2030), add_vintage(edit cellar, 2021, 2030))
   deliver(edit cellar, today, elder, cellar.bins[0].id, 3)
   parties.reserve(edit cellar, today, parties.add(edit cellar, "Wedding", today), elder, held)
-  for (steps, weeks) in days {
+  for (steps, weeks) in days + busy_days(seed) {
     var served_of = [0, 0]
     for step in steps {
       while cellar.parties.size < 2 { _ = parties.add(edit cellar, "A party", today) }
@@ -233,41 +265,22 @@ test "the pace goes by the days on which the wine was served, or had a bottle's 
     }
 
     // Only a vintage that isn't kept when the evening ends goes in the diary.
-    var served = 0, is_there = false
+    var served = 0
     for at, vintage in cellar.wines[0].vintages {
-      if vintage.stock.is_kept { continue }
-      served += served_of[at]
-      if vintage.stock.free_ml() >= 750 { is_there = true }
+      if not vintage.stock.is_kept { served += served_of[at] }
     }
 
-    used.push(Usage { ml: served, days: Int(is_there or served > 0) })
-    for _ in 0..7 * weeks { used.push(Usage { ml: 0, days: Int(is_there) }) }
+    for later in 0..=7 * weeks {
+      ml = if later == 0 { served } else { 0 }
+      is_there = is_there_on(cellar.wines[0], on_day.day_number() + later)
+      used.push(Usage { ml, days: Int(is_there or ml > 0) })
+    }
+
     on_day = on_day.plus_days(7 * weeks + 1) else panic("the calendar has room")
     recent = used[max(0, used.size - 90)..]
     found = outlooks(cellar, on_day)[0].used
     expect (found.ml, found.days) == (recent.sum(it => it.ml), recent.sum(it => it.days))
   }
-}
-
-const deeds: List<Deed> = [
-  :deliver, :sell, :open, :draw(:poured), :draw(:cooked), :draw(:discarded), :draw_from(:poured),
-  :draw_from(:discarded), :move, :recount, :reserve, :release, :settle, :cancel, :keep, :give_back,
-  :taste,
-]
-
-// Generated lists of evenings are mostly too short to use up a bottle.
-fn busy_days(seed: u32) -> List<(List<Step>, Few)> {
-  var rng = random.new(seed)
-  List.filled_by(8, _ => {
-    steps = List.filled_by(1 + rng.below(4), _ => Step {
-      deed: deeds[rng.below(deeds.size)],
-      vintage: rng.below(2),
-      place: rng.below(2),
-      amount: rng.below(8),
-    })
-
-    (steps, Few(rng.below(8)))
-  })
 }
 
 test "a wine with nothing left is flagged just when some of it went today or in the last 90 days" (
