@@ -146,7 +146,7 @@ The claims are in site/src/rules. Those about saying yes, and about which code m
 - She can record serving a vintage that isn't listed, but never the kitchen's wine or a reserved bottle. If a reserved one breaks, she frees it from its party and then corrects the count.
 - A reservation lasts until its party is settled or canceled, even past its day. Reserved bottles are left out of the forecast.
 - A last open bottle goes first in the forecast, even if the wine has no price by the glass. Less than a glass is left out of it, when that is all that the dining room has of a vintage.
-- A wine's pace is what was sold, poured, cooked and discarded in the 90 days before today, over the days that it was ready, in stock and not wholly reserved. Parties and breakages don't count. A vintage adds neither wine nor a day for any day that it ended as kept, but tired wine counts like any other. Until there are 28 such days, her guess stands in. A month is 30 days.
+- A wine's pace is what was sold, poured, cooked and discarded in the 90 days before today, over the days that it was there to serve. A day counts if some of it went, or if it ended with a ready vintage that had a bottle's worth unreserved. It also counts if it ended with a glass or more open of a ready vintage whose most recently opened bottle had been open for no longer than the wine keeps, whether or not she had tasted it. That goes by the glass and the days that the wine has now. Parties and breakages don't count. A vintage adds neither wine nor a day for any day that it ended as kept, but tired wine counts like any other. Until there are 28 such days, her guess stands in. A month is 30 days.
 - A wine is suggested by the glass when a ready vintage has at most 730 days of its best years left and won't be finished in them. It can then be poured from Tonight even if it has no price by the glass.
 - If such a vintage waits behind free bottles of one whose best years end later, she is told to serve it first instead, and none of that wine is pushed. Of several, it's the one that fades first, and then the oldest. No turn changes until she presses "Serve this vintage first". Tonight's warning has a sentence for each such wine.
 - A vintage that is down to its open wine can't be made to wait, so it's still the one to push. Only a younger vintage is called its successor, and an elder is named, as in "It is holding up the 2019." NV counts as older than any year.

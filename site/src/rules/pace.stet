@@ -2,7 +2,7 @@
 import time { Date }
 import ./journal { Entry, FormerHold, FormerKeeping, Journal }
 import ./projection { days_in_month }
-import ./wine { Vintage, Wine }
+import ./wine { Details, Vintage, Wine }
 
 pub const days_looked_back = 90
 pub const days_needed = 28
@@ -18,7 +18,7 @@ pub fn recent_entries(journal: Journal, today: Date) -> List<Entry> {
   journal.entries.filter(entry => entry.day >= first_day)
 }
 
-// Days on which the wine was out of stock, wholly reserved or too young don't count, or a wine that
+// Days on which there was neither a bottle to sell nor a glass open don't count, or a wine that
 // nobody could order would seem slow. Nor does today, which isn't over. A vintage adds nothing for
 // a day that it ended as kept.
 pub fn usage(wine: Wine, recent: [Entry], journal: Journal, today: Date) -> Usage {
@@ -27,7 +27,9 @@ pub fn usage(wine: Wine, recent: [Entry], journal: Journal, today: Date) -> Usag
     entries = recent.filter(entry => entry.vintage == vintage.id)
     holds = journal.former_holds.filter(hold => hold.vintage == vintage.id)
     keepings = journal.former_keepings.filter(keeping => keeping.vintage == vintage.id)
-    for days_ago in days_in_stock(vintage, entries, holds, today) {
+    there = days_in_stock(vintage, entries, holds, today)
+      + days_open(wine.details, vintage, entries, today)
+    for days_ago in there {
       if not ended_as_kept(vintage, keepings, days_ago, today) { days.add(days_ago) }
     }
 
@@ -75,6 +77,38 @@ fn days_in_stock(
     next_change = holds.first_where(hold => time.days_between(hold.day, today) < days_ago)
     reserved = next_change?.bottles else vintage.stock.reserved()
     if held / vintage.stock.size > reserved { found.push(days_ago) }
+  }
+
+  found
+}
+
+// Winds the open wine back likewise, to find the evenings on which there was a glass of it, and the
+// newest bottle hadn't been open for longer than the wine keeps.
+fn days_open(wine: Details, vintage: Vintage, entries: [Entry], today: Date) -> List<Int> {
+  var drawn = Map<Int, Int>()
+  for entry in entries.filter(it => not it.movement.is_in_bottles) {
+    drawn.get_or_insert(max(0, time.days_between(entry.day, today)), 0) += entry.ml
+  }
+
+  // These say how many days ago each bottle was opened, leaving out those too old to matter.
+  earliest = today.plus_days(-days_looked_back - wine.keeps_days) else today
+  ages = vintage.stock.opened
+    .filter(bottle => bottle.opened_on >= earliest)
+    .map(bottle => time.days_between(bottle.opened_on, today))
+    .sorted()
+
+  days_ready = today.day_number() - vintage.window.first_day()
+
+  // `open_ml` still has the bottles that were opened after each evening, as if they were full.
+  var open_ml = vintage.stock.open_ml(), found = List<Int>()
+  for days_ago in 1..=min(days_looked_back, days_ready) {
+    open_ml += drawn.get(days_ago - 1) else 0
+    opened_since = ages.partition_point(age => age < days_ago)
+    newest = ages.get(opened_since) else break
+    if open_ml - opened_since * vintage.stock.size >= wine.glass_size
+        and newest - days_ago <= wine.keeps_days {
+      found.push(days_ago)
+    }
   }
 
   found

@@ -36,6 +36,19 @@ test "nor do days on which it was too young" {
   expect usage(morgon([vintage_of(2020, 2028, 2030, 6)]), [], Journal(), today).days == 0
 }
 
+test "a last open bottle counts while it's ready, has a glass and keeps" {
+  // It was opened on November 25, and the pace goes back to December 1.
+  for (from, poured, keeps_days, days) in [
+    (2022, 630, 40, 35), (2022, 631, 40, 0), (2027, 630, 40, 4), (2022, 630, 6, 1),
+    (2022, 630, 5, 0),
+  ] {
+    var wine = morgon([vintage_of(2020, from, 2030, 1)])
+    wine.details.keeps_days = keeps_days
+    wine.vintages[0].stock.draw(:poured, poured, keeps_days, day("2026-11-25"))
+    expect usage(wine, [], Journal(), today).days == days
+  }
+}
+
 test "her estimate stands in for the first four weeks" {
   expect pace_of(morgon([]), Usage { ml: 0, days: 27 })
     == Pace { ml_a_month: 4500, is_estimate: true }
