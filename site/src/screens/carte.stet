@@ -14,7 +14,7 @@ view WineList() at "/list" in Frame {
   <header class="screen-only">
     <hgroup>
       <h1>"Wine list"</h1>
-      <p>"It writes itself from what is ready, with one vintage of each wine at a time."</p>
+      <p>"It writes itself from what is ready."</p>
     </hgroup>
     <button class="primary" on.click={Window.print()}><Icon name={icons.printer}/>"Print"</button>
   </header>

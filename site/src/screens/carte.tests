@@ -6,6 +6,7 @@ with test_tabs
 
 test "the list has the vintage in service of each wine, and says why the rest are left off" {
   tab = open_cellar("/list")
+  expect tab.texts(css("hgroup p")) == ["It writes itself from what is ready."]
   expect tab.texts(css(".carte h3")) == ["Au verre", "Rosés", "Rouges"]
   expect tab.texts(css(".carte .name")) == ["Morgon 2020", "Tavel 2024", "Morgon 2020"]
   expect tab.texts(css(".carte .measure")) == ["12 cl", "75 cl", "75 cl"]
