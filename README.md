@@ -113,7 +113,7 @@ The claims are in site/src/rules. Those about saying yes, and about which code m
 - **For 3 seconds after each tap on "Glass" or "Bottle", that spot serves the same vintage in the same way,** or does nothing if that is no longer offered. A tap that does nothing starts the 3 seconds again too.
 - Meanwhile every row stays where it is, and answers at once. A finished row is dimmed, a new one such as a successor's comes last, and words that have grown may be cut short.
 - **That is the limit.** After 3 seconds without a tap the rows close up, and the same spot may be another wine's. They do so at once if she types in the search or leaves the screen. Scrolling or turning the screen moves them as usual.
-- **A message never appears over the button that she just pressed,** or over any that she pressed in the 3 seconds before. It's at the bottom left, and goes higher up if that is in the way. If the room that is left is too small for it, it scrolls.
+- **A message never appears over the button that she just pressed,** or over any that she pressed in the 3 seconds before. It's at the bottom left, and goes higher up if that is in the way. If there is too little room between the page's bars, it covers one, and if there is still too little, it scrolls.
 - On a phone it's as wide as the rows, so it may hide one that she hasn't just tapped. Its "Undo" is then on the left, clear of every "Glass" and "Bottle" on a screen at least 360 pixels wide.
 
 ### The kitchen's wine

@@ -55,7 +55,7 @@ td:has(.row-link) { padding-block: 0.45rem }
 /* messages.stet gives the messages their place, and they shrink to stay in it. */
 .toasts { --toasts-inset: auto auto var(--offset) var(--left); display: flex; flex-direction: column }
 .toasts.high { --toasts-inset: var(--offset) auto auto var(--left) }
-.toast { min-height: 0; overflow: auto }
+.toast { min-height: 0; overflow: auto; align-items: safe center }
 
 /* On a phone, a message is as wide as the rows, and Undo keeps out of their buttons' columns. */
 @media (max-width: 45rem) {

@@ -12,6 +12,7 @@ const left = 16
 const width = 336
 const bar_height = 64
 const margin = 8
+const room_for_one = 96
 const room_for_two = 160
 
 data Press { button: Rect, at: Moment }
@@ -54,14 +55,16 @@ fn make_way() {
       bottom: (it.y + it.height).ceil().to_int_clamped(0, height) + margin,
     })
 
-  within = Band { top: bar_height, bottom: height - bar_height - margin }
+  @place = place_in(Band { top: bar_height, bottom: height - bar_height - margin }, taken, height)
+
+  // It's better to cover a bar than to cut the message short.
+  if @place.room < room_for_one { @place = place_in(Band { top: 0, bottom: height }, taken, height) }
+}
+
+fn place_in(within: Band, taken: [Band], window_height: Int) -> Place {
   band = clearing(within, taken, room_for_two)
   is_high = band.bottom < within.bottom
-  @place = Place {
-    is_high,
-    offset: if is_high { band.top } else { height - band.bottom },
-    room: band.height(),
-  }
+  Place { is_high, offset: if is_high { band.top } else { window_height - band.bottom }, room: band.height() }
 }
 
 pub view Messages() {

@@ -1,6 +1,6 @@
 // Taps in quick succession, in a real browser, where what is under her finger decides what happens.
 import json
-import test_tabs { BoundingBox, BrowserTab, css, open_blank_tab, wait }
+import test_tabs { BoundingBox, BrowserTab, css, in_row, open_blank_tab, wait }
 import ./helpers { cellar_of, lay_down, load, wait_until }
 import ./rules/backup { read_backup }
 import ./rules/cellar { Cellar }
@@ -100,6 +100,35 @@ test "a message never covers the button that she pressed, wherever that is on th
       tab.click(css(undo))
       wait(4s)
     }
+  }
+}
+
+test "in a window with little room, the message is still whole, and clear of the buttons" {
+  set_time_limit(2m)
+  tab = open_sample(Screen { width: each(320, 568), height: 300 })
+  spot = scroll_to(tab, "Sell a bottle of Meursault 2019", 170.0)
+  tap_at(tab, spot)
+  wait(500ms)
+  message = tab.bounding_box(css(".toast"))
+  expect not message.overlaps(spot)
+  expect tab.bounding_boxes(css(".toast > *")).all(part => {
+    message.y <= part.y and part.y + part.height <= message.y + message.height
+  })
+}
+
+test "a message keeps clear of a form's button and of a menu's item too" {
+  set_time_limit(2m)
+  tab = open_sample(each(small_phone, Screen { width: 360, height: 420 }))
+  tab.tap("Morgon Côte du Py 2021")
+  for steps in [["More for 2021", "Open a bottle"], [in_row("2021", "Sell"), "Record"]] {
+    tab.tap(steps[0])
+    wait(1s)
+    tab.focus(steps[1])
+    spot = tab.bounding_box(steps[1])
+    tab.tap(steps[1])
+    wait(500ms)
+    expect is_clear_of_messages(tab, spot)
+    wait(7s)
   }
 }
 
