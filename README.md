@@ -158,8 +158,21 @@ The claims are in site/src/rules. Those about saying yes, and about which code m
 - Everything is recorded on the device's calendar day, and can't be backdated. A mistake that's too old to undo is put right by correcting the count. A mistaken sale still keeps its vintage in the book.
 - Once a bottle of a vintage has been sold, drunk at a party or opened, neither it nor its wine can be removed. She is told why, without being asked to confirm, or after her yes if another tab served it meanwhile. One that has only had deliveries, moves, counts and reservations can be removed, and those go with it.
 
+## Limits
+
+The reviews in REVIEWS.md found these, and they still stand.
+
+- **Cooking with a vintage that is too young inflates the pace,** unless it's kept for the kitchen. The days on which some was cooked count, and the days between don't. That can hide the warning that it will fade.
+- **Correcting the count doesn't take a mistaken sale out of the pace.** For 90 days the wine seems faster than it is, and a warning of fading bottles can turn into one that it runs out.
+- **Tired wine isn't in the pace until it's cooked or discarded.** A wine that is poured so slowly that its bottles tire can run out months before its forecast.
+- **Correcting the count mends only sealed bottles.** "Discard the rest" is one press and doesn't ask. Once it can't be undone, the wine that is still in that bottle can't be recorded as poured.
+- **Selling the coup de cœur can move it ahead.** If the sale leaves it with only open wine, it goes first under "Au verre" and in the forecast.
+- **Two growers' wines of one name and style read the same when a party is settled,** so a swap sells the wrong grower's bottles. The form for reserving does name the grower.
+- **Two NV vintages of a wine have the same name.** If the waiting one is the coup de cœur, the carte prints that name twice, each with its own price, and Tonight has two rows with it.
+- **Tonight's search wants the words just as they stand.** "Morgon 2021" doesn't find Morgon Côte du Py 2021, nor "Saint Julien" Saint-Julien, though the search under Wines finds both.
+
 ## The code
 
-In site/src, rules/ has plain types and functions, and book.stet holds the saved cellar and its undo history. screens/, parts/ and forms/ have the views. Tests and styles lie beside the file that they're for.
+In site/src, rules/ has plain types and functions, and book.stet holds the saved cellar and its undo history. messages.stet places the toasts, and stillness.stet holds Tonight's rows while she taps. screens/, parts/ and forms/ have the views. Tests and styles lie beside the file that they're for.
 
 The page uses Stet's look, data tables, dialogs, toasts, tabs, menus, tooltips, shortcuts, combobox, uploads, icons and undo. Three parts that might have fitted were left. Vintages aren't dragged into order with extra/sortable, since their order follows from their windows. The timeline doesn't use extra/zoomable, which would enlarge its text along with its years. The kitchen's rows aren't an extra/data_table, since they are a short list in a fixed order, like the offers beside them.
