@@ -58,13 +58,19 @@ fn make_way() {
   @place = place_in(Band { top: bar_height, bottom: height - bar_height - margin }, taken, height)
 
   // It's better to cover a bar than to cut the message short.
-  if @place.room < room_for_one { @place = place_in(Band { top: 0, bottom: height }, taken, height) }
+  if @place.room < room_for_one {
+    @place = place_in(Band { top: 0, bottom: height }, taken, height)
+  }
 }
 
 fn place_in(within: Band, taken: [Band], window_height: Int) -> Place {
   band = clearing(within, taken, room_for_two)
   is_high = band.bottom < within.bottom
-  Place { is_high, offset: if is_high { band.top } else { window_height - band.bottom }, room: band.height() }
+  Place {
+    is_high,
+    offset: if is_high { band.top } else { window_height - band.bottom },
+    room: band.height(),
+  }
 }
 
 pub view Messages() {

@@ -19,13 +19,7 @@ pub fn row_id(row: Row) -> HtmlName { "offer-{Int(row.offer.vintage.id)}" }
 pub action hold(shown: List<Row>) {
   restart if running
 
-  (whole, section) = (box_of("html"), box_of(".service"))
-  @layout = Layout {
-    main_height: box_of("main").height,
-    section: Rect { ..section, x: section.x - whole.x, y: section.y - whole.y },
-    sizes: Map.of(shown, row => (row.offer.vintage.id, size_of(row))),
-  }
-
+  if @layout is none or shown.size > @rows.size { @layout = measure(shown) }
   @rows = shown
   await sleep(time_to_tap_again)
   forget()
@@ -39,6 +33,15 @@ pub fn release() {
 fn forget() {
   @rows = []
   @layout = none
+}
+
+fn measure(shown: [Row]) -> Layout {
+  (whole, section) = (box_of("html"), box_of(".service"))
+  Layout {
+    main_height: box_of("main").height,
+    section: Rect { ..section, x: section.x - whole.x, y: section.y - whole.y },
+    sizes: Map.of(shown, row => (row.offer.vintage.id, size_of(row))),
+  }
 }
 
 fn size_of(row: Row) -> RowSize {

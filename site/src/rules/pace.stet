@@ -27,8 +27,8 @@ pub fn usage(wine: Wine, recent: [Entry], journal: Journal, today: Date) -> Usag
     entries = recent.filter(entry => entry.vintage == vintage.id)
     holds = journal.former_holds.filter(hold => hold.vintage == vintage.id)
     keepings = journal.former_keepings.filter(keeping => keeping.vintage == vintage.id)
-    there = days_in_stock(vintage, entries, holds, today)
-      + days_open(wine.details, vintage, entries, today)
+    var there = days_in_stock(vintage, entries, holds, today)
+    if there.size < days_looked_back { there += days_open(wine.details, vintage, entries, today) }
     for days_ago in there {
       if not ended_as_kept(vintage, keepings, days_ago, today) { days.add(days_ago) }
     }
