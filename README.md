@@ -44,7 +44,7 @@ A *kept* vintage is one that she has set aside for the kitchen. A *tired* bottle
 
 - Picking or clearing leaves every count, reservation and turn as it was.
 - The pick heads the carte exactly when it's ready, isn't kept and has a free bottle. Its line has its own wine and its bottle's price. It then reads "On the list", and Tonight offers its bottle.
-- It has at most one row on Tonight, and that row is first. It has a glass only if the list has one, or she is told to push it.
+- It has at most one row on Tonight, and that row is first, unless it comes while the rows are held for her next tap. It has a glass only if the list has one, or she is told to push it.
 - Selling it out of turn doesn't mark it as the vintage to serve first. That the list and the forecast then keep their order is only tested. They don't if the sale leaves it with only open wine, which goes first by the glass and in the forecast.
 
 **The kitchen's wine is never sold, poured or reserved.**
@@ -76,8 +76,10 @@ A *kept* vintage is one that she has set aside for the kitchen. A *tired* bottle
 
 **She is never told to push a vintage to save one that fades sooner and could be served ahead of it.**
 
-- A vintage with a free bottle isn't pushed while another of that wine is at risk, fades sooner and has a glass to pour. A vintage is *at risk* if it's ready, has at most 730 days of its best years left and won't be finished in them. Whether it will be finished is only tested.
+- A vintage with a free bottle isn't pushed while another of that wine is at risk, fades sooner and has a glass to pour. A vintage is *at risk* if it's ready, has at most 730 days of its best years left and won't be finished in them. Whether it will be finished, and that a wine is pushed when it should be, are only tested.
 - One that she is told to serve first is at risk, and the one that it's said to wait behind has a free bottle and will keep longer. That it does wait, that she is told whenever one does, and which of several is chosen, are only tested.
+
+**The strip of the window that is chosen for a message overlaps none of the buttons that it's told to avoid.** Which buttons those are, and that the message stays in its strip, are only tested.
 
 **Parties never hold more bottles of a vintage than are sealed.** Only reserving, freeing and settling change what a party holds of a vintage, and they leave the other parties' bottles alone.
 
@@ -111,7 +113,7 @@ The claims are in site/src/rules. Those about saying yes, and about which code m
 ### Tapping during service
 
 - **For 3 seconds after each tap on "Glass" or "Bottle", that spot serves the same vintage in the same way,** or does nothing if that is no longer offered. A tap that does nothing starts the 3 seconds again too.
-- Meanwhile every row stays where it is, and answers at once. A finished row is dimmed, a new one such as a successor's comes last, and words that have grown may be cut short.
+- Meanwhile every row stays where it is, and answers at once. A finished row is dimmed, a new one comes last, even a successor's or the coup de cœur's, and words that have grown may be cut short.
 - **That is the limit.** After 3 seconds without a tap the rows close up, and the same spot may be another wine's. They do so at once if she types in the search or leaves the screen. Scrolling or turning the screen moves them as usual.
 - **A message never appears over the button that she just pressed,** or over any that she pressed in the 3 seconds before. It's at the bottom left, and goes higher up if that is in the way. If there is too little room between the page's bars, it covers one, and if there is still too little, it scrolls.
 - On a phone it's as wide as the rows, so it may hide one that she hasn't just tapped. Its "Undo" is then on the left, clear of every "Glass" and "Bottle" on a screen at least 360 pixels wide.
