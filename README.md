@@ -152,6 +152,7 @@ The claims are in site/src/rules. Those about saying yes, and about which code m
 - A wine is suggested by the glass when a ready vintage has at most 730 days of its best years left and won't be finished in them. It can then be poured from Tonight even if it has no price by the glass.
 - If such a vintage waits behind free bottles of one whose best years end later, she is told to serve it first instead, and none of that wine is pushed. Of several, it's the one that fades first, and then the oldest. No turn changes until she presses "Serve this vintage first". Tonight's warning has a sentence for each such wine.
 - A vintage that is down to its open wine can't be made to wait, so it's still the one to push. Only a younger vintage is called its successor, and an elder is named, as in "It is holding up the 2019." NV counts as older than any year.
+- Nothing is pushed to save a vintage that is already ahead of the poured one and has less than a glass in all.
 - A wine with no successor is flagged 90 days before it runs out.
 - A wine with nothing for the dining room, now or to follow, reads "There is none left to serve." under "Gaps", in the forecast and on its own page. That lasts while any of it was sold, poured, cooked, discarded or drunk at a party, today or in the 90 days before. A day that a vintage ended as kept doesn't count, and nor does today if it's kept now.
 - A magnum or a half bottle is entered as a wine of its own, and her screens give any size but 750 ml beside the name.
