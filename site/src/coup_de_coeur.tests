@@ -279,3 +279,22 @@ test "a tab that is behind doesn't clear another's pick, or pick what another ha
   choose(tab, year, item)
   expect tab.is_visible(message) and saved_book(tab) == theirs
 }
+
+test "a pick that comes back while she is tapping is last, until 3 seconds after her tap" {
+  var cellar = cellar_of(Details { name: "Chinon" })
+  lay_down(edit cellar, 2023, (2024, 2033), 36, 24)
+  _ = cellar.add_wine(Details { name: "Morgon" })
+  lay_down(edit cellar, 2023, (2024, 2033), 40, 1)
+  cellar.coup_de_coeur = cellar.wines[1].vintages[0].id
+  tab = open_with(cellar, "/")
+  tab.click("Sell a bottle of Morgon 2023")
+  wait(4s)
+  tab.click("Sell a bottle of Chinon 2023")
+  for _ in 0..2 { tab.press("ctrl+z") }
+  titles = css(".offers :is(strong, .badge)")
+  expect tab.texts(titles) == ["Chinon 2023", "Morgon 2023", "Coup de cœur"]
+  wait(2900ms)
+  expect tab.texts(titles) == ["Chinon 2023", "Morgon 2023", "Coup de cœur"]
+  wait(100ms)
+  expect tab.texts(titles) == ["Morgon 2023", "Coup de cœur", "Chinon 2023"]
+}

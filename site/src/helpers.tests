@@ -15,7 +15,7 @@ import ./rules/wine { Details, DrinkingWindow, Price, Year }
 // Adds a vintage to the newest wine, and puts its bottles in the first bin.
 pub fn lay_down(
   edit cellar: Cellar,
-  year: Year,
+  year: Year?,
   years: (Year, Year),
   price: Price,
   bottles: Count,
@@ -112,6 +112,13 @@ pub fn cellar_with_a_kept_chinon(has_successor: Bool) -> Cellar {
 pub fn wait_until(later: Str) { wait(24h * time.days_between(today, day(later))) }
 
 pub fn open_with(cellar: Cellar, address: Str) -> BrowserTab { load(open_tab(address), cellar) }
+
+pub fn open_later(later: Str, cellar: Cellar, address: Str) -> BrowserTab {
+  tab = open_blank_tab()
+  wait_until(later)
+  tab.visit(address)
+  load(tab, cellar)
+}
 
 // Opens the small cellar at ten to midnight on December 31, 2027, in Paris or in New York, where
 // UTC is already in 2028. Its Morgon has only the 2025, which is ready at midnight, and its Tavel

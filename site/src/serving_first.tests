@@ -1,6 +1,6 @@
 // A fading vintage that waits behind one that will keep longer, on every screen.
-import test_tabs { BrowserTab, css, open_blank_tab }
-import ./helpers { cellar_of, lay_down, load, open_with, wait_until }
+import test_tabs { BrowserTab, css }
+import ./helpers { cellar_of, lay_down, open_later, open_with }
 import ./rules/fixtures { day }
 import ./rules/parties
 import ./rules/service
@@ -20,10 +20,7 @@ fn open_with_a_waiting_morgon() -> BrowserTab {
   parties.reserve(edit cellar, november, party, cellar.wines[0].vintages[0].id, 12)
   service.sell(edit cellar, november, cellar.wines[0].vintages[1].id, cellar.bins[0].id, 1)
   parties.cancel(edit cellar, november, party)
-  tab = open_blank_tab()
-  wait_until("2027-11-01")
-  tab.visit("/")
-  load(tab, cellar)
+  open_later("2027-11-01", cellar, "/")
 }
 
 test "she is told to serve a waiting elder first, and one press does it" {

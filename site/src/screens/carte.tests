@@ -1,6 +1,9 @@
 import test_tabs { css, open_tab, wait }
-import ../helpers { cellar_with_magnums, open_cellar, open_on_new_years_eve, open_with }
+import ../helpers {
+  cellar_of, cellar_with_magnums, lay_down, open_cellar, open_on_new_years_eve, open_with, texts_at,
+}
 import ../rules/cellar { Cellar }
+import ../rules/wine { Details }
 
 with test_tabs
 
@@ -58,4 +61,20 @@ test "only the guests' part is printed" {
 
 test "an empty cellar has an empty list" {
   expect open_with(Cellar("Chez Nous"), "/list").is_visible("No wine is ready to serve yet.")
+}
+
+test "a last bottle with no year gives way on the carte once it's open, but not in the forecast" {
+  var cellar = cellar_of(Details { name: "Champagne" })
+  lay_down(edit cellar, 2018, (2022, 2028), 90, 6)
+  lay_down(edit cellar, none, (2025, 2028), 70, 1)
+  tab = open_with(cellar, "/list")
+  expect tab.texts(css(".carte .name")) == ["Champagne NV"]
+  expect tab.texts(css("aside :is(h3, li)")) == ["Waiting its turn", "Champagne 2018"]
+  tab.click("Tonight")
+  tab.click("Send Champagne NV to the kitchen")
+  tab.click("25 cl")
+  tab.click("Record")
+  expect texts_at(tab, "/list", ".carte .name") == ["Champagne 2018"]
+  expect tab.texts(css("aside :is(h3, li)")) == ["Last bottle open", "Champagne NV"]
+  expect texts_at(tab, "/forecast", ".lane span") == ["NV", "now – Mar 5", "2018", "Mar 5 – Apr 4"]
 }

@@ -1,6 +1,7 @@
 import test_tabs { BrowserTab, css, open_tab, wait }
 import ../helpers {
-  cellar_of, lay_down, open_cellar, open_on_new_years_eve, open_with, small_cellar, texts_at,
+  cellar_of, choose, lay_down, open_cellar, open_later, open_on_new_years_eve, open_with,
+  small_cellar, texts_at,
 }
 import ../rules/fixtures { day, today }
 import ../rules/parties
@@ -167,5 +168,62 @@ test "a wine is flagged from the moment that it runs out, and for 90 days, even 
     }
 
     tab.close()
+  }
+}
+
+test "up to 35 more glasses a week are suggested, and beyond that, cooking too" {
+  (bottles, advice) = each(
+    (25, "35 more glasses a week would save 24 bottles from fading."),
+    (26, "Even 35 more glasses a week won't finish it in time. Cook with it too."),
+  )
+
+  var cellar = cellar_of(Details { name: "Tavel", estimate: 1 })
+  lay_down(edit cellar, 2024, (2025, 2027), 30, bottles, on_day: day("2027-12-02"))
+  expect open_later("2027-12-02", cellar, "/forecast").texts(css(".glasses p")) == [advice]
+}
+
+test "a faded vintage is pushed to save the successor that it holds up" {
+  var cellar = cellar_of(Details { name: "Tavel", estimate: 1 })
+  lay_down(edit cellar, 2020, (2021, 2025), 28, 12)
+  lay_down(edit cellar, 2024, (2025, 2027), 30, 3)
+  tab = open_with(cellar, "/")
+  expect tab.texts(css("aside p"))
+    == ["15 bottles will outlast their best years. Push Tavel 2020 by the glass tonight."]
+  expect texts_at(tab, "/forecast", ".glasses :is(strong, p)") == [
+    "Tavel 2020",
+    "It is holding up its successor. 1 more glass a week would save 3 bottles from fading.",
+  ]
+}
+
+test "a gap is given in days until it's two months long" {
+  (bottles, warning) = each(
+    (50, "56 days before the 2026 is ready. 12 bottles would bridge the gap."),
+    (49, "2 months before the 2026 is ready. 13 bottles would bridge the gap."),
+  )
+
+  var cellar = cellar_of(Details { name: "Chinon" })
+  lay_down(edit cellar, 2022, (2023, 2030), 36, bottles)
+  lay_down(edit cellar, 2026, (2028, 2034), 36, 24)
+  expect open_with(cellar, "/forecast").texts(css(".gaps p"))
+    == ["It runs out around Nov 2027, {warning}"]
+}
+
+test "a wine that was only counted away isn't flagged, until some of it is found" {
+  var cellar = cellar_of(Details { name: "Chinon" })
+  lay_down(edit cellar, 2022, (2023, 2030), 36, 6)
+  _ = cellar.add_wine(Details { name: "Morgon" })
+  lay_down(edit cellar, 2021, (2022, 2029), 40, 36)
+  tab = open_with(cellar, "/")
+  for (counted, line, gaps) in [
+    ("0", "Broken or missing|6", "There is no gap in sight."),
+    ("2", "Found|2", "Chinon|It runs out around Mar 11, with no vintage to follow."),
+  ] {
+    tab.visit("/wines/{Int(cellar.wines[0].id)}")
+    if counted == "2" { tab.click("Finished (1)") }
+    choose(tab, "2022", "Correct the count…")
+    tab.type("Bottles really there", counted)
+    tab.click("Record")
+    expect texts_at(tab, "/daybook", "tbody td")[3..5].join("|") == line
+    expect texts_at(tab, "/forecast", ".gaps :is(strong, p)").join("|") == gaps
   }
 }

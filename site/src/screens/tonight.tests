@@ -1,10 +1,12 @@
 import json
 import test_tabs { css, open_tab, wait }
 import ../helpers {
-  cellar_with_magnums, open_cellar, open_on_new_years_eve, open_with, small_cellar,
+  cellar_of, cellar_with_magnums, lay_down, load, open_cellar, open_on_new_years_eve, open_with,
+  small_cellar,
 }
 import ../rules/cellar { Cellar }
 import ../rules/fixtures { today }
+import ../rules/wine { Details }
 
 with test_tabs
 
@@ -128,4 +130,24 @@ test "so can a last open bottle that she is told to push, though it isn't on the
 test "a magnum is told apart from the bottle of the same wine" {
   tab = open_with(cellar_with_magnums(), "/")
   expect tab.texts(css(".offers strong")) == ["Tavel 2024", "Morgon 2020", "Morgon 2020 (1500 ml)"]
+}
+
+test "the warning names at most three wines to push, though each has its badge and its glass" {
+  var cellar = cellar_of(Details { name: "Anjou", estimate: 1 })
+  lay_down(edit cellar, 2024, (2025, 2027), 30, 11)
+  tab = open_with(cellar, "/")
+  expect tab.texts(css("aside p"))
+    == ["1 bottle will outlast its best years. Push Anjou 2024 by the glass tonight."]
+  for name in ["Brouilly", "Cahors", "Fleurie"] {
+    _ = cellar.add_wine(Details { name, estimate: 1 })
+    lay_down(edit cellar, 2024, (2025, 2027), 30, 11)
+  }
+
+  expect load(tab, cellar).texts(css("aside p")) == [
+    "4 bottles will outlast their best years. Push Anjou 2024, Brouilly 2024, and Cahors 2024 by the glass tonight.",
+  ]
+  expect tab.texts(css(".offers :is(.badge, button:enabled:not(.icon))"))
+      .chunks(3)
+      .map(it => it.join(" "))
+    == List.filled(4, Text("Push Glass Bottle"))
 }
