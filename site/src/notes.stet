@@ -1,7 +1,8 @@
-// Puts an outlook's warnings and suggestions into words.
+// Puts an outlook's warnings and advice into words.
 import locale
+import ./rules/advice { Push, Wait, advice_for, most_glasses_a_week }
 import ./rules/ids { VintageId, WineId }
-import ./rules/outlook { Outlook, Suggestion, Wait, most_glasses_a_week }
+import ./rules/outlook { Outlook }
 import ./rules/projection { Gap, Lot, days_in_month }
 import ./rules/titles { Titles }
 import ./wording { bottles, roughly }
@@ -49,21 +50,21 @@ fn fading_note(outlook: Outlook, titles: Titles, lot: Lot) -> Note? {
 }
 
 pub fn glass_note(outlook: Outlook, titles: Titles) -> Note? {
-  if outlook.wait() is some(wait) { return waiting_note(outlook, titles, wait) }
-  suggestion = try outlook.suggestion()
-  text = match suggestion.glasses_a_week {
-    some(glasses) => "{glasses.with_noun("more glass", "more glasses")} a week would save {bottles(suggestion.bottles)} from fading."
+  match try advice_for(outlook) {
+    :serve_first(wait) => waiting_note(outlook, titles, wait)
+    :push(push) => push_note(outlook, titles, push)
+  }
+}
+
+fn push_note(outlook: Outlook, titles: Titles, push: Push) -> Note {
+  text = match push.glasses_a_week {
+    some(glasses) => "{glasses.with_noun("more glass", "more glasses")} a week would save {bottles(push.bottles)} from fading."
     none =>
       "Even {most_glasses_a_week} more glasses a week won't finish it in time. Cook with it too."
   }
 
-  title = titles.of_vintage(outlook.wine.details, outlook.vintage(suggestion.vintage))
-  Note {
-    wine: outlook.wine.id,
-    title,
-    text: reason_to_push(outlook, suggestion) + text,
-    due: suggestion.fades,
-  }
+  title = titles.of_vintage(outlook.wine.details, outlook.vintage(push.vintage))
+  Note { wine: outlook.wine.id, title, text: reason_to_push(outlook, push) + text, due: push.fades }
 }
 
 fn waiting_note(outlook: Outlook, titles: Titles, wait: Wait) -> Note {
@@ -77,14 +78,14 @@ fn waiting_note(outlook: Outlook, titles: Titles, wait: Wait) -> Note {
 }
 
 // No reason is needed if some of the fading bottles are its own.
-fn reason_to_push(outlook: Outlook, suggestion: Suggestion) -> Text {
-  if suggestion.saved.has(suggestion.vintage) { return "" }
-  pushed = outlook.vintage(suggestion.vintage)
-  if suggestion.saved.all(id => outlook.vintage(id).seniority() > pushed.seniority()) {
+fn reason_to_push(outlook: Outlook, push: Push) -> Text {
+  if push.saved.has(push.vintage) { return "" }
+  pushed = outlook.vintage(push.vintage)
+  if push.saved.all(id => outlook.vintage(id).seniority() > pushed.seniority()) {
     return "It is holding up its successor. "
   }
 
-  names = suggestion.saved.map(id => "the {outlook.vintage(id).name()}")
+  names = push.saved.map(id => "the {outlook.vintage(id).name()}")
   "It is holding up {locale.list(names)}. "
 }
 

@@ -1,4 +1,5 @@
 import messages
+import ./rules/advice { pushed_vintage }
 import ./rules/fixtures { morgon, today, vintage_of }
 import ./rules/pace { Pace, Usage }
 import ./rules/wine { Vintage, Wine }
@@ -81,7 +82,7 @@ test "she is told to serve a vintage first just when it's at risk behind bottles
 
   // The button does put it on the list.
   if note?.waiting is some(id) {
-    expect outlook.suggestion() is none
+    expect pushed_vintage(outlook) is none
     expect Wine { ..outlook.wine, in_service: id }.bottle_vintage(today)?.id == id
   }
 }

@@ -1,4 +1,5 @@
 import ../helpers { small_cellar }
+import ./advice { advice_for }
 import ./fixtures { day, today }
 import ./ids { VintageId }
 import ./journal { FormerKeeping }
@@ -49,7 +50,7 @@ test "with any one number made huge, a backup is refused or the book still works
     var damaged = parts.map(it => "{it}")
     damaged[at] = "{Int.max_value()}{part[digits..]}"
     var cellar = read_backup(damaged.join(":")) else continue
-    for outlook in outlooks(cellar, day("2027-04-01")) { _ = outlook.suggestion() }
+    for outlook in outlooks(cellar, day("2027-04-01")) { _ = advice_for(outlook) }
     _ = supplies(
       cellar,
       shares(cellar.wines, cellar.titles(), day("2027-03-09")),

@@ -1,6 +1,8 @@
 // Small wines and vintages for the tests of the rules.
 import time { Date }
 import ./ids { BinId, VintageId, WineId }
+import ./outlook { Outlook }
+import ./pace { Pace, Usage }
 import ./stock { Count, Stock }
 import ./wine { Details, DrinkingWindow, Vintage, Wine, Year }
 
@@ -18,4 +20,9 @@ pub fn vintage_of(year: Year, from: Year, through: Year, bottles: Count) -> Vint
 
 pub fn morgon(vintages: List<Vintage>) -> Wine {
   Wine { id: WineId(1), details: Details { name: "Morgon", glass_price: 8 }, vintages }
+}
+
+pub fn at_pace(wine: Wine, bottles_a_month: Int, on_day: Date = today) -> Outlook {
+  pace = Pace { ml_a_month: bottles_a_month * 750, is_estimate: true }
+  Outlook(wine, Usage { ml: 0, days: 0 }, pace, on_day)
 }

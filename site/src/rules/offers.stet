@@ -1,5 +1,6 @@
 // What the dining room can order tonight, with the bottle and the glass of a vintage side by side.
 import time { Date }
+import ./advice { pushed_vintage }
 import ./ids { VintageId, WineId }
 import ./outlook { Outlook }
 import ./titles { Titles }
@@ -57,8 +58,8 @@ fn offers_of(outlook: Outlook, titles: Titles, pick: VintageId?) -> List<Offer> 
     any offer in result { offer.vintage.id == line.vintage.id and offer.has_glass }
   }
 
-  claim if outlook.suggestion() is some(suggested) {
-    any offer in result { offer.vintage.id == suggested.vintage and offer.has_glass }
+  claim if pushed_vintage(outlook) is some(id) {
+    any offer in result { offer.vintage.id == id and offer.has_glass }
   }
 
   // So has her pick, though being picked gives it no glass.
@@ -72,7 +73,7 @@ fn offers_of(outlook: Outlook, titles: Titles, pick: VintageId?) -> List<Offer> 
     offer.is_picked == (pick == offer.vintage.id)
       and (not offer.has_glass
         or glass_line(outlook.wine, outlook.today)?.vintage.id == offer.vintage.id
-        or outlook.suggestion()?.vintage == offer.vintage.id)
+        or pushed_vintage(outlook) == offer.vintage.id)
   }
 
   claim result.count(offer => offer.is_picked) <= outlook.wine.vintages.count(it => pick == it.id)
@@ -80,7 +81,7 @@ fn offers_of(outlook: Outlook, titles: Titles, pick: VintageId?) -> List<Offer> 
   wine = outlook.wine
   bottle = bottle_line(wine, outlook.today)?.vintage.id
   glass = glass_line(wine, outlook.today)?.vintage.id
-  pushed = outlook.suggestion()?.vintage
+  pushed = pushed_vintage(outlook)
   featured = wine.vintages.first_where(it => pick == it.id and it.is_fit_to_list(outlook.today))?.id
   wine.vintages
     .filter(it => bottle == it.id or featured == it.id or glass == it.id or pushed == it.id)

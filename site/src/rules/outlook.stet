@@ -1,4 +1,4 @@
-// What lies ahead for a wine: its runs, its gaps, the bottles that will fade, and how to save them.
+// What lies ahead for a wine: its runs, its gaps and the bottles that will fade.
 import time { Date }
 import ./cellar { Cellar }
 import ./ids { VintageId }
@@ -6,13 +6,6 @@ import ./pace { Pace, Usage, pace_of, recent_entries, usage }
 import ./projection { Gap, Lot, Run, are_end_to_end, days_in_month, never_idles, project }
 import ./stock { ml_for_guests, unreserved_bottles }
 import ./wine { Vintage, Wine }
-import ./wine_list { can_pour }
-
-// A wine is suggested by the glass once its best years have two years or less to go.
-const days_of_notice = 730
-
-// A small bistro can't be expected to pour more than five extra glasses of one wine a day.
-pub const most_glasses_a_week = 35
 
 pub type Outlook {
   pub readonly wine: Wine,
@@ -137,158 +130,3 @@ pub fn Outlook.outlasting(self, id: VintageId) -> Int {
 }
 
 pub fn Outlook.total_outlasting(self) -> Int { @lots.sum(lot => @outlasting(lot.vintage)) }
-
-// The advice is there to save such a vintage, which is ready and won't be finished in time.
-spec fn is_at_risk(outlook: Outlook, vintage: Vintage) -> Bool {
-  today = outlook.today
-  vintage.window.from <= today.year <= vintage.window.through
-    and vintage.window.first_day_past() <= today.day_number() + days_of_notice
-    and outlook.outlasting(vintage.id) > 0
-}
-
-// Whether a vintage is ready, and near the end of its best years.
-fn Outlook.is_pressing(self, vintage: Vintage) -> Bool {
-  vintage.window.maturity(@today) == :ready
-    and vintage.window.first_day_past() <= @today.day_number() + days_of_notice
-}
-
-fn Outlook.needs_saving(self, vintage: Vintage) -> Bool {
-  claim result == is_at_risk(self, vintage)
-
-  @is_pressing(vintage) and @outlasting(vintage.id) > 0
-}
-
-// `vintage` would fade on the day `fades`, and needn't wait for `behind`, which will keep longer.
-pub data Wait { vintage: VintageId, behind: VintageId, fades: Int }
-
-// Finds the vintage to serve first. Of several, that is the first to fade, and then the oldest.
-pub fn Outlook.wait(self) -> Wait? {
-  claim if result is some(found) {
-    any waiting in @wine.vintages {
-      waiting.id == found.vintage and is_at_risk(self, waiting) and any keeper in @wine.vintages {
-        keeper.id == found.behind
-          and unreserved_bottles(keeper.stock) > 0
-          and keeper.window.through > waiting.window.through
-      }
-    }
-  }
-
-  claim if result is none {
-    every it in @wine.vintages { not is_at_risk(self, it) or @keeper_before(it) is none }
-  }
-
-  waiting = try @wine.vintages
-    .filter(it => @needs_saving(it) and @keeper_before(it) is not none)
-    .min_by(it => (it.window.through, it.seniority()))
-  keeper = try @keeper_before(waiting)
-  Wait { vintage: waiting.id, behind: keeper.id, fades: waiting.window.first_day_past() }
-}
-
-fn Outlook.keeper_before(self, waiting: Vintage) -> Vintage? {
-  claim if result is some(keeper) {
-    any it in @wine.vintages {
-      it.id == keeper.id
-        and unreserved_bottles(it.stock) > 0
-        and it.window.through > waiting.window.through
-    }
-  }
-
-  claim if result is none {
-    every it in @wine.vintages {
-      it.stock.dining_bottles() <= 0
-        or it.window.through <= waiting.window.through
-        or it.window.from > @today.year
-        or @wine.turn_of(waiting) <= @wine.turn_of(it)
-    }
-  }
-
-  @wine.vintages.first_where(it => {
-    it.stock.dining_bottles() > 0
-      and it.window.through > waiting.window.through
-      and @goes_before(it, waiting)
-  })
-}
-
-// A vintage that is too young is in the way only if it's ready by the time that its turn comes.
-fn Outlook.goes_before(self, vintage: Vintage, ready: Vintage) -> Bool {
-  if vintage.window.maturity(@today) != :too_young {
-    return @wine.turn_of(vintage) < @wine.turn_of(ready)
-  }
-
-  @run_of(vintage.id) is some(first) and @run_of(ready.id) is some(next) and first.from < next.from
-}
-
-// Pouring `vintage` now, and the others in turn, would save `bottles` from fading, the first of
-// them on the day `fades`. They are bottles of the vintages `saved`. `glasses_a_week` is none if no
-// likely number would save them all.
-pub data Suggestion {
-  vintage: VintageId,
-  saved: List<VintageId>,
-  glasses_a_week: Int?,
-  bottles: Int,
-  fades: Int,
-}
-
-// Open wine always goes first, so only a vintage with free bottles can be made to wait.
-spec fn could_wait_for_one_at_risk(outlook: Outlook, pushed: Vintage) -> Bool {
-  unreserved_bottles(pushed.stock) > 0 and any other in outlook.wine.vintages {
-    is_at_risk(outlook, other)
-      and other.window.through < pushed.window.through
-      and ml_for_guests(other.stock, outlook.wine.details.keeps_days, outlook.today)
-        >= outlook.wine.details.glass_size
-  }
-}
-
-pub fn Outlook.suggestion(self) -> Suggestion? {
-  claim if result is some(suggested) {
-    any it in @wine.vintages {
-      it.id == suggested.vintage and can_pour(@wine.details, it, @today)
-    }
-  }
-
-  // She is never told to push a vintage to save one that fades sooner and could go ahead of it.
-  claim if result is some(suggested) {
-    any it in @wine.vintages {
-      it.id == suggested.vintage and not could_wait_for_one_at_risk(self, it)
-    }
-  }
-
-  if @wait() is not none { return none }
-  poured = try @wine.glass_vintage(@today)
-  prove can_pour(@wine.details, poured, @today)
-  prove every it in @wine.vintages {
-    if it.window.from <= @today.year and @wine.has_glass_of(it, @today) {
-      @wine.turn_of(poured) <= @wine.turn_of(it)
-    }
-  }
-
-  prove not could_wait_for_one_at_risk(self, poured)
-
-  // A vintage with less than a glass in all may be ahead of it, and pouring can't save that one.
-  pressing = @lots.filter(lot => {
-    vintage = @vintage(lot.vintage)
-    @is_pressing(vintage) and not @goes_before(vintage, poured)
-  })
-
-  fading = pressing.filter(lot => @outlasting(lot.vintage) > 0)
-  Suggestion {
-    fades: try fading.map(lot => lot.fades).min(),
-    vintage: poured.id,
-    saved: fading.map(lot => lot.vintage),
-    glasses_a_week: @glasses_to_save(pressing),
-    bottles: fading.sum(lot => @outlasting(lot.vintage)),
-  }
-}
-
-// Finds the fewest extra glasses a week that use up each of `pressing` within its best years.
-fn Outlook.glasses_to_save(self, pressing: [Lot]) -> Int? {
-  for glasses in 1..=most_glasses_a_week {
-    faster = @pace.ml_a_month + glasses * @wine.details.glass_size * days_in_month / 7
-    runs = project(@lots, @today.day_number(), faster)
-    if not runs.any(run => pressing.has(run.lot) and run.outlasting_ml(faster) > 0) {
-      return glasses
-    }
-  }
-
-  none
-}

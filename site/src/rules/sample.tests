@@ -1,3 +1,4 @@
+import ./advice { pushed_vintage }
 import ./fixtures { day }
 import ./kitchen { shares, supplies }
 import ./outlook { outlooks }
@@ -17,6 +18,7 @@ test "the sample has something of everything, whenever it is opened" {
   expect supplies(cellar, held, today).any(supply => supply.days is not none)
 
   ahead = outlooks(cellar, today)
-  expect ahead.any(it => not it.gaps().is_empty()) and ahead.any(it => it.suggestion() is not none)
+  expect ahead.any(it => not it.gaps().is_empty())
+    and ahead.any(it => pushed_vintage(it) is not none)
   expect cellar.bins.all(bin => bins.room_in(cellar, bin) >= 0)
 }
