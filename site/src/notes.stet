@@ -10,16 +10,13 @@ import ./wording { bottles, roughly }
 // A wine with no successor is flagged this many days before it runs out, in time to order more.
 const days_to_reorder = 90
 
-// `due` is the day number by which she has to act, which puts the notes in order. `faded` is
-// the vintage, if the note warns that it's past its best, and `waiting` if it should go first.
-pub data Note {
-  wine: WineId,
-  title: Text,
-  text: Text,
-  due: Int,
-  faded: VintageId? = none,
-  waiting: VintageId? = none,
-}
+const most_pushes_named = 3
+
+// `due` is the day number by which she has to act, which puts the notes in order.
+pub data Note { wine: WineId, title: Text, text: Text, due: Int, remedy: Remedy? = none }
+
+// This is what she can do about a note with one press.
+pub type Remedy = keep_for_the_kitchen(VintageId) | serve_first(VintageId) | list_by_the_glass
 
 pub fn fading_notes(outlook: Outlook, titles: Titles) -> List<Note> {
   outlook.lots.filter_map(lot => fading_note(outlook, titles, lot))
@@ -45,7 +42,7 @@ fn fading_note(outlook: Outlook, titles: Titles, lot: Lot) -> Note? {
     title,
     text,
     due: lot.fades,
-    faded: if has_faded { vintage.id } else { none },
+    remedy: if has_faded { :keep_for_the_kitchen(vintage.id) } else { none },
   }
 }
 
@@ -64,7 +61,13 @@ fn push_note(outlook: Outlook, titles: Titles, push: Push) -> Note {
   }
 
   title = titles.of_vintage(outlook.wine.details, outlook.vintage(push.vintage))
-  Note { wine: outlook.wine.id, title, text: reason_to_push(outlook, push) + text, due: push.fades }
+  Note {
+    wine: outlook.wine.id,
+    title,
+    text: reason_to_push(outlook, push) + text,
+    due: push.fades,
+    remedy: :list_by_the_glass,
+  }
 }
 
 fn waiting_note(outlook: Outlook, titles: Titles, wait: Wait) -> Note {
@@ -73,7 +76,7 @@ fn waiting_note(outlook: Outlook, titles: Titles, wait: Wait) -> Note {
     title: titles.of_vintage(outlook.wine.details, outlook.vintage(wait.vintage)),
     text: "It is waiting behind the {outlook.vintage(wait.behind).name()}, which will keep longer.",
     due: wait.fades,
-    waiting: wait.vintage,
+    remedy: :serve_first(wait.vintage),
   }
 }
 
@@ -87,6 +90,24 @@ fn reason_to_push(outlook: Outlook, push: Push) -> Text {
 
   names = push.saved.map(id => "the {outlook.vintage(id).name()}")
   "It is holding up {locale.list(names)}. "
+}
+
+// Returns the sentences with which Tonight sums up the advice.
+pub fn advice_in_brief(outlooks: [Outlook], titles: Titles) -> List<Text> {
+  var sentences = List<Text>(), pushed = List<Text>()
+  for note in outlooks.filter_map(it => glass_note(it, titles)).sorted_by(it => it.due) {
+    if note.remedy is some(:serve_first(_)) {
+      sentences.push("Serve {note.title} first.")
+    } else if pushed.size < most_pushes_named {
+      pushed.push(note.title)
+    }
+  }
+
+  if not pushed.is_empty() {
+    sentences.push("Push {locale.list(pushed)} by the glass tonight.")
+  }
+
+  sentences
 }
 
 pub fn gap_notes(outlook: Outlook, titles: Titles) -> List<Note> {

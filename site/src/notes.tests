@@ -77,11 +77,13 @@ test "she is told to serve a vintage first just when it's at risk behind bottles
   })
 
   note = glass_note(outlook, Titles([outlook.wine.details]))
-  expect note?.waiting == waiting.min_by(it => (it.window.through, it.name()))?.id
   expect (note is none) == at_risk(outlook).is_empty()
+  if note is none { return }
+  first = waiting.min_by(it => (it.window.through, it.name()))
+  expect note?.remedy == (first.map(it => Remedy.serve_first(it.id)) else :list_by_the_glass)
 
   // The button does put it on the list.
-  if note?.waiting is some(id) {
+  if note?.remedy is some(:serve_first(id)) {
     expect pushed_vintage(outlook) is none
     expect Wine { ..outlook.wine, in_service: id }.bottle_vintage(today)?.id == id
   }

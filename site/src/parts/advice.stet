@@ -17,42 +17,14 @@ pub view Advice(outlooks: [Outlook]) {
       <Notes
         notes={outlooks.flat_map(it => fading_notes(it, book.titles))}
         if_none="No bottle is set to outlast its best years."
-      >
-        view remedy(note) {
-          if note.faded is some(id) {
-            <button
-              key={id}
-              class="small"
-              aria-label="Keep it for the kitchen: {note.title}"
-              on.click={kitchen.keep(id, note.title)}
-            >
-              "Keep it for the kitchen"
-            </button>
-          }
-        }
-      </Notes>
+      />
     </section>
     <section class="glasses">
       <h2><Icon name={icons.wine}/>"Pour by the glass"</h2>
       <Notes
         notes={outlooks.filter_map(it => glass_note(it, book.titles))}
         if_none="Nothing needs pushing for now."
-      >
-        view remedy(note) {
-          if note.waiting is some(id) {
-            <button
-              key={id}
-              class="small"
-              aria-label="Serve this vintage first: {note.title}"
-              on.click={serve_first(id, note.title)}
-            >
-              "Serve this vintage first"
-            </button>
-          } else if book.cellar.wine(note.wine) is some(wine) {
-            <ListByTheGlass wine={wine}/>
-          }
-        }
-      </Notes>
+      />
     </section>
     <section class="gaps">
       <h2><Icon name={icons.unlink}/>"Gaps"</h2>
@@ -64,17 +36,44 @@ pub view Advice(outlooks: [Outlook]) {
   </div>
 }
 
-view Notes(notes: [Note], if_none: Str, remedy: view(Note)) {
+view Notes(notes: [Note], if_none: Str) {
   if notes.is_empty() { <p class="muted">{if_none}</p> }
   <ul>
     for i, note in notes.sorted_by(it => it.due) key i {
       <li>
         <strong><WineLink wine={note.wine}>{note.title}</WineLink></strong>
         <p>{note.text}</p>
-        remedy(note)
+        <RemedyButton note={note}/>
       </li>
     }
   </ul>
+}
+
+// The keys keep a double click from pressing the button of the note that moves up.
+view RemedyButton(note: Note) {
+  remedy = note.remedy else return
+
+  match remedy {
+    :keep_for_the_kitchen(id) => <button
+      key={id}
+      class="small"
+      aria-label="Keep it for the kitchen: {note.title}"
+      on.click={kitchen.keep(id, note.title)}
+    >
+      "Keep it for the kitchen"
+    </button>
+    :serve_first(id) => <button
+      key={id}
+      class="small"
+      aria-label="Serve this vintage first: {note.title}"
+      on.click={serve_first(id, note.title)}
+    >
+      "Serve this vintage first"
+    </button>
+    :list_by_the_glass => if book.cellar.wine(note.wine) is some(wine) {
+      <ListByTheGlass wine={wine}/>
+    }
+  }
 }
 
 view ListByTheGlass(wine: Wine) {

@@ -6,7 +6,7 @@ import time { Date }
 import ../book
 import ../forms/dialogs
 import ../frame { Frame }
-import ../notes { glass_note }
+import ../notes { advice_in_brief }
 import ../parts/kitchen { ForTheKitchen }
 import ../parts/open_bottles { OpenBottles }
 import ../parts/wine_link { WineLink }
@@ -62,9 +62,7 @@ view Figures() {
 
 view Warning() {
   live outlasting = book.outlooks.sum(outlook => outlook.total_outlasting())
-  live advice = book.outlooks.filter_map(it => glass_note(it, book.titles)).sorted_by(it => it.due)
-  live to_serve = @advice.filter(it => it.waiting is not none).map(it => "Serve {it.title} first.")
-  live to_push = @advice.filter(it => it.waiting is none).map(it => it.title)
+  live advice = advice_in_brief(book.outlooks, book.titles)
 
   if @outlasting == 0 { return }
   <aside>
@@ -73,10 +71,7 @@ view Warning() {
       <strong>
         "{bottles(@outlasting)} will outlast {if @outlasting == 1 { "its" } else { "their" }} best years."
       </strong>
-      if not @to_serve.is_empty() { " {@to_serve.join(" ")}" }
-      if not @to_push.is_empty() {
-        " Push {locale.list(@to_push[..min(3, @to_push.size)])} by the glass tonight."
-      }
+      if not @advice.is_empty() { " {@advice.join(" ")}" }
     </p>
     <a href="/forecast">"See the forecast"</a>
   </aside>
