@@ -14,8 +14,7 @@ pub view WineForecast(outlook: Outlook) {
   live usual = max(1, (outlook.pace.ml_a_month + @bottle_size / 2) / @bottle_size)
   live position: Int = @trial else @usual
   live shown = if @trial is some(tried) {
-    pace = Pace { ml_a_month: tried * @bottle_size, is_estimate: true }
-    Outlook(outlook.wine, outlook.used, pace, outlook.today)
+    outlook.with_pace(Pace { ml_a_month: tried * @bottle_size, is_estimate: true })
   } else {
     outlook
   }

@@ -1,16 +1,19 @@
 // What lies ahead for a wine: its runs, its gaps and the bottles that will fade.
 import time { Date }
 import ./cellar { Cellar }
+import ./history { Histories }
 import ./ids { VintageId }
-import ./pace { Pace, Usage, pace_of, recent_entries, usage }
+import ./pace { Pace, Usage, pace_of, usage }
 import ./projection { Gap, Lot, Run, are_end_to_end, days_in_month, never_idles, project }
 import ./stock { ml_for_guests, unreserved_bottles }
 import ./wine { Vintage, Wine }
 
+// `was_drawn_on` says whether any of the wine was served, today or in the last 90 days.
 pub type Outlook {
   pub readonly wine: Wine,
   pub readonly used: Usage,
   pub readonly pace: Pace,
+  pub readonly was_drawn_on: Bool,
   pub readonly lots: List<Lot>,
   pub readonly runs: List<Run>,
   pub readonly today: Date,
@@ -52,20 +55,36 @@ pub fn outlooks(cellar: Cellar, today: Date) -> List<Outlook> {
   claim result.map(outlook => outlook.wine) == cellar.wines
   claim every outlook in result { outlook.today == today }
 
-  recent = recent_entries(cellar.journal, today)
+  histories = Histories(cellar.journal, today)
   cellar.wines.map(wine => {
-    used = usage(wine, recent, cellar.journal, today)
-    Outlook(wine, used, pace_of(wine, used), today)
+    used = usage(wine, histories, today)
+    Outlook(
+      wine,
+      used,
+      pace_of(wine, used),
+      today,
+      was_drawn_on: history.was_drawn_on(wine, histories, today),
+    )
   })
 }
 
 // A wine that isn't selling at all has no runs.
-pub fn Outlook.new(wine: Wine, used: Usage, pace: Pace, today: Date) -> Outlook {
+pub fn Outlook.new(
+  wine: Wine,
+  used: Usage,
+  pace: Pace,
+  today: Date,
+  was_drawn_on: Bool = false,
+) -> Outlook {
   claim result.wine == wine and result.pace == pace and result.today == today
 
   lots = lots_of(wine, today)
   runs = if pace.ml_a_month > 0 { project(lots, today.day_number(), pace.ml_a_month) } else { [] }
-  Outlook { wine, used, pace, lots, runs, today }
+  Outlook { wine, used, pace, was_drawn_on, lots, runs, today }
+}
+
+pub fn Outlook.with_pace(self, pace: Pace) -> Outlook {
+  Outlook(@wine, @used, pace, @today, was_drawn_on: @was_drawn_on)
 }
 
 fn lots_of(wine: Wine, today: Date) -> List<Lot> {
@@ -115,7 +134,7 @@ pub fn Outlook.gaps(self) -> List<Gap> {
 }
 
 // A wine that has run out stays flagged for as long as the last of it went lately.
-pub fn Outlook.has_run_out(self) -> Bool { @lots.is_empty() and @used.was_drawn_on }
+pub fn Outlook.has_run_out(self) -> Bool { @lots.is_empty() and @was_drawn_on }
 
 pub fn Outlook.bottles_to_bridge(self, gap: Gap) -> Int {
   ((gap.until - gap.from) * @pace.ml_a_month).ceil_div(days_in_month * @wine.details.bottle_size)

@@ -1,67 +1,84 @@
 // How fast a wine goes.
 import time { Date }
-import ./journal { Entry, FormerHold, FormerKeeping, Journal }
+import ./history { Histories, History, days_looked_back }
+import ./journal { Entry }
 import ./projection { days_in_month }
 import ./wine { Details, Vintage, Wine }
 
-pub const days_looked_back = 90
 pub const days_needed = 28
 
 // `days` is how many days the wine was there to be served on, and `ml` is how much of it went.
-// `was_drawn_on` says whether any went at all, counting today and parties, which the pace doesn't.
-pub data Usage { ml: Int, days: Int, was_drawn_on: Bool = false }
+pub data Usage { ml: Int, days: Int }
 
 pub data Pace { ml_a_month: Int, is_estimate: Bool }
-
-pub fn recent_entries(journal: Journal, today: Date) -> List<Entry> {
-  first_day = today.plus_days(-days_looked_back) else today
-  journal.entries.filter(entry => entry.day >= first_day)
-}
 
 // Days on which there was neither a bottle to sell nor a glass open don't count, or a wine that
 // nobody could order would seem slow. Nor does today, which isn't over. A vintage adds nothing for
 // a day that it ended as kept.
-pub fn usage(wine: Wine, recent: [Entry], journal: Journal, today: Date) -> Usage {
-  var ml = 0, days = Set<Int>(), was_drawn_on = false
+pub fn usage(wine: Wine, histories: Histories, today: Date) -> Usage {
+  var ml = 0, days = Set<Int>()
   for vintage in wine.vintages {
-    entries = recent.filter(entry => entry.vintage == vintage.id)
-    holds = journal.former_holds.filter(hold => hold.vintage == vintage.id)
-    keepings = journal.former_keepings.filter(keeping => keeping.vintage == vintage.id)
-    var there = days_in_stock(vintage, entries, holds, today)
-    if there.size < days_looked_back { there += days_open(wine.details, vintage, entries, today) }
+    history = histories.of(vintage)
+    var there = days_in_stock(vintage, history, today)
+
+    // This test is only for speed. Open wine can add no day to a vintage that has them all.
+    if there.size < days_looked_back { there += days_open(wine.details, vintage, history, today) }
     for days_ago in there {
-      if not ended_as_kept(vintage, keepings, days_ago, today) { days.add(days_ago) }
+      if not history.was_kept(vintage, days_ago, today) { days.add(days_ago) }
     }
 
-    for entry in entries {
+    for entry in history.entries {
       days_ago = time.days_between(entry.day, today)
-      if ended_as_kept(vintage, keepings, days_ago, today) { continue }
-      if entry.movement.sets_pace and 1 <= days_ago <= days_looked_back {
+      if entry.movement.sets_pace
+          and days_ago >= 1
+          and not history.was_kept(vintage, days_ago, today) {
         ml += entry.ml
         days.add(days_ago)
-      }
-
-      if (entry.movement.sets_pace or entry.movement == :party)
-          and 0 <= days_ago <= days_looked_back {
-        was_drawn_on = true
       }
     }
   }
 
-  Usage { ml, days: days.size, was_drawn_on }
+  Usage { ml, days: days.size }
 }
 
-fn ended_as_kept(vintage: Vintage, keepings: [FormerKeeping], days_ago: Int, today: Date) -> Bool {
-  next_change = keepings.first_where(keeping => time.days_between(keeping.day, today) < days_ago)
-  next_change?.was_kept else vintage.stock.is_kept
+// Finds the evenings on which there was a bottle's worth to sell.
+fn days_in_stock(vintage: Vintage, history: History, today: Date) -> List<Int> {
+  stock = vintage.stock
+  ml_now = stock.sealed() * stock.size + stock.open_ml()
+  evenings_when(vintage, ml_now, history.entries, today, (days_ago, ml) => {
+    ml / stock.size > history.reserved(vintage, days_ago, today)
+  })
 }
 
-// Winds the stock back a day at a time, to find the evenings on which there was a bottle to sell.
-fn days_in_stock(
+// Finds the evenings on which there was a glass of open wine, and the newest bottle hadn't been
+// open for longer than the wine keeps.
+fn days_open(wine: Details, vintage: Vintage, history: History, today: Date) -> List<Int> {
+  // These say how many days ago each bottle was opened, leaving out those too old to matter.
+  earliest = today.plus_days(-days_looked_back - wine.keeps_days) else today
+  ages = vintage.stock.opened
+    .filter(bottle => bottle.opened_on >= earliest)
+    .map(bottle => time.days_between(bottle.opened_on, today))
+    .sorted()
+  if ages.is_empty() { return [] }
+
+  // `ml` still has the bottles that were opened after that evening, as if they were full.
+  draws = history.entries.filter(entry => not entry.movement.is_in_bottles)
+  evenings_when(vintage, vintage.stock.open_ml(), draws, today, (days_ago, ml) => {
+    opened_since = ages.partition_point(age => age < days_ago)
+    ages.get(opened_since) is some(newest)
+      and newest - days_ago <= wine.keeps_days
+      and ml - opened_since * vintage.stock.size >= wine.glass_size
+  })
+}
+
+// Winds `ml_now` back through `entries`, a day at a time, for as long as the vintage has been
+// ready. `counts` is given each evening, in days ago, and the milliliters that there were then.
+fn evenings_when(
   vintage: Vintage,
+  ml_now: Int,
   entries: [Entry],
-  holds: [FormerHold],
   today: Date,
+  counts: fn(Int, Int) -> Bool,
 ) -> List<Int> {
   var changes = Map<Int, Int>()
   for entry in entries {
@@ -70,45 +87,10 @@ fn days_in_stock(
   }
 
   days_ready = today.day_number() - vintage.window.first_day()
-  var held = vintage.stock.sealed() * vintage.stock.size + vintage.stock.open_ml()
-  var found = List<Int>()
+  var ml = ml_now, found = List<Int>()
   for days_ago in 1..=min(days_looked_back, days_ready) {
-    held -= changes.get(days_ago - 1) else 0
-    next_change = holds.first_where(hold => time.days_between(hold.day, today) < days_ago)
-    reserved = next_change?.bottles else vintage.stock.reserved()
-    if held / vintage.stock.size > reserved { found.push(days_ago) }
-  }
-
-  found
-}
-
-// Winds the open wine back likewise, to find the evenings on which there was a glass of it, and the
-// newest bottle hadn't been open for longer than the wine keeps.
-fn days_open(wine: Details, vintage: Vintage, entries: [Entry], today: Date) -> List<Int> {
-  var drawn = Map<Int, Int>()
-  for entry in entries.filter(it => not it.movement.is_in_bottles) {
-    drawn.get_or_insert(max(0, time.days_between(entry.day, today)), 0) += entry.ml
-  }
-
-  // These say how many days ago each bottle was opened, leaving out those too old to matter.
-  earliest = today.plus_days(-days_looked_back - wine.keeps_days) else today
-  ages = vintage.stock.opened
-    .filter(bottle => bottle.opened_on >= earliest)
-    .map(bottle => time.days_between(bottle.opened_on, today))
-    .sorted()
-
-  days_ready = today.day_number() - vintage.window.first_day()
-
-  // `open_ml` still has the bottles that were opened after each evening, as if they were full.
-  var open_ml = vintage.stock.open_ml(), found = List<Int>()
-  for days_ago in 1..=min(days_looked_back, days_ready) {
-    open_ml += drawn.get(days_ago - 1) else 0
-    opened_since = ages.partition_point(age => age < days_ago)
-    newest = ages.get(opened_since) else break
-    if open_ml - opened_since * vintage.stock.size >= wine.glass_size
-        and newest - days_ago <= wine.keeps_days {
-      found.push(days_ago)
-    }
+    ml -= changes.get(days_ago - 1) else 0
+    if counts(days_ago, ml) { found.push(days_ago) }
   }
 
   found

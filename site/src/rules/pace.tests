@@ -1,9 +1,16 @@
 import ./fixtures { day, morgon, today, vintage_of }
+import ./history { was_drawn_on }
 import ./ids { VintageId }
-import ./journal { Movement }
+import ./journal { Journal, Movement }
 
 fn entry(on_day: Str, movement: Movement, bottles: Int) -> Entry {
   Entry { day: day(on_day), vintage: VintageId(2020), movement, ml: bottles * 750 }
+}
+
+fn histories_of(entries: [Entry]) -> Histories {
+  var journal = Journal()
+  for it in entries { journal.note(it.day, it.vintage, it.movement, it.ml) }
+  Histories(journal, today)
 }
 
 test "the pace counts what is served, and not parties, breakages, today or long ago" {
@@ -18,8 +25,9 @@ test "the pace counts what is served, and not parties, breakages, today or long 
     entry("2027-02-28", :cooked, 1),
     entry("2027-03-01", :sold, 20),
   ]
-  used = usage(wine, entries, Journal(), today)
-  expect used == Usage { ml: 9 * 750, days: 90, was_drawn_on: true }
+  used = usage(wine, histories_of(entries), today)
+  expect used == Usage { ml: 9 * 750, days: 90 }
+  expect was_drawn_on(wine, histories_of(entries), today)
   expect pace_of(wine, used) == Pace { ml_a_month: 3 * 750, is_estimate: false }
   expect pace_of(Wine { ..wine, prefers_estimate: true }, used).ml_a_month == 6 * 750
 }
@@ -27,13 +35,13 @@ test "the pace counts what is served, and not parties, breakages, today or long 
 test "days before the delivery and after the last bottle don't slow the pace" {
   wine = morgon([vintage_of(2020, 2022, 2030, 0)])
   entries = [entry("2027-01-01", :delivered, 12), entry("2027-01-30", :sold, 12)]
-  expect usage(wine, entries, Journal(), today)
-    == Usage { ml: 12 * 750, days: 30, was_drawn_on: true }
+  expect usage(wine, histories_of(entries), today) == Usage { ml: 12 * 750, days: 30 }
+  expect was_drawn_on(wine, histories_of(entries), today)
 }
 
 test "nor do days on which it was too young" {
-  expect usage(morgon([vintage_of(2020, 2027, 2030, 6)]), [], Journal(), today).days == 31 + 28
-  expect usage(morgon([vintage_of(2020, 2028, 2030, 6)]), [], Journal(), today).days == 0
+  expect usage(morgon([vintage_of(2020, 2027, 2030, 6)]), histories_of([]), today).days == 31 + 28
+  expect usage(morgon([vintage_of(2020, 2028, 2030, 6)]), histories_of([]), today).days == 0
 }
 
 test "a last open bottle counts while it's ready, has a glass and keeps" {
@@ -45,7 +53,7 @@ test "a last open bottle counts while it's ready, has a glass and keeps" {
     var wine = morgon([vintage_of(2020, from, 2030, 1)])
     wine.details.keeps_days = keeps_days
     wine.vintages[0].stock.draw(:poured, poured, keeps_days, day("2026-11-25"))
-    expect usage(wine, [], Journal(), today).days == days
+    expect usage(wine, histories_of([]), today).days == days
   }
 }
 
@@ -54,13 +62,4 @@ test "her estimate stands in for the first four weeks" {
     == Pace { ml_a_month: 4500, is_estimate: true }
   expect pace_of(morgon([]), Usage { ml: 0, days: 28 })
     == Pace { ml_a_month: 0, is_estimate: false }
-}
-
-test "the recent entries go back 90 days" {
-  var journal = Journal()
-  for on_day in ["2026-11-30", "2026-12-01", "2027-03-01"] {
-    journal.note(day(on_day), VintageId(2020), :sold, 750)
-  }
-
-  expect recent_entries(journal, today).map(it => "{it.day}") == ["2026-12-01", "2027-03-01"]
 }

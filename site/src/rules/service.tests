@@ -108,7 +108,8 @@ test "a day counts toward the pace by how the vintage ended it, and so does tire
   for _ in 0..2 { set_kept(edit cellar, today, id, true) }
 
   // The days are February 19, and the 25th to the 28th.
-  expect outlooks(cellar, today)[0].used == Usage { ml: 230, days: 5, was_drawn_on: true }
+  outlook = outlooks(cellar, today)[0]
+  expect outlook.used == Usage { ml: 230, days: 5 } and outlook.was_drawn_on
 }
 
 type Which = Int where 0 <= it <= 1
