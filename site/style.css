@@ -52,7 +52,7 @@ main section h2 { margin-bottom: 0.6rem }
 td:has(.row-link) { padding-block: 0.45rem }
 :root:has(:modal) { overflow: hidden }
 
-/* messages.stet gives the messages their place, and they shrink to stay in it. */
+/* tapping/messages.stet gives the messages their place, and they shrink to stay in it. */
 .toasts { --toasts-inset: auto auto var(--offset) var(--left); display: flex; flex-direction: column }
 .toasts.high { --toasts-inset: var(--offset) auto auto var(--left) }
 .toast { min-height: 0; overflow: auto; align-items: safe center }

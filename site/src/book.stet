@@ -3,13 +3,13 @@ import locale
 import storage
 import time { Date }
 import extra/undo
-import ./messages
 import ./rules/accounts
 import ./rules/cellar { Cellar }
 import ./rules/ids { VintageId, WineId }
 import ./rules/outlook
 import ./rules/refusal { Refusal }
 import ./rules/sample { sample_cellar }
+import ./tapping/messages
 
 pub var today = local_today()
 pub var history = undo.History<Cellar>.new(max_steps: 30)

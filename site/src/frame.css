@@ -4,9 +4,6 @@ nav { margin-block-start: 0; background: #35101a }
 nav a { color: #dcc5c3 }
 nav a[aria-current] { background: #ffffff1c; color: #fff }
 
-/* While Tonight's rows are held, the browser has no reason to scroll the page. */
-main.held { min-height: var(--height); overflow-anchor: none }
-
 .sample {
   max-width: none;
   padding: 0.45rem 0.9rem;

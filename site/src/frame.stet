@@ -7,16 +7,10 @@ import ./book
 import ./commands
 import ./forms/dialogs
 import ./forms/open_form { OpenForm }
-import ./messages { Messages }
-import ./stillness
+import ./tapping/messages { Messages }
+import ./tapping/stillness
 
 pub view Frame(children: view()) {
-  task release_on_leaving {
-    restart on router.url
-
-    stillness.release()
-  }
-
   <div class="shell side" on.keydown={commands.press(event)} on.mousedown={messages.note_pointer()}>
     <header class="screen-only dark">
       <a class="brand" href="/"><Icon name={icons.wine}/>"Cellar Book"</a>
@@ -35,14 +29,10 @@ pub view Frame(children: view()) {
       </nav>
       <Tools/>
     </header>
-    <main
-      class="flow"
-      class.held={stillness.layout is not none}
-      style.--height="{stillness.layout?.main_height else 0.0}px"
-    >
+    <stillness.Main class="flow">
       <Banners/>
       children()
-    </main>
+    </stillness.Main>
     <OpenForm/>
     <commands.WineFinder/>
     <dialog.ConfirmDialog/>

@@ -38,18 +38,6 @@ input[type="search"] { flex: none; width: 11rem; margin-top: -0.25rem }
 .what { flex: 1 1 14rem; min-width: 0; overflow-wrap: anywhere }
 .what small { display: block; color: var(--muted-foreground) }
 .buttons { display: flex; gap: 0.4rem; margin-inline-start: auto }
-
-/* While she taps, nothing above the rows or inside them can move a button. */
-.service.held {
-  position: absolute;
-  left: var(--left);
-  top: var(--top);
-  width: var(--width);
-  margin: 0;
-  background: var(--background);
-}
-li.held .what { height: var(--words-height); overflow-y: clip }
-li.held .buttons { width: var(--buttons-width); justify-content: end }
 .buttons > :global(*) { flex: none }
 
 @media (max-width: 70rem) {

@@ -10,9 +10,10 @@ import ../notes { advice_in_brief }
 import ../parts/kitchen { ForTheKitchen }
 import ../parts/open_bottles { OpenBottles }
 import ../parts/wine_link { WineLink }
-import ../rules/offers { Offer, Row, offers, rows_around }
+import ../rules/offers { Offer, offers }
 import ../rules/service
-import ../stillness
+import ../tapping/rows { Row }
+import ../tapping/stillness { RowButtons, RowWords, ServeButton }
 import ../wording { bin_name, bottles, milliliters }
 
 view Tonight() at "/" in Frame {
@@ -25,22 +26,10 @@ view Tonight() at "/" in Frame {
   </header>
   <Figures/>
   <Warning/>
-  <Service/>
-}
-
-view Service() {
-  live held = stillness.layout?.section
-
-  <div
-    class="service"
-    class.held={@held is not none}
-    style.--left="{@held?.x else 0.0}px"
-    style.--top="{@held?.y else 0.0}px"
-    style.--width="{@held?.width else 0.0}px"
-  >
+  <stillness.Section class="service">
     <OnTheList/>
     <div class="beside"><ForTheKitchen/><OpenBottles/></div>
-  </div>
+  </stillness.Section>
 }
 
 view Figures() {
@@ -81,7 +70,7 @@ view OnTheList() {
   var search = ""
   live found = offers(book.outlooks, book.titles, book.coup_de_coeur)
     .filter(offer => text_search.contains("{offer.title} {offer.wine.producer}", @search.trim()))
-  live rows = rows_around(stillness.rows, @found)
+  live rows = stillness.rows_for(@found)
 
   <section>
     <header>
@@ -91,12 +80,12 @@ view OnTheList() {
         aria-label="Find a wine"
         placeholder="Find a wine"
         value={edit @search}
-        on.input={stillness.release()}
+        on.input={stillness.unpin()}
       />
     </header>
     <ul class="offers" tabindex="-1">
       for row in @rows key row.offer.vintage.id {
-        <OfferRow row={row} on.tap={stillness.hold(@rows)}/>
+        <OfferRow row={row} on.tap={stillness.pin(@rows)}/>
       }
     </ul>
     if @rows.is_empty() {
@@ -114,7 +103,6 @@ view OnTheList() {
 view OfferRow(row: Row, on.tap) {
   live offer = row.offer
   live is_offered = @offer.has_bottle or @offer.has_glass
-  live size = stillness.layout?.sizes.get(@offer.vintage.id)
 
   fn sell_bottle() {
     (id, bin) = (@offer.vintage.id, @offer.vintage.stock.usual_bin() else return)
@@ -131,22 +119,17 @@ view OfferRow(row: Row, on.tap) {
     })
   }
 
-  <li
-    id={stillness.row_id(row)}
-    class.held={@size is not none}
-    style.--words-height="{@size?.words_height else 0.0}px"
-    style.--buttons-width="{@size?.buttons_width else 0.0}px"
-  >
+  <li>
     <span class="dot wine-{@offer.wine.style.name}"></span>
-    <div class="what">
+    <RowWords class="what" row={row}>
       <strong><WineLink wine={@offer.wine_id}>{@offer.title}</WineLink></strong>
       if @offer.is_picked { " " <span class="badge primary">"Coup de cœur"</span> }
       if @offer.is_pushed { " " <span class="badge warning">"Push"</span> }
       <small>
         if @is_offered { {whereabouts(@offer, book.today)} } else { "No longer offered" }
       </small>
-    </div>
-    <div class="buttons">
+    </RowWords>
+    <RowButtons class="buttons" row={row}>
       if row.shows_glass {
         <ServeButton
           aria-label="Pour a glass of {@offer.title}"
@@ -174,25 +157,8 @@ view OfferRow(row: Row, on.tap) {
       >
         <Icon name={icons.cooking_pot}/>
       </button>
-    </div>
+    </RowButtons>
   </li>
-}
-
-// While the rows are held, a button with nothing to serve still hears a tap, and holds them longer.
-// So does a finger that has come down and not yet lifted.
-view ServeButton(can_serve: Bool, on.tap, on.serve, children: view(), ...button) {
-  <button
-    disabled={not can_serve and stillness.layout is none}
-    aria-disabled={not can_serve}
-    on.pointerdown={on.tap()}
-    on.click={
-      on.tap()
-      if can_serve { on.serve() }
-    }
-    ...
-  >
-    children()
-  </button>
 }
 
 fn whereabouts(offer: Offer, today: Date) -> Text {

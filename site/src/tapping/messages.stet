@@ -1,10 +1,8 @@
 // The messages that say what was recorded or refused. They keep clear of what she has just pressed.
 import page { Rect }
 import widgets/toasts
-import ./rules/clearing { Band, clearing }
-
-// For this long after a press, her next may land on the same spot.
-pub const time_to_tap_again = 3s
+import ./clearing { Band, clearing }
+import ./stillness { time_to_tap_again }
 
 // These are in pixels. The messages lie between the frame's bars, and along the left edge, since
 // the buttons that are pressed all evening are on the right.
