@@ -16,7 +16,7 @@ import ./screens/register
 import ./screens/wine_page
 import ./screens/party_plans
 import ./screens/daybook
-import ./screens/keeping
+import ./screens/settings
 import ./screens/tonight
 
 // A wine or a vintage is removed, along with its history, only once she has said yes.
@@ -53,7 +53,7 @@ claim never uses book.save except [
   book.replace_with,
 ]
 
-claim never uses book.replace_with except [book_form.NewBookForm, keeping.Backups]
+claim never uses book.replace_with except [book_form.NewBookForm, settings.Backups]
 
 view NotFound(error: CallError) at else in Frame {
   <title>"Not found · Cellar Book"</title>

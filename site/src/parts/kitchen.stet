@@ -22,13 +22,13 @@ pub fn give_back(id: VintageId, title: Str) {
 }
 
 pub view ForTheKitchen() {
-  live held = shares(book.cellar.wines, book.titles, book.today)
+  live all_shares = shares(book.cellar.wines, book.titles, book.today)
 
-  if @held.is_empty() { return }
+  if @all_shares.is_empty() { return }
   <section class="kitchen">
     <h2>"For the kitchen"</h2>
     <ul class="supplies">
-      for supply in supplies(book.cellar, @held, book.today) {
+      for supply in supplies(book.cellar, @all_shares, book.today) {
         <li>
           <b>"{milliliters(supply.ml)} of {supply.style.word}"</b>
           if supply.days is some(days) { ", for {days.with_noun("day", "days")}" }
@@ -36,7 +36,7 @@ pub view ForTheKitchen() {
       }
     </ul>
     <ul class="shares" tabindex="-1">
-      for share in @held { <ShareRow share={share}/> }
+      for share in @all_shares { <ShareRow share={share}/> }
     </ul>
   </section>
 }

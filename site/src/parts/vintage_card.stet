@@ -25,9 +25,9 @@ pub view VintageCard(wine: Wine, vintage: Vintage) {
   live has_faded =
     not vintage.stock.is_gone() and vintage.window.maturity(book.today) == :past_its_best
 
-  live can_sell = vintage.stock.dining_bottles() > 0
-  live can_pour = vintage.stock.dining_ml(wine.details.keeps_days, book.today) > 0
-  live can_cook = vintage.stock.free_ml() > 0
+  live has_dining_bottle = vintage.stock.dining_bottles() > 0
+  live has_dining_wine = vintage.stock.dining_ml(wine.details.keeps_days, book.today) > 0
+  live has_free_wine = vintage.stock.free_ml() > 0
   live tired_ml = vintage.stock.tired_ml(wine.details.keeps_days, book.today)
 
   fn begin(job: Job) { dialogs.show(:vintage(vintage.id, job)) }
@@ -54,11 +54,11 @@ pub view VintageCard(wine: Wine, vintage: Vintage) {
     }
     <Account stock={vintage.stock}/>
     <footer>
-      <button class="small" disabled={not @can_sell} on.click={begin(:sell)}>"Sell"</button>
-      <button class="small" disabled={not @can_pour} on.click={begin(:draw(:poured))}>
+      <button class="small" disabled={not @has_dining_bottle} on.click={begin(:sell)}>"Sell"</button>
+      <button class="small" disabled={not @has_dining_wine} on.click={begin(:draw(:poured))}>
         "Pour"
       </button>
-      <button class="small" disabled={not @can_cook} on.click={begin(:draw(:cooked))}>
+      <button class="small" disabled={not @has_free_wine} on.click={begin(:draw(:cooked))}>
         "Cook"
       </button>
       <MoreMenu

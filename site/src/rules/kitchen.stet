@@ -76,7 +76,7 @@ fn urgency(share: Share) -> (Int, Int) {
 // `days` is how long a style's wine will last, or none if none of that style was cooked lately.
 pub data Supply { key style: Style, ml: Int, days: Int? }
 
-pub fn supplies(cellar: Cellar, held: [Share], today: Date) -> List<Supply> {
+pub fn supplies(cellar: Cellar, all_shares: [Share], today: Date) -> List<Supply> {
   first_day = today.plus_days(-days_looked_back) else today
   recent =
     cellar.journal.entries.filter(it => it.movement == :cooked and first_day <= it.day < today)
@@ -85,7 +85,7 @@ pub fn supplies(cellar: Cellar, held: [Share], today: Date) -> List<Supply> {
     pair => pair,
   )
   Style.all.filter_map(style => {
-    ml = held.filter(share => share.style == style).sum(share => share.ml)
+    ml = all_shares.filter(share => share.style == style).sum(share => share.ml)
     if ml == 0 { return none }
 
     // All the wine of the style counts, whether or not it was the kitchen's.

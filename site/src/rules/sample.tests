@@ -13,9 +13,9 @@ test "the sample has something of everything, whenever it is opened" {
     expect standings.has(wanted)
   }
 
-  held = shares(cellar.wines, cellar.titles(), today)
-  expect held.any(share => cellar.vintage(share.id)?.stock.is_kept == false)
-  expect supplies(cellar, held, today).any(supply => supply.days is not none)
+  all_shares = shares(cellar.wines, cellar.titles(), today)
+  expect all_shares.any(share => cellar.vintage(share.id)?.stock.is_kept == false)
+  expect supplies(cellar, all_shares, today).any(supply => supply.days is not none)
 
   ahead = outlooks(cellar, today)
   expect ahead.any(it => not it.gaps().is_empty())

@@ -41,7 +41,7 @@ fn Titles.note(self, wine: Details) -> Text {
 }
 
 // This is for the guests, under "Au verre" and "Coup de cœur", where no heading gives the style.
-pub fn Titles.of_glass(self, wine: Details, vintage: Vintage) -> Text {
+pub fn Titles.for_guests(self, wine: Details, vintage: Vintage) -> Text {
   name = if @gives_style(wine) { "{wine.name} {wine.style.french}" } else { wine.name }
   "{name} {vintage.name()}"
 }
@@ -51,7 +51,7 @@ pub proof fn tells_namesakes_apart(wines: [Details], a: Details, b: Details, vin
   require wines.has(a) and wines.has(b) and a.name == b.name and a.style != b.style
   claim Titles(wines).of_wine(a) != Titles(wines).of_wine(b)
   claim Titles(wines).of_vintage(a, vintage) != Titles(wines).of_vintage(b, vintage)
-  claim Titles(wines).of_glass(a, vintage) != Titles(wines).of_glass(b, vintage)
+  claim Titles(wines).for_guests(a, vintage) != Titles(wines).for_guests(b, vintage)
 
   prove Titles(wines).gives_style(a) and Titles(wines).gives_style(b)
   prove "{a.name} {a.style.french}" != "{b.name} {b.style.french}"

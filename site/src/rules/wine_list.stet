@@ -43,7 +43,7 @@ spec fn is_sold_by_the_glass(wine: Wine, today: Date) -> Bool {
 }
 
 spec fn has_vintage(wine: Wine, vintage: Vintage) -> Bool {
-  any held in wine.vintages { identical(held, vintage) }
+  any it in wine.vintages { identical(it, vintage) }
 }
 
 // The line has this wine's name, one of its vintages, and that vintage's price.

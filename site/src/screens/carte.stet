@@ -57,7 +57,7 @@ view Section(heading: Str, lines: [Line], kind: SectionKind) {
         name = if kind == :one_style {
           "{line.wine.name} {line.vintage.name()}"
         } else {
-          book.titles.of_glass(line.wine, line.vintage)
+          book.titles.for_guests(line.wine, line.vintage)
         }
 
         <li>

@@ -27,19 +27,19 @@ Row is fields.Fields
 
 fn row_of(outlook: Outlook, titles: Titles, pick: VintageId?) -> Row {
   wine = outlook.wine
-  held = wine.vintages.filter(vintage => not vintage.stock.is_gone())
+  in_stock = wine.vintages.filter(vintage => not vintage.stock.is_gone())
   Row {
     id: Int(wine.id),
     name: titles.of_wine(wine.details),
     producer: wine.details.producer,
     region: wine.details.region,
     style: wine.details.style,
-    vintages: held.map(vintage => vintage.name()).join(", "),
-    listed: held
+    vintages: in_stock.map(vintage => vintage.name()).join(", "),
+    listed: in_stock
       .filter(it => standing(wine, it, pick, outlook.today) == :listed)
       .map(it => it.name())
       .join(", "),
-    bottles: held.sum(vintage => vintage.stock.sealed()),
+    bottles: in_stock.sum(vintage => vintage.stock.sealed()),
     outlasting: outlook.total_outlasting(),
   }
 }
