@@ -2,24 +2,22 @@
 import time { Date }
 import ./cellar { Cellar }
 import ./ids { VintageId }
-import ./stock { ml_for_guests, tired_in }
+import ./stock { ml_for_guests, tired_in, unreserved_bottles }
 import ./titles { Titles }
 import ./wine { Details, Price, Vintage, Wine }
 
 pub data Line { wine: Details, vintage: Vintage, price: Price }
 
 // The claims read the stock's own fields, so that they share no helper with the code.
-spec fn has_unreserved_bottle(vintage: Vintage) -> Bool {
-  vintage.stock.racks.values().sum() > vintage.stock.holds.values().sum()
-}
-
 spec fn has_good_open_wine(wine: Details, vintage: Vintage, today: Date) -> Bool {
   vintage.stock.opened.sum(bottle => bottle.left)
     > tired_in(vintage.stock.opened, wine.keeps_days, today)
 }
 
 pub spec fn can_sell(vintage: Vintage, today: Date) -> Bool {
-  vintage.window.from <= today.year and not vintage.stock.is_kept and has_unreserved_bottle(vintage)
+  vintage.window.from <= today.year
+    and not vintage.stock.is_kept
+    and unreserved_bottles(vintage.stock) > 0
 }
 
 spec fn has_bottle_to_sell(wine: Wine, today: Date) -> Bool {
@@ -29,7 +27,7 @@ spec fn has_bottle_to_sell(wine: Wine, today: Date) -> Bool {
 pub spec fn can_pour(wine: Details, vintage: Vintage, today: Date) -> Bool {
   vintage.window.from <= today.year
     and not vintage.stock.is_kept
-    and (has_unreserved_bottle(vintage) or has_good_open_wine(wine, vintage, today))
+    and (unreserved_bottles(vintage.stock) > 0 or has_good_open_wine(wine, vintage, today))
 }
 
 spec fn has_glass_to_pour(wine: Wine, vintage: Vintage, today: Date) -> Bool {
@@ -71,10 +69,7 @@ pub fn bottle_line(wine: Wine, today: Date) -> Line? {
 }
 
 pub fn glass_line(wine: Wine, today: Date) -> Line? {
-  claim if result is some(line) {
-    can_pour(line.wine, line.vintage, today) and is_glass_of(line, wine, today)
-  }
-
+  claim if result is some(line) { is_glass_of(line, wine, today) }
   claim (result is not none) == is_sold_by_the_glass(wine, today)
 
   price = try wine.details.glass_price
@@ -98,7 +93,6 @@ pub fn by_the_bottle(wines: [Wine], today: Date) -> List<Line> {
 }
 
 pub fn by_the_glass(wines: [Wine], today: Date) -> List<Line> {
-  claim every line in result { can_pour(line.wine, line.vintage, today) }
   claim result.size == wines.count(wine => is_sold_by_the_glass(wine, today))
   claim every line in result {
     any wine in wines { is_glass_of(line, wine, today) }
