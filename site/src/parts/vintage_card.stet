@@ -54,7 +54,9 @@ pub view VintageCard(wine: Wine, vintage: Vintage) {
     }
     <Account stock={vintage.stock}/>
     <footer>
-      <button class="small" disabled={not @has_dining_bottle} on.click={begin(:sell)}>"Sell"</button>
+      <button class="small" disabled={not @has_dining_bottle} on.click={begin(:sell)}>
+        "Sell"
+      </button>
       <button class="small" disabled={not @has_dining_wine} on.click={begin(:draw(:poured))}>
         "Pour"
       </button>
@@ -64,7 +66,7 @@ pub view VintageCard(wine: Wine, vintage: Vintage) {
       <MoreMenu
         title={book.titles.of_vintage(wine.details, vintage)}
         vintage={vintage}
-        is_waiting={wine_list.standing_by_turn(wine, vintage, book.today) == :waiting}
+        is_waiting={wine_list.waits_its_turn(wine, vintage, book.today)}
         is_picked={@is_picked}
         on.begin={begin(value)}
       />

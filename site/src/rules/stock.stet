@@ -66,6 +66,9 @@ pub fn Stock.is_gone(self) -> Bool { @sealed() == 0 and @open_ml() == 0 }
 // Whether it has never had a bottle.
 pub fn Stock.is_awaited(self) -> Bool { @received == 0 }
 
+// Whether it has had bottles, and they are all gone.
+pub fn Stock.is_finished(self) -> Bool { not @is_awaited() and @is_gone() }
+
 // Whether any bottle has been sold, drunk at a party or opened.
 pub fn Stock.was_served(self) -> Bool { @sold > 0 or not @opened.is_empty() }
 

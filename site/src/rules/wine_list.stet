@@ -142,28 +142,33 @@ pub table Standing | label: Str {
   gone             | "Gone"
 }
 
-// The coup de cœur is on the list even while it waits its turn.
 pub fn standing(wine: Wine, vintage: Vintage, pick: VintageId?, today: Date) -> Standing {
+  // The coup de cœur is on the list even while it waits its turn.
   claim if pick == vintage.id and can_sell(vintage, today) { result == :listed }
 
-  by_turn = standing_by_turn(wine, vintage, today)
-  if by_turn == :waiting and pick == vintage.id { :listed } else { by_turn }
-}
-
-pub fn standing_by_turn(wine: Wine, vintage: Vintage, today: Date) -> Standing {
   stock = vintage.stock
   if stock.is_awaited() { return :awaited }
-  if stock.is_gone() { return :gone }
+  if stock.is_finished() { return :gone }
   if stock.is_kept { return :kitchen }
   if stock.sealed() == 0 and stock.dining_open_ml(wine.details.keeps_days, today) == 0 {
     return :kitchen
   }
 
   if vintage.window.maturity(today) == :too_young { return :too_young }
-  if bottle_line(wine, today)?.vintage.id == vintage.id { return :listed }
-  if glass_line(wine, today)?.vintage.id == vintage.id { return :listed }
+  if pick == vintage.id and vintage.is_fit_to_list(today) { return :listed }
+  if has_its_turn(wine, vintage, today) { return :listed }
   if stock.free() > 0 { return :waiting }
   if stock.reserved() > 0 { :reserved } else { :last_drops }
+}
+
+fn has_its_turn(wine: Wine, vintage: Vintage, today: Date) -> Bool {
+  bottle_line(wine, today)?.vintage.id == vintage.id
+    or glass_line(wine, today)?.vintage.id == vintage.id
+}
+
+// Whether it has a bottle that would be listed if its turn had come.
+pub fn waits_its_turn(wine: Wine, vintage: Vintage, today: Date) -> Bool {
+  vintage.is_fit_to_list(today) and not has_its_turn(wine, vintage, today)
 }
 
 pub fn titles_with(wanted: Standing, cellar: Cellar, titles: Titles, today: Date) -> List<Text> {

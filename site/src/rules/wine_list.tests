@@ -25,6 +25,12 @@ test "the list skips what is gone, reserved or too young" {
   wine.vintages[1].stock.reserve(PartyId(1), 6)
   expect listed(wine, today) == (["2020"], ["2020"])
   expect standings(wine) == [:gone, :reserved, :listed, :waiting, :too_young, :awaited]
+  expect wine.vintages.filter(it => waits_its_turn(wine, it, today)).map(it => it.name())
+    == ["2021"]
+
+  // Being the coup de cœur lists only the one that was waiting.
+  expect wine.vintages.map(it => standing(wine, it, it.id, today))
+    == [:gone, :reserved, :listed, :listed, :too_young, :awaited]
 }
 
 test "a kept vintage is for the kitchen, unless it is gone or has never had a bottle" {

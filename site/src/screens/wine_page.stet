@@ -11,7 +11,6 @@ import ../parts/wine_forecast { WineForecast }
 import ../rules/cellar { check_can_remove_wine }
 import ../rules/ids { WineId }
 import ../rules/wine { Wine }
-import ../rules/wine_list { standing }
 import ../wording { centiliters, joined, origin }
 
 view WinePage(id: Int) at "/wines/{id}" in Frame {
@@ -33,10 +32,8 @@ view WinePage(id: Int) at "/wines/{id}" in Frame {
 }
 
 view Vintages(wine: Wine) {
-  live current =
-    wine.vintages.filter(it => standing(wine, it, book.coup_de_coeur, book.today) != :gone)
-  live finished =
-    wine.vintages.filter(it => standing(wine, it, book.coup_de_coeur, book.today) == :gone)
+  live current = wine.vintages.filter(it => not it.stock.is_finished())
+  live finished = wine.vintages.filter(it => it.stock.is_finished())
 
   <div class="stack" tabindex="-1">
     if not @current.is_empty() {
