@@ -10,7 +10,7 @@ pub view RenameForm() {
 
   fn save() {
     typed = @name
-    dialogs.submit("Renamed the bistro.", (cellar, _) => cellar.bistro = tidy_name(typed))
+    dialogs.submit("Renamed the bistro.", (cellar, _) => cellar.rename(typed))
   }
 
   <FormDialog heading="Rename the bistro" verb="Save" on.submit={save()}>

@@ -3,8 +3,7 @@ import icons { Icon }
 import ../book
 import ../notes { Note, fading_notes, gap_notes, glass_note }
 import ../rules/outlook { Outlook }
-import ../rules/refusal { Refusal }
-import ../rules/wine { Wine }
+import ../rules/wine { Price, Wine }
 import ../wording { euros }
 import ./kitchen
 import ./vintage_card { serve_first }
@@ -79,17 +78,17 @@ view RemedyButton(note: Note) {
 view ListByTheGlass(wine: Wine) {
   live price = wine.fair_glass_price(book.today)
 
-  fn list_it() {
-    (id, title, chosen) = (wine.id, book.titles.of_wine(wine.details), @price)
-    book.record("{title} is now listed by the glass.", (cellar, _) => {
-      edit saved = cellar.wine(id) else fail Refusal.missing
-      saved.details.glass_price = chosen
-    })
+  fn list_at(chosen: Price) {
+    (id, title) = (wine.id, book.titles.of_wine(wine.details))
+    book.record(
+      "{title} is now listed by the glass.",
+      (cellar, _) => cellar.list_by_the_glass(id, chosen),
+    )
   }
 
   if wine.details.glass_price is some(listed) {
     <span class="badge success">"Listed at {euros(listed)} a glass"</span>
   } else if @price is some(fair) {
-    <button class="small" on.click={list_it()}>"List it at {euros(fair)} a glass"</button>
+    <button class="small" on.click={list_at(fair)}>"List it at {euros(fair)} a glass"</button>
   }
 }

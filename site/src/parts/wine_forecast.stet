@@ -3,7 +3,6 @@ import locale
 import ../book
 import ../rules/outlook { Outlook }
 import ../rules/pace { Pace, days_needed }
-import ../rules/refusal { Refusal }
 import ../rules/wine { BottlesAMonth }
 import ./advice { Advice }
 import ./timeline { Timeline }
@@ -19,15 +18,9 @@ pub view WineForecast(outlook: Outlook) {
     outlook
   }
 
-  // With none, the forecast goes back to what the daybook says.
   fn set_pace(estimate: BottlesAMonth?) {
     (id, title) = (outlook.wine.id, book.titles.of_wine(outlook.wine.details))
-    book.record("Changed the pace of {title}.", (cellar, _) => {
-      edit wine = cellar.wine(id) else fail Refusal.missing
-      wine.prefers_estimate = estimate is not none
-      wine.details.estimate = estimate else wine.details.estimate
-    })
-
+    book.record("Changed the pace of {title}.", (cellar, _) => cellar.set_pace(id, estimate))
     @trial = none
   }
 

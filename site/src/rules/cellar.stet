@@ -9,7 +9,7 @@ import ./journal { Entry, Journal }
 import ./refusal { Refusal }
 import ./stock { Stock }
 import ./titles { Titles }
-import ./wine { Details, DrinkingWindow, Price, Vintage, Wine, Year }
+import ./wine { BottlesAMonth, Details, DrinkingWindow, Price, Vintage, Wine, Year }
 
 pub type Capacity = Int where 1 <= it <= 1000, "A bin holds from 1 to 1,000 bottles."
 
@@ -86,6 +86,8 @@ pub fn tidy_name(typed: Str) -> Text {
   name
 }
 
+pub fn Cellar.rename(edit self, typed_name: Str) { @bistro = tidy_name(typed_name) }
+
 // A magnum is sold apart from a bottle of the same wine, so it may have an entry of its own.
 fn is_same_wine(a: Details, b: Details) -> Bool {
   unicode.name_key(a.name) == unicode.name_key(b.name)
@@ -125,6 +127,22 @@ pub fn Cellar.change_wine(edit self, id: WineId, typed: Details) {
   }
 
   wine.details = details
+}
+
+pub fn Cellar.list_by_the_glass(edit self, id: WineId, price: Price) {
+  claim keeps_opened(old self, self)
+
+  edit wine = @wine(id) else fail Refusal.missing
+  wine.details.glass_price = price
+}
+
+// The forecast goes by `estimate` from now on. With none, it goes back to what the daybook says.
+pub fn Cellar.set_pace(edit self, id: WineId, estimate: BottlesAMonth?) {
+  claim keeps_opened(old self, self)
+
+  edit wine = @wine(id) else fail Refusal.missing
+  wine.prefers_estimate = estimate is not none
+  wine.details.estimate = estimate else wine.details.estimate
 }
 
 pub fn check_can_remove_wine(wine: Wine) {

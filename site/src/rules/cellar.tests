@@ -25,3 +25,20 @@ test "a wine has each year once, in order, and keeps its bottle size" {
   magnum = Details { name: "Morgon", bottle_size: 1500 }
   expect cellar.change_wine(id, magnum) fails Refusal.bottle_size_is_fixed
 }
+
+test "going back to the daybook's pace keeps her last figure as her guess" {
+  var cellar = Cellar("Chez Nous")
+  id = cellar.add_wine(Details { name: "Morgon" })
+  cellar.set_pace(id, 9)
+  expect (cellar.wines[0].prefers_estimate, cellar.wines[0].details.estimate) == (true, 9)
+  cellar.set_pace(id, none)
+  expect (cellar.wines[0].prefers_estimate, cellar.wines[0].details.estimate) == (false, 9)
+}
+
+test "a wine that has been removed gets neither a pace nor a price by the glass" {
+  var cellar = Cellar("Chez Nous")
+  id = cellar.add_wine(Details { name: "Morgon" })
+  cellar.remove_wine(id)
+  expect cellar.set_pace(id, 9) fails Refusal.missing
+  expect cellar.list_by_the_glass(id, 8) fails Refusal.missing
+}
