@@ -79,11 +79,6 @@ pub fn change(
   })
 }
 
-// This is `change` for a button, which has no form to show a refusal in.
-pub fn record(summary: Str, make_change: pure fn(edit Cellar, Date) fails Refusal) {
-  change(summary, _ => false, make_change) catch refusal { show_refusal(refusal) }
-}
-
 // These three are the only changes that erase history, so the screens ask her first.
 pub fn remove_vintage(summary: Str, id: VintageId) {
   take_step(summary, (cellar, _) => cellar.remove_vintage(id))

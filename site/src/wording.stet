@@ -1,8 +1,10 @@
 // How the page writes amounts, prices and days.
 import locale
 import time { Date }
+import ./rules/bottle { Fate }
 import ./rules/cellar { Cellar }
 import ./rules/ids { BinId }
+import ./rules/journal { movement_of }
 import ./rules/wine { Details, Euros, new_years_day }
 
 pub fn euros(price: Euros) -> Text {
@@ -12,6 +14,10 @@ pub fn euros(price: Euros) -> Text {
 pub fn bottles(count: Int) -> Text { count.with_noun("bottle", "bottles") }
 pub fn milliliters(amount: Int) -> Text { "{locale.number(amount)} ml" }
 pub fn centiliters(amount: Int) -> Text { "{locale.number(F64(amount) / 10.0)} cl" }
+
+pub fn summary_of_draw(fate: Fate, ml: Int, title: Str) -> Text {
+  "{movement_of(fate).label} {milliliters(ml)} of {title}."
+}
 
 pub fn origin(wine: Details) -> Text { joined([wine.producer, wine.region]) }
 

@@ -5,7 +5,7 @@ import ../rules/bottle { Fate }
 import ../rules/holdings { Holding }
 import ../rules/journal { movement_of }
 import ../rules/service
-import ../wording { bottles, milliliters }
+import ../wording { bottles, milliliters, summary_of_draw }
 import ./dialogs { FormDialog }
 
 type Amount = Int where 1 <= it <= 1_000_000, "Give a whole number of milliliters, from 1 up."
@@ -16,17 +16,13 @@ table heading_for(fate: Fate) -> Str {
   :discarded => "Discard"
 }
 
-pub fn summary_of(fate: Fate, ml: Int, title: Str) -> Text {
-  "{movement_of(fate).label} {milliliters(ml)} of {title}."
-}
-
 pub view DrawForm(holding: Holding, fate: Fate) {
   var amount = Amount.of(starting_ml(holding, fate, book.today))
 
   fn save() {
     ml = @amount else return dialogs.complain("Say how many milliliters.")
     (id, chosen) = (holding.id, fate)
-    dialogs.submit(summary_of(chosen, ml, holding.title), (cellar, today) => {
+    dialogs.submit(summary_of_draw(chosen, ml, holding.title), (cellar, today) => {
       service.draw(edit cellar, today, id, chosen, ml)
     })
   }
@@ -73,7 +69,7 @@ pub view DrawFromForm(holding: Holding, position: Int) {
   fn save() {
     ml = @amount else return dialogs.complain("Say how many milliliters.")
     (id, bottle, chosen) = (holding.id, position, @fate)
-    dialogs.submit(summary_of(chosen, ml, holding.title), (cellar, today) => {
+    dialogs.submit(summary_of_draw(chosen, ml, holding.title), (cellar, today) => {
       service.draw_from(edit cellar, today, id, bottle, chosen, ml)
     })
   }

@@ -1,12 +1,11 @@
 // The forecast's warnings, and what to do about them.
 import icons { Icon }
 import ../book
+import ../changes
 import ../notes { Note, fading_notes, gap_notes, glass_note }
 import ../rules/outlook { Outlook }
-import ../rules/wine { Price, Wine }
+import ../rules/wine { Wine }
 import ../wording { euros }
-import ./kitchen
-import ./vintage_card { serve_first }
 import ./wine_link { WineLink }
 
 pub view Advice(outlooks: [Outlook]) {
@@ -57,7 +56,7 @@ view RemedyButton(note: Note) {
       key={id}
       class="small"
       aria-label="Keep it for the kitchen: {note.title}"
-      on.click={kitchen.keep(id, note.title)}
+      on.click={changes.keep_for_the_kitchen(id, note.title)}
     >
       "Keep it for the kitchen"
     </button>
@@ -65,7 +64,7 @@ view RemedyButton(note: Note) {
       key={id}
       class="small"
       aria-label="Serve this vintage first: {note.title}"
-      on.click={serve_first(id, note.title)}
+      on.click={changes.serve_first(id, note.title)}
     >
       "Serve this vintage first"
     </button>
@@ -78,17 +77,11 @@ view RemedyButton(note: Note) {
 view ListByTheGlass(wine: Wine) {
   live price = wine.fair_glass_price(book.today)
 
-  fn list_at(chosen: Price) {
-    (id, title) = (wine.id, book.titles.of_wine(wine.details))
-    book.record(
-      "{title} is now listed by the glass.",
-      (cellar, _) => cellar.list_by_the_glass(id, chosen),
-    )
-  }
-
   if wine.details.glass_price is some(listed) {
     <span class="badge success">"Listed at {euros(listed)} a glass"</span>
   } else if @price is some(fair) {
-    <button class="small" on.click={list_at(fair)}>"List it at {euros(fair)} a glass"</button>
+    <button class="small" on.click={changes.list_by_the_glass(wine, fair)}>
+      "List it at {euros(fair)} a glass"
+    </button>
   }
 }

@@ -3,23 +3,9 @@ import icons { Icon }
 import locale
 import ../book
 import ../forms/dialogs
-import ../rules/ids { VintageId }
 import ../rules/kitchen { Share, shares, supplies }
-import ../rules/service
 import ../wording { milliliters }
 import ./wine_link { WineLink }
-
-pub fn keep(id: VintageId, title: Str) {
-  book.record("Kept {title} for the kitchen.", (cellar, today) => {
-    service.set_kept(edit cellar, today, id, true)
-  })
-}
-
-pub fn give_back(id: VintageId, title: Str) {
-  book.record("Gave {title} back to the dining room.", (cellar, today) => {
-    service.set_kept(edit cellar, today, id, false)
-  })
-}
 
 pub view ForTheKitchen() {
   live all_shares = shares(book.cellar.wines, book.titles, book.today)

@@ -4,7 +4,9 @@ import ../helpers {
   open_first_wine, open_with, texts_at,
 }
 import ../rules/fixtures { day, today }
+import ../rules/ids { VintageId }
 import ../rules/parties
+import ../rules/service
 import ../rules/wine { Details }
 
 with test_tabs

@@ -1,10 +1,9 @@
 // The bottles that are open now, each drawn with what is left in it.
 import locale
 import ../book
+import ../changes
 import ../forms/dialogs
-import ../forms/drawing { summary_of }
 import ../rules/holdings { Opened, opened_bottles }
-import ../rules/service
 import ../wording { milliliters }
 
 pub view OpenBottles() {
@@ -27,20 +26,6 @@ view OpenBottle(opened: Opened) {
   live bottle = opened.bottle
   live needs_tasting = not opened.is_kept and opened.is_tired(book.today)
 
-  fn taste() {
-    (id, position) = (opened.vintage, opened.position)
-    book.record("The open {opened.title} is still good today.", (cellar, today) => {
-      service.taste(edit cellar, today, id, position)
-    })
-  }
-
-  fn discard_the_rest() {
-    (id, position, left) = (opened.vintage, opened.position, @bottle.left)
-    book.record(summary_of(:discarded, left, opened.title), (cellar, today) => {
-      service.draw_from(edit cellar, today, id, position, :discarded, left)
-    })
-  }
-
   <li class="wine-{opened.wine.style.name}">
     <div class="flask" aria-hidden="true">
       <div class="level" style.height="{@bottle.left * 100 / @bottle.size}%"></div>
@@ -60,7 +45,11 @@ view OpenBottle(opened: Opened) {
       }
       <div class="row">
         if @needs_tasting {
-          <button class="small" aria-label="Still good: {opened.title}" on.click={taste()}>
+          <button
+            class="small"
+            aria-label="Still good: {opened.title}"
+            on.click={changes.taste(opened)}
+          >
             "Still good"
           </button>
         }
@@ -74,7 +63,7 @@ view OpenBottle(opened: Opened) {
         <button
           class="small ghost"
           aria-label="Discard the rest of {opened.title}"
-          on.click={discard_the_rest()}
+          on.click={changes.discard_the_rest(opened)}
         >
           "Discard the rest"
         </button>

@@ -1,6 +1,7 @@
 import test_tabs { css, role, wait }
 import ../helpers { open_cellar, open_with, small_cellar }
 import ../rules/fixtures { day }
+import ../rules/service
 
 with test_tabs
 

@@ -3,21 +3,15 @@ import icons { Icon }
 import widgets/dialog
 import widgets/menus { Menu, MenuItem }
 import ../book
+import ../changes
 import ../forms/dialogs { Job }
 import ../rules/bottle { Fate }
 import ../rules/cellar { check_can_remove_vintage }
-import ../rules/ids { VintageId }
 import ../rules/refusal { Refusal }
-import ../rules/service
 import ../rules/stock { Stock }
 import ../rules/wine { Vintage, Wine }
 import ../rules/wine_list
 import ../wording { euros, milliliters }
-import ./kitchen
-
-pub fn serve_first(id: VintageId, title: Str) {
-  book.record("{title} is now on the list.", (cellar, _) => service.serve_first(edit cellar, id))
-}
 
 pub view VintageCard(wine: Wine, vintage: Vintage) {
   live standing = wine_list.standing(wine, vintage, book.coup_de_coeur, book.today)
@@ -101,27 +95,6 @@ view Account(stock: Stock) {
 }
 
 view MoreMenu(title: Str, vintage: Vintage, is_waiting: Bool, is_picked: Bool, on.begin: Job) {
-  fn open_bottle() {
-    id = vintage.id
-    book.record("Opened a bottle of {title}.", (cellar, today) => {
-      service.open_bottle(edit cellar, today, id)
-    })
-  }
-
-  fn pick() {
-    id = vintage.id
-    book.record("{title} is now the coup de cœur.", (cellar, _) => {
-      service.pick_coup_de_coeur(edit cellar, id)
-    })
-  }
-
-  fn clear_pick() {
-    id = vintage.id
-    book.record("{title} is no longer the coup de cœur.", (cellar, _) => {
-      service.clear_coup_de_coeur(edit cellar, id)
-    })
-  }
-
   action remove() {
     skip if running
 
@@ -137,26 +110,34 @@ view MoreMenu(title: Str, vintage: Vintage, is_waiting: Bool, is_picked: Bool, o
     view label() { <Icon name={icons.ellipsis}/> }
     <MenuItem on.click={on.begin(:deliver)}>"Take a delivery…"</MenuItem>
     if vintage.stock.free() > 0 {
-      <MenuItem on.click={open_bottle()}>"Open a bottle"</MenuItem>
+      <MenuItem on.click={changes.open_bottle(vintage.id, title)}>"Open a bottle"</MenuItem>
     }
     if vintage.stock.sealed() > 0 {
       <MenuItem on.click={on.begin(:move)}>"Move to another bin…"</MenuItem>
     }
     <MenuItem on.click={on.begin(:recount)}>"Correct the count…"</MenuItem>
     if is_waiting {
-      <MenuItem on.click={serve_first(vintage.id, title)}>"Serve this vintage first"</MenuItem>
+      <MenuItem on.click={changes.serve_first(vintage.id, title)}>
+        "Serve this vintage first"
+      </MenuItem>
     }
     if is_picked {
-      <MenuItem on.click={clear_pick()}>"Clear the coup de cœur"</MenuItem>
+      <MenuItem on.click={changes.clear_coup_de_coeur(vintage.id, title)}>
+        "Clear the coup de cœur"
+      </MenuItem>
     } else {
-      <MenuItem on.click={pick()}>"Make it the coup de cœur"</MenuItem>
+      <MenuItem on.click={changes.pick_coup_de_coeur(vintage.id, title)}>
+        "Make it the coup de cœur"
+      </MenuItem>
     }
     if vintage.stock.is_kept {
-      <MenuItem on.click={kitchen.give_back(vintage.id, title)}>
+      <MenuItem on.click={changes.give_back(vintage.id, title)}>
         "Give it back to the dining room"
       </MenuItem>
     } else {
-      <MenuItem on.click={kitchen.keep(vintage.id, title)}>"Keep it for the kitchen"</MenuItem>
+      <MenuItem on.click={changes.keep_for_the_kitchen(vintage.id, title)}>
+        "Keep it for the kitchen"
+      </MenuItem>
     }
     <MenuItem on.click={on.begin(:change)}>"Edit the vintage…"</MenuItem>
     <MenuItem on.click={remove()}>"Remove the vintage…"</MenuItem>

@@ -1,6 +1,6 @@
 // One wine's forecast, with a slider for seeing what another pace would do.
 import locale
-import ../book
+import ../changes
 import ../rules/outlook { Outlook }
 import ../rules/pace { Pace, days_needed }
 import ../rules/wine { BottlesAMonth }
@@ -19,8 +19,7 @@ pub view WineForecast(outlook: Outlook) {
   }
 
   fn set_pace(estimate: BottlesAMonth?) {
-    (id, title) = (outlook.wine.id, book.titles.of_wine(outlook.wine.details))
-    book.record("Changed the pace of {title}.", (cellar, _) => cellar.set_pace(id, estimate))
+    changes.set_pace(outlook.wine, estimate)
     @trial = none
   }
 

@@ -3,12 +3,12 @@ import icons { Icon }
 import locale
 import widgets/menus { Menu, MenuItem }
 import ../book
+import ../changes
 import ../forms/dialogs
 import ../frame { Frame }
 import ../parts/wine_link { WineLink }
 import ../rules/cellar { Party }
 import ../rules/holdings { Holding, holdings }
-import ../rules/parties
 
 view Parties() at "/parties" in Frame {
   <title>"Parties · Cellar Book"</title>
@@ -29,13 +29,6 @@ view Parties() at "/parties" in Frame {
 view PartyCard(party: Party) {
   live reserved = holdings(book.cellar, book.titles, stock => stock.held_for(party.id) > 0)
 
-  fn cancel() {
-    id = party.id
-    book.record("Canceled {party.name}, and freed its bottles.", (cellar, today) => {
-      parties.cancel(edit cellar, today, id)
-    })
-  }
-
   <article class="card">
     <h2>{party.name}</h2>
     <p class="muted">
@@ -54,20 +47,13 @@ view PartyCard(party: Party) {
       <Menu class="ghost icon small end" aria-label="More for {party.name}">
         view label() { <Icon name={icons.ellipsis}/> }
         <MenuItem on.click={dialogs.show(:edit_party(party))}>"Edit the party…"</MenuItem>
-        <MenuItem on.click={cancel()}>"Cancel the party"</MenuItem>
+        <MenuItem on.click={changes.cancel_party(party)}>"Cancel the party"</MenuItem>
       </Menu>
     </footer>
   </article>
 }
 
 view Reservation(party: Party, holding: Holding) {
-  fn release() {
-    (id, vintage) = (party.id, holding.id)
-    book.record("Freed the {holding.title}.", (cellar, today) => {
-      parties.release(edit cellar, today, id, vintage)
-    })
-  }
-
   <li>
     <span class="dot wine-{holding.wine.style.name}"></span>
     <div>
@@ -83,7 +69,7 @@ view Reservation(party: Party, holding: Holding) {
       class="ghost icon small end"
       aria-label="Free the {holding.title}"
       data-tip="Free these bottles"
-      on.click={release()}
+      on.click={changes.free_bottles(party.id, holding.id, holding.title)}
     >
       <Icon name={icons.x}/>
     </button>

@@ -1,6 +1,7 @@
 // The bins, each drawn as a rack with the ends of its bottles showing.
 import icons { Icon }
 import ../book
+import ../changes
 import ../forms/dialogs
 import ../frame { Frame }
 import ../parts/wine_link { WineLink }
@@ -30,11 +31,6 @@ view Rack(bin: Bin) {
   live inside = holdings(book.cellar, book.titles, stock => stock.in_bin(bin.id) > 0)
   live count = bins.bottles_in(book.cellar, bin.id)
 
-  fn remove() {
-    id = bin.id
-    book.record("Removed the bin {bin.name}.", (cellar, _) => bins.remove(edit cellar, id))
-  }
-
   <article class="card" aria-label={bin.name}>
     <header>
       <h2>{bin.name}</h2>
@@ -47,7 +43,11 @@ view Rack(bin: Bin) {
         <Icon name={icons.pencil}/>
       </button>
       if @count == 0 {
-        <button class="ghost icon small" aria-label="Remove {bin.name}" on.click={remove()}>
+        <button
+          class="ghost icon small"
+          aria-label="Remove {bin.name}"
+          on.click={changes.remove_bin(bin)}
+        >
           <Icon name={icons.trash_2}/>
         </button>
       }

@@ -4,6 +4,7 @@ import locale
 import text_search
 import time { Date }
 import ../book
+import ../changes
 import ../forms/dialogs
 import ../frame { Frame }
 import ../notes { advice_in_brief }
@@ -11,7 +12,6 @@ import ../parts/kitchen { ForTheKitchen }
 import ../parts/open_bottles { OpenBottles }
 import ../parts/wine_link { WineLink }
 import ../rules/offers { Offer, offers }
-import ../rules/service
 import ../tapping/rows { Row }
 import ../tapping/stillness { RowButtons, RowWords, ServeButton }
 import ../wording { bin_name, bottles, milliliters }
@@ -104,21 +104,6 @@ view OfferRow(row: Row, on.tap) {
   live offer = row.offer
   live is_offered = @offer.has_bottle or @offer.has_glass
 
-  fn sell_bottle() {
-    (id, bin) = (@offer.vintage.id, @offer.vintage.stock.usual_bin() else return)
-    book.record(
-      "Sold a bottle of {@offer.title}, from {bin_name(book.cellar, bin)}.",
-      (cellar, today) => { service.sell(edit cellar, today, id, bin, 1) },
-    )
-  }
-
-  fn pour_glass() {
-    (id, ml) = (@offer.vintage.id, @offer.wine.glass_size)
-    book.record("Poured a glass of {@offer.title}.", (cellar, today) => {
-      service.draw(edit cellar, today, id, :poured, ml)
-    })
-  }
-
   <li>
     <span class="dot wine-{@offer.wine.style.name}"></span>
     <RowWords class="what" row={row}>
@@ -135,7 +120,7 @@ view OfferRow(row: Row, on.tap) {
           aria-label="Pour a glass of {@offer.title}"
           can_serve={@offer.has_glass}
           on.tap={on.tap()}
-          on.serve={pour_glass()}
+          on.serve={changes.pour_glass(@offer)}
         >
           <Icon name={icons.wine}/>"Glass"
         </ServeButton>
@@ -144,7 +129,7 @@ view OfferRow(row: Row, on.tap) {
         aria-label="Sell a bottle of {@offer.title}"
         can_serve={@offer.has_bottle}
         on.tap={on.tap()}
-        on.serve={sell_bottle()}
+        on.serve={changes.sell_bottle(@offer)}
       >
         <Icon name={icons.bottle_wine}/>"Bottle"
       </ServeButton>

@@ -6,6 +6,7 @@ import ../helpers {
 }
 import ../rules/cellar { Cellar }
 import ../rules/fixtures { today }
+import ../rules/service
 import ../rules/wine { Details }
 
 with test_tabs
