@@ -1,15 +1,15 @@
 // The vintage that she picks to head the list, on every screen.
 import json
 import test_tabs { BrowserTab, css, wait }
-import ./helpers {
+import ../helpers {
   cellar_of, choose, choose_file, lay_down, open_cellar, open_on_new_years_eve, open_with,
 }
-import ./rules/backup { read_backup }
-import ./rules/cellar { Cellar }
-import ./rules/fixtures { today }
-import ./rules/parties
-import ./rules/service
-import ./rules/wine { Details, DrinkingWindow, Style }
+import ../rules/backup { read_backup }
+import ../rules/cellar { Cellar }
+import ../rules/fixtures { today }
+import ../rules/parties
+import ../rules/service
+import ../rules/wine { Details, DrinkingWindow, Style }
 
 with test_tabs
 

@@ -1,12 +1,12 @@
 // Bottles that have been open for longer than their wine keeps, on every screen.
 import test_tabs { css, in_row, wait }
-import ./helpers { cellar_of, lay_down, open_first_wine, open_with, texts_at }
-import ./rules/cellar { Cellar }
-import ./rules/fixtures { day, today }
-import ./rules/parties
-import ./rules/service
-import ./rules/stock { Count }
-import ./rules/wine { Details }
+import ../helpers { cellar_of, lay_down, open_first_wine, open_with, texts_at }
+import ../rules/cellar { Cellar }
+import ../rules/fixtures { day, today }
+import ../rules/parties
+import ../rules/service
+import ../rules/stock { Count }
+import ../rules/wine { Details }
 
 with test_tabs
 

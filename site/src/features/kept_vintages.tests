@@ -1,13 +1,13 @@
 // Vintages that she keeps for the kitchen, on every screen.
 import test_tabs { css, in_row, open_tab, wait }
-import ./helpers {
+import ../helpers {
   cellar_with_a_faded_tavel, cellar_with_a_kept_chinon, cellar_of, choose, lay_down,
   open_first_wine, open_with, texts_at,
 }
-import ./rules/fixtures { day, today }
-import ./rules/parties
-import ./rules/service
-import ./rules/wine { Details }
+import ../rules/fixtures { day, today }
+import ../rules/parties
+import ../rules/service
+import ../rules/wine { Details }
 
 with test_tabs
 

@@ -1,13 +1,13 @@
 // Taps in quick succession, in a real browser, where what is under her finger decides what happens.
 import json
 import test_tabs { BoundingBox, BrowserTab, css, in_row, open_blank_tab, wait }
-import ./helpers { cellar_of, lay_down, load, wait_until }
-import ./rules/backup { read_backup }
-import ./rules/cellar { Cellar }
-import ./rules/journal { Entry }
-import ./rules/service
-import ./rules/fixtures { day, today }
-import ./rules/wine { Details }
+import ../helpers { cellar_of, lay_down, load, wait_until }
+import ../rules/backup { read_backup }
+import ../rules/cellar { Cellar }
+import ../rules/journal { Entry }
+import ../rules/service
+import ../rules/fixtures { day, today }
+import ../rules/wine { Details }
 
 with test_tabs
 

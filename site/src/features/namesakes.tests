@@ -1,11 +1,11 @@
 // Wines that have one name and different styles, on every screen.
 import test_tabs { BrowserTab, css }
-import ./helpers { lay_down, lay_down_gone, open_with }
-import ./rules/bins
-import ./rules/cellar { Cellar }
-import ./rules/fixtures { today }
-import ./rules/parties
-import ./rules/wine { Details, Style }
+import ../helpers { lay_down, lay_down_gone, open_with }
+import ../rules/bins
+import ../rules/cellar { Cellar }
+import ../rules/fixtures { today }
+import ../rules/parties
+import ../rules/wine { Details, Style }
 
 with test_tabs
 

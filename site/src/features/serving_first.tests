@@ -1,10 +1,10 @@
 // A fading vintage that waits behind one that will keep longer, on every screen.
 import test_tabs { BrowserTab, css }
-import ./helpers { cellar_of, lay_down, open_later, open_with }
-import ./rules/fixtures { day }
-import ./rules/parties
-import ./rules/service
-import ./rules/wine { Details }
+import ../helpers { cellar_of, lay_down, open_later, open_with }
+import ../rules/fixtures { day }
+import ../rules/parties
+import ../rules/service
+import ../rules/wine { Details }
 
 with test_tabs
 
