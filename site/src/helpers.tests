@@ -33,16 +33,20 @@ pub fn lay_down_gone(edit cellar: Cellar, year: Year, years: (Year, Year), price
   service.recount(edit cellar, today, VintageId(cellar.last_id), cellar.bins[0].id, 0)
 }
 
-pub fn cellar_of(wine: Details) -> Cellar {
+pub fn empty_cellar() -> Cellar {
   var cellar = Cellar("Chez Nous")
   _ = bins.add(edit cellar, "Rack", 100)
+  cellar
+}
+
+pub fn cellar_of(wine: Details) -> Cellar {
+  var cellar = empty_cellar()
   _ = cellar.add_wine(wine)
   cellar
 }
 
 pub fn small_cellar() -> Cellar {
-  var cellar = Cellar("Chez Nous")
-  _ = bins.add(edit cellar, "Rack", 100)
+  var cellar = empty_cellar()
   _ = bins.add(edit cellar, "Fridge", 6)
   _ = cellar.add_wine(Details { name: "Morgon", producer: "Duval", glass_price: 8.50, estimate: 6 })
   lay_down(edit cellar, 2020, (2022, 2029), 44, 2)
@@ -68,12 +72,10 @@ pub fn cellar_with_magnums() -> Cellar {
 
 // Thirty days ago, 12 bottles of Morgon 2021 and 24 of the 2023 came in. The 2021 is finished.
 pub fn cellar_with_a_finished_vintage() -> Cellar {
-  var cellar = Cellar("Chez Nous")
-  rack = bins.add(edit cellar, "Rack", 100)
-  _ = cellar.add_wine(Details { name: "Morgon", producer: "Duval", glass_price: 8.50 })
+  var cellar = cellar_of(Details { name: "Morgon", producer: "Duval", glass_price: 8.50 })
   lay_down(edit cellar, 2021, (2022, 2028), 44, 12, on_day: day("2027-01-30"))
   lay_down(edit cellar, 2023, (2024, 2029), 42, 24, on_day: day("2027-01-30"))
-  elder = cellar.wines[0].vintages[0].id
+  (elder, rack) = (cellar.wines[0].vintages[0].id, cellar.bins[0].id)
   service.sell(edit cellar, day("2027-02-10"), elder, rack, 10)
   service.draw(edit cellar, day("2027-02-20"), elder, :poured, 1200)
   service.draw(edit cellar, day("2027-02-25"), elder, :cooked, 300)
@@ -155,6 +157,20 @@ pub fn texts_at(tab: BrowserTab, address: Str, selector: Str) -> List<Text> {
 
 pub fn open_first_wine(cellar: Cellar) -> BrowserTab {
   open_with(cellar, "/wines/{Int(cellar.wines[0].id)}")
+}
+
+// This goes by links, since loading an address would forget what can be undone.
+pub fn go_to_wine(tab: BrowserTab, name: Str) {
+  tab.click("Wines")
+  tab.click(name)
+}
+
+// Returns the badges of one vintage, or of them all, including any that are folded away.
+pub fn badges_of(tab: BrowserTab, name: Str, year: Str? = none) -> List<Text> {
+  go_to_wine(tab, name)
+  if tab.is_visible(css("summary")) { tab.click(css("summary")) }
+  card = year.map(it => "[aria-label='{it}']") else ""
+  tab.texts(css(".vintage{card} .badge"))
 }
 
 pub fn choose(tab: BrowserTab, year: Str, item: Str) {

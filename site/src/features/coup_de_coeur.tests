@@ -2,7 +2,8 @@
 import json
 import test_tabs { BrowserTab, css, wait }
 import ../helpers {
-  cellar_of, choose, choose_file, lay_down, open_cellar, open_on_new_years_eve, open_with,
+  badges_of, cellar_of, choose, choose_file, go_to_wine, lay_down, open_cellar,
+  open_on_new_years_eve, open_with,
 }
 import ../rules/backup { read_backup }
 import ../rules/cellar { Cellar }
@@ -32,20 +33,9 @@ fn chinon_and_morgon() -> Cellar {
   cellar
 }
 
-// This goes by links, since loading an address would forget what can be undone.
-fn go_to_wine(tab: BrowserTab, name: Str) {
-  tab.click("Wines")
-  tab.click(name)
-}
-
 fn pick(tab: BrowserTab, name: Str, year: Str) {
   go_to_wine(tab, name)
   choose(tab, year, make_it)
-}
-
-fn badges_of(tab: BrowserTab, name: Str, year: Str) -> List<Text> {
-  go_to_wine(tab, name)
-  tab.texts(css("[aria-label='{year}'] .badge"))
 }
 
 // Returns each section's heading, followed by the names of its wines.
@@ -108,8 +98,8 @@ test "a second pick takes the place of the first, and is on the list though it's
   expect picked_line(tab) == ["Morgon 2023", "75 cl", "€44", "Roux · Beaujolais"]
   expect tab.texts(css("aside li")) == []
   expect rows(tab) == ["Morgon 2023, Coup de cœur, Bottle"] + usual_rows
-  expect badges_of(tab, "Chinon", "2022") == ["On the list"]
-  expect badges_of(tab, "Morgon", "2023") == ["On the list", "Coup de cœur"]
+  expect badges_of(tab, "Chinon", year: "2022") == ["On the list"]
+  expect badges_of(tab, "Morgon", year: "2023") == ["On the list", "Coup de cœur"]
   tab.click("Wines")
   expect tab.texts(css("tbody td:nth-child(5)")) == ["2022", "2021, 2023"]
   tab.click("Undo the last change")
@@ -128,7 +118,7 @@ test "selling a pick that is waiting doesn't move it ahead" {
   expect tab.texts(css(".lane span")) == ["2021", "now – Apr 30", "2023", "Apr 30 – Aug 2027"]
   choose(tab, "2023", clear_it)
   expect carte(tab) == usual_carte and rows(tab) == usual_rows
-  expect badges_of(tab, "Morgon", "2023") == ["Waiting its turn"]
+  expect badges_of(tab, "Morgon", year: "2023") == ["Waiting its turn"]
 }
 
 test "a pick that is down to its open wine leaves the frame, and keeps its row while it's poured" {
@@ -166,7 +156,7 @@ test "the pick follows its price, and can still be served first" {
     "Coup de cœur", "Morgon 2023", "Au verre", "Morgon 2023", "Rouges", "Chinon 2022",
     "Morgon 2023",
   ]
-  expect badges_of(tab, "Morgon", "2021") == ["Waiting its turn"]
+  expect badges_of(tab, "Morgon", year: "2021") == ["Waiting its turn"]
 }
 
 test "a pick with a namesake is named with its style" {
@@ -232,19 +222,19 @@ test "the pick is saved, backed up and undone like any change" {
   pick(tab, "Chinon", "2022")
   expect tab.is_visible("Chinon 2022 is now the coup de cœur.")
   tab.reload()
-  expect badges_of(tab, "Chinon", "2022") == ["On the list", "Coup de cœur"]
+  expect badges_of(tab, "Chinon", year: "2022") == ["On the list", "Coup de cœur"]
   tab.click("Settings and backups")
   tab.click("Download")
   go_to_wine(tab, "Chinon")
   choose(tab, "2022", clear_it)
-  expect badges_of(tab, "Chinon", "2022") == ["On the list"]
+  expect badges_of(tab, "Chinon", year: "2022") == ["On the list"]
   expect saved_book(tab) == chinon_and_morgon()
   tab.click("Settings and backups")
   choose_file(tab, tab.downloads()[0].body)
   tab.click("Restore")
-  expect badges_of(tab, "Chinon", "2022") == ["On the list", "Coup de cœur"]
+  expect badges_of(tab, "Chinon", year: "2022") == ["On the list", "Coup de cœur"]
   tab.click("Undo the last change")
-  expect badges_of(tab, "Chinon", "2022") == ["On the list"]
+  expect badges_of(tab, "Chinon", year: "2022") == ["On the list"]
 }
 
 test "the pick goes with its vintage or its wine, and comes back with it" {
@@ -259,7 +249,7 @@ test "the pick goes with its vintage or its wine, and comes back with it" {
   tab.click("Remove")
   expect saved_book(tab) is some(saved) and saved.coup_de_coeur is none
   tab.click("Undo the last change")
-  expect badges_of(tab, "Morgon", "2021") == ["On the list", "Coup de cœur"]
+  expect badges_of(tab, "Morgon", year: "2021") == ["On the list", "Coup de cœur"]
 }
 
 test "a tab that is behind doesn't clear another's pick, or pick what another has removed" {

@@ -1,7 +1,6 @@
 // Wines that have one name and different styles, on every screen.
 import test_tabs { BrowserTab, css }
-import ../helpers { lay_down, lay_down_gone, open_with }
-import ../rules/bins
+import ../helpers { empty_cellar, lay_down, lay_down_gone, open_with }
 import ../rules/cellar { Cellar }
 import ../rules/fixtures { today }
 import ../rules/parties
@@ -10,8 +9,7 @@ import ../rules/wine { Details, Style }
 with test_tabs
 
 fn cellar_with_sancerres() -> Cellar {
-  var cellar = Cellar("Chez Nous")
-  _ = bins.add(edit cellar, "Rack", 100)
+  var cellar = empty_cellar()
   _ = parties.add(edit cellar, "Wedding", today)
   for style in [Style.white, :red] {
     _ = cellar.add_wine(Details { name: "Sancerre", producer: "Roux", style, glass_price: 8 })
@@ -68,8 +66,7 @@ const words: List<Words> = [
 // The two names differ only in case, which shows which wine a text is about. Each wine has a
 // vintage that is gone, one that is fading, one that waits, and a gap before one that is too young.
 fn cellar_with_namesakes(bottle: Style, magnum: Style) -> Cellar {
-  var cellar = Cellar("Chez Nous")
-  _ = bins.add(edit cellar, "Rack", 100)
+  var cellar = empty_cellar()
   _ = parties.add(edit cellar, "Wedding", today)
   for details in [
     Details { name: "CÔTEAU", producer: "Duval", style: magnum, bottle_size: 1500, glass_price: 9 },

@@ -1,7 +1,6 @@
 // Removing a vintage or a wine, from the wine's page.
 import test_tabs { BrowserTab, css, open_tab, wait }
-import ../helpers { cellar_with_a_finished_vintage, lay_down, open_with }
-import ../rules/bins
+import ../helpers { cellar_of, cellar_with_a_finished_vintage, choose, lay_down, open_first_wine }
 import ../rules/cellar { Cellar }
 import ../rules/fixtures { today }
 import ../rules/parties
@@ -11,22 +10,16 @@ import ../rules/wine { Details }
 
 with test_tabs
 
-fn open_morgon(cellar: Cellar) -> BrowserTab {
-  open_with(cellar, "/wines/{Int(cellar.wines[0].id)}")
-}
-
 // The 2024 is Morgon's only vintage.
-fn new_cellar(bottles: Count) -> Cellar {
-  var cellar = Cellar("Chez Nous")
-  _ = bins.add(edit cellar, "Rack", 100)
-  _ = cellar.add_wine(Details { name: "Morgon", glass_price: 8 })
+fn cellar_with_a_morgon(bottles: Count) -> Cellar {
+  var cellar = cellar_of(Details { name: "Morgon", glass_price: 8 })
   lay_down(edit cellar, 2024, (2025, 2030), 40, bottles)
   cellar
 }
 
 // Six bottles came in, a count found five, and a party has reserved two.
 fn unserved_cellar() -> Cellar {
-  var cellar = new_cellar(6)
+  var cellar = cellar_with_a_morgon(6)
   id = cellar.wines[0].vintages[0].id
   service.recount(edit cellar, today, id, cellar.bins[0].id, 5)
   parties.reserve(edit cellar, today, parties.add(edit cellar, "Wedding", today), id, 2)
@@ -37,8 +30,7 @@ type Removed = vintage | wine
 
 fn ask_to_remove(tab: BrowserTab, removed: Removed, year: Str = "2024") {
   if removed == :wine { return tab.click("Remove the wine") }
-  tab.click("More for {year}")
-  tab.click("Remove the vintage…")
+  choose(tab, year, "Remove the vintage…")
 }
 
 fn is_asking(tab: BrowserTab) -> Bool { tab.is_visible(css("dialog.confirm")) }
@@ -55,7 +47,7 @@ fn expect_refused(tab: BrowserTab, removed: Removed) {
 }
 
 test "a finished vintage keeps its opened bottles, and its wine keeps its pace" {
-  tab = open_morgon(cellar_with_a_finished_vintage())
+  tab = open_first_wine(cellar_with_a_finished_vintage())
   tab.click("Finished (1)")
   for removed in Removed.all {
     ask_to_remove(tab, removed, year: "2021")
@@ -72,7 +64,7 @@ test "a finished vintage keeps its opened bottles, and its wine keeps its pace" 
 }
 
 test "what was only delivered, counted and reserved is removed once she says yes" {
-  tab = open_morgon(unserved_cellar())
+  tab = open_first_wine(unserved_cellar())
   ask_to_remove(tab, each(Removed.vintage, Removed.wine))
   expect is_asking(tab)
   tab.click("Remove")
@@ -89,7 +81,7 @@ test "a bottle that was only opened, or was drunk at a party, keeps its vintage 
     parties.settle(edit cellar, today, cellar.parties[0].id, Map.of([id], it => (it, Count(1))))
   }
 
-  tab = open_morgon(cellar)
+  tab = open_first_wine(cellar)
   for removed in Removed.all {
     ask_to_remove(tab, removed)
     expect_refused(tab, removed)
@@ -100,7 +92,7 @@ test "a bottle that was only opened, or was drunk at a party, keeps its vintage 
 
 test "a sale that was undone doesn't count, and a glass that's poured while she is asked does" {
   removed = each(Removed.vintage, Removed.wine)
-  tab = open_morgon(new_cellar(6))
+  tab = open_first_wine(cellar_with_a_morgon(6))
   tab.click("Sell")
   tab.click("Record")
   ask_to_remove(tab, removed)
@@ -117,7 +109,7 @@ test "a sale that was undone doesn't count, and a glass that's poured while she 
 
 test "so does a sale that finishes the vintage while she is asked" {
   removed = each(Removed.vintage, Removed.wine)
-  tab = open_morgon(new_cellar(1))
+  tab = open_first_wine(cellar_with_a_morgon(1))
   ask_to_remove(tab, removed)
   open_tab("/").click("Sell a bottle of Morgon 2024")
   tab.click("Remove")

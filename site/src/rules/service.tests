@@ -13,7 +13,7 @@ fn add_vintage(edit cellar: Cellar, year: Year, through: Year) -> VintageId {
   cellar.add_vintage(cellar.wines[0].id, VintageDetails { year, window, price: 40 })
 }
 
-fn small_cellar() -> Cellar {
+fn cellar_with_two_small_bins() -> Cellar {
   var cellar = Cellar("Chez Nous")
   _ = cellar.add_wine(Details { name: "Morgon" })
   for name in ["A", "B"] { _ = bins.add(edit cellar, name, 12) }
@@ -21,7 +21,7 @@ fn small_cellar() -> Cellar {
 }
 
 test "a vintage that has been started stays listed when one that fades sooner arrives" {
-  var cellar = small_cellar()
+  var cellar = cellar_with_two_small_bins()
   bin = cellar.bins[0].id
   keeper = add_vintage(edit cellar, 2018, 2035)
   deliver(edit cellar, today, keeper, bin, 6)
@@ -35,7 +35,7 @@ test "a vintage that has been started stays listed when one that fades sooner ar
 }
 
 test "however a vintage was started, one that fades sooner waits for it" {
-  var cellar = small_cellar()
+  var cellar = cellar_with_two_small_bins()
   bin = cellar.bins[0].id
   keeper = add_vintage(edit cellar, 2018, 2035)
   deliver(edit cellar, today, keeper, bin, 6)
@@ -56,7 +56,7 @@ test "however a vintage was started, one that fades sooner waits for it" {
 }
 
 test "a vintage is started by opening its only free bottle too" {
-  var cellar = small_cellar()
+  var cellar = cellar_with_two_small_bins()
   bin = cellar.bins[0].id
   keeper = add_vintage(edit cellar, 2018, 2035)
   deliver(edit cellar, today, keeper, bin, 6)
@@ -71,7 +71,7 @@ test "a vintage is started by opening its only free bottle too" {
 }
 
 test "a successor is in service once it sells, while its elder is still poured" {
-  var cellar = small_cellar()
+  var cellar = cellar_with_two_small_bins()
   bin = cellar.bins[0].id
   (elder, successor) = (add_vintage(edit cellar, 2018, 2028), add_vintage(edit cellar, 2020, 2035))
   deliver(edit cellar, today, elder, bin, 1)
@@ -85,7 +85,7 @@ test "a successor is in service once it sells, while its elder is still poured" 
 }
 
 test "a bin with bottles in it can't be removed or made too small" {
-  var cellar = small_cellar()
+  var cellar = cellar_with_two_small_bins()
   bin = cellar.bins[0].id
   vintage = add_vintage(edit cellar, 2020, 2030)
   deliver(edit cellar, today, vintage, bin, 12)
@@ -96,7 +96,7 @@ test "a bin with bottles in it can't be removed or made too small" {
 }
 
 test "a day counts toward the pace by how the vintage ended it, and so does tired wine" {
-  var cellar = small_cellar()
+  var cellar = cellar_with_two_small_bins()
   id = add_vintage(edit cellar, 2020, 2030)
   deliver(edit cellar, day("2027-02-19"), id, cellar.bins[0].id, 6)
   draw(edit cellar, day("2027-02-20"), id, :poured, 120)
@@ -163,7 +163,7 @@ fn noted(cellar: Cellar, id: VintageId, movements: [Movement]) -> Int {
 }
 
 test "the daybook always agrees with the stock, and no bin overflows" (steps: List<Step>) {
-  var cellar = small_cellar()
+  var cellar = cellar_with_two_small_bins()
   for year in [2020, 2021] {
     id = add_vintage(edit cellar, year, 2030)
     deliver(edit cellar, today, id, cellar.bins[0].id, 4)
@@ -190,7 +190,7 @@ test "the daybook always agrees with the stock, and no bin overflows" (steps: Li
 test "the vintage last served from the list is listed whenever it has a bottle to sell" (
   steps: List<Step>,
 ) {
-  var cellar = small_cellar(), started: VintageId? = none
+  var cellar = cellar_with_two_small_bins(), started: VintageId? = none
   deliver(edit cellar, today, add_vintage(edit cellar, 2018, 2035), cellar.bins[0].id, 1)
   _ = add_vintage(edit cellar, 2024, 2027)
   for step in steps {
@@ -247,7 +247,7 @@ test "the pace goes by the days on which the wine was served, or was there to se
   seed: u32,
 ) {
   held = each(0, 2, 3)
-  var cellar = small_cellar(), on_day = today, used = List<Usage>()
+  var cellar = cellar_with_two_small_bins(), on_day = today, used = List<Usage>()
   cellar.wines[0].details.keeps_days = each(3, 30)
   (elder, _) = (add_vintage(edit cellar, 2020, 2030), add_vintage(edit cellar, 2021, 2030))
   deliver(edit cellar, today, elder, cellar.bins[0].id, 3)
@@ -287,7 +287,7 @@ test "the pace goes by the days on which the wine was served, or was there to se
 test "a wine with nothing left is flagged just when some of it went today or in the last 90 days" (
   seed: u32,
 ) with Intl = messages.English {} {
-  var cellar = small_cellar(), on_day = today, last_went: Date? = none
+  var cellar = cellar_with_two_small_bins(), on_day = today, last_went: Date? = none
   (elder, _) = (add_vintage(edit cellar, 2020, 2030), add_vintage(edit cellar, 2021, 2030))
   for bin in copy cellar.bins { deliver(edit cellar, today, elder, bin.id, 7) }
   for name in ["Wedding", "Wake"] {

@@ -1,7 +1,7 @@
 import test_tabs { BrowserTab, css, open_tab, wait }
 import ../helpers {
-  cellar_with_a_finished_vintage, lay_down_gone, open_cellar, open_on_new_years_eve, open_wine,
-  open_with, small_cellar,
+  badges_of, cellar_with_a_finished_vintage, lay_down_gone, open_cellar, open_on_new_years_eve,
+  open_wine, open_with, small_cellar,
 }
 
 with test_tabs
@@ -127,13 +127,6 @@ test "each wine's fold starts closed, and counts its own finished vintages" {
   expect tab.texts(css(".vintage h2")) == ["2010", "2008", "2009"]
   tab.click("List")
   expect tab.texts(css("summary")) == ["Gone (3)"]
-}
-
-fn badges_of(tab: BrowserTab, wine: Str) -> List<Text> {
-  tab.click("Wines")
-  tab.click(wine)
-  if tab.is_visible(css("summary")) { tab.click(css("summary")) }
-  tab.texts(css(".vintage .badge"))
 }
 
 test "a vintage is marked as ready, or as past its best, from midnight on New Year's Eve" {
