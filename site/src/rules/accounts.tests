@@ -2,53 +2,33 @@
 import json
 import ./backup { read_backup }
 import ./bins
-import ./cellar { VintageDetails }
 import ./fixtures
 import ./offers { Offer, offers }
 import ./outlook { outlooks }
-import ./parties
 import ./service
+import ./steps { Step, book_parties, details_of, take_step, vintage_for }
 import ./stock { Count }
-import ./wine { Details, DrinkingWindow, Year }
+import ./wine { Details }
 
-type Few = Int where 0 <= it <= 5
+// Larger amounts would mostly be refused.
+type SmallStep = Step where it.amount <= 5
+type Steps = List<SmallStep> where it.size <= 36
 
-type Deed =
-  | add_vintage
-  | change_vintage
-  | remove_vintage
-  | remove_wine
-  | remove_bin
-  | deliver
-  | sell
-  | open
-  | draw(Fate)
-  | move
-  | recount
-  | reserve
-  | settle
-  | cancel
-  | keep(Bool)
-  | taste
-  | pick
-  | clear_pick
-  | wait
-
-data Step { deed: Deed, vintage: Few, is_second_place: Bool, amount: Few }
-type Steps = List<Step> where it.size <= 30
+// A few of these open more than one bottle.
+const ladle = 330
 
 // `ml` is all the wine that is still there, sealed or open. `drawn` has a total for each Fate.
 data Tally { ml: Int = 0, drawn: [Int; 3] = [0; 3] }
 
-fn details_of(amount: Few) -> VintageDetails {
-  from = Year(2025 + amount)
-  VintageDetails { year: none, window: DrinkingWindow { from, through: from + 2 }, price: 40 }
+fn Tally.draw(edit self, fate: Fate, ml: Int) {
+  @ml -= ml
+  @drawn[Int(fate)] += ml
 }
 
 // Whatever the steps remove, there are two wines, two bins and two parties for the next one.
 fn restock(edit cellar: Cellar, edit tallies: Map<VintageId, Tally>, today: Date) {
   while cellar.bins.size < 2 { _ = bins.add(edit cellar, "Bin {cellar.last_id}", 20) }
-  while cellar.parties.size < 2 { _ = parties.add(edit cellar, "A party", today) }
+  book_parties(edit cellar, today)
   while cellar.wines.size < 2 {
     _ = cellar.add_wine(Details { name: "Wine {cellar.last_id}", glass_price: 8 })
   }
@@ -61,54 +41,23 @@ fn restock(edit cellar: Cellar, edit tallies: Map<VintageId, Tally>, today: Date
   }
 }
 
-fn take_step(edit cellar: Cellar, edit tallies: Map<VintageId, Tally>, today: Date, step: Step) {
-  id = tallies.keys()[step.vintage % tallies.size]
-  (place, amount) = (Int(step.is_second_place), step.amount)
-  (bin, other_bin) = (cellar.bins[place].id, cellar.bins[1 - place].id)
-  (wine, party) = (copy cellar.wines[place], cellar.parties[place].id)
-  var tally = tallies.get(id) else panic("the id is one of the keys")
+// Counts a step that wasn't refused. `before` is the book as the step found it.
+fn count_step(edit tallies: Map<VintageId, Tally>, before: Cellar, step: Step) {
+  (id, amount) = (vintage_for(before, step), step.amount)
+  var tally = tallies.get(id) else panic("each vintage has a tally")
   match step.deed {
-    :add_vintage => tallies[cellar.add_vintage(wine.id, details_of(amount))] = Tally {}
-    :change_vintage => cellar.change_vintage(id, details_of(amount))
-    :remove_vintage => {
-      cellar.remove_vintage(id)
-      return tallies.retain((other, _) => other != id)
-    }
-    :remove_wine => {
-      cellar.remove_wine(wine.id)
-      return tallies.retain((other, _) => wine.vintages.all(it => it.id != other))
-    }
-    :remove_bin => bins.remove(edit cellar, bin)
-    :deliver => {
-      service.deliver(edit cellar, today, id, bin, amount)
-      tally.ml += amount * 750
-    }
-    :sell => {
-      service.sell(edit cellar, today, id, bin, amount)
-      tally.ml -= amount * 750
-    }
-    :open => service.open_bottle(edit cellar, today, id)
-    :draw(fate) => {
-      service.draw(edit cellar, today, id, fate, amount * 330)
-      tally.ml -= amount * 330
-      tally.drawn[Int(fate)] += amount * 330
-    }
-    :move => service.move(edit cellar, id, bin, other_bin, amount)
-    :recount => {
-      tally.ml += (amount - cellar.stock(id).in_bin(bin)) * 750
-      service.recount(edit cellar, today, id, bin, amount)
-    }
-    :reserve => parties.reserve(edit cellar, today, party, id, amount)
-    :settle => {
-      parties.settle(edit cellar, today, party, Map.of([id], it => (it, Count(amount))))
-      tally.ml -= amount * 750
-    }
-    :cancel => parties.cancel(edit cellar, today, party)
-    :keep(is_kept) => service.set_kept(edit cellar, today, id, is_kept)
-    :taste => service.taste(edit cellar, today, id, place)
-    :pick => service.pick_coup_de_coeur(edit cellar, id)
-    :clear_pick => service.clear_coup_de_coeur(edit cellar, id)
-    :wait => {}
+    :add_vintage => tallies[VintageId(before.last_id + 1)] = Tally {}
+    :remove_vintage => return tallies.retain((other, _) => other != id)
+    :remove_wine => return tallies.retain(
+      (other, _) => before.wines[step.place].vintages.all(it => it.id != other)
+    )
+    :deliver => tally.ml += amount * 750
+    :sell | :settle => tally.ml -= amount * 750
+    :draw(fate) => tally.draw(fate, amount * ladle)
+    :draw_from(fate) => tally.draw(fate, amount * 50)
+    :recount => tally.ml += (amount - before.stock(id).in_bin(before.bins[step.place].id)) * 750
+    :open | :move | :reserve | :release | :cancel | :keep | :give_back | :taste => {}
+    :change_vintage | :remove_bin | :pick | :clear_pick | :wait => {}
   }
 
   tallies[id] = tally
@@ -133,14 +82,16 @@ test "whatever she does, the book keeps the tally and its backup can be restored
   var last_picked: VintageId? = none
   for step in steps {
     restock(edit cellar, edit tallies, today)
-    chosen = tallies.keys()[step.vintage % tallies.size]
+    chosen = vintage_for(cellar, step)
     if step.deed == :pick { last_picked = chosen }
     if step.deed == :clear_pick and last_picked == chosen { last_picked = none }
     if step.deed == :wait { today = today.plus_days(step.amount * 61) else today }
 
     // The page drops a change that is refused.
     before = copy cellar
-    take_step(edit cellar, edit tallies, today, step) catch _ { cellar = before }
+    var is_refused = false
+    take_step(edit cellar, today, step, ladle: ladle) catch _ { is_refused = true }
+    if is_refused { cellar = before } else { count_step(edit tallies, before, step) }
     expect tally_of(cellar) == tallies
 
     // Her pick stays for as long as it's in the book.

@@ -6,6 +6,7 @@ import ./fixtures { day, today }
 import ./outlook { outlooks }
 import ./pace { Usage }
 import ./parties
+import ./steps { Few, ServiceStep, Step, book_parties, service_deeds, take_step, vintage_for }
 import ./wine { Details, DrinkingWindow, Wine, Year }
 
 fn add_vintage(edit cellar: Cellar, year: Year, through: Year) -> VintageId {
@@ -112,57 +113,13 @@ test "a day counts toward the pace by how the vintage ended it, and so does tire
   expect outlook.used == Usage { ml: 230, days: 5 } and outlook.was_drawn_on
 }
 
-type Which = Int where 0 <= it <= 1
-type Few = Int where 0 <= it <= 7
-
-type Deed =
-  | deliver
-  | sell
-  | open
-  | draw(Fate)
-  | draw_from(Fate)
-  | move
-  | recount
-  | reserve
-  | release
-  | settle
-  | cancel
-  | keep
-  | give_back
-  | taste
-
-data Step { deed: Deed, vintage: Which, place: Which, amount: Few }
-
-fn take_step(edit cellar: Cellar, step: Step, on_day: Date = today) {
-  id = cellar.wines[0].vintages[step.vintage].id
-  (bin, other_bin) = (cellar.bins[step.place].id, cellar.bins[1 - step.place].id)
-  party = cellar.parties[step.place].id
-  match step.deed {
-    :deliver => deliver(edit cellar, on_day, id, bin, step.amount)
-    :sell => sell(edit cellar, on_day, id, bin, step.amount)
-    :open => open_bottle(edit cellar, on_day, id)
-    :draw(fate) => draw(edit cellar, on_day, id, fate, step.amount * 130)
-    :draw_from(fate) => draw_from(edit cellar, on_day, id, step.place, fate, step.amount * 50)
-    :move => move(edit cellar, id, bin, other_bin, step.amount)
-    :recount => recount(edit cellar, on_day, id, bin, step.amount)
-    :reserve => parties.reserve(edit cellar, on_day, party, id, step.amount)
-    :settle =>
-      parties.settle(edit cellar, on_day, party, Map.of([id], it => (it, Count(step.amount))))
-    :cancel => parties.cancel(edit cellar, on_day, party)
-    :release => parties.release(edit cellar, on_day, party, id)
-    :keep => set_kept(edit cellar, on_day, id, true)
-    :give_back => set_kept(edit cellar, on_day, id, false)
-    :taste => taste(edit cellar, on_day, id, step.place)
-  }
-}
-
 fn noted(cellar: Cellar, id: VintageId, movements: [Movement]) -> Int {
   cellar.journal.entries
     .filter(it => it.vintage == id and movements.has(it.movement))
     .sum(it => it.ml)
 }
 
-test "the daybook always agrees with the stock, and no bin overflows" (steps: List<Step>) {
+test "the daybook always agrees with the stock, and no bin overflows" (steps: List<ServiceStep>) {
   var cellar = cellar_with_two_small_bins()
   for year in [2020, 2021] {
     id = add_vintage(edit cellar, year, 2030)
@@ -170,9 +127,9 @@ test "the daybook always agrees with the stock, and no bin overflows" (steps: Li
   }
 
   for step in steps {
-    while cellar.parties.size < 2 { _ = parties.add(edit cellar, "A party", today) }
+    book_parties(edit cellar, today)
     before = copy cellar
-    take_step(edit cellar, step) catch _ { expect cellar == before }
+    take_step(edit cellar, today, step) catch _ { expect cellar == before }
     expect cellar.bins.all(bin => bins.room_in(cellar, bin) >= 0)
     for vintage in cellar.wines[0].vintages {
       (id, stock) = (vintage.id, vintage.stock)
@@ -188,16 +145,16 @@ test "the daybook always agrees with the stock, and no bin overflows" (steps: Li
 }
 
 test "the vintage last served from the list is listed whenever it has a bottle to sell" (
-  steps: List<Step>,
+  steps: List<ServiceStep>,
 ) {
   var cellar = cellar_with_two_small_bins(), started: VintageId? = none
   deliver(edit cellar, today, add_vintage(edit cellar, 2018, 2035), cellar.bins[0].id, 1)
   _ = add_vintage(edit cellar, 2024, 2027)
   for step in steps {
-    while cellar.parties.size < 2 { _ = parties.add(edit cellar, "A party", today) }
-    id = cellar.wines[0].vintages[step.vintage].id
+    book_parties(edit cellar, today)
+    id = vintage_for(cellar, step)
     was_listed = cellar.wines[0].bottle_vintage(today)?.id == id
-    take_step(edit cellar, step) catch _ { continue }
+    take_step(edit cellar, today, step) catch _ { continue }
     if was_listed and step.deed is :sell | :open | :draw(_) | :draw_from(_) { started = id }
     if started is some(first)
         and cellar.stock(first).free() > 0
@@ -207,23 +164,17 @@ test "the vintage last served from the list is listed whenever it has a bottle t
   }
 }
 
-type Evening = List<Step> where it.size <= 4
+type Evening = List<ServiceStep> where it.size <= 4
 
 // Each is the steps of one day, and how many quiet weeks come after it.
 type Days = List<(Evening, Few)> where it.size <= 8
-
-const deeds: List<Deed> = [
-  :deliver, :sell, :open, :draw(:poured), :draw(:cooked), :draw(:discarded), :draw_from(:poured),
-  :draw_from(:discarded), :move, :recount, :reserve, :release, :settle, :cancel, :keep, :give_back,
-  :taste,
-]
 
 // Generated lists of evenings are mostly too short to use up a bottle.
 fn busy_days(seed: u32) -> List<(Evening, Few)> {
   var rng = random.new(seed)
   List.filled_by(8, _ => {
     steps: Evening = List.filled_by(1 + rng.below(4), _ => Step {
-      deed: deeds[rng.below(deeds.size)],
+      deed: service_deeds[rng.below(service_deeds.size)],
       vintage: rng.below(2),
       place: rng.below(2),
       amount: rng.below(8),
@@ -255,9 +206,9 @@ test "the pace goes by the days on which the wine was served, or was there to se
   for (steps, weeks) in days + busy_days(seed) {
     var served_of = [0, 0]
     for step in steps {
-      while cellar.parties.size < 2 { _ = parties.add(edit cellar, "A party", today) }
-      take_step(edit cellar, step, on_day: on_day) catch _ { continue }
-      served_of[step.vintage] += step.amount * match step.deed {
+      book_parties(edit cellar, today)
+      take_step(edit cellar, on_day, step) catch _ { continue }
+      served_of[step.vintage % 2] += step.amount * match step.deed {
         :sell => 750
         :draw(_) => 130
         :draw_from(_) => 50
@@ -297,8 +248,8 @@ test "a wine with nothing left is flagged just when some of it went today or in 
   for (steps, weeks) in busy_days(seed) {
     before = copy cellar.wines[0]
     for step in steps {
-      while cellar.parties.size < 2 { _ = parties.add(edit cellar, "A party", today) }
-      take_step(edit cellar, step, on_day: on_day) catch _ { continue }
+      book_parties(edit cellar, today)
+      take_step(edit cellar, on_day, step) catch _ { continue }
     }
 
     for at, vintage in cellar.wines[0].vintages {
