@@ -1,40 +1,19 @@
 import messages
 import ./rules/advice { pushed_vintage }
-import ./rules/fixtures { morgon, today, vintage_of }
-import ./rules/pace { Pace, Usage }
+import ./rules/drawn_wines { Few, SomeDrawn, wine_from }
+import ./rules/fixtures { at_pace, morgon, today, vintage_of }
 import ./rules/wine { Vintage, Wine }
 
 test "a wine with no successor is flagged from 90 days before it runs out"
     with Intl = messages.English {} {
   // At 150 ml a day, 18 bottles last for 90 days.
-  pace = Pace { ml_a_month: 4500, is_estimate: true }
   var wine = morgon([vintage_of(2020, 2022, 2030, 19)])
   wine.vintages[0].stock.draw(:cooked, 749, 3, today)
   titles = Titles([wine.details])
-  expect gap_notes(Outlook(wine, Usage { ml: 0, days: 0 }, pace, today), titles) == []
+  expect gap_notes(at_pace(wine, 6), titles) == []
   wine.vintages[0].stock.draw(:cooked, 1, 3, today)
-  expect gap_notes(Outlook(wine, Usage { ml: 0, days: 0 }, pace, today), titles)
-      .map(note => note.text)
+  expect gap_notes(at_pace(wine, 6), titles).map(note => note.text)
     == ["It runs out around May 30, with no vintage to follow."]
-}
-
-type Few = Int where 0 <= it <= 3
-
-// A vintage with no `dozens` is down to the open wine of its last bottle.
-data Drawn { wait: Few, span: Few, dozens: Few }
-type SomeDrawn = List<Drawn> where it.size <= 4
-
-fn outlook_from(drawn: SomeDrawn, in_service: Few, bottles_a_month: Few) -> Outlook {
-  var wine = Wine { ..morgon([]), in_service: VintageId(2000 + in_service) }
-  for i, it in drawn {
-    from = [2026, 2027, 2027, 2028][it.wait]
-    var vintage = vintage_of(2000 + i, from, from + it.span, max(1, 12 * it.dozens))
-    if it.dozens == 0 { vintage.stock.draw(:poured, 120, 3, today) }
-    wine.vintages.push(vintage)
-  }
-
-  pace = Pace { ml_a_month: bottles_a_month * 750, is_estimate: true }
-  Outlook(wine, Usage { ml: 0, days: 0 }, pace, today)
 }
 
 // These are ready, fade by the end of 2028, and won't be finished by then.
@@ -44,15 +23,22 @@ fn at_risk(outlook: Outlook) -> List<Vintage> {
   })
 }
 
+// A vintage with no year is older than any that has one, and of two such, the first to be ready is.
+fn age_order(vintage: Vintage) -> (Int, Int, Int) {
+  (vintage.year else 0, vintage.window.from, Int(vintage.id))
+}
+
 test "an elder is never called a successor" (
   drawn: SomeDrawn,
   in_service: Few,
   bottles_a_month: Few,
 ) with Intl = messages.English {} {
-  outlook = outlook_from(drawn, in_service, bottles_a_month)
+  outlook = at_pace(wine_from(drawn, in_service, case_size: 12), bottles_a_month)
   note = glass_note(outlook, Titles([outlook.wine.details])) else return
   if note.text.contains("successor") {
-    expect at_risk(outlook).all(it => "Morgon {it.name()}" > note.title)
+    pushed = outlook.vintage(pushed_vintage(outlook) else panic("only a push has a reason"))
+    expect note.title == "Morgon {pushed.name()}"
+    expect at_risk(outlook).all(it => age_order(it) > age_order(pushed))
   }
 }
 
@@ -61,7 +47,7 @@ test "she is told to serve a vintage first just when it's at risk behind bottles
   in_service: Few,
   bottles_a_month: Few,
 ) with Intl = messages.English {} {
-  outlook = outlook_from(drawn, in_service, bottles_a_month)
+  outlook = at_pace(wine_from(drawn, in_service, case_size: 12), bottles_a_month)
   order = if outlook.runs.is_empty() {
     outlook.lots.filter(lot => lot.ready <= today.day_number()).map(lot => lot.vintage)
   } else {
@@ -79,7 +65,7 @@ test "she is told to serve a vintage first just when it's at risk behind bottles
   note = glass_note(outlook, Titles([outlook.wine.details]))
   expect (note is none) == at_risk(outlook).is_empty()
   if note is none { return }
-  first = waiting.min_by(it => (it.window.through, it.name()))
+  first = waiting.min_by(it => (it.window.through, age_order(it)))
   expect note?.remedy == (first.map(it => Remedy.serve_first(it.id)) else :list_by_the_glass)
 
   // The button does put it on the list.

@@ -1,4 +1,5 @@
 import ./chart { Scale, lanes }
+import ./drawn_wines { Few, SomeDrawn, wine_from }
 import ./fixtures { at_pace, day, morgon, today, vintage_of }
 import ./ids { PartyId }
 import ./wine_list { bottle_line, glass_line }
@@ -35,8 +36,6 @@ test "less than a glass at the bottom of the last bottle is left out" {
   expect spans(at_pace(wine, 1)) == [(2022, 0, 180)]
 }
 
-type Few = Int where 0 <= it <= 3
-
 test "with nothing open, the projection starts with the vintage on the list" (
   drawn: List<(Few, Few, Few)>,
   first: Few,
@@ -59,26 +58,6 @@ test "a last open bottle goes first, even if the wine isn't listed by the glass"
   expect bottle_line(wine, today)?.vintage.id == VintageId(2022)
   expect glass_line(wine, today) is none
   expect spans(at_pace(wine, 1)) == [(2019, 0, 20), (2022, 20, 200)]
-}
-
-data Drawn { wait: Few, span: Few, bottles: Few, reserved: Few, cooked: Few, has_year: Bool }
-type SomeDrawn = List<Drawn> where it.size <= 6
-
-// Cooking leaves a whole bottle, 500 ml, exactly a glass, or just under one.
-fn wine_from(drawn: SomeDrawn, in_service: Few) -> Wine {
-  var wine = Wine { ..morgon([]), in_service: VintageId(2000 + in_service) }
-  for i, it in drawn {
-    var vintage = vintage_of(2000 + i, 2025 + it.wait, 2025 + it.wait + it.span, it.bottles)
-    if not it.has_year { vintage.year = none }
-    if it.bottles > 0 {
-      vintage.stock.draw(:cooked, [0, 250, 630, 631][it.cooked], 3, today)
-    }
-
-    vintage.stock.reserve(PartyId(1), min(it.reserved, vintage.stock.free()))
-    wine.vintages.push(vintage)
-  }
-
-  wine
 }
 
 test "of the ready vintages, only those down to their open wine go before the listed bottle" (
