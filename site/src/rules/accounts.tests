@@ -1,18 +1,19 @@
 // Runs every kind of change at random, over several years, beside a plain tally of each vintage.
 import json
+import random
 import ./backup { read_backup }
 import ./bins
 import ./fixtures
 import ./offers { Offer, offers }
 import ./outlook { outlooks }
 import ./service
-import ./steps { Step, book_parties, details_of, take_step, vintage_for }
+import ./steps {
+  Step, book_parties, details_of, other_deeds, random_steps, service_deeds, take_step, vintage_for,
+}
 import ./stock { Count }
 import ./wine { Details }
 
-// Larger amounts would mostly be refused.
-type SmallStep = Step where it.amount <= 5
-type Steps = List<SmallStep> where it.size <= 36
+type Steps = List<Step> where it.size <= 30
 
 // A few of these open more than one bottle.
 const ladle = 330
@@ -76,11 +77,14 @@ fn tally_of(cellar: Cellar) -> Map<VintageId, Tally> {
   })
 }
 
-test "whatever she does, the book keeps the tally and its backup can be restored" (steps: Steps) {
+test "whatever she does, the book keeps the tally and its backup can be restored" (
+  steps: Steps,
+  seed: u32,
+) {
   set_time_limit(2m)
   var cellar = Cellar("Chez Nous"), tallies = Map<VintageId, Tally>(), today = fixtures.today
-  var last_picked: VintageId? = none
-  for step in steps {
+  var last_picked: VintageId? = none, rng = random.new(seed)
+  for step in steps + random_steps(edit rng, 30, service_deeds + other_deeds) {
     restock(edit cellar, edit tallies, today)
     chosen = vintage_for(cellar, step)
     if step.deed == :pick { last_picked = chosen }

@@ -6,7 +6,9 @@ import ./fixtures { day, today }
 import ./outlook { outlooks }
 import ./pace { Usage }
 import ./parties
-import ./steps { Few, ServiceStep, Step, book_parties, service_deeds, take_step, vintage_for }
+import ./steps {
+  Few, ServiceStep, book_parties, random_steps, service_deeds, take_step, vintage_for,
+}
 import ./wine { Details, DrinkingWindow, Wine, Year }
 
 fn add_vintage(edit cellar: Cellar, year: Year, through: Year) -> VintageId {
@@ -173,13 +175,8 @@ type Days = List<(Evening, Few)> where it.size <= 8
 fn busy_days(seed: u32) -> List<(Evening, Few)> {
   var rng = random.new(seed)
   List.filled_by(8, _ => {
-    steps: Evening = List.filled_by(1 + rng.below(4), _ => Step {
-      deed: service_deeds[rng.below(service_deeds.size)],
-      vintage: rng.below(2),
-      place: rng.below(2),
-      amount: rng.below(8),
-    })
-
+    count = 1 + rng.below(4)
+    steps: Evening = random_steps(edit rng, count, service_deeds).map(it => ServiceStep(it))
     (steps, Few(rng.below(8)))
   })
 }

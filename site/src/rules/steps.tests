@@ -1,5 +1,6 @@
 // The kinds of change to the book, for the tests that make them at random. What each change should
 // do is left to those tests' own models.
+import random
 import time { Date }
 import ./bins
 import ./bottle { Fate }
@@ -34,11 +35,16 @@ pub type Deed =
   | clear_pick
   | wait
 
-// A run of service has only these, which leave the register as it is.
+// A run of service has only the first of these two lists, which leaves the register as it is.
 pub const service_deeds: List<Deed> = [
   :deliver, :sell, :open, :draw(:poured), :draw(:cooked), :draw(:discarded), :draw_from(:poured),
   :draw_from(:cooked), :draw_from(:discarded), :move, :recount, :reserve, :release, :settle,
   :cancel, :keep, :give_back, :taste,
+]
+
+pub const other_deeds: List<Deed> = [
+  :add_vintage, :change_vintage, :remove_vintage, :remove_wine, :remove_bin, :pick, :clear_pick,
+  :wait,
 ]
 
 pub type Which = Int where 0 <= it <= 1
@@ -47,6 +53,16 @@ pub type Few = Int where 0 <= it <= 7
 // `place` chooses the bin, the party, the wine or the opened bottle.
 pub data Step { deed: Deed, vintage: Few, place: Which, amount: Few }
 pub type ServiceStep = Step where service_deeds.has(it.deed)
+
+// Generated lists of steps are mostly short, so the tests add these.
+pub fn random_steps(edit rng: random.Rng, count: Size, deeds: [Deed]) -> List<Step> {
+  List.filled_by(count, _ => Step {
+    deed: deeds[rng.below(deeds.size)],
+    vintage: rng.below(8),
+    place: rng.below(2),
+    amount: rng.below(8),
+  })
+}
 
 pub fn vintage_for(cellar: Cellar, step: Step) -> VintageId {
   ids = cellar.wines.flat_map(wine => wine.vintages.map(vintage => vintage.id))
