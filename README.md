@@ -1,181 +1,183 @@
 # Bistro Cellar Book
 
-A cellar register for a small bistro. It writes the wine list from what is ready, projects when each vintage runs out and the next takes over, and warns which bottles will outlast their best years. It runs in the browser, with no server. It is written in Stet, whose pages are experimental, and has been tried only in Chromium.
+This is a cellar register for the sous chef of a small bistro, who is "she" below. She records her wines, their vintages, and each bottle that is sold, poured or cooked with. The page writes the wine list, or *carte*, from what is ready. It also projects when each vintage runs out, and warns her which bottles will outlast their best years.
 
-    stet run --watch    # serves the page
+It runs in the browser, with no server. It is written in Stet, whose pages are experimental, and it has been tried only in Chromium.
+
+## Running it
+
+    stet run --watch    # serves the page at http://127.0.0.1:8080
     stet test           # runs the tests
     stet prove          # proves the claims
     stet release        # writes the site to site/dist
 
-Serve the site from the top of its host, with index.html as the answer for any other path.
+Serve a released site from the top of its host, with index.html as the answer for any other path.
 
-## Using it
+## An example
 
-The first visit opens a sample cellar. When you have looked around, press **Start my own book**, add a wine, and give it a vintage.
+The first visit opens a sample cellar. These steps replace it with a book of one wine. That wine's best years are already over, so the answers are the same on any day.
 
-| Screen | What it's for |
+1. Press **Start my own book**, name the bistro Chez Nous, and press **Erase and start**.
+2. Press **Add a wine**. Name it Tavel, choose the style Rosé, give 7 as the price of a glass, and press **Save**.
+3. Press **Add a vintage**. Give 2018 as the year and 30 as the price. Make it ready from 2019 and at its best through 2022, leave the 12 bottles, and press **Save**.
+4. Go to **Tonight**, and press **Bottle** to sell one. The page warns, "11 bottles will outlast their best years."
+5. Go to **List**. The carte has Tavel 2018 under "Au verre" at €7, and under "Rosés" at €30.
+6. Go to **Forecast**. It says, "Its best years ended with 2022. Taste it, and think of cooking with the last 11 bottles."
+
+## The screens
+
+| Screen | What she does there |
 |-|-|
-| Tonight | Sell a bottle or pour a glass with one press, cook with the kitchen's wine, and see what is open. A tired bottle has "Still good". |
-| List | Print the carte des vins, headed by the coup de cœur. Beside it is each vintage that was left off, and why, with those that are gone folded away. |
-| Forecast | A timeline of every wine, with fading bottles, gaps, and what to pour by the glass. A faded vintage can be kept for the kitchen from here, and a waiting one served first. |
-| Wines | The register. A wine's page has its vintages, deliveries and counts, and a slider for trying another pace. A vintage's menu makes it the coup de cœur. Vintages that are gone are folded under "Finished". |
-| Bins | What lies where, and where there is room. |
-| Parties | Reserve bottles, and afterward settle how many were drunk. |
-| Daybook | Each day's movements, and each opened bottle to the milliliter. |
+| Tonight | She sells a bottle or pours a glass with one press, cooks with the kitchen's wine, and sees what is open. |
+| List | She prints the carte, and sees why each other vintage was left off. |
+| Forecast | She sees each wine on a timeline, with its fading bottles, its gaps and the advice. |
+| Wines | She keeps the register. A wine's page has its vintages, its deliveries and counts, and a slider for trying another pace. |
+| Bins | She sees what lies where, and where there is room. |
+| Parties | She reserves bottles, and afterward settles how many were drunk. |
+| Daybook | She reads each day's movements, and each opened bottle to the milliliter. |
 
-Ctrl+Z undoes up to 30 changes, until the page is reloaded or another tab changes the book. Ctrl+K goes to a wine. The book is kept only in this browser, so download a backup from the settings now and then. If it can't be saved, the browser asks before the page is closed. If it can't be read, the settings offer what was saved as a download. A browser gives it about 5 MB. Three made-up years of 60 wines took 1.4 MB, and a sale then took about 60 ms.
+Ctrl+K goes to a wine. Ctrl+Z undoes up to 30 changes, until the page is reloaded or another tab changes the book.
 
 ## The rules
 
-### What's proved
+A rule that begins with **Proved** has been proved for every input. **Any other rule is only tested.** [The next section](#what-is-proved-and-what-is-only-tested) says what the proofs rest on.
 
-These proofs are about the rules, and not the screens. What a screen draws is only tested, and so are the day, the bottle and the amount that it gives the rules. The proofs assume that no two vintages share an id, which is tested too.
+- A vintage is *ready* during its drinking window, which is in whole years and includes the first and the last. Before that it is *too young*, and afterward it is *past its best*.
+- A *free* bottle is sealed, and no party holds it.
+- A *kept* vintage is one that she has set aside for the kitchen.
+- A *tired* bottle has been open for more days than its wine keeps.
+- *The dining room's wine* is whatever isn't reserved, kept or tired.
 
-A *kept* vintage is one that she has set aside for the kitchen. A *tired* bottle has been open for longer than its wine keeps. A *free* bottle is sealed, and no party holds it.
+### The list
 
-**The list never has a vintage that is too young, gone, wholly reserved or kept.**
-
-- A line by the bottle has a free bottle, and a line by the glass has a whole glass of unreserved wine that isn't tired. Each has the name, a vintage and the price of a wine in the book.
-- A wine with a free bottle of a ready vintage that isn't kept gets one line by the bottle, not counting the coup de cœur. If it has a price by the glass and such a glass to pour, it gets one line by the glass. Which of its vintages is chosen is only tested.
-- Tonight offers no vintage that is too young, gone, wholly reserved or kept, and no glass of one that has only tired wine to pour. It offers each wine's lines of the list, and a glass of whatever she is told to push.
-- While Tonight's rows are held for her next tap, each keeps its place in the order, its vintage and its buttons, and serves only what is still offered. Every vintage on offer has a row.
-
-**There is never more than one coup de cœur, and picking or clearing it changes nothing else.**
-
-- Picking or clearing leaves every count, reservation and turn as it was.
-- The pick heads the carte exactly when it's ready, isn't kept and has a free bottle. Its line has its own wine and its bottle's price. It then reads "On the list", and Tonight offers its bottle.
-- It has at most one row on Tonight, and that row is first, unless it comes while the rows are held for her next tap. It has a glass only if the list has one, or she is told to push it.
-- Selling it out of turn doesn't mark it as the vintage to serve first. That the list and the forecast then keep their order is only tested. They don't if the sale leaves it with only open wine, which goes first by the glass and in the forecast.
-
-**The kitchen's wine is never sold, poured or reserved.**
-
-- While a vintage is kept, none of it is poured, no more of it is reserved, and only a party's bottles of it are sold.
-- A pour never takes from a tired bottle.
-- Unless she picks the bottle, cooking uses up a vintage's tired wine before its good wine. That it goes by the right number of days for that wine, and which bottle of several goes first, are only tested.
-- Keeping, giving back and tasting change no vintage's bottles, milliliters or reservations, and no line of the daybook.
-- The kitchen's rows list the wine that is neither a party's nor the dining room's, all of it and to the milliliter. Their order, and each style's total and days, are only tested.
-
-**Every opened bottle is accounted for.**
-
-- Its milliliters poured, cooked, discarded and left always add up to its size, and none is negative. Every bottle received is sealed, sold, lost or opened. That the daybook has the same figures is only tested.
-- Pouring, cooking or discarding adds exactly that amount to the right total of that vintage. Its other two totals, and every other vintage's opened bottles, stay as they were.
-- None of the three opens more bottles than it needs, given that a pour passes over tired ones. Each is refused only if the wine isn't there or is a party's, or if it would pour the kitchen's.
-- Deliveries, sales, moves, counts, parties, and adding or editing wines, vintages and bins leave every opened bottle exactly as it was. Removing a wine or a vintage leaves the others' as they were.
-- No button or form drops a vintage or an opened bottle, or lowers what was sold, poured, cooked or discarded. The only exceptions are undo and redo, restoring a backup, starting an empty book, and removing a wine or a vintage. A button that's added later has to pass the same proof.
-
-**Removing a wine or a vintage never loses an opened bottle or a sale.**
-
-- A vintage with either is left just as it was, and so are its lines in the daybook. A removal is refused for no other reason.
-- A removal comes only after she has said yes. That she is also asked before a backup or an empty book replaces everything is only tested.
-
-**A projection uses up one vintage before it starts the next.**
-
-- A wine's forecast has exactly the vintages that aren't kept and have a free bottle or a glass of good open wine. It has each one's drinking window, and all of its unreserved wine that isn't tired.
-- If the wine is selling, each of those is served once, for just as long as it lasts at the pace, and not before today or before it is ready. No day is left empty while one is ready and waiting.
-- The pace, and which of several ready vintages goes first, are only tested. So are the warnings of gaps and fading bottles, and how many glasses would save them.
-
-**She is never told to push a vintage to save one that fades sooner and could be served ahead of it.**
-
-- A vintage with a free bottle isn't pushed while another of that wine is at risk, fades sooner and has a glass to pour. A vintage is *at risk* if it's ready, has at most 730 days of its best years left and won't be finished in them. Whether it will be finished, and that a wine is pushed when it should be, are only tested.
-- One that she is told to serve first is at risk, and the one that it's said to wait behind has a free bottle and will keep longer. That it does wait, that she is told whenever one does, and which of several is chosen, are only tested.
-
-**The strip of the window that is chosen for a message overlaps none of the buttons that it's told to avoid.** Which buttons those are, and that the message stays in its strip, are only tested.
-
-**Parties never hold more bottles of a vintage than are sealed.** Only reserving, freeing and settling change what a party holds of a vintage, and they leave the other parties' bottles alone.
-
-**Wines of one name and different styles get different titles.** If their names are typed alike, their vintages of one year never read the same, either for her or under "Au verre". Two growers' wines of one name and style still can. The titles' wording, and that other wines go without a style, are only tested.
-
-The claims are in site/src/rules. Those about saying yes, and about which code may change or save the book, are in site/src/app.stet and rest on Stet's experimental model of a page. No claim covers a call that panics or never ends.
-
-### What's checked as it runs
-
-- A saved book or a backup is refused if a bottle's milliliters or a vintage's bottles don't add up, or if parties hold more than is sealed.
-- A backup is also refused if two things share an id, a bin overflows, it names a bin, party, vintage or coup de cœur that isn't there, or a line of its daybook has more bottles than ever came in. The daybook isn't otherwise compared with the stock.
-- Undo and redo are refused if another tab has saved since. So is a form that edits or settles something, if that has changed since it was opened.
-
-### What's only tested
-
-- Gaps and outlasting wine, against a model that serves the wine a day at a time.
-- The pace, against a diary written each evening that leaves kept vintages out, and the suggestions.
-- The warning that none is left, against such a diary too.
-- Which open bottle a draw comes from, against a model that takes a sip at a time.
-- Why a vintage is left off the list, and the reasons that are given for a refusal.
-- The order of vintages, and that the one last served from the list keeps its place, over random runs of service.
-- That of the vintages that are ready, the projection takes first any that is down to its open wine, and then the one that is listed by the bottle.
-- That the list, Tonight, the forecast and the wines' pages go by the device's day, before and after midnight on New Year's Eve, in Paris and in New York.
-- That the daybook agrees with the stock and no bin overflows, over random runs of service.
-- That the stock agrees with a plain tally, ids stay distinct, the coup de cœur stays until it's replaced, cleared or removed, whatever Tonight offers can be served and the backup can be restored, over random runs that also change the register.
-- That a wine with a namesake is named with its style, by reading the whole page after each press on a tour of the screens and their forms.
-- The screens' figures, lists, folds and timeline, against answers worked out by hand. So are the forms and the amounts that they offer, undo, backups and two tabs at once.
-- That a message keeps clear of the buttons that she pressed, and that no button moves for 3 seconds after a tap, in Chromium, on five sizes of screen. Its touch screens are emulated.
-- That a book or a backup that an earlier version saved opens with the same figures.
-
-### Tapping during service
-
-- **For 3 seconds after each tap on "Glass" or "Bottle", that spot serves the same vintage in the same way,** or does nothing if that is no longer offered. A tap that does nothing starts the 3 seconds again too.
-- Meanwhile every row stays where it is, and answers at once. A finished row is dimmed, a new one comes last, even a successor's or the coup de cœur's, and words that have grown may be cut short.
-- **That is the limit.** After 3 seconds without a tap the rows close up, and the same spot may be another wine's. They do so at once if she types in the search or leaves the screen. Scrolling or turning the screen moves them as usual.
-- **A message never appears over the button that she just pressed,** or over any that she pressed in the 3 seconds before. It's at the bottom left, and goes higher up if that is in the way. If there is too little room between the page's bars, it covers one, and if there is still too little, it scrolls.
-- On a phone it's as wide as the rows, so it may hide one that she hasn't just tapped. Its "Undo" is then on the left, clear of every "Glass" and "Bottle" on a screen at least 360 pixels wide.
-
-### The kitchen's wine
-
-- **A kept vintage** is the kitchen's, with all its unreserved wine, sealed or open, and whatever is delivered later. She keeps it from its menu, from the forecast's warning that it's past its best, or as she adds it. Its reserved bottles stay their party's, and any that are freed go to the kitchen. Once she gives it back, it takes its turn like one that a party gives back.
-- **A tired bottle** has been open for more days than its wine keeps, and is the kitchen's too. "Still good" makes it the dining room's for the rest of that day, unless its vintage is kept.
-- The list, Tonight's offers and the forecast leave that wine out. Selling, pouring or reserving it is refused, with the reason. Where that leaves a card's button nothing to do, it's disabled, and the card gives the reason. The wine can still be cooked, opened, discarded, moved and counted.
-- A kept vintage that isn't gone is "For the kitchen", even if it's too young or wholly reserved. So is one with nothing left but tired wine.
-- A pour takes the oldest open bottle that isn't tired, and opens another if it must. Cooking takes the tired ones first, then the other open ones, each from the oldest, and then opens another.
-- Tonight has a row for each vintage of which the kitchen has wine. Those where it has open wine come first, by their oldest such bottle, and the others follow, soonest to fade first. Ties go by title, whatever its case and accents.
-- Wherever it's opened from, the form for cooking starts at the kitchen's open wine of that vintage, or else at one bottle.
-- Each style's total lasts for a whole number of days, rounded down, at the rate of all the wine of that style that was cooked in the 28 days before today. If none was, there is only the total.
+- **Proved.** Neither the list nor Tonight offers a vintage that is too young, gone, wholly reserved or kept, or a glass of one that has only tired wine.
+- **Proved.** Apart from the coup de cœur, a wine gets one line by the bottle exactly when a vintage that is old enough has a free bottle for the dining room. It gets one line by the glass exactly when it has a price by the glass, and such a vintage has a whole glass for the dining room. Each line has that wine's name, vintage and price.
+- **Proved.** Tonight offers each line of the list, and a glass of whatever she is told to push, even if that has no price by the glass.
+- Vintages take turns. One that is down to its open wine goes first by the glass, and in the forecast even if the wine has no price by the glass. Next is the one that she last opened or served from the list, or chose with "Serve this vintage first". After that comes whichever fades first.
+- A vintage that a party or the kitchen gives back therefore waits if its successor has been served.
+- Open wine belongs to no party, so it can be listed by the glass while all the sealed bottles are reserved.
+- A vintage that is past its best stays on the list, and is flagged to her. She can also record serving a vintage that isn't listed.
+- A vintage that is gone is folded away, beside the list and on its wine's page. One that has never had a bottle is "Awaiting delivery" instead, even if it's kept.
 
 ### The coup de cœur
 
-- She picks one vintage from its menu, and any vintage will do. It stays her pick until she chooses another, clears it in that menu, or removes it or its wine from the book. Its card has a badge all that time.
-- The carte opens with it, in a frame, named as "Au verre" would name it and priced by the bottle. The other sections don't change, even if they repeat it.
-- On Tonight it has the first row, with a badge, and no other. It has "Glass" only if it would anyway, and the search treats it like any row.
-- **The list's own rule comes first.** While the pick is too young, kept for the kitchen or without a free bottle, the carte has no such section and Tonight doesn't offer its bottle. Its card says so, and it comes back by itself once it has a bottle to sell. If its last open wine is still offered by the glass, that row stays first, with the badge.
-- A pick that is waiting its turn reads "On the list", on its card and in the register, and isn't under "Left off". Selling it doesn't move it ahead in the other sections or in the forecast. As with any vintage, it does go first by the glass and in the forecast once it's down to its open wine.
-- Picking or clearing it changes no count, no reservation and no vintage's turn. Clearing is refused if another tab has just changed the pick.
+She can pick any vintage, from its menu, to head the carte. It stays her pick, with a badge on its card, until she chooses another, clears it, or removes it or its wine.
 
-### Where the brief is silent
+- **Proved.** There is never more than one. Picking or clearing it changes no count, reservation or turn, and clearing is refused if another tab has changed the pick.
+- **Proved.** It heads the carte, with its own name and its bottle's price, exactly when it is old enough, isn't kept and has a free bottle. It then reads "On the list" even if it's waiting its turn, and Tonight offers its bottle.
+- **Proved.** It has at most one row on Tonight, which comes first unless the rows are pinned. That row has a glass only if the list has one, or she is told to push it.
+- **Proved.** Selling it out of turn doesn't mark it as the vintage to serve first.
+- The list and the forecast keep their order after such a sale, with one exception that is under [Limits](#limits).
+- The carte frames it and names it as "Au verre" would, and the other sections may repeat it. Its row on Tonight has a badge, even when only its glass is offered. While it can't head the carte, its card says so.
 
-- A drinking window is in whole years, and includes both. A vintage past its best isn't "gone". It stays on the list, and is flagged to her.
-- A vintage that has never had a bottle is "Awaiting delivery", kept or not, and isn't folded away.
-- Apart from the coup de cœur, the list has one vintage of a wine at a time. That is the one that she last opened or served from the list, or else the ready one that fades first. She can put another first.
-- An elder vintage that a party gives back waits if its successor has been served, unless she puts it first.
-- A vintage with no free bottle is still listed by the glass while a glass of it is open and isn't the kitchen's, even if all its sealed bottles are reserved, since open wine belongs to no party.
-- She can record serving a vintage that isn't listed, but never the kitchen's wine or a reserved bottle. If a reserved one breaks, she frees it from its party and then corrects the count.
-- A reservation lasts until its party is settled or canceled, even past its day. Reserved bottles are left out of the forecast.
-- A last open bottle goes first in the forecast, even if the wine has no price by the glass. Less than a glass is left out of it, when that is all that the dining room has of a vintage.
-- A wine's pace is what was sold, poured, cooked and discarded in the 90 days before today, over the days that it was there to serve. A day counts if some of it went, or if it ended with a ready vintage that had a bottle's worth unreserved. It also counts if it ended with a glass or more open of a ready vintage whose most recently opened bottle had been open for no longer than the wine keeps, whether or not she had tasted it. That goes by the glass and the days that the wine has now. Parties and breakages don't count. A vintage adds neither wine nor a day for any day that it ended as kept, but tired wine counts like any other. Until there are 28 such days, her guess stands in. A month is 30 days.
-- A wine is suggested by the glass when a ready vintage has at most 730 days of its best years left and won't be finished in them. It can then be poured from Tonight even if it has no price by the glass.
-- If such a vintage waits behind free bottles of one whose best years end later, she is told to serve it first instead, and none of that wine is pushed. Of several, it's the one that fades first, and then the oldest. No turn changes until she presses "Serve this vintage first". Tonight's warning has a sentence for each such wine.
-- A vintage that is down to its open wine can't be made to wait, so it's still the one to push. Only a younger vintage is called its successor, and an elder is named, as in "It is holding up the 2019." NV counts as older than any year.
-- Nothing is pushed to save a vintage that is already ahead of the poured one and has less than a glass in all.
+### The kitchen's wine
+
+She keeps a vintage from its menu, from the warning that it's past its best, or as she adds it. All its unreserved wine is then the kitchen's, including any that is delivered or freed later. A tired bottle is the kitchen's too, but "Still good" gives it back to the dining room for the rest of the day, unless its vintage is kept.
+
+- **Proved.** None of a kept vintage is poured, no more of it is reserved, and only a party's bottles of it are sold. A pour never takes from a tired bottle.
+- **Proved.** Unless she picks the bottle, cooking uses up a vintage's tired wine before its good wine.
+- **Proved.** Keeping, giving back and tasting change no count, no reservation and no line of the daybook.
+- **Proved.** Tonight's rows for the kitchen have all the wine that is neither a party's nor the dining room's, to the milliliter.
+- Within those rules, a pour or a draw for cooking takes the oldest open bottle first. The kitchen's wine can also be opened, discarded, moved and counted.
+- A refusal gives its reason. A card's button with nothing to serve is disabled, and the card says if the wine is the kitchen's.
+- A kept vintage that isn't gone reads "For the kitchen", even if it's too young or wholly reserved. So does one that has only tired wine left.
+- The kitchen's rows begin with its open wine, from the oldest bottle, and go on with whatever fades soonest. Ties go by title, whatever its case and accents.
+- The form for cooking starts at the kitchen's open wine of that vintage, or else at one bottle.
+- Each style's total says how many whole days it will last, rounded down. That goes by all the wine of that style that was cooked in the 28 days before today, and is left out if none was.
+
+### Bottles and parties
+
+- **Proved.** An opened bottle's milliliters poured, cooked, discarded and left add up to its size, and none is negative. Every bottle that was received is sealed, sold, lost or opened.
+- **Proved.** Pouring, cooking or discarding adds exactly that amount to the right total of that vintage, and leaves its other totals and the other vintages' opened bottles alone. It opens no more bottles than it needs. It is refused only if the wine isn't there or is a party's, or if it would pour the kitchen's.
+- **Proved.** Deliveries, sales, moves, counts, parties, and adding or editing wines, vintages and bins leave every opened bottle as it was.
+- **Proved.** No button or form drops a vintage or an opened bottle, or lowers what was sold, poured, cooked or discarded. The only exceptions are undo, redo, restoring a backup, starting an empty book and the removals below.
+- **Proved.** A vintage or its wine can be removed exactly when none of it has been sold, drunk at a party or opened, and only after she has said yes. No removal changes a vintage that has been served, or takes its lines out of the daybook.
+- A removed vintage takes its reservations and its lines in the daybook with it. If it can't be removed, she is told why without being asked, or after her yes if another tab served it meanwhile.
+- **Proved.** Parties never hold more bottles than are sealed. Only reserving, freeing and settling change what a party holds, and they leave the other parties' bottles alone.
+- A reservation lasts until its party is settled or canceled, even past its day. If a reserved bottle breaks, she frees it and then corrects the count.
+- Everything is recorded on the device's calendar day, and can't be backdated. She puts right a mistake that is too old to undo by correcting the count, though a mistaken sale still keeps its vintage in the book.
+
+### The forecast
+
+- **Proved.** A wine's forecast has exactly the vintages of which the dining room has a bottle or a glass. It has each one's drinking window, and all the dining room's wine of it.
+- **Proved.** If the wine is selling, each vintage is used up before the next is started. It lasts just as long as the pace allows, and begins neither before today nor before it's ready. No day is left empty while one is ready and waiting.
+- A wine's *pace* is what was sold, poured, cooked and discarded in the 90 days before today, over the days that it was there to serve. Tired wine counts, but parties and breakages don't. Her guess stands in until there are 28 such days, or when she keeps a pace of her own. A month is 30 days.
+- A wine was there to serve on a day when some of it went, or that ended with a bottle's worth unreserved of a vintage that was old enough. A glass or more of its open wine will do too, if its newest bottle had been open for no longer than the wine keeps, tasted or not. That goes by the wine's glass and days as they are now.
 - A wine with no successor is flagged 90 days before it runs out.
-- A wine with nothing for the dining room, now or to follow, reads "There is none left to serve." under "Gaps", in the forecast and on its own page. That lasts while any of it was sold, poured, cooked, discarded or drunk at a party, today or in the 90 days before. A day that a vintage ended as kept doesn't count, and nor does today if it's kept now.
+- Once the dining room has none, now or to follow, the forecast and the wine's page say, "There is none left to serve." That lasts while any was sold, poured, cooked, discarded or drunk at a party, today or in the 90 days before.
+- A vintage adds nothing to the pace or to that warning for a day that it ended as kept, or for today if it's kept now.
+
+### The advice
+
+A vintage is *at risk* if it's ready, has at most 730 days of its best years left, and won't be finished in them. A wine with such a vintage gets one of two kinds of advice.
+
+- If the vintage waits behind free bottles of one whose best years end later, she is told to **serve it first**. Of several, that is the one that fades first, and then the oldest. Tonight has a sentence for each such wine, and no turn changes until she presses the button.
+- Otherwise she is told to **push** by the glass the vintage whose turn it is, and how many more glasses a week would do. Beyond 35, she is told to cook with it too. Tonight's warning names the three most urgent.
+- **Proved.** A vintage with a free bottle is never pushed while another of that wine is at risk, fades sooner and has a glass to pour. One that she is told to serve first is at risk, and the one that it's said to wait behind has a free bottle and keeps longer. Working out whether a vintage will be finished is only tested.
+- A vintage that is down to its open wine can't be made to wait, so it's still the one to push.
+- Nothing is pushed to save a vintage that is already ahead of the poured one and has less than a glass in all.
+- The advice calls only a younger vintage a successor. It names an elder, as in "It is holding up the 2019." A vintage with no year, or NV, counts as the oldest.
+
+### Names
+
 - A magnum or a half bottle is entered as a wine of its own, and her screens give any size but 750 ml beside the name.
-- When wines of one name have different styles, whoever makes them, each is named with its style. Names are compared as they are for duplicates, so case doesn't count and accents do. Her screens, messages and the daybook's download have "Sancerre 2024 (red, 1500 ml)", and "Au verre" has "Sancerre rouge 2024". The bottles' sections of the carte and the heading of a wine's page have the style already.
-- Two growers' wines of one name and style may share a title, since she can name them apart.
-- Everything is recorded on the device's calendar day, and can't be backdated. A mistake that's too old to undo is put right by correcting the count. A mistaken sale still keeps its vintage in the book.
-- Once a bottle of a vintage has been sold, drunk at a party or opened, neither it nor its wine can be removed. She is told why, without being asked to confirm, or after her yes if another tab served it meanwhile. One that has only had deliveries, moves, counts and reservations can be removed, and those go with it.
+- When wines of one name have different styles, each is named with its style, whoever makes them. In comparing names, case doesn't count and accents do.
+- Her screens, her messages and the daybook's download then have "Sancerre 2024 (red, 1500 ml)", and "Au verre" has "Sancerre rouge 2024". The carte's sections by the bottle and the heading of a wine's page show the style already.
+- **Proved.** If two such names are typed alike, their vintages of one year never read the same, either for her or under "Au verre".
+
+### Tapping during service
+
+For 3 seconds after each tap on "Glass" or "Bottle", Tonight's rows are *pinned*. That spot then serves the same vintage in the same way, or does nothing if that is no longer offered. A tap that does nothing starts the 3 seconds again too.
+
+- **Proved.** Each pinned row keeps its place in the order, its vintage and its buttons, and serves only what is still offered. Every vintage on offer has a row.
+- No button moves, and every row answers at once. A finished row is dimmed, a new one comes last, and words that have grown may be cut short.
+- After 3 seconds without a tap the rows close up, and the same spot may be another wine's. They close up at once if she types in the search or leaves the screen. Pinning doesn't stop the page from scrolling or turning.
+- A message never appears over a button that she pressed in the last 3 seconds. It is at the bottom left, or higher up if that is in the way. If there is too little room between the page's bars it covers one, and if there is still too little it scrolls.
+- **Proved.** The strip of the window that is chosen for a message overlaps none of the buttons that it's told to avoid.
+- On a phone, a message may hide a row that she hasn't just tapped. Its "Undo" is then on the left, clear of every "Glass" and "Bottle" on a screen at least 360 pixels wide.
+
+### Saving
+
+- The book is kept only in this browser, so she should download a backup from the settings now and then. She is asked before a backup or an empty book replaces everything.
+- If the book can't be saved, the browser asks before the page is closed. If it can't be read, the settings offer what was saved as a download.
+- A saved book or a backup is refused if a bottle's milliliters or a vintage's bottles don't add up, or if parties hold more than is sealed.
+- A backup is also refused if two things share an id, a bin overflows, or it names a bin, party, vintage or coup de cœur that isn't there. So is one whose daybook has a line of more bottles than ever came in, but the daybook isn't otherwise compared with the stock.
+- Undo and redo are refused if another tab has saved since. So is a form that edits or settles something that has changed since it was opened.
+
+## What is proved, and what is only tested
+
+In short, it's proved that the list never offers what it mustn't, that every opened bottle is accounted for, and that a forecast uses up one vintage before the next. The pace, the order of the vintages, the warnings and the number of glasses are only tested.
+
+The proofs are about the rules, and not the screens. What a screen draws is only tested, and so are the day, the bottle and the amount that it gives the rules, and that cooking goes by the right wine's days. The proofs assume that no two vintages share an id, which is tested too. Those about saying yes, and about which code may change the book, rest on Stet's experimental model of a page. No proof covers a call that panics or never ends.
+
+The tests work in four ways.
+
+- Slow models give the expected answers on generated inputs. One serves wine a day at a time to check the gaps and the fading bottles, and one takes a sip at a time to check which bottle is drawn from. Two diaries check the pace and the warning that none is left.
+- Random runs of changes check that the stock agrees with the daybook and with a plain tally, and that no bin overflows. They also check the turns, that the coup de cœur stays, that Tonight's offers can be served, and that the backup can be restored.
+- Page tests compare the screens with answers worked out by hand. They include the example above, two tabs at once, midnight on New Year's Eve in Paris and New York, and a book that an earlier version saved.
+- The taps and the messages are tried in Chromium on five sizes of screen, with emulated touch.
 
 ## Limits
 
-The reviews in REVIEWS.md found these, and they still stand.
-
-- **Cooking with a vintage that is too young inflates the pace,** unless it's kept for the kitchen. The days on which some was cooked count, and the days between don't. That can hide the warning that it will fade.
-- **Correcting the count doesn't take a mistaken sale out of the pace.** For 90 days the wine seems faster than it is, and a warning of fading bottles can turn into one that it runs out.
-- **Tired wine isn't in the pace until it's cooked or discarded.** A wine that is poured so slowly that its bottles tire can run out months before its forecast.
-- **Correcting the count mends only sealed bottles.** "Discard the rest" is one press and doesn't ask. Once it can't be undone, the wine that is still in that bottle can't be recorded as poured.
-- **Selling the coup de cœur can move it ahead.** If the sale leaves it with only open wine, it goes first under "Au verre" and in the forecast.
-- **Two growers' wines of one name and style read the same when a party is settled,** so a swap sells the wrong grower's bottles. The form for reserving does name the grower.
-- **Two NV vintages of a wine have the same name.** If the waiting one is the coup de cœur, the carte prints that name twice, each with its own price, and Tonight has two rows with it.
-- **Tonight's search wants the words just as they stand.** "Morgon 2021" doesn't find Morgon Côte du Py 2021, nor "Saint Julien" Saint-Julien, though the search under Wines finds both.
+- A browser gives the book about 5 MB. Three made-up years of 60 wines took 1.4 MB, and a sale then took about 60 ms.
+- Cooking with a vintage that is too young inflates the pace, unless it's kept, since the days between don't count. That can hide the warning that it will fade.
+- Correcting the count doesn't take a mistaken sale out of the pace. For 90 days the wine seems faster than it is, and a warning of fading bottles can turn into one that it runs out.
+- Tired wine isn't in the pace until it's cooked or discarded. A wine that is poured so slowly that its bottles tire can run out months before its forecast.
+- Correcting the count mends only sealed bottles. "Discard the rest" doesn't ask, and once it can't be undone, the wine that is still in that bottle can't be recorded as poured.
+- Selling the coup de cœur moves it ahead, under "Au verre" and in the forecast, if the sale leaves it with only open wine.
+- Two growers' wines of one name and style share a title, unless she names them apart. The form for reserving gives the grower, but the one for settling doesn't, so a swap there sells the wrong grower's bottles.
+- Two NV vintages of a wine have the same name. If the waiting one is the coup de cœur, the carte prints that name twice, each with its own price, and Tonight has two rows with it.
+- Tonight's search wants the words just as they stand. "Morgon 2021" doesn't find Morgon Côte du Py 2021, and "Saint Julien" doesn't find Saint-Julien, though the search under Wines finds both.
 
 ## The code
 
-In site/src, rules/ has plain types and functions, and book.stet holds the saved cellar and its undo history. messages.stet places the toasts, and stillness.stet holds Tonight's rows while she taps. screens/, parts/ and forms/ have the views. Tests and styles lie beside the file that they're for.
+The code is in site/src.
+
+- rules/ has the cellar's types and functions, with their claims. Each change to the book is a function there.
+- book.stet has the saved cellar and its undo history. A button changes it through changes.stet, and a form through forms/dialogs.stet. app.stet has the claims about which code may do so.
+- screens/, parts/ and forms/ have the views, and notes.stet puts the warnings and the advice into words.
+- tapping/ pins Tonight's rows and places the messages, and has the claims about both.
+- A file's tests and styles lie beside it. The tests that follow one feature across screens are in features/.
+- The tests share helpers.tests, and fixtures.tests, steps.tests and drawn_wines.tests in rules/. A new kind of change goes in steps.tests, so that the random runs make it.
 
 The page uses Stet's look, data tables, dialogs, toasts, tabs, menus, tooltips, shortcuts, combobox, uploads, icons and undo. Three parts that might have fitted were left. Vintages aren't dragged into order with extra/sortable, since their order follows from their windows. The timeline doesn't use extra/zoomable, which would enlarge its text along with its years. The kitchen's rows aren't an extra/data_table, since they are a short list in a fixed order, like the offers beside them.
