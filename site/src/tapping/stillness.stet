@@ -73,7 +73,11 @@ pub view Main(children: view(), ...main) {
     unpin()
   }
 
-  <main class.pinned={@layout is not none} style.--height="{@layout?.main_height else 0.0}px" ...>
+  <main
+    class.pinned={@layout is not none}
+    style.min-height={if @layout is some(layout) { "{layout.main_height}px" }}
+    ...
+  >
     children()
   </main>
 }
@@ -85,9 +89,9 @@ pub view Section(children: view(), ...div) {
   <div
     id={section_id}
     class.pinned-section={@place is not none}
-    style.--left="{@place?.x else 0.0}px"
-    style.--top="{@place?.y else 0.0}px"
-    style.--width="{@place?.width else 0.0}px"
+    style.left={if @place is some(place) { "{place.x}px" }}
+    style.top={if @place is some(place) { "{place.y}px" }}
+    style.width={if @place is some(place) { "{place.width}px" }}
     ...
   >
     children()
@@ -101,7 +105,7 @@ pub view RowWords(row: Row, children: view(), ...div) {
   <div
     id={words_id(row)}
     class.pinned-words={@height is not none}
-    style.--words-height="{@height else 0.0}px"
+    style.height={if @height is some(height) { "{height}px" }}
     ...
   >
     children()
@@ -114,7 +118,7 @@ pub view RowButtons(row: Row, children: view(), ...div) {
   <div
     id={buttons_id(row)}
     class.pinned-buttons={@width is not none}
-    style.--buttons-width="{@width else 0.0}px"
+    style.width={if @width is some(width) { "{width}px" }}
     ...
   >
     children()
